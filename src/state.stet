@@ -6,9 +6,6 @@ import server/store
 import ./roles { Role }
 
 // A form shows the message that follows each `where`.
-pub type UserName = Text
-  where not it.is_blank() and it.char_count() <= 100, "Enter a name of up to 100 characters."
-
 pub type Name = Text
   where not it.is_blank() and it.char_count() <= 60, "Fill this in, with up to 60 characters."
 
@@ -22,32 +19,29 @@ pub table Model | label: Str {
 pub data GrinderDetails { name: Name, model: Model }
 pub data Grinder { details: GrinderDetails, is_retired: Bool = false }
 
-// Every user may see all of these rows. In a table that would hurt to leak, make them private.
 pub type State {
-  // By user id. Show these to others, and not email addresses.
-  pub names: store.Table<Text, UserName> = store.Table(),
+  pub names: store.Table<Text, Text> = store.Table(),        // by user id
   pub grinders: store.Table<Text, Grinder> = store.Table(),  // by id
 }
 
 pub State is store.Tables
 
+pub fn State.name_of(self, user_id: Str) -> Text { @names.get(user_id) else "" }
+
 pub const database = saved_state.Database<State>.new()
 
-// Users sign in with an email address that they've shown is theirs. Their session is in a cookie.
+// People sign in with their name. Their session is in a cookie.
 pub const store_options: saved_state.Options = saved_state.Options {
   members: members.Options {
     token_transport: :cookie,
-    names: :confirmed_emails,
-    // So that an admin who leaves can be removed by another. Any admin can then demote or disable
-    // the rest, so say that in your README.
-    top_role: Role.admin.rank(),
+    top_role: Role.head_butcher.rank(),  // so that one who leaves can be disabled by another
   },
 }
 
 pub State is saved_state.Stored {
   keeps_members = true
   keeps_jobs = true
-  staff_role = Role.staff.rank()  // The lowest rank for an export that takes `Staff`.
+  staff_role = Role.head_butcher.rank()  // The lowest rank for an export that takes `Staff`.
 
   // This runs after every change, whichever mutation, job or sign-up made it. If a rule is broken,
   // nothing is saved. To add a rule, copy one of these, and test it in state.tests.
@@ -55,10 +49,11 @@ pub State is saved_state.Stored {
     // A new table won't compile until it's listed here. Give it a rule, or write `name: _`.
     State { names, grinders: _ } = after
 
-    only_own_name = names.all_changes(before.names, (member_id, _, _) => member_id == tx.user_id)
-    tx.guard_rule(
-      "only staff can set someone else's name",
-      only_own_name or tx.role >= Role.staff.rank(),
-    )
+    is_head_butcher = tx.role >= Role.head_butcher.rank()
+
+    // Entries are signed by id, so a change of name would rewrite them.
+    names_are_fixed =
+      names.all_changes(before.names, (_, old_name, _) => is_head_butcher and old_name is none)
+    tx.guard_rule("only the head butcher adds a name, and nobody changes one", names_are_fixed)
   }
 }

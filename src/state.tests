@@ -1,17 +1,25 @@
 // These tests break each rule in `State.rules` on purpose. The mutations never do, so nothing else
-// would notice if a rule were weakened or removed. The same works for a rule that you add.
+// would notice if a rule were weakened or removed.
 
-// Returns whether the rules let `user_id` make this edit.
-fn is_allowed(user_id: Str, role: Int = 0, make_edit: fn(edit State)) -> Bool {
-  before = State {}
-  var after = copy before, tx = saved_state.fake_tx(user_id, Moment.epoch(), role)
-  make_edit(edit after)
-  saved_state.run_rules(before, after, edit tx)
-  tx.broken_rule is none  // It's an Error, whose text() is the rule's message, or else its name.
+// Ruth is the head butcher, and Ann is a cutter.
+fn starting_state() -> State {
+  var db = State {}
+  db.names.insert("ann", "Ann")
+  db
 }
 
-test "only staff can set someone else's name" {
-  expect is_allowed("ann", current => current.names.put("ann", "Ann"))
-  expect not is_allowed("bo", current => current.names.put("ann", "Ann"))
-  expect is_allowed("bo", Role.staff.rank(), current => current.names.put("ann", "Ann"))
+// Returns whether the rules let this person make this edit.
+fn is_allowed(user_id: Str, make_edit: fn(edit State)) -> Bool {
+  role = if user_id == "ruth" { Role.head_butcher } else { Role.cutter }
+  before = starting_state()
+  var after = copy before, tx = saved_state.fake_tx(user_id, Moment.epoch(), role.rank())
+  make_edit(edit after)
+  saved_state.run_rules(before, after, edit tx)
+  tx.broken_rule is none
+}
+
+test "only the head butcher adds a name, and nobody changes one" {
+  expect is_allowed("ruth", db => db.names.put("bo", "Bo"))
+  expect not is_allowed("ann", db => db.names.put("bo", "Bo"))
+  expect not is_allowed(each("ann", "ruth"), db => db.names.put("ann", "Bo"))
 }

@@ -2,12 +2,12 @@
 // import that file here.
 import calls { CallError }
 import site
-import ./layout { Layout }
+import ./layout { Cover, Layout }
 import ./account_screen
 import ./panels_screen
 import ./people_screen
-import ./reset_screens
 import ./sign_in { SignInForm }
+import ./welcome_screen
 
 // The page's settings, which an ordinary app leaves as they are.
 const config = site.Config {}
@@ -15,11 +15,13 @@ const config = site.Config {}
 // This takes a screen's place if there's no such address, or if a query that the screen awaits is
 // refused.
 view ErrorPage(error: CallError) at else in Layout {
-  // If a session has just ended, the layout is already offering a sign-in.
-  if error.kind is :signed_out and not Server.session_ended {
-    <SignInForm/>
-  } else {
-    <h1>{error.message}</h1>
-    <a href="/">"Back to the grinders"</a>
-  }
+  <Cover>
+    // If a session has just ended, the layout is already offering a sign-in.
+    if error.kind is :signed_out and not Server.session_ended {
+      <SignInForm/>
+    } else {
+      <h2>{error.message}</h2>
+      <a href="/">"Back to the grinders"</a>
+    }
+  </Cover>
 }

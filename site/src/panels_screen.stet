@@ -1,12 +1,11 @@
 // The first screen, which has a panel for each grinder.
 import ../../src/grinders
-import ./layout { Layout }
+import ./layout { Heading, Shell }
 
-view PanelsScreen() at "/" in Layout {
+view PanelsScreen() at "/" in Shell {
   live machines = await Server.grinders.list()
 
-  <h1>"Grinders"</h1>
+  <Heading section="Section 1" title="Grinders"/>
   if @machines.is_empty() { <p class="empty">"There are no grinders yet."</p> }
   for grinder in @machines { <h2>{grinder.details.name}</h2> }
-  <button on.click={Server.sign_out("/")}>"Sign out"</button>
 }
