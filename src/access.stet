@@ -1,5 +1,17 @@
-// Who may do what. The whole shop shares one log, so anyone who is signed in may read any row.
-import server/backend { User }
-import ./state { Grinder, State }
+// Who may do what. The whole shop shares one log, so anyone who is signed in may read any row, and
+// log their own work. The duties here are the head butcher's alone.
+import calls
+import ./roles { Role }
 
-pub fn grinders(db: State, _user: User) -> List<(Text, Grinder)> { db.grinders.all().to_list() }
+pub table Duty  | words: Str {
+  keep_grinders | "change the grinders"
+}
+
+// In a mutation, pass `tx.role`, which is the rank that `State.rules` goes by.
+pub fn permit(rank: Int, duty: Duty) {
+  claim succeeds == (rank >= Role.head_butcher.rank())
+
+  if roles.with_rank(rank) is :cutter {
+    fail calls.forbidden("Only the head butcher can {duty.words}.")
+  }
+}

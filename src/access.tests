@@ -35,7 +35,7 @@ fn set_up_users(name: Str) -> Customer {
   Customer {
     people: [user],
     staff: [copy ruth],
-    staff_only: ["/_calls/people/*"],
+    staff_only: ["/_calls/people/*", "/_calls/grinders/* except /_calls/grinders/list"],
     refused: [(signed_out, "/_calls/account/me")],
     leavers: [(leaver, ruth.new_call(Server.people.set_disabled(id_of("left-{name}"), true)))],
   }

@@ -47,7 +47,7 @@ pub State is saved_state.Stored {
   // nothing is saved. To add a rule, copy one of these, and test it in state.tests.
   fn rules(before: State, after: State, edit tx: saved_state.Tx) {
     // A new table won't compile until it's listed here. Give it a rule, or write `name: _`.
-    State { names, grinders: _ } = after
+    State { names, grinders } = after
 
     is_head_butcher = tx.role >= Role.head_butcher.rank()
 
@@ -55,5 +55,15 @@ pub State is saved_state.Stored {
     names_are_fixed =
       names.all_changes(before.names, (_, old_name, _) => is_head_butcher and old_name is none)
     tx.guard_rule("only the head butcher adds a name, and nobody changes one", names_are_fixed)
+
+    head_keeps_grinders = grinders.all_changes(
+      before.grinders,
+      (_, _, grinder) => is_head_butcher and grinder is not none,
+    )
+    kept_grinders = tx.keeps_rule(
+      "only the head butcher changes a grinder, and nobody removes one",
+      head_keeps_grinders,
+    )
+    proved require kept_grinders
   }
 }

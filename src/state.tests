@@ -1,10 +1,13 @@
 // These tests break each rule in `State.rules` on purpose. The mutations never do, so nothing else
 // would notice if a rule were weakened or removed.
 
+const a_grinder = Grinder { details: GrinderDetails { name: "Bench", model: :bench } }
+
 // Ruth is the head butcher, and Ann is a cutter.
 fn starting_state() -> State {
   var db = State {}
   db.names.insert("ann", "Ann")
+  for id in ["big", "small"] { db.grinders.insert(id, a_grinder) }
   db
 }
 
@@ -22,4 +25,10 @@ test "only the head butcher adds a name, and nobody changes one" {
   expect is_allowed("ruth", db => db.names.put("bo", "Bo"))
   expect not is_allowed("ann", db => db.names.put("bo", "Bo"))
   expect not is_allowed(each("ann", "ruth"), db => db.names.put("ann", "Bo"))
+}
+
+test "only the head butcher changes a grinder, and nobody removes one" {
+  expect is_allowed("ruth", db => db.grinders.put("new", a_grinder))
+  expect not is_allowed("ann", db => db.grinders.put("new", a_grinder))
+  expect not is_allowed("ruth", db => db.grinders.remove("small"))
 }

@@ -4,6 +4,7 @@ import router
 import widgets/dialog
 import widgets/toasts
 import ../../src/account
+import ./drawings { ExplodedHead }
 import ./sign_in { SignInAgain }
 
 // Goes around every screen, including those that a visitor sees.
@@ -30,8 +31,9 @@ pub view Shell(children: view()) in Layout {
     <header>
       <a class="brand" href="/">"Grinder Log"</a>
       <nav>
-        <NavLink to="" icon={icons.cog}>"Grinders"</NavLink>
+        <NavLink to="" icon={icons.gauge}>"Carryover"</NavLink>
         if @me.role is :head_butcher {
+          <NavLink to="machines" icon={icons.wrench}>"Machines"</NavLink>
           <NavLink to="staff" icon={icons.users}>"Staff"</NavLink>
         }
       </nav>
@@ -57,6 +59,7 @@ pub view Cover(children: view()) {
     <div class="cover-front">
       <p class="eyebrow">"Butcher's workshop manual"</p>
       <h1>"Grinder Log"</h1>
+      <ExplodedHead/>
       <p>"Every run, every clean-down, and what carries over between them."</p>
     </div>
     <div class="cover-form stack">children()</div>
@@ -75,3 +78,17 @@ pub view Heading(section: Str, title: Str, children: view()) {
 // An input and its label. If what's typed is refused, Stet puts the reason after the label, inside
 // the div.
 pub view Field(label: Str, ...input) {<div><label>{label} <input .../></label></div>}
+
+pub view FormButtons(save: Str, on.cancel) {
+  <footer>
+    <button type="button" on.click={on.cancel()}>"Cancel"</button>
+    <button class="primary">{save}</button>
+  </footer>
+}
+
+// Hides from a cutter what the server would refuse them.
+pub view HeadButcherOnly(children: view()) {
+  live me = Server.account.me()
+
+  if @me?.role == :head_butcher { children() }
+}
