@@ -41,6 +41,7 @@ figcaption { font: italic 0.9rem Georgia, "Liberation Serif", serif; text-align:
 /* Controls are large enough for a gloved finger. */
 :is(form, .heading, .card) :is(button, .button):not(.small, .link, .chip-remove), form :is(select, input:not([type=checkbox])) { min-height: 2.75rem }
 :is(button, .button):is(.primary, .danger) { font-weight: 700 }
+.row-buttons { justify-content: end; flex-wrap: nowrap }
 
 /* A wide column with a narrow one beside it, and a row of equal plates. */
 .spread { display: grid; grid-template-columns: minmax(0, 1fr); gap: 1.5rem 2rem; align-items: start }

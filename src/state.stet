@@ -4,6 +4,7 @@ import server/members
 import server/saved_state
 import server/store
 import ./roles { Role }
+import ./stock { Lot, LotIndexes }
 
 // A form shows the message that follows each `where`.
 pub type Name = Text
@@ -20,8 +21,9 @@ pub data GrinderDetails { name: Name, model: Model }
 pub data Grinder { details: GrinderDetails, is_retired: Bool = false }
 
 pub type State {
-  pub names: store.Table<Text, Text> = store.Table(),        // by user id
-  pub grinders: store.Table<Text, Grinder> = store.Table(),  // by id
+  pub names: store.Table<Text, Text> = store.Table(),  // by user id
+  pub grinders: store.Table<Text, Grinder> = store.Table(),
+  pub lots: store.Table<Text, Lot, store.InMemory, LotIndexes> = store.Table(),
 }
 
 pub State is store.Tables
@@ -47,7 +49,7 @@ pub State is saved_state.Stored {
   // nothing is saved. To add a rule, copy one of these, and test it in state.tests.
   fn rules(before: State, after: State, edit tx: saved_state.Tx) {
     // A new table won't compile until it's listed here. Give it a rule, or write `name: _`.
-    State { names, grinders } = after
+    State { names, grinders, lots } = after
 
     is_head_butcher = tx.role >= Role.head_butcher.rank()
 
@@ -65,5 +67,9 @@ pub State is saved_state.Stored {
       head_keeps_grinders,
     )
     proved require kept_grinders
+
+    lots_stay = lots.all_changes(before.lots, (_, _, lot) => lot is not none)
+    kept_lots = tx.keeps_rule("a lot is never removed", lots_stay)
+    proved require kept_lots
   }
 }

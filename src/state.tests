@@ -1,5 +1,6 @@
 // These tests break each rule in `State.rules` on purpose. The mutations never do, so nothing else
 // would notice if a rule were weakened or removed.
+import ./lots { lot_of }
 
 const a_grinder = Grinder { details: GrinderDetails { name: "Bench", model: :bench } }
 
@@ -8,6 +9,7 @@ fn starting_state() -> State {
   var db = State {}
   db.names.insert("ann", "Ann")
   for id in ["big", "small"] { db.grinders.insert(id, a_grinder) }
+  for id in ["used", "unused"] { db.lots.insert(id, Lot { details: lot_of(id, :pork) }) }
   db
 }
 
@@ -31,4 +33,8 @@ test "only the head butcher changes a grinder, and nobody removes one" {
   expect is_allowed("ruth", db => db.grinders.put("new", a_grinder))
   expect not is_allowed("ann", db => db.grinders.put("new", a_grinder))
   expect not is_allowed("ruth", db => db.grinders.remove("small"))
+}
+
+test "a lot is never removed" {
+  expect not is_allowed("ruth", db => db.lots.remove("unused"))
 }

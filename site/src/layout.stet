@@ -32,6 +32,7 @@ pub view Shell(children: view()) in Layout {
       <a class="brand" href="/">"Grinder Log"</a>
       <nav>
         <NavLink to="" icon={icons.gauge}>"Carryover"</NavLink>
+        <NavLink to="lots" icon={icons.tag}>"Lots"</NavLink>
         if @me.role is :head_butcher {
           <NavLink to="machines" icon={icons.wrench}>"Machines"</NavLink>
           <NavLink to="staff" icon={icons.users}>"Staff"</NavLink>

@@ -1,0 +1,58 @@
+// The suppliers' lots, which anyone may book in.
+import calls { Edit }
+import fields
+import text_search
+import extra/data_table { Query, ServerPage }
+import server/backend { Tx }
+import ./state { State }
+import ./stock { LotDetails }
+
+pub data Lot { key id: Text, details: LotDetails, is_used_up: Bool, is_queried: Bool }
+
+pub Lot is fields.Fields
+
+fn saved_lot(db: State, id: Str) -> stock.Lot {
+  db.lots.get(id) else fail calls.not_found("There's no such lot.")
+}
+
+pub fn find(db: State, id: Str) -> Lot {
+  stock.Lot { details, is_used_up, is_queried } = saved_lot(db, id)
+  Lot { id, details, is_used_up, is_queried }
+}
+
+// Gives the newest first.
+export query list(db: State, query: Query) -> ServerPage<Lot> {
+  words = query.search_words()
+  var found = db.lots.all().reversed().keys().map(id => find(db, id))
+  found.retain(lot => words.all(word => text_search.contains(label_text(lot.details), word)))
+  query.page_of(found)
+}
+
+fn label_text(details: LotDetails) -> Text {
+  "{details.code} {details.supplier} {details.species.label} {details.cut}"
+}
+
+export mutation book_in(edit db: State, edit tx: Tx, details: LotDetails) -> Text {
+  id = tx.new_id()
+  check_is_new(db, id, details)
+  db.lots.insert(id, stock.Lot { details })
+  id
+}
+
+export mutation update(edit db: State, id: Text, change: Edit<LotDetails>) -> LotDetails {
+  saved = saved_lot(db, id)
+  details = change.over(saved.details)
+  check_is_new(db, id, details)
+  db.lots.put(id, stock.Lot { ..saved, details })
+  details
+}
+
+export mutation set_used_up(edit db: State, id: Text, is_used_up: Bool) {
+  db.lots.put(id, stock.Lot { ..saved_lot(db, id), is_used_up })
+}
+
+fn check_is_new(db: State, id: Str, details: LotDetails) {
+  if db.lots.find(it => it.identity, details.identity()) is some((other_id, _)) and other_id != id {
+    fail calls.invalid("That lot has already been booked in.", field: "code")
+  }
+}

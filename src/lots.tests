@@ -1,0 +1,56 @@
+import test_tabs { BrowserTab, css }
+import server/scenarios
+import ./account { cutter }
+import ./main { play }
+import ./stock { Species }
+
+pub fn lot_of(code: Str, species: Species) -> LotDetails {
+  LotDetails { supplier: "Hill Farm", code, species, cut: "trim" }
+}
+
+pub fn book_in_by_form(tab: BrowserTab, code: Str, species: Species) {
+  tab.type("Supplier", "Hill Farm")
+  tab.type("Lot code", code)
+  tab.type("Species", species.name)
+  tab.type("Cut", "trim")
+  tab.click("Book in")
+}
+
+test "a cutter books a lot in, mends its code, and marks it used up" with scenarios, test_tabs {
+  play(() => {
+    tab = cutter("Ann").open_tab("/lots")
+    expect tab.is_visible("No lots have been booked in yet.")
+    tab.click("Book in a lot")
+    book_in_by_form(tab, "P7", :pork)
+    tab.click("Edit P7")
+    tab.type("Lot code", "P1")
+    tab.click("Save")
+    tab.click("Mark P1 used up")
+    expect tab.texts(css("tbody td"))[..4] == ["P1", "Hill Farm", "Pork, trim", "Used up"]
+  })
+}
+
+test "a lot isn't booked in twice, but another supplier may use its code" with scenarios {
+  play(() => {
+    (ann, pork) = (cutter("Ann"), lot_of("P1", :pork))
+    _ = ann.send(Server.lots.book_in(pork))
+    expect ann.send(Server.lots.book_in(lot_of(" p1", :pork))) fails e
+      and e.message == "That lot has already been booked in."
+
+    other = LotDetails { ..pork, supplier: "Dale Farm" }
+    id = ann.send(Server.lots.book_in(other))
+    expect ann.send(Server.lots.update(id, Edit.of(other, pork))) fails e and e.field == "code"
+  })
+}
+
+test "lots are listed newest first, and can be searched" with scenarios, test_tabs {
+  play(() => {
+    ann = cutter("Ann")
+    for lot in [lot_of("P1", :pork), lot_of("B1", :beef), lot_of("P2", :pork)] {
+      _ = ann.send(Server.lots.book_in(lot))
+    }
+
+    expect ann.open_tab("/lots").texts(css("tbody .code")) == ["P2", "B1", "P1"]
+    expect ann.open_tab("/lots?search=hill+pork").texts(css("tbody .code")) == ["P2", "P1"]
+  })
+}
