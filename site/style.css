@@ -48,6 +48,23 @@ figcaption { font: italic 0.9rem Georgia, "Liberation Serif", serif; text-align:
 @media (min-width: 56rem) { .spread { grid-template-columns: minmax(0, 1fr) 24rem } }
 .plates { display: grid; grid-template-columns: repeat(auto-fill, minmax(min(19rem, 100%), 1fr)); gap: 1.25rem }
 
+/* Tables are ruled in ink. */
+table { --row-background: var(--card); background: var(--card) }
+thead th { background: var(--card); border-bottom: 2px solid var(--ink); color: var(--ink); font: 700 0.9rem var(--font-heading); letter-spacing: 0.06em }
+thead th, thead th button { text-transform: uppercase }
+
+/* Tags */
+.tags { display: inline-flex; flex-wrap: wrap; gap: 0.3rem; align-items: baseline }
+.tag { padding: 0 0.45rem; border: 1px solid var(--ink); font-size: 0.9rem; font-weight: 700; line-height: 1.5rem; overflow-wrap: break-word; print-color-adjust: exact }
+.tag.allergen { background: var(--caution); color: #1b1916; border-color: #1b1916 }
+
+/* A group of tick boxes. */
+.boxes { display: grid; grid-template-columns: repeat(auto-fill, minmax(9.5rem, 1fr)); gap: 0.4rem }
+.boxes > label { display: flex; gap: 0.6rem; align-items: center; align-self: stretch; min-height: 2.75rem; width: auto; padding: 0.3rem 0.6rem; border: 1px solid var(--border); background: var(--card); line-height: 1.25; cursor: pointer }
+.boxes > label:has(:checked) { border-color: var(--ink); box-shadow: inset 0 0 0 1px var(--ink) }
+.boxes input { flex: none; margin: 0 }
+.boxes small { display: block; color: var(--muted-foreground) }
+
 /* The front cover */
 .cover { display: grid; min-height: 100dvh; padding: 0 }
 .cover-front {

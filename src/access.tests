@@ -27,6 +27,14 @@ test "only the head butcher can tell who has been invited" with scenarios {
   })
 }
 
+// What a cutter may use follows `except`, so that a route that's added later is refused too.
+const only_for_the_head_butcher: List<Text> = [
+  "/_calls/people/*",
+  "/_calls/grinders/* except /_calls/grinders/list",
+  "/_calls/recipes/* except /_calls/recipes/list",
+  "/_calls/seasonings/* except /_calls/seasonings/list",
+]
+
 // This is called for each of two users, on one server.
 fn set_up_users(name: Str) -> Customer {
   (user, signed_out, leaver) = (cutter(name), cutter("old-{name}"), cutter("left-{name}"))
@@ -35,7 +43,7 @@ fn set_up_users(name: Str) -> Customer {
   Customer {
     people: [user],
     staff: [copy ruth],
-    staff_only: ["/_calls/people/*", "/_calls/grinders/* except /_calls/grinders/list"],
+    staff_only: only_for_the_head_butcher,
     refused: [(signed_out, "/_calls/account/me")],
     leavers: [(leaver, ruth.new_call(Server.people.set_disabled(id_of("left-{name}"), true)))],
   }

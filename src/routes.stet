@@ -5,6 +5,8 @@ import ./account
 import ./grinders
 import ./lots
 import ./people
+import ./recipes
+import ./seasonings
 import ./state { database }
 
 pub fn config() -> http.Config {
@@ -19,6 +21,8 @@ pub fn add(edit router: backend.Router) {
   grinders.add_routes(edit router)
   lots.add_routes(edit router)
   people.add_routes(edit router)
+  recipes.add_routes(edit router)
+  seasonings.add_routes(edit router)
   backend.add_sign_out(edit router, database)
 }
 

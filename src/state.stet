@@ -4,7 +4,7 @@ import server/members
 import server/saved_state
 import server/store
 import ./roles { Role }
-import ./stock { Lot, LotIndexes }
+import ./stock { Lot, LotIndexes, Recipe, Seasoning }
 
 // A form shows the message that follows each `where`.
 pub type Name = Text
@@ -24,6 +24,8 @@ pub type State {
   pub names: store.Table<Text, Text> = store.Table(),  // by user id
   pub grinders: store.Table<Text, Grinder> = store.Table(),
   pub lots: store.Table<Text, Lot, store.InMemory, LotIndexes> = store.Table(),
+  pub seasonings: store.Table<Text, Seasoning> = store.Table(),
+  pub recipes: store.Table<Text, Recipe> = store.Table(),
 }
 
 pub State is store.Tables
@@ -49,7 +51,7 @@ pub State is saved_state.Stored {
   // nothing is saved. To add a rule, copy one of these, and test it in state.tests.
   fn rules(before: State, after: State, edit tx: saved_state.Tx) {
     // A new table won't compile until it's listed here. Give it a rule, or write `name: _`.
-    State { names, grinders, lots } = after
+    State { names, grinders, lots, seasonings, recipes } = after
 
     is_head_butcher = tx.role >= Role.head_butcher.rank()
 
@@ -71,5 +73,21 @@ pub State is saved_state.Stored {
     lots_stay = lots.all_changes(before.lots, (_, _, lot) => lot is not none)
     kept_lots = tx.keeps_rule("a lot is never removed", lots_stay)
     proved require kept_lots
+
+    head_keeps_recipes = seasonings.all_changes(before.seasonings, (_, _, _) => is_head_butcher)
+      and recipes.all_changes(before.recipes, (_, _, _) => is_head_butcher)
+    kept_recipes =
+      tx.keeps_rule("only the head butcher changes a seasoning or a recipe", head_keeps_recipes)
+    proved require kept_recipes
+
+    allergens_stay = seasonings.all_changes(before.seasonings, (_, old_row, new_row) => {
+      was = old_row else return true
+      new_row is some(now)
+        and now.name == was.name
+        and was.allergens.all(it => now.allergens.has(it))
+    })
+
+    kept_allergens = tx.keeps_rule("a seasoning keeps its name and its allergens", allergens_stay)
+    proved require kept_allergens
   }
 }

@@ -2,6 +2,7 @@
 // would notice if a rule were weakened or removed.
 import ./lots { lot_of }
 
+const rusk = Seasoning { name: "Rusk", allergens: [:gluten] }
 const a_grinder = Grinder { details: GrinderDetails { name: "Bench", model: :bench } }
 
 // Ruth is the head butcher, and Ann is a cutter.
@@ -10,6 +11,7 @@ fn starting_state() -> State {
   db.names.insert("ann", "Ann")
   for id in ["big", "small"] { db.grinders.insert(id, a_grinder) }
   for id in ["used", "unused"] { db.lots.insert(id, Lot { details: lot_of(id, :pork) }) }
+  db.seasonings.insert("rusk", rusk)
   db
 }
 
@@ -37,4 +39,26 @@ test "only the head butcher changes a grinder, and nobody removes one" {
 
 test "a lot is never removed" {
   expect not is_allowed("ruth", db => db.lots.remove("unused"))
+}
+
+test "only the head butcher changes a seasoning or a recipe" {
+  (person, mince) = (each("ann", "ruth"), stock.RecipeDetails { name: "Mince", seasoning_ids: [] })
+  expect is_allowed(person, db => db.seasonings.put("new", rusk)) == (person == "ruth")
+  expect is_allowed(person, db => db.recipes.put("new", Recipe { details: mince }))
+    == (person == "ruth")
+}
+
+test "a seasoning keeps its name and its allergens" {
+  expect is_allowed("ruth", db => db.seasonings.put("rusk", Seasoning {
+    ..rusk,
+    allergens: [:gluten, :soya],
+  }))
+
+  expect not is_allowed("ruth", db => db.seasonings.put("rusk", Seasoning {
+    ..rusk,
+    allergens: [:soya],
+  }))
+
+  expect not is_allowed("ruth", db => db.seasonings.put("rusk", Seasoning { ..rusk, name: "Salt" }))
+  expect not is_allowed("ruth", db => db.seasonings.remove("rusk"))
 }

@@ -30,3 +30,28 @@ pub data LotIndexes { identity: store.Index<(Text, Text, Text)> }
 pub LotIndexes is store.Indexes<Text, Lot> {
   fn add_keys(edit self, _id: Text, lot: Lot) { @identity.add_unique(lot.details.identity()) }
 }
+
+// The fourteen that have to be declared in the UK and the EU.
+pub table Allergen | label: Str {
+  celery           | "Celery"
+  crustaceans      | "Crustaceans"
+  egg              | "Egg"
+  fish             | "Fish"
+  gluten           | "Gluten"
+  lupin            | "Lupin"
+  milk             | "Milk"
+  molluscs         | "Molluscs"
+  mustard          | "Mustard"
+  peanuts          | "Peanuts"
+  sesame           | "Sesame"
+  soya             | "Soya"
+  sulphites        | "Sulphites"
+  tree_nuts        | "Tree nuts"
+}
+
+// Runs refer to a seasoning by id, so an allergen that's declared late shows in past batches too.
+pub data Seasoning { name: Name, allergens: List<Allergen>, is_retired: Bool = false }
+
+// A recipe only fills in a run's form, so changing one alters nothing in the log.
+pub data Recipe { details: RecipeDetails }
+pub data RecipeDetails { name: Name, seasoning_ids: List<Text> }

@@ -8,6 +8,7 @@ import ./lots_screen
 import ./machines_screen
 import ./panels_screen
 import ./people_screen
+import ./recipes_screen
 import ./sign_in { SignInForm }
 import ./welcome_screen
 

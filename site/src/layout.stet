@@ -33,6 +33,7 @@ pub view Shell(children: view()) in Layout {
       <nav>
         <NavLink to="" icon={icons.gauge}>"Carryover"</NavLink>
         <NavLink to="lots" icon={icons.tag}>"Lots"</NavLink>
+        <NavLink to="recipes" icon={icons.book_open}>"Recipes"</NavLink>
         if @me.role is :head_butcher {
           <NavLink to="machines" icon={icons.wrench}>"Machines"</NavLink>
           <NavLink to="staff" icon={icons.users}>"Staff"</NavLink>
