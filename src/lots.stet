@@ -7,7 +7,13 @@ import server/backend { Tx }
 import ./state { State }
 import ./stock { LotDetails }
 
-pub data Lot { key id: Text, details: LotDetails, is_used_up: Bool, is_queried: Bool }
+pub data Lot {
+  key id: Text,
+  details: LotDetails,
+  is_used_up: Bool,
+  is_queried: Bool,
+  is_logged: Bool,
+}
 
 pub Lot is fields.Fields
 
@@ -17,7 +23,7 @@ fn saved_lot(db: State, id: Str) -> stock.Lot {
 
 pub fn find(db: State, id: Str) -> Lot {
   stock.Lot { details, is_used_up, is_queried } = saved_lot(db, id)
-  Lot { id, details, is_used_up, is_queried }
+  Lot { id, details, is_used_up, is_queried, is_logged: db.is_lot_logged(id) }
 }
 
 // Gives the newest first.
@@ -41,6 +47,12 @@ export mutation book_in(edit db: State, edit tx: Tx, details: LotDetails) -> Tex
 
 export mutation update(edit db: State, id: Text, change: Edit<LotDetails>) -> LotDetails {
   saved = saved_lot(db, id)
+  if db.is_lot_logged(id) {
+    fail calls.invalid(
+      "This lot is in the log, so it can't be changed. Book in the right one, and ask the head butcher to correct the runs."
+    )
+  }
+
   details = change.over(saved.details)
   check_is_new(db, id, details)
   db.lots.put(id, stock.Lot { ..saved, details })

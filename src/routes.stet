@@ -2,8 +2,10 @@
 import server/backend
 import server/http
 import ./account
+import ./block
 import ./grinders
 import ./lots
+import ./panels
 import ./people
 import ./recipes
 import ./seasonings
@@ -18,8 +20,10 @@ pub fn config() -> http.Config {
 // A file's add_routes serves its queries and mutations.
 pub fn add(edit router: backend.Router) {
   account.add_routes(edit router)
+  block.add_routes(edit router)
   grinders.add_routes(edit router)
   lots.add_routes(edit router)
+  panels.add_routes(edit router)
   people.add_routes(edit router)
   recipes.add_routes(edit router)
   seasonings.add_routes(edit router)

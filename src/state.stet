@@ -3,6 +3,7 @@
 import server/members
 import server/saved_state
 import server/store
+import ./entry { Entry, EntryIndexes }
 import ./roles { Role }
 import ./stock { Lot, LotIndexes, Recipe, Seasoning }
 
@@ -26,11 +27,14 @@ pub type State {
   pub lots: store.Table<Text, Lot, store.InMemory, LotIndexes> = store.Table(),
   pub seasonings: store.Table<Text, Seasoning> = store.Table(),
   pub recipes: store.Table<Text, Recipe> = store.Table(),
+  pub entries: store.Table<Int, Entry, store.InMemory, EntryIndexes> = store.Table(),  // by number
 }
 
 pub State is store.Tables
 
 pub fn State.name_of(self, user_id: Str) -> Text { @names.get(user_id) else "" }
+pub fn State.next_number(self) -> Int { Int(@entries.size()) + 1 }
+pub fn State.is_lot_logged(self, id: Text) -> Bool { @entries.count_by(it => it.lot, id) > 0 }
 
 pub const database = saved_state.Database<State>.new()
 
@@ -51,7 +55,7 @@ pub State is saved_state.Stored {
   // nothing is saved. To add a rule, copy one of these, and test it in state.tests.
   fn rules(before: State, after: State, edit tx: saved_state.Tx) {
     // A new table won't compile until it's listed here. Give it a rule, or write `name: _`.
-    State { names, grinders, lots, seasonings, recipes } = after
+    State { names, grinders, lots, seasonings, recipes, entries } = after
 
     is_head_butcher = tx.role >= Role.head_butcher.rank()
 
@@ -70,8 +74,12 @@ pub State is saved_state.Stored {
     )
     proved require kept_grinders
 
-    lots_stay = lots.all_changes(before.lots, (_, _, lot) => lot is not none)
-    kept_lots = tx.keeps_rule("a lot is never removed", lots_stay)
+    lots_stay = lots.all_changes(before.lots, (id, old_lot, new_lot) => {
+      was = old_lot else return true
+      new_lot is some(now) and (now.details == was.details or not before.is_lot_logged(id))
+    })
+
+    kept_lots = tx.keeps_rule("a lot is never removed, nor edited once it's in the log", lots_stay)
     proved require kept_lots
 
     head_keeps_recipes = seasonings.all_changes(before.seasonings, (_, _, _) => is_head_butcher)
@@ -89,5 +97,24 @@ pub State is saved_state.Stored {
 
     kept_allergens = tx.keeps_rule("a seasoning keeps its name and its allergens", allergens_stay)
     proved require kept_allergens
+
+    log_stays = entries.all_old_rows(before.entries, _ => false)
+    kept_log = tx.keeps_rule("an entry is never removed or rewritten", log_stays)
+    proved require kept_log
+
+    is_signed = entries.all_new_values(
+      before.entries,
+      it => it.signed,
+      it => it.user_id == tx.user_id and it.at == tx.now,
+    )
+    kept_signatures = tx.keeps_rule("an entry is signed by whoever saves it, as they do", is_signed)
+    proved require kept_signatures
+
+    goes_last = entries.all_changes(before.entries, (number, old_entry, new_entry) => {
+      old_entry is not none or (number > before.entries.size() and new_entry?.place == number)
+    })
+
+    kept_order = tx.keeps_rule("a new entry goes at the end of the log", goes_last)
+    proved require kept_order
   }
 }

@@ -1,6 +1,8 @@
 // These tests break each rule in `State.rules` on purpose. The mutations never do, so nothing else
 // would notice if a rule were weakened or removed.
+import ./entry { Signature, Work }
 import ./lots { lot_of }
+import ./shop { run_of }
 
 const rusk = Seasoning { name: "Rusk", allergens: [:gluten] }
 const a_grinder = Grinder { details: GrinderDetails { name: "Bench", model: :bench } }
@@ -12,7 +14,19 @@ fn starting_state() -> State {
   for id in ["big", "small"] { db.grinders.insert(id, a_grinder) }
   for id in ["used", "unused"] { db.lots.insert(id, Lot { details: lot_of(id, :pork) }) }
   db.seasonings.insert("rusk", rusk)
+  db.entries.insert(1, entry_by("ann", 1, :run(run_of("Sausage", "used", 10))))
+  db.entries.insert(2, entry_by("ann", 2, :clean_down))
   db
+}
+
+fn entry_by(user_id: Str, place: Int, work: Work) -> Entry {
+  Entry {
+    grinder_id: "big",
+    place,
+    work,
+    note: "",
+    signed: Signature { user_id, at: Moment.epoch() },
+  }
 }
 
 // Returns whether the rules let this person make this edit.
@@ -37,7 +51,10 @@ test "only the head butcher changes a grinder, and nobody removes one" {
   expect not is_allowed("ruth", db => db.grinders.remove("small"))
 }
 
-test "a lot is never removed" {
+test "a lot is never removed, nor edited once it's in the log" {
+  beef = Lot { details: lot_of("B1", :beef) }
+  expect is_allowed("ann", db => db.lots.put("unused", beef))
+  expect not is_allowed("ruth", db => db.lots.put("used", beef))
   expect not is_allowed("ruth", db => db.lots.remove("unused"))
 }
 
@@ -61,4 +78,24 @@ test "a seasoning keeps its name and its allergens" {
 
   expect not is_allowed("ruth", db => db.seasonings.put("rusk", Seasoning { ..rusk, name: "Salt" }))
   expect not is_allowed("ruth", db => db.seasonings.remove("rusk"))
+}
+
+test "an entry is never removed or rewritten" {
+  expect not is_allowed("ruth", db => db.entries.remove(2))
+  expect not is_allowed(
+    each("ann", "ruth"),
+    db => db.entries.put(1, entry_by("ann", 1, :clean_down)),
+  )
+}
+
+test "an entry is signed by whoever saves it, as they do" {
+  entry = entry_by("ann", 3, :clean_down)
+  postdated = Entry { ..entry, signed: Signature { user_id: "ann", at: Moment.epoch() + 1h } }
+  expect is_allowed("ann", db => db.entries.put(3, entry))
+  expect not is_allowed("ruth", db => db.entries.put(3, entry))
+  expect not is_allowed("ann", db => db.entries.put(3, postdated))
+}
+
+test "a new entry goes at the end of the log" {
+  expect not is_allowed("ann", db => db.entries.put(each(0, 3), entry_by("ann", 0, :clean_down)))
 }

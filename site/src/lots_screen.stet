@@ -65,7 +65,9 @@ view LotButtons(lot: Lot, on.edit) {
   live code = lot.details.code
 
   <div class="row row-buttons">
-    <button class="small" aria-label="Edit {@code}" on.click={on.edit()}>"Edit"</button>
+    if not lot.is_logged {
+      <button class="small" aria-label="Edit {@code}" on.click={on.edit()}>"Edit"</button>
+    }
     status = if lot.is_used_up { "in stock" } else { "used up" }
     <button
       class="small"

@@ -1,0 +1,25 @@
+// Residues, sorted out for showing.
+import ./carryover { Residue }
+import ./state { State }
+import ./stock { Allergen, Species }
+
+pub data LotTag { key id: Text, code: Text, supplier: Text, is_queried: Bool }
+pub data Contents { species: List<Species>, lots: List<LotTag>, allergens: List<Allergen> }
+
+pub fn describe(db: State, residues: Set<Residue>) -> Contents {
+  var lots = List<LotTag>()
+  for residue in residues {
+    if residue is :lot(id) { lots.push(lot_tag(db, id)) }
+  }
+
+  Contents {
+    species: Species.all.filter(it => residues.has(:species(it))),
+    lots,
+    allergens: Allergen.all.filter(it => residues.has(:allergen(it))),
+  }
+}
+
+fn lot_tag(db: State, id: Str) -> LotTag {
+  lot = db.lots.get(id) else panic("a lot is never removed")
+  LotTag { id, code: lot.details.code, supplier: lot.details.supplier, is_queried: lot.is_queried }
+}

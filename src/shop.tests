@@ -1,0 +1,73 @@
+// A small shop for the scenes to work in, with nothing in its log.
+import calls { ExportCall, Seen }
+import server/scenarios { TestClient }
+import ./account { cutter, head_butcher }
+import ./block { CleaningStep }
+import ./contents { Contents }
+import ./entry { Meat, Run, Weight }
+import ./grinders
+import ./lots { lot_of }
+import ./panels { Carryover }
+import ./seasonings
+import ./state { GrinderDetails, Name }
+
+// Ruth is the head butcher, and Ann and Bo are cutters. The rest are ids.
+pub data Shop {
+  ruth: TestClient,
+  ann: TestClient,
+  bo: TestClient,
+  big: Text,
+  small: Text,
+  pork: Text,
+  beef: Text,
+  lamb: Text,
+  rusk: Text,
+  dijon: Text,
+}
+
+pub fn open_shop() -> Shop {
+  ruth = head_butcher()
+  Shop {
+    ruth: copy ruth,
+    ann: cutter("Ann"),
+    bo: cutter("Bo"),
+    big: ruth.send(Server.grinders.add(GrinderDetails { name: "Big", model: :mixer })),
+    small: ruth.send(Server.grinders.add(GrinderDetails { name: "Small", model: :bench })),
+    pork: ruth.send(Server.lots.book_in(lot_of("P1", :pork))),
+    beef: ruth.send(Server.lots.book_in(lot_of("B1", :beef))),
+    lamb: ruth.send(Server.lots.book_in(lot_of("L1", :lamb))),
+    rusk: ruth.send(Server.seasonings.add("Rusk", [:gluten])),
+    dijon: ruth.send(Server.seasonings.add("Dijon", [:mustard])),
+  }
+}
+
+pub fn run_of(product: Name, lot_id: Text, weight: Weight, seasoning_ids: List<Text> = []) -> Run {
+  Run { product, meats: [Meat { lot_id, weight }], seasoning_ids }
+}
+
+// What a form that was opened now would send.
+pub fn Shop.seen(self, grinder_id: Str) -> Seen<Carryover> {
+  Seen.of(@ann.send(Server.panels.one(grinder_id)).carryover)
+}
+
+pub fn clean_down(seen: Seen<Carryover>) -> ExportCall<Int> {
+  Server.block.log_clean_down(seen, CleaningStep.all, "")
+}
+
+// Ann logs a run.
+pub fn Shop.grind(self, grinder_id: Str, run: Run) {
+  _ = @ann.send(Server.block.log_run(@seen(grinder_id), run, ""))
+}
+
+// Bo logs a clean-down.
+pub fn Shop.clean(self, grinder_id: Str) { _ = @bo.send(clean_down(@seen(grinder_id))) }
+
+pub fn words_for(contents: Contents) -> Text {
+  species = contents.species.map(it => Text(it.label))
+  (species + contents.lots.map(it => it.code) + contents.allergens.map(it => Text(it.label))).join(
+    " "
+  )
+}
+
+// What a grinder's panel lists, as in "Pork P1 Gluten".
+pub fn Shop.held_by(self, grinder_id: Str) -> Text { words_for(@seen(grinder_id).value.contents) }
