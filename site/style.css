@@ -57,6 +57,24 @@ thead th, thead th button { text-transform: uppercase }
 .tags { display: inline-flex; flex-wrap: wrap; gap: 0.3rem; align-items: baseline }
 .tag { padding: 0 0.45rem; border: 1px solid var(--ink); font-size: 0.9rem; font-weight: 700; line-height: 1.5rem; overflow-wrap: break-word; print-color-adjust: exact }
 .tag.allergen { background: var(--caution); color: #1b1916; border-color: #1b1916 }
+.tag.lot { border-color: var(--muted-foreground); border-style: dashed; font-size: 0.85rem }
+.tag.queried { border: 1px solid #a3261c; background: #a3261c; color: #fff }
+
+/* A rubber stamp. */
+.stamp { flex: none; padding: 0.1rem 0.5rem; border: 3px double; color: var(--primary-text); font-size: 0.95rem; letter-spacing: 0.08em; rotate: -3deg }
+.stamp.clean { color: var(--clean) }
+.stamp.unused { color: var(--muted-foreground) }
+
+/* The key under a figure, and any other short list of facts. */
+.key { display: block; border-top: 2px solid var(--ink); counter-reset: callout }
+.key > div { display: grid; grid-template-columns: 7rem minmax(0, 1fr); align-items: baseline; padding-block: 0.45rem; border-bottom: 1px solid var(--border) }
+.key dt { color: var(--ink); font: 700 0.9rem var(--font-heading); text-transform: uppercase; letter-spacing: 0.04em }
+.key dd { overflow-wrap: anywhere }
+.key.numbered dt::before {
+  counter-increment: callout; content: counter(callout);
+  display: inline-block; width: 1.3rem; margin-inline-end: 0.35rem; border: 1.5px solid; border-radius: 50%;
+  line-height: 1.15rem; text-align: center; letter-spacing: 0;
+}
 
 /* A group of tick boxes. */
 .boxes { display: grid; grid-template-columns: repeat(auto-fill, minmax(9.5rem, 1fr)); gap: 0.4rem }

@@ -1,4 +1,7 @@
 // Small labels for what's in a batch or a grinder, which look the same on every screen.
+import locale
+import ../../src/contents { Contents, LotTag }
+import ../../src/entry { Kg }
 import ../../src/seasonings { Seasoning }
 import ../../src/stock { Allergen }
 
@@ -11,4 +14,38 @@ pub view AllergenTags(allergens: [Allergen]) {
 
 pub fn allergens_in(seasonings: [Seasoning]) -> List<Allergen> {
   Allergen.all.filter(allergen => seasonings.any(it => it.allergens.has(allergen)))
+}
+
+pub view LotCode(lot: LotTag) {
+  <span class="tag lot code" class.queried={lot.is_queried} title={lot.supplier}>
+    {lot.code}
+    if lot.is_queried { " queried" }
+  </span>
+}
+
+// Species, lots and allergens, each in a row. The numbers are those in a grinder's drawing.
+pub view ContentsKey(contents: Contents, is_numbered: Bool = false) {
+  <dl class="key" class.numbered={is_numbered}>
+    <div>
+      <dt>"Species"</dt>
+      <dd class="tags">
+        if contents.species.is_empty() { <span class="muted">"None"</span> }
+        for species in contents.species key species { <span class="tag">{species.label}</span> }
+      </dd>
+    </div>
+    <div>
+      <dt>"Lots"</dt>
+      <dd class="tags">
+        if contents.lots.is_empty() { <span class="muted">"None"</span> }
+        for lot in contents.lots { <LotCode lot={lot}/> }
+      </dd>
+    </div>
+    <div><dt>"Allergens"</dt><dd><AllergenTags allergens={contents.allergens}/></dd></div>
+  </dl>
+}
+
+pub fn kilos(weight: Kg) -> Text { "{locale.number(weight, decimals: 2)} kg" }
+
+pub fn day_and_time(at: Moment) -> Text {
+  "{locale.moment_date(at, :month_and_day)}, {locale.moment_time(at)}"
 }
