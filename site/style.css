@@ -10,6 +10,8 @@
   --ink: var(--foreground);
   --meat: light-dark(#e58f82, #a8483c);
   --caution: #f6ce3c;
+  --caution-paper: light-dark(#fff6d1, #3a3113);
+  --stop-paper: light-dark(#fde9e4, #43201b);
   --clean: light-dark(#1f6a43, #7fd1a2);
   --radius: 2px;
   --font-size: 16px;
@@ -82,6 +84,19 @@ thead th, thead th button { text-transform: uppercase }
 .boxes > label:has(:checked) { border-color: var(--ink); box-shadow: inset 0 0 0 1px var(--ink) }
 .boxes input { flex: none; margin: 0 }
 .boxes small { display: block; color: var(--muted-foreground) }
+.boxes.procedure { grid-template-columns: minmax(0, 1fr) }
+
+/* A boxed warning, under a strip of hazard tape. */
+.caution { display: grid; gap: 0.5rem; padding: 0 0.9rem 0.9rem; border: 2px solid var(--ink); background: var(--caution-paper) }
+.caution::before { content: ""; height: 0.55rem; margin: 0 -0.9rem 0.2rem; background: repeating-linear-gradient(-45deg, var(--caution) 0 9px, #1b1916 9px 18px) }
+.caution h3 { font-size: 1.05rem }
+.caution.changed { border-color: var(--primary); background: var(--stop-paper) }
+.caution.changed::before { background: repeating-linear-gradient(-45deg, #a3261c 0 9px, #fff 9px 18px) }
+.caution.changed button { background: var(--ink); color: var(--card); font-weight: 700 }
+
+/* A person's own entry changes the carryover just before they leave the form. */
+form[aria-busy=true] .caution.changed { display: none }
+.save { width: 100% }
 
 /* The front cover */
 .cover { display: grid; min-height: 100dvh; padding: 0 }

@@ -4,6 +4,7 @@ import calls { CallError }
 import site
 import ./layout { Cover, Layout }
 import ./account_screen
+import ./clean_down_screen
 import ./lots_screen
 import ./machines_screen
 import ./panels_screen

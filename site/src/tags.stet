@@ -49,3 +49,17 @@ pub fn kilos(weight: Kg) -> Text { "{locale.number(weight, decimals: 2)} kg" }
 pub fn day_and_time(at: Moment) -> Text {
   "{locale.moment_date(at, :month_and_day)}, {locale.moment_time(at)}"
 }
+
+// Species, lots and allergens in one line, with the allergens first.
+pub view ContentsTags(contents: Contents) {
+  <span class="tags">
+    if is_empty(contents) { <span class="muted">"Nothing"</span> }
+    for allergen in contents.allergens key allergen { <span class="tag allergen">{allergen.label}</span> }
+    for species in contents.species key species { <span class="tag">{species.label}</span> }
+    for lot in contents.lots { <LotCode lot={lot}/> }
+  </span>
+}
+
+pub fn is_empty(contents: Contents) -> Bool {
+  contents.species.is_empty() and contents.lots.is_empty() and contents.allergens.is_empty()
+}

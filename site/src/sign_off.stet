@@ -1,0 +1,50 @@
+// The end of a form at the block: the grinder's live carryover, and then the button that saves.
+import ../../src/contents { Contents }
+import ../../src/panels { Carryover }
+import ./panel { SinceCleanDown }
+import ./tags { ContentsKey, ContentsTags, kilos }
+
+// `seen` is the carryover that the form opened with, or that the person has since acknowledged.
+// The form sends that, so the server refuses it if a change hasn't reached this page yet.
+pub view SignOff(edit seen: Carryover, current: Carryover, save: Str, children: view()) {
+  live has_changed = @seen != current
+
+  <ContentsKey contents={current.contents}/>
+  <SinceCleanDown carryover={current}/>
+  if @has_changed {
+    <div class="caution changed" role="alert">
+      <h3>"Stop: the carryover has changed"</h3>
+      <Changes seen={@seen} current={current}/>
+      <button type="button" on.click={@seen = current}>"I've seen the change"</button>
+    </div>
+  }
+  children()
+  <button class="primary save" disabled={@has_changed}>{save}</button>
+}
+
+view Changes(seen: Carryover, current: Carryover) {
+  live added = beyond(current.contents, seen.contents)
+
+  if current.cleaned != seen.cleaned {
+    <p>"The last clean-down is no longer the one that you saw."</p>
+  } else {
+    for batch in seen.batches if not current.batches.has(batch) {
+      <p>"No. {batch.number}, {batch.product}, has been voided."</p>
+    }
+  }
+  for batch in current.batches if not seen.batches.has(batch) {
+    <p>"{batch.by} logged No. {batch.number}, {batch.product}, {kilos(batch.weight)}."</p>
+  }
+  if not tags.is_empty(@added) {
+    <div class="added"><strong>"New to you: "</strong><ContentsTags contents={@added}/></div>
+  }
+}
+
+// Returns the contents that aren't among those that are `known`.
+fn beyond(contents: Contents, known: Contents) -> Contents {
+  Contents {
+    species: contents.species.filter(it => not known.species.has(it)),
+    lots: contents.lots.filter(it => not known.lots.has(it)),
+    allergens: contents.allergens.filter(it => not known.allergens.has(it)),
+  }
+}
