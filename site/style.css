@@ -97,6 +97,8 @@ thead th, thead th button { text-transform: uppercase }
 /* A person's own entry changes the carryover just before they leave the form. */
 form[aria-busy=true] .caution.changed { display: none }
 .save { width: 100% }
+.run-form { --gap: 1.5rem }
+aside figure { width: 100%; max-width: 16rem; margin-inline: auto }
 
 /* The front cover */
 .cover { display: grid; min-height: 100dvh; padding: 0 }

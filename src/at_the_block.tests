@@ -1,8 +1,11 @@
 // These scenes use the forms that a cutter fills in at the block.
 import test_tabs { BrowserTab, css }
 import server/scenarios { wait }
+import ./lots { book_in_by_form }
 import ./main { play }
-import ./shop { open_shop, run_of }
+import ./shop { open_shop, run_of, Shop }
+import ./recipes
+import ./stock
 
 fn tick(tab: BrowserTab, labels: [Str]) {
   for label in labels { tab.click(label) }
@@ -37,5 +40,99 @@ test "a clean-down doesn't clear a run that its cleaner hasn't seen" with scenar
     tab.click("I've seen the change")
     tab.click("Save clean-down")
     expect shop.held_by(shop.big) == ""
+  })
+}
+
+// Bo fills in 5 kg of beef mince on the big grinder, and doesn't save it yet.
+fn start_mince(shop: Shop) -> BrowserTab {
+  tab = shop.bo.open_tab("/")
+  tab.click("Log a run on Big")
+  tab.type("Product", "Mince")
+  tab.type("Lot 1", shop.beef)
+  tab.type("Kilos of lot 1", "5")
+  tab
+}
+
+test "a cutter logs a recipe with two lots, one of them just delivered" with scenarios, test_tabs {
+  play(() => {
+    shop = open_shop()
+    shop.ruth.send(Server.recipes.add(stock.RecipeDetails {
+      name: "Sausage",
+      seasoning_ids: [shop.rusk],
+    }))
+
+    tab = start_mince(shop)
+    tab.type("Product", "sausage")
+    expect tab.is_visible("The recipe also takes: Rusk. Tick whatever went in.")
+    tab.click(css("[role=option]"))
+    expect tab.is_checked("Rusk") and tab.value("Product") == "Sausage"
+
+    tab.click("Book in a new delivery")
+    book_in_by_form(tab, "V1", :venison)
+    tab.click("Add another lot")
+    tab.type("Lot 2", "Venison, trim · V1 · Hill Farm")
+    tab.type("Kilos of lot 2", "0")
+    tab.click("Save run")
+    expect tab.is_visible("Enter a weight from 0.01 to 500 kg.")
+    tab.type("Kilos of lot 2", "1.25")
+    expect tab.is_visible("Total 6.25 kg")
+
+    tab.click("Save run")
+    expect tab.is_visible("Logged. Mark the tub No. 1.") and tab.is_visible("6.25 kg")
+    expect shop.held_by(shop.big) == "Beef Venison B1 V1 Gluten"
+  })
+}
+
+test "the second cutter has to see the changed carryover before saving" with scenarios, test_tabs {
+  play(() => {
+    shop = open_shop()
+    shop.grind(shop.big, run_of("Burger", shop.beef, 8, [shop.dijon]))
+    tab = start_mince(shop)
+    shop.grind(shop.small, run_of("Kofta", shop.lamb, 3))
+    wait(2s)
+    expect tab.is_enabled("Save run") and tab.texts(css(".picks-up .tag")) == ["Mustard"]
+
+    shop.grind(shop.big, run_of("Sausage", shop.pork, 10, [shop.rusk]))
+    wait(2s)
+    expect tab.is_visible("Ann logged No. 3, Sausage, 10.00 kg.") and tab.is_disabled("Save run")
+    expect tab.texts(css(".added .tag")) == ["Gluten", "Pork", "P1"]
+    expect tab.texts(css(".picks-up .tag")) == ["Gluten", "Mustard", "Pork"]
+    tab.press_in("Kilos of lot 1", "enter")
+    expect shop.seen(shop.big).value.batches.size == 2
+
+    tab.click("I've seen the change")
+    tab.click("Save run")
+    expect tab.is_visible("Logged. Mark the tub No. 4.")
+  })
+}
+
+test "a save that a colleague's overtakes is refused, and keeps its typing"
+    with scenarios, test_tabs {
+  play(() => {
+    shop = open_shop()
+    tab = start_mince(shop)
+    tab.set_network(:late_request(2s))
+    tab.click("Save run")
+    shop.grind(shop.big, run_of("Sausage", shop.pork, 10, [shop.rusk]))
+    tab.set_network(:ok)
+    wait(10s)
+    expect shop.held_by(shop.big) == "Pork P1 Gluten"
+    expect tab.has_text(css("form"), "The carryover had changed, so this wasn't saved.")
+    expect tab.is_disabled("Save run") and tab.value("Product") == "Mince"
+
+    tab.click("I've seen the change")
+    tab.click("Save run")
+    expect shop.held_by(shop.big) == "Beef Pork P1 B1 Gluten"
+  })
+}
+
+test "a run is logged once, whatever the network does" with scenarios, test_tabs {
+  play(() => {
+    shop = open_shop()
+    tab = start_mince(shop)
+    tab.set_network(each(:lost_request(1), :lost_reply(1), :repeat(5s)))
+    tab.click("Save run")
+    wait(45s)
+    expect shop.seen(shop.big).value.batches.size == 1 and tab.address() == "/"
   })
 }

@@ -38,6 +38,22 @@ fn label_text(details: LotDetails) -> Text {
   "{details.code} {details.supplier} {details.species.label} {details.cut}"
 }
 
+pub type Reach = recent | every_lot
+
+// What a run's form offers. A recent lot stays on offer once it's used up, since its last run may
+// not have been logged yet.
+export query choices(db: State, reach: Reach) -> List<Lot> {
+  var offered = List<Lot>()
+  for age, id in db.lots.all().reversed().keys() {
+    lot = find(db, id)
+    if reach is :every_lot or age < recent_lots or not lot.is_used_up { offered.push(lot) }
+  }
+
+  offered.sorted_by(lot => Int(lot.details.species))
+}
+
+const recent_lots = 20
+
 export mutation book_in(edit db: State, edit tx: Tx, details: LotDetails) -> Text {
   id = tx.new_id()
   check_is_new(db, id, details)

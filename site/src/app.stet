@@ -10,6 +10,7 @@ import ./machines_screen
 import ./panels_screen
 import ./people_screen
 import ./recipes_screen
+import ./run_screen
 import ./sign_in { SignInForm }
 import ./welcome_screen
 

@@ -9,10 +9,10 @@ import ./layout { Field, Heading, Shell }
 import ./sign_off { SignOff }
 
 table instruction(step: CleaningStep) -> (Str, Str) {
-  :strip => ("Strip", "Isolate the machine. Take off the ring, plate, knife, worm and barrel.")
-  :wash => ("Wash", "Scrub each part, and the tray or hopper, in hot water and detergent.")
+  :strip    => ("Strip", "Isolate the machine. Take off the ring, plate, knife, worm and barrel.")
+  :wash     => ("Wash", "Scrub each part, and the tray or hopper, in hot water and detergent.")
   :sanitise => ("Sanitise", "Rinse, and leave the sanitiser on for its full contact time.")
-  :inspect => ("Inspect", "Check the threads and the plate's holes. Air dry, and reassemble.")
+  :inspect  => ("Inspect", "Check the threads and the plate's holes. Air dry, and reassemble.")
 }
 
 view CleanDownScreen(id: Text) at "/grinders/{id}/clean-down" in Shell {
@@ -23,11 +23,16 @@ view CleanDownScreen(id: Text) at "/grinders/{id}/clean-down" in Shell {
   <Heading section="Procedure 1B" title="Clean down {@name}">
     <button on.click={router.push("/")}>"Cancel"</button>
   </Heading>
-  <form class="spread" key={id} on.submit={
-    number = await Server.block.log_clean_down(Seen.of(@seen), form)
-    toasts.show("Clean-down logged as No. {number}.", kind: :success)
-    router.push("/")
-  }>
+  <form
+    class="spread"
+    key={id}
+    on.submit={
+      // allow(unchecked-edit): Only the person changes `seen`, by pressing the button in SignOff.
+      number = await Server.block.log_clean_down(Seen.of(@seen), form)
+      toasts.show("Clean-down logged as No. {number}.", kind: :success)
+      router.push("/")
+    }
+  >
     <div class="stack">
       <figure class="card">
         <ExplodedHead/>
@@ -49,7 +54,9 @@ view CleanDownScreen(id: Text) at "/grinders/{id}/clean-down" in Shell {
       <h2>"What this will clear"</h2>
       <SignOff seen={edit @seen} current={@panel.carryover} save="Save clean-down">
         if not @panel.carryover.batches.is_empty() {
-          <p class="muted">"If any of these went through after you cleaned, clean it again first."</p>
+          <p class="muted">
+            "If any of these went through after you cleaned, clean it again first."
+          </p>
         }
       </SignOff>
     </aside>

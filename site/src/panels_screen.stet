@@ -11,11 +11,15 @@ view PanelsScreen() at "/" in Shell {
   if @all_panels.is_empty() {
     <div class="empty">
       <p>"There are no grinders yet."</p>
-      <HeadButcherOnly><a class="button" href="/machines">"Set up your machines"</a></HeadButcherOnly>
+      <HeadButcherOnly>
+        <a class="button" href="/machines">"Set up your machines"</a>
+      </HeadButcherOnly>
     </div>
   }
   <div class="plates">
-    for at, shown in @all_panels key shown.grinder.id { <GrinderCard shown={shown} figure={at + 1}/> }
+    for at, shown in @all_panels key shown.grinder.id {
+      <GrinderCard shown={shown} figure={at + 1}/>
+    }
   </div>
 }
 
@@ -31,9 +35,13 @@ view GrinderCard(shown: Panel, figure: Int) {
       if shown.grinder.is_retired {
         <span class="muted">"Retired"</span>
       } else {
-        <a class="button primary" href="/grinders/{@id}/run" aria-label="Log a run on {@name}">"Log a run"</a>
+        <a class="button primary" href="/grinders/{@id}/run" aria-label="Log a run on {@name}">
+          "Log a run"
+        </a>
       }
-      <a class="button" href="/grinders/{@id}/clean-down" aria-label="Log a clean-down of {@name}">"Log a clean-down"</a>
+      <a class="button" href="/grinders/{@id}/clean-down" aria-label="Log a clean-down of {@name}">
+        "Log a clean-down"
+      </a>
     </div>
   </article>
 }

@@ -54,7 +54,9 @@ pub fn day_and_time(at: Moment) -> Text {
 pub view ContentsTags(contents: Contents) {
   <span class="tags">
     if is_empty(contents) { <span class="muted">"Nothing"</span> }
-    for allergen in contents.allergens key allergen { <span class="tag allergen">{allergen.label}</span> }
+    for allergen in contents.allergens key allergen {
+      <span class="tag allergen">{allergen.label}</span>
+    }
     for species in contents.species key species { <span class="tag">{species.label}</span> }
     for lot in contents.lots { <LotCode lot={lot}/> }
   </span>

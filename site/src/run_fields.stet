@@ -1,0 +1,118 @@
+// The fields that describe a run.
+import editing { Draft }
+import icons
+import text_search
+import widgets/combobox
+import ../../src/entry { Kg, Meat, Run }
+import ../../src/lots { Lot }
+import ../../src/recipes { Recipe }
+import ../../src/seasonings { Seasoning }
+import ./recipe_forms { SeasoningBoxes }
+import ./tags { kilos }
+
+pub view RunFields(
+  edit run: Draft<Run>,
+  book: [Recipe],
+  stock: [Lot],
+  shelf: [Seasoning],
+  on.book_in,
+) {
+  <ProductField run={edit @run} book={book}/>
+  <fieldset class="meats">
+    <legend>"Meat"</legend>
+    for at, _meat in @run.meats key at {
+      <div class="meat">
+        <MeatFields meat={edit @run.meats[at]} position={at + 1} stock={stock}/>
+        if @run.meats.size > 1 {
+          <button
+            type="button"
+            class="ghost"
+            aria-label="Remove lot {at + 1}"
+            on.click={_ = @run.meats.remove(at)}
+          >
+            <icons.Icon name={icons.x}/>
+          </button>
+        }
+      </div>
+    }
+    <div class="row">
+      <button type="button" on.click={_ = @run.meats.add()}>"Add another lot"</button>
+      <button type="button" class="link" on.click={on.book_in()}>"Book in a new delivery"</button>
+      <output class="end number">
+        "Total {kilos(@run.meats.sum(meat => Kg(meat.weight.value() else return 0)))}"
+      </output>
+    </div>
+  </fieldset>
+  <SeasoningBoxes shelf={shelf} ids={edit @run.seasoning_ids}/>
+  <LeftOut
+    product={@run.product.text()}
+    ticked={@run.seasoning_ids.value() else []}
+    book={book}
+    shelf={shelf}
+  />
+}
+
+// Picking a recipe ticks its seasonings. Any other product can be typed.
+view ProductField(edit run: Draft<Run>, book: [Recipe]) {
+  live typed = @run.product.text()
+  live matches = book.filter(it => text_search.contains(it.details.name, @typed))
+
+  <div class="product">
+    <label for="product">"Product"</label>
+    <combobox.Combobox
+      id="product"
+      placeholder="Pick a recipe, or type a name"
+      text={@typed}
+      options={@matches}
+      no_options=""
+      form-part={edit @run.product}
+      on.input={editing.enter(edit @run.product, value)}
+      on.pick={
+        @run.product.set(value.details.name)
+        @run.seasoning_ids.set(value.details.seasoning_ids)
+      }
+    >
+      view row(recipe) { {recipe.details.name} }
+    </combobox.Combobox>
+  </div>
+}
+
+view MeatFields(edit meat: Draft<Meat>, position: Int, stock: [Lot]) {
+  <div class="lot">
+    <select aria-label="Lot {position}" value={edit @meat.lot_id} required>
+      <option value="">"Choose a supplier lot…"</option>
+      for lot in stock if not lot.is_used_up { <option value={lot.id}>{label_of(lot)}</option> }
+      for lot in stock if lot.is_used_up {
+        <option value={lot.id}>"{label_of(lot)} (used up)"</option>
+      }
+    </select>
+  </div>
+  <div class="weight">
+    <input
+      aria-label="Kilos of lot {position}"
+      placeholder="kg"
+      inputmode="decimal"
+      value={edit @meat.weight}
+      required
+    />
+  </div>
+}
+
+fn label_of(lot: Lot) -> Text {
+  (details, flag) = (lot.details, if lot.is_queried { " · QUERIED" } else { "" })
+  "{details.species.label}, {details.cut} · {details.code} · {details.supplier}{flag}"
+}
+
+// Someone who types a recipe's name in full gets no ticks, and an allergen could go unlogged.
+view LeftOut(product: Str, ticked: [Text], book: [Recipe], shelf: [Seasoning]) {
+  recipe = book.first_where(
+    it => text_search.fold(it.details.name.trim()) == text_search.fold(product.trim())
+  ) else return
+  missing = shelf.filter(it => recipe.details.seasoning_ids.has(it.id) and not ticked.has(it.id))
+
+  if not missing.is_empty() {
+    <p class="alert warning" role="status">
+      "The recipe also takes: {missing.map(it => it.name).join(", ")}. Tick whatever went in."
+    </p>
+  }
+}
