@@ -54,6 +54,11 @@ figcaption { font: italic 0.9rem Georgia, "Liberation Serif", serif; text-align:
 table { --row-background: var(--card); background: var(--card) }
 thead th { background: var(--card); border-bottom: 2px solid var(--ink); color: var(--ink); font: 700 0.9rem var(--font-heading); letter-spacing: 0.06em }
 thead th, thead th button { text-transform: uppercase }
+.when small { display: block; color: var(--muted-foreground) }
+.entry .code { color: var(--primary-text); white-space: pre }
+.entry .what { font-weight: 700 }
+tr:has(.clean-down) { --row-background: color-mix(in srgb, var(--clean) 12%, var(--card)) }
+.clean-down .what, .clean-down .code { color: var(--clean) }
 
 /* Tags */
 .tags { display: inline-flex; flex-wrap: wrap; gap: 0.3rem; align-items: baseline }
@@ -72,6 +77,7 @@ thead th, thead th button { text-transform: uppercase }
 .key > div { display: grid; grid-template-columns: 7rem minmax(0, 1fr); align-items: baseline; padding-block: 0.45rem; border-bottom: 1px solid var(--border) }
 .key dt { color: var(--ink); font: 700 0.9rem var(--font-heading); text-transform: uppercase; letter-spacing: 0.04em }
 .key dd { overflow-wrap: anywhere }
+.key.facts > div { grid-template-columns: min(11rem, 32%) minmax(0, 1fr); padding-block: 0.7rem }
 .key.numbered dt::before {
   counter-increment: callout; content: counter(callout);
   display: inline-block; width: 1.3rem; margin-inline-end: 0.35rem; border: 1.5px solid; border-radius: 50%;

@@ -30,11 +30,13 @@ pub fn find(db: State, id: Str) -> Lot {
 export query list(db: State, query: Query) -> ServerPage<Lot> {
   words = query.search_words()
   var found = db.lots.all().reversed().keys().map(id => find(db, id))
-  found.retain(lot => words.all(word => text_search.contains(label_text(lot.details), word)))
+  found.retain(lot => words.all(word => text_search.contains(label_text(db, lot.id), word)))
   query.page_of(found)
 }
 
-fn label_text(details: LotDetails) -> Text {
+// The words by which a search finds a lot.
+pub fn label_text(db: State, id: Str) -> Text {
+  details = saved_lot(db, id).details
   "{details.code} {details.supplier} {details.species.label} {details.cut}"
 }
 

@@ -21,8 +21,13 @@ pub data Carryover { grinder_id: Text, cleaned: Signed?, batches: List<Batch>, c
 pub data Panel { grinder: Grinder, carryover: Carryover }
 
 pub fn carryover_of(db: State, grinder_id: Text) -> Carryover {
+  carryover_at(db, grinder_id, db.next_number())
+}
+
+// Returns the carryover as it was just before a place in the log.
+pub fn carryover_at(db: State, grinder_id: Text, place: Int) -> Carryover {
   var cleaned: Signed? = none, batches = List<Batch>()
-  for found in history.leading_up_to(db, grinder_id, db.next_number()) {
+  for found in history.leading_up_to(db, grinder_id, place) {
     signed = Signed(db, found.entry.signed)
     match found.entry.work {
       :clean_down => cleaned = signed
@@ -35,7 +40,7 @@ pub fn carryover_of(db: State, grinder_id: Text) -> Carryover {
     }
   }
 
-  residues = history.carried_to(db, grinder_id, db.next_number())
+  residues = history.carried_to(db, grinder_id, place)
   Carryover { grinder_id, cleaned, batches, contents: contents.describe(db, residues) }
 }
 

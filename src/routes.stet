@@ -4,6 +4,7 @@ import server/http
 import ./account
 import ./block
 import ./grinders
+import ./logbook
 import ./lots
 import ./panels
 import ./people
@@ -22,6 +23,7 @@ pub fn add(edit router: backend.Router) {
   account.add_routes(edit router)
   block.add_routes(edit router)
   grinders.add_routes(edit router)
+  logbook.add_routes(edit router)
   lots.add_routes(edit router)
   panels.add_routes(edit router)
   people.add_routes(edit router)

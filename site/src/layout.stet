@@ -32,6 +32,7 @@ pub view Shell(children: view()) in Layout {
       <a class="brand" href="/">"Grinder Log"</a>
       <nav>
         <NavLink to="" icon={icons.gauge}>"Carryover"</NavLink>
+        <NavLink to="log" icon={icons.clipboard_list}>"Log"</NavLink>
         <NavLink to="lots" icon={icons.tag}>"Lots"</NavLink>
         <NavLink to="recipes" icon={icons.book_open}>"Recipes"</NavLink>
         if @me.role is :head_butcher {

@@ -1,0 +1,64 @@
+// One entry in full. For a run, that's the batch's record.
+import locale
+import ../../src/logbook { Line, RunSheet }
+import ./layout { Heading, Shell }
+import ./log_screen { title_of }
+import ./panel { SinceCleanDown }
+import ./tags { AllergenTags, ContentsKey, ContentsTags, kilos }
+
+view EntryScreen(number: Int) at "/log/{number}" in Shell {
+  live sheet = await Server.logbook.sheet(number)
+  live line = @sheet.line
+
+  <Heading section="Entry No. {number}" title={title_of(@line)}>
+    <button on.click={Window.print()}>"Print"</button>
+  </Heading>
+  <div class="spread">
+    <Facts line={@line}/>
+    <aside class="card stack">
+      <h2>"In the grinder before it"</h2>
+      <ContentsKey contents={@sheet.before.contents}/>
+      <SinceCleanDown carryover={@sheet.before}/>
+    </aside>
+  </div>
+}
+
+view Facts(line: Line) {
+  <dl class="key facts">
+    <div><dt>"Grinder"</dt><dd>{line.grinder.details.name}</dd></div>
+    <div><dt>"Logged"</dt><dd>"{locale.date_time(line.signed.at)} by {line.signed.by}"</dd></div>
+    if line.run is some(run) { <RunFacts run={run}/> }
+    if not line.note.is_blank() { <div><dt>"Note"</dt><dd>{line.note}</dd></div> }
+  </dl>
+}
+
+view RunFacts(run: RunSheet) {
+  <div>
+    <dt>"Meat"</dt>
+    <dd>
+      for meat in run.meats key meat.lot.id {
+        lot = meat.lot.details
+        <p>
+          "{kilos(meat.weight)} of {lot.species.name} {lot.cut}, {lot.supplier} lot "
+          <span class="code">{lot.code}</span>
+          if meat.lot.is_queried { " " <span class="badge danger">"Queried"</span> }
+        </p>
+      }
+    </dd>
+  </div>
+  <div><dt>"Weight"</dt><dd>{kilos(run.weight)}</dd></div>
+  <div>
+    <dt>"Seasonings"</dt>
+    <dd>
+      if run.seasonings.is_empty() {
+        "None"
+      } else {
+        {run.seasonings.map(it => it.name).join(", ")}
+      }
+    </dd>
+  </div>
+  <div><dt>"Allergens"</dt><dd><AllergenTags allergens={run.own.allergens}/></dd></div>
+  <div>
+    <dt>"May also contain"</dt><dd class="picked-up"><ContentsTags contents={run.picked_up}/></dd>
+  </div>
+}

@@ -1,0 +1,100 @@
+// The log, as people read it.
+import calls
+import fields
+import text_search
+import extra/data_table { Query, ServerPage }
+import ./carryover
+import ./contents { Contents }
+import ./entry { Entry, Kg, Run, Weight }
+import ./grinders { Grinder }
+import ./history
+import ./lots { Lot }
+import ./panels { Signed }
+import ./seasonings { Seasoning }
+import ./state { State }
+
+pub data Portion { lot: Lot, weight: Weight }
+
+// `picked_up` is what was carried into the batch, apart from what's among its `own` contents.
+pub data RunSheet {
+  product: Text,
+  weight: Kg,
+  meats: List<Portion>,
+  seasonings: List<Seasoning>,
+  own: Contents,
+  picked_up: Contents,
+}
+
+// `run` is none for a clean-down.
+pub data Line { key number: Int, grinder: Grinder, signed: Signed, note: Text, run: RunSheet? }
+
+pub Line is fields.Fields
+
+pub fn find(db: State, number: Int) -> Entry {
+  db.entries.get(number) else fail calls.not_found("There's no entry with that number.")
+}
+
+pub fn line_of(db: State, number: Int) -> Line {
+  entry = find(db, number)
+  Line {
+    number,
+    grinder: grinders.find(db, entry.grinder_id),
+    signed: Signed(db, entry.signed),
+    note: entry.note,
+    run: if entry.work is :run(run) { sheet_of(db, entry, run) } else { none },
+  }
+}
+
+fn sheet_of(db: State, entry: Entry, run: Run) -> RunSheet {
+  own = Set.of(history.residues_of(db, run))
+  carried = history.carried_to(db, entry.grinder_id, entry.place)
+  RunSheet {
+    product: run.product,
+    weight: run.weight(),
+    meats: run.meats.map(meat => Portion { lot: lots.find(db, meat.lot_id), weight: meat.weight }),
+    seasonings: run.seasoning_ids.map(id => seasonings.find(db, id)),
+    own: contents.describe(db, own),
+    picked_up: contents.describe(db, carryover.without(carried, own)),
+  }
+}
+
+// An entry, and the grinder's carryover just before it.
+pub data Sheet { line: Line, before: panels.Carryover }
+
+export query sheet(db: State, number: Int) -> Sheet {
+  entry = find(db, number)
+  Sheet {
+    line: line_of(db, number),
+    before: panels.carryover_at(db, entry.grinder_id, entry.place),
+  }
+}
+
+// Gives the newest first.
+export query list(db: State, query: Query) -> ServerPage<Line> {
+  (words, grinder_ids) = (query.search_words(), query.filter_values("grinder_id"))
+  var numbers = List<Int>()
+  for row in db.entries.all().reversed() {
+    if not grinder_ids.is_empty() and not grinder_ids.has(row.value().grinder_id) { continue }
+    if words.is_empty() or has_words(db, row.key(), row.value(), words) { numbers.push(row.key()) }
+  }
+
+  page = query.page_of(numbers)
+  ServerPage {
+    rows: page.rows.map(number => line_of(db, number)),
+    total: page.total,
+    query: page.query,
+  }
+}
+
+fn has_words(db: State, number: Int, entry: Entry, words: [Text]) -> Bool {
+  var text: Text = "{number} {db.name_of(entry.signed.user_id)} {entry.note} "
+  match entry.work {
+    :clean_down => text.add("full clean-down")
+    :run(run) => {
+      text.add(run.product)
+      for meat in run.meats { text.add(" {lots.label_text(db, meat.lot_id)}") }
+    }
+  }
+
+  words.all(word => text_search.contains(text, word))
+}

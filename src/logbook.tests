@@ -1,0 +1,62 @@
+import test_tabs { css }
+import server/scenarios
+import ./main { play }
+import ./shop { open_shop, run_of, Shop }
+
+// Logs entries 1 to 6.
+pub fn a_mornings_work() -> Shop {
+  shop = open_shop()
+  shop.grind(shop.big, run_of("Sausage", shop.pork, 10.5, [shop.rusk]))
+  shop.grind(shop.small, run_of("Kofta", shop.lamb, 3))
+  shop.grind(shop.big, run_of("Mince", shop.beef, 5.25))
+  shop.clean(shop.big)
+  shop.grind(shop.big, run_of("Burger", shop.beef, 8, [shop.dijon]))
+  shop.grind(shop.big, run_of("Mince", shop.beef, 2))
+  shop
+}
+
+test "the log lists every entry, with what each batch picked up" with scenarios, test_tabs {
+  play(() => {
+    tab = a_mornings_work().bo.open_tab("/log")
+    expect tab.texts(css(".entry")) == [
+      "No. 6 Mince",
+      "No. 5 Burger",
+      "No. 4 Full clean-down",
+      "No. 3 Mince",
+      "No. 2 Kofta",
+      "No. 1 Sausage",
+    ]
+    expect tab.texts(css(".weight")) == ["2.00 kg", "8.00 kg", "5.25 kg", "3.00 kg", "10.50 kg"]
+    expect tab.texts(css(".picked-up .tags > *"))
+      == ["Mustard", "Nothing", "Gluten", "Pork", "P1", "Nothing", "Nothing"]
+  })
+}
+
+test "the log can be searched, filtered and paged" with scenarios, test_tabs {
+  play(() => {
+    shop = a_mornings_work()
+    expect shop.bo.open_tab("/log?search=p1").texts(css(".what")) == ["Sausage"]
+    expect shop.bo.open_tab("/log?search=bo").texts(css(".what")) == ["Full clean-down"]
+    expect shop.bo.open_tab("/log?filter=grinder_id:{shop.small}").texts(css(".what")) == ["Kofta"]
+    second = shop.bo.send(Server.logbook.list(Query { page: 2, page_size: 4 }))
+    expect second.total == 6 and second.rows.map(it => it.number) == [2, 1]
+  })
+}
+
+test "a batch's record keeps its carryover after the grinder is cleaned" with scenarios, test_tabs {
+  play(() => {
+    tab = a_mornings_work().bo.open_tab("/log/3")
+    expect tab.texts(css(".facts dd"))[..6] == [
+      "Big",
+      "Mar 1, 2027, 9:00 AM by Ann",
+      "5.25 kg of beef trim, Hill Farm lot B1",
+      "5.25 kg",
+      "None",
+      "None",
+    ]
+    expect tab.texts(css(".picked-up .tag")) == ["Gluten", "Pork", "P1"]
+    expect tab.texts(css("aside li a")) == ["No. 1"]
+    tab.visit("/log/99")
+    expect tab.is_visible("There's no entry with that number.")
+  })
+}
