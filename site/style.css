@@ -106,6 +106,16 @@ form[aria-busy=true] .caution.changed { display: none }
 .run-form { --gap: 1.5rem }
 aside figure { width: 100%; max-width: 16rem; margin-inline: auto }
 
+/* A voided entry is ruled through in red, thinly enough to be read. */
+.voided .what, tr:has(.voided) :is(.weight, .tag) { text-decoration: line-through 1px var(--primary-text) }
+tr:has(.voided) { --row-background: var(--background) }
+tr:has(.voided) .tag { background: none; color: var(--muted-foreground); border-color: var(--muted-foreground) }
+.void-notice { display: flex; gap: 1.25rem; align-items: center; padding: 1rem; border: 2px solid var(--primary); background: var(--stop-paper); overflow-wrap: anywhere }
+.void-notice .stamp { font-size: 1.8rem; border-width: 5px; rotate: -8deg }
+.retraces { margin: 0; padding: 0; list-style: none }
+.retraces li { display: grid; gap: 0.3rem; margin: 0 0 0.75rem; padding-inline-start: 0.75rem; border-inline-start: 3px solid var(--primary) }
+.retraces li > a { font-weight: 700 }
+
 /* The front cover */
 .cover { display: grid; min-height: 100dvh; padding: 0 }
 .cover-front {

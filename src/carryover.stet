@@ -70,17 +70,6 @@ spec fn exposure_at(steps: [Step], at: Int, residue: Residue) -> Exposure {
   if step is :run(_) and is_carried_to(steps, at, residue) { :followed } else { :clear }
 }
 
-pub fn without(residues: Set<Residue>, others: Set<Residue>) -> Set<Residue> {
-  claim every it: Residue { result.has(it) == (residues.has(it) and not others.has(it)) }
-
-  var rest = Set<Residue>()
-  for residue in residues {
-    if not others.has(residue) { _ = rest.add(residue) }
-  }
-
-  rest
-}
-
 // ## What must never happen
 
 // Nothing drops off a grinder's panel unless the grinder is cleaned down.

@@ -3,13 +3,13 @@ import calls
 import fields
 import text_search
 import extra/data_table { Query, ServerPage }
-import ./carryover
 import ./contents { Contents }
 import ./entry { Entry, Kg, Run, Weight }
 import ./grinders { Grinder }
 import ./history
 import ./lots { Lot }
 import ./panels { Signed }
+import ./retrace { Retraced }
 import ./seasonings { Seasoning }
 import ./state { State }
 
@@ -25,8 +25,17 @@ pub data RunSheet {
   picked_up: Contents,
 }
 
+pub data Voided { signed: Signed, reason: Text }
+
 // `run` is none for a clean-down.
-pub data Line { key number: Int, grinder: Grinder, signed: Signed, note: Text, run: RunSheet? }
+pub data Line {
+  key number: Int,
+  grinder: Grinder,
+  signed: Signed,
+  note: Text,
+  run: RunSheet?,
+  voided: Voided?,
+}
 
 pub Line is fields.Fields
 
@@ -42,30 +51,30 @@ pub fn line_of(db: State, number: Int) -> Line {
     signed: Signed(db, entry.signed),
     note: entry.note,
     run: if entry.work is :run(run) { sheet_of(db, entry, run) } else { none },
+    voided: entry.void.map(void => Voided { signed: Signed(db, void.signed), reason: void.reason }),
   }
 }
 
 fn sheet_of(db: State, entry: Entry, run: Run) -> RunSheet {
-  own = Set.of(history.residues_of(db, run))
-  carried = history.carried_to(db, entry.grinder_id, entry.place)
   RunSheet {
     product: run.product,
     weight: run.weight(),
     meats: run.meats.map(meat => Portion { lot: lots.find(db, meat.lot_id), weight: meat.weight }),
     seasonings: run.seasoning_ids.map(id => seasonings.find(db, id)),
-    own: contents.describe(db, own),
-    picked_up: contents.describe(db, carryover.without(carried, own)),
+    own: contents.describe(db, Set.of(history.residues_of(db, run))),
+    picked_up: contents.describe(db, history.picked_up_by(db, entry)),
   }
 }
 
 // An entry, and the grinder's carryover just before it.
-pub data Sheet { line: Line, before: panels.Carryover }
+pub data Sheet { line: Line, before: panels.Carryover, retraces: List<Retraced> }
 
 export query sheet(db: State, number: Int) -> Sheet {
   entry = find(db, number)
   Sheet {
     line: line_of(db, number),
     before: panels.carryover_at(db, entry.grinder_id, entry.place),
+    retraces: retrace.involving(db, number),
   }
 }
 

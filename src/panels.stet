@@ -28,6 +28,7 @@ pub fn carryover_of(db: State, grinder_id: Text) -> Carryover {
 pub fn carryover_at(db: State, grinder_id: Text, place: Int) -> Carryover {
   var cleaned: Signed? = none, batches = List<Batch>()
   for found in history.leading_up_to(db, grinder_id, place) {
+    if found.entry.void is not none { continue }
     signed = Signed(db, found.entry.signed)
     match found.entry.work {
       :clean_down => cleaned = signed

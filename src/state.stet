@@ -3,7 +3,7 @@
 import server/members
 import server/saved_state
 import server/store
-import ./entry { Entry, EntryIndexes }
+import ./entry { Entry, EntryIndexes, Retrace, RetraceIndexes }
 import ./roles { Role }
 import ./stock { Lot, LotIndexes, Recipe, Seasoning }
 
@@ -27,7 +27,8 @@ pub type State {
   pub lots: store.Table<Text, Lot, store.InMemory, LotIndexes> = store.Table(),
   pub seasonings: store.Table<Text, Seasoning> = store.Table(),
   pub recipes: store.Table<Text, Recipe> = store.Table(),
-  pub entries: store.Table<Int, Entry, store.InMemory, EntryIndexes> = store.Table(),  // by number
+  pub entries: store.Table<Int, Entry, store.InMemory, EntryIndexes> = store.Table(),
+  pub retraces: store.Table<Text, Retrace, store.InMemory, RetraceIndexes> = store.Table(),
 }
 
 pub State is store.Tables
@@ -55,7 +56,7 @@ pub State is saved_state.Stored {
   // nothing is saved. To add a rule, copy one of these, and test it in state.tests.
   fn rules(before: State, after: State, edit tx: saved_state.Tx) {
     // A new table won't compile until it's listed here. Give it a rule, or write `name: _`.
-    State { names, grinders, lots, seasonings, recipes, entries } = after
+    State { names, grinders, lots, seasonings, recipes, entries, retraces } = after
 
     is_head_butcher = tx.role >= Role.head_butcher.rank()
 
@@ -98,9 +99,28 @@ pub State is saved_state.Stored {
     kept_allergens = tx.keeps_rule("a seasoning keeps its name and its allergens", allergens_stay)
     proved require kept_allergens
 
-    log_stays = entries.all_old_rows(before.entries, _ => false)
-    kept_log = tx.keeps_rule("an entry is never removed or rewritten", log_stays)
+    log_stays = entries.all_changes(before.entries, (_, old_entry, new_entry) => {
+      was = old_entry else return true
+      new_entry is some(now) and (now == was or Entry { ..now, void: none } == was)
+    })
+
+    kept_log = tx.keeps_rule("an entry is never removed, rewritten or unvoided", log_stays)
     proved require kept_log
+
+    head_voids = entries.all_new_values(
+      before.entries,
+      it => it.void,
+      void => {
+        signed = void?.signed else return true
+        is_head_butcher and signed.user_id == tx.user_id and signed.at == tx.now
+      },
+    )
+    kept_voids = tx.keeps_rule("only the head butcher voids an entry, and signs for it", head_voids)
+    proved require kept_voids
+
+    retraces_stay = retraces.all_old_rows(before.retraces, _ => false)
+    kept_retraces = tx.keeps_rule("the record of a retrace is never changed", retraces_stay)
+    proved require kept_retraces
 
     is_signed = entries.all_new_values(
       before.entries,

@@ -1,6 +1,6 @@
 // These tests break each rule in `State.rules` on purpose. The mutations never do, so nothing else
 // would notice if a rule were weakened or removed.
-import ./entry { Signature, Work }
+import ./entry { Change, Signature, Void, Work }
 import ./lots { lot_of }
 import ./shop { run_of }
 
@@ -15,7 +15,9 @@ fn starting_state() -> State {
   for id in ["used", "unused"] { db.lots.insert(id, Lot { details: lot_of(id, :pork) }) }
   db.seasonings.insert("rusk", rusk)
   db.entries.insert(1, entry_by("ann", 1, :run(run_of("Sausage", "used", 10))))
-  db.entries.insert(2, entry_by("ann", 2, :clean_down))
+  db.entries.insert(2, Entry { ..entry_by("ann", 2, :clean_down), void: void_by("ruth") })
+  change = Change { batch: 1, gained: [], lost: [] }
+  db.retraces.insert("first", Retrace { cause: 2, at: Moment.epoch(), change })
   db
 }
 
@@ -27,6 +29,14 @@ fn entry_by(user_id: Str, place: Int, work: Work) -> Entry {
     note: "",
     signed: Signature { user_id, at: Moment.epoch() },
   }
+}
+
+fn void_by(user_id: Str) -> Void {
+  Void { signed: Signature { user_id, at: Moment.epoch() }, reason: "A slip" }
+}
+
+fn set_void(edit db: State, number: Int, void: Void?) {
+  _ = db.entries.update(number, entry => { entry.void = copy void })
 }
 
 // Returns whether the rules let this person make this edit.
@@ -80,7 +90,13 @@ test "a seasoning keeps its name and its allergens" {
   expect not is_allowed("ruth", db => db.seasonings.remove("rusk"))
 }
 
-test "an entry is never removed or rewritten" {
+test "an entry is never removed, rewritten or unvoided" {
+  expect not is_allowed("ruth", db => set_void(edit db, 2, none))
+  expect not is_allowed("ruth", db => set_void(edit db, 2, Void {
+    ..void_by("ruth"),
+    reason: "No",
+  }))
+
   expect not is_allowed("ruth", db => db.entries.remove(2))
   expect not is_allowed(
     each("ann", "ruth"),
@@ -98,4 +114,14 @@ test "an entry is signed by whoever saves it, as they do" {
 
 test "a new entry goes at the end of the log" {
   expect not is_allowed("ann", db => db.entries.put(each(0, 3), entry_by("ann", 0, :clean_down)))
+}
+
+test "only the head butcher voids an entry, and signs for it" {
+  expect is_allowed("ruth", db => set_void(edit db, 1, void_by("ruth")))
+  expect not is_allowed("ruth", db => set_void(edit db, 1, void_by("ann")))
+  expect not is_allowed("ann", db => set_void(edit db, 1, void_by(each("ann", "ruth"))))
+}
+
+test "the record of a retrace is never changed" {
+  expect not is_allowed("ruth", db => db.retraces.remove("first"))
 }

@@ -1,20 +1,35 @@
 // One entry in full. For a run, that's the batch's record.
 import locale
-import ../../src/logbook { Line, RunSheet }
-import ./layout { Heading, Shell }
+import ../../src/logbook { Line, RunSheet, Voided }
+import ../../src/retrace { Retraced }
+import ./layout { HeadButcherOnly, Heading, Shell }
 import ./log_screen { title_of }
 import ./panel { SinceCleanDown }
 import ./tags { AllergenTags, ContentsKey, ContentsTags, kilos }
+import ./void_dialog { BatchChange, VoidDialog }
 
 view EntryScreen(number: Int) at "/log/{number}" in Shell {
   live sheet = await Server.logbook.sheet(number)
   live line = @sheet.line
+  var is_voiding = false
 
   <Heading section="Entry No. {number}" title={title_of(@line)}>
     <button on.click={Window.print()}>"Print"</button>
+    <HeadButcherOnly>
+      if @line.voided is none {
+        <button class="danger" on.click={@is_voiding = true}>"Void"</button>
+      }
+    </HeadButcherOnly>
   </Heading>
+  if @is_voiding {
+    <VoidDialog line={@line} on.close={@is_voiding = false}/>
+  }
+  if @line.voided is some(voided) { <VoidNotice voided={voided}/> }
   <div class="spread">
-    <Facts line={@line}/>
+    <div class="stack">
+      <Facts line={@line}/>
+      if not @sheet.retraces.is_empty() { <Retraces retraces={@sheet.retraces}/> }
+    </div>
     <aside class="card stack">
       <h2>"In the grinder before it"</h2>
       <ContentsKey contents={@sheet.before.contents}/>
@@ -61,4 +76,31 @@ view RunFacts(run: RunSheet) {
   <div>
     <dt>"May also contain"</dt><dd class="picked-up"><ContentsTags contents={run.picked_up}/></dd>
   </div>
+}
+
+view VoidNotice(voided: Voided) {
+  <div class="void-notice">
+    <span class="stamp">"Void"</span>
+    <div>
+      <strong>{voided.reason}</strong>
+      <p>
+        "{voided.signed.by} voided this on {locale.date_time(voided.signed.at)}. It no longer counts."
+      </p>
+    </div>
+  </div>
+}
+
+view Retraces(retraces: [Retraced]) {
+  <h2>"Retraced"</h2>
+  <ul class="retraces">
+    for at, retraced in retraces key at {
+      <li>
+        <BatchChange batch={retraced.batch}/>
+        <small class="muted">
+          "{locale.date_time(retraced.at)}, because of "
+          <a href="/log/{retraced.cause}">"No. {retraced.cause}"</a>
+        </small>
+      </li>
+    }
+  </ul>
 }

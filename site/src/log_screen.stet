@@ -74,9 +74,15 @@ pub view LineCell(line: Line, field: Str) {
 }
 
 view EntryLink(line: Line) {
-  <a class="row-link entry" class.clean-down={line.run is none} href="/log/{line.number}">
+  <a
+    class="row-link entry"
+    class.clean-down={line.run is none}
+    class.voided={line.voided is not none}
+    href="/log/{line.number}"
+  >
     <span class="code">"No. {line.number} "</span>
     <span class="what">{title_of(line)}</span>
+    if line.voided is not none { " " <span class="badge danger">"Void"</span> }
   </a>
 }
 

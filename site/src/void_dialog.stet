@@ -1,0 +1,61 @@
+// Where the head butcher sees what a void would change, and gives their reason.
+import calls
+import widgets/dialog
+import ../../src/logbook { Line }
+import ../../src/retrace { ChangedBatch }
+import ../../src/voiding { Preview }
+import ./layout { Field, FormButtons }
+import ./tags { ContentsTags }
+
+pub view VoidDialog(line: Line, on.close) {
+  live preview = Server.voiding.preview(line.number)
+
+  <dialog.Dialog aria-label="Void No. {line.number}" on.close={on.close()}>
+    if @preview is some(preview) {
+      <VoidForm line={line} preview={preview} on.close={on.close()}/>
+    } else {
+      <p>{@preview.failure?.message else "Retracing…"}</p>
+    }
+  </dialog.Dialog>
+}
+
+view VoidForm(line: Line, preview: Preview, on.close) {
+  live decision = calls.deciding_on(preview)
+
+  <form
+    on.submit={
+      await Server.voiding.void(@decision.seen, form)
+      on.close()
+    }
+  >
+    <h2>"Void No. {line.number}?"</h2>
+    <p>
+      if line.run is none {
+        "This says that the grinder wasn't fully cleaned, so whatever was in it carries on. "
+      } else {
+        "This says that the meat never went through, so nothing carries over from it. "
+      }
+      "The entry stays in the log, struck through."
+    </p>
+    if preview.batches.is_empty() {
+      <p class="muted">"No batch that's been logged so far is affected."</p>
+    } else {
+      <h3>"{preview.batches.size.with_noun("batch", "batches")} will be retraced"</h3>
+      <ul class="retraces">
+        for batch in preview.batches key batch.number { <li><BatchChange batch={batch}/></li> }
+      </ul>
+    }
+    <Field label="Reason" name="reason" required autocomplete="off"/>
+    <FormButtons save="Void it" on.cancel={on.close()}/>
+  </form>
+}
+
+pub view BatchChange(batch: ChangedBatch) {
+  <a href="/log/{batch.number}">"No. {batch.number} {batch.product}"</a>
+  if not tags.is_empty(batch.gained) {
+    <p class="gained">"Now picks up " <ContentsTags contents={batch.gained}/></p>
+  }
+  if not tags.is_empty(batch.lost) {
+    <p class="lost">"No longer picks up " <ContentsTags contents={batch.lost}/></p>
+  }
+}

@@ -1,0 +1,98 @@
+import tasks
+import test_tabs { css }
+import server/scenarios { kill, start }
+import ./logbook { a_mornings_work }
+import ./main { play }
+import ./shop { run_of, Shop }
+
+pub fn void_call(shop: Shop, number: Int) -> calls.ExportCall<()> {
+  Server.voiding.void(Seen.of(shop.ruth.send(Server.voiding.preview(number))), "A slip")
+}
+
+test "voiding a clean-down carries on what it had ended" with scenarios, test_tabs {
+  play(() => {
+    shop = a_mornings_work()
+    tab = shop.ruth.open_tab("/log/4")
+    tab.click("Void")
+    expect tab.is_visible("2 batches will be retraced")
+    tab.type("Reason", " ")
+    tab.click("Void it")
+    expect tab.is_visible("Say why, in up to 300 characters.")
+    tab.type("Reason", "Only rinsed")
+    tab.click("Void it")
+
+    expect tab.is_visible("Only rinsed") and tab.is_visible("Mar 1, 2027, 9:00 AM by Bo")
+    expect tab.texts(css(".retraces li > a")) == ["No. 5 Burger", "No. 6 Mince"]
+    expect tab.texts(css(".gained .tag")) == ["Gluten", "Pork", "P1", "Gluten", "Pork", "P1"]
+
+    kill()
+    start([])
+    expect shop.held_by(shop.big) == "Beef Pork P1 B1 Gluten Mustard"
+    batch = shop.ann.open_tab("/log/6")
+    expect batch.texts(css(".picked-up .tag")) == ["Gluten", "Mustard", "Pork", "P1"]
+    expect batch.has_text(css(".retraces"), "No. 4")
+  })
+}
+
+test "a voided run stays legible, and carries nothing" with scenarios, test_tabs {
+  play(() => {
+    shop = a_mornings_work()
+    shop.ruth.send(void_call(shop, 5))
+    expect shop.held_by(shop.big) == "Beef B1"
+    expect shop.seen(shop.big).value.batches.map(it => it.number) == [6]
+
+    tab = shop.ann.open_tab("/log")
+    expect tab.texts(css(".voided .what")) == ["Burger"]
+    tab.click(css(".voided"))
+    expect tab.is_visible("8.00 kg of beef trim, Hill Farm lot B1") and tab.is_visible("A slip")
+    expect tab.texts(css(".lost .tag")) == ["Mustard"]
+  })
+}
+
+test "a void retraces no further than the next clean-down that stands" with scenarios {
+  play(() => {
+    shop = a_mornings_work()
+    expect shop.ruth.send(Server.voiding.preview(1)).batches.map(it => it.number) == [3]
+    shop.ruth.send(void_call(shop, 4))
+    shop.ruth.send(void_call(shop, 5))
+    expect shop.ruth.send(Server.voiding.preview(1)).batches.map(it => it.number) == [3, 6]
+  })
+}
+
+test "a cutter can't void an entry, even their own" with scenarios, test_tabs {
+  play(() => {
+    shop = a_mornings_work()
+    expect not shop.ann.open_tab("/log/1").is_visible("Void")
+    expect shop.ann.send(void_call(shop, 1)) fails e
+      and e.message == "Only the head butcher can void an entry."
+  })
+}
+
+test "a void is refused if it reaches a batch that wasn't shown" with scenarios {
+  play(() => {
+    shop = a_mornings_work()
+    outdated = void_call(shop, 4)
+    shop.grind(shop.big, run_of("Kofta", shop.lamb, 3))
+    expect shop.ruth.send(outdated) fails e and e.code == "changed_elsewhere"
+  })
+}
+
+test "a void stops a form that was opened before it" with scenarios, test_tabs {
+  play(() => {
+    shop = a_mornings_work()
+    tab = shop.bo.open_tab("/grinders/{shop.big}/run")
+    shop.ruth.send(void_call(shop, 4))
+    scenarios.wait(2s)
+    expect tab.is_disabled("Save run") and tab.texts(css(".added .tag")) == ["Gluten", "Pork", "P1"]
+  })
+}
+
+test "of two voids at once, the second is told of the first" with scenarios {
+  play(() => {
+    shop = a_mornings_work()
+    call = void_call(shop, 4)
+    replies = tasks.map_index(2, _ => shop.ruth.post_call(call))
+    expect replies.count(reply => reply.contains("No. 4 has already been voided.")) == 1
+    expect shop.ruth.send(Server.logbook.sheet(4)).retraces.size == 2
+  })
+}
