@@ -7,6 +7,7 @@ pub table Duty  | words: Str {
   keep_grinders | "change the grinders"
   keep_recipes  | "change the recipes and seasonings"
   void          | "void an entry"
+  correct       | "correct a run"
 }
 
 // In a mutation, pass `tx.role`, which is the rank that `State.rules` goes by.

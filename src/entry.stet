@@ -22,6 +22,7 @@ pub type Work = run(Run) | clean_down
 
 pub data Signature { user_id: Text, at: Moment }
 pub data Void { signed: Signature, reason: Reason }
+pub data Correction { number: Int, reason: Reason }
 
 pub data Entry {
   grinder_id: Text,
@@ -30,13 +31,27 @@ pub data Entry {
   note: Note,
   signed: Signature,
   void: Void? = none,
+  corrects: Correction? = none,  // A correction has the same place as the run that it replaces.
 }
 
-pub data EntryIndexes { grinder: store.Index<(Text, Int)>, lot: store.Index<Text> }
+pub fn Entry.replaces(self, wrong: Entry) -> Bool {
+  @work is :run(_) and wrong.work is :run(_) and wrong.void is not none and @place == wrong.place
+}
+
+pub data EntryIndexes {
+  grinder: store.Index<(Text, Int)>,
+  lot: store.Index<Text>,
+  place: store.Index<Int>,
+  standing: store.Index<Int>,
+}
 
 pub EntryIndexes is store.Indexes<Int, Entry> {
   fn add_keys(edit self, _number: Int, entry: Entry) {
     @grinder.add((entry.grinder_id, entry.place))
+    @place.add(entry.place)
+
+    // A run and its correction never both count.
+    if entry.void is none { @standing.add_unique(entry.place) }
     if entry.work is :run(run) {
       for meat in run.meats { @lot.add(meat.lot_id) }
     }
@@ -46,7 +61,8 @@ pub EntryIndexes is store.Indexes<Int, Entry> {
 // A difference in what one batch picks up.
 pub data Change { batch: Int, gained: List<Residue>, lost: List<Residue> }
 
-// A record that voiding the entry `cause` changed a batch, so that the shop knows what to relabel.
+// A record of a change, so that the shop knows what to relabel. `cause` is the number of the voided
+// entry, or of the correction.
 pub data Retrace { cause: Int, at: Moment, change: Change }
 
 pub data RetraceIndexes { entry: store.Index<Int> }

@@ -25,9 +25,10 @@ pub data RunSheet {
   picked_up: Contents,
 }
 
-pub data Voided { signed: Signed, reason: Text }
+pub data Voided { signed: Signed, reason: Text, replacement: Int? }
+pub data Corrects { signed: Signed, reason: Text, number: Int }
 
-// `run` is none for a clean-down.
+// `run` is none for a clean-down. A correction is `signed` as the run was when it was first logged.
 pub data Line {
   key number: Int,
   grinder: Grinder,
@@ -35,6 +36,7 @@ pub data Line {
   note: Text,
   run: RunSheet?,
   voided: Voided?,
+  corrects: Corrects?,
 }
 
 pub Line is fields.Fields
@@ -48,11 +50,28 @@ pub fn line_of(db: State, number: Int) -> Line {
   Line {
     number,
     grinder: grinders.find(db, entry.grinder_id),
-    signed: Signed(db, entry.signed),
+    signed: first_signed(db, entry),
     note: entry.note,
     run: if entry.work is :run(run) { sheet_of(db, entry, run) } else { none },
-    voided: entry.void.map(void => Voided { signed: Signed(db, void.signed), reason: void.reason }),
+    voided: entry.void.map(void => Voided {
+      signed: Signed(db, void.signed),
+      reason: void.reason,
+      replacement: replacement_of(db, number),
+    }),
+    corrects: entry.corrects.map(it => Corrects {
+      signed: Signed(db, entry.signed),
+      reason: it.reason,
+      number: it.number,
+    }),
   }
+}
+
+fn first_signed(db: State, entry: Entry) -> Signed { Signed(db, find(db, entry.place).signed) }
+
+// Returns the number of the correction that now stands in this entry's place.
+pub fn replacement_of(db: State, number: Int) -> Int? {
+  (standing, _) = try db.entries.find(it => it.standing, find(db, number).place)
+  if standing == number { none } else { standing }
 }
 
 fn sheet_of(db: State, entry: Entry, run: Run) -> RunSheet {
@@ -82,7 +101,7 @@ export query sheet(db: State, number: Int) -> Sheet {
 export query list(db: State, query: Query) -> ServerPage<Line> {
   (words, grinder_ids) = (query.search_words(), query.filter_values("grinder_id"))
   var numbers = List<Int>()
-  for row in db.entries.all().reversed() {
+  for row in db.entries.all_by(it => it.place).reversed() {
     if not grinder_ids.is_empty() and not grinder_ids.has(row.value().grinder_id) { continue }
     if words.is_empty() or has_words(db, row.key(), row.value(), words) { numbers.push(row.key()) }
   }
@@ -96,7 +115,7 @@ export query list(db: State, query: Query) -> ServerPage<Line> {
 }
 
 fn has_words(db: State, number: Int, entry: Entry, words: [Text]) -> Bool {
-  var text: Text = "{number} {db.name_of(entry.signed.user_id)} {entry.note} "
+  var text: Text = "{number} {first_signed(db, entry).by} {entry.note} "
   match entry.work {
     :clean_down => text.add("full clean-down")
     :run(run) => {

@@ -1,4 +1,4 @@
-// Finds the batches whose carryover a void changes.
+// Finds the batches whose carryover a void or a correction changes.
 import ./contents { Contents }
 import ./entry { Change, Entry }
 import ./history

@@ -131,10 +131,15 @@ pub State is saved_state.Stored {
     proved require kept_signatures
 
     goes_last = entries.all_changes(before.entries, (number, old_entry, new_entry) => {
-      old_entry is not none or (number > before.entries.size() and new_entry?.place == number)
+      (none, some(added)) = (old_entry, new_entry) else return true
+      if added.corrects is some(corrects) {
+        is_head_butcher and entries.get(corrects.number) is some(wrong) and added.replaces(wrong)
+      } else {
+        number > before.entries.size() and added.place == number
+      }
     })
 
-    kept_order = tx.keeps_rule("a new entry goes at the end of the log", goes_last)
+    kept_order = tx.keeps_rule("a new entry goes last, unless it corrects a voided run", goes_last)
     proved require kept_order
   }
 }

@@ -1,6 +1,6 @@
 // These tests break each rule in `State.rules` on purpose. The mutations never do, so nothing else
 // would notice if a rule were weakened or removed.
-import ./entry { Change, Signature, Void, Work }
+import ./entry { Change, Correction, Signature, Void, Work }
 import ./lots { lot_of }
 import ./shop { run_of }
 
@@ -112,7 +112,16 @@ test "an entry is signed by whoever saves it, as they do" {
   expect not is_allowed("ann", db => db.entries.put(3, postdated))
 }
 
-test "a new entry goes at the end of the log" {
+test "a new entry goes last, unless it corrects a voided run" {
+  (mince, corrects) =
+    (Work.run(run_of("Mince", "used", 5)), Correction { number: 1, reason: "A slip" })
+  (place, work, is_voided) = (each(1, 2), each(mince, Work.clean_down), each(true, false))
+  is_accepted = is_allowed("ruth", db => {
+    if is_voided { set_void(edit db, 1, void_by("ruth")) }
+    db.entries.put(3, Entry { ..entry_by("ruth", place, work), corrects })
+  })
+
+  expect is_accepted == (place == 1 and work == mince and is_voided)
   expect not is_allowed("ann", db => db.entries.put(each(0, 3), entry_by("ann", 0, :clean_down)))
 }
 

@@ -3,7 +3,7 @@ import test_tabs { css }
 import server/scenarios { kill, start }
 import ./logbook { a_mornings_work }
 import ./main { play }
-import ./shop { run_of, Shop }
+import ./shop { run_of, Shop, words_for }
 
 pub fn void_call(shop: Shop, number: Int) -> calls.ExportCall<()> {
   Server.voiding.void(Seen.of(shop.ruth.send(Server.voiding.preview(number))), "A slip")
@@ -94,5 +94,72 @@ test "of two voids at once, the second is told of the first" with scenarios {
     replies = tasks.map_index(2, _ => shop.ruth.post_call(call))
     expect replies.count(reply => reply.contains("No. 4 has already been voided.")) == 1
     expect shop.ruth.send(Server.logbook.sheet(4)).retraces.size == 2
+  })
+}
+
+// ## Corrections
+
+pub fn correction(shop: Shop, number: Int, grinder_id: Str, run: Run) -> calls.ExportCall<Int> {
+  seen = Seen.of(shop.ruth.send(Server.voiding.original(number)))
+  Server.voiding.correct(seen, run, grinder_id, "A slip")
+}
+
+test "a correction takes the wrong run's place in the order" with scenarios, test_tabs {
+  play(() => {
+    shop = a_mornings_work()
+    scenarios.wait(1h)
+    tab = shop.ruth.open_tab("/log/1")
+    tab.click("Correct")
+    tab.type("Lot 1", shop.lamb)
+    tab.type("Reason", "It was lamb")
+    tab.click("Save correction")
+
+    expect tab.address() == "/log/7" and tab.is_visible("10.50 kg of lamb trim, Hill Farm lot L1")
+    expect tab.is_visible("Mar 1, 2027, 9:00 AM by Ann")
+      and tab.has_text(css(".facts"), "10:00 AM by Ruth")
+    expect tab.texts(css(".retraces li > a")) == ["No. 3 Mince"]
+    expect tab.texts(css(".gained .tag")) == ["Lamb", "L1"]
+    expect tab.texts(css(".lost .tag")) == ["Pork", "P1"]
+    expect shop.held_by(shop.big) == "Beef B1 Mustard"
+
+    tab.visit("/log")
+    expect tab.texts(css(".entry .code"))[4..] == ["No. 2", "No. 7", "No. 1"]
+    tab.visit("/log/1")
+    expect tab.is_visible("See No. 7, which replaces it.") and not tab.is_visible("Correct")
+  })
+}
+
+test "moving a run to the right grinder retraces both" with scenarios {
+  play(() => {
+    shop = a_mornings_work()
+    number = shop.ruth.send(correction(shop, 1, shop.small, run_of("Sausage", shop.pork, 10.5)))
+    retraces = shop.ruth.send(Server.logbook.sheet(number)).retraces.map(it => it.batch)
+    expect retraces.map(it => "{it.number} +{words_for(it.gained)} -{words_for(it.lost)}")
+      == ["3 + -Pork P1 Gluten", "2 +Pork P1 -"]
+  })
+}
+
+test "a run that was voided by mistake can be put back, once" with scenarios {
+  play(() => {
+    shop = a_mornings_work()
+    shop.ruth.send(void_call(shop, 5))
+    putting_back = correction(shop, 5, shop.big, run_of("Burger", shop.beef, 8, [shop.dijon]))
+    _ = shop.ruth.send(putting_back)
+    expect shop.held_by(shop.big) == "Beef B1 Mustard"
+    expect shop.ruth.send(putting_back) fails e
+      and e.message == "No. 5 has already been corrected, as No. 7."
+  })
+}
+
+test "a correction is the head butcher's, is of a run, and changes something" with scenarios {
+  play(() => {
+    shop = a_mornings_work()
+    same = correction(shop, 6, shop.big, run_of("Mince", shop.beef, 2))
+    heavier = correction(shop, 6, shop.big, run_of("Mince", shop.beef, 20))
+    expect shop.ann.send(heavier) fails e and e.kind is :forbidden
+    expect shop.ruth.send(same) fails e and e.message.contains("the same as what was logged")
+    expect shop.ruth.send(Server.voiding.original(4)) fails e and e.message.contains("clean-down")
+    shop.ruth.send(void_call(shop, 6))
+    expect shop.ruth.send(heavier) fails e and e.code == "changed_elsewhere"
   })
 }

@@ -5,6 +5,7 @@ import site
 import ./layout { Cover, Layout }
 import ./account_screen
 import ./clean_down_screen
+import ./correction_screen
 import ./entry_screen
 import ./log_screen
 import ./lots_screen

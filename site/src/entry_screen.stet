@@ -16,6 +16,9 @@ view EntryScreen(number: Int) at "/log/{number}" in Shell {
   <Heading section="Entry No. {number}" title={title_of(@line)}>
     <button on.click={Window.print()}>"Print"</button>
     <HeadButcherOnly>
+      if @line.run is not none and @line.voided?.replacement is none {
+        <a class="button" href="/log/{number}/correct">"Correct"</a>
+      }
       if @line.voided is none {
         <button class="danger" on.click={@is_voiding = true}>"Void"</button>
       }
@@ -42,6 +45,16 @@ view Facts(line: Line) {
   <dl class="key facts">
     <div><dt>"Grinder"</dt><dd>{line.grinder.details.name}</dd></div>
     <div><dt>"Logged"</dt><dd>"{locale.date_time(line.signed.at)} by {line.signed.by}"</dd></div>
+    if line.corrects is some(corrects) {
+      <div>
+        <dt>"Corrected"</dt>
+        <dd>
+          "{locale.date_time(corrects.signed.at)} by {corrects.signed.by}, in place of "
+          <a href="/log/{corrects.number}">"No. {corrects.number}"</a>
+          ": {corrects.reason}"
+        </dd>
+      </div>
+    }
     if line.run is some(run) { <RunFacts run={run}/> }
     if not line.note.is_blank() { <div><dt>"Note"</dt><dd>{line.note}</dd></div> }
   </dl>
@@ -86,6 +99,9 @@ view VoidNotice(voided: Voided) {
       <p>
         "{voided.signed.by} voided this on {locale.date_time(voided.signed.at)}. It no longer counts."
       </p>
+      if voided.replacement is some(number) {
+        <a href="/log/{number}">"See No. {number}, which replaces it."</a>
+      }
     </div>
   </div>
 }

@@ -37,6 +37,11 @@ view VoidForm(line: Line, preview: Preview, on.close) {
       }
       "The entry stays in the log, struck through."
     </p>
+    if line.run is not none {
+      <p>
+        "If it did go through, " <a href="/log/{line.number}/correct">"correct it instead"</a> "."
+      </p>
+    }
     if preview.batches.is_empty() {
       <p class="muted">"No batch that's been logged so far is affected."</p>
     } else {
