@@ -136,3 +136,5 @@ tr:has(.voided) .tag { background: none; color: var(--muted-foreground); border-
 .sign-in-again > .row { order: -1 }
 .sign-in-again::backdrop { background: var(--background) }
 .handover-code { padding: 1rem; border: 2px dashed; font: 700 1.4rem var(--font-code); text-align: center }
+
+@media print { .heading .row { display: none } }

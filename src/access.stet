@@ -8,6 +8,8 @@ pub table Duty  | words: Str {
   keep_recipes  | "change the recipes and seasonings"
   void          | "void an entry"
   correct       | "correct a run"
+  trace         | "trace a lot"
+  flag_lots     | "flag a lot, or lift a query"
 }
 
 // In a mutation, pass `tx.role`, which is the rank that `State.rules` goes by.

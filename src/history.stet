@@ -68,3 +68,9 @@ pub fn following(db: State, grinder_id: Text, place: Int) -> List<Numbered> {
 
   found
 }
+
+// Returns the grinder's entries from one place to another, including both.
+pub fn between(db: State, grinder_id: Text, first: Int, last: Int) -> List<Numbered> {
+  rows = db.entries.all_by(it => it.grinder).from((grinder_id, first)).through((grinder_id, last))
+  rows.map(row => Numbered { number: row.key(), entry: row.value() })
+}

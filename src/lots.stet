@@ -17,7 +17,7 @@ pub data Lot {
 
 pub Lot is fields.Fields
 
-fn saved_lot(db: State, id: Str) -> stock.Lot {
+pub fn saved_lot(db: State, id: Str) -> stock.Lot {
   db.lots.get(id) else fail calls.not_found("There's no such lot.")
 }
 

@@ -11,6 +11,7 @@ import ./people
 import ./recipes
 import ./seasonings
 import ./state { database }
+import ./tracing
 import ./voiding
 
 pub fn config() -> http.Config {
@@ -30,6 +31,7 @@ pub fn add(edit router: backend.Router) {
   people.add_routes(edit router)
   recipes.add_routes(edit router)
   seasonings.add_routes(edit router)
+  tracing.add_routes(edit router)
   voiding.add_routes(edit router)
   backend.add_sign_out(edit router, database)
 }

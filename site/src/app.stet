@@ -15,6 +15,7 @@ import ./people_screen
 import ./recipes_screen
 import ./run_screen
 import ./sign_in { SignInForm }
+import ./trace_screen
 import ./welcome_screen
 
 // The page's settings, which an ordinary app leaves as they are.

@@ -33,7 +33,9 @@ pub view Shell(children: view()) in Layout {
       <nav>
         <NavLink to="" icon={icons.gauge}>"Carryover"</NavLink>
         <NavLink to="log" icon={icons.clipboard_list}>"Log"</NavLink>
-        <NavLink to="lots" icon={icons.tag}>"Lots"</NavLink>
+        <NavLink to="lots" icon={icons.tag}>
+          if @me.role is :head_butcher { "Lots & trace" } else { "Lots" }
+        </NavLink>
         <NavLink to="recipes" icon={icons.book_open}>"Recipes"</NavLink>
         if @me.role is :head_butcher {
           <NavLink to="machines" icon={icons.wrench}>"Machines"</NavLink>

@@ -1,7 +1,7 @@
 // Every lot that has been booked in.
 import extra/data_table { Query }
 import ../../src/lots { Lot }
-import ./layout { Heading, Shell }
+import ./layout { HeadButcherOnly, Heading, Shell }
 import ./lot_forms { LotEditor, NewLotDialog }
 
 const columns = [
@@ -9,7 +9,7 @@ const columns = [
   data_table.column("supplier", "From", sortable: false, cell_class: "wrap"),
   data_table.column("meat", "Meat", sortable: false, cell_class: "wrap"),
   data_table.column("status", "Status", sortable: false),
-  data_table.actions_column("Actions", width: 260),
+  data_table.actions_column("Actions", width: 290),
 ]
 
 view LotsScreen(
@@ -76,5 +76,8 @@ view LotButtons(lot: Lot, on.edit) {
     >
       "Mark {status}"
     </button>
+    <HeadButcherOnly>
+      <a class="button small primary" href="/lots/{lot.id}" aria-label="Trace {@code}">"Trace"</a>
+    </HeadButcherOnly>
   </div>
 }

@@ -1,0 +1,93 @@
+import csv
+import test_tabs { css }
+import server/scenarios { wait }
+import ./entry { Meat, Run }
+import ./logbook { a_mornings_work }
+import ./main { play }
+import ./shop { open_shop, run_of }
+import ./voiding { void_call }
+
+data SheetRow { batch: Int, contact: Text, weight: Kg }
+
+SheetRow is csv.Csv {
+  batch as "Batch", contact as "Contact", weight as "Weight (kg)"
+}
+
+test "a trace has each batch that used a lot or followed it, on any grinder"
+    with scenarios, test_tabs {
+  play(() => {
+    shop = a_mornings_work()
+    meats: List<Meat> = [
+      Meat { lot_id: shop.beef, weight: 3 },
+      Meat { lot_id: shop.pork, weight: 1 },
+    ]
+    shop.grind(shop.small, Run { product: "Meatballs", meats, seasoning_ids: [] })
+    shop.grind(shop.small, run_of("Pie filling", shop.pork, 0.75))
+    shop.grind(shop.small, run_of("Kofta", shop.lamb, 1.5))
+
+    tab = shop.ruth.open_tab("/lots")
+    tab.click("Trace P1")
+    expect tab.texts(css(".entry .code")) == ["No. 1", "No. 3", "No. 7", "No. 8", "No. 9"]
+    expect tab.texts(css(".contact"))
+      == ["Used it", "Followed it", "Used it", "Used it", "Followed it"]
+    expect tab.texts(css(".tallies dd"))
+      == ["15.25 kg", "3 batches", "6.75 kg", "2 batches", "22.00 kg", "5 batches"]
+    expect tab.is_visible("Still in Small")
+
+    tab.click("Download")
+    rows = csv.decode<SheetRow>(tab.downloads()[0].text(), ',')
+    expect rows.map(row => row.batch) == [1, 3, 7, 8, 9]
+    expect rows[1] == SheetRow { batch: 3, contact: "Followed it", weight: 5.25 }
+  })
+}
+
+test "a long trace is shown whole" with scenarios, test_tabs {
+  play(() => {
+    shop = open_shop()
+    for _ in 0..30 { shop.grind(shop.big, run_of("Mince", shop.beef, 1)) }
+    expect shop.ruth.open_tab("/lots/{shop.beef}").count(css(".entry")) == 30
+  })
+}
+
+test "an open trace follows each void" with scenarios, test_tabs {
+  play(() => {
+    shop = a_mornings_work()
+    tab = shop.ruth.open_tab("/lots/{shop.pork}")
+    expect tab.texts(css(".kilos")) == ["10.50 kg", "5.25 kg", "15.75 kg"]
+    expect tab.count(css(".caution")) == 0
+
+    shop.ruth.send(void_call(shop, 4))
+    wait(2s)
+    expect tab.texts(css(".kilos")) == ["10.50 kg", "15.25 kg", "25.75 kg"]
+    expect tab.is_visible("Still in Big")
+
+    shop.ruth.send(void_call(shop, 1))
+    wait(2s)
+    expect tab.is_visible("No batch has used this lot.")
+    expect tab.texts(css(".not-counted p")) == ["No. 1 Sausage: A slip"]
+  })
+}
+
+test "a queried lot is marked for cutters, and can still be logged" with scenarios, test_tabs {
+  play(() => {
+    shop = open_shop()
+    shop.ruth.open_tab("/lots/{shop.pork}").click("Flag as queried")
+    shop.grind(shop.big, run_of("Sausage", shop.pork, 10))
+    tab = shop.bo.open_tab("/")
+    expect tab.texts(css(".queried")) == ["P1 queried"]
+    tab.click("Log a run on Small")
+    tab.type("Lot 1", shop.pork)
+    expect tab.is_visible("Hill Farm has queried P1. Tell the head butcher.")
+  })
+}
+
+test "a cutter can't trace a lot or flag one" with scenarios, test_tabs {
+  play(() => {
+    shop = open_shop()
+    expect not shop.ann.open_tab("/lots").is_visible("Trace P1")
+    expect shop.ann.open_tab("/lots/{shop.pork}")
+      .is_visible("Only the head butcher can trace a lot.")
+    expect shop.ann.send(Server.tracing.set_queried(shop.pork, false)) fails e
+      and e.kind is :forbidden
+  })
+}
