@@ -10,6 +10,7 @@ pub table Duty  | words: Str {
   correct       | "correct a run"
   trace         | "trace a lot"
   flag_lots     | "flag a lot, or lift a query"
+  load_sample   | "load the sample shop"
 }
 
 // In a mutation, pass `tx.role`, which is the rank that `State.rules` goes by.

@@ -30,6 +30,7 @@ test "only the head butcher can tell who has been invited" with scenarios {
 // What a cutter may use follows `except`, so that a route that's added later is refused too.
 const only_for_the_head_butcher: List<Text> = [
   "/_calls/people/*",
+  "/_calls/sample/load",
   "/_calls/tracing/*",
   "/_calls/voiding/*",
   "/_calls/grinders/* except /_calls/grinders/list",

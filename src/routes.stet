@@ -9,6 +9,7 @@ import ./lots
 import ./panels
 import ./people
 import ./recipes
+import ./sample
 import ./seasonings
 import ./state { database }
 import ./tracing
@@ -30,6 +31,7 @@ pub fn add(edit router: backend.Router) {
   panels.add_routes(edit router)
   people.add_routes(edit router)
   recipes.add_routes(edit router)
+  sample.add_routes(edit router)
   seasonings.add_routes(edit router)
   tracing.add_routes(edit router)
   voiding.add_routes(edit router)

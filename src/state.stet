@@ -37,6 +37,14 @@ pub fn State.name_of(self, user_id: Str) -> Text { @names.get(user_id) else "" }
 pub fn State.next_number(self) -> Int { Int(@entries.size()) + 1 }
 pub fn State.is_lot_logged(self, id: Text) -> Bool { @entries.count_by(it => it.lot, id) > 0 }
 
+pub fn State.is_empty_shop(self) -> Bool {
+  @entries.size() == 0
+    and @grinders.size() == 0
+    and @lots.size() == 0
+    and @seasonings.size() == 0
+    and @recipes.size() == 0
+}
+
 pub const database = saved_state.Database<State>.new()
 
 // People sign in with their name. Their session is in a cookie.
@@ -127,7 +135,11 @@ pub State is saved_state.Stored {
       it => it.signed,
       it => it.user_id == tx.user_id and it.at == tx.now,
     )
-    kept_signatures = tx.keeps_rule("an entry is signed by whoever saves it, as they do", is_signed)
+    is_the_sample = is_head_butcher and before.is_empty_shop()
+    kept_signatures = tx.keeps_rule(
+      "an entry is signed by whoever saves it, as they do",
+      is_signed or is_the_sample,
+    )
     proved require kept_signatures
 
     goes_last = entries.all_changes(before.entries, (number, old_entry, new_entry) => {

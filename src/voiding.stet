@@ -17,7 +17,7 @@ export query preview(user: User, db: State, number: Int) -> Preview {
   preview_of(db, number)
 }
 
-fn preview_of(db: State, number: Int) -> Preview {
+pub fn preview_of(db: State, number: Int) -> Preview {
   Preview { number, batches: changes_if_voided(db, number).map(it => retrace.describe(db, it)) }
 }
 

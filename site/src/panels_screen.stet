@@ -1,5 +1,6 @@
 // The first screen, which has a live panel for each grinder.
 import ../../src/panels { Panel }
+import ./getting_started { GettingStarted }
 import ./layout { HeadButcherOnly, Heading, Shell }
 import ./panel { PanelFigure, SinceCleanDown }
 import ./tags { ContentsKey }
@@ -9,12 +10,8 @@ view PanelsScreen() at "/" in Shell {
 
   <Heading section="Section 1" title="Since the last clean-down"/>
   if @all_panels.is_empty() {
-    <div class="empty">
-      <p>"There are no grinders yet."</p>
-      <HeadButcherOnly>
-        <a class="button" href="/machines">"Set up your machines"</a>
-      </HeadButcherOnly>
-    </div>
+    <p>"There are no grinders yet."</p>
+    <HeadButcherOnly><GettingStarted/></HeadButcherOnly>
   }
   <div class="plates">
     for at, shown in @all_panels key shown.grinder.id {

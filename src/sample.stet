@@ -1,0 +1,94 @@
+// Loads the made-up shop, for trying the app out. Its rows go by their names in sample_data.stet.
+import calls { Seen }
+import server/backend { After, Password, Tx, User }
+import server/members { PasswordHash }
+import ./access
+import ./entry { Entry, Meat, Run, Signature, Work }
+import ./sample_data { Cutter, Delivery, Job, Machine, Product, Spice }
+import ./state { database, Grinder, GrinderDetails, State }
+import ./stock { Lot, LotDetails, Recipe, RecipeDetails, Seasoning }
+import ./voiding
+
+export query can_load(db: State) -> Bool { db.is_empty_shop() }
+
+// The head butcher chooses the sample cutters' password, so that no server has a well-known one.
+// Hashing it can't be done in a transaction, so Loading's `save` is the transaction.
+export mutation load(user: User, password: Password) -> After<Loading, ()> {
+  access.permit(user.role, :load_sample)
+  After(Loading { password: backend.hash_password(password, database) })
+}
+
+data Loading { password: PasswordHash }
+
+Loading is backend.Change {
+  fn save(self, _user: User, edit db: State, edit tx: Tx) {
+    access.permit(tx.role, :load_sample)
+    if not db.is_empty_shop() {
+      fail calls.invalid("The sample only goes into an empty shop.")
+    }
+
+    var cutter_ids = List<Text>()
+    for cutter in Cutter.all {
+      member = members.add_account(edit tx, cutter.full_name, @password, database)
+      db.names.insert(member.id, cutter.full_name)
+      cutter_ids.push(member.id)
+    }
+
+    fit_out(edit db)
+    write_log(edit db, cutter_ids, tx.now)
+    seen = Seen.of(voiding.preview_of(db, sample_data.skimped_clean_down))
+    voiding.void(edit db, edit tx, seen, "Only rinsed. The worm was never taken out.")
+  }
+}
+
+fn fit_out(edit db: State) {
+  for it in Machine.all {
+    db.grinders.insert(it.name, Grinder {
+      details: GrinderDetails { name: it.title, model: it.model },
+    })
+  }
+
+  for it in Delivery.all {
+    details = LotDetails { supplier: it.supplier, code: it.code, species: it.species, cut: it.cut }
+    db.lots.insert(lot_id(it), Lot {
+      details,
+      is_used_up: it is :old_chuck,
+      is_queried: it is :shoulder,
+    })
+  }
+
+  for it in Spice.all {
+    db.seasonings.insert(it.name, Seasoning { name: it.title, allergens: it.allergens })
+  }
+
+  for it in Product.all {
+    db.recipes.insert(it.name, Recipe { details: recipe_for(it) })
+  }
+}
+
+// Lots are listed in the order of their ids, and these sort before any that the server makes.
+fn lot_id(delivery: Delivery) -> Text { "00{Int(delivery)}" }
+
+fn recipe_for(product: Product) -> RecipeDetails {
+  RecipeDetails { name: product.title, seasoning_ids: product.spices.map(it => Text(it.name)) }
+}
+
+fn write_log(edit db: State, cutter_ids: [Text], now: Moment) {
+  for event in sample_data.events {
+    number = db.next_number()
+    db.entries.insert(number, Entry {
+      grinder_id: event.machine.name,
+      place: number,
+      work: work_for(event.job),
+      note: "Sample entry",
+      signed: Signature { user_id: cutter_ids[Int(event.cutter)], at: now - event.ago },
+    })
+  }
+}
+
+fn work_for(job: Job) -> Work {
+  :grind(product, portions) = job else return :clean_down
+  recipe = recipe_for(product)
+  meats = portions.map(((delivery, weight)) => Meat { lot_id: lot_id(delivery), weight })
+  :run(Run { product: recipe.name, meats, seasoning_ids: recipe.seasoning_ids })
+}

@@ -1,0 +1,32 @@
+import test_tabs { css }
+import server/scenarios
+import ./account { cutter, head_butcher, signed_in }
+import ./main { play }
+import ./shop { open_shop }
+
+test "the head butcher loads the sample, and its cutters can sign in" with scenarios, test_tabs {
+  play(() => {
+    tab = head_butcher().open_tab("/")
+    tab.type("A password for the sample cutters", "a-password")
+    tab.click("Load the sample shop")
+    expect tab.texts(css(".stamp")) == ["Carrying over", "Carrying over", "Clean"]
+
+    tab.visit("/lots")
+    tab.click("Trace OP-2291")
+    expect tab.texts(css(".kilos")) == ["81.20 kg", "25.10 kg", "106.30 kg"]
+
+    voided = signed_in("Marta Kowal").open_tab("/log/11")
+    expect voided.texts(css(".gained .tag")) == ["Sesame", "Tree nuts", "Lamb", "HB-0398", "FF-118"]
+  })
+}
+
+test "a cutter can't load the sample, and nobody can once a shop is set up"
+    with scenarios, test_tabs {
+  play(() => {
+    (cy, loading) = (cutter("Cy"), Server.sample.load("a-password"))
+    expect not cy.open_tab("/").is_visible("Load the sample shop")
+    expect cy.send(loading) fails e and e.kind is :forbidden
+    expect open_shop().ruth.send(loading) fails e
+      and e.message == "The sample only goes into an empty shop."
+  })
+}
