@@ -21,7 +21,7 @@
 }
 
 /* Type */
-:where(h1, h2, h3, p, figure, dl, dd) { margin: 0 }
+:where(h1, h2, h3, p, figure, dl, dd):where(:not(.flow > *)) { margin: 0 }
 h1, h2, h3, .eyebrow, .brand, .stamp, .shell > header nav a {
   font-family: var(--font-heading); font-weight: 700; text-transform: uppercase; letter-spacing: 0.04em;
 }
@@ -34,26 +34,38 @@ figcaption { font: italic 0.9rem Georgia, "Liberation Serif", serif; text-align:
 /* The frame */
 .shell > header { min-height: 4rem; background: var(--card); border-top: 6px solid var(--primary); border-bottom: 2px solid var(--ink) }
 .shell > header, .shell > main { max-width: none; padding-inline: max(1rem, 2.5vw, (100vw - 78rem) / 2) }
-.brand { font-size: 1.3rem }
+.brand { font-size: 1.3rem; white-space: nowrap }
+
+/* On a tablet the sections get a row of their own. */
+@media (min-width: 40rem) and (max-width: 72rem) {
+  .shell > header { display: flex; flex-wrap: wrap; height: auto; row-gap: 0.25rem; padding-block: 0.4rem }
+  .shell > header nav { order: 1; flex-basis: 100%; flex-wrap: wrap }
+}
+
 .who { font-weight: 700; color: inherit }
 .heading { align-items: end; justify-content: space-between; padding-bottom: 0.6rem; border-bottom: 4px double var(--ink) }
 .card { border: 1.5px solid var(--ink); box-shadow: none }
 .short-form { max-width: 28rem }
 
 /* Controls are large enough for a gloved finger. */
-:is(form, .heading, .card) :is(button, .button):not(.small, .link, .chip-remove), form :is(select, input:not([type=checkbox])) { min-height: 2.75rem }
+:is(form, .heading, .card) :is(button, .button):not(.small, .link), form :is(select, input:not([type=checkbox])) { min-height: 2.75rem }
+:is(header, .card, form, .row, .list) :is(button, .button):where(:not(.primary, .danger, .link, .ghost)) { background: var(--card); box-shadow: inset 0 0 0 1px var(--ink) }
+:is(header, .card, form, .row, .list) :is(button, .button):where(:not(.primary, .danger, .link, .ghost)):hover { background: var(--background) }
 :is(button, .button):is(.primary, .danger) { font-weight: 700 }
 .row-buttons { justify-content: end; flex-wrap: nowrap }
 
 /* A wide column with a narrow one beside it, and a row of equal plates. */
-.spread { display: grid; grid-template-columns: minmax(0, 1fr); gap: 1.5rem 2rem; align-items: start }
+.spread { max-width: none; display: grid; grid-template-columns: minmax(0, 1fr); gap: 1.5rem 2rem; align-items: start }
 @media (min-width: 56rem) { .spread { grid-template-columns: minmax(0, 1fr) 24rem } }
 .plates { display: grid; grid-template-columns: repeat(auto-fill, minmax(min(19rem, 100%), 1fr)); gap: 1.25rem }
 
 /* Tables are ruled in ink. */
-table { --row-background: var(--card); background: var(--card) }
-thead th { background: var(--card); border-bottom: 2px solid var(--ink); color: var(--ink); font: 700 0.9rem var(--font-heading); letter-spacing: 0.06em }
-thead th, thead th button { text-transform: uppercase }
+.ruled { --row-background: var(--card); margin-inline: 0; padding: 0 10px; border: 1.5px solid var(--ink); background: var(--card) }
+.ruled thead th { background: var(--card); border-bottom: 2px solid var(--ink); color: var(--ink); font: 700 0.9rem var(--font-heading) }
+.ruled thead :is(th, button) { color: var(--ink); text-transform: uppercase; letter-spacing: 0.06em }
+.ruled .entry { display: block }
+.ruled .tags, .ruled .entry { padding-block: 0.25rem }
+.ruled .tag { font-size: 0.8rem; line-height: 1.3rem; padding-inline: 0.35rem }
 .when small { display: block; color: var(--muted-foreground) }
 .entry .code { color: var(--primary-text); white-space: pre }
 .entry .what { font-weight: 700 }
@@ -61,11 +73,11 @@ tr:has(.clean-down) { --row-background: color-mix(in srgb, var(--clean) 12%, var
 .clean-down .what, .clean-down .code { color: var(--clean) }
 
 /* Tags */
-.tags { display: inline-flex; flex-wrap: wrap; gap: 0.3rem; align-items: baseline }
+.tags { display: inline-flex; flex-wrap: wrap; gap: 0.3rem; align-items: center }
 .tag { padding: 0 0.45rem; border: 1px solid var(--ink); font-size: 0.9rem; font-weight: 700; line-height: 1.5rem; overflow-wrap: break-word; print-color-adjust: exact }
 .tag.allergen { background: var(--caution); color: #1b1916; border-color: #1b1916 }
 .tag.lot { border-color: var(--muted-foreground); border-style: dashed; font-size: 0.85rem }
-.tag.queried { border: 1px solid #a3261c; background: #a3261c; color: #fff }
+.tag.queried, .badge.danger { border: 1px solid #a3261c; background: #a3261c; color: #fff }
 
 /* A rubber stamp. */
 .stamp { flex: none; padding: 0.1rem 0.5rem; border: 3px double; color: var(--primary-text); font-size: 0.95rem; letter-spacing: 0.08em; rotate: -3deg }
@@ -74,7 +86,7 @@ tr:has(.clean-down) { --row-background: color-mix(in srgb, var(--clean) 12%, var
 
 /* The key under a figure, and any other short list of facts. */
 .key { display: block; border-top: 2px solid var(--ink); counter-reset: callout }
-.key > div { display: grid; grid-template-columns: 7rem minmax(0, 1fr); align-items: baseline; padding-block: 0.45rem; border-bottom: 1px solid var(--border) }
+.key > div { display: grid; grid-template-columns: minmax(7rem, max-content) minmax(0, 1fr); gap: 0.4rem; align-items: baseline; padding-block: 0.45rem; border-bottom: 1px solid var(--border) }
 .key dt { color: var(--ink); font: 700 0.9rem var(--font-heading); text-transform: uppercase; letter-spacing: 0.04em }
 .key dd { overflow-wrap: anywhere }
 .key.facts > div { grid-template-columns: min(11rem, 32%) minmax(0, 1fr); padding-block: 0.7rem }
@@ -104,9 +116,11 @@ tr:has(.clean-down) { --row-background: color-mix(in srgb, var(--clean) 12%, var
 form[aria-busy=true] .caution.changed { display: none }
 .save { width: 100% }
 .run-form { --gap: 1.5rem }
-aside figure { width: 100%; max-width: 16rem; margin-inline: auto }
+aside figure { width: 100%; max-width: 15rem; margin-inline: auto }
+@media (min-width: 40rem) { .run-form .boxes { grid-template-columns: repeat(auto-fill, minmax(11.5rem, 1fr)) } }
 
 /* A voided entry is ruled through in red, thinly enough to be read. */
+.entry.voided :is(.what, .code) { color: var(--muted-foreground) }
 .voided .what, tr:has(.voided) :is(.weight, .tag) { text-decoration: line-through 1px var(--primary-text) }
 tr:has(.voided) { --row-background: var(--background) }
 tr:has(.voided) .tag { background: none; color: var(--muted-foreground); border-color: var(--muted-foreground) }

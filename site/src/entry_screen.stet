@@ -20,7 +20,7 @@ view EntryScreen(number: Int) at "/log/{number}" in Shell {
         <a class="button" href="/log/{number}/correct">"Correct"</a>
       }
       if @line.voided is none {
-        <button class="danger" on.click={@is_voiding = true}>"Void"</button>
+        <button class="primary" on.click={@is_voiding = true}>"Void"</button>
       }
     </HeadButcherOnly>
   </Heading>

@@ -39,7 +39,12 @@ view LogScreen(
     <data_table.Search table={@table} label="Product, lot or cutter"/>
     <data_table.Filter table={@table} field="grinder_id"/>
   </div>
-  <data_table.Table table={@table} label="The log" empty="Nothing has been logged yet.">
+  <data_table.Table
+    class="ruled"
+    table={@table}
+    label="The log"
+    empty="Nothing has been logged yet."
+  >
     view cell(line, field) { <LineCell line={line} field={field}/> }
   </data_table.Table>
   <data_table.Footer table={@table}/>

@@ -34,8 +34,13 @@ view LotsScreen(
   <Heading section="Section 3" title="Supplier lots">
     <button class="primary" on.click={@is_adding = true}>"Book in a lot"</button>
   </Heading>
-  <data_table.Search table={@table} label="Search by code, supplier or meat"/>
-  <data_table.Table table={@table} label="Supplier lots" empty="No lots have been booked in yet.">
+  <data_table.Search table={@table} label="Code, supplier or meat"/>
+  <data_table.Table
+    class="ruled"
+    table={@table}
+    label="Supplier lots"
+    empty="No lots have been booked in yet."
+  >
     view cell(lot, field) {
       match field {
         "code" => <span class="code">{lot.details.code}</span>
@@ -55,7 +60,7 @@ view LotsScreen(
 }
 
 view LotStatus(lot: Lot) {
-  <span class="row">
+  <span class="tags">
     if lot.is_used_up { <span class="muted">"Used up"</span> } else { "In stock" }
     if lot.is_queried { <span class="badge danger">"Queried"</span> }
   </span>
@@ -77,7 +82,7 @@ view LotButtons(lot: Lot, on.edit) {
       "Mark {status}"
     </button>
     <HeadButcherOnly>
-      <a class="button small primary" href="/lots/{lot.id}" aria-label="Trace {@code}">"Trace"</a>
+      <a class="button small" href="/lots/{lot.id}" aria-label="Trace {@code}">"Trace"</a>
     </HeadButcherOnly>
   </div>
 }

@@ -3,7 +3,7 @@ import ../../src/panels { Carryover, Panel }
 import ./drawings { GrinderDrawing }
 import ./tags { kilos }
 
-pub view PanelFigure(panel: Panel, caption: Str) {
+pub view PanelFigure(panel: Panel, caption: Str, has_callouts: Bool = false) {
   live has_meat = not panel.carryover.batches.is_empty()
 
   <div class="title">
@@ -17,8 +17,12 @@ pub view PanelFigure(panel: Panel, caption: Str) {
     }
   </div>
   <figure>
-    <GrinderDrawing model={panel.grinder.details.model} has_meat={@has_meat} has_callouts={true}/>
-    <figcaption>"{caption} {panel.grinder.details.model.label}, cut away"</figcaption>
+    <GrinderDrawing
+      model={panel.grinder.details.model}
+      has_meat={@has_meat}
+      has_callouts={has_callouts}
+    />
+    <figcaption>"{caption} {panel.grinder.details.model.label}"</figcaption>
   </figure>
 }
 

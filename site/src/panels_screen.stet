@@ -25,9 +25,8 @@ view GrinderCard(shown: Panel, figure: Int) {
   live name = shown.grinder.details.name
 
   <article class="card panel" aria-label={@name}>
-    <PanelFigure panel={shown} caption="Fig. 1.{figure}"/>
+    <PanelFigure panel={shown} caption="Fig. 1.{figure}" has_callouts={true}/>
     <ContentsKey contents={shown.carryover.contents} is_numbered={true}/>
-    <SinceCleanDown carryover={shown.carryover}/>
     <div class="panel-buttons">
       if shown.grinder.is_retired {
         <span class="muted">"Retired"</span>
@@ -40,5 +39,6 @@ view GrinderCard(shown: Panel, figure: Int) {
         "Log a clean-down"
       </a>
     </div>
+    <SinceCleanDown carryover={shown.carryover}/>
   </article>
 }

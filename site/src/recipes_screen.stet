@@ -32,7 +32,7 @@ view RecipesScreen() at "/recipes" in Shell {
     table={@table}
     label="Recipes"
     empty="There are no recipes yet."
-    class="recipes"
+    class="ruled recipes"
   >
     view cell(recipe, field) {
       used = @shelf.filter(it => recipe.details.seasoning_ids.has(it.id))

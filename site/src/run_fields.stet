@@ -19,7 +19,7 @@ pub view RunFields(
 ) {
   <ProductField run={edit @run} book={book}/>
   <fieldset class="meats">
-    <legend>"Meat"</legend>
+    <legend>"Meat, and its weight in kg"</legend>
     for at, _meat in @run.meats key at {
       <div class="meat">
         <MeatFields meat={edit @run.meats[at]} position={at + 1} stock={stock}/>

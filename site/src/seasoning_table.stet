@@ -23,7 +23,12 @@ pub view SeasoningTable(shelf: List<Seasoning>) {
       <button on.click={@is_adding = true}>"Add a seasoning"</button>
     </HeadButcherOnly>
   </header>
-  <data_table.Table table={@table} label="Seasonings" empty="There are no seasonings yet.">
+  <data_table.Table
+    class="ruled"
+    table={@table}
+    label="Seasonings"
+    empty="There are no seasonings yet."
+  >
     view cell(seasoning, field) {
       match field {
         "name" => <span class.muted={seasoning.is_retired}>

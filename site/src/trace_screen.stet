@@ -62,7 +62,12 @@ view TraceScreen(id: Text) at "/lots/{id}" in Shell {
       <p>"Every batch ground there joins this list, until a clean-down is logged."</p>
     </div>
   }
-  <data_table.Table table={@table} label="Affected batches" empty="No batch has used this lot.">
+  <data_table.Table
+    class="ruled"
+    table={@table}
+    label="Affected batches"
+    empty="No batch has used this lot."
+  >
     view cell(batch, field) {
       if field == "exposure" {
         <span
