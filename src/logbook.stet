@@ -31,6 +31,7 @@ pub data Corrects { signed: Signed, reason: Text, number: Int }
 // `run` is none for a clean-down. A correction is `signed` as the run was when it was first logged.
 pub data Line {
   key number: Int,
+  tub_number: Int,  // the number that it was first logged under, which is on the tub
   grinder: Grinder,
   signed: Signed,
   note: Text,
@@ -49,6 +50,7 @@ pub fn line_of(db: State, number: Int) -> Line {
   entry = find(db, number)
   Line {
     number,
+    tub_number: entry.place,
     grinder: grinders.find(db, entry.grinder_id),
     signed: first_signed(db, entry),
     note: entry.note,

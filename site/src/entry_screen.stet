@@ -46,6 +46,7 @@ view Facts(line: Line) {
     <div><dt>"Grinder"</dt><dd>{line.grinder.details.name}</dd></div>
     <div><dt>"Logged"</dt><dd>"{locale.date_time(line.signed.at)} by {line.signed.by}"</dd></div>
     if line.corrects is some(corrects) {
+      <div><dt>"Tub marked"</dt><dd>"No. {line.tub_number}"</dd></div>
       <div>
         <dt>"Corrected"</dt>
         <dd>

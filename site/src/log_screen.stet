@@ -88,8 +88,8 @@ view EntryLink(line: Line) {
     <span class="code">"No. {line.number} "</span>
     <span class="what">{title_of(line)}</span>
     if line.voided is not none { " " <span class="badge danger">"Void"</span> }
-    if line.corrects is some(corrects) {
-      " " <span class="badge">"Corrects No. {corrects.number}"</span>
+    if line.corrects is not none {
+      " " <span class="badge">"Corrected: tub No. {line.tub_number}"</span>
     }
   </a>
 }
