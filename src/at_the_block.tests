@@ -136,3 +136,19 @@ test "a run is logged once, whatever the network does" with scenarios, test_tabs
     expect shop.seen(shop.big).value.batches.size == 1 and tab.address() == "/"
   })
 }
+
+test "a half-filled run outlasts a reload, but not Cancel or a save" with scenarios, test_tabs {
+  play(() => {
+    shop = open_shop()
+    tab = start_mince(shop)
+    tick(tab, ["Rusk", "Add another lot"])
+    tab.type("Lot 2", shop.pork)
+    tab.type("Kilos of lot 2", "1")
+    tab.reload()
+    expect tab.is_checked("Rusk") and tab.is_visible("Total 6.00 kg")
+
+    tab.click(each("Cancel", "Save run"))
+    tab.click("Log a run on Big")
+    expect tab.value("Product") == "" and not tab.is_checked("Rusk")
+  })
+}

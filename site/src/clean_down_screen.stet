@@ -20,9 +20,7 @@ view CleanDownScreen(id: Text) at "/grinders/{id}/clean-down" in Shell {
   live name = @panel.grinder.details.name
   var seen = @panel.carryover
 
-  <Heading section="Procedure 1B" title="Clean down {@name}">
-    <button on.click={router.push("/")}>"Cancel"</button>
-  </Heading>
+  <Heading section="Procedure 1B" title="Clean down {@name}"/>
   <form
     class="spread"
     key={id}
@@ -59,6 +57,7 @@ view CleanDownScreen(id: Text) at "/grinders/{id}/clean-down" in Shell {
           </p>
         }
       </SignOff>
+      <button type="button" on.click={router.push("/")}>"Cancel"</button>
     </aside>
   </form>
 }

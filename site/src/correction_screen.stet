@@ -23,9 +23,7 @@ view CorrectionScreen(number: Int) at "/log/{number}/correct" in Shell {
   var draft = Draft.of(@original.run)
   var is_booking_in = false
 
-  <Heading section="Procedure 2A" title="Correct No. {number}">
-    <button on.click={router.push("/log/{number}")}>"Cancel"</button>
-  </Heading>
+  <Heading section="Procedure 2A" title="Correct No. {number}"/>
   <form
     class="spread"
     edits={edit @draft}
@@ -59,6 +57,7 @@ view CorrectionScreen(number: Int) at "/log/{number}/correct" in Shell {
       </p>
       <Field label="Reason" name="reason" required autocomplete="off"/>
       <button class="primary save">"Save correction"</button>
+      <button type="button" on.click={router.push("/log/{number}")}>"Cancel"</button>
     </aside>
   </form>
   if @is_booking_in { <NewLotDialog on.close={@is_booking_in = false}/> }

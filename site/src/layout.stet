@@ -1,4 +1,5 @@
 // What the screens share.
+import drafts
 import icons
 import router
 import widgets/dialog
@@ -47,7 +48,10 @@ pub view Shell(children: view()) in Layout {
         <button class="small" on.click={Server.sign_out("/")}>"Sign out"</button>
       </div>
     </header>
-    <main class="flow">children()</main>
+    <main class="flow">
+      children()
+      <drafts.UnsavedDrafts/>
+    </main>
   </div>
 }
 

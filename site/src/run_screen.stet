@@ -1,5 +1,6 @@
 // Where a cutter logs a run.
 import calls { Seen }
+import drafts
 import editing { Draft }
 import router
 import widgets/toasts
@@ -26,9 +27,7 @@ view RunScreen(id: Text) at "/grinders/{id}/run" in Shell {
   var draft = Draft<Run>.blank().preset((edit new) => { _ = new.meats.add() })
   var is_booking_in = false
 
-  <Heading section="Procedure 1A" title="Log a run on {@shown.grinder.details.name}">
-    <button on.click={router.push("/")}>"Cancel"</button>
-  </Heading>
+  <Heading section="Procedure 1A" title="Log a run on {@shown.grinder.details.name}"/>
   <form
     class="spread"
     edits={edit @draft}
@@ -41,6 +40,7 @@ view RunScreen(id: Text) at "/grinders/{id}/run" in Shell {
     }
   >
     <div class="stack run-form">
+      <drafts.Autosave name="run"/>
       <RunFields
         run={edit @draft}
         book={@book}
@@ -59,6 +59,15 @@ view RunScreen(id: Text) at "/grinders/{id}/run" in Shell {
           seasoned={@shelf.filter(it => (@draft.seasoning_ids.value() else []).has(it.id))}
         />
       </SignOff>
+      <button
+        type="button"
+        on.click={
+          form.reset()
+          router.push("/")
+        }
+      >
+        "Cancel"
+      </button>
     </aside>
   </form>
   if @is_booking_in { <NewLotDialog on.close={@is_booking_in = false}/> }
