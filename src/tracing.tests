@@ -5,12 +5,12 @@ import ./entry { Meat, Run }
 import ./logbook { a_mornings_work }
 import ./main { play }
 import ./shop { open_shop, run_of }
-import ./voiding { void_call }
+import ./voiding { correction, void_call }
 
-data SheetRow { batch: Int, contact: Text, weight: Kg }
+data SheetRow { batch: Int, tub: Int, contact: Text, weight: Kg }
 
 SheetRow is csv.Csv {
-  batch as "Batch", contact as "Contact", weight as "Weight (kg)"
+  batch as "Batch", tub as "Tub marked", contact as "Contact", weight as "Weight (kg)"
 }
 
 test "a trace has each batch that used a lot or followed it, on any grinder"
@@ -37,7 +37,22 @@ test "a trace has each batch that used a lot or followed it, on any grinder"
     tab.click("Download")
     rows = csv.decode<SheetRow>(tab.downloads()[0].text(), ',')
     expect rows.map(row => row.batch) == [1, 3, 7, 8, 9]
-    expect rows[1] == SheetRow { batch: 3, contact: "Followed it", weight: 5.25 }
+    expect rows[1] == SheetRow { batch: 3, tub: 3, contact: "Followed it", weight: 5.25 }
+  })
+}
+
+test "a corrected batch counts once, and gives the number on its tub" with scenarios, test_tabs {
+  play(() => {
+    shop = a_mornings_work()
+    _ = shop.ruth.send(correction(shop, 3, shop.big, run_of("Mince", shop.beef, 6)))
+    _ = shop.ruth.send(correction(shop, 7, shop.big, run_of("Mince", shop.beef, 7)))
+    tab = shop.ruth.open_tab("/lots/{shop.pork}")
+    expect tab.texts(css(".kilos")) == ["10.50 kg", "7.00 kg", "17.50 kg"]
+    expect tab.is_visible("Corrected: tub No. 3")
+
+    tab.click("Download")
+    rows = csv.decode<SheetRow>(tab.downloads()[0].text(), ',')
+    expect rows[1] == SheetRow { batch: 8, tub: 3, contact: "Followed it", weight: 7 }
   })
 }
 

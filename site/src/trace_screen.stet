@@ -12,7 +12,7 @@ import ./tags { kilos }
 
 const columns = [
   data_table.column("entry", "Batch", cell_class: "wrap", has_data: false),
-  data_table.column("exposure", "Contact"),
+  data_table.column("exposure", "Contact", sortable: false),
   data_table.column("grinder_id", "Grinder", has_data: false),
   data_table.column("when", "When", has_data: false),
   data_table.column("weight", "Weight", numeric: true, has_data: false),
@@ -108,7 +108,8 @@ view VoidedRuns(lines: [Line]) {
 fn spreadsheet(found: Trace) -> Text {
   var sheet = csv.Writer.for_people(',', [:words, :codes])
   sheet.write_row([
-    "Supplier", "Lot", "Batch", "Product", "Contact", "Grinder", "When", "Cutter", "Weight (kg)",
+    "Supplier", "Lot", "Batch", "Tub marked", "Product", "Contact", "Grinder", "When", "Cutter",
+    "Weight (kg)",
   ])
   for batch in found.batches {
     (lot, line) = (found.lot.details, batch.line)
@@ -117,6 +118,7 @@ fn spreadsheet(found: Trace) -> Text {
       lot.supplier,
       lot.code,
       "{line.number}",
+      "{line.tub_number}",
       run.product,
       contact(batch.exposure),
       line.grinder.details.name,
