@@ -30,6 +30,10 @@ pub data Trace {
 
 export query of_lot(user: User, db: State, id: Text) -> Trace {
   access.permit(user.role, :trace)
+  trace_of(db, id)
+}
+
+pub fn trace_of(db: State, id: Text) -> Trace {
   batches = batches_touched_by(db, id)
   naming_it =
     db.entries.all_with_key(it => it.lot, id).keys().map(number => logbook.line_of(db, number))

@@ -63,7 +63,7 @@ export query original(user: User, db: State, number: Int) -> Original {
   original_of(db, number)
 }
 
-fn original_of(db: State, number: Int) -> Original {
+pub fn original_of(db: State, number: Int) -> Original {
   entry = logbook.find(db, number)
   :run(run) = entry.work else fail calls.invalid("A clean-down can be voided, but not corrected.")
   Original { number, grinder_id: entry.grinder_id, run, is_voided: entry.void is not none }
