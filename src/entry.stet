@@ -34,10 +34,6 @@ pub data Entry {
   corrects: Correction? = none,  // A correction has the same place as the run that it replaces.
 }
 
-pub fn Entry.replaces(self, wrong: Entry) -> Bool {
-  @work is :run(_) and wrong.work is :run(_) and wrong.void is not none and @place == wrong.place
-}
-
 pub data EntryIndexes {
   grinder: store.Index<(Text, Int)>,
   lot: store.Index<Text>,

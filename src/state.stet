@@ -5,6 +5,7 @@ import server/saved_state
 import server/store
 import ./entry { Entry, EntryIndexes, Retrace, RetraceIndexes }
 import ./roles { Role }
+import ./rules
 import ./stock { Lot, LotIndexes, Recipe, Seasoning }
 
 // A form shows the message that follows each `where`.
@@ -63,95 +64,78 @@ pub State is saved_state.Stored {
   // This runs after every change, whichever mutation, job or sign-up made it. If a rule is broken,
   // nothing is saved. To add a rule, copy one of these, and test it in state.tests.
   fn rules(before: State, after: State, edit tx: saved_state.Tx) {
-    // A new table won't compile until it's listed here. Give it a rule, or write `name: _`.
-    State { names, grinders, lots, seasonings, recipes, entries, retraces } = after
+    // A new table won't compile until it's listed here, as a reminder to give it a rule.
+    State { names: _, grinders: _, lots: _, seasonings: _, recipes: _, entries: _, retraces } =
+      after
 
-    is_head_butcher = tx.role >= Role.head_butcher.rank()
-
-    // Entries are signed by id, so a change of name would rewrite them.
-    names_are_fixed =
-      names.all_changes(before.names, (_, old_name, _) => is_head_butcher and old_name is none)
-    tx.guard_rule("only the head butcher adds a name, and nobody changes one", names_are_fixed)
-
-    head_keeps_grinders = grinders.all_changes(
-      before.grinders,
-      (_, _, grinder) => is_head_butcher and grinder is not none,
+    kept_log = tx.keeps_rule(
+      "an entry is never removed, rewritten or unvoided",
+      rules.entries_stay(before, after),
     )
-    kept_grinders = tx.keeps_rule(
-      "only the head butcher changes a grinder, and nobody removes one",
-      head_keeps_grinders,
-    )
-    proved require kept_grinders
-
-    lots_stay = lots.all_changes(before.lots, (id, old_lot, new_lot) => {
-      was = old_lot else return true
-      new_lot is some(now) and (now.details == was.details or not before.is_lot_logged(id))
-    })
-
-    kept_lots = tx.keeps_rule("a lot is never removed, nor edited once it's in the log", lots_stay)
-    proved require kept_lots
-
-    head_keeps_recipes = seasonings.all_changes(before.seasonings, (_, _, _) => is_head_butcher)
-      and recipes.all_changes(before.recipes, (_, _, _) => is_head_butcher)
-    kept_recipes =
-      tx.keeps_rule("only the head butcher changes a seasoning or a recipe", head_keeps_recipes)
-    proved require kept_recipes
-
-    allergens_stay = seasonings.all_changes(before.seasonings, (_, old_row, new_row) => {
-      was = old_row else return true
-      new_row is some(now)
-        and now.name == was.name
-        and was.allergens.all(it => now.allergens.has(it))
-    })
-
-    kept_allergens = tx.keeps_rule("a seasoning keeps its name and its allergens", allergens_stay)
-    proved require kept_allergens
-
-    log_stays = entries.all_changes(before.entries, (_, old_entry, new_entry) => {
-      was = old_entry else return true
-      new_entry is some(now) and (now == was or Entry { ..now, void: none } == was)
-    })
-
-    kept_log = tx.keeps_rule("an entry is never removed, rewritten or unvoided", log_stays)
     proved require kept_log
 
-    head_voids = entries.all_new_values(
-      before.entries,
-      it => it.void,
-      void => {
-        signed = void?.signed else return true
-        is_head_butcher and signed.user_id == tx.user_id and signed.at == tx.now
-      },
+    kept_voids = tx.keeps_rule(
+      "only the head butcher voids an entry, and signs for it",
+      rules.head_butcher_voids(before, after, tx),
     )
-    kept_voids = tx.keeps_rule("only the head butcher voids an entry, and signs for it", head_voids)
     proved require kept_voids
 
-    retraces_stay = retraces.all_old_rows(before.retraces, _ => false)
-    kept_retraces = tx.keeps_rule("the record of a retrace is never changed", retraces_stay)
-    proved require kept_retraces
-
-    is_signed = entries.all_new_values(
-      before.entries,
-      it => it.signed,
-      it => it.user_id == tx.user_id and it.at == tx.now,
-    )
-    is_the_sample = is_head_butcher and before.is_empty_shop()
     kept_signatures = tx.keeps_rule(
       "an entry is signed by whoever saves it, as they do",
-      is_signed or is_the_sample,
+      rules.entries_are_signed(before, after, tx),
     )
     proved require kept_signatures
 
-    goes_last = entries.all_changes(before.entries, (number, old_entry, new_entry) => {
-      (none, some(added)) = (old_entry, new_entry) else return true
-      if added.corrects is some(corrects) {
-        is_head_butcher and entries.get(corrects.number) is some(wrong) and added.replaces(wrong)
-      } else {
-        number > before.entries.size() and added.place == number
-      }
-    })
-
-    kept_order = tx.keeps_rule("a new entry goes last, unless it corrects a voided run", goes_last)
+    kept_order = tx.keeps_rule(
+      "a new entry goes last, unless it corrects a voided run",
+      rules.nothing_is_backdated(before, after, tx),
+    )
     proved require kept_order
+
+    kept_retraces = tx.keeps_rule(
+      "the record of a retrace is never changed",
+      retraces.all_old_rows(before.retraces, _ => false),
+    )
+    proved require kept_retraces
+
+    kept_grinders = tx.keeps_rule(
+      "only the head butcher changes a grinder, and nobody removes one",
+      rules.grinders_stay(before, after, tx),
+    )
+    proved require kept_grinders
+
+    kept_lots = tx.keeps_rule(
+      "a lot is never removed, nor edited once it's in the log",
+      rules.logged_lots_stay(before, after),
+    )
+    proved require kept_lots
+
+    kept_flags = tx.keeps_rule(
+      "only the head butcher flags a lot",
+      rules.head_butcher_flags_lots(before, after, tx),
+    )
+    proved require kept_flags
+
+    kept_recipes = tx.keeps_rule(
+      "only the head butcher changes a seasoning or a recipe",
+      rules.head_butcher_keeps_recipes(before, after, tx),
+    )
+    proved require kept_recipes
+
+    kept_allergens = tx.keeps_rule(
+      "a seasoning keeps its name and its allergens",
+      rules.allergens_stay(before, after),
+    )
+    proved require kept_allergens
+
+    // These two are checked on every save, and aren't proved.
+    tx.guard_rule(
+      "only the head butcher adds a name, and nobody changes one",
+      rules.names_stay(before, after, tx),
+    )
+    tx.guard_rule(
+      "an entry's grinder, meat and seasonings exist",
+      rules.entries_can_be_traced(before, after),
+    )
   }
 }

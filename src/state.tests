@@ -1,6 +1,6 @@
 // These tests break each rule in `State.rules` on purpose. The mutations never do, so nothing else
 // would notice if a rule were weakened or removed.
-import ./entry { Change, Correction, Signature, Void, Work }
+import ./entry { Change, Correction, Run, Signature, Void, Work }
 import ./lots { lot_of }
 import ./shop { run_of }
 
@@ -133,4 +133,24 @@ test "only the head butcher voids an entry, and signs for it" {
 
 test "the record of a retrace is never changed" {
   expect not is_allowed("ruth", db => db.retraces.remove("first"))
+}
+
+test "only the head butcher flags a lot" {
+  (person, flagged) =
+    (each("ann", "ruth"), Lot { details: lot_of("used", :pork), is_queried: true })
+  expect is_allowed(person, db => db.lots.put("used", flagged)) == (person == "ruth")
+}
+
+test "an entry's grinder, meat and seasonings exist" {
+  mince = run_of("Mince", "used", 5, ["rusk"])
+  good = entry_by("ann", 3, :run(mince))
+  expect is_allowed("ann", db => db.entries.put(3, good))
+  expect not is_allowed("ann", db => db.entries.put(3, Entry { ..good, grinder_id: "unknown" }))
+
+  bad = each(Run { ..mince, meats: [] }, run_of("Mince", "unknown", 5), Run {
+    ..mince,
+    seasoning_ids: ["unknown"],
+  })
+
+  expect not is_allowed("ann", db => db.entries.put(3, entry_by("ann", 3, :run(bad))))
 }
