@@ -74,7 +74,12 @@ fn recipe_for(product: Product) -> RecipeDetails {
 }
 
 fn write_log(edit db: State, cutter_ids: [Text], now: Moment) {
+  claim identical(db, State { ..old db, entries: db.entries })
+  claim only_adds_plain_entries(old db, db)
+
   for event in sample_data.events {
+    invariant only_adds_plain_entries(old db, db)
+
     number = db.next_number()
     db.entries.insert(number, Entry {
       grinder_id: event.machine.name,
@@ -83,6 +88,20 @@ fn write_log(edit db: State, cutter_ids: [Text], now: Moment) {
       note: "Sample entry",
       signed: Signature { user_id: cutter_ids[Int(event.cutter)], at: now - event.ago },
     })
+  }
+}
+
+// What the proofs of `State.rules` need to know about write_log's loop.
+spec fn only_adds_plain_entries(before: State, after: State) -> Bool {
+  after.entries.size() >= before.entries.size() and every number: Int {
+    if before.entries.row(number) is none and after.entries.row(number) is some(added) {
+      number > before.entries.size()
+        and added.place == number
+        and added.void is none
+        and added.corrects is none
+    } else {
+      identical(after.entries.row(number), before.entries.row(number))
+    }
   }
 }
 
