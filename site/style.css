@@ -108,6 +108,8 @@ tr:has(.clean-down) { --row-background: color-mix(in srgb, var(--clean) 12%, var
 .caution { display: grid; gap: 0.5rem; padding: 0 0.9rem 0.9rem; border: 2px solid var(--ink); background: var(--caution-paper) }
 .caution::before { content: ""; height: 0.55rem; margin: 0 -0.9rem 0.2rem; background: repeating-linear-gradient(-45deg, var(--caution) 0 9px, #1b1916 9px 18px) }
 .caution h3 { font-size: 1.05rem }
+.refusal { max-width: 36rem; margin: 3rem auto }
+.refusal h1 { font-size: 1.5rem }
 .caution.changed { border-color: var(--primary); background: var(--stop-paper) }
 .caution.changed::before { background: repeating-linear-gradient(-45deg, #a3261c 0 9px, #fff 9px 18px) }
 .caution.changed button { background: var(--ink); color: var(--card); font-weight: 700 }

@@ -28,7 +28,8 @@ pub data Person {
 }
 
 export query list(staff: Staff) -> List<Person> {
-  database.members().list().items.map(member => Person {
+  everyone = database.members().list().items.sorted_by(member => member.name)
+  everyone.map(member => Person {
     id: member.id,
     name: database.state().name_of(member.id),
     role: roles.with_rank(member.role),

@@ -47,6 +47,7 @@ test "the head butcher promotes someone, demotes them, and disables them"
   play(() => {
     (ann, office) = (cutter("Ann"), head_butcher().open_tab("/staff"))
     office.click("Make Ann head butcher")
+    office.click("Promote")
     expect ann.send(Server.people.list()).size == 2
     office.click("Make Ann cutter")
     expect ann.send(Server.people.list()) fails e and e.kind is :forbidden

@@ -24,13 +24,13 @@ const config = site.Config {}
 // This takes a screen's place if there's no such address, or if a query that the screen awaits is
 // refused.
 view ErrorPage(error: CallError) at else in Layout {
-  <Cover>
-    // If a session has just ended, the layout is already offering a sign-in.
-    if error.kind is :signed_out and not Server.session_ended {
-      <SignInForm/>
-    } else {
-      <h2>{error.message}</h2>
+  // If a session has just ended, the layout is already offering a sign-in.
+  if error.kind is :signed_out and not Server.session_ended {
+    <Cover><SignInForm/></Cover>
+  } else {
+    <div class="caution refusal">
+      <h1>{error.message}</h1>
       <a href="/">"Back to the grinders"</a>
-    }
-  </Cover>
+    </div>
+  }
 }

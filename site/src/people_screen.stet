@@ -48,6 +48,17 @@ view PersonRow(person: Person, on.code: Handover) {
     }
   }
 
+  fn set_role(role: Role) {
+    if role is :head_butcher {
+      detail = "They'll be able to void entries, and to disable anyone, including you."
+      if not await dialog.confirm("Make {person.name} a head butcher?", detail, accept: "Promote") {
+        return
+      }
+    }
+
+    await Server.people.set_role(person.id, role)
+  }
+
   <li tabindex="-1">
     <div>
       <strong>{person.name}</strong>
@@ -66,7 +77,7 @@ view PersonRow(person: Person, on.code: Handover) {
       <button
         class="small"
         aria-label="Make {person.name} {other_role.label.lower_ascii()}"
-        on.click={await Server.people.set_role(person.id, other_role)}
+        on.click={await set_role(other_role)}
       >
         "Make {other_role.label.lower_ascii()}"
       </button>
