@@ -25,6 +25,7 @@ test "a cutter can't load the sample, and nobody can once a shop is set up"
   play(() => {
     (cy, loading) = (cutter("Cy"), Server.sample.load("a-password"))
     expect not cy.open_tab("/").is_visible("Load the sample shop")
+    expect scenarios.anonymous().send(loading) fails e and e.kind is :signed_out
     expect cy.send(loading) fails e and e.kind is :forbidden
     expect open_shop().ruth.send(loading) fails e
       and e.message == "The sample only goes into an empty shop."
