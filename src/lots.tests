@@ -54,3 +54,17 @@ test "lots are listed newest first, and can be searched" with scenarios, test_ta
     expect ann.open_tab("/lots?search=hill+pork").texts(css("tbody .code")) == ["P2", "P1"]
   })
 }
+
+test "a run's form offers every lot but those that are old and used up" with scenarios {
+  play(() => {
+    ann = cutter("Ann")
+    for number in 1..=22 {
+      id = ann.send(Server.lots.book_in(lot_of("B{number}", :beef)))
+      if number > 1 { ann.send(Server.lots.set_used_up(id, true)) }
+    }
+
+    codes = ann.send(Server.lots.choices(:recent)).map(lot => lot.details.code)
+    expect codes.size == 21 and not codes.has("B2")
+    expect ann.send(Server.lots.choices(:every_lot)).size == 22
+  })
+}

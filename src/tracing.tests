@@ -93,6 +93,10 @@ test "a queried lot is marked for cutters, and can still be logged" with scenari
     tab.click("Log a run on Small")
     tab.type("Lot 1", shop.pork)
     expect tab.is_visible("Hill Farm has queried P1. Tell the head butcher.")
+
+    tab.visit("/grinders/{shop.big}/run")
+    tab.type("Lot 1", shop.beef)
+    expect tab.texts(css(".picks-up .tag")) == ["Pork", "P1 queried"]
   })
 }
 
