@@ -12,10 +12,26 @@
 
 ## Rules that always hold
 1. Whatever goes through a grinder carries into every later batch on it, until a clean-down of that same grinder is logged. Time doesn't end it, and nor does cleaning another grinder.
-2. Nobody saves a run or a clean-down without having been shown the grinder's carryover as it is at that moment.
+2. Nobody logs a run or a clean-down without having been shown the grinder's carryover as it is at that moment.
 3. Only the head butcher voids an entry, and they have to say why.
 4. No entry is ever removed or rewritten. A voided one stays legible, and a void is never undone.
 5. A voided entry counts for nothing, and every batch whose carryover that changes is retraced in the same save.
 6. A lot's trace has every batch that used it or followed it before a clean-down, each once, and no others. Its total is the weight of those batches.
 7. Every entry and every void is signed with who saved it and when. The sample log is the one exception, and only goes into an empty shop.
 8. Nothing is washed out by editing: a lot's details are fixed once it's in the log, and an allergen is never taken off a seasoning.
+
+## Other rules
+- Entries are numbered across the shop, and a run's number is its batch number. Their order is the order of saving, and not the clock's.
+- A run has 1 to 12 different lots, each from 0.01 to 500 kg. Its weight is the meat's, and leaves out seasonings.
+- Any run on the same grinder stops a colleague's open form, even if it adds nothing new. So does any other change to the panel's contents. Work on another grinder doesn't.
+- A clean-down needs all four steps ticked. It can be voided, but not corrected.
+- A batch "picks up" what was in the grinder and isn't among its own ingredients. A retrace lists the batches for which that has changed.
+- A correction may move a run to another grinder, or put back one that was voided. It gets a new number, and shows the old one as the number on the tub.
+- A void is refused if the batches that it affects have changed since the head butcher saw them.
+- A trace counts each batch's whole weight. A batch that both used a lot and followed it counts as having used it.
+- A lot is known by its supplier, code and species, in capitals or not. Anyone may edit one until it's in the log.
+- A run's form offers the lots in stock, and those of the 20 newest that are used up.
+- The allergens are the fourteen of the UK and the EU. One that's added to a seasoning shows in past batches too.
+- A recipe only fills in the form. A cutter may log any product, with any seasonings.
+- A retired grinder takes no new runs, and keeps its panel while it has carryover.
+- People sign in with their name, which can't be changed. A shop may have several head butchers.

@@ -1,5 +1,4 @@
-// The tests that `State.rules` makes of every change. None of them uses the mutations' own checks,
-// so a slip in one of those can't be in the rule too.
+// The tests that `State.rules` makes of every change.
 import server/saved_state { Tx }
 import ./entry { Entry, Signature }
 import ./roles { Role }
