@@ -16,7 +16,7 @@ Proved of every change that the server can save (src/rules.stet):
 - Only a head butcher voids an entry, flags a lot, or changes a grinder, a seasoning or a recipe.
 - Each void and each entry is signed by whoever saved it, at that time. The exception is the entries of a head butcher's first save into an empty shop, which is how the sample gets in.
 - A new entry's place in the order is its own number, which is above the count of entries before it. The exception is a head butcher's correction, which takes a voided run's place.
-- A lot's details don't change once it's in the log, and a seasoning never loses an allergen.
+- A lot's details don't change once it's in the log, and a seasoning never loses an allergen. Finding whether a lot is in the log is only tested.
 
 Proved of single functions:
 - Given one grinder's steps in order, its carryover is exactly what the runs since its last clean-down brought, and a trace marks exactly the runs that used a lot or followed it before a clean-down (src/carryover.stet).
@@ -25,7 +25,7 @@ Proved of single functions:
 Only tested:
 - Reading a grinder's steps from the log, finding the batches that a void changes, and adding up weights. For lots, src/history.tests compares these with a plain model on random logs. Species and allergens have worked examples.
 - That good entries are accepted, that visitors see nothing, and that only a head butcher gets a trace.
-- All of the page, including that it stops a cutter to show them a changed carryover. Scenes cover people acting at once, lost replies and crashes.
+- The page, including that it stops a cutter to show them a changed carryover. Scenes cover people acting at once, lost replies and crashes.
 
 ## Finding your way
 Start at src/entry.stet and src/carryover.stet. src/state.stet has the tables, src/access.stet the head butcher's duties, and src/routes.stet lists the files that the page calls. The page starts in site/src/app.stet.

@@ -116,7 +116,7 @@ tr:has(.clean-down) { --row-background: color-mix(in srgb, var(--clean) 12%, var
 
 /* A person's own entry changes the carryover just before they leave the form. */
 form[aria-busy=true] .caution.changed { display: none }
-.save { width: 100% }
+aside > button { width: 100% }
 .run-form { --gap: 1.5rem }
 aside figure { width: 100%; max-width: 15rem; margin-inline: auto }
 @media (min-width: 40rem) { .run-form .boxes { grid-template-columns: repeat(auto-fill, minmax(11.5rem, 1fr)) } }

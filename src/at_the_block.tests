@@ -152,3 +152,33 @@ test "a half-filled run outlasts a reload, but not Cancel or a save" with scenar
     expect tab.value("Product") == "" and not tab.is_checked("Rusk")
   })
 }
+
+test "a reload doesn't get a half-filled run past a changed carryover" with scenarios, test_tabs {
+  play(() => {
+    shop = open_shop()
+    shop.clean(shop.big)
+    shop.grind(shop.big, run_of("Kofta", shop.lamb, 3))
+    tab = start_mince(shop)
+    shop.grind(shop.big, run_of("Sausage", shop.pork, 10, [shop.rusk]))
+    tab.reload()
+    tab.click("Continue here")
+    expect tab.is_disabled("Save run") and tab.texts(css(".added .tag")) == ["Gluten", "Pork", "P1"]
+
+    tab.click("I've seen the change")
+    tab.click("Save run")
+    expect tab.is_visible("Logged. Mark the tub No. 4.")
+  })
+}
+
+test "a lot that's listed twice is pointed out" with scenarios, test_tabs {
+  play(() => {
+    shop = open_shop()
+    tab = start_mince(shop)
+    tab.click("Add another lot")
+    tab.type("Lot 2", shop.beef)
+    tab.type("Kilos of lot 2", "1")
+    tab.click("Save run")
+    expect tab.texts(css(".meat .field-error"))
+      == ["That lot is listed twice. Add its weights together."]
+  })
+}

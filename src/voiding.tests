@@ -77,10 +77,11 @@ test "a void is refused if it reaches a batch that wasn't shown" with scenarios 
   })
 }
 
-test "a void stops a form that was opened before it" with scenarios, test_tabs {
+test "a void stops a form that was begun before it" with scenarios, test_tabs {
   play(() => {
     shop = a_mornings_work()
     tab = shop.bo.open_tab("/grinders/{shop.big}/run")
+    if each(true, false) { tab.type("Product", "Mince") } else { tab.click("Dijon") }
     shop.ruth.send(void_call(shop, 4))
     scenarios.wait(2s)
     expect tab.is_disabled("Save run") and tab.texts(css(".added .tag")) == ["Gluten", "Pork", "P1"]

@@ -50,7 +50,12 @@ view CleanDownScreen(id: Text) at "/grinders/{id}/clean-down" in Shell {
     </div>
     <aside class="card stack">
       <h2>"What this will clear"</h2>
-      <SignOff seen={edit @seen} current={@panel.carryover} save="Save clean-down">
+      <SignOff
+        seen={@seen}
+        on.acknowledge={@seen = value}
+        current={@panel.carryover}
+        save="Save clean-down"
+      >
         if not @panel.carryover.batches.is_empty() {
           <p class="muted">
             "If any of these went through after you cleaned, clean it again first."

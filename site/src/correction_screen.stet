@@ -56,7 +56,7 @@ view CorrectionScreen(number: Int) at "/log/{number}/correct" in Shell {
         "No. {number} stays in the log, marked void. The correction gets a new number and takes its place in the order, and the batches that followed it are retraced."
       </p>
       <Field label="Reason" name="reason" required autocomplete="off"/>
-      <button class="primary save">"Save correction"</button>
+      <button class="primary">"Save correction"</button>
       <button type="button" on.click={router.push("/log/{number}")}>"Cancel"</button>
     </aside>
   </form>

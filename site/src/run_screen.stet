@@ -6,9 +6,9 @@ import router
 import widgets/toasts
 import ../../src/block
 import ../../src/contents { Contents }
-import ../../src/entry { Run }
+import ../../src/entry { Note, Run }
 import ../../src/lots { Lot }
-import ../../src/panels
+import ../../src/panels { Carryover }
 import ../../src/recipes
 import ../../src/seasonings { Seasoning }
 import ./layout { Field, Heading, Shell }
@@ -18,14 +18,26 @@ import ./run_fields { RunFields }
 import ./sign_off { SignOff }
 import ./tags { ContentsTags }
 
+// What the cutter has seen is part of the draft, so a draft that comes back after a reload still
+// has to be checked against whatever has been logged meanwhile.
+data Slip { seen: Carryover, run: Run, note: Note }
+
 view RunScreen(id: Text) at "/grinders/{id}/run" in Shell {
   live shown = await Server.panels.one(id)
   live book = await Server.recipes.list()
   live stock = await Server.lots.choices(:recent)
   live shelf = await Server.seasonings.list()
-  var seen = @shown.carryover
-  var draft = Draft<Run>.blank().preset((edit new) => { _ = new.meats.add() })
+  var draft = Draft<Slip>.blank().preset((edit new) => {
+    new.seen.set(@shown.carryover)
+    _ = new.run.meats.add()
+  })
+
   var is_booking_in = false
+
+  fn save(slip: Slip) -> Int {
+    // allow(unchecked-edit): Once the cutter has begun, only their press in SignOff changes `seen`.
+    await Server.block.log_run(Seen.of(slip.seen), slip.run, slip.note)
+  }
 
   <Heading section="Procedure 1A" title="Log a run on {@shown.grinder.details.name}"/>
   <form
@@ -33,8 +45,8 @@ view RunScreen(id: Text) at "/grinders/{id}/run" in Shell {
     edits={edit @draft}
     key={id}
     on.submit={
-      // allow(unchecked-edit): Only the person changes `seen`, by pressing the button in SignOff.
-      number = await Server.block.log_run(Seen.of(@seen), form)
+      number = await save(form)
+      form.reset()
       toasts.show("Logged. Mark the tub No. {number}.", kind: :success, duration: 10s)
       router.push("/")
     }
@@ -42,21 +54,26 @@ view RunScreen(id: Text) at "/grinders/{id}/run" in Shell {
     <div class="stack run-form">
       <drafts.Autosave name="run"/>
       <RunFields
-        run={edit @draft}
+        run={edit @draft.run}
         book={@book}
         stock={@stock}
         shelf={@shelf}
         on.book_in={@is_booking_in = true}
       />
-      <Field label="Note (optional)" name="note" autocomplete="off"/>
+      <Field label="Note (optional)" value={edit @draft.note} autocomplete="off"/>
     </div>
     <aside class="card stack">
       <PanelFigure panel={@shown} caption="Fig. 1A"/>
-      <SignOff seen={edit @seen} current={@shown.carryover} save="Save run">
+      <SignOff
+        seen={@draft.seen.value() else panic("the preset fills it in")}
+        on.acknowledge={@draft.seen.set(value)}
+        current={@shown.carryover}
+        save="Save run"
+      >
         <Cautions
           carried={@shown.carryover.contents}
-          meats={@stock.filter(lot => @draft.meats.any(meat => meat.lot_id.text() == lot.id))}
-          seasoned={@shelf.filter(it => (@draft.seasoning_ids.value() else []).has(it.id))}
+          meats={@stock.filter(lot => @draft.run.meats.any(meat => meat.lot_id.text() == lot.id))}
+          seasoned={@shelf.filter(it => (@draft.run.seasoning_ids.value() else []).has(it.id))}
         />
       </SignOff>
       <button

@@ -4,22 +4,28 @@ import ../../src/panels { Carryover }
 import ./panel { SinceCleanDown }
 import ./tags { ContentsKey, ContentsTags, kilos }
 
-// `seen` is the carryover that the form opened with, or that the person has since acknowledged.
+// `seen` is the carryover that the form began with, or that the person has since acknowledged.
 // The form sends that, so the server refuses it if a change hasn't reached this page yet.
-pub view SignOff(edit seen: Carryover, current: Carryover, save: Str, children: view()) {
-  live has_changed = @seen != current
+pub view SignOff(
+  seen: Carryover,
+  current: Carryover,
+  save: Str,
+  on.acknowledge: Carryover,
+  children: view(),
+) {
+  live has_changed = seen != current
 
   <ContentsKey contents={current.contents}/>
   <SinceCleanDown carryover={current}/>
   if @has_changed {
     <div class="caution changed" role="alert">
       <h3>"Stop: the carryover has changed"</h3>
-      <Changes seen={@seen} current={current}/>
-      <button type="button" on.click={@seen = current}>"I've seen the change"</button>
+      <Changes seen={seen} current={current}/>
+      <button type="button" on.click={on.acknowledge(current)}>"I've seen the change"</button>
     </div>
   }
   children()
-  <button class="primary save" disabled={@has_changed}>{save}</button>
+  <button class="primary" disabled={@has_changed}>{save}</button>
 }
 
 view Changes(seen: Carryover, current: Carryover) {
