@@ -1,78 +1,52 @@
-// The proofs in carryover.stet don't cover reading the log, so this plays random days through the
-// real mutations, and compares every panel, batch, retrace and trace with a plain model.
+// This plays random days through the real mutations and rules, and compares what the real queries
+// give with the plain model in clipboard.tests.
 import calls { Seen }
-import server/saved_state
+import server/saved_state { Tx }
 import ./block { CleaningStep }
+import ./clipboard {
+  Chalked, Clipboard, Delivery, Grind, LateAllergen, Machine, Relabel, Spice, Uncleaned,
+}
 import ./contents { Contents }
-import ./entry { Kg, Weight }
+import ./entry { Meat }
 import ./logbook
 import ./lots { lot_of }
-import ./panels
+import ./panels { Carryover }
+import ./retrace { ChangedBatch }
 import ./roles { Role }
-import ./shop { run_of }
-import ./state { Grinder, GrinderDetails }
-import ./stock { Lot }
-import ./tracing
+import ./seasonings
+import ./state { Grinder, GrinderDetails, Name }
+import ./stock { Lot, Seasoning }
+import ./tracing { Tally }
 import ./voiding
 
-type Machine = big | small
-type Delivery = first | second | third
-data Grind { machine: Machine, lot: Delivery, weight: Weight }
-type Action = grind(Grind) | clean(Machine) | void(u8) | correct(u8, Grind)
+// A u8 picks one of the lines so far.
+type Action =
+  | grind(Grind)
+  | clean(Machine)
+  | void(u8)
+  | correct(u8, Grind)
+  | declare(Spice, LateAllergen)
 
-// ## The model
-// It's a clipboard, whose lines the head butcher can cross out or write over.
+data Noted { cause: Int, at: Moment, relabel: Relabel }
 
-data Chalked {
-  number: Int,
-  machine: Machine,
-  lot: Delivery?,
-  weight: Kg = 0,
-  is_crossed_out: Bool = false,
-}
-
-fn chalk(number: Int, grind: Grind) -> Chalked {
-  Chalked { number, machine: grind.machine, lot: grind.lot, weight: grind.weight }
-}
-
-fn holds(lines: [Chalked], machine: Machine, lot: Delivery) -> Bool {
-  for line in reverse lines {
-    if line.is_crossed_out or line.machine != machine { continue }
-    if line.lot is none { return false }
-    if line.lot == lot { return true }
-  }
-
-  false
-}
-
-fn picked_up(lines: [Chalked], at: Int) -> List<Delivery> {
-  Delivery.all.filter(lot => lines[at].lot != lot and holds(lines[..at], lines[at].machine, lot))
-}
-
-fn Chalked.is_batch(self) -> Bool { @lot is not none and not @is_crossed_out }
-
-// ## The comparison
+// `retraces` is what the model expects the server to have recorded.
+data Trial { db: State, board: Clipboard = Clipboard {}, retraces: List<Noted> = [], turn: Int = 0 }
 
 test "the log agrees with a clipboard" (days: List<(Grind, Action, Action)>) {
   set_time_limit(3m)
-  var db = fitted_shop(), lines = List<Chalked>()
+  var trial = Trial { db: fitted_shop() }
   for (grind, second, third) in days[..min(days.size, 10)] {
     for action in [Action.grind(grind), second, third] {
-      (before, old_lines) = (copy db, copy lines)
-      now = Moment.epoch() + 1m * (db.entries.size() + db.retraces.size())
-      var tx = saved_state.fake_tx("ruth", now, Role.head_butcher.rank())
-      act(edit db, edit tx, edit lines, action)
-      saved_state.run_rules(before, db, edit tx)
-      expect tx.broken_rule is none
-
-      recorded = db.retraces.all().to_list().filter(it => not before.retraces.has(it.0))
-      expect recorded.map(it => it.1.change.batch).sorted() == changed_batches(old_lines, lines)
+      trial.take_turn(action)
+      trial.compare_panels()
     }
   }
 
-  compare_carryover(db, lines)
-  for lot in Delivery.all { compare_trace(db, lines, lot) }
+  for at in 0..trial.board.lines.size { trial.compare_sheet(at) }
+  for lot in Delivery.all { trial.compare_trace(lot) }
 }
+
+// ## Playing
 
 fn fitted_shop() -> State {
   var db = State {}
@@ -83,80 +57,164 @@ fn fitted_shop() -> State {
   }
 
   for it in Delivery.all {
-    db.lots.insert(it.name, Lot { details: lot_of(it.name, :beef) })
+    db.lots.insert(it.name, Lot { details: lot_of(it.name, it.species) })
+  }
+
+  for it in Spice.all {
+    db.seasonings.insert(it.name, Seasoning { name: it.name, allergens: it.allergens })
   }
 
   db
 }
 
-fn Grind.run(self) -> Run { run_of("Mince", @lot.name, @weight) }
+fn run_for(grind: Grind, product: Name) -> Run {
+  Run {
+    product,
+    meats: grind.portions().map(it => Meat { lot_id: it.lot.name, weight: it.weight }),
+    seasoning_ids: grind.spices().map(it => Text(it.name)),
+  }
+}
 
-fn act(edit db: State, edit tx: saved_state.Tx, edit lines: List<Chalked>, action: Action) {
+fn Trial.take_turn(edit self, action: Action) {
+  // The clock jumps back and forth by days, which must make no difference to the carryover.
+  @turn += 1
+  now = Moment.epoch() + 24h * (@turn * 37 % 101)
+  var tx = saved_state.fake_tx("ruth", now, Role.head_butcher.rank())
+  before = copy @db
   match action {
-    :grind(grind) => {
-      seen = Seen.of(panels.carryover_of(db, grind.machine.name))
-      lines.push(chalk(block.log_run(edit db, edit tx, seen, grind.run(), ""), grind))
+    :grind(grind) => @log(edit tx, grind.machine, grind)
+    :clean(machine) => @log(edit tx, machine, none)
+    :void(pick) => @void(edit tx, Int(pick) % @board.lines.size)
+    :correct(pick, grind) => @correct(edit tx, Int(pick) % @board.lines.size, grind)
+    :declare(spice, late) => {
+      seasonings.declare(edit @db, edit tx, spice.name, [late.allergen])
+      @board.declared.push((spice, late.allergen))
     }
-    :clean(machine) => {
-      seen = Seen.of(panels.carryover_of(db, machine.name))
-      number = block.log_clean_down(edit db, edit tx, seen, CleaningStep.all, "")
-      lines.push(Chalked { number, machine, lot: none })
-    }
-    :void(pick) => {
-      at = Int(pick) % lines.size
-      if lines[at].is_crossed_out { return }
-      seen = Seen.of(voiding.preview_of(db, lines[at].number))
-      voiding.void(edit db, edit tx, seen, "A slip")
-      lines[at].is_crossed_out = true
-    }
-    :correct(pick, grind) => {
-      at = Int(pick) % lines.size
-      if lines[at].lot is none { return }
-      seen = Seen.of(voiding.original_of(db, lines[at].number))
-      run = Run { ..grind.run(), product: "In place of {lines[at].number}" }
-      lines[at] =
-        chalk(voiding.correct(edit db, edit tx, seen, run, grind.machine.name, "A slip"), grind)
-    }
+  }
+
+  saved_state.run_rules(before, @db, edit tx)
+  expect tx.broken_rule is none
+  expect @db.retraces.size() == @retraces.size
+}
+
+fn Trial.log(edit self, edit tx: Tx, machine: Machine, grind: Grind?) {
+  seen = Seen.of(panels.one(@db, machine.name).carryover)
+  number = match grind {
+    some(it) => block.log_run(edit @db, edit tx, seen, run_for(it, "Mince"), "")
+    none => block.log_clean_down(edit @db, edit tx, seen, CleaningStep.all, "")
+  }
+
+  expect number == @board.next_number()
+  @board.lines.push(Chalked { number, tub: number, at: tx.now, machine, grind })
+}
+
+fn Trial.void(edit self, edit tx: Tx, at: Int) {
+  earlier = copy @board
+  line = earlier.lines[at]
+  seen = Seen.of(voiding.preview_of(@db, line.number))
+  if line.is_crossed_out {
+    expect voiding.void(edit @db, edit tx, seen, "A slip") fails calls.CallError(e)
+      and e.message.contains("already been voided")
+    return
+  }
+
+  voiding.void(edit @db, edit tx, seen, "A slip")
+  @board.lines[at].is_crossed_out = true
+  relabels = @board.relabels_since(earlier)
+  expect seen.value.batches.map(relabel_for).sorted_by(it => it.batch) == relabels
+  @retraces += relabels.map(relabel => Noted { cause: line.number, at: tx.now, relabel })
+}
+
+fn Trial.correct(edit self, edit tx: Tx, at: Int, grind: Grind) {
+  earlier = copy @board
+  (wrong, number) = (earlier.lines[at], earlier.next_number())
+  seen = Seen.of(voiding.original_of(@db, wrong.number)) catch _ {
+    expect wrong.grind is none
+    return
+  }
+
+  (run, machine) = (run_for(grind, "In place of {wrong.number}"), grind.machine)
+  if earlier.lines.any(it => it.tub == wrong.tub and it != wrong and not it.is_crossed_out) {
+    expect voiding.correct(
+      edit @db,
+      edit tx,
+      seen,
+      run,
+      machine.name,
+      "A slip",
+    ) fails calls.CallError(e) and e.message.contains("already been corrected")
+    return
+  }
+
+  expect voiding.correct(edit @db, edit tx, seen, run, machine.name, "A slip") == number
+  @board.lines[at].is_crossed_out = true
+  last = earlier.lines.find_last_where(it => it.tub == wrong.tub) else panic("`wrong` is there")
+  @board.lines.insert(last + 1, Chalked { number, tub: wrong.tub, at: tx.now, machine, grind })
+  relabels = @board.relabels_since(earlier)
+  @retraces += relabels.map(relabel => Noted { cause: number, at: tx.now, relabel })
+}
+
+// ## Comparing
+
+fn residues_in(contents: Contents) -> Set<Residue> {
+  listed = contents.species.map(it => Residue.species(it))
+    + contents.lots.map(it => Residue.lot(it.id))
+    + contents.allergens.map(it => Residue.allergen(it))
+  expect Set.of(listed).size == listed.size
+  Set.of(listed)
+}
+
+fn relabel_for(batch: ChangedBatch) -> Relabel {
+  Relabel { batch: batch.number, gained: residues_in(batch.gained), lost: residues_in(batch.lost) }
+}
+
+fn compare_carryover(shown: Carryover, expected: Uncleaned) {
+  expect residues_in(shown.contents) == expected.residues
+  expect shown.cleaned?.at == expected.cleaned_at
+  expect shown.batches.map(it => (it.number, it.weight))
+    == expected.batches.map(it => (it.number, it.weight()))
+}
+
+fn Trial.compare_panels(self) {
+  shown = panels.all(@db)
+  expect shown.map(it => it.grinder.id) == Machine.all.map(it => Text(it.name))
+  for at, machine in Machine.all {
+    compare_carryover(shown[at].carryover, @board.uncleaned(machine, @board.lines.size))
   }
 }
 
-fn changed_batches(old_lines: [Chalked], lines: [Chalked]) -> List<Int> {
-  var numbers = List<Int>()
-  for at, line in old_lines {
-    if line.is_batch() and line == lines[at] and picked_up(old_lines, at) != picked_up(lines, at) {
-      numbers.push(line.number)
-    }
-  }
+fn Trial.compare_sheet(self, at: Int) {
+  line = @board.lines[at]
+  sheet = logbook.sheet(@db, line.number)
+  expect sheet.line.tub_number == line.tub and sheet.line.grinder.id == line.machine.name
+  expect (sheet.line.voided is not none) == line.is_crossed_out
+  expect sheet.line.run.map(it => (it.weight, residues_in(it.own), residues_in(it.picked_up)))
+    == line.grind.map(_ => (line.weight(), @board.ingredients(line), @board.picked_up(at)))
+  compare_carryover(sheet.before, @board.uncleaned(line.machine, at))
 
-  numbers.sorted()
+  shown =
+    sheet.retraces.map(it => Noted { cause: it.cause, at: it.at, relabel: relabel_for(it.batch) })
+  expected = @retraces.filter(it => it.cause == line.number or it.relabel.batch == line.number)
+  expect shown.sorted_by(it => (it.at, it.relabel.batch))
+    == expected.sorted_by(it => (it.at, it.relabel.batch))
 }
 
-fn lots_in(contents: Contents) -> List<Delivery> {
-  Delivery.all.filter(lot => contents.lots.any(it => it.id == lot.name))
+fn Trial.compare_trace(self, lot: Delivery) {
+  (found, affected) = (tracing.trace_of(@db, lot.name), @board.recall(lot))
+  expect found.batches.map(it => (it.line.number, it.exposure.name))
+    == affected.map(it => (it.number, if it.uses(lot) { "used" } else { "followed" }))
+  expect found.total == tally_of(affected)
+  expect found.used == tally_of(affected.filter(it => it.uses(lot)))
+  expect found.followed == tally_of(affected.filter(it => not it.uses(lot)))
+
+  holding =
+    Machine.all.filter(it => @board.uncleaned(it, @board.lines.size).residues.has(:lot(lot.name)))
+  expect found.still_in == holding.map(it => Text(it.name))
+
+  crossed_out = @board.lines.filter(it => it.is_crossed_out and it.uses(lot))
+  expect found.voided.map(it => it.number) == crossed_out.map(it => it.number).sorted()
 }
 
-fn compare_carryover(db: State, lines: [Chalked]) {
-  for machine in Machine.all {
-    expect lots_in(panels.carryover_of(db, machine.name).contents)
-      == Delivery.all.filter(lot => holds(lines, machine, lot))
-  }
-
-  for at, line in lines {
-    run = logbook.line_of(db, line.number).run
-    expect run.map(it => lots_in(it.picked_up)) == line.lot.map(_ => picked_up(lines, at))
-  }
-}
-
-fn compare_trace(db: State, lines: [Chalked], lot: Delivery) {
-  var affected = List<Chalked>()
-  for at, line in lines {
-    if line.is_batch() and (line.lot == lot or picked_up(lines, at).has(lot)) {
-      affected.push(line)
-    }
-  }
-
-  found = tracing.trace_of(db, lot.name)
-  expect found.batches.map(it => (it.line.number, it.exposure is :used))
-    == affected.map(it => (it.number, it.lot == lot))
-  expect found.total.weight == affected.sum(it => it.weight)
+fn tally_of(lines: [Chalked]) -> Tally {
+  Tally { batches: lines.size, weight: lines.sum(it => it.weight()) }
 }
