@@ -16,6 +16,12 @@ export mutation log_run(
   run: Run,
   note: Note,
 ) -> Int {
+  claim if succeeds { is_logged_as_seen(old db, db, result, seen.value, :run(run)) }
+  claim succeeds
+    == (is_current(old db, seen.value)
+      and (old db).grinders.row(seen.value.grinder_id)?.is_retired == false
+      and makes_sense(old db, run))
+
   grinder = grinders.find(db, seen.value.grinder_id)
   if grinder.is_retired {
     fail calls.invalid(
@@ -34,6 +40,17 @@ export mutation log_clean_down(
   done: List<CleaningStep>,
   note: Note,
 ) -> Int {
+  claim if succeeds {
+    is_logged_as_seen(old db, db, result, seen.value, :clean_down)
+  }
+
+  claim succeeds
+    == (is_current(old db, seen.value)
+      and done.has(:strip)
+      and done.has(:wash)
+      and done.has(:sanitise)
+      and done.has(:inspect))
+
   if not CleaningStep.all.all(step => done.has(step)) {
     fail calls.invalid(
       "Only a full clean-down ends the carryover. Do every step, and tick it.",
@@ -42,6 +59,29 @@ export mutation log_clean_down(
   }
 
   append(edit db, tx, seen, :clean_down, note)
+}
+
+spec fn is_current(db: State, seen: Carryover) -> Bool {
+  db.grinders.row(seen.grinder_id) is not none and seen == panels.carryover_of(db, seen.grinder_id)
+}
+
+// All that's saved is one new entry, with this work, on the grinder whose carryover was seen.
+spec fn is_logged_as_seen(
+  before: State,
+  after: State,
+  number: Int,
+  seen: Carryover,
+  work: Work,
+) -> Bool {
+  added = after.entries.row(number) else return false
+  seen == panels.carryover_of(before, added.grinder_id)
+    and added.grinder_id == seen.grinder_id
+    and added.work == work
+    and added.place == before.next_number()
+    and added.void is none
+    and before.entries.row(number) is none
+    and after.entries.differs_only_at(before.entries, number)
+    and identical(after, State { ..before, entries: after.entries })
 }
 
 // A clean-down is checked as a run is, or it could wipe out a run that came after the cleaning.
@@ -64,6 +104,8 @@ fn append(edit db: State, tx: Tx, seen: Seen<Carryover>, take work: Work, note: 
 
 // A lot that's used up or queried is accepted, since whatever has gone through has to be logged.
 pub fn check_run(db: State, run: Run) {
+  claim succeeds == makes_sense(db, run)
+
   if not (1 <= run.meats.size <= max_meats) {
     fail calls.invalid("A run takes from 1 to {max_meats} lots of meat.")
   }
@@ -77,4 +119,12 @@ pub fn check_run(db: State, run: Run) {
   }
 
   seasonings.check_ids(db, run.seasoning_ids)
+}
+
+pub spec fn makes_sense(db: State, run: Run) -> Bool {
+  1 <= run.meats.size <= 12
+    and run.meats.all_distinct(meat => meat.lot_id)
+    and run.meats.all(meat => db.lots.row(meat.lot_id) is not none)
+    and run.seasoning_ids.all_distinct(id => id)
+    and run.seasoning_ids.all(id => db.seasonings.row(id) is not none)
 }
