@@ -16,7 +16,7 @@ Proved of every change that the server can save (src/rules.stet):
 - Only a head butcher voids an entry, flags a lot, or changes a grinder, a seasoning or a recipe.
 - Each void and each entry is signed by whoever saved it, at that time. The exception is the entries of a head butcher's first save into an empty shop, which is how the sample gets in.
 - A new entry's place in the order is its own number, which is above the count of entries before it. The exception is a head butcher's correction, which takes a voided run's place.
-- A lot's details don't change once it's in the log, and a seasoning never loses an allergen. Finding whether a lot is in the log is only tested.
+- A lot's details don't change once it's in the log, and a seasoning never loses an allergen.
 
 Proved of single functions:
 - Given one grinder's steps in order, its carryover is exactly what the runs since its last clean-down brought, and a trace marks exactly the runs that used a lot or followed it before a clean-down (src/carryover.stet).

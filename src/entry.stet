@@ -18,6 +18,8 @@ pub const max_meats = 12
 
 pub fn Run.weight(self) -> Kg { @meats.sum(meat => Kg(meat.weight)) }
 
+pub spec fn Run.names(self, lot_id: Text) -> Bool { any meat in @meats { meat.lot_id == lot_id } }
+
 pub type Work = run(Run) | clean_down
 
 pub data Signature { user_id: Text, at: Moment }
@@ -34,6 +36,8 @@ pub data Entry {
   corrects: Correction? = none,  // A correction has the same place as the run that it replaces.
 }
 
+pub spec fn Entry.names(self, lot_id: Text) -> Bool { @work is :run(run) and run.names(lot_id) }
+
 pub data EntryIndexes {
   grinder: store.Index<(Text, Int)>,
   lot: store.Index<Text>,
@@ -48,10 +52,15 @@ pub EntryIndexes is store.Indexes<Int, Entry> {
 
     // A run and its correction never both count.
     if entry.void is none { @standing.add_unique(entry.place) }
-    if entry.work is :run(run) {
-      for meat in run.meats { @lot.add(meat.lot_id) }
-    }
+    if entry.work is :run(run) { add_lots(edit @lot, run) }
   }
+}
+
+// If this loop were in add_keys, proofs would know nothing of a walk by any of the indexes.
+fn add_lots(edit index: store.Index<Text>, run: Run) {
+  claim every id: Text { index.has(id) == ((old index).has(id) or run.names(id)) }
+
+  for meat in run.meats { index.add(meat.lot_id) }
 }
 
 // A difference in what one batch picks up.

@@ -36,7 +36,12 @@ pub State is store.Tables
 
 pub fn State.name_of(self, user_id: Str) -> Text { @names.get(user_id) else "" }
 pub fn State.next_number(self) -> Int { Int(@entries.size()) + 1 }
-pub fn State.is_lot_logged(self, id: Text) -> Bool { @entries.count_by(it => it.lot, id) > 0 }
+
+pub fn State.is_lot_logged(self, id: Text) -> Bool {
+  claim result == any number: Int { @entries.row(number) is some(entry) and entry.names(id) }
+
+  @entries.count_by(it => it.lot, id) > 0
+}
 
 pub fn State.is_empty_shop(self) -> Bool {
   @entries.size() == 0
