@@ -18,7 +18,9 @@ pub const max_meats = 12
 
 pub fn Run.weight(self) -> Kg { @meats.sum(meat => Kg(meat.weight)) }
 
-pub spec fn Run.names(self, lot_id: Text) -> Bool { any meat in @meats { meat.lot_id == lot_id } }
+pub spec fn Run.names(self, lot_id: Text) -> Bool {
+  any meat in @meats { meat.lot_id == lot_id }
+}
 
 pub type Work = run(Run) | clean_down
 

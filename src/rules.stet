@@ -1,4 +1,4 @@
-// The tests that `State.rules` makes of every change.
+// The tests that `State.rules` and `State.invariants` make of every change.
 import server/saved_state { Tx }
 import ./entry { Entry, Signature }
 import ./roles { Role }
@@ -65,6 +65,13 @@ pub fn entries_can_be_traced(before: State, after: State) -> Bool {
     not run.meats.is_empty()
       and run.meats.all(meat => after.lots.has(meat.lot_id))
       and run.seasoning_ids.all(id => after.seasonings.has(id))
+  })
+}
+
+pub fn entries_are_numbered(before: State, after: State) -> Bool {
+  after.entries.all_changes(before.entries, (number, _, now) => {
+    entry = now else return true
+    1 <= entry.place <= number <= after.entries.size()
   })
 }
 

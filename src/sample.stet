@@ -5,6 +5,7 @@ import server/members { PasswordHash }
 import ./access
 import ./entry { Entry, Meat, Run, Signature, Work }
 import ./sample_data { Cutter, Delivery, Job, Machine, Product, Spice }
+import ./soundness { is_sound }
 import ./state { database, Grinder, GrinderDetails, State }
 import ./stock { Lot, LotDetails, Recipe, RecipeDetails, Seasoning }
 import ./voiding
@@ -41,7 +42,13 @@ Loading is backend.Change {
   }
 }
 
+spec fn has_machines(db: State) -> Bool {
+  every machine: Machine { db.grinders.row(machine.name) is not none }
+}
+
 fn fit_out(edit db: State) {
+  claim has_machines(db)
+
   for it in Machine.all {
     db.grinders.insert(it.name, Grinder {
       details: GrinderDetails { name: it.title, model: it.model },
@@ -76,9 +83,11 @@ fn recipe_for(product: Product) -> RecipeDetails {
 fn write_log(edit db: State, cutter_ids: [Text], now: Moment) {
   claim identical(db, State { ..old db, entries: db.entries })
   claim only_adds_plain_entries(old db, db)
+  claim if is_sound(old db) and has_machines(old db) { is_sound(db) }
 
   for event in sample_data.events {
     invariant only_adds_plain_entries(old db, db)
+    invariant if is_sound(old db) and has_machines(old db) { is_sound(db) }
 
     number = db.next_number()
     db.entries.insert(number, Entry {

@@ -6,6 +6,7 @@ import server/store
 import ./entry { Entry, EntryIndexes, Retrace, RetraceIndexes }
 import ./roles { Role }
 import ./rules
+import ./soundness { is_sound }
 import ./stock { Lot, LotIndexes, Recipe, Seasoning }
 
 // A form shows the message that follows each `where`.
@@ -133,14 +134,26 @@ pub State is saved_state.Stored {
     )
     proved require kept_allergens
 
-    // These two are checked on every save, and aren't proved.
+    if not tx.skips_proof {
+      proved require if is_sound(before) { is_sound(after) }
+    }
+
+    // This is checked on every save, and isn't proved.
     tx.guard_rule(
       "only the head butcher adds a name, and nobody changes one",
       rules.names_stay(before, after, tx),
     )
-    tx.guard_rule(
+  }
+
+  // These are checked on every save, and on all the rows when a new release starts.
+  fn invariants(before: State, after: State, edit checks: saved_state.Checks) {
+    checks.guard_rule(
       "an entry's grinder, meat and seasonings exist",
       rules.entries_can_be_traced(before, after),
+    )
+    checks.guard_rule(
+      "entries are numbered without gaps, and none is placed beyond its number",
+      rules.entries_are_numbered(before, after),
     )
   }
 }

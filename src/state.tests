@@ -40,13 +40,16 @@ fn set_void(edit db: State, number: Int, void: Void?) {
 }
 
 // Returns whether the rules let this person make this edit.
-fn is_allowed(user_id: Str, make_edit: fn(edit State)) -> Bool {
+fn is_allowed(user_id: Str, make_edit: fn(edit State)) -> Bool { refusal(user_id, make_edit) == "" }
+
+// Names the first rule that the edit breaks, so that another rule can't pass a test in its place.
+fn refusal(user_id: Str, make_edit: fn(edit State)) -> Text {
   role = if user_id == "ruth" { Role.head_butcher } else { Role.cutter }
   before = starting_state()
   var after = copy before, tx = saved_state.fake_tx(user_id, Moment.epoch(), role.rank())
   make_edit(edit after)
   saved_state.run_rules(before, after, edit tx)
-  tx.broken_rule is none
+  if tx.broken_rule is some(broken) { "{broken}" } else { "" }
 }
 
 test "only the head butcher adds a name, and nobody changes one" {
@@ -58,7 +61,7 @@ test "only the head butcher adds a name, and nobody changes one" {
 test "only the head butcher changes a grinder, and nobody removes one" {
   expect is_allowed("ruth", db => db.grinders.put("new", a_grinder))
   expect not is_allowed("ann", db => db.grinders.put("new", a_grinder))
-  expect not is_allowed("ruth", db => db.grinders.remove("small"))
+  expect refusal("ruth", db => db.grinders.remove("small")).contains("nobody removes one")
 }
 
 test "a lot is never removed, nor edited once it's in the log" {
@@ -97,7 +100,7 @@ test "an entry is never removed, rewritten or unvoided" {
     reason: "No",
   }))
 
-  expect not is_allowed("ruth", db => db.entries.remove(2))
+  expect refusal("ruth", db => db.entries.remove(2)).contains("never removed")
   expect not is_allowed(
     each("ann", "ruth"),
     db => db.entries.put(1, entry_by("ann", 1, :clean_down)),
@@ -116,13 +119,19 @@ test "a new entry goes last, unless it corrects a voided run" {
   (mince, corrects) =
     (Work.run(run_of("Mince", "used", 5)), Correction { number: 1, reason: "A slip" })
   (place, work, is_voided) = (each(1, 2), each(mince, Work.clean_down), each(true, false))
-  is_accepted = is_allowed("ruth", db => {
+  reason = refusal("ruth", db => {
     if is_voided { set_void(edit db, 1, void_by("ruth")) }
     db.entries.put(3, Entry { ..entry_by("ruth", place, work), corrects })
   })
 
-  expect is_accepted == (place == 1 and work == mince and is_voided)
-  expect not is_allowed("ann", db => db.entries.put(each(0, 3), entry_by("ann", 0, :clean_down)))
+  expect if place == 1 and work == mince and is_voided {
+    reason == ""
+  } else {
+    reason.contains("goes last")
+  }
+
+  expect refusal("ann", db => db.entries.put(each(0, 3), entry_by("ann", 0, :clean_down)))
+    .contains("goes last")
 }
 
 test "only the head butcher voids an entry, and signs for it" {
@@ -153,4 +162,21 @@ test "an entry's grinder, meat and seasonings exist" {
   })
 
   expect not is_allowed("ann", db => db.entries.put(3, entry_by("ann", 3, :run(bad))))
+}
+
+test "entries are numbered without gaps, and none is placed beyond its number" {
+  expect refusal("ann", db => db.entries.put(4, entry_by("ann", 4, :clean_down)))
+    .contains("without gaps")
+
+  number = each(0, 4)
+  expect is_allowed("ruth", db => correct_first(edit db, 3))
+  expect refusal("ruth", db => correct_first(edit db, number)).contains("without gaps")
+}
+
+fn correct_first(edit db: State, number: Int) {
+  set_void(edit db, 1, void_by("ruth"))
+  db.entries.put(number, Entry {
+    ..entry_by("ruth", 1, :run(run_of("Mince", "used", 5))),
+    corrects: Correction { number: 1, reason: "A slip" },
+  })
 }
