@@ -10,12 +10,12 @@ pub type Step = run(List<Residue>) | clean_down | voided
 // How a step stands to one residue. A run that both used it and followed it has `used` it.
 pub type Exposure = used | followed | clear
 
-spec fn brings(step: Step, residue: Residue) -> Bool {
+pub spec fn brings(step: Step, residue: Residue) -> Bool {
   step is :run(residues) and residues.has(residue)
 }
 
 // The rule itself: an earlier run brought it, and there has been no clean-down since.
-spec fn is_carried_to(steps: [Step], at: Int, residue: Residue) -> Bool {
+pub spec fn is_carried_to(steps: [Step], at: Int, residue: Residue) -> Bool {
   any source in 0..min(at, steps.size) {
     brings(steps[source], residue)
       and every later in source..min(at, steps.size) { steps[later] is not :clean_down }

@@ -1,9 +1,13 @@
 // What each grinder has handled since it was last cleaned down.
+import ./carryover { Residue }
 import ./contents { Contents }
-import ./entry { Kg, Signature }
+import ./entry { Entry, Kg, Signature }
 import ./grinders { Grinder }
-import ./history
+import ./history { Numbered }
+import ./meaning { carries_to, holds }
+import ./soundness { is_sound }
 import ./state { State }
+import ./stretches
 
 // A signature, with the person's name in place of their id.
 pub data Signed { by: Text, at: Moment }
@@ -20,18 +24,72 @@ pub data Carryover { grinder_id: Text, cleaned: Signed?, batches: List<Batch>, c
 
 pub data Panel { grinder: Grinder, carryover: Carryover }
 
+// It lists just the batches that no clean-down of this grinder had followed by `place`, and just
+// the species, lots and allergens that were in them.
+pub spec fn Carryover.is_right(self, db: State, grinder_id: Text, place: Int) -> Bool {
+  @grinder_id == grinder_id
+    and (every residue: Residue {
+      @contents.lists(residue) == holds(db, grinder_id, place, residue)
+    })
+    and every number: Int {
+      has_batch(@batches, number)
+        == (db.entries.row(number) is some(entry) and carries_to(db, entry, grinder_id, place))
+    }
+}
+
+spec fn has_batch(batches: [Batch], number: Int) -> Bool {
+  any batch in batches { batch.number == number }
+}
+
+spec fn Panel.is_right(self, db: State) -> Bool {
+  @carryover.is_right(db, @grinder.id, db.next_number())
+}
+
 pub fn carryover_of(db: State, grinder_id: Text) -> Carryover {
   carryover_at(db, grinder_id, db.next_number())
 }
 
 // Returns the carryover as it was just before a place in the log.
 pub fn carryover_at(db: State, grinder_id: Text, place: Int) -> Carryover {
+  claim if is_sound(db) { result.is_right(db, grinder_id, place) }
+
+  first = history.last_cleaned(db, grinder_id, place)
+  stretch = history.between(db, grinder_id, first, place - 1)
+  (cleaned, batches) = since_clean_down(db, stretch)
+  proof if is_sound(db) {
+    stretches.clean_downs_are_in_the_stretch(
+      db,
+      grinder_id,
+      first,
+      place - 1,
+      stretch,
+      stretch.size,
+      place,
+    )
+  }
+
+  residues = history.carried_to(db, grinder_id, place)
+  Carryover { grinder_id, cleaned, batches, contents: contents.describe(db, residues) }
+}
+
+fn since_clean_down(db: State, stretch: [Numbered]) -> (Signed?, List<Batch>) {
+  claim every number: Int {
+    has_batch(result.1, number) == is_left_by(stretch, stretch.size, number)
+  }
+
   var cleaned: Signed? = none, batches = List<Batch>()
-  for found in history.leading_up_to(db, grinder_id, place) {
+  for at, found in stretch {
+    invariant every number: Int {
+      has_batch(batches, number) == is_left_by(stretch, at, number)
+    }
+
     if found.entry.void is not none { continue }
     signed = Signed(db, found.entry.signed)
     match found.entry.work {
-      :clean_down => cleaned = signed
+      :clean_down => {
+        cleaned = signed
+        batches.clear()
+      }
       :run(run) => batches.push(Batch {
         number: found.number,
         product: run.product,
@@ -41,18 +99,85 @@ pub fn carryover_at(db: State, grinder_id: Text, place: Int) -> Carryover {
     }
   }
 
-  residues = history.carried_to(db, grinder_id, place)
-  Carryover { grinder_id, cleaned, batches, contents: contents.describe(db, residues) }
+  (cleaned, batches)
+}
+
+spec fn is_left_by(stretch: [Numbered], at: Int, number: Int) -> Bool {
+  any source in 0..min(at, stretch.size) {
+    stretch[source].number == number and stretches.is_uncleaned(stretch, source, at)
+  }
 }
 
 fn panel_of(db: State, id: Text) -> Panel {
+  claim if succeeds {
+    result.grinder.id == id and result.grinder.is_retired == db.grinders.row(id)?.is_retired
+  }
+
+  claim if succeeds and is_sound(db) { result.is_right(db) }
+
   Panel { grinder: grinders.find(db, id), carryover: carryover_of(db, id) }
 }
 
-export query one(db: State, id: Text) -> Panel { panel_of(db, id) }
+export query one(db: State, id: Text) -> Panel {
+  claim succeeds == (db.grinders.row(id) is not none)
+  claim if succeeds and is_sound(db) { result.grinder.id == id and result.is_right(db) }
+
+  panel_of(db, id)
+}
 
 // Retiring a grinder doesn't clean it, so it keeps its panel for as long as it has carryover.
 export query all(db: State) -> List<Panel> {
+  claim if succeeds and is_sound(db) {
+    every panel in result { panel.is_right(db) }
+  }
+
+  // Whatever has gone through a grinder is on show, until that same grinder is cleaned down.
+  claim if succeeds and is_sound(db) {
+    every number: Int {
+      if db.entries.row(number) is some(entry) and meaning.is_batch(entry) {
+        is_cleaned_after(db, entry) or any panel in result { panel.shows_all_of(db, entry) }
+      }
+    }
+  }
+
   panels = db.grinders.all().keys().map(id => panel_of(db, id))
+  prove every panel in panels {
+    if is_sound(db) { panel.is_right(db) }
+  }
+
+  prove every id: Text {
+    if db.grinders.row(id) is not none {
+      any panel in panels { panel.grinder.id == id }
+    }
+  }
+
+  prove every panel in panels {
+    every number: Int {
+      if is_sound(db)
+          and db.entries.row(number) is some(entry)
+          and meaning.is_batch(entry)
+          and entry.grinder_id == panel.grinder.id
+          and not is_cleaned_after(db, entry) {
+        has_batch(panel.carryover.batches, number) and panel.shows_all_of(db, entry)
+      }
+    }
+  }
+
   panels.filter(it => not it.grinder.is_retired or not it.carryover.batches.is_empty())
+}
+
+spec fn is_cleaned_after(db: State, entry: Entry) -> Bool {
+  any number: Int {
+    db.entries.row(number) is some(later)
+      and later.work is :clean_down
+      and later.void is none
+      and later.grinder_id == entry.grinder_id
+      and later.place > entry.place
+  }
+}
+
+spec fn Panel.shows_all_of(self, db: State, entry: Entry) -> Bool {
+  @grinder.id == entry.grinder_id and every residue: Residue {
+    if meaning.brings(db, entry, residue) { @carryover.contents.lists(residue) }
+  }
 }

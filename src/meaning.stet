@@ -1,0 +1,64 @@
+// What the brief's words mean, in terms of the saved rows. The claims about panels, traces and
+// retraces are written in these. They use no index, and none of the code that they judge.
+import ./carryover { Residue }
+import ./entry { Entry, Meat, Run }
+import ./state { State }
+
+pub spec fn is_batch(entry: Entry) -> Bool { entry.work is :run(_) and entry.void is none }
+
+// A run has its lots, their species, and its seasonings' allergens.
+pub spec fn is_in_run(db: State, run: Run, residue: Residue) -> Bool {
+  opaque
+  is_in_meats(db, run.meats, residue) or is_in_seasonings(db, run.seasoning_ids, residue)
+}
+
+pub spec fn is_in_meats(db: State, meats: [Meat], residue: Residue) -> Bool {
+  any meat in meats {
+    residue == :lot(meat.lot_id)
+      or (db.lots.row(meat.lot_id) is some(lot) and residue == :species(lot.details.species))
+  }
+}
+
+pub spec fn is_in_seasonings(db: State, ids: [Text], residue: Residue) -> Bool {
+  residue is :allergen(allergen) and any id in ids {
+    db.seasonings.row(id) is some(seasoning) and seasoning.allergens.has(allergen)
+  }
+}
+
+pub spec fn brings(db: State, entry: Entry, residue: Residue) -> Bool {
+  entry.work is :run(run) and is_in_run(db, run, residue)
+}
+
+// Only a clean-down of that same grinder counts, and only while it stands.
+pub spec fn cleans(entry: Entry, grinder_id: Text) -> Bool {
+  entry.work is :clean_down and entry.void is none and entry.grinder_id == grinder_id
+}
+
+pub spec fn is_cleaned_between(db: State, grinder_id: Text, from: Int, to: Int) -> Bool {
+  any number: Int {
+    db.entries.row(number) is some(entry) and cleans(entry, grinder_id) and from < entry.place < to
+  }
+}
+
+// Whether this is an earlier batch on the grinder, with no clean-down between it and `place`.
+pub spec fn carries_to(db: State, entry: Entry, grinder_id: Text, place: Int) -> Bool {
+  is_batch(entry)
+    and entry.grinder_id == grinder_id
+    and entry.place < place
+    and not is_cleaned_between(db, grinder_id, entry.place, place)
+}
+
+// Whether the grinder held a residue just before `place`.
+pub spec fn holds(db: State, grinder_id: Text, place: Int, residue: Residue) -> Bool {
+  any number: Int {
+    db.entries.row(number) is some(entry)
+      and carries_to(db, entry, grinder_id, place)
+      and brings(db, entry, residue)
+  }
+}
+
+pub spec fn picks_up(db: State, entry: Entry, residue: Residue) -> Bool {
+  entry.work is :run(_)
+    and holds(db, entry.grinder_id, entry.place, residue)
+    and not brings(db, entry, residue)
+}
