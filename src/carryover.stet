@@ -64,7 +64,7 @@ pub fn follow(steps: [Step], residue: Residue) -> List<Exposure> {
   exposures
 }
 
-spec fn exposure_at(steps: [Step], at: Int, residue: Residue) -> Exposure {
+pub spec fn exposure_at(steps: [Step], at: Int, residue: Residue) -> Exposure {
   step = steps.get(at) else return :clear
   if brings(step, residue) { return :used }
   if step is :run(_) and is_carried_to(steps, at, residue) { :followed } else { :clear }

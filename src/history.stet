@@ -63,6 +63,17 @@ pub fn last_cleaned(db: State, grinder_id: Text, place: Int) -> Int {
   0
 }
 
+// Returns the place of the grinder's first clean-down after `place`, or else the next free place.
+pub fn next_cleaned(db: State, grinder_id: Text, place: Int) -> Int {
+  claim result == db.next_number() or (result > place and is_cleaned_at(db, grinder_id, result))
+
+  for row in db.entries.all_by(it => it.grinder).under(grinder_id).after((grinder_id, place)) {
+    if row.read(ends_carryover) { return row.value().place }
+  }
+
+  db.next_number()
+}
+
 // Returns what was in the grinder just before `place`.
 pub fn carried_to(db: State, grinder_id: Text, place: Int) -> Set<Residue> {
   claim if is_sound(db) {

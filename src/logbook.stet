@@ -3,14 +3,17 @@ import calls
 import fields
 import text_search
 import extra/data_table { Query, ServerPage }
+import ./carryover { Residue }
 import ./contents { Contents }
 import ./entry { Entry, Kg, Run, Weight }
 import ./grinders { Grinder }
 import ./history
 import ./lots { Lot }
+import ./meaning
 import ./panels { Signed }
 import ./retrace { Retraced }
 import ./seasonings { Seasoning }
+import ./soundness { is_sound }
 import ./state { State }
 
 pub data Portion { lot: Lot, weight: Weight }
@@ -47,6 +50,15 @@ pub fn find(db: State, number: Int) -> Entry {
 }
 
 pub fn line_of(db: State, number: Int) -> Line {
+  claim if succeeds { result.number == number }
+  claim if succeeds and result.run is some(run) { run.weight == meaning.weight_of(db, number) }
+  claim if succeeds and is_sound(db) and db.entries.row(number) is some(saved) {
+    every residue: Residue {
+      (result.run is some(run) and run.picked_up.lists(residue))
+        == meaning.picks_up(db, saved, residue)
+    }
+  }
+
   entry = find(db, number)
   Line {
     number,

@@ -1,7 +1,7 @@
 // What the brief's words mean, in terms of the saved rows. The claims about panels, traces and
 // retraces are written in these. They use no index, and none of the code that they judge.
-import ./carryover { Residue }
-import ./entry { Entry, Meat, Run }
+import ./carryover { Exposure, Residue }
+import ./entry { Entry, Kg, Meat, Run }
 import ./state { State }
 
 pub spec fn is_batch(entry: Entry) -> Bool { entry.work is :run(_) and entry.void is none }
@@ -61,4 +61,17 @@ pub spec fn picks_up(db: State, entry: Entry, residue: Residue) -> Bool {
   entry.work is :run(_)
     and holds(db, entry.grinder_id, entry.place, residue)
     and not brings(db, entry, residue)
+}
+
+// How the entry with this number stands to a lot. Anything but a batch is clear of it.
+pub spec fn contact(db: State, number: Int, lot_id: Text) -> Exposure {
+  entry = db.entries.row(number) else return :clear
+  if not is_batch(entry) { return :clear }
+  if entry.names(lot_id) { return :used }
+  if holds(db, entry.grinder_id, entry.place, :lot(lot_id)) { :followed } else { :clear }
+}
+
+pub spec fn weight_of(db: State, number: Int) -> Kg {
+  some(:run(run)) = db.entries.row(number)?.work else return 0
+  run.meats.sum(meat => Kg(meat.weight))
 }

@@ -4,7 +4,7 @@
 import ./carryover { is_carried_to, Residue, Step }
 import ./entry { Entry }
 import ./history { Numbered }
-import ./meaning { brings, carries_to, cleans, holds, is_batch }
+import ./meaning { brings, carries_to, cleans, contact, holds, is_batch }
 import ./soundness { is_sound }
 import ./state { State }
 
@@ -116,4 +116,47 @@ pub proof fn steps_follow_the_log(
   claim is_carried_to(steps, at, residue) == holds(db, grinder_id, place, residue)
 
   clean_downs_are_in_the_stretch(db, grinder_id, first, last, found, at, place)
+}
+
+// So a stretch that has all of a lot's batches on the grinder is enough to trace it.
+pub proof fn exposure_is_contact(
+  db: State,
+  grinder_id: Text,
+  first: Int,
+  last: Int,
+  found: [Numbered],
+  steps: [Step],
+  at: Int,
+  lot_id: Text,
+) {
+  require is_sound(db), is_stretch(db, grinder_id, first, last, found)
+  require are_steps_for(db, found, steps), 0 <= at < found.size
+  require every number: Int {
+    if db.entries.row(number) is some(entry)
+        and entry.grinder_id == grinder_id
+        and contact(db, number, lot_id) is :used {
+      entry.place >= first
+    }
+  }
+
+  claim carryover.exposure_at(steps, at, :lot(lot_id)) == contact(db, found[at].number, lot_id)
+
+  prove every entry: Entry { brings(db, entry, :lot(lot_id)) == entry.names(lot_id) }
+
+  place = found[at].entry.place
+  if is_batch(found[at].entry) and not found[at].entry.names(lot_id) {
+    // The prover doesn't know that a walk gives each row once, so this goes by the first time.
+    if found.find_where(it => it.number == found[at].number) is some(start) {
+      steps_follow_the_log(db, grinder_id, first, last, found, steps, start, place, :lot(lot_id))
+      prove start <= at and every i in start..at {
+        found[i].entry.void is not none or found[i].number == found[at].number
+      }
+
+      prove every i in start..at {
+        steps[i] is not :clean_down and not carryover.brings(steps[i], :lot(lot_id))
+      }
+
+      prove is_carried_to(steps, at, :lot(lot_id)) == is_carried_to(steps, start, :lot(lot_id))
+    }
+  }
 }
