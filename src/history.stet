@@ -120,18 +120,6 @@ pub fn picked_up_by(db: State, entry: Entry) -> Set<Residue> {
   carried_to(db, entry.grinder_id, entry.place).difference(Set.of(residues_of(db, run)))
 }
 
-// Returns the grinder's batches after `place`, up to its next clean-down.
-pub fn following(db: State, grinder_id: Text, place: Int) -> List<Numbered> {
-  var found = List<Numbered>()
-  for row in db.entries.all_by(it => it.grinder).under(grinder_id).after((grinder_id, place)) {
-    entry = row.value()
-    if ends_carryover(entry) { break }
-    if entry.void is none { found.push(Numbered { number: row.key(), entry }) }
-  }
-
-  found
-}
-
 // Returns the grinder's entries from one place to another, including both.
 pub fn between(db: State, grinder_id: Text, first: Int, last: Int) -> List<Numbered> {
   claim is_stretch(db, grinder_id, first, last, result)

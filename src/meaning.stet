@@ -1,7 +1,7 @@
 // What the brief's words mean, in terms of the saved rows. The claims about panels, traces and
 // retraces are written in these. They use no index, and none of the code that they judge.
 import ./carryover { Exposure, Residue }
-import ./entry { Entry, Kg, Meat, Run }
+import ./entry { Change, Entry, Kg, Meat, Run }
 import ./state { State }
 
 pub spec fn is_batch(entry: Entry) -> Bool { entry.work is :run(_) and entry.void is none }
@@ -74,4 +74,24 @@ pub spec fn contact(db: State, number: Int, lot_id: Text) -> Exposure {
 pub spec fn weight_of(db: State, number: Int) -> Kg {
   some(:run(run)) = db.entries.row(number)?.work else return 0
   run.meats.sum(meat => Kg(meat.weight))
+}
+
+// ## Retraces
+
+// Whether this is a batch in both logs, and picks up something in one that it doesn't in the other.
+pub spec fn is_affected(before: State, after: State, number: Int) -> Bool {
+  batch = before.entries.row(number) else return false
+  is_batch(batch) and after.entries.row(number) == batch and any residue: Residue {
+    picks_up(before, batch, residue) != picks_up(after, batch, residue)
+  }
+}
+
+pub spec fn is_true_change(before: State, after: State, change: Change) -> Bool {
+  batch = before.entries.row(change.batch) else return false
+  is_affected(before, after, change.batch) and every residue: Residue {
+    change.gained.has(residue)
+        == (picks_up(after, batch, residue) and not picks_up(before, batch, residue))
+      and change.lost.has(residue)
+        == (picks_up(before, batch, residue) and not picks_up(after, batch, residue))
+  }
 }
