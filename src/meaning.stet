@@ -1,7 +1,7 @@
 // What the brief's words mean, in terms of the saved rows. The claims about panels, traces and
 // retraces are written in these. They use no index, and none of the code that they judge.
 import ./carryover { Exposure, Residue }
-import ./entry { Change, Entry, Kg, Meat, Run }
+import ./entry { Change, Entry, Kg, Meat, Retrace, Run }
 import ./state { State }
 
 pub spec fn is_batch(entry: Entry) -> Bool { entry.work is :run(_) and entry.void is none }
@@ -94,4 +94,23 @@ pub spec fn is_true_change(before: State, after: State, change: Change) -> Bool 
       and change.lost.has(residue)
         == (picks_up(before, batch, residue) and not picks_up(after, batch, residue))
   }
+}
+
+// Every affected batch has a new retrace, and every new retrace says just what its batch gained and
+// lost.
+pub spec fn is_retraced(before: State, after: State) -> Bool {
+  (every number: Int {
+    if is_affected(before, after, number) {
+      any id: Text {
+        new_retrace(before, after, id) is some(it) and it.change.batch == number
+      }
+    }
+  })
+    and every id: Text {
+      if new_retrace(before, after, id) is some(it) { is_true_change(before, after, it.change) }
+    }
+}
+
+pub spec fn new_retrace(before: State, after: State, id: Text) -> Retrace? {
+  if before.retraces.row(id) is none { after.retraces.row(id) } else { none }
 }

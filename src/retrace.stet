@@ -4,15 +4,57 @@ import ./contents { Contents }
 import ./entry { Change, Entry }
 import ./history { Numbered }
 import ./logbook
-import ./meaning { holds, is_affected, is_batch, is_cleaned_between, is_true_change }
+import ./meaning { holds, is_affected, is_cleaned_between, is_true_change, new_retrace, picks_up }
 import ./soundness { is_sound }
 import ./state { State }
 import ./stretches { is_within }
 
-// Compares what the batches after an entry pick up, in the log as it was and as it's going to be.
+// Returns the changes from striking out or replacing the entry in one place. A correction may move
+// it from one grinder to another.
+pub fn changes_at(
+  before: State,
+  after: State,
+  place: Int,
+  was_on: Text,
+  is_on: Text,
+) -> List<Change> {
+  spec is_just_those = every number: Int {
+    every id: Text {
+      if differs_on(before, after, number, id) { id == was_on or id == is_on }
+    }
+  }
+
+  claim if differ_only_at(before, after, place) and is_just_those {
+    are_the_changes(before, after, result)
+  }
+
+  prove every number: Int {
+    if differ_only_at(before, after, place)
+        and is_just_those
+        and is_affected(before, after, number) {
+      before.entries.row(number) is some(batch)
+        and (batch.grinder_id == was_on or batch.grinder_id == is_on)
+    }
+  } by {
+    only_followers_are_affected(before, after, place, number)
+  }
+
+  changes = changes_after(before, after, was_on, place)
+  if is_on == was_on { changes } else { changes + changes_after(before, after, is_on, place) }
+}
+
+pub spec fn are_the_changes(before: State, after: State, changes: [Change]) -> Bool {
+  (every change in changes { is_true_change(before, after, change) }) and every number: Int {
+    if is_affected(before, after, number) {
+      any change in changes { change.batch == number }
+    }
+  }
+}
+
+// Compares what the batches after a place pick up, in the log as it was and as it's going to be.
 // Nothing can change beyond the grinder's next clean-down.
-pub fn changes_after(entry: Entry, before: State, after: State) -> List<Change> {
-  spec is_amended = differ_only_at(before, after, entry.place)
+fn changes_after(before: State, after: State, grinder_id: Text, place: Int) -> List<Change> {
+  spec is_amended = differ_only_at(before, after, place)
   claim if is_amended {
     every change in result { is_true_change(before, after, change) }
   }
@@ -20,21 +62,21 @@ pub fn changes_after(entry: Entry, before: State, after: State) -> List<Change> 
   claim every number: Int {
     if is_amended
         and is_affected(before, after, number)
-        and before.entries.row(number)?.grinder_id == entry.grinder_id {
+        and before.entries.row(number)?.grinder_id == grinder_id {
       any change in result { change.batch == number }
     }
   }
 
-  last = history.next_cleaned(after, entry.grinder_id, entry.place)
-  following = history.between(after, entry.grinder_id, entry.place + 1, last)
+  last = history.next_cleaned(after, grinder_id, place)
+  following = history.between(after, grinder_id, place + 1, last)
   prove every number: Int {
     if is_amended
         and is_affected(before, after, number)
-        and before.entries.row(number)?.grinder_id == entry.grinder_id {
-      is_within(after, number, entry.grinder_id, entry.place + 1, last)
+        and before.entries.row(number)?.grinder_id == grinder_id {
+      is_within(after, number, grinder_id, place + 1, last)
     }
   } by {
-    only_followers_are_affected(before, after, entry.place, number)
+    only_followers_are_affected(before, after, place, number)
   }
 
   var changes = List<Change>()
@@ -78,6 +120,28 @@ fn change_to(batch: Numbered, before: State, after: State) -> Change? {
   prove if gained.size > 0 { gained.has(gained[0]) } else { lost.has(lost[0]) }
   Change { batch: batch.number, gained, lost }
 }
+
+pub data ChangedBatch { number: Int, product: Text, gained: Contents, lost: Contents }
+
+pub fn describe(db: State, change: Change) -> ChangedBatch {
+  :run(run) = logbook.find(db, change.batch).work else panic("only a run picks anything up")
+  ChangedBatch {
+    number: change.batch,
+    product: run.product,
+    gained: contents.describe(db, Set.of(change.gained)),
+    lost: contents.describe(db, Set.of(change.lost)),
+  }
+}
+
+pub data Retraced { cause: Int, at: Moment, batch: ChangedBatch }
+
+// Returns the retraces that an entry has caused or been through, oldest first.
+pub fn involving(db: State, number: Int) -> List<Retraced> {
+  saved = db.retraces.all_with_key(it => it.entry, number).values()
+  saved.map(it => Retraced { cause: it.cause, at: it.at, batch: describe(db, it.change) })
+}
+
+// ## For the proofs
 
 // Two sound logs that have the same entries in every other place.
 pub spec fn differ_only_at(before: State, after: State, place: Int) -> Bool {
@@ -130,7 +194,7 @@ proof fn same_carriers_leave_the_same(before: State, after: State, batch: Entry)
   }
 
   claim every residue: Residue {
-    meaning.picks_up(before, batch, residue) == meaning.picks_up(after, batch, residue)
+    picks_up(before, batch, residue) == picks_up(after, batch, residue)
   }
 
   prove every entry: Entry {
@@ -145,22 +209,36 @@ proof fn same_carriers_leave_the_same(before: State, after: State, batch: Entry)
   }
 }
 
-pub data ChangedBatch { number: Int, product: Text, gained: Contents, lost: Contents }
-
-pub fn describe(db: State, change: Change) -> ChangedBatch {
-  :run(run) = logbook.find(db, change.batch).work else panic("only a run picks anything up")
-  ChangedBatch {
-    number: change.batch,
-    product: run.product,
-    gained: contents.describe(db, Set.of(change.gained)),
-    lost: contents.describe(db, Set.of(change.lost)),
-  }
+// All that's different is that each of these changes has been added as a retrace.
+pub spec fn only_records(before: State, after: State, changes: [Change]) -> Bool {
+  identical(after, State { ..before, retraces: after.retraces })
+    and (every id: Text {
+      if new_retrace(before, after, id) is some(it) { changes.has(it.change) }
+    })
+    and every change in changes {
+      any id: Text {
+        new_retrace(before, after, id) is some(it) and it.change == change
+      }
+    }
 }
 
-pub data Retraced { cause: Int, at: Moment, batch: ChangedBatch }
+// Recording the changes alters nothing that any batch picks up, so they're still the right ones.
+pub proof fn recording_retraces(before: State, amended: State, after: State, changes: [Change]) {
+  require are_the_changes(before, amended, changes), only_records(amended, after, changes)
+  require identical(before.retraces, amended.retraces)
+  claim meaning.is_retraced(before, after)
 
-// Returns the retraces that an entry has caused or been through, oldest first.
-pub fn involving(db: State, number: Int) -> List<Retraced> {
-  saved = db.retraces.all_with_key(it => it.entry, number).values()
-  saved.map(it => Retraced { cause: it.cause, at: it.at, batch: describe(db, it.change) })
+  prove every batch: Entry {
+    every residue: Residue {
+      picks_up(amended, batch, residue) == picks_up(after, batch, residue)
+    }
+  } by {
+    same_carriers_leave_the_same(amended, after, batch)
+  }
+
+  prove every number: Int {
+    is_affected(before, amended, number) == is_affected(before, after, number)
+  }
+
+  prove are_the_changes(before, after, changes)
 }

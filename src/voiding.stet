@@ -6,7 +6,9 @@ import ./block
 import ./entry { Change, Correction, Entry, Reason, Retrace, Run, Signature, Void }
 import ./grinders
 import ./logbook
+import ./meaning { is_retraced, new_retrace }
 import ./retrace { ChangedBatch }
+import ./soundness { is_sound }
 import ./state { State }
 
 // What voiding an entry would do. The page sends it back, so nobody voids on an outdated list.
@@ -22,31 +24,61 @@ pub fn preview_of(db: State, number: Int) -> Preview {
 }
 
 fn changes_if_voided(db: State, number: Int) -> List<Change> {
+  entry = logbook.find(db, number)
   var without_it = copy db
 
   // allow(lost-edit): This is a dry run.
   without_it.entries.remove(number)
-  retrace.changes_after(logbook.find(db, number), db, without_it)
+  retrace.changes_at(db, without_it, entry.place, entry.grinder_id, entry.grinder_id)
 }
 
 export mutation void(edit db: State, edit tx: Tx, seen: Seen<Preview>, reason: Reason) {
+  claim if succeeds { db.entries.row(seen.value.number)?.void?.reason == reason }
+  claim if succeeds {
+    db.entries.differs_only_at(old db.entries, seen.value.number)
+  }
+
+  claim if succeeds and is_sound(old db) { is_retraced(old db, db) }
+
   access.permit(tx.role, :void)
   number = seen.value.number
   entry = logbook.find(db, number)
   if entry.void is not none { fail calls.invalid("No. {number} has already been voided.") }
+
+  before = copy db
+  signed = Signature { user_id: tx.user_id, at: tx.now }
+  db.entries.put(number, Entry { ..entry, void: Void { signed, reason } })
+  changes = retrace.changes_at(before, db, entry.place, entry.grinder_id, entry.grinder_id)
+
+  // A refusal undoes the void, so what's recorded is always what the head butcher saw.
   seen.check_unchanged(
-    preview_of(db, number),
+    Preview { number, batches: changes.map(it => retrace.describe(db, it)) },
     "This now affects other batches. Look them over, and void it again.",
   )
 
-  changes = changes_if_voided(db, number)
-  signed = Signature { user_id: tx.user_id, at: tx.now }
-  db.entries.put(number, Entry { ..entry, void: Void { signed, reason } })
+  spec voided = db
   record(edit db, edit tx, number, changes)
+  proof if is_sound(before) { retrace.recording_retraces(before, voided, db, changes) }
 }
 
 fn record(edit db: State, edit tx: Tx, cause: Int, changes: [Change]) {
-  for change in changes {
+  claim retrace.only_records(old db, db, changes)
+
+  for at, change in changes {
+    invariant every id: Text {
+      if (old db).retraces.row(id) is not none { db.retraces.row(id) == (old db).retraces.row(id) }
+    }
+
+    invariant every id: Text {
+      if new_retrace(old db, db, id) is some(it) { changes.has(it.change) }
+    }
+
+    invariant every i in 0..at {
+      any id: Text {
+        new_retrace(old db, db, id) is some(it) and it.change == changes[i]
+      }
+    }
+
     db.retraces.insert(tx.new_id(), Retrace { cause, at: tx.now, change })
   }
 }
@@ -78,6 +110,18 @@ export mutation correct(
   grinder_id: Text,
   reason: Reason,
 ) -> Int {
+  claim if succeeds {
+    db.entries.row(result) is some(added)
+      and added.work == :run(run)
+      and added.grinder_id == grinder_id
+      and added.void is none
+      and db.entries.row(seen.value.number) is some(replaced)
+      and replaced.void is not none
+      and replaced.place == added.place
+  }
+
+  claim if succeeds and is_sound(old db) { is_retraced(old db, db) }
+
   access.permit(tx.role, :correct)
   check_correction(db, seen, run, grinder_id)
 
@@ -98,12 +142,12 @@ export mutation correct(
   }
 
   db.entries.insert(new_number, right)
+  prove if is_sound(before) { is_sound(db) }
 
-  record(edit db, edit tx, new_number, retrace.changes_after(wrong, before, db))
-  if right.grinder_id != wrong.grinder_id {
-    record(edit db, edit tx, new_number, retrace.changes_after(right, before, db))
-  }
-
+  changes = retrace.changes_at(before, db, wrong.place, wrong.grinder_id, grinder_id)
+  spec corrected = db
+  record(edit db, edit tx, new_number, changes)
+  proof if is_sound(before) { retrace.recording_retraces(before, corrected, db, changes) }
   new_number
 }
 
