@@ -4,6 +4,8 @@ import server/members
 import server/saved_state
 import server/store
 import ./entry { Entry, EntryIndexes, Retrace, RetraceIndexes }
+import ./meaning { is_retraced }
+import ./retrace_rules { amends_the_log }
 import ./roles { Role }
 import ./rules
 import ./soundness { is_sound }
@@ -104,6 +106,12 @@ pub State is saved_state.Stored {
     )
     proved require kept_retraces
 
+    kept_causes = tx.keeps_rule(
+      "a retrace is only added by the void or the correction that caused it",
+      retrace_rules.retraces_have_causes(before, after, tx),
+    )
+    proved require kept_causes
+
     kept_grinders = tx.keeps_rule(
       "only the head butcher changes a grinder, and nobody removes one",
       rules.grinders_stay(before, after, tx),
@@ -136,12 +144,23 @@ pub State is saved_state.Stored {
 
     if not tx.skips_proof {
       proved require if is_sound(before) { is_sound(after) }
+      proved require if is_sound(before)
+          and not before.is_empty_shop()
+          and amends_the_log(before, after) {
+        is_retraced(before, after)
+      }
     }
 
     // This is checked on every save, and isn't proved.
     tx.guard_rule(
       "only the head butcher adds a name, and nobody changes one",
       rules.names_stay(before, after, tx),
+    )
+
+    // This checks what `is_retraced` says, and also that no batch is retraced twice in one save.
+    tx.guard_rule(
+      "a void or a correction retraces just the batches that it changes",
+      retrace_rules.amendments_are_retraced(before, after),
     )
   }
 

@@ -1,5 +1,6 @@
 // These tests break each rule in `State.rules` on purpose. The mutations never do, so nothing else
 // would notice if a rule were weakened or removed.
+import ./carryover { Residue }
 import ./entry { Change, Correction, Run, Signature, Void, Work }
 import ./lots { lot_of }
 import ./shop { run_of }
@@ -44,8 +45,11 @@ fn is_allowed(user_id: Str, make_edit: fn(edit State)) -> Bool { refusal(user_id
 
 // Names the first rule that the edit breaks, so that another rule can't pass a test in its place.
 fn refusal(user_id: Str, make_edit: fn(edit State)) -> Text {
+  refusal_from(starting_state(), user_id, make_edit)
+}
+
+fn refusal_from(before: State, user_id: Str, make_edit: fn(edit State)) -> Text {
   role = if user_id == "ruth" { Role.head_butcher } else { Role.cutter }
-  before = starting_state()
   var after = copy before, tx = saved_state.fake_tx(user_id, Moment.epoch(), role.rank())
   make_edit(edit after)
   saved_state.run_rules(before, after, edit tx)
@@ -179,4 +183,77 @@ fn correct_first(edit db: State, number: Int) {
     ..entry_by("ruth", 1, :run(run_of("Mince", "used", 5))),
     corrects: Correction { number: 1, reason: "A slip" },
   })
+}
+
+// ## Retraces
+
+// Batches 3 and 4 follow the pork in No. 1, and batch 5 is on the other grinder.
+fn pork_then_beef() -> State {
+  var db = starting_state()
+  db.lots.insert("beef", Lot { details: lot_of("beef", :beef) })
+  for number in 3..=5 {
+    db.entries.insert(number, Entry {
+      ..entry_by("ann", number, :run(run_of("Mince", "beef", 5))),
+      grinder_id: if number == 5 { "small" } else { "big" },
+    })
+  }
+
+  db
+}
+
+const pork: List<Residue> = [:lot("used"), :species(:pork)]
+
+fn loses_pork(batch: Int) -> Change { Change { batch, gained: [], lost: pork } }
+fn gains_pork(batch: Int) -> Change { Change { batch, gained: pork, lost: [] } }
+
+fn add_retraces(edit db: State, cause: Int, changes: [Change], late_by: Duration = 0s) {
+  for at, change in changes {
+    db.retraces.insert("new {at}", Retrace { cause, at: Moment.epoch() + late_by, change })
+  }
+}
+
+fn refusal_of_void(changes: [Change], cause: Int = 1, late_by: Duration = 0s) -> Text {
+  refusal_from(pork_then_beef(), "ruth", db => {
+    set_void(edit db, 1, void_by("ruth"))
+    add_retraces(edit db, cause, changes, late_by: late_by)
+  })
+}
+
+test "a void retraces just the batches that it changes" {
+  expect refusal_of_void([loses_pork(3), loses_pork(4)]) == ""
+
+  wrong: List<List<Change>> = [
+    [],
+    [loses_pork(3)],
+    [loses_pork(3), loses_pork(3)],
+    [loses_pork(3), loses_pork(4), loses_pork(4)],
+    [loses_pork(3), loses_pork(4), loses_pork(5)],
+    [loses_pork(3), gains_pork(4)],
+    [loses_pork(3), Change { batch: 4, gained: [], lost: [:lot("used")] }],
+  ]
+  for changes in wrong {
+    expect refusal_of_void(changes).contains("retraces just the batches")
+  }
+}
+
+test "a correction that moves a run retraces both grinders" {
+  due = [loses_pork(3), loses_pork(4), gains_pork(5)]
+  count = each(0..=3)
+  reason = refusal_from(pork_then_beef(), "ruth", db => {
+    correct_first(edit db, 6)
+    _ = db.entries.update(6, entry => { entry.grinder_id = "small" })
+    add_retraces(edit db, 6, due[..count])
+  })
+
+  expect if count == 3 { reason == "" } else { reason.contains("retraces just the batches") }
+}
+
+test "a retrace is only added by the void or the correction that caused it" {
+  due = [loses_pork(3), loses_pork(4)]
+  expect refusal_of_void(due, cause: 2).contains("that caused it")
+  expect refusal_of_void(due, late_by: 1h).contains("that caused it")
+
+  (person, cause) = (each("ann", "ruth"), each(1, 2, 99))
+  expect refusal_from(pork_then_beef(), person, db => add_retraces(edit db, cause, due))
+    .contains("that caused it")
 }

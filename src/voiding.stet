@@ -63,6 +63,9 @@ export mutation void(edit db: State, edit tx: Tx, seen: Seen<Preview>, reason: R
 
 fn record(edit db: State, edit tx: Tx, cause: Int, changes: [Change]) {
   claim retrace.only_records(old db, db, changes)
+  claim every id: Text {
+    if new_retrace(old db, db, id) is some(it) { it.cause == cause and it.at == old tx.now }
+  }
 
   for at, change in changes {
     invariant every id: Text {
@@ -70,7 +73,9 @@ fn record(edit db: State, edit tx: Tx, cause: Int, changes: [Change]) {
     }
 
     invariant every id: Text {
-      if new_retrace(old db, db, id) is some(it) { changes.has(it.change) }
+      if new_retrace(old db, db, id) is some(it) {
+        changes.has(it.change) and it.cause == cause and it.at == old tx.now
+      }
     }
 
     invariant every i in 0..at {
