@@ -4,6 +4,8 @@ import server/scenarios { anonymous, kill, start, wait }
 import ./lots
 import ./main { play }
 import ./shop { clean_down, open_shop, run_of }
+import ./tracing
+import ./voiding { correction }
 
 test "carryover ends at a clean-down of that same grinder, and at nothing else" with scenarios {
   play(() => {
@@ -38,6 +40,26 @@ test "nothing is saved from a form that hasn't seen a colleague's run" with scen
       and e.code == "changed_elsewhere"
     expect shop.bo.send(clean_down(on_big)) fails e and e.code == "changed_elsewhere"
     expect shop.bo.send(Server.block.log_run(on_small, mince, "")) == 3
+  })
+}
+
+test "a form is also stopped by a late allergen, a query or a corrected weight" with scenarios {
+  play(() => {
+    shop = open_shop()
+    sausage = run_of("Sausage", shop.pork, 10, [shop.rusk])
+    shop.grind(shop.big, sausage)
+    (on_big, on_small) = (shop.seen(shop.big), shop.seen(shop.small))
+    match each(0..3) {
+      0 => shop.ruth.send(Server.seasonings.declare(shop.rusk, [:soya]))
+      1 => shop.ruth.send(Server.tracing.set_queried(shop.pork, true))
+      else => _ =
+        shop.ruth.send(correction(shop, 1, shop.big, run_of("Sausage", shop.pork, 11, [shop.rusk])))
+    }
+
+    expect shop.bo.send(Server.block.log_run(on_big, sausage, "")) fails e
+      and e.code == "changed_elsewhere"
+    expect shop.bo.send(clean_down(on_big)) fails e and e.code == "changed_elsewhere"
+    expect shop.bo.send(Server.block.log_run(on_small, sausage, "")) succeeds
   })
 }
 

@@ -1,6 +1,7 @@
 import tasks
 import test_tabs { css }
 import server/scenarios { kill, start }
+import ./block
 import ./logbook { a_mornings_work }
 import ./main { play }
 import ./shop { run_of, Shop, words_for }
@@ -162,5 +163,60 @@ test "a correction is the head butcher's, is of a run, and changes something" wi
     expect shop.ruth.send(Server.voiding.original(4)) fails e and e.message.contains("clean-down")
     shop.ruth.send(void_call(shop, 6))
     expect shop.ruth.send(heavier) fails e and e.code == "changed_elsewhere"
+  })
+}
+
+// ## People acting at once
+
+// If a save wins, `held` is what Big's panel then lists, and `retraces` is how many No. 6 has.
+table Save        | held: Str                        | retraces: Int {
+  log_lamb        | "Beef Lamb B1 L1 Mustard"        | 0
+  void_sausage    | "Beef B1 Mustard"                | 0
+  void_clean_down | "Beef Pork P1 B1 Gluten Mustard" | 1
+  void_burger     | "Beef B1"                        | 1
+  burger_was_lamb | "Beef Lamb L1 B1"                | 1
+  burger_was_pork | "Beef Pork P1 B1"                | 1
+}
+
+test "of two saves that outdate each other, the loser leaves no mark" with scenarios {
+  set_time_limit(3m)
+  pair = each(
+    [Save.void_clean_down, :log_lamb],
+    [Save.void_clean_down, :void_sausage],
+    [Save.void_burger, :burger_was_lamb],
+    [Save.burger_was_lamb, :burger_was_pork],
+  )
+
+  saves = if each(true, false) { pair } else { [pair[1], pair[0]] }
+  play(() => {
+    shop = a_mornings_work()
+    (lamb, pork) = (run_of("Kofta", shop.lamb, 3), run_of("Mince", shop.pork, 3))
+    logging = Server.block.log_run(shop.seen(shop.big), lamb, "")
+    (sausage, clean_down, burger) = (void_call(shop, 1), void_call(shop, 4), void_call(shop, 5))
+    (to_lamb, to_pork) = (correction(shop, 5, shop.big, lamb), correction(shop, 5, shop.big, pork))
+    replies = simulate(only: [], () => tasks.map_index(2, i => match saves[i] {
+      :log_lamb => shop.ann.post_call(logging)
+      :void_sausage => shop.ruth.post_call(sausage)
+      :void_clean_down => shop.ruth.post_call(clean_down)
+      :void_burger => shop.ruth.post_call(burger)
+      :burger_was_lamb => shop.ruth.post_call(to_lamb)
+      :burger_was_pork => shop.ruth.post_call(to_pork)
+    }))
+
+    expect replies.map(reply => reply.status() / 100).sorted() == [2, 4]
+    winner = saves[if replies[0].status() < 300 { 0 } else { 1 }]
+    expect shop.held_by(shop.big) == winner.held
+    expect shop.ann.send(Server.logbook.sheet(6)).retraces.size == winner.retraces
+  })
+}
+
+test "a void is saved with its retraces or not at all, even if the server crashes" with scenarios {
+  set_time_limit(3m)
+  play(() => {
+    shop = a_mornings_work()
+    call = void_call(shop, 4)
+    _ = simulate(() => shop.ruth.post_call(call))
+    sheet = shop.ruth.send(Server.logbook.sheet(4))
+    expect sheet.retraces.size == if sheet.line.voided is none { 0 } else { 2 }
   })
 }
