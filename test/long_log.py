@@ -1,6 +1,6 @@
 #!/usr/bin/env python3
 """Puts a year of work through the built server, with one grinder that's never cleaned down, and
-checks a trace and a void at that size. It prints the slowest call of each kind."""
+checks a trace, a void and a correction at that size. It prints the slowest call of each kind."""
 import http.cookiejar
 import json
 import os
@@ -74,6 +74,13 @@ def check_a_year():
     call("voiding/void", seen=call("voiding/preview", number=first), reason="A slip")
     assert len(call("logbook/sheet", number=first)["retraces"]) == DAYS
     assert call("tracing/of_lot", id=suspect)["total"]["batches"] == 0
+
+    voided = call("voiding/original", number=first)
+    put_back = call(
+        "voiding/correct", seen=voided, run=voided["run"], grinder_id=neglected, reason="It did run"
+    )
+    assert len(call("logbook/sheet", number=put_back)["retraces"]) == DAYS
+    assert call("tracing/of_lot", id=suspect)["total"] == total
 
 
 settings = {**os.environ, "ADMIN_NAME": "Ruth", "ADMIN_PASSWORD": "a-password"}
