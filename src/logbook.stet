@@ -49,15 +49,18 @@ pub fn find(db: State, number: Int) -> Entry {
   db.entries.get(number) else fail calls.not_found("There's no entry with that number.")
 }
 
+// It gives its run's weight, and lists just what that picked up.
+spec fn Line.is_right(self, db: State) -> Bool {
+  entry = db.entries.row(@number) else return false
+  run = @run else return entry.work is :clean_down
+  run.weight == meaning.weight_of(db, @number) and every residue: Residue {
+    run.picked_up.lists(residue) == meaning.picks_up(db, entry, residue)
+  }
+}
+
 pub fn line_of(db: State, number: Int) -> Line {
   claim if succeeds { result.number == number }
-  claim if succeeds and result.run is some(run) { run.weight == meaning.weight_of(db, number) }
-  claim if succeeds and is_sound(db) and db.entries.row(number) is some(saved) {
-    every residue: Residue {
-      (result.run is some(run) and run.picked_up.lists(residue))
-        == meaning.picks_up(db, saved, residue)
-    }
-  }
+  claim if succeeds and is_sound(db) { result.is_right(db) }
 
   entry = find(db, number)
   Line {
@@ -103,6 +106,12 @@ fn sheet_of(db: State, entry: Entry, run: Run) -> RunSheet {
 pub data Sheet { line: Line, before: panels.Carryover, retraces: List<Retraced> }
 
 export query sheet(db: State, number: Int) -> Sheet {
+  claim if succeeds and is_sound(db) and db.entries.row(number) is some(saved) {
+    result.line.number == number
+      and result.line.is_right(db)
+      and result.before.is_right(db, saved.grinder_id, saved.place)
+  }
+
   entry = find(db, number)
   Sheet {
     line: line_of(db, number),

@@ -124,6 +124,8 @@ fn change_to(batch: Numbered, before: State, after: State) -> Change? {
 pub data ChangedBatch { number: Int, product: Text, gained: Contents, lost: Contents }
 
 pub fn describe(db: State, change: Change) -> ChangedBatch {
+  claim if succeeds { result.number == change.batch }
+
   :run(run) = logbook.find(db, change.batch).work else panic("only a run picks anything up")
   ChangedBatch {
     number: change.batch,
@@ -226,7 +228,7 @@ pub spec fn only_records(before: State, after: State, changes: [Change]) -> Bool
 pub proof fn recording_retraces(before: State, amended: State, after: State, changes: [Change]) {
   require are_the_changes(before, amended, changes), only_records(amended, after, changes)
   require identical(before.retraces, amended.retraces)
-  claim meaning.is_retraced(before, after)
+  claim are_the_changes(before, after, changes), meaning.is_retraced(before, after)
 
   prove every batch: Entry {
     every residue: Residue {

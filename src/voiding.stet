@@ -40,6 +40,13 @@ export mutation void(edit db: State, edit tx: Tx, seen: Seen<Preview>, reason: R
 
   claim if succeeds and is_sound(old db) { is_retraced(old db, db) }
 
+  // It changes no batch that the head butcher wasn't shown.
+  claim every batch: Int {
+    if succeeds and is_sound(old db) and meaning.is_affected(old db, db, batch) {
+      any shown in seen.value.batches { shown.number == batch }
+    }
+  }
+
   access.permit(tx.role, :void)
   number = seen.value.number
   entry = logbook.find(db, number)
