@@ -4,6 +4,7 @@
 - **Does a voided run still carry over?** The brief says that carryover ends only at a clean-down, and also that a void retraces the batches. Here a void means "this never happened", so a voided run carries nothing. If meat did go through and was logged wrongly, the head butcher voids the run with a correction, which takes its place in the order.
 - **Can a forgotten run be logged late?** Only as a run that happened now, since nothing can be backdated. Batches that were logged in between don't show its carryover.
 - **Should a queried lot be refused?** It's flagged wherever it appears, but a run with it is still accepted. Meat that has gone through has to be in the log.
+- **Should an allergen that's declared late retrace batches?** It shows at once in every past batch that had it or picked it up. But only a void or a correction saves a retrace, so there's no list of the tubs to relabel.
 
 ## Who may do what
 - A visitor can sign in, or use a code from the head butcher to choose a password. They see nothing else.
@@ -15,7 +16,7 @@
 2. Nobody logs a run or a clean-down without having been shown the grinder's carryover as it is at that moment.
 3. Only the head butcher voids an entry, and they have to say why.
 4. No entry is ever removed or rewritten. A voided one stays legible, and a void is never undone.
-5. A voided entry counts for nothing, and every batch whose carryover that changes is retraced in the same save.
+5. A voided entry counts for nothing, and every batch whose carryover that changes is retraced in the same save. So is every batch that a correction changes. Nothing else adds a retrace, and none is ever changed.
 6. A lot's trace has every batch that used it or followed it before a clean-down, each once, and no others. Its total is the weight of those batches.
 7. Every entry and every void is signed with who saved it and when. The sample log is the one exception, and only goes into an empty shop.
 8. Nothing is washed out by editing: a lot's details are fixed once it's in the log, and an allergen is never taken off a seasoning.

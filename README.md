@@ -11,24 +11,40 @@ There's no email. The head butcher hands each cutter a code for choosing a passw
 
 ## What's proved, and what's tested
 
-Proved of every change that the server can save (src/rules.stet):
-- No entry is removed or rewritten, and no void is undone or reworded.
+Proved of every change that the server can save (src/state.stet):
+- No entry or retrace is removed or rewritten, and no void is undone or reworded.
 - Only a head butcher voids an entry, flags a lot, or changes a grinder, a seasoning or a recipe.
-- Each void and each entry is signed by whoever saved it, at that time. The exception is the entries of a head butcher's first save into an empty shop, which is how the sample gets in.
-- A new entry's place in the order is its own number, which is above the count of entries before it. The exception is a head butcher's correction, which takes a voided run's place.
+- Each void and each entry is signed by whoever saved it, at that time.
+- A new entry goes after all the earlier ones. The exception is a head butcher's correction, which takes a voided run's place.
+- A void or a correction is saved with a retrace for every batch whose pick-up it changes, and for no other. Each retrace says just what its batch gained and lost, and no other save adds one.
 - A lot's details don't change once it's in the log, and a seasoning never loses an allergen.
+- The log stays sound: entries are numbered without gaps, each is on a grinder that exists, and only one stands in each place.
 
-Proved of single functions:
-- Given one grinder's steps in order, its carryover is exactly what the runs since its last clean-down brought, and a trace marks exactly the runs that used a lot or followed it before a clean-down (src/carryover.stet).
-- The function that saves runs and clean-downs only succeeds if the carryover that was sent with one is what the grinder's panel has at that moment (src/block.stet).
+A head butcher's first save into an empty shop is how the sample gets in. Its entries' signatures, and what its retraces say, are left out of those proofs.
+
+Proved of the calls that the page makes, for any sound log. src/meaning.stet defines their words from the saved rows:
+- A panel lists just the batches that no standing clean-down of that same grinder has followed, and just their species, lots and allergens. No grinder with such a batch is left off the list, even a retired one (src/panels.stet).
+- An entry's record gives the same for the moment before it, with its batch's weight and just what that picked up (src/logbook.stet).
+- Only a head butcher gets a trace. It has each batch that used the lot or followed it before a clean-down, once, rightly marked, and no others. Its total and its two subtotals are those batches' counts and weights, and it names just the grinders that still hold the lot (src/tracing.stet).
+- A run or a clean-down is only saved if the carryover that was sent with it is what its grinder's panel has at that moment. It's then saved on that grinder, and nothing else in the shop's tables changes. One that's up to date and valid isn't refused by the mutation itself (src/block.stet).
+- A void strikes out the entry that was named, and changes no batch that wasn't in the list that the head butcher saw. A correction saves the run and the grinder that were given, in the old run's place (src/voiding.stet).
+
+Where the proofs stop:
+- They take the word of Stet's store and sign-in, say nothing of a call that panics, and end at the server's reply.
+- The stored rules can't see a request. So a new mutation that adds entries would need its own claim that the carryover was seen.
+
+Checked as the server runs, and not proved:
+- On every save: that a run's lots and seasonings exist, that nobody's name changes, and that no batch is retraced twice in that save.
+- When a new release starts: that the rows which were saved before it are sound.
 
 Only tested:
-- Reading a grinder's steps from the log, finding the batches that a void changes, and adding up weights. For lots, src/history.tests compares these with a plain model on random logs. Species and allergens have worked examples.
-- That good entries are accepted, that visitors see nothing, and that only a head butcher gets a trace.
+- The order of a panel's or a trace's batches, the weights and the last clean-down on a panel, a trace's voided runs, a void's preview, and showing saved retraces. src/history.tests compares those, and what's proved above about panels, traces and retraces, with a plain model on random logs. They have mixed batches, three species, allergens that are declared late, voids, corrections and a clock that jumps.
+- The names and codes that are shown beside ids, and the log's list and search.
+- That a good void, correction or trace is accepted, that visitors see nothing, and that only a head butcher can tell who has been invited.
 - The page, including that it stops a cutter to show them a changed carryover. Scenes cover people acting at once, lost replies and crashes.
 
 ## Finding your way
-Start at src/entry.stet and src/carryover.stet. src/state.stet has the tables, src/access.stet the head butcher's duties, and src/routes.stet lists the files that the page calls. The page starts in site/src/app.stet.
+Start at src/entry.stet, src/meaning.stet and src/carryover.stet. src/state.stet has the tables, src/access.stet the head butcher's duties, and src/routes.stet lists the files that the page calls. The page starts in site/src/app.stet.
 
 The page uses Stet's look, data_table, dialog, toasts, combobox and icons. It leaves combobox's MultiSelect and SelectField: seasonings are large tick boxes, so that each one's allergens are in sight, and a lot is a plain select, so that neither needs a keyboard at the block. It leaves relative_time too, since a hygiene record should give the time itself.
 
