@@ -43,6 +43,19 @@ test "a clean-down doesn't clear a run that its cleaner hasn't seen" with scenar
   })
 }
 
+test "a reload doesn't get a ticked clean-down past a colleague's run" with scenarios, test_tabs {
+  play(() => {
+    shop = open_shop()
+    tab = shop.bo.open_tab("/grinders/{shop.big}/clean-down")
+    tick(tab, ["Strip", "Wash", "Sanitise", "Inspect"])
+    shop.grind(shop.big, run_of("Sausage", shop.pork, 10, [shop.rusk]))
+    tab.reload()
+    if tab.is_visible("Continue here") { tab.click("Continue here") }
+    expect tab.is_checked("Inspect")
+    expect tab.is_disabled("Save clean-down")
+  })
+}
+
 // Bo fills in 5 kg of beef mince on the big grinder, and doesn't save it yet.
 fn start_mince(shop: Shop) -> BrowserTab {
   tab = shop.bo.open_tab("/")
