@@ -195,3 +195,51 @@ test "a lot that's listed twice is pointed out" with scenarios, test_tabs {
       == ["That lot is listed twice. Add its weights together."]
   })
 }
+
+// ## Coming back to a form
+
+table Form   | link: Str                 | save: Str {
+  run        | "Log a run on Big"        | "Save run"
+  clean_down | "Log a clean-down of Big" | "Save clean-down"
+}
+
+type Return = stay | reload | back | by_link | new_tab
+
+fn fill_in(shop: Shop, form: Form) -> BrowserTab {
+  if form is :run { return start_mince(shop) }
+  tab = shop.bo.open_tab("/")
+  tick(tab, [form.link, "Strip", "Wash", "Sanitise", "Inspect"])
+  tab
+}
+
+test "however a filled form comes back, it's stopped just if a colleague has logged a run"
+    with scenarios, test_tabs {
+  (form, way, has_colleague) = (each(Form.all), each(Return.all), each(true, false))
+  play(() => {
+    shop = open_shop()
+    var tab = fill_in(shop, form)
+    wait(2s)
+    if way is :back | :by_link { tab.click("Grinder Log") }
+    if way is :new_tab { tab.close() }
+    if has_colleague {
+      shop.grind(shop.big, run_of("Sausage", shop.pork, 10, [shop.rusk]))
+    }
+
+    wait(2s)
+
+    if way is :reload { tab.reload() }
+    if way is :back { tab.back() }
+    if way is :new_tab { tab = shop.bo.open_tab("/") }
+    if way is :by_link | :new_tab { tab.click(form.link) }
+    if tab.is_visible("Continue here") { tab.click("Continue here") }
+    expect tab.is_disabled(form.save) == has_colleague
+
+    if has_colleague { tab.click("I've seen the change") }
+    tab.click(form.save)
+    expect tab.address() == "/"
+
+    // The next form starts empty, so it can't be saved as it is.
+    tick(tab, [form.link, form.save])
+    expect tab.address() != "/" and not tab.is_visible("Continue here")
+  })
+}
