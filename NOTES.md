@@ -25,7 +25,7 @@
 - Entries are numbered across the shop, and a run's number is its batch number. Their order is the order of saving, and not the clock's.
 - A run has 1 to 12 different lots, each from 0.01 to 500 kg. Its weight is the meat's, and leaves out seasonings.
 - Any run on the same grinder stops a form that a colleague has begun, even if it adds nothing new. So does any other change to the panel's contents. Work on another grinder doesn't.
-- A half-filled run is kept on the device until it's saved or cancelled, along with the carryover that its cutter had seen.
+- A half-filled run or clean-down is kept on the device until it's saved or cancelled, along with the carryover that its cutter had seen.
 - A clean-down needs all four steps ticked. It can be voided, but not corrected.
 - A batch "picks up" what was in the grinder and isn't among its own ingredients. A retrace lists the batches for which that has changed.
 - A correction may move a run to another grinder, or put back one that was voided. It gets a new number, and shows the old one as the number on the tub.

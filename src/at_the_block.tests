@@ -32,9 +32,12 @@ test "a clean-down doesn't clear a run that its cleaner hasn't seen" with scenar
   play(() => {
     shop = open_shop()
     tab = shop.bo.open_tab("/grinders/{shop.big}/clean-down")
-    tick(tab, ["Strip", "Wash", "Sanitise", "Inspect"])
+    steps: List<Str> = ["Strip", "Wash", "Sanitise", "Inspect"]
+    ticked = each(0, 4)
+    tick(tab, steps[..ticked])
     shop.grind(shop.big, run_of("Mince", shop.beef, 5))
     wait(2s)
+    tick(tab, steps[ticked..])
     expect tab.is_visible("Ann logged No. 1, Mince, 5.00 kg.")
       and tab.is_disabled("Save clean-down")
     tab.click("I've seen the change")
@@ -214,6 +217,7 @@ fn fill_in(shop: Shop, form: Form) -> BrowserTab {
 
 test "however a filled form comes back, it's stopped just if a colleague has logged a run"
     with scenarios, test_tabs {
+  set_time_limit(3m)
   (form, way, has_colleague) = (each(Form.all), each(Return.all), each(true, false))
   play(() => {
     shop = open_shop()

@@ -1,9 +1,12 @@
 // The clean-down procedure, with a box to tick for each step.
 import calls { Seen }
+import drafts
+import editing { Draft }
 import router
 import widgets/toasts
 import ../../src/block { CleaningStep }
-import ../../src/panels
+import ../../src/entry { Note }
+import ../../src/panels { Carryover }
 import ./drawings { ExplodedHead }
 import ./layout { Field, Heading, Shell }
 import ./sign_off { SignOff }
@@ -15,44 +18,57 @@ table instruction(step: CleaningStep) -> (Str, Str) {
   :inspect  => ("Inspect", "Check the threads and the plate's holes. Air dry, and reassemble.")
 }
 
+// The ticks are kept with what the cleaner had seen, so neither comes back without the other.
+data Checklist { seen: Carryover, done: List<CleaningStep>, note: Note }
+
 view CleanDownScreen(id: Text) at "/grinders/{id}/clean-down" in Shell {
   live panel = await Server.panels.one(id)
   live name = @panel.grinder.details.name
-  var seen = @panel.carryover
+
+  // This doesn't follow the panel, since someone may do all the cleaning before their first tick.
+  var at_opening = @panel.carryover
+  var draft = Draft<Checklist>.blank().preset((edit new) => new.seen.set(@at_opening))
+
+  fn save(list: Checklist) -> Int {
+    // allow(unchecked-edit): Only the person changes `seen`, by pressing the button in SignOff.
+    await Server.block.log_clean_down(Seen.of(list.seen), list.done, list.note)
+  }
 
   <Heading section="Procedure 1B" title="Clean down {@name}"/>
   <form
     class="spread"
+    edits={edit @draft}
     key={id}
     on.submit={
-      // allow(unchecked-edit): Only the person changes `seen`, by pressing the button in SignOff.
-      number = await Server.block.log_clean_down(Seen.of(@seen), form)
+      number = await save(form)
+      form.reset()
       toasts.show("Clean-down logged as No. {number}.", kind: :success)
       router.push("/")
     }
   >
     <div class="stack">
+      <drafts.Autosave name="clean-down"/>
       <figure class="card">
         <ExplodedHead/>
         <figcaption>"The grinding head, in order of assembly"</figcaption>
       </figure>
-      <fieldset class="boxes procedure" name="done">
+      <fieldset class="boxes procedure">
         <legend>"Tick each step once it's done"</legend>
         for at, step in CleaningStep.all key step {
           (verb, detail) = instruction(step)
           <label>
-            <input type="checkbox" name="done" value={step.name} aria-label={verb}/>
+            <input type="checkbox" value={step.name} checked={edit @draft.done} aria-label={verb}/>
             <span><strong>"{at + 1}. {verb}"</strong><small>{detail}</small></span>
           </label>
         }
       </fieldset>
-      <Field label="Note (optional)" name="note" autocomplete="off"/>
+      <Field label="Note (optional)" value={edit @draft.note} autocomplete="off"/>
     </div>
     <aside class="card stack">
       <h2>"What this will clear"</h2>
       <SignOff
-        seen={@seen}
-        on.acknowledge={@seen = value}
+        seen={@draft.seen.value() else panic("the preset fills it in")}
+        on.acknowledge={@draft.seen.set(value)}
         current={@panel.carryover}
         save="Save clean-down"
       >
@@ -62,7 +78,15 @@ view CleanDownScreen(id: Text) at "/grinders/{id}/clean-down" in Shell {
           </p>
         }
       </SignOff>
-      <button type="button" on.click={router.push("/")}>"Cancel"</button>
+      <button
+        type="button"
+        on.click={
+          form.reset()
+          router.push("/")
+        }
+      >
+        "Cancel"
+      </button>
     </aside>
   </form>
 }
