@@ -34,3 +34,11 @@ test "each panel shows its own grinder's carryover, and follows the log" with sc
       == "Floor mixer-grinder, with meat in it"
   })
 }
+
+test "the Carryover link leads back to the panels" with scenarios, test_tabs {
+  play(() => {
+    tab = open_shop().bo.open_tab("/log")
+    tab.click("Carryover")
+    expect tab.address() == "/"
+  })
+}
