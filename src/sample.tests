@@ -31,3 +31,30 @@ test "a cutter can't load the sample, and nobody can once a shop is set up"
       and e.message == "The sample only goes into an empty shop."
   })
 }
+
+test "each screen is reached by its links, and every link has an address"
+    with scenarios, test_tabs {
+  play(() => {
+    head_butcher().send(Server.sample.load("a-password"))
+    tab = head_butcher().open_tab("/")
+    for (link, heading) in [
+      ("Log a run on Granddad", "Log a run on Granddad"),
+      ("Carryover", "Since the last clean-down"),
+      ("Log a clean-down of Big Bertha", "Clean down Big Bertha"),
+      ("No. 18", "Meatballs"),
+      ("Correct", "Correct No. 18"),
+      ("Log", "The log"),
+      ("Lots & trace", "Supplier lots"),
+      ("Trace OP-2291", "Lot OP-2291"),
+      ("Recipes", "Recipes"),
+      ("Machines", "Machines"),
+      ("Staff", "Staff"),
+      ("Grinder Log", "Since the last clean-down"),
+      ("Ruth", "Your account"),
+    ] {
+      tab.click(link)
+      expect tab.texts(css("h1")) == [heading]
+      expect tab.texts(css("a")) == tab.texts(css("a[href]"))
+    }
+  })
+}
