@@ -199,6 +199,31 @@ test "a lot that's listed twice is pointed out" with scenarios, test_tabs {
   })
 }
 
+test "a double press on Remove takes out one lot" with scenarios, test_tabs {
+  play(() => {
+    shop = open_shop()
+    tab = start_mince(shop)
+    tick(tab, ["Add another lot", "Add another lot"])
+    tab.type("Lot 2", shop.pork)
+    tab.type("Lot 3", shop.lamb)
+    tab.double_click("Remove lot 1")
+    expect tab.value("Lot 1") == shop.pork and tab.value("Lot 2") == shop.lamb
+  })
+}
+
+test "picking a recipe keeps a seasoning that the cutter has ticked" with scenarios, test_tabs {
+  play(() => {
+    shop = open_shop()
+    sausage = stock.RecipeDetails { name: "Sausage", seasoning_ids: [shop.rusk] }
+    shop.ruth.send(Server.recipes.add(sausage))
+    tab = start_mince(shop)
+    tab.click("Dijon")
+    tab.type("Product", "Sausage")
+    tick(tab, [css("[role=option]"), "Save run"])
+    expect shop.held_by(shop.big) == "Beef B1 Gluten Mustard"
+  })
+}
+
 // ## Coming back to a form
 
 table Form   | link: Str                 | save: Str {
