@@ -1,0 +1,94 @@
+// This presses a run's controls at random, and keeps its own note of what the person has entered.
+import random
+import test_tabs { BrowserTab, css }
+import server/scenarios
+import ./main { play }
+import ./shop { open_shop, run_of }
+import ./stock { RecipeDetails }
+import ./recipes
+import ./voiding
+
+// A tick is the person's own, or else came with the recipe that they picked last.
+data Entered { lots: List<Text>, own: List<Text> = [], from_recipe: List<Text> = [] }
+
+fn Entered.ticked(self) -> Set<Text> { Set.of(@own + @from_recipe) }
+
+fn Entered.add_or_remove(edit self, tab: BrowserTab, lot: Text, is_double: Bool) {
+  if @lots.find(lot) is some(at) {
+    if @lots.size == 1 { return }
+    button = "Remove lot {at + 1}"
+
+    // Without Chromium, a test can only press twice where the button is still there.
+    is_replaced = @lots.size > 2 and at + 1 < @lots.size
+    if is_double and is_replaced { tab.double_click(button) } else { tab.click(button) }
+    _ = @lots.remove(at)
+  } else {
+    @lots.push(lot)
+    tab.click("Add another lot")
+    tab.type("Lot {@lots.size}", lot)
+    tab.type("Kilos of lot {@lots.size}", "1")
+  }
+}
+
+fn Entered.press_box(edit self, tab: BrowserTab, id: Text) {
+  tab.click(box_for(id))
+  if @ticked().has(id) {
+    @own.retain(it => it != id)
+    @from_recipe.retain(it => it != id)
+  } else {
+    @own.push(id)
+  }
+}
+
+fn Entered.pick(edit self, tab: BrowserTab, recipe: RecipeDetails) {
+  tab.type("Product", recipe.name[..3])
+  tab.click(css("[role=option]"))
+  @from_recipe = recipe.seasoning_ids
+}
+
+fn box_for(id: Str) -> Text { css("input[value='{id}']") }
+
+test "a run is saved with just the lots and seasonings that were entered"
+    with scenarios, test_tabs {
+  set_time_limit(3m)
+  play(() => {
+    shop = open_shop()
+    (lots, shelf) = ([shop.beef, shop.pork, shop.lamb], [shop.rusk, shop.dijon])
+    book = [
+      RecipeDetails { name: "Mince", seasoning_ids: [] },
+      RecipeDetails { name: "Sausage", seasoning_ids: [shop.rusk] },
+      RecipeDetails { name: "Burger", seasoning_ids: [shop.rusk, shop.dijon] },
+    ]
+    for recipe in book { shop.ruth.send(Server.recipes.add(recipe)) }
+    shop.grind(shop.big, run_of("Pie", shop.beef, 5, [shop.dijon]))
+
+    is_correction = each(false, true)
+    tab = shop.ruth.open_tab(
+      if is_correction { "/log/1/correct" } else { "/grinders/{shop.big}/run" }
+    )
+    var entered = Entered { lots: [shop.beef] }, dice = random.new(1)
+    if is_correction {
+      entered.own.push(shop.dijon)
+      tab.type("Reason", "A slip")
+    } else {
+      tab.type("Lot 1", shop.beef)
+      tab.type("Kilos of lot 1", "5")
+    }
+
+    for _ in 0..150 {
+      match dice.below(3) {
+        0 => entered.add_or_remove(tab, lots[dice.below(3)], dice.below(2) == 0)
+        1 => entered.press_box(tab, shelf[dice.below(2)])
+        else => entered.pick(tab, book[dice.below(3)])
+      }
+
+      expect tab.count(css(".meat select")) == entered.lots.size
+      expect Set.of(shelf.filter(id => tab.is_checked(box_for(id)))) == entered.ticked()
+    }
+
+    tab.click(if is_correction { "Save correction" } else { "Save run" })
+    saved = shop.ruth.send(Server.voiding.original(2)).run
+    expect saved.meats.map(it => it.lot_id) == entered.lots
+    expect Set.of(saved.seasoning_ids) == entered.ticked()
+  })
+}
