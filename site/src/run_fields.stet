@@ -28,7 +28,10 @@ pub view RunFields(
             type="button"
             class="ghost"
             aria-label="Remove lot {at + 1}"
-            on.click={_ = @run.meats.remove(at)}
+            on.click={
+              // The next row moves up under the second press of a double one.
+              if event.click_count <= 1 { _ = @run.meats.remove(at) }
+            }
           >
             <icons.Icon name={icons.x}/>
           </button>
@@ -52,10 +55,27 @@ pub view RunFields(
   />
 }
 
-// Picking a recipe ticks its seasonings. Any other product can be typed.
+// Picking a recipe ticks its seasonings in place of the last one's, and leaves the cutter's own
+// ticks alone. Any other product can be typed.
 view ProductField(edit run: Draft<Run>, book: [Recipe]) {
   live typed = @run.product.text()
   live matches = book.filter(it => text_search.contains(it.details.name, @typed))
+  live ticked = @run.seasoning_ids.value() else []
+  var from_recipe: List<Text> = []
+
+  // A box that's unticked and then ticked again is the cutter's own.
+  task forget_unticked {
+    restart on @ticked
+
+    @from_recipe = @from_recipe.filter(id => @ticked.has(id))
+  }
+
+  fn pick(recipe: Recipe) {
+    own = @ticked.filter(id => not @from_recipe.has(id))
+    @from_recipe = recipe.details.seasoning_ids.filter(id => not own.has(id))
+    @run.product.set(recipe.details.name)
+    @run.seasoning_ids.set(own + @from_recipe)
+  }
 
   <div class="product">
     <label for="product">"Product"</label>
@@ -67,10 +87,7 @@ view ProductField(edit run: Draft<Run>, book: [Recipe]) {
       no_options=""
       form-part={edit @run.product}
       on.input={editing.enter(edit @run.product, value)}
-      on.pick={
-        @run.product.set(value.details.name)
-        @run.seasoning_ids.set(value.details.seasoning_ids)
-      }
+      on.pick={pick(value)}
     >
       view row(recipe) { {recipe.details.name} }
     </combobox.Combobox>
