@@ -4,6 +4,7 @@ import server/scenarios { kill, start }
 import ./block
 import ./logbook { a_mornings_work }
 import ./main { play }
+import ./seasonings
 import ./shop { run_of, Shop, words_for }
 
 pub fn void_call(shop: Shop, number: Int) -> calls.ExportCall<()> {
@@ -163,6 +164,18 @@ test "a correction is the head butcher's, is of a run, and changes something" wi
     expect shop.ruth.send(Server.voiding.original(4)) fails e and e.message.contains("clean-down")
     shop.ruth.send(void_call(shop, 6))
     expect shop.ruth.send(heavier) fails e and e.code == "changed_elsewhere"
+  })
+}
+
+test "a correction can add a seasoning that has since been retired" with scenarios, test_tabs {
+  play(() => {
+    shop = a_mornings_work()
+    shop.ruth.send(Server.seasonings.set_retired(shop.rusk, true))
+    tab = shop.ruth.open_tab("/log/2/correct")
+    tab.click("Rusk")
+    tab.type("Reason", "It had rusk")
+    tab.click("Save correction")
+    expect shop.held_by(shop.small) == "Lamb L1 Gluten"
   })
 }
 
