@@ -2,10 +2,13 @@
 import random
 import test_tabs { BrowserTab, css }
 import server/scenarios
+import ./lots { lot_of }
 import ./main { play }
-import ./shop { open_shop, run_of }
+import ./shop { open_shop, run_of, Shop }
 import ./stock { RecipeDetails }
+import ./grinders
 import ./recipes
+import ./seasonings
 import ./voiding
 
 // A tick is the person's own, or else came with the recipe that they picked last.
@@ -48,12 +51,22 @@ fn Entered.pick(edit self, tab: BrowserTab, recipe: RecipeDetails) {
 
 fn box_for(id: Str) -> Text { css("input[value='{id}']") }
 
+// A correction is about the past, so what the shop no longer uses has to make no difference to it.
+fn retire_everything(shop: Shop) {
+  for id in [shop.big, shop.small] { shop.ruth.send(Server.grinders.set_retired(id, true)) }
+  for id in [shop.rusk, shop.dijon] { shop.ruth.send(Server.seasonings.set_retired(id, true)) }
+  for id in [shop.beef, shop.pork, shop.lamb] { shop.ruth.send(Server.lots.set_used_up(id, true)) }
+  for newer in 1..=20 {
+    _ = shop.ruth.send(Server.lots.book_in(lot_of("G{newer}", :goat)))
+  }
+}
+
 test "a run is saved with just the lots and seasonings that were entered"
     with scenarios, test_tabs {
   set_time_limit(3m)
   play(() => {
     shop = open_shop()
-    (lots, shelf) = ([shop.beef, shop.pork, shop.lamb], [shop.rusk, shop.dijon])
+    (cold_room, shelf) = ([shop.beef, shop.pork, shop.lamb], [shop.rusk, shop.dijon])
     book = [
       RecipeDetails { name: "Mince", seasoning_ids: [] },
       RecipeDetails { name: "Sausage", seasoning_ids: [shop.rusk] },
@@ -63,12 +76,14 @@ test "a run is saved with just the lots and seasonings that were entered"
     shop.grind(shop.big, run_of("Pie", shop.beef, 5, [shop.dijon]))
 
     is_correction = each(false, true)
+    if is_correction { retire_everything(shop) }
     tab = shop.ruth.open_tab(
       if is_correction { "/log/1/correct" } else { "/grinders/{shop.big}/run" }
     )
     var entered = Entered { lots: [shop.beef] }, dice = random.new(1)
     if is_correction {
       entered.own.push(shop.dijon)
+      tab.type("Grinder", shop.small)
       tab.type("Reason", "A slip")
     } else {
       tab.type("Lot 1", shop.beef)
@@ -77,7 +92,7 @@ test "a run is saved with just the lots and seasonings that were entered"
 
     for _ in 0..150 {
       match dice.below(3) {
-        0 => entered.add_or_remove(tab, lots[dice.below(3)], dice.below(2) == 0)
+        0 => entered.add_or_remove(tab, cold_room[dice.below(3)], dice.below(2) == 0)
         1 => entered.press_box(tab, shelf[dice.below(2)])
         else => entered.pick(tab, book[dice.below(3)])
       }
@@ -87,8 +102,9 @@ test "a run is saved with just the lots and seasonings that were entered"
     }
 
     tab.click(if is_correction { "Save correction" } else { "Save run" })
-    saved = shop.ruth.send(Server.voiding.original(2)).run
-    expect saved.meats.map(it => it.lot_id) == entered.lots
-    expect Set.of(saved.seasoning_ids) == entered.ticked()
+    saved = shop.ruth.send(Server.voiding.original(2))
+    expect saved.grinder_id == if is_correction { shop.small } else { shop.big }
+    expect saved.run.meats.map(it => it.lot_id) == entered.lots
+    expect Set.of(saved.run.seasoning_ids) == entered.ticked()
   })
 }
