@@ -47,6 +47,7 @@ view CorrectionScreen(number: Int) at "/log/{number}/correct" in Shell {
         book={@book}
         stock={@stock}
         shelf={@shelf}
+        offers_retired={true}
         on.book_in={@is_booking_in = true}
       />
     </div>

@@ -15,6 +15,7 @@ pub view RunFields(
   book: [Recipe],
   stock: [Lot],
   shelf: [Seasoning],
+  offers_retired: Bool = false,
   on.book_in,
 ) {
   <ProductField run={edit @run} book={book}/>
@@ -46,7 +47,7 @@ pub view RunFields(
       </output>
     </div>
   </fieldset>
-  <SeasoningBoxes shelf={shelf} ids={edit @run.seasoning_ids}/>
+  <SeasoningBoxes shelf={shelf} ids={edit @run.seasoning_ids} offers_retired={offers_retired}/>
   <LeftOut
     product={@run.product.text()}
     ticked={@run.seasoning_ids.value() else []}
