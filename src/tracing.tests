@@ -1,8 +1,10 @@
+import calls { Edit }
 import csv
 import test_tabs { css }
 import server/scenarios { wait }
 import ./entry { Meat, Run }
 import ./logbook { a_mornings_work }
+import ./lots { lot_of }
 import ./main { play }
 import ./shop { open_shop, run_of }
 import ./voiding { correction, void_call }
@@ -108,5 +110,19 @@ test "a cutter can't trace a lot or flag one" with scenarios, test_tabs {
       .is_visible("Only the head butcher can trace a lot.")
     expect shop.ann.send(Server.tracing.set_queried(shop.pork, false)) fails e
       and e.kind is :forbidden
+  })
+}
+
+test "a cutter can't take a query off a lot by editing it" with scenarios, test_tabs {
+  play(() => {
+    shop = open_shop()
+    shop.ruth.send(Server.tracing.set_queried(shop.pork, true))
+    recoding = Server.lots.update(shop.pork, Edit.of(lot_of("P1", :pork), lot_of("P2", :pork)))
+    expect shop.ann.send(recoding) fails e and e.kind is :forbidden
+
+    tab = shop.ann.open_tab("/lots")
+    expect tab.is_visible("Edit B1") and not tab.is_visible("Edit P1")
+    expect shop.ruth.open_tab("/lots").is_visible("Edit P1")
+    expect shop.ruth.send(recoding).code == "P2"
   })
 }
