@@ -3,6 +3,7 @@ import server/saved_state { Tx }
 import ./entry { Entry, Signature }
 import ./roles { Role }
 import ./state { State }
+import ./stock { Lot, LotDetails }
 
 fn is_head_butcher(tx: Tx) -> Bool { tx.role >= Role.head_butcher.rank() }
 
@@ -101,8 +102,13 @@ pub fn logged_lots_stay(before: State, after: State) -> Bool {
 
 pub fn head_butcher_flags_lots(before: State, after: State, tx: Tx) -> Bool {
   after.lots.all_changes(before.lots, (_, was, now) => {
-    is_head_butcher(tx) or (was?.is_queried else false) == (now?.is_queried else false)
+    is_head_butcher(tx) or queried_delivery(was) == queried_delivery(now)
   })
+}
+
+// A query is on a delivery, so editing a flagged lot would move it to another.
+fn queried_delivery(lot: Lot?) -> LotDetails? {
+  if lot is some(it) and it.is_queried { it.details } else { none }
 }
 
 pub fn head_butcher_keeps_recipes(before: State, after: State, tx: Tx) -> Bool {

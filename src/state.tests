@@ -154,6 +154,21 @@ test "only the head butcher flags a lot" {
   expect is_allowed(person, db => db.lots.put("used", flagged)) == (person == "ruth")
 }
 
+test "only the head butcher lifts a query, or moves it to another delivery" {
+  flagged = Lot { details: lot_of("unused", :pork), is_queried: true }
+  var before = starting_state()
+  before.lots.put("unused", flagged)
+  expect refusal_from(before, "ann", db => db.lots.put("unused", Lot {
+    ..flagged,
+    is_used_up: true,
+  })) == ""
+
+  changed =
+    each(Lot { ..flagged, is_queried: false }, Lot { ..flagged, details: lot_of("P2", :pork) })
+  expect refusal_from(before, "ruth", db => db.lots.put("unused", changed)) == ""
+  expect refusal_from(before, "ann", db => db.lots.put("unused", changed)).contains("flags a lot")
+}
+
 test "an entry's grinder, meat and seasonings exist" {
   mince = run_of("Mince", "used", 5, ["rusk"])
   good = entry_by("ann", 3, :run(mince))
