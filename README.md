@@ -13,7 +13,7 @@ There's no email. The head butcher hands each cutter a code for choosing a passw
 
 Proved of every change that the server can save (src/state.stet):
 - No entry or retrace is removed or rewritten, and no void is undone or reworded.
-- Only a head butcher voids an entry, flags a lot, or changes a grinder, a seasoning or a recipe.
+- Only a head butcher voids an entry, flags a lot, edits a flagged one's details, or changes a grinder, a seasoning or a recipe.
 - Each void and each entry is signed by whoever saved it, at that time.
 - A new entry goes after all the earlier ones. The exception is a head butcher's correction, which takes a voided run's place.
 - A void or a correction is saved with a retrace for every batch whose pick-up it changes, and for no other. Each retrace says just what its batch gained and lost, and no other save adds one.

@@ -10,6 +10,7 @@ pub table Duty  | words: Str {
   correct       | "correct a run"
   trace         | "trace a lot"
   flag_lots     | "flag a lot, or lift a query"
+  edit_queried  | "edit a lot that has been queried"
   load_sample   | "load the sample shop"
 }
 

@@ -4,6 +4,7 @@ import fields
 import text_search
 import extra/data_table { Query, ServerPage }
 import server/backend { Tx }
+import ./access
 import ./state { State }
 import ./stock { LotDetails }
 
@@ -63,7 +64,12 @@ export mutation book_in(edit db: State, edit tx: Tx, details: LotDetails) -> Tex
   id
 }
 
-export mutation update(edit db: State, id: Text, change: Edit<LotDetails>) -> LotDetails {
+export mutation update(
+  edit db: State,
+  edit tx: Tx,
+  id: Text,
+  change: Edit<LotDetails>,
+) -> LotDetails {
   saved = saved_lot(db, id)
   if db.is_lot_logged(id) {
     fail calls.invalid(
@@ -71,6 +77,7 @@ export mutation update(edit db: State, id: Text, change: Edit<LotDetails>) -> Lo
     )
   }
 
+  if saved.is_queried { access.permit(tx.role, :edit_queried) }
   details = change.over(saved.details)
   check_is_new(db, id, details)
   db.lots.put(id, stock.Lot { ..saved, details })

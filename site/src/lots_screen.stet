@@ -71,7 +71,11 @@ view LotButtons(lot: Lot, on.edit) {
 
   <div class="row row-buttons">
     if not lot.is_logged {
-      <button class="small" aria-label="Edit {@code}" on.click={on.edit()}>"Edit"</button>
+      if lot.is_queried {
+        <HeadButcherOnly><EditButton code={@code} on.click={on.edit()}/></HeadButcherOnly>
+      } else {
+        <EditButton code={@code} on.click={on.edit()}/>
+      }
     }
     status = if lot.is_used_up { "in stock" } else { "used up" }
     <button
@@ -85,4 +89,8 @@ view LotButtons(lot: Lot, on.edit) {
       <a class="button small" href="/lots/{lot.id}" aria-label="Trace {@code}">"Trace"</a>
     </HeadButcherOnly>
   </div>
+}
+
+view EditButton(code: Str, ...button) {
+  <button class="small" aria-label="Edit {code}" ...>"Edit"</button>
 }
