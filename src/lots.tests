@@ -43,6 +43,15 @@ test "a lot isn't booked in twice, but another supplier may use its code" with s
   })
 }
 
+test "a stray space doesn't book a lot in twice" with scenarios {
+  play(() => {
+    (ann, pork) = (cutter("Ann"), lot_of("P1", :pork))
+    _ = ann.send(Server.lots.book_in(pork))
+    expect ann.send(Server.lots.book_in(LotDetails { ..pork, supplier: "Hill  Farm" })) fails e
+      and e.message == "That lot has already been booked in."
+  })
+}
+
 test "lots are listed newest first, and can be searched" with scenarios, test_tabs {
   play(() => {
     ann = cutter("Ann")
