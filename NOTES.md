@@ -31,7 +31,8 @@
 - A correction may move a run to another grinder, or put back one that was voided. It gets a new number, and shows the old one as the number on the tub.
 - A void is refused if the batches that it affects have changed since the head butcher saw them.
 - A trace counts each batch's whole weight. A batch that both used a lot and followed it counts as having used it.
-- A lot is known by its supplier, code and species, in capitals or not. Anyone may edit one until it's in the log, but only the head butcher while it's queried.
+- Names and codes that read the same are the same, whatever their capitals, extra spaces or invisible characters.
+- A lot is known by its supplier, code and species. Anyone may edit one until it's in the log, but only the head butcher while it's queried.
 - A run's form offers the lots in stock, and those of the 20 newest that are used up. A correction's offers every lot, seasoning and grinder that the shop has had.
 - The allergens are the fourteen of the UK and the EU. One that's added to a seasoning shows in past batches too.
 - A recipe only fills in the form. Picking one ticks its seasonings in place of the last one's, and leaves the cutter's own ticks alone. A cutter may log any product, with any seasonings.

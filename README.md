@@ -34,7 +34,7 @@ Where the proofs stop:
 - The stored rules can't see a request. So a new mutation that adds entries would need its own claim that the carryover was seen.
 
 Checked as the server runs, and not proved:
-- On every save: that a run's lots and seasonings exist, that nobody's name changes, and that no batch is retraced twice in that save.
+- On every save: that a run's lots and seasonings exist, that no lot is booked in twice, that nobody's name changes, and that no batch is retraced twice in that save.
 - When a new release starts: that the rows which were saved before it are sound.
 
 Only tested:

@@ -1,8 +1,8 @@
 // The shop's machines.
 import calls { Edit }
-import unicode
 import server/backend { Tx }
 import ./access
+import ./spelling
 import ./state { GrinderDetails, State }
 
 pub data Grinder { key id: Text, details: GrinderDetails, is_retired: Bool }
@@ -44,7 +44,7 @@ export mutation set_retired(edit db: State, edit tx: Tx, id: Text, is_retired: B
 // With two of one name, a clean-down could be logged on the wrong machine.
 fn check_name_is_free(db: State, id: Str, name: Str) {
   for row in db.grinders.all() {
-    if row.key() != id and unicode.name_key(row.value().details.name) == unicode.name_key(name) {
+    if row.key() != id and spelling.key(row.value().details.name) == spelling.key(name) {
       fail calls.invalid("Another grinder has that name.", field: "name")
     }
   }

@@ -1,5 +1,4 @@
 // Whatever people pick out by its name must not have a twin that reads the same on a screen.
-import unicode
 import server/scenarios { TestClient }
 import ./account { cutter, head_butcher, signed_in }
 import ./lots { lot_of }

@@ -89,7 +89,7 @@ export mutation set_used_up(edit db: State, id: Text, is_used_up: Bool) {
 }
 
 fn check_is_new(db: State, id: Str, details: LotDetails) {
-  if db.lots.find(it => it.identity, details.identity()) is some((other_id, _)) and other_id != id {
+  if db.lots.all_with_key(it => it.identity, details.identity()).keys().any(other => other != id) {
     fail calls.invalid("That lot has already been booked in.", field: "code")
   }
 }

@@ -5,6 +5,7 @@ import server/backend { ShownOnce, Staff, Tx }
 import server/members
 import server/password_reset
 import ./roles { Role }
+import ./spelling
 import ./state { database, Name, State }
 
 // If the role went to whoever came first, a stranger could take over a new server.
@@ -41,9 +42,10 @@ export query list(staff: Staff) -> List<Person> {
 
 // Adds a cutter, and returns their code.
 export mutation invite(staff: Staff, edit db: State, edit tx: Tx, name: Name) -> ShownOnce {
+  plain_name = spelling.as_it_reads(name)
   (member, code) =
-    password_reset.invite_by_hand(edit tx, name.trim(), members.as_staff(staff), database)
-  if not db.names.has(member.id) { db.names.insert(member.id, name.trim()) }
+    password_reset.invite_by_hand(edit tx, plain_name, members.as_staff(staff), database)
+  if not db.names.has(member.id) { db.names.insert(member.id, plain_name) }
   backend.show_once(code)
 }
 

@@ -1,10 +1,10 @@
 // The shop's products, each with the seasonings that it usually takes.
 import calls { Edit, Seen }
 import fields
-import unicode
 import server/backend { Tx }
 import ./access
 import ./seasonings
+import ./spelling
 import ./state { State }
 import ./stock { RecipeDetails }
 
@@ -18,7 +18,7 @@ fn find(db: State, id: Str) -> Recipe {
 }
 
 export query list(db: State) -> List<Recipe> {
-  db.recipes.all().keys().map(id => find(db, id)).sorted_by(it => unicode.name_key(it.details.name))
+  db.recipes.all().keys().map(id => find(db, id)).sorted_by(it => spelling.key(it.details.name))
 }
 
 export mutation add(edit db: State, edit tx: Tx, details: RecipeDetails) {
@@ -47,8 +47,7 @@ export mutation remove(edit db: State, edit tx: Tx, seen: Seen<Recipe>) {
 fn save(edit db: State, id: Str, details: RecipeDetails) {
   seasonings.check_ids(db, details.seasoning_ids)
   for row in db.recipes.all() {
-    if row.key() != id
-        and unicode.name_key(row.value().details.name) == unicode.name_key(details.name) {
+    if row.key() != id and spelling.key(row.value().details.name) == spelling.key(details.name) {
       fail calls.invalid("Another recipe has that name.", field: "name")
     }
   }

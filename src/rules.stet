@@ -100,6 +100,14 @@ pub fn logged_lots_stay(before: State, after: State) -> Bool {
   })
 }
 
+pub fn lots_are_booked_in_once(before: State, after: State) -> Bool {
+  after.lots.all_new_values(
+    before.lots,
+    lot => lot.details.identity(),
+    identity => after.lots.count_by(it => it.identity, identity) == 1,
+  )
+}
+
 pub fn head_butcher_flags_lots(before: State, after: State, tx: Tx) -> Bool {
   after.lots.all_changes(before.lots, (_, was, now) => {
     is_head_butcher(tx) or queried_delivery(was) == queried_delivery(now)

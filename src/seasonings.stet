@@ -1,9 +1,9 @@
 // The seasonings, and the allergens in each.
 import calls
 import fields
-import unicode
 import server/backend { Tx }
 import ./access
+import ./spelling
 import ./state { Name, State }
 import ./stock { Allergen }
 
@@ -27,12 +27,12 @@ pub fn check_ids(db: State, ids: [Text]) {
 }
 
 export query list(db: State) -> List<Seasoning> {
-  db.seasonings.all().keys().map(id => find(db, id)).sorted_by(it => unicode.name_key(it.name))
+  db.seasonings.all().keys().map(id => find(db, id)).sorted_by(it => spelling.key(it.name))
 }
 
 export mutation add(edit db: State, edit tx: Tx, name: Name, allergens: List<Allergen>) -> Text {
   access.permit(tx.role, :keep_recipes)
-  if db.seasonings.all().values().any(it => unicode.name_key(it.name) == unicode.name_key(name)) {
+  if db.seasonings.all().values().any(it => spelling.key(it.name) == spelling.key(name)) {
     fail calls.invalid("Another seasoning has that name.", field: "name")
   }
 

@@ -151,7 +151,8 @@ pub State is saved_state.Stored {
       }
     }
 
-    // This is checked on every save, and isn't proved.
+    // These are checked on every save, and aren't proved.
+    tx.guard_rule("a lot isn't booked in twice", rules.lots_are_booked_in_once(before, after))
     tx.guard_rule(
       "only the head butcher adds a name, and nobody changes one",
       rules.names_stay(before, after, tx),

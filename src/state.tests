@@ -75,6 +75,16 @@ test "a lot is never removed, nor edited once it's in the log" {
   expect not is_allowed("ruth", db => db.lots.remove("unused"))
 }
 
+test "a lot isn't booked in twice, but twins from an older log can still be flagged" {
+  twin = Lot { details: lot_of("USED", :pork) }
+  expect refusal("ann", db => db.lots.put(each("new", "unused"), twin)).contains("twice")
+
+  var older = starting_state()
+  older.lots.put("twin", twin)
+  expect refusal_from(older, "ruth", db => db.lots.put("twin", Lot { ..twin, is_queried: true }))
+    == ""
+}
+
 test "only the head butcher changes a seasoning or a recipe" {
   (person, mince) = (each("ann", "ruth"), stock.RecipeDetails { name: "Mince", seasoning_ids: [] })
   expect is_allowed(person, db => db.seasonings.put("new", rusk)) == (person == "ruth")

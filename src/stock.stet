@@ -1,6 +1,6 @@
 // The saved form of what goes into a grinder.
-import unicode
 import server/store
+import ./spelling
 import ./state { Name }
 
 pub table Species | label: Str {
@@ -20,15 +20,17 @@ pub data LotDetails { supplier: Name, code: Name, species: Species, cut: Name }
 
 // Two lots with the same identity would split one delivery's trace between them.
 pub fn LotDetails.identity(self) -> (Text, Text, Text) {
-  (unicode.name_key(@supplier), unicode.name_key(@code), Text(@species.name))
+  (spelling.key(@supplier), spelling.key(@code), Text(@species.name))
 }
 
 pub data Lot { details: LotDetails, is_used_up: Bool = false, is_queried: Bool = false }
 
+// `State.rules` keeps a new identity unique. A unique index would refuse to open an older log that
+// has two lots that read the same.
 pub data LotIndexes { identity: store.Index<(Text, Text, Text)> }
 
 pub LotIndexes is store.Indexes<Text, Lot> {
-  fn add_keys(edit self, _id: Text, lot: Lot) { @identity.add_unique(lot.details.identity()) }
+  fn add_keys(edit self, _id: Text, lot: Lot) { @identity.add(lot.details.identity()) }
 }
 
 // The fourteen that have to be declared in the UK and the EU.

@@ -56,7 +56,10 @@ pub view Shell(children: view()) in Layout {
 }
 
 view NavLink(to: Str, icon: icons.Drawing, children: view()) {
-  <a href={if to == "" { "/" } else { "/{to}" }} aria-current={if (router.segments().first() else "") == to { "page" }}>
+  <a
+    href={if to == "" { "/" } else { "/{to}" }}
+    aria-current={if (router.segments().first() else "") == to { "page" }}
+  >
     <icons.Icon name={icon}/>
     children()
   </a>

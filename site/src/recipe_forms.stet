@@ -47,13 +47,18 @@ pub view RecipeEditor(recipe: Recipe, shelf: [Seasoning], on.close) {
 }
 
 // Without `offers_retired`, a retired seasoning only has a box while it's ticked.
-pub view SeasoningBoxes(shelf: [Seasoning], edit ids: Draft<List<Text>>, offers_retired: Bool = false) {
+pub view SeasoningBoxes(
+  shelf: [Seasoning],
+  edit ids: Draft<List<Text>>,
+  offers_retired: Bool = false,
+) {
   live ticked = @ids.value() else []
 
   <fieldset class="boxes">
     <legend>"Seasonings"</legend>
     if shelf.is_empty() { <p class="muted">"None have been added yet."</p> }
-    for seasoning in shelf if offers_retired or not seasoning.is_retired or @ticked.has(seasoning.id) {
+    for seasoning in shelf
+        if offers_retired or not seasoning.is_retired or @ticked.has(seasoning.id) {
       <label>
         <input
           type="checkbox"
