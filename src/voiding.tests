@@ -179,6 +179,16 @@ test "a correction can add a seasoning that has since been retired" with scenari
   })
 }
 
+test "a retrace gives the number that's on a corrected batch's tub" with scenarios, test_tabs {
+  play(() => {
+    shop = a_mornings_work()
+    _ = shop.ruth.send(correction(shop, 6, shop.big, run_of("Mince", shop.beef, 3)))
+    shop.ruth.send(void_call(shop, 4))
+    expect shop.ruth.open_tab("/log/4").texts(css(".retraces li > a"))
+      == ["No. 5 Burger", "No. 7 Mince (tub No. 6)"]
+  })
+}
+
 // ## People acting at once
 
 // If a save wins, `held` is what Big's panel then lists, and `retraces` is how many No. 6 has.
