@@ -189,6 +189,40 @@ test "a retrace gives the number that's on a corrected batch's tub" with scenari
   })
 }
 
+test "wherever a corrected batch is listed, so is its tub's number" with scenarios, test_tabs {
+  play(() => {
+    shop = a_mornings_work()
+    _ = shop.ruth.send(correction(shop, 5, shop.big, run_of("Burger", shop.beef, 9)))
+    tab = shop.ruth.open_tab("/log/4")
+    tab.click("Void")
+    expect lists_7_as_tub_5(tab)
+
+    shop.ruth.send(void_call(shop, 4))
+    addresses: List<Text> = [
+      "/",
+      "/grinders/{shop.big}/run",
+      "/grinders/{shop.big}/clean-down",
+      "/log",
+      "/log?search=5",
+      "/log/4",
+      "/log/6",
+      "/lots/{shop.beef}",
+    ]
+    for address in addresses {
+      tab.visit(address)
+      expect lists_7_as_tub_5(tab)
+    }
+
+    shop.ruth.send(void_call(shop, 7))
+    tab.reload()
+    expect lists_7_as_tub_5(tab)
+  })
+}
+
+fn lists_7_as_tub_5(tab: test_tabs.BrowserTab) -> Bool {
+  tab.has_text(css(":has(> a[href='/log/7'])"), "tub No. 5")
+}
+
 // ## People acting at once
 
 // If a save wins, `held` is what Big's panel then lists, and `retraces` is how many No. 6 has.
