@@ -28,7 +28,7 @@
 - A half-filled run or clean-down is kept on the device until it's saved or cancelled, along with the carryover that its cutter had seen.
 - A clean-down needs all four steps ticked. It can be voided, but not corrected.
 - A batch "picks up" what was in the grinder and isn't among its own ingredients. A retrace lists the batches for which that has changed.
-- A correction may move a run to another grinder, or put back one that was voided. It gets a new number, and shows the old one as the number on the tub.
+- A correction may move a run to another grinder, or put back one that was voided. It gets a new number. Every list shows the first one too, as the number on the tub, and the log's search finds it by either.
 - A void is refused if the batches that it affects have changed since the head butcher saw them.
 - A trace counts each batch's whole weight. A batch that both used a lot and followed it counts as having used it.
 - Names and codes that read the same are the same, whatever their capitals, extra spaces or invisible characters.

@@ -171,8 +171,8 @@ fn relabel_for(batch: ChangedBatch) -> Relabel {
 fn compare_carryover(shown: Carryover, expected: Uncleaned) {
   expect residues_in(shown.contents) == expected.residues
   expect shown.cleaned?.at == expected.cleaned_at
-  expect shown.batches.map(it => (it.number, it.weight))
-    == expected.batches.map(it => (it.number, it.weight()))
+  expect shown.batches.map(it => (it.number, it.tub_number, it.weight))
+    == expected.batches.map(it => (it.number, it.tub, it.weight()))
 }
 
 fn Trial.compare_panels(self) {

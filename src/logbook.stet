@@ -138,7 +138,7 @@ export query list(db: State, query: Query) -> ServerPage<Line> {
 }
 
 fn has_words(db: State, number: Int, entry: Entry, words: [Text]) -> Bool {
-  var text: Text = "{number} {first_signed(db, entry).by} {entry.note} "
+  var text: Text = "{number} {entry.place} {first_signed(db, entry).by} {entry.note} "
   match entry.work {
     :clean_down => text.add("full clean-down")
     :run(run) => {

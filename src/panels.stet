@@ -16,7 +16,7 @@ pub fn Signed.new(db: State, signature: Signature) -> Signed {
   Signed { by: db.name_of(signature.user_id), at: signature.at }
 }
 
-pub data Batch { key number: Int, product: Text, weight: Kg, by: Text }
+pub data Batch { key number: Int, tub_number: Int, product: Text, weight: Kg, by: Text }
 
 // A form sends this back with its entry, which is refused if any of it has changed. It lists the
 // batches so that a colleague's run always counts as a change, even one that adds nothing new.
@@ -92,6 +92,7 @@ fn since_clean_down(db: State, stretch: [Numbered]) -> (Signed?, List<Batch>) {
       }
       :run(run) => batches.push(Batch {
         number: found.number,
+        tub_number: found.entry.place,
         product: run.product,
         weight: run.weight(),
         by: signed.by,

@@ -121,14 +121,22 @@ fn change_to(batch: Numbered, before: State, after: State) -> Change? {
   Change { batch: batch.number, gained, lost }
 }
 
-pub data ChangedBatch { number: Int, product: Text, gained: Contents, lost: Contents }
+pub data ChangedBatch {
+  number: Int,
+  tub_number: Int,
+  product: Text,
+  gained: Contents,
+  lost: Contents,
+}
 
 pub fn describe(db: State, change: Change) -> ChangedBatch {
   claim if succeeds { result.number == change.batch }
 
-  :run(run) = logbook.find(db, change.batch).work else panic("only a run picks anything up")
+  entry = logbook.find(db, change.batch)
+  :run(run) = entry.work else panic("only a run picks anything up")
   ChangedBatch {
     number: change.batch,
+    tub_number: entry.place,
     product: run.product,
     gained: contents.describe(db, Set.of(change.gained)),
     lost: contents.describe(db, Set.of(change.lost)),

@@ -1,7 +1,7 @@
 // The parts of a grinder's live panel, which the forms show too.
 import ../../src/panels { Carryover, Panel }
 import ./drawings { GrinderDrawing }
-import ./tags { kilos }
+import ./tags { kilos, product_and_tub }
 
 pub view PanelFigure(panel: Panel, caption: Str, has_callouts: Bool = false) {
   live has_meat = not panel.carryover.batches.is_empty()
@@ -39,7 +39,9 @@ pub view SinceCleanDown(carryover: Carryover) {
       for batch in carryover.batches {
         <li>
           <a class="code" href="/log/{batch.number}">"No. {batch.number}"</a>
-          <span class="product">{batch.product}</span>
+          <span class="product">
+            {product_and_tub(batch.product, batch.number, batch.tub_number)}
+          </span>
           <span class="number">{kilos(batch.weight)}</span>
         </li>
       }

@@ -44,6 +44,11 @@ pub view ContentsKey(contents: Contents, is_numbered: Bool = false) {
   </dl>
 }
 
+// A corrected batch has a new number, but its tub doesn't.
+pub fn product_and_tub(product: Str, number: Int, tub_number: Int) -> Text {
+  if number == tub_number { product } else { "{product} (tub No. {tub_number})" }
+}
+
 pub fn kilos(weight: Kg) -> Text { "{locale.number(weight, decimals: 2)} kg" }
 
 pub fn day_and_time(at: Moment) -> Text {

@@ -8,7 +8,7 @@ import ../../src/logbook { Line }
 import ../../src/tracing { Tally, Trace }
 import ./layout { Heading, Shell }
 import ./log_screen { LineCell, title_of }
-import ./tags { kilos }
+import ./tags { kilos, product_and_tub }
 
 const columns = [
   data_table.column("entry", "Batch", cell_class: "wrap", has_data: false),
@@ -98,7 +98,9 @@ view VoidedRuns(lines: [Line]) {
     <h2>"Voided, and not counted"</h2>
     for line in lines {
       <p>
-        <a href="/log/{line.number}">"No. {line.number} {title_of(line)}"</a>
+        <a href="/log/{line.number}">
+          "No. {line.number} {product_and_tub(title_of(line), line.number, line.tub_number)}"
+        </a>
         ": {line.voided?.reason else ""}"
       </p>
     }

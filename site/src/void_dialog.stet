@@ -5,7 +5,7 @@ import ../../src/logbook { Line }
 import ../../src/retrace { ChangedBatch }
 import ../../src/voiding { Preview }
 import ./layout { Field, FormButtons }
-import ./tags { ContentsTags }
+import ./tags { ContentsTags, product_and_tub }
 
 pub view VoidDialog(line: Line, on.close) {
   live preview = Server.voiding.preview(line.number)
@@ -56,7 +56,9 @@ view VoidForm(line: Line, preview: Preview, on.close) {
 }
 
 pub view BatchChange(batch: ChangedBatch) {
-  <a href="/log/{batch.number}">"No. {batch.number} {batch.product}"</a>
+  <a href="/log/{batch.number}">
+    "No. {batch.number} {product_and_tub(batch.product, batch.number, batch.tub_number)}"
+  </a>
   if not tags.is_empty(batch.gained) {
     <p class="gained">"Now picks up " <ContentsTags contents={batch.gained}/></p>
   }
