@@ -1,6 +1,7 @@
 #!/usr/bin/env python3
 """Puts a year of work through the built server, with one grinder that's never cleaned down, and
-checks a trace, a void and a correction at that size. It prints the slowest call of each kind."""
+checks a trace, a void and a correction at that size. It then traces a lot through a long series of
+runs with the most lots allowed. It prints the slowest call of each kind."""
 import http.cookiejar
 import json
 import os
@@ -10,6 +11,7 @@ import urllib.request
 
 DAYS = 365
 RUNS_A_DAY = 5
+WIDE_RUNS = 400
 URL = os.environ["URL"].rstrip("/")
 
 browser = urllib.request.build_opener(
@@ -43,8 +45,9 @@ def carryover(grinder):
     return call("panels/one", id=grinder)["carryover"]
 
 
-def grind(grinder, lot):
-    run = {"product": "Mince", "meats": [{"lot_id": lot, "weight": 2.5}], "seasoning_ids": []}
+def grind(grinder, *lots):
+    meats = [{"lot_id": lot, "weight": 2.5} for lot in lots]
+    run = {"product": "Mince", "meats": meats, "seasoning_ids": []}
     return call("block/log_run", seen=carryover(grinder), run=run, note="")
 
 
@@ -83,12 +86,24 @@ def check_a_year():
     assert call("tracing/of_lot", id=suspect)["total"] == total
 
 
+def check_the_widest_runs():
+    grinder = call("grinders/add", details={"name": "Mixer", "model": "mixer"})
+    for run in range(WIDE_RUNS):
+        lots = [book_in(f"wide-{run}-{at}") for at in range(12)]
+        grind(grinder, *lots)
+        if run == 0:
+            suspect = lots[0]
+
+    assert call("tracing/of_lot", id=suspect)["total"]["batches"] == WIDE_RUNS
+
+
 settings = {**os.environ, "ADMIN_NAME": "Ruth", "ADMIN_PASSWORD": "a-password"}
 with open("server.log", "w") as log:
     server = subprocess.Popen([os.environ["PROGRAM"]], env=settings, stdout=log, stderr=log)
 try:
     wait_for_server()
     check_a_year()
+    check_the_widest_runs()
 finally:
     server.terminate()
     server.wait()
