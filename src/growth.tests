@@ -1,0 +1,69 @@
+// A grinder may go any number of runs without a logged clean-down, so no call's work should grow
+// faster than they do. Work is measured in bytes allocated, which doesn't depend on the machine.
+import calls { Seen }
+import sim
+import extra/data_table { Query }
+import server/saved_state
+import ./entry { Entry, Signature }
+import ./lots { lot_of }
+import ./roles { Role }
+import ./shop { run_of }
+import ./state { Grinder, GrinderDetails, State }
+import ./stock { Lot }
+import ./block
+import ./logbook
+import ./panels
+import ./tracing
+import ./voiding
+
+type Call = panels | log_run | list | sheet | trace | void | correct
+
+test "four times the runs since a clean-down take about four times the work" {
+  call = each(Call.all)
+  expect work_of(call, 400) < work_of(call, 100) * 6
+}
+
+fn work_of(call: Call, runs: Int) -> Int {
+  before = never_cleaned(runs)
+  var db = copy before, tx = saved_state.fake_tx("ruth", Moment.epoch(), Role.head_butcher.rank())
+  work = sim.bytes_allocated(() => {
+    make(call, edit db, edit tx)
+    saved_state.run_rules(before, db, edit tx)
+  })
+
+  expect tx.broken_rule is none
+  work
+}
+
+fn make(call: Call, edit db: State, edit tx: saved_state.Tx) {
+  pie = run_of("Pie", "2", 1)
+  match call {
+    :panels => _ = panels.all(db)
+    :log_run =>
+      _ = block.log_run(edit db, edit tx, Seen.of(panels.one(db, "big").carryover), pie, "")
+    :list => _ = logbook.list(db, Query {})
+    :sheet => _ = logbook.sheet(db, db.next_number() - 1)
+    :trace => _ = tracing.trace_of(db, "1")
+    :void => voiding.void(edit db, edit tx, Seen.of(voiding.preview_of(db, 1)), "A slip")
+    :correct => _ =
+      voiding.correct(edit db, edit tx, Seen.of(voiding.original_of(db, 1)), pie, "big", "A slip")
+  }
+}
+
+// Each run has a lot of its own.
+fn never_cleaned(runs: Int) -> State {
+  var db = State {}
+  db.grinders.insert("big", Grinder { details: GrinderDetails { name: "Big", model: :mixer } })
+  for number in 1..=runs {
+    db.lots.insert("{number}", Lot { details: lot_of("B{number}", :beef) })
+    db.entries.insert(number, Entry {
+      grinder_id: "big",
+      place: number,
+      work: :run(run_of("Mince", "{number}", 1)),
+      note: "",
+      signed: Signature { user_id: "ann", at: Moment.epoch() },
+    })
+  }
+
+  db
+}
