@@ -186,10 +186,12 @@ fn Trial.compare_panels(self) {
 fn Trial.compare_sheet(self, at: Int) {
   line = @board.lines[at]
   sheet = logbook.sheet(@db, line.number)
-  expect sheet.line.tub_number == line.tub and sheet.line.grinder.id == line.machine.name
-  expect (sheet.line.voided is not none) == line.is_crossed_out
-  expect sheet.line.run.map(it => (it.weight, residues_in(it.own), residues_in(it.picked_up)))
-    == line.grind.map(_ => (line.weight(), @board.ingredients(line), @board.picked_up(at)))
+  expect sheet.record.line.tub_number == line.tub
+    and sheet.record.line.grinder.id == line.machine.name
+  expect (sheet.record.line.voided is not none) == line.is_crossed_out
+  expect sheet.record.line.run.map(
+    it => (it.weight, residues_in(it.own), residues_in(sheet.record.picked_up))
+  ) == line.grind.map(_ => (line.weight(), @board.ingredients(line), @board.picked_up(at)))
   compare_carryover(sheet.before, @board.uncleaned(line.machine, at))
 
   shown =

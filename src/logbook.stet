@@ -18,14 +18,12 @@ import ./state { State }
 
 pub data Portion { lot: Lot, weight: Weight }
 
-// `picked_up` is what was carried into the batch, apart from what's among its `own` contents.
 pub data RunSheet {
   product: Text,
   weight: Kg,
   meats: List<Portion>,
   seasonings: List<Seasoning>,
   own: Contents,
-  picked_up: Contents,
 }
 
 pub data Voided { signed: Signed, reason: Text, replacement: Int? }
@@ -43,24 +41,40 @@ pub data Line {
   corrects: Corrects?,
 }
 
-pub Line is fields.Fields
+// `picked_up` is what was carried into a batch, apart from what's among its own contents. Finding
+// it reads back to the last clean-down, so it's kept out of a Line, of which a trace has many.
+pub data Record { line: Line, picked_up: Contents }
+
+pub Record is fields.Fields
 
 pub fn find(db: State, number: Int) -> Entry {
   db.entries.get(number) else fail calls.not_found("There's no entry with that number.")
 }
 
-// It gives its run's weight, and lists just what that picked up.
 spec fn Line.is_right(self, db: State) -> Bool {
   entry = db.entries.row(@number) else return false
   run = @run else return entry.work is :clean_down
-  run.weight == meaning.weight_of(db, @number) and every residue: Residue {
-    run.picked_up.lists(residue) == meaning.picks_up(db, entry, residue)
+  run.weight == meaning.weight_of(db, @number)
+}
+
+spec fn Record.is_right(self, db: State) -> Bool {
+  entry = db.entries.row(@line.number) else return false
+  @line.is_right(db) and every residue: Residue {
+    @picked_up.lists(residue) == meaning.picks_up(db, entry, residue)
+  }
+}
+
+fn record_of(db: State, number: Int) -> Record {
+  claim if succeeds and is_sound(db) { result.line.number == number and result.is_right(db) }
+
+  Record {
+    line: line_of(db, number),
+    picked_up: contents.describe(db, history.picked_up_by(db, find(db, number))),
   }
 }
 
 pub fn line_of(db: State, number: Int) -> Line {
-  claim if succeeds { result.number == number }
-  claim if succeeds and is_sound(db) { result.is_right(db) }
+  claim if succeeds { result.number == number and result.is_right(db) }
 
   entry = find(db, number)
   Line {
@@ -69,7 +83,7 @@ pub fn line_of(db: State, number: Int) -> Line {
     grinder: grinders.find(db, entry.grinder_id),
     signed: first_signed(db, entry),
     note: entry.note,
-    run: if entry.work is :run(run) { sheet_of(db, entry, run) } else { none },
+    run: if entry.work is :run(run) { sheet_of(db, run) } else { none },
     voided: entry.void.map(void => Voided {
       signed: Signed(db, void.signed),
       reason: void.reason,
@@ -91,37 +105,36 @@ pub fn replacement_of(db: State, number: Int) -> Int? {
   if standing == number { none } else { standing }
 }
 
-fn sheet_of(db: State, entry: Entry, run: Run) -> RunSheet {
+fn sheet_of(db: State, run: Run) -> RunSheet {
   RunSheet {
     product: run.product,
     weight: run.weight(),
     meats: run.meats.map(meat => Portion { lot: lots.find(db, meat.lot_id), weight: meat.weight }),
     seasonings: run.seasoning_ids.map(id => seasonings.find(db, id)),
     own: contents.describe(db, Set.of(history.residues_of(db, run))),
-    picked_up: contents.describe(db, history.picked_up_by(db, entry)),
   }
 }
 
 // An entry, and the grinder's carryover just before it.
-pub data Sheet { line: Line, before: panels.Carryover, retraces: List<Retraced> }
+pub data Sheet { record: Record, before: panels.Carryover, retraces: List<Retraced> }
 
 export query sheet(db: State, number: Int) -> Sheet {
   claim if succeeds and is_sound(db) and db.entries.row(number) is some(saved) {
-    result.line.number == number
-      and result.line.is_right(db)
+    result.record.line.number == number
+      and result.record.is_right(db)
       and result.before.is_right(db, saved.grinder_id, saved.place)
   }
 
   entry = find(db, number)
   Sheet {
-    line: line_of(db, number),
+    record: record_of(db, number),
     before: panels.carryover_at(db, entry.grinder_id, entry.place),
     retraces: retrace.involving(db, number),
   }
 }
 
 // Gives the newest first.
-export query list(db: State, query: Query) -> ServerPage<Line> {
+export query list(db: State, query: Query) -> ServerPage<Record> {
   (words, grinder_ids) = (query.search_words(), query.filter_values("grinder_id"))
   var numbers = List<Int>()
   for row in db.entries.all_by(it => it.place).reversed() {
@@ -131,7 +144,7 @@ export query list(db: State, query: Query) -> ServerPage<Line> {
 
   page = query.page_of(numbers)
   ServerPage {
-    rows: page.rows.map(number => line_of(db, number)),
+    rows: page.rows.map(number => record_of(db, number)),
     total: page.total,
     query: page.query,
   }

@@ -39,7 +39,7 @@ test "the log can be searched, filtered and paged" with scenarios, test_tabs {
     expect shop.bo.open_tab("/log?search=bo").texts(css(".what")) == ["Full clean-down"]
     expect shop.bo.open_tab("/log?filter=grinder_id:{shop.small}").texts(css(".what")) == ["Kofta"]
     second = shop.bo.send(Server.logbook.list(Query { page: 2, page_size: 4 }))
-    expect second.total == 6 and second.rows.map(it => it.number) == [2, 1]
+    expect second.total == 6 and second.rows.map(it => it.line.number) == [2, 1]
   })
 }
 

@@ -274,6 +274,6 @@ test "a void is saved with its retraces or not at all, even if the server crashe
     call = void_call(shop, 4)
     _ = simulate(() => shop.ruth.post_call(call))
     sheet = shop.ruth.send(Server.logbook.sheet(4))
-    expect sheet.retraces.size == if sheet.line.voided is none { 0 } else { 2 }
+    expect sheet.retraces.size == if sheet.record.line.voided is none { 0 } else { 2 }
   })
 }

@@ -1,5 +1,6 @@
 // One entry in full. For a run, that's the batch's record.
 import locale
+import ../../src/contents { Contents }
 import ../../src/logbook { Line, RunSheet, Voided }
 import ../../src/retrace { Retraced }
 import ./layout { HeadButcherOnly, Heading, Shell }
@@ -10,7 +11,7 @@ import ./void_dialog { BatchChange, VoidDialog }
 
 view EntryScreen(number: Int) at "/log/{number}" in Shell {
   live sheet = await Server.logbook.sheet(number)
-  live line = @sheet.line
+  live line = @sheet.record.line
   var is_voiding = false
 
   <Heading section="Entry No. {number}" title={title_of(@line)}>
@@ -30,7 +31,7 @@ view EntryScreen(number: Int) at "/log/{number}" in Shell {
   if @line.voided is some(voided) { <VoidNotice voided={voided}/> }
   <div class="spread">
     <div class="stack">
-      <Facts line={@line}/>
+      <Facts line={@line} picked_up={@sheet.record.picked_up}/>
       if not @sheet.retraces.is_empty() { <Retraces retraces={@sheet.retraces}/> }
     </div>
     <aside class="card stack">
@@ -41,7 +42,7 @@ view EntryScreen(number: Int) at "/log/{number}" in Shell {
   </div>
 }
 
-view Facts(line: Line) {
+view Facts(line: Line, picked_up: Contents) {
   <dl class="key facts">
     <div><dt>"Grinder"</dt><dd>{line.grinder.details.name}</dd></div>
     <div><dt>"Logged"</dt><dd>"{locale.date_time(line.signed.at)} by {line.signed.by}"</dd></div>
@@ -56,12 +57,12 @@ view Facts(line: Line) {
         </dd>
       </div>
     }
-    if line.run is some(run) { <RunFacts run={run}/> }
+    if line.run is some(run) { <RunFacts run={run} picked_up={picked_up}/> }
     if not line.note.is_blank() { <div><dt>"Note"</dt><dd>{line.note}</dd></div> }
   </dl>
 }
 
-view RunFacts(run: RunSheet) {
+view RunFacts(run: RunSheet, picked_up: Contents) {
   <div>
     <dt>"Meat"</dt>
     <dd>
@@ -88,7 +89,7 @@ view RunFacts(run: RunSheet) {
   </div>
   <div><dt>"Allergens"</dt><dd><AllergenTags allergens={run.own.allergens}/></dd></div>
   <div>
-    <dt>"May also contain"</dt><dd class="picked-up"><ContentsTags contents={run.picked_up}/></dd>
+    <dt>"May also contain"</dt><dd class="picked-up"><ContentsTags contents={picked_up}/></dd>
   </div>
 }
 

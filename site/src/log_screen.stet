@@ -25,7 +25,7 @@ view LogScreen(
     columns_for(@machines.map(it => FilterOption { value: it.id, label: it.details.name }))
   live table = data_table.table(
     @found.rows,
-    line => "{line.number}",
+    record => "{record.line.number}",
     @columns,
     @query,
     server_total: @found.total,
@@ -45,7 +45,13 @@ view LogScreen(
     label="The log"
     empty="Nothing has been logged yet."
   >
-    view cell(line, field) { <LineCell line={line} field={field}/> }
+    view cell(record, field) {
+      if field != "picked_up" {
+        <LineCell line={record.line} field={field}/>
+      } else if record.line.run is not none {
+        <span class="picked-up"><ContentsTags contents={record.picked_up}/></span>
+      }
+    }
   </data_table.Table>
   <data_table.Footer table={@table}/>
 }
@@ -70,9 +76,6 @@ pub view LineCell(line: Line, field: Str) {
     </span>
     ("grinder_id", _) => "{line.grinder.details.name}"
     ("own", some(run)) => <ContentsTags contents={run.own}/>
-    ("picked_up", some(run)) => <span class="picked-up">
-      <ContentsTags contents={run.picked_up}/>
-    </span>
     ("weight", some(run)) => <span class="weight">{kilos(run.weight)}</span>
     else => {}
   }
