@@ -7,7 +7,7 @@ import ./logbook
 import ./meaning { holds, is_affected, is_cleaned_between, is_true_change, new_retrace, picks_up }
 import ./soundness { is_sound }
 import ./state { State }
-import ./stretches { is_within }
+import ./stretches { is_stretch, is_within }
 
 // Returns the changes from striking out or replacing the entry in one place. A correction may move
 // it from one grinder to another.
@@ -51,8 +51,8 @@ pub spec fn are_the_changes(before: State, after: State, changes: [Change]) -> B
   }
 }
 
-// Compares what the batches after a place pick up, in the log as it was and as it's going to be.
-// Nothing can change beyond the grinder's next clean-down.
+// Compares what the grinder holds just after a place, in the log as it was and as it's going to be,
+// and follows the difference as far as the next clean-down.
 fn changes_after(before: State, after: State, grinder_id: Text, place: Int) -> List<Change> {
   spec is_amended = differ_only_at(before, after, place)
   claim if is_amended {
@@ -79,8 +79,21 @@ fn changes_after(before: State, after: State, grinder_id: Text, place: Int) -> L
     only_followers_are_affected(before, after, place, number)
   }
 
-  var changes = List<Change>()
+  was = history.carried_to(before, grinder_id, place + 1)
+  now = history.carried_to(after, grinder_id, place + 1)
+  var gained = now.difference(was), lost = was.difference(now), changes = List<Change>()
   for at, later in following {
+    invariant every residue: Residue {
+      gained.has(residue)
+          == (now.has(residue)
+            and not was.has(residue)
+            and all_pass_on(after, following, at, residue))
+        and lost.has(residue)
+          == (was.has(residue)
+            and not now.has(residue)
+            and all_pass_on(after, following, at, residue))
+    }
+
     invariant if is_amended {
       every change in changes { is_true_change(before, after, change) }
     }
@@ -91,34 +104,59 @@ fn changes_after(before: State, after: State, grinder_id: Text, place: Int) -> L
       }
     }
 
-    if change_to(later, before, after) is some(change) { changes.push(change) }
+    gained = passed_on(after, later.entry, gained)
+    lost = passed_on(after, later.entry, lost)
+    if later.entry.void is not none or later.entry.work is :clean_down { continue }
+
+    prove every residue: Residue {
+      if is_amended {
+        gained.has(residue)
+            == (picks_up(after, later.entry, residue)
+              and not picks_up(before, later.entry, residue))
+          and lost.has(residue)
+            == (picks_up(before, later.entry, residue)
+              and not picks_up(after, later.entry, residue))
+      }
+    } by {
+      a_difference_is_passed_on(before, after, grinder_id, place, last, following, at, residue)
+    }
+
+    if change_of(later.number, gained, lost) is some(change) { changes.push(change) }
   }
 
   changes
 }
 
-fn change_to(batch: Numbered, before: State, after: State) -> Change? {
-  claim if is_sound(before)
-      and is_sound(after)
-      and before.entries.row(batch.number) == batch.entry
-      and after.entries.row(batch.number) == batch.entry {
-    match result {
-      some(change) => change.batch == batch.number and is_true_change(before, after, change)
-      none => not is_affected(before, after, batch.number)
+// A difference between two logs ends at a clean-down, or at a batch that has the residue anyway.
+spec fn passes_on(db: State, entry: Entry, residue: Residue) -> Bool {
+  entry.void is not none or (entry.work is :run(_) and not meaning.brings(db, entry, residue))
+}
+
+fn passed_on(db: State, entry: Entry, take residues: Set<Residue>) -> Set<Residue> {
+  claim every residue: Residue {
+    result.has(residue) == (residues.has(residue) and passes_on(db, entry, residue))
+  }
+
+  match history.step_of(db, entry) {
+    :run(own) => residues.difference(Set.of(own))
+    :clean_down => Set()
+    :voided => residues
+  }
+}
+
+fn change_of(batch: Int, gained: Set<Residue>, lost: Set<Residue>) -> Change? {
+  claim (result is not none) == any residue: Residue { gained.has(residue) or lost.has(residue) }
+  claim if result is some(change) {
+    change.batch == batch and every residue: Residue {
+      change.gained.has(residue) == gained.has(residue)
+        and change.lost.has(residue) == lost.has(residue)
     }
   }
 
-  if batch.entry.void is not none { return none }
-  (was, now) = (history.picked_up_by(before, batch.entry), history.picked_up_by(after, batch.entry))
-  (gained, lost) = (now.difference(was).into_list(), was.difference(now).into_list())
-  prove every residue: Residue {
-    gained.has(residue) == (now.has(residue) and not was.has(residue))
-      and lost.has(residue) == (was.has(residue) and not now.has(residue))
-  }
-
-  if gained.is_empty() and lost.is_empty() { return none }
-  prove if gained.size > 0 { gained.has(gained[0]) } else { lost.has(lost[0]) }
-  Change { batch: batch.number, gained, lost }
+  change = Change { batch, gained: gained.into_list(), lost: lost.into_list() }
+  if change.gained.is_empty() and change.lost.is_empty() { return none }
+  prove if change.gained.size > 0 { gained.has(change.gained[0]) } else { lost.has(change.lost[0]) }
+  change
 }
 
 pub data ChangedBatch {
@@ -184,6 +222,39 @@ pub proof fn only_followers_are_affected(before: State, after: State, place: Int
 
       same_carriers_leave_the_same(before, after, batch)
     }
+  }
+}
+
+spec fn all_pass_on(db: State, following: [Numbered], count: Int, residue: Residue) -> Bool {
+  every i in 0..min(count, following.size) { passes_on(db, following[i].entry, residue) }
+}
+
+// A batch picks up what the grinder held just after the amended place, if every entry since has
+// passed that on. Otherwise the amendment makes no difference to it.
+proof fn a_difference_is_passed_on(
+  before: State,
+  after: State,
+  grinder_id: Text,
+  place: Int,
+  last: Int,
+  following: [Numbered],
+  at: Int,
+  residue: Residue,
+) {
+  require differ_only_at(before, after, place),
+    is_stretch(after, grinder_id, place + 1, last, following)
+  require 0 <= at < following.size, meaning.is_batch(following[at].entry)
+
+  spec batch = following[at].entry
+  claim if all_pass_on(after, following, at + 1, residue) {
+    picks_up(before, batch, residue) == holds(before, grinder_id, place + 1, residue)
+      and picks_up(after, batch, residue) == holds(after, grinder_id, place + 1, residue)
+  } else {
+    picks_up(before, batch, residue) == picks_up(after, batch, residue)
+  }
+
+  prove every entry: Entry {
+    meaning.brings(before, entry, residue) == meaning.brings(after, entry, residue)
   }
 }
 
