@@ -142,6 +142,16 @@ test "moving a run to the right grinder retraces both" with scenarios {
   })
 }
 
+test "a batch that's moved to a dirty grinder is itself retraced" with scenarios, test_tabs {
+  play(() => {
+    shop = a_mornings_work()
+    _ = shop.ruth.send(correction(shop, 2, shop.big, run_of("Kofta", shop.lamb, 3)))
+    tab = shop.ruth.open_tab("/log/7")
+    expect tab.texts(css(".retraces li > a")) == ["No. 7 Kofta (tub No. 2)", "No. 3 Mince"]
+    expect tab.texts(css(".gained .tag")) == ["Gluten", "Pork", "P1", "Lamb", "L1"]
+  })
+}
+
 test "a run that was voided by mistake can be put back, once" with scenarios {
   play(() => {
     shop = a_mornings_work()
