@@ -94,12 +94,14 @@ pub fn Clipboard.picked_up(self, at: Int) -> Set<Residue> {
 
 pub data Relabel { batch: Int, gained: Set<Residue>, lost: Set<Residue> }
 
-// Looks at every batch on every machine, and returns those that differ, by number.
-pub fn Clipboard.relabels_since(self, earlier: Clipboard) -> List<Relabel> {
+// Looks at every batch on every machine, and returns those that differ, by number. A new line is
+// the same tub as the one that was amended.
+pub fn Clipboard.relabels_since(self, earlier: Clipboard, amended_at: Int) -> List<Relabel> {
   var relabels = List<Relabel>()
   for at, line in @lines {
-    earlier_at = earlier.lines.find(line) else continue
-    (was, now) = (earlier.picked_up(earlier_at), @picked_up(at))
+    earlier_at = earlier.lines.find_where(it => it.number == line.number) else amended_at
+    held = earlier.uncleaned(earlier.lines[earlier_at].machine, earlier_at).residues
+    (was, now) = (held.difference(@ingredients(line)), @picked_up(at))
     if line.is_batch() and was != now {
       relabels.push(Relabel {
         batch: line.number,

@@ -120,7 +120,7 @@ fn Trial.void(edit self, edit tx: Tx, at: Int) {
 
   voiding.void(edit @db, edit tx, seen, "A slip")
   @board.lines[at].is_crossed_out = true
-  relabels = @board.relabels_since(earlier)
+  relabels = @board.relabels_since(earlier, at)
   expect seen.value.batches.map(relabel_for).sorted_by(it => it.batch) == relabels
   @retraces += relabels.map(relabel => Noted { cause: line.number, at: tx.now, relabel })
 }
@@ -150,7 +150,7 @@ fn Trial.correct(edit self, edit tx: Tx, at: Int, grind: Grind) {
   @board.lines[at].is_crossed_out = true
   last = earlier.lines.find_last_where(it => it.tub == wrong.tub) else panic("`wrong` is there")
   @board.lines.insert(last + 1, Chalked { number, tub: wrong.tub, at: tx.now, machine, grind })
-  relabels = @board.relabels_since(earlier)
+  relabels = @board.relabels_since(earlier, at)
   @retraces += relabels.map(relabel => Noted { cause: number, at: tx.now, relabel })
 }
 

@@ -78,21 +78,35 @@ pub spec fn weight_of(db: State, number: Int) -> Kg {
 
 // ## Retraces
 
-// Whether this is a batch in both logs, and picks up something in one that it doesn't in the other.
+// Gives a batch as the earlier log would have had it, and as the later one does. A new correction
+// was on the grinder of the run that it replaces. Its ingredients are the corrected ones in both,
+// so that nothing which is in the tub is ever said to be lost.
+pub spec fn in_both(before: State, after: State, number: Int) -> (Entry, Entry)? {
+  now = try after.entries.row(number)
+  if not is_batch(now) { return none }
+  if before.entries.row(number) is some(was) {
+    return if was == now { (was, now) } else { none }
+  }
+
+  replaced = try before.entries.row(try now.corrects?.number)
+  (Entry { ..now, grinder_id: replaced.grinder_id }, now)
+}
+
+// Whether this batch picks up something in one log that it doesn't in the other.
 pub spec fn is_affected(before: State, after: State, number: Int) -> Bool {
-  batch = before.entries.row(number) else return false
-  is_batch(batch) and after.entries.row(number) == batch and any residue: Residue {
-    picks_up(before, batch, residue) != picks_up(after, batch, residue)
+  (was, now) = in_both(before, after, number) else return false
+  any residue: Residue {
+    picks_up(before, was, residue) != picks_up(after, now, residue)
   }
 }
 
 pub spec fn is_true_change(before: State, after: State, change: Change) -> Bool {
-  batch = before.entries.row(change.batch) else return false
+  (was, now) = in_both(before, after, change.batch) else return false
   is_affected(before, after, change.batch) and every residue: Residue {
     change.gained.has(residue)
-        == (picks_up(after, batch, residue) and not picks_up(before, batch, residue))
+        == (picks_up(after, now, residue) and not picks_up(before, was, residue))
       and change.lost.has(residue)
-        == (picks_up(before, batch, residue) and not picks_up(after, batch, residue))
+        == (picks_up(before, was, residue) and not picks_up(after, now, residue))
   }
 }
 
