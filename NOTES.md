@@ -27,7 +27,7 @@
 - Any run on the same grinder stops a form that a colleague has begun, even if it adds nothing new. So does any other change to the panel's contents. Work on another grinder doesn't.
 - A half-filled run or clean-down is kept on the device until it's saved or cancelled, along with the carryover that its cutter had seen.
 - A clean-down needs all four steps ticked. It can be voided, but not corrected.
-- A batch "picks up" what was in the grinder and isn't among its own ingredients. A retrace lists the batches for which that has changed.
+- A batch "picks up" what was in the grinder and isn't among its own ingredients. A retrace lists the batches for which that has changed. A corrected batch is among them if moving it to another grinder has changed that.
 - A correction may move a run to another grinder, or put back one that was voided. It gets a new number. Every list shows the first one too, as the number on the tub, and the log's search finds it by either.
 - A void is refused if the batches that it affects have changed since the head butcher saw them.
 - A trace counts each batch's whole weight. A batch that both used a lot and followed it counts as having used it.

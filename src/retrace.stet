@@ -9,8 +9,8 @@ import ./soundness { is_sound }
 import ./state { State }
 import ./stretches { is_stretch, is_within }
 
-// Returns the changes from striking out or replacing the entry in one place. A correction may move
-// it from one grinder to another.
+// Returns the changes to later batches from striking out or replacing the entry in one place. A
+// correction may move it from one grinder to another.
 pub fn changes_at(
   before: State,
   after: State,
@@ -25,12 +25,17 @@ pub fn changes_at(
   }
 
   claim if differ_only_at(before, after, place) and is_just_those {
-    are_the_changes(before, after, result)
+    (every change in result { is_true_change(before, after, change) }) and every number: Int {
+      if before.entries.row(number) is not none and is_affected(before, after, number) {
+        any change in result { change.batch == number }
+      }
+    }
   }
 
   prove every number: Int {
     if differ_only_at(before, after, place)
         and is_just_those
+        and before.entries.row(number) is not none
         and is_affected(before, after, number) {
       before.entries.row(number) is some(batch)
         and (batch.grinder_id == was_on or batch.grinder_id == is_on)
@@ -41,6 +46,27 @@ pub fn changes_at(
 
   changes = changes_after(before, after, was_on, place)
   if is_on == was_on { changes } else { changes + changes_after(before, after, is_on, place) }
+}
+
+// Returns the change to a corrected batch itself, which had been logged on the grinder `was_on`.
+pub fn change_by_moving(
+  before: State,
+  after: State,
+  correction: Numbered,
+  was_on: Text,
+) -> Change? {
+  spec is_correction = meaning.in_both(before, after, correction.number)
+    == some((Entry { ..correction.entry, grinder_id: was_on }, correction.entry))
+  claim if is_sound(before) and is_sound(after) and is_correction {
+    match result {
+      some(change) => change.batch == correction.number and is_true_change(before, after, change)
+      none => not is_affected(before, after, correction.number)
+    }
+  }
+
+  was = history.picked_up_by(before, Entry { ..correction.entry, grinder_id: was_on })
+  now = history.picked_up_by(after, correction.entry)
+  change_of(correction.number, now.difference(was), was.difference(now))
 }
 
 pub spec fn are_the_changes(before: State, after: State, changes: [Change]) -> Bool {
@@ -204,9 +230,10 @@ pub spec fn differ_only_at(before: State, after: State, place: Int) -> Bool {
     }
 }
 
-// A batch is only affected by an entry that changed on its own grinder, with no clean-down since.
+// An old batch is only affected by an entry that changed on its grinder, with no clean-down since.
 pub proof fn only_followers_are_affected(before: State, after: State, place: Int, number: Int) {
-  require differ_only_at(before, after, place), is_affected(before, after, number)
+  require differ_only_at(before, after, place)
+  require before.entries.row(number) is not none, is_affected(before, after, number)
   claim after.entries.row(number) is some(batch)
     and batch.place > place
     and not is_cleaned_between(after, batch.grinder_id, place, batch.place)

@@ -33,9 +33,10 @@ pub fn amendments_are_retraced(before: State, after: State) -> Bool {
   if before.is_empty_shop() { return true }
 
   var due = Map<Int, Difference>(), recorded = List<Change>()
-  _ = after.entries.all_changes(before.entries, (_, was, now) => {
+  _ = after.entries.all_changes(before.entries, (number, was, now) => {
     if is_amendment(was, now) and now is some(entry) {
       add_differences(before, after, entry, edit due)
+      if was is none and own_difference(before, after, entry) is some(own) { due[number] = own }
     }
 
     true
@@ -64,13 +65,26 @@ fn add_differences(before: State, after: State, amended: Entry, edit due: Map<In
     new_step = history.step_of(after, later.entry)
     take_step(edit held, old_step)
     take_step(edit holds, new_step)
-    if old_step is :run(_) and new_step is :run(_) and held != holds {
-      due[later.number] = Difference {
-        gained: holds.difference(held),
-        lost: held.difference(holds),
-      }
+    if old_step is :run(_) and new_step is :run(_) and difference(held, holds) is some(found) {
+      due[later.number] = found
     }
   }
+}
+
+// Puts a correction's run through the grinder that it was first logged on, and through its own.
+fn own_difference(before: State, after: State, correction: Entry) -> Difference? {
+  replaced = try before.entries.get(try correction.corrects?.number)
+  var held = history.carried_to(before, replaced.grinder_id, correction.place)
+  var holds = history.carried_to(after, correction.grinder_id, correction.place)
+  step = history.step_of(after, correction)
+  take_step(edit held, step)
+  take_step(edit holds, step)
+  difference(held, holds)
+}
+
+fn difference(held: Set<Residue>, holds: Set<Residue>) -> Difference? {
+  if held == holds { return none }
+  Difference { gained: holds.difference(held), lost: held.difference(holds) }
 }
 
 fn take_step(edit held: Set<Residue>, step: Step) {

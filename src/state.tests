@@ -273,6 +273,25 @@ test "a correction that moves a run retraces both grinders" {
   expect if count == 3 { reason == "" } else { reason.contains("retraces just the batches") }
 }
 
+test "a correction that moves a run retraces its own batch" {
+  own: List<Change> = each([], [gains_pork(6)], [loses_pork(6)])
+  reason = refusal_from(pork_then_beef(), "ruth", db => {
+    set_void(edit db, 5, void_by("ruth"))
+    db.entries.put(6, Entry {
+      ..entry_by("ruth", 5, :run(run_of("Mince", "beef", 5))),
+      corrects: Correction { number: 5, reason: "It was the big one" },
+    })
+
+    add_retraces(edit db, 6, own)
+  })
+
+  expect if own == [gains_pork(6)] {
+    reason == ""
+  } else {
+    reason.contains("retraces just the batches")
+  }
+}
+
 test "a retrace is only added by the void or the correction that caused it" {
   due = [loses_pork(3), loses_pork(4)]
   expect refusal_of_void(due, cause: 2).contains("that caused it")

@@ -5,6 +5,7 @@ import ./access
 import ./block
 import ./entry { Change, Correction, Entry, Reason, Retrace, Run, Signature, Void }
 import ./grinders
+import ./history { Numbered }
 import ./logbook
 import ./meaning { is_retraced, new_retrace }
 import ./retrace { ChangedBatch }
@@ -156,7 +157,12 @@ export mutation correct(
   db.entries.insert(new_number, right)
   prove if is_sound(before) { is_sound(db) }
 
-  changes = retrace.changes_at(before, db, wrong.place, wrong.grinder_id, grinder_id)
+  var changes = retrace.changes_at(before, db, wrong.place, wrong.grinder_id, grinder_id)
+  moved = Numbered { number: new_number, entry: right }
+  if retrace.change_by_moving(before, db, moved, wrong.grinder_id) is some(own) {
+    changes = [own] + changes
+  }
+
   spec corrected = db
   record(edit db, edit tx, new_number, changes)
   proof if is_sound(before) { retrace.recording_retraces(before, corrected, db, changes) }
