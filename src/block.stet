@@ -16,7 +16,10 @@ export mutation log_run(
   run: Run,
   note: Note,
 ) -> Int {
-  claim if succeeds { is_logged_as_seen(old db, db, result, seen.value, :run(run)) }
+  claim if succeeds {
+    is_logged_as_seen(old db, db, result, seen.value, :run(run), note)
+  }
+
   claim succeeds
     == (is_current(old db, seen.value)
       and (old db).grinders.row(seen.value.grinder_id)?.is_retired == false
@@ -41,7 +44,7 @@ export mutation log_clean_down(
   note: Note,
 ) -> Int {
   claim if succeeds {
-    is_logged_as_seen(old db, db, result, seen.value, :clean_down)
+    is_logged_as_seen(old db, db, result, seen.value, :clean_down, note)
   }
 
   claim succeeds
@@ -65,18 +68,20 @@ spec fn is_current(db: State, seen: Carryover) -> Bool {
   db.grinders.row(seen.grinder_id) is not none and seen == panels.carryover_of(db, seen.grinder_id)
 }
 
-// All that's saved is one new entry, with this work, on the grinder whose carryover was seen.
+// All that's saved is one new entry, as it was given, on the grinder whose carryover was seen.
 spec fn is_logged_as_seen(
   before: State,
   after: State,
   number: Int,
   seen: Carryover,
   work: Work,
+  note: Note,
 ) -> Bool {
   added = after.entries.row(number) else return false
   seen == panels.carryover_of(before, added.grinder_id)
     and added.grinder_id == seen.grinder_id
     and added.work == work
+    and added.note == note
     and added.place == before.next_number()
     and added.void is none
     and before.entries.row(number) is none

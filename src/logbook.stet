@@ -51,10 +51,15 @@ pub fn find(db: State, number: Int) -> Entry {
   db.entries.get(number) else fail calls.not_found("There's no entry with that number.")
 }
 
-spec fn Line.is_right(self, db: State) -> Bool {
+// It gives its entry's tub, grinder, product and weight, and says whether that's voided.
+pub spec fn Line.is_right(self, db: State) -> Bool {
   entry = db.entries.row(@number) else return false
+  if @tub_number != entry.place or @grinder.id != entry.grinder_id { return false }
+  if (@voided is none) != (entry.void is none) { return false }
   run = @run else return entry.work is :clean_down
-  run.weight == meaning.weight_of(db, @number)
+  entry.work is :run(logged)
+    and run.product == logged.product
+    and run.weight == meaning.weight_of(db, @number)
 }
 
 spec fn Record.is_right(self, db: State) -> Bool {

@@ -35,6 +35,10 @@ pub data Trace {
 export query of_lot(user: User, db: State, id: Text) -> Trace {
   claim if succeeds { user.role >= Role.head_butcher.rank() }
   claim if succeeds and is_sound(db) { are_all_that_met(db, id, result.batches) }
+  claim if succeeds {
+    result.lot.id == id and every it in result.batches { it.line.is_right(db) }
+  }
+
   claim if succeeds { result.adds_up(db) }
   claim if succeeds and is_sound(db) { are_all_that_hold(db, id, result.still_in) }
 
@@ -93,6 +97,9 @@ pub fn trace_of(db: State, id: Text) -> Trace {
 // Returns them in the order that they were ground.
 fn batches_touched_by(db: State, lot_id: Text) -> List<TracedBatch> {
   claim if succeeds and is_sound(db) { are_all_that_met(db, lot_id, result) }
+  claim if succeeds {
+    every it in result { it.line.is_right(db) }
+  }
 
   exposures = exposures_to(db, lot_id)
   numbers = exposures.keys()

@@ -133,6 +133,12 @@ export mutation correct(
       and replaced.place == added.place
   }
 
+  claim every other: Int {
+    if succeeds and other != result and other != seen.value.number {
+      db.entries.row(other) == (old db).entries.row(other)
+    }
+  }
+
   claim if succeeds and is_sound(old db) { is_retraced(old db, db) }
 
   access.permit(tx.role, :correct)
