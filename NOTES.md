@@ -1,10 +1,14 @@
 # Notes
 
 ## Open questions for the owner
-- **Does a voided run still carry over?** The brief says that carryover ends only at a clean-down, and also that a void retraces the batches. Here a void means "this never happened", so a voided run carries nothing. If meat did go through and was logged wrongly, the head butcher voids the run with a correction, which takes its place in the order.
-- **Can a forgotten run be logged late?** Only as a run that happened now, since nothing can be backdated. Batches that were logged in between don't show its carryover.
+- **Does a voided run still carry over?** The brief says that carryover ends only at a clean-down, and also that a void retraces the batches. Here a void means "this never happened", so a voided run carries nothing, and voiding the only run since a clean-down stamps its grinder Clean again. If meat did go through and was logged wrongly, the head butcher voids the run with a correction, which takes its place in the order.
+- **Can a forgotten run be logged late?** Only as a run that happened now, since nothing can be backdated. Batches that were logged in between don't show its carryover. And if a clean-down was logged in between, it's missing from the traces of the lots that it really followed. The alternative is to let the head butcher place a run earlier.
 - **Should a queried lot be refused?** It's flagged wherever it appears, but a run with it is still accepted. Meat that has gone through has to be in the log.
-- **Should an allergen that's declared late retrace batches?** It shows at once in every past batch that had it or picked it up. But only a void or a correction saves a retrace, so there's no list of the tubs to relabel.
+- **Should an allergen that's declared late retrace batches?** It shows at once in every past batch that had it or picked it up. But only a void or a correction saves a retrace, so there's no list of the tubs to relabel, and the log can't be searched by seasoning or allergen. The alternative is a trace by allergen.
+- **Should a trace point out other lots with the same code?** One code that's booked in under two species, or under "Hill Farm" and "Hill Farm Ltd", is two lots, and a trace of one says nothing of the other.
+- **Should editing a lot stop a run's form that has chosen it?** Until its first run is saved, a colleague can change its code or species. The form shows the new label without a stop, and the run is logged under it.
+- **Should it show when a head butcher resets a password?** They can use the new code themselves, and log entries in that person's name. Ruling that out needs email, or some other way to reach the person.
+- **Can a grinder go for months with no logged clean-down?** A form sends back what it showed, and a request is limited to 2 MB. So a void is refused once the batches that it changes, times the lots that each gains, pass about 20,000. A clean-down is refused after about 20,000 runs, or 300 with the longest possible labels, until the head butcher voids the last run, which they can then put back. The alternative is to send a fingerprint, which the proofs would have to trust.
 
 ## Who may do what
 - A visitor can sign in, or use a code from the head butcher to choose a password. They see nothing else.

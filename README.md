@@ -16,7 +16,7 @@ Proved of every change that the server can save (src/state.stet):
 - Only a head butcher voids an entry, flags a lot, edits a flagged one's details, or changes a grinder, a seasoning or a recipe.
 - Each void and each entry is signed by whoever saved it, at that time.
 - A new entry goes after all the earlier ones. The exception is a head butcher's correction, which takes a voided run's place.
-- A void or a correction is saved with a retrace for every batch whose pick-up it changes, and for no other. Each retrace says just what its batch gained and lost, and no other save adds one.
+- A void or a correction is saved with a retrace for every batch whose pick-up it changes, and for no other. Each retrace says just what its batch gained and lost, and no other save adds one. A corrected batch itself is compared with the same run on the grinder that it had been logged on, so a change to its own ingredients isn't a retrace.
 - A lot's details don't change once it's in the log, and a seasoning never loses an allergen.
 - The log stays sound: entries are numbered without gaps, each is on a grinder that exists, and only one stands in each place.
 
@@ -25,9 +25,9 @@ A head butcher's first save into an empty shop is how the sample gets in. Its en
 Proved of the calls that the page makes, for any sound log. src/meaning.stet defines their words from the saved rows:
 - A panel lists just the batches that no standing clean-down of that same grinder has followed, and just their species, lots and allergens. No grinder with such a batch is left off the list, even a retired one (src/panels.stet).
 - An entry's record gives the same for the moment before it, with its batch's weight and just what that picked up (src/logbook.stet).
-- Only a head butcher gets a trace. It has each batch that used the lot or followed it before a clean-down, once, rightly marked, and no others. Its total and its two subtotals are those batches' counts and weights, and it names just the grinders that still hold the lot (src/tracing.stet).
-- A run or a clean-down is only saved if the carryover that was sent with it is what its grinder's panel has at that moment. It's then saved on that grinder, and nothing else in the shop's tables changes. One that's up to date and valid isn't refused by the mutation itself (src/block.stet).
-- A void strikes out the entry that was named, and changes no batch that wasn't in the list that the head butcher saw. A correction saves the run and the grinder that were given, in the old run's place (src/voiding.stet).
+- Only a head butcher gets a trace. It has each batch that used the lot or followed it before a clean-down, once, rightly marked, with its tub, grinder, product and weight, and no others. Its total and its two subtotals are those batches' counts and weights, and it names just the grinders that still hold the lot (src/tracing.stet).
+- A run or a clean-down is only saved if the carryover that was sent with it is what its grinder's panel has at that moment. It's then saved as it was given, on that grinder, and nothing else in the shop's tables changes. One that's up to date and valid isn't refused by the mutation itself (src/block.stet).
+- A void strikes out the entry that was named, and changes no batch that wasn't in the list that the head butcher saw. A correction saves the run and the grinder that were given, in the old run's place, and changes no other entry (src/voiding.stet).
 
 Where the proofs stop:
 - They take the word of Stet's store and sign-in, say nothing of a call that panics, and end at the server's reply.
@@ -39,9 +39,10 @@ Checked as the server runs, and not proved:
 
 Only tested:
 - The order of a panel's or a trace's batches, the weights and the last clean-down on a panel, a trace's voided runs, a void's preview, and showing saved retraces. src/history.tests compares those, and what's proved above about panels, traces and retraces, with a plain model on random logs. They have mixed batches, three species, allergens that are declared late, voids, corrections and a clock that jumps.
-- The names and codes that are shown beside ids, and the log's list and search.
+- The names and codes that are shown beside ids, the tub numbers on panels and retraces, and the log's list and search.
+- Which names read the same, and that a call's work grows no faster than the runs since a clean-down, going by what it allocates.
 - That a good void, correction or trace is accepted, that visitors see nothing, and that only a head butcher can tell who has been invited.
-- The page, including that it stops a cutter to show them a changed carryover. Scenes cover people acting at once, lost replies and crashes.
+- The page, including that it stops a cutter to show them a changed carryover, even after a reload, and sends the lots and seasonings that were entered. Scenes cover people acting at once, lost replies and crashes.
 
 ## Finding your way
 Start at src/entry.stet, src/meaning.stet and src/carryover.stet. src/state.stet has the tables, src/access.stet the head butcher's duties, and src/routes.stet lists the files that the page calls. The page starts in site/src/app.stet.
