@@ -1,13 +1,15 @@
 # Grinder Log
 
-A shared log of everything that goes through a butcher's grinders, drawn as a workshop manual. Cutters log runs and clean-downs at the block, and everyone sees a live panel of the species, lots and allergens in each machine. The head butcher traces a supplier's lot through every batch that used it or followed it, and voids or corrects mistakes. NOTES.md has the rules, and the open questions.
+A shared log of everything that goes through a butcher's grinders, drawn as a workshop manual. Cutters log runs and clean-downs at the block, and everyone sees a live panel of the species, lots and allergens in each machine. The head butcher traces a supplier's lot through every batch that used it or followed it, and voids or corrects mistakes. NOTES.md has the rules.
 
     ADMIN_NAME="Ruth Hale" ADMIN_PASSWORD=… stet run --watch    # then open http://127.0.0.1:8081
     stet prove && stet test --scripts
 
 Sign in with that name and password, as the head butcher. The first screen offers a sample shop, with three cutters to sign in as. Entries are never removed, so try the sample in a data folder that you'll throw away. The commands need Node 22.15 or later, and one script needs Python 3.
 
-There's no email. The head butcher hands each cutter a code for choosing a password, and a new one if they forget it, so a head butcher could sign in as someone else. Head butchers can also demote or disable each other. Everyone who is signed in may read the whole log, so no table is private.
+There's no email. The head butcher hands each cutter a code for choosing a password, and a new one if they forget it, so a head butcher could sign in as someone else, and log entries in their name. Head butchers can also demote or disable each other. Everyone who is signed in may read the whole log, so no table is private.
+
+Log each run as it happens. A forgotten one is logged as happening now, so the traces of its lots and seasonings miss the batches that were logged in between. And if a clean-down was logged in between, it's missing from the traces of whatever it really followed.
 
 ## What's proved, and what's tested
 
