@@ -1,4 +1,5 @@
 // These scenes use the forms that a cutter fills in at the block.
+import calls
 import test_tabs { BrowserTab, css }
 import server/scenarios { wait }
 import ./lots { book_in_by_form }
@@ -270,5 +271,30 @@ test "however a filled form comes back, it's stopped just if a colleague has log
     // The next form starts empty, so it can't be saved as it is.
     tick(tab, [form.link, form.save])
     expect tab.address() != "/" and not tab.is_visible("Continue here")
+  })
+}
+
+// ## A lot that's edited under a form
+
+test "a run isn't saved under a lot that was edited after it was picked" with scenarios, test_tabs {
+  play(() => {
+    shop = open_shop()
+    (beef, pork) = (lots.lot_of("B7", :beef), lots.lot_of("P8", :pork))
+    id = shop.ann.send(Server.lots.book_in(beef))
+    tab = shop.ann.open_tab("/grinders/{shop.big}/run")
+    tab.type("Product", "Mince")
+    tab.type("Lot 1", id)
+    tab.type("Kilos of lot 1", "3")
+    _ = shop.bo.send(Server.lots.update(id, calls.Edit.of(beef, pork)))
+    tab.reload()
+    tab.press_in("Kilos of lot 1", "enter")
+    expect shop.held_by(shop.big) == ""
+    expect tab.texts(css(".edited-lot dd"))
+      == ["Beef, trim · B7 · Hill Farm", "Pork, trim · P8 · Hill Farm"]
+
+    tab.click("Accept the new details of P8")
+    tab.click("Save run")
+    tab.visit("/log/1")
+    expect tab.is_visible("3.00 kg of pork trim, Hill Farm lot P8")
   })
 }
