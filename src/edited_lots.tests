@@ -1,0 +1,158 @@
+// Whatever a colleague does to the lots while a form is open, it saves the meat that its person
+// saw.
+import calls { Edit }
+import test_tabs { BrowserTab, css }
+import server/scenarios { wait }
+import ./lots { lot_of }
+import ./main { play }
+import ./shop { open_shop, run_of, Shop }
+import ./stock { LotDetails }
+import ./logbook
+import ./tracing
+
+table Form   | save: Str {
+  run        | "Save run"
+  correction | "Save correction"
+}
+
+fn Form.address(self, shop: Shop) -> Text {
+  if self is :run { "/grinders/{shop.big}/run" } else { "/log/1/correct" }
+}
+
+// Ruth enters lamb L1 and beef B1, in a form that will be No. 2.
+fn fill_in(shop: Shop, form: Form) -> BrowserTab {
+  shop.grind(shop.small, run_of("Kofta", shop.lamb, 3))
+  tab = shop.ruth.open_tab(form.address(shop))
+  if form is :run {
+    tab.type("Product", "Kofta")
+    tab.type("Lot 1", shop.lamb)
+    tab.type("Kilos of lot 1", "3")
+  } else {
+    tab.type("Reason", "It had beef too")
+  }
+
+  tab.click("Add another lot")
+  tab.type("Lot 2", shop.beef)
+  tab.type("Kilos of lot 2", "1")
+  wait(2s)
+  tab
+}
+
+const lamb = lot_of("L1", :lamb)
+const beef = lot_of("B1", :beef)
+const goat = lot_of("G8", :goat)
+
+fn edit_lot(shop: Shop, id: Text, was: LotDetails, now: LotDetails) {
+  _ = shop.bo.send(Server.lots.update(id, Edit.of(was, now)))
+}
+
+// Returns none if the form hasn't been saved.
+fn saved_meat(shop: Shop) -> List<LotDetails>? {
+  sheet = shop.ruth.send(Server.logbook.sheet(2)) catch e {
+    expect e.kind is :not_found
+    return none
+  }
+
+  sheet.record.line.run?.meats.map(it => it.lot.details)
+}
+
+fn expect_stop(shop: Shop, tab: BrowserTab, was: LotDetails, now: LotDetails) {
+  tab.press_in("Kilos of lot 2", "enter")
+  wait(2s)
+  expect saved_meat(shop) is none
+  expect tab.texts(css(".edited-lot dd"))
+    == [was, now].map(it => "{it.species.label}, {it.cut} · {it.code} · {it.supplier}")
+}
+
+test "a change to any detail of a chosen lot stops the form, each time" with scenarios, test_tabs {
+  form = each(Form.all)
+  play(() => {
+    shop = open_shop()
+    tab = fill_in(shop, form)
+    var seen = beef
+    for detail in 0..4 {
+      now = match detail {
+        0 => LotDetails { ..seen, supplier: "Dale Farm" }
+        1 => LotDetails { ..seen, code: "b1" }
+        2 => LotDetails { ..seen, species: :goat }
+        else => LotDetails { ..seen, cut: "shin" }
+      }
+
+      edit_lot(shop, shop.beef, seen, now)
+      wait(2s)
+      expect_stop(shop, tab, seen, now)
+      tab.click("Accept the new details of {now.code}")
+      seen = now
+    }
+
+    tab.click(form.save)
+    expect saved_meat(shop) == some([lamb, seen])
+  })
+}
+
+test "nothing else that's done to the lots stops the form" with scenarios, test_tabs {
+  form = each(Form.all)
+  play(() => {
+    shop = open_shop()
+    tab = fill_in(shop, form)
+    edit_lot(shop, shop.pork, lot_of("P1", :pork), goat)
+    shop.bo.send(Server.lots.set_used_up(shop.beef, true))
+    shop.ruth.send(Server.tracing.set_queried(shop.beef, true))
+    wait(2s)
+    if each(false, true) { tab.reload() }
+    tab.click(form.save)
+    expect saved_meat(shop) == some([lamb, beef])
+  })
+}
+
+type Return = reload | back | by_address | new_tab | overtaken
+
+test "however a form comes back, it's still stopped by an edited lot" with scenarios, test_tabs {
+  set_time_limit(3m)
+  (form, way) = (each(Form.all), each(Return.all))
+  play(() => {
+    shop = open_shop()
+    var tab = fill_in(shop, form)
+    if way is :back | :by_address { tab.click("Grinder Log") }
+    if way is :new_tab { tab.close() }
+    if way is :overtaken {
+      tab.set_network(:late_request(2s))
+      tab.click(form.save)
+    }
+
+    edit_lot(shop, shop.beef, beef, goat)
+    match way {
+      :reload => tab.reload()
+      :back => tab.back()
+      :by_address => tab.visit(form.address(shop))
+      :new_tab => tab = shop.ruth.open_tab(form.address(shop))
+      :overtaken => tab.set_network(:ok)
+    }
+
+    wait(10s)
+    if tab.is_visible("Continue here") { tab.click("Continue here") }
+    expect_stop(shop, tab, beef, goat)
+    tab.click("Accept the new details of G8")
+    tab.click(form.save)
+    expect saved_meat(shop) == some([lamb, goat])
+  })
+}
+
+test "only picking another lot in its own row lifts the stop" with scenarios, test_tabs {
+  form = each(Form.all)
+  play(() => {
+    shop = open_shop()
+    tab = fill_in(shop, form)
+    edit_lot(shop, shop.beef, beef, goat)
+    wait(2s)
+    tab.click("Add another lot")
+    tab.type("Lot 3", shop.beef)
+    tab.click("Remove lot 3")
+    tab.type("Lot 1", shop.pork)
+    expect_stop(shop, tab, beef, goat)
+
+    tab.type("Lot 2", shop.lamb)
+    tab.click(form.save)
+    expect saved_meat(shop) == some([lot_of("P1", :pork), lamb])
+  })
+}
