@@ -23,7 +23,7 @@ None.
 - A forgotten run is logged as happening now, since nothing can be backdated.
 - A run has 1 to 12 different lots, each from 0.01 to 500 kg. Its weight is the meat's, and leaves out seasonings.
 - Any run on the same grinder stops a form that a colleague has begun, even if it adds nothing new. So does any other change to the panel's contents. Work on another grinder doesn't.
-- A run or a correction is stopped if a chosen lot's supplier, code, species or cut has changed since it was picked. The form shows the old and new details, until they're accepted or another lot is picked. Editing another lot doesn't stop it, and nor does flagging this one or marking it used up.
+- A run or a correction is stopped if a chosen lot's supplier, code, species or cut has changed since it was picked. The form shows the old and new details, until they're accepted or another lot is picked. Editing another lot doesn't stop it.
 - A half-filled run, clean-down or correction is kept on the device until it's saved or cancelled, along with the carryover and the lots as its cutter had seen them.
 - No run, clean-down or void is refused for the size of what its form showed.
 - A clean-down needs all four steps ticked. It can be voided, but not corrected.

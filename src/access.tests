@@ -6,7 +6,7 @@ import ./account { cutter, head_butcher }
 import ./lots { lot_of }
 import ./main { play }
 import ./people { id_of }
-import ./shop { clean_down, open_shop, run_of }
+import ./shop { clean_down, open_shop, picked_by, run_of }
 import ./state { GrinderDetails }
 import ./block
 import ./grinders
@@ -43,7 +43,7 @@ test "a visitor can't tell what's in the log" with scenarios {
   set_time_limit(5m)
   two_worlds.run(play, worlds => {
     shop = open_shop()
-    logging = Server.block.log_run(shop.seen(shop.big), run_of("Mince", shop.beef, 5), "")
+    logging = shop.logging(shop.seen(shop.big), run_of("Mince", shop.beef, 5))
     _ = worlds.secretly(
       owner: shop.ann,
       outsiders: [anonymous()],
@@ -85,8 +85,9 @@ fn do_some_work(ruth: TestClient, user: TestClient, name: Str) {
   _ = user.send(clean_down(Seen.of(user.send(Server.panels.one(grinder)).carryover)))
 
   seen = Seen.of(user.send(Server.panels.one(grinder)).carryover)
-  wrong = user.send(Server.block.log_run(seen, run_of(name, lot, 5), ""))
+  picks = picked_by(user, run_of(name, lot, 5))
+  wrong = user.send(Server.block.log_run(seen, run_of(name, lot, 5), picks, ""))
   original = Seen.of(ruth.send(Server.voiding.original(wrong)))
-  right = ruth.send(Server.voiding.correct(original, run_of(name, lot, 6), grinder, name))
+  right = ruth.send(Server.voiding.correct(original, run_of(name, lot, 6), picks, grinder, name))
   ruth.send(Server.voiding.void(Seen.of(ruth.send(Server.voiding.preview(right))), name))
 }

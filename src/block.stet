@@ -3,25 +3,33 @@ import calls { Seen }
 import server/backend { Tx }
 import ./entry { Entry, max_meats, Note, Run, Signature, Work }
 import ./grinders
+import ./lots
 import ./panels { Carryover }
 import ./seasonings
 import ./state { State }
+import ./stock { LotDetails }
 
 pub type CleaningStep = strip | wash | sanitise | inspect
+
+// A lot as it read when it was picked. Anyone may edit it until it's in the log.
+pub data Pick { lot_id: Text, details: LotDetails }
 
 export mutation log_run(
   edit db: State,
   edit tx: Tx,
   seen: Seen<Carryover>,
   run: Run,
+  picks: Seen<List<Pick>>,
   note: Note,
 ) -> Int {
   claim if succeeds {
     is_logged_as_seen(old db, db, result, seen.value, :run(run), note)
   }
 
+  claim if succeeds { has_the_meat_picked(db, run, picks.value) }
   claim succeeds
     == (is_current(old db, seen.value)
+      and has_the_meat_picked(old db, run, picks.value)
       and (old db).grinders.row(seen.value.grinder_id)?.is_retired == false
       and makes_sense(old db, run))
 
@@ -32,7 +40,7 @@ export mutation log_run(
     )
   }
 
-  check_run(db, run)
+  check_run(db, run, picks)
   append(edit db, tx, seen, :run(run), note)
 }
 
@@ -108,8 +116,8 @@ fn append(edit db: State, tx: Tx, seen: Seen<Carryover>, take work: Work, note: 
 }
 
 // A lot that's used up or queried is accepted, since whatever has gone through has to be logged.
-pub fn check_run(db: State, run: Run) {
-  claim succeeds == makes_sense(db, run)
+pub fn check_run(db: State, run: Run, picks: Seen<List<Pick>>) {
+  claim succeeds == (makes_sense(db, run) and has_the_meat_picked(db, run, picks.value))
 
   if not (1 <= run.meats.size <= max_meats) {
     fail calls.invalid("A run takes from 1 to {max_meats} lots of meat.")
@@ -124,6 +132,22 @@ pub fn check_run(db: State, run: Run) {
   }
 
   seasonings.check_ids(db, run.seasoning_ids)
+  picks.check_unchanged(
+    picks_for(db, run),
+    "A lot had been edited, so this wasn't saved. Look it over, and save again.",
+  )
+}
+
+pub fn picks_for(db: State, run: Run) -> List<Pick> {
+  run.meats.map(it => Pick { lot_id: it.lot_id, details: lots.saved_lot(db, it.lot_id).details })
+}
+
+// Each of the run's lots has the supplier, code, species and cut that its cutter saw.
+pub spec fn has_the_meat_picked(db: State, run: Run, picks: [Pick]) -> Bool {
+  picks.size == run.meats.size and every at in 0..picks.size {
+    picks[at].lot_id == run.meats[at].lot_id
+      and db.lots.row(picks[at].lot_id)?.details == picks[at].details
+  }
 }
 
 pub spec fn makes_sense(db: State, run: Run) -> Bool {

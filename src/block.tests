@@ -36,10 +36,9 @@ test "nothing is saved from a form that hasn't seen a colleague's run" with scen
     shop.grind(shop.big, mince)
     (on_big, on_small) = (shop.seen(shop.big), shop.seen(shop.small))
     shop.grind(shop.big, mince)
-    expect shop.bo.send(Server.block.log_run(on_big, mince, "")) fails e
-      and e.code == "changed_elsewhere"
+    expect shop.bo.send(shop.logging(on_big, mince)) fails e and e.code == "changed_elsewhere"
     expect shop.bo.send(clean_down(on_big)) fails e and e.code == "changed_elsewhere"
-    expect shop.bo.send(Server.block.log_run(on_small, mince, "")) == 3
+    expect shop.bo.send(shop.logging(on_small, mince)) == 3
   })
 }
 
@@ -56,10 +55,9 @@ test "a form is also stopped by a late allergen, a query or a corrected weight" 
         shop.ruth.send(correction(shop, 1, shop.big, run_of("Sausage", shop.pork, 11, [shop.rusk])))
     }
 
-    expect shop.bo.send(Server.block.log_run(on_big, sausage, "")) fails e
-      and e.code == "changed_elsewhere"
+    expect shop.bo.send(shop.logging(on_big, sausage)) fails e and e.code == "changed_elsewhere"
     expect shop.bo.send(clean_down(on_big)) fails e and e.code == "changed_elsewhere"
-    expect shop.bo.send(Server.block.log_run(on_small, sausage, "")) succeeds
+    expect shop.bo.send(shop.logging(on_small, sausage)) succeeds
   })
 }
 
@@ -68,8 +66,8 @@ test "of three people who save on one grinder at once, just one gets through" wi
     shop = open_shop()
     (seen, people) = (shop.seen(shop.big), [shop.ann, shop.bo, shop.ruth])
     entries = [
-      Server.block.log_run(seen, run_of("Mince", shop.beef, 5), ""),
-      Server.block.log_run(seen, run_of("Kofta", shop.lamb, 3), ""),
+      shop.logging(seen, run_of("Mince", shop.beef, 5)),
+      shop.logging(seen, run_of("Kofta", shop.lamb, 3)),
       clean_down(seen),
     ]
     simulate(only: [], () => {
@@ -83,7 +81,7 @@ test "a run is saved once, even if the server crashes or its disk fails" with sc
   set_time_limit(3m)
   play(() => {
     shop = open_shop()
-    logging = Server.block.log_run(shop.seen(shop.big), run_of("Mince", shop.beef, 5), "")
+    logging = shop.logging(shop.seen(shop.big), run_of("Mince", shop.beef, 5))
     same_call = shop.ann.with_header("idempotency-key", "first-run")
     _ = simulate(() => same_call.post_call(logging))
     expect same_call.send(logging) == 1
@@ -105,7 +103,7 @@ test "a run that makes no sense is refused, with the reason" with scenarios {
       (Run { ..mince, seasoning_ids: ["unknown"] }, "There's no such seasoning."),
       (Run { ..mince, seasoning_ids: [shop.rusk, shop.rusk] }, "A seasoning is listed twice."),
     ] {
-      expect shop.ann.send(Server.block.log_run(seen, run, "")) fails e and e.message == reason
+      expect shop.ann.send(shop.logging(seen, run)) fails e and e.message == reason
     }
 
     elsewhere = Seen.of(Carryover { ..seen.value, grinder_id: "unknown" })

@@ -156,3 +156,12 @@ test "only picking another lot in its own row lifts the stop" with scenarios, te
     expect saved_meat(shop) == some([lot_of("P1", :pork), lamb])
   })
 }
+
+test "a cancelled correction starts again from what was logged" with scenarios, test_tabs {
+  play(() => {
+    tab = fill_in(open_shop(), :correction)
+    tab.click("Cancel")
+    tab.click("Correct")
+    expect tab.count(css(".meat select")) == 1 and tab.value("Reason") == ""
+  })
+}

@@ -37,16 +37,24 @@ fn work_of(call: Call, runs: Int) -> Int {
 
 fn make(call: Call, edit db: State, edit tx: saved_state.Tx) {
   pie = run_of("Pie", "2", 1)
+  picks = Seen.of(block.picks_for(db, pie))
   match call {
     :panels => _ = panels.all(db)
     :log_run =>
-      _ = block.log_run(edit db, edit tx, Seen.of(panels.one(db, "big").carryover), pie, "")
+      _ = block.log_run(edit db, edit tx, Seen.of(panels.one(db, "big").carryover), pie, picks, "")
     :list => _ = logbook.list(db, Query {})
     :sheet => _ = logbook.sheet(db, db.next_number() - 1)
     :trace => _ = tracing.trace_of(db, "1")
     :void => voiding.void(edit db, edit tx, Seen.of(voiding.preview_of(db, 1)), "A slip")
-    :correct => _ =
-      voiding.correct(edit db, edit tx, Seen.of(voiding.original_of(db, 1)), pie, "big", "A slip")
+    :correct => _ = voiding.correct(
+      edit db,
+      edit tx,
+      Seen.of(voiding.original_of(db, 1)),
+      pie,
+      picks,
+      "big",
+      "A slip",
+    )
   }
 }
 

@@ -100,7 +100,10 @@ fn Trial.take_turn(edit self, action: Action) {
 fn Trial.log(edit self, edit tx: Tx, machine: Machine, grind: Grind?) {
   seen = Seen.of(panels.one(@db, machine.name).carryover)
   number = match grind {
-    some(it) => block.log_run(edit @db, edit tx, seen, run_for(it, "Mince"), "")
+    some(it) => {
+      run = run_for(it, "Mince")
+      block.log_run(edit @db, edit tx, seen, run, Seen.of(block.picks_for(@db, run)), "")
+    }
     none => block.log_clean_down(edit @db, edit tx, seen, CleaningStep.all, "")
   }
 
@@ -134,19 +137,21 @@ fn Trial.correct(edit self, edit tx: Tx, at: Int, grind: Grind) {
   }
 
   (run, machine) = (run_for(grind, "In place of {wrong.number}"), grind.machine)
+  picks = Seen.of(block.picks_for(@db, run))
   if earlier.lines.any(it => it.tub == wrong.tub and it != wrong and not it.is_crossed_out) {
     expect voiding.correct(
       edit @db,
       edit tx,
       seen,
       run,
+      picks,
       machine.name,
       "A slip",
     ) fails calls.CallError(e) and e.message.contains("already been corrected")
     return
   }
 
-  expect voiding.correct(edit @db, edit tx, seen, run, machine.name, "A slip") == number
+  expect voiding.correct(edit @db, edit tx, seen, run, picks, machine.name, "A slip") == number
   @board.lines[at].is_crossed_out = true
   last = earlier.lines.find_last_where(it => it.tub == wrong.tub) else panic("`wrong` is there")
   @board.lines.insert(last + 1, Chalked { number, tub: wrong.tub, at: tx.now, machine, grind })

@@ -2,7 +2,7 @@
 import calls { ExportCall, Seen }
 import server/scenarios { TestClient }
 import ./account { cutter, head_butcher }
-import ./block { CleaningStep }
+import ./block { CleaningStep, Pick }
 import ./contents { Contents }
 import ./entry { Meat, Run, Weight }
 import ./grinders
@@ -54,9 +54,22 @@ pub fn clean_down(seen: Seen<Carryover>) -> ExportCall<Int> {
   Server.block.log_clean_down(seen, CleaningStep.all, "")
 }
 
+// The run's lots, as they'd read if they were picked now.
+pub fn picked_by(person: TestClient, run: Run) -> Seen<List<Pick>> {
+  stock = person.send(Server.lots.choices(:every_lot))
+  Seen.of(run.meats.filter_map(meat => {
+    lot = try stock.first_where(it => it.id == meat.lot_id)
+    Pick { lot_id: lot.id, details: lot.details }
+  }))
+}
+
+pub fn Shop.logging(self, seen: Seen<Carryover>, run: Run) -> ExportCall<Int> {
+  Server.block.log_run(seen, run, picked_by(@ann, run), "")
+}
+
 // Ann logs a run.
 pub fn Shop.grind(self, grinder_id: Str, run: Run) {
-  _ = @ann.send(Server.block.log_run(@seen(grinder_id), run, ""))
+  _ = @ann.send(@logging(@seen(grinder_id), run))
 }
 
 // Bo logs a clean-down.

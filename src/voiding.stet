@@ -2,7 +2,7 @@
 import calls { Seen }
 import server/backend { Tx, User }
 import ./access
-import ./block
+import ./block { Pick }
 import ./entry { Change, Correction, Entry, Reason, Retrace, Run, Signature, Void }
 import ./grinders
 import ./history { Numbered }
@@ -120,6 +120,7 @@ export mutation correct(
   edit tx: Tx,
   seen: Seen<Original>,
   run: Run,
+  picks: Seen<List<Pick>>,
   grinder_id: Text,
   reason: Reason,
 ) -> Int {
@@ -133,6 +134,7 @@ export mutation correct(
       and replaced.place == added.place
   }
 
+  claim if succeeds { block.has_the_meat_picked(db, run, picks.value) }
   claim every other: Int {
     if succeeds and other != result and other != seen.value.number {
       db.entries.row(other) == (old db).entries.row(other)
@@ -142,7 +144,7 @@ export mutation correct(
   claim if succeeds and is_sound(old db) { is_retraced(old db, db) }
 
   access.permit(tx.role, :correct)
-  check_correction(db, seen, run, grinder_id)
+  check_correction(db, seen, run, picks, grinder_id)
 
   (number, new_number, before) = (seen.value.number, db.next_number(), copy db)
   wrong = logbook.find(db, number)
@@ -175,7 +177,13 @@ export mutation correct(
   new_number
 }
 
-fn check_correction(db: State, seen: Seen<Original>, run: Run, grinder_id: Text) {
+fn check_correction(
+  db: State,
+  seen: Seen<Original>,
+  run: Run,
+  picks: Seen<List<Pick>>,
+  grinder_id: Text,
+) {
   logged = original_of(db, seen.value.number)
   if logbook.replacement_of(db, logged.number) is some(other) {
     fail calls.invalid("No. {logged.number} has already been corrected, as No. {other}.")
@@ -183,7 +191,7 @@ fn check_correction(db: State, seen: Seen<Original>, run: Run, grinder_id: Text)
 
   seen.check_unchanged(logged, "This run has been voided since you opened it.")
   _ = grinders.find(db, grinder_id)
-  block.check_run(db, run)
+  block.check_run(db, run, picks)
   if logged == (Original { number: logged.number, grinder_id, run, is_voided: false }) {
     fail calls.invalid("That's the same as what was logged. Change whatever was wrong.")
   }

@@ -1,11 +1,10 @@
 import tasks
 import test_tabs { css }
 import server/scenarios { kill, start }
-import ./block
 import ./logbook { a_mornings_work }
 import ./main { play }
 import ./seasonings
-import ./shop { run_of, Shop, words_for }
+import ./shop { picked_by, run_of, Shop, words_for }
 
 pub fn void_call(shop: Shop, number: Int) -> calls.ExportCall<()> {
   Server.voiding.void(Seen.of(shop.ruth.send(Server.voiding.preview(number))), "A slip")
@@ -104,7 +103,7 @@ test "of two voids at once, the second is told of the first" with scenarios {
 
 pub fn correction(shop: Shop, number: Int, grinder_id: Str, run: Run) -> calls.ExportCall<Int> {
   seen = Seen.of(shop.ruth.send(Server.voiding.original(number)))
-  Server.voiding.correct(seen, run, grinder_id, "A slip")
+  Server.voiding.correct(seen, run, picked_by(shop.ruth, run), grinder_id, "A slip")
 }
 
 test "a correction takes the wrong run's place in the order" with scenarios, test_tabs {
@@ -258,7 +257,7 @@ test "of two saves that outdate each other, the loser leaves no mark" with scena
   play(() => {
     shop = a_mornings_work()
     (lamb, pork) = (run_of("Kofta", shop.lamb, 3), run_of("Mince", shop.pork, 3))
-    logging = Server.block.log_run(shop.seen(shop.big), lamb, "")
+    logging = shop.logging(shop.seen(shop.big), lamb)
     (sausage, clean_down, burger) = (void_call(shop, 1), void_call(shop, 4), void_call(shop, 5))
     (to_lamb, to_pork) = (correction(shop, 5, shop.big, lamb), correction(shop, 5, shop.big, pork))
     replies = simulate(only: [], () => tasks.map_index(2, i => match saves[i] {

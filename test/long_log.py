@@ -18,6 +18,7 @@ browser = urllib.request.build_opener(
     urllib.request.ProxyHandler({}), urllib.request.HTTPCookieProcessor(http.cookiejar.CookieJar())
 )
 slowest = {}
+lot_details = {}
 
 
 def call(export, **arguments):
@@ -48,12 +49,18 @@ def carryover(grinder):
 def grind(grinder, *lots):
     meats = [{"lot_id": lot, "weight": 2.5} for lot in lots]
     run = {"product": "Mince", "meats": meats, "seasoning_ids": []}
-    return call("block/log_run", seen=carryover(grinder), run=run, note="")
+    return call("block/log_run", seen=carryover(grinder), run=run, picks=picks(*lots), note="")
+
+
+def picks(*lots):
+    return [{"lot_id": lot, "details": lot_details[lot]} for lot in lots]
 
 
 def book_in(code):
     details = {"supplier": "Hill Farm", "code": code, "species": "beef", "cut": "trim"}
-    return call("lots/book_in", details=details)
+    lot = call("lots/book_in", details=details)
+    lot_details[lot] = details
+    return lot
 
 
 def check_a_year():
@@ -80,7 +87,12 @@ def check_a_year():
 
     voided = call("voiding/original", number=first)
     put_back = call(
-        "voiding/correct", seen=voided, run=voided["run"], grinder_id=neglected, reason="It did run"
+        "voiding/correct",
+        seen=voided,
+        run=voided["run"],
+        picks=picks(suspect),
+        grinder_id=neglected,
+        reason="It did run",
     )
     assert len(call("logbook/sheet", number=put_back)["retraces"]) == DAYS
     assert call("tracing/of_lot", id=suspect)["total"] == total

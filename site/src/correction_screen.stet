@@ -1,15 +1,21 @@
 // Where the head butcher voids a run that was logged wrongly, and says what really went through.
 import calls
+import drafts
 import editing { Draft }
 import router
+import ../../src/block { Pick }
+import ../../src/entry { Reason, Run }
 import ../../src/grinders
 import ../../src/lots
 import ../../src/recipes
 import ../../src/seasonings
 import ../../src/voiding
+import ./edited_lots { EditedLots }
 import ./layout { Field, Heading, Shell }
 import ./lot_forms { NewLotDialog }
 import ./run_fields { RunFields }
+
+data Amendment { grinder_id: Text, run: Run, picks: List<Pick>, reason: Reason }
 
 view CorrectionScreen(number: Int) at "/log/{number}/correct" in Shell {
   live original = await Server.voiding.original(number)
@@ -18,10 +24,25 @@ view CorrectionScreen(number: Int) at "/log/{number}/correct" in Shell {
   live stock = await Server.lots.choices(:every_lot)
   live shelf = await Server.seasonings.list()
   live decision = calls.deciding_on(@original)
+  var draft = Draft<Amendment>.blank().preset((edit new) => {
+    new.grinder_id.set(@original.grinder_id)
+    new.run.set(@original.run)
+    for lot in @stock {
+      if @original.run.meats.any(it => it.lot_id == lot.id) {
+        edited_lots.accept(edit new.picks, lot)
+      }
+    }
+  })
 
-  // allow(unchecked-edit): A logged run never changes, and the server refuses a second correction.
-  var draft = Draft.of(@original.run)
+  live edited = edited_lots.find(@draft.run, @draft.picks, @stock)
   var is_booking_in = false
+
+  fn save(it: Amendment) -> Int {
+    picks = edited_lots.to_send(it.run, it.picks)
+
+    // allow(unchecked-edit): A logged run never changes, and the server refuses a second correction.
+    await Server.voiding.correct(@decision.seen, it.run, picks, it.grinder_id, it.reason)
+  }
 
   <Heading section="Procedure 2A" title="Correct No. {number}"/>
   <form
@@ -29,21 +50,24 @@ view CorrectionScreen(number: Int) at "/log/{number}/correct" in Shell {
     edits={edit @draft}
     key={number}
     on.submit={
-      new_number = await Server.voiding.correct(@decision.seen, form)
+      new_number = await save(form)
+      form.reset()
       router.push("/log/{new_number}")
     }
   >
     <div class="stack run-form">
+      <drafts.Autosave name="correction"/>
       <label>
         "Grinder"
-        <select name="grinder_id" value={@original.grinder_id}>
+        <select value={edit @draft.grinder_id}>
           for grinder in @machines {
             <option value={grinder.id}>{grinder.details.name}</option>
           }
         </select>
       </label>
       <RunFields
-        run={edit @draft}
+        run={edit @draft.run}
+        picks={edit @draft.picks}
         book={@book}
         stock={@stock}
         shelf={@shelf}
@@ -56,9 +80,18 @@ view CorrectionScreen(number: Int) at "/log/{number}/correct" in Shell {
       <p>
         "No. {number} stays in the log, marked void. The correction gets a new number and takes its place in the order, and the batches that followed it are retraced."
       </p>
-      <Field label="Reason" name="reason" required autocomplete="off"/>
-      <button class="primary">"Save correction"</button>
-      <button type="button" on.click={router.push("/log/{number}")}>"Cancel"</button>
+      <Field label="Reason" value={edit @draft.reason} required autocomplete="off"/>
+      <EditedLots edited={@edited} picks={edit @draft.picks}/>
+      <button class="primary" disabled={not @edited.is_empty()}>"Save correction"</button>
+      <button
+        type="button"
+        on.click={
+          form.reset()
+          router.push("/log/{number}")
+        }
+      >
+        "Cancel"
+      </button>
     </aside>
   </form>
   if @is_booking_in { <NewLotDialog on.close={@is_booking_in = false}/> }

@@ -3,27 +3,42 @@ import editing { Draft }
 import icons
 import text_search
 import widgets/combobox
+import ../../src/block { Pick }
 import ../../src/entry { Kg, Meat, Run }
 import ../../src/lots { Lot }
 import ../../src/recipes { Recipe }
 import ../../src/seasonings { Seasoning }
+import ./edited_lots
 import ./recipe_forms { SeasoningBoxes }
-import ./tags { kilos }
+import ./tags { kilos, lot_label }
 
+// `picks` has to be in the same draft as `run`, so that neither comes back without the other.
 pub view RunFields(
   edit run: Draft<Run>,
+  edit picks: Draft<List<Pick>>,
   book: [Recipe],
   stock: [Lot],
   shelf: [Seasoning],
   offers_retired: Bool = false,
   on.book_in,
 ) {
+  // Picking a lot in a second row doesn't accept an edit for the first.
+  fn note_pick(id: Str) {
+    lot = stock.first_where(it => it.id == id) else return
+    if edited_lots.rows_with(@run, id) == 1 { edited_lots.accept(edit @picks, lot) }
+  }
+
   <ProductField run={edit @run} book={book}/>
   <fieldset class="meats">
     <legend>"Meat, and its weight in kg"</legend>
     for at, _meat in @run.meats key at {
       <div class="meat">
-        <MeatFields meat={edit @run.meats[at]} position={at + 1} stock={stock}/>
+        <MeatFields
+          meat={edit @run.meats[at]}
+          position={at + 1}
+          stock={stock}
+          on.pick={note_pick(value)}
+        />
         if @run.meats.size > 1 {
           <button
             type="button"
@@ -95,9 +110,14 @@ view ProductField(edit run: Draft<Run>, book: [Recipe]) {
   </div>
 }
 
-view MeatFields(edit meat: Draft<Meat>, position: Int, stock: [Lot]) {
+view MeatFields(edit meat: Draft<Meat>, position: Int, stock: [Lot], on.pick: Text) {
   <div class="lot">
-    <select aria-label="Lot {position}" value={edit @meat.lot_id} required>
+    <select
+      aria-label="Lot {position}"
+      value={edit @meat.lot_id}
+      on.change={on.pick(@meat.lot_id.text())}
+      required
+    >
       <option value="">"Choose a supplier lot…"</option>
       for lot in stock if not lot.is_used_up { <option value={lot.id}>{label_of(lot)}</option> }
       for lot in stock if lot.is_used_up {
@@ -117,8 +137,7 @@ view MeatFields(edit meat: Draft<Meat>, position: Int, stock: [Lot]) {
 }
 
 fn label_of(lot: Lot) -> Text {
-  (details, flag) = (lot.details, if lot.is_queried { " · QUERIED" } else { "" })
-  "{details.species.label}, {details.cut} · {details.code} · {details.supplier}{flag}"
+  lot_label(lot.details) + if lot.is_queried { " · QUERIED" } else { "" }
 }
 
 // Someone who types a recipe's name in full gets no ticks, and an allergen could go unlogged.

@@ -4,13 +4,14 @@ import drafts
 import editing { Draft }
 import router
 import widgets/toasts
-import ../../src/block
+import ../../src/block { Pick }
 import ../../src/contents { Contents }
 import ../../src/entry { Note, Run }
 import ../../src/lots { Lot }
 import ../../src/panels { Carryover }
 import ../../src/recipes
 import ../../src/seasonings { Seasoning }
+import ./edited_lots { EditedLots }
 import ./layout { Field, Heading, Shell }
 import ./lot_forms { NewLotDialog }
 import ./panel { PanelFigure }
@@ -20,7 +21,7 @@ import ./tags { ContentsTags }
 
 // What the cutter has seen is part of the draft, so a draft that comes back after a reload still
 // has to be checked against whatever has been logged meanwhile.
-data Slip { seen: Carryover, run: Run, note: Note }
+data Slip { seen: Carryover, run: Run, picks: List<Pick>, note: Note }
 
 view RunScreen(id: Text) at "/grinders/{id}/run" in Shell {
   live shown = await Server.panels.one(id)
@@ -32,11 +33,14 @@ view RunScreen(id: Text) at "/grinders/{id}/run" in Shell {
     _ = new.run.meats.add()
   })
 
+  live edited = edited_lots.find(@draft.run, @draft.picks, @stock)
   var is_booking_in = false
 
   fn save(slip: Slip) -> Int {
+    picks = edited_lots.to_send(slip.run, slip.picks)
+
     // allow(unchecked-edit): Once the cutter has begun, only their press in SignOff changes `seen`.
-    await Server.block.log_run(Seen.of(slip.seen), slip.run, slip.note)
+    await Server.block.log_run(Seen.of(slip.seen), slip.run, picks, slip.note)
   }
 
   <Heading section="Procedure 1A" title="Log a run on {@shown.grinder.details.name}"/>
@@ -55,6 +59,7 @@ view RunScreen(id: Text) at "/grinders/{id}/run" in Shell {
       <drafts.Autosave name="run"/>
       <RunFields
         run={edit @draft.run}
+        picks={edit @draft.picks}
         book={@book}
         stock={@stock}
         shelf={@shelf}
@@ -69,7 +74,9 @@ view RunScreen(id: Text) at "/grinders/{id}/run" in Shell {
         on.acknowledge={@draft.seen.set(value)}
         current={@shown.carryover}
         save="Save run"
+        has_other_stop={not @edited.is_empty()}
       >
+        <EditedLots edited={@edited} picks={edit @draft.picks}/>
         <Cautions
           carried={@shown.carryover.contents}
           meats={@stock.filter(lot => @draft.run.meats.any(meat => meat.lot_id.text() == lot.id))}

@@ -10,6 +10,7 @@ pub view SignOff(
   seen: Carryover,
   current: Carryover,
   save: Str,
+  has_other_stop: Bool = false,
   on.acknowledge: Carryover,
   children: view(),
 ) {
@@ -25,7 +26,7 @@ pub view SignOff(
     </div>
   }
   children()
-  <button class="primary" disabled={@has_changed}>{save}</button>
+  <button class="primary" disabled={@has_changed or has_other_stop}>{save}</button>
 }
 
 view Changes(seen: Carryover, current: Carryover) {

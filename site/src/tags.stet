@@ -3,7 +3,7 @@ import locale
 import ../../src/contents { Contents, LotTag }
 import ../../src/entry { Kg }
 import ../../src/seasonings { Seasoning }
-import ../../src/stock { Allergen }
+import ../../src/stock { Allergen, LotDetails }
 
 pub view AllergenTags(allergens: [Allergen]) {
   <span class="tags">
@@ -14,6 +14,10 @@ pub view AllergenTags(allergens: [Allergen]) {
 
 pub fn allergens_in(seasonings: [Seasoning]) -> List<Allergen> {
   Allergen.all.filter(allergen => seasonings.any(it => it.allergens.has(allergen)))
+}
+
+pub fn lot_label(details: LotDetails) -> Text {
+  "{details.species.label}, {details.cut} · {details.code} · {details.supplier}"
 }
 
 pub view LotCode(lot: LotTag) {
