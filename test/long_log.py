@@ -1,17 +1,20 @@
 #!/usr/bin/env python3
 """Puts a year of work through the built server, with one grinder that's never cleaned down, and
-checks a trace, a void and a correction at that size. It then traces a lot through a long series of
-runs with the most lots allowed. It prints the slowest call of each kind."""
+checks a trace, a void and a correction at that size. It then voids a clean-down between two long
+stretches, and logs long series of runs with the most lots and the longest names allowed. It prints
+the slowest call of each kind."""
 import http.cookiejar
 import json
 import os
 import subprocess
 import time
+import urllib.error
 import urllib.request
 
 DAYS = 365
 RUNS_A_DAY = 5
 WIDE_RUNS = 400
+STRETCH = 150
 URL = os.environ["URL"].rstrip("/")
 
 browser = urllib.request.build_opener(
@@ -21,16 +24,32 @@ slowest = {}
 lot_details = {}
 
 
+class Refused(Exception):
+    pass
+
+
 def call(export, **arguments):
     request = urllib.request.Request(
         f"{URL}/_calls/{export}",
-        json.dumps(arguments).encode(),
+        json.dumps(arguments, ensure_ascii=False).encode(),
         {"Content-Type": "application/json", "Origin": URL},
     )
     started = time.monotonic()
-    body = browser.open(request, timeout=60).read()
+    try:
+        body = browser.open(request, timeout=60).read()
+    except urllib.error.HTTPError as refusal:
+        raise Refused(f"{export}: {refusal.read().decode()}") from None
     slowest[export] = max(slowest.get(export, 0), time.monotonic() - started)
     return json.loads(body or "null")
+
+
+def expect_stop(save):
+    try:
+        save()
+    except Refused as refusal:
+        assert "changed_elsewhere" in str(refusal), refusal
+    else:
+        raise AssertionError("It was saved.")
 
 
 def wait_for_server():
@@ -46,9 +65,18 @@ def carryover(grinder):
     return call("panels/one", id=grinder)["carryover"]
 
 
-def grind(grinder, *lots):
-    meats = [{"lot_id": lot, "weight": 2.5} for lot in lots]
-    run = {"product": "Mince", "meats": meats, "seasoning_ids": []}
+def clean_down(seen):
+    steps = ["strip", "wash", "sanitise", "inspect"]
+    return call("block/log_clean_down", seen=seen, done=steps, note="")
+
+
+def void(preview):
+    call("voiding/void", seen=preview, reason="A slip")
+
+
+def grind(grinder, *lots, weight=2.5, product="Mince"):
+    meats = [{"lot_id": lot, "weight": weight} for lot in lots]
+    run = {"product": product, "meats": meats, "seasoning_ids": []}
     return call("block/log_run", seen=carryover(grinder), run=run, picks=picks(*lots), note="")
 
 
@@ -56,8 +84,8 @@ def picks(*lots):
     return [{"lot_id": lot, "details": lot_details[lot]} for lot in lots]
 
 
-def book_in(code):
-    details = {"supplier": "Hill Farm", "code": code, "species": "beef", "cut": "trim"}
+def book_in(code, supplier="Hill Farm"):
+    details = {"supplier": supplier, "code": code, "species": "beef", "cut": "trim"}
     lot = call("lots/book_in", details=details)
     lot_details[lot] = details
     return lot
@@ -74,14 +102,13 @@ def check_a_year():
         grind(neglected, lot)
         for _ in range(RUNS_A_DAY):
             grind(daily, lot)
-        steps = ["strip", "wash", "sanitise", "inspect"]
-        call("block/log_clean_down", seen=carryover(daily), done=steps, note="")
+        clean_down(carryover(daily))
 
     assert call("logbook/list", query={"search": "clean-down"})["total"] == DAYS
     total = call("tracing/of_lot", id=suspect)["total"]
     assert total == {"batches": DAYS + 1, "weight": (DAYS + 1) * 2.5}, total
 
-    call("voiding/void", seen=call("voiding/preview", number=first), reason="A slip")
+    void(call("voiding/preview", number=first))
     assert len(call("logbook/sheet", number=first)["retraces"]) == DAYS
     assert call("tracing/of_lot", id=suspect)["total"]["batches"] == 0
 
@@ -109,13 +136,62 @@ def check_the_widest_runs():
     assert call("tracing/of_lot", id=suspect)["total"]["batches"] == WIDE_RUNS
 
 
+def check_a_void_between_long_stretches(has_late_run):
+    name = f"Stretched {has_late_run}"
+    grinder = call("grinders/add", details={"name": name, "model": "bench"})
+    lots = [book_in(f"{name} {at}") for at in range(2 * STRETCH)]
+    for lot in lots[:STRETCH]:
+        grind(grinder, lot, weight=10)
+    cleaning = clean_down(carryover(grinder))
+    later = [grind(grinder, lot, weight=10) for lot in lots[STRETCH:]]
+
+    preview = call("voiding/preview", number=cleaning)
+    if has_late_run:
+        later.append(grind(grinder, lots[-1], weight=10))
+        expect_stop(lambda: void(preview))
+        preview = call("voiding/preview", number=cleaning)
+    assert [batch["number"] for batch in preview["batches"]] == later
+    void(preview)
+
+    retraced = [it["batch"] for it in call("logbook/sheet", number=cleaning)["retraces"]]
+    assert [batch["number"] for batch in retraced] == later
+    for batch in retraced:
+        assert [lot["id"] for lot in batch["gained"]["lots"]] == lots[:STRETCH]
+        assert not any(batch["lost"].values())
+    batches = 2 * STRETCH + has_late_run
+    assert call("tracing/of_lot", id=lots[0])["total"] == {"batches": batches, "weight": batches * 10}
+
+
+def check_the_longest_names():
+    def longest(start):
+        return start.ljust(60, "\N{CUT OF MEAT}")
+
+    def grind_twelve(run):
+        lots = [book_in(longest(f"{run}-{at}"), longest("")) for at in range(12)]
+        grind(grinder, *lots, product=longest(""))
+
+    grinder = call("grinders/add", details={"name": "Wordy", "model": "mixer"})
+    for run in range(WIDE_RUNS):
+        grind_twelve(run)
+
+    seen = carryover(grinder)
+    assert len(seen["batches"]) == WIDE_RUNS
+    grind_twelve(WIDE_RUNS)
+    expect_stop(lambda: clean_down(seen))
+    clean_down(carryover(grinder))
+    assert carryover(grinder)["cleaned"] and not carryover(grinder)["batches"]
+
+
 settings = {**os.environ, "ADMIN_NAME": "Ruth", "ADMIN_PASSWORD": "a-password"}
 with open("server.log", "w") as log:
     server = subprocess.Popen([os.environ["PROGRAM"]], env=settings, stdout=log, stderr=log)
 try:
     wait_for_server()
     check_a_year()
+    check_a_void_between_long_stretches(has_late_run=False)
+    check_a_void_between_long_stretches(has_late_run=True)
     check_the_widest_runs()
+    check_the_longest_names()
 finally:
     server.terminate()
     server.wait()
