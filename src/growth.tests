@@ -4,23 +4,52 @@ import calls { Seen }
 import sim
 import extra/data_table { Query }
 import server/saved_state
+import server/scenarios
 import ./entry { Entry, Signature }
 import ./lots { lot_of }
+import ./main { play }
 import ./roles { Role }
-import ./shop { run_of }
+import ./shop { clean_down, open_shop, run_of, Shop }
 import ./state { Grinder, GrinderDetails, State }
 import ./stock { Lot }
 import ./block
 import ./logbook
 import ./panels
 import ./tracing
-import ./voiding
+import ./voiding { correction, void_call }
 
 type Call = panels | log_run | list | sheet | trace | void | correct
 
 test "four times the runs since a clean-down take about four times the work" {
   call = each(Call.all)
   expect work_of(call, 400) < work_of(call, 100) * 6
+}
+
+// A request's size is limited, so one that grows with the log will be refused in the end.
+test "no save's request grows with what its form showed" with scenarios {
+  play(() => {
+    shop = open_shop()
+    shop.grind(shop.big, run_of("Mince", shop.beef, 1))
+    shop.clean(shop.big)
+    at_first = request_sizes(shop)
+    for number in 0..30 {
+      lot = shop.ann.send(Server.lots.book_in(lot_of("G{number}", :goat)))
+      shop.grind(shop.big, run_of("Sausage", lot, 1, [shop.rusk, shop.dijon]))
+    }
+
+    expect request_sizes(shop) == at_first
+  })
+}
+
+fn request_sizes(shop: Shop) -> List<Int> {
+  (seen, pie) = (shop.seen(shop.big), run_of("Pie", shop.pork, 1))
+  [
+    shop.logging(seen, pie).body.size,
+    clean_down(seen).body.size,
+    void_call(shop, 1).body.size,
+    void_call(shop, 2).body.size,
+    correction(shop, 1, shop.big, pie).body.size,
+  ]
 }
 
 fn work_of(call: Call, runs: Int) -> Int {

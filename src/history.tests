@@ -1,6 +1,7 @@
 // This plays random days through the real mutations and rules, and compares what the real queries
 // give with the plain model in clipboard.tests.
 import calls { Seen }
+import error
 import server/saved_state { Tx }
 import ./block { CleaningStep }
 import ./clipboard {
@@ -44,6 +45,59 @@ test "the log agrees with a clipboard" (days: List<(Grind, Action, Action)>) {
 
   for at in 0..trial.board.lines.size { trial.compare_sheet(at) }
   for lot in Delivery.all { trial.compare_trace(lot) }
+}
+
+test "a form is stopped just if what it showed has changed" (
+  days: List<(Grind, Action)>,
+  meanwhile: (Action, Action?),
+  flagged: Delivery?,
+) {
+  set_time_limit(3m)
+  var trial = Trial { db: fitted_shop() }
+  if days.is_empty() { return }
+  for (grind, second) in days[..min(days.size, 4)] {
+    for action in [Action.grind(grind), second] { trial.take_turn(action) }
+  }
+
+  earlier = copy trial.db
+  trial.take_turn(meanwhile.0)
+  if meanwhile.1 is some(action) { trial.take_turn(action) }
+  if flagged is some(lot) {
+    _ = trial.db.lots.update(lot.name, it => { it.is_queried = true })
+  }
+
+  for machine in Machine.all {
+    shown = panels.one(earlier, machine.name).carryover
+    has_changed = shown != panels.one(trial.db, machine.name).carryover
+    run = run_for(days[0].0, "Mince")
+    (seen, picks) = (Seen.of(shown), Seen.of(block.picks_for(earlier, run)))
+    expect has_changed
+      == is_stopped(trial.db, (db, tx) => _ = block.log_run(edit db, edit tx, seen, run, picks, ""))
+    expect has_changed == is_stopped(
+      trial.db,
+      (db, tx) => _ = block.log_clean_down(edit db, edit tx, seen, CleaningStep.all, ""),
+    )
+  }
+
+  for line in trial.board.lines {
+    if line.is_crossed_out or not earlier.entries.has(line.number) { continue }
+    shown = voiding.preview_of(earlier, line.number)
+    expect (shown != voiding.preview_of(trial.db, line.number))
+      == is_stopped(trial.db, (db, tx) => voiding.void(edit db, edit tx, Seen.of(shown), "A slip"))
+  }
+}
+
+fn is_stopped(
+  before: State,
+  save: fn(edit State, edit Tx) fails calls.CallError | error.Error,
+) -> Bool {
+  var db = copy before, tx = saved_state.fake_tx("ruth", Moment.epoch(), Role.head_butcher.rank())
+  save(edit db, edit tx) catch calls.CallError(e) {
+    expect e.code == "changed_elsewhere"
+    return true
+  }
+
+  false
 }
 
 // ## Playing
