@@ -82,12 +82,13 @@ fn set_up_users(name: Str) -> Customer {
 fn do_some_work(ruth: TestClient, user: TestClient, name: Str) {
   grinder = ruth.send(Server.grinders.add(GrinderDetails { name, model: :bench }))
   lot = user.send(Server.lots.book_in(lot_of(name, :beef)))
-  _ = user.send(clean_down(Seen.of(user.send(Server.panels.one(grinder)).carryover)))
+  _ = user.send(clean_down(user.send(Server.panels.one(grinder)).carryover))
 
-  seen = Seen.of(user.send(Server.panels.one(grinder)).carryover)
+  seen = Seen.of(user.send(Server.panels.one(grinder)).carryover.fingerprint)
   picks = picked_by(user, run_of(name, lot, 5))
-  wrong = user.send(Server.block.log_run(seen, run_of(name, lot, 5), picks, ""))
+  wrong = user.send(Server.block.log_run(grinder, seen, run_of(name, lot, 5), picks, ""))
   original = Seen.of(ruth.send(Server.voiding.original(wrong)))
   right = ruth.send(Server.voiding.correct(original, run_of(name, lot, 6), picks, grinder, name))
-  ruth.send(Server.voiding.void(Seen.of(ruth.send(Server.voiding.preview(right))), name))
+  preview = ruth.send(Server.voiding.preview(right))
+  ruth.send(Server.voiding.void(right, Seen.of(preview.fingerprint), name))
 }

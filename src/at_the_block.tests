@@ -115,7 +115,7 @@ test "the second cutter has to see the changed carryover before saving" with sce
     expect tab.texts(css(".added .tag")) == ["Gluten", "Pork", "P1"]
     expect tab.texts(css(".picks-up .tag")) == ["Gluten", "Mustard", "Pork"]
     tab.press_in("Kilos of lot 1", "enter")
-    expect shop.seen(shop.big).value.batches.size == 2
+    expect shop.seen(shop.big).batches.size == 2
 
     tab.click("I've seen the change")
     tab.click("Save run")
@@ -150,7 +150,7 @@ test "a run is logged once, whatever the network does" with scenarios, test_tabs
     tab.set_network(each(:lost_request(1), :lost_reply(1), :repeat(5s)))
     tab.click("Save run")
     wait(45s)
-    expect shop.seen(shop.big).value.batches.size == 1 and tab.address() == "/"
+    expect shop.seen(shop.big).batches.size == 1 and tab.address() == "/"
   })
 }
 

@@ -1,10 +1,11 @@
-// What a cutter logs at the block. Each mutation returns the new entry's number.
+// What a cutter logs at the block. Each mutation takes the fingerprint of the carryover that its
+// form showed, and returns the new entry's number.
 import calls { Seen }
 import server/backend { Tx }
 import ./entry { Entry, max_meats, Note, Run, Signature, Work }
 import ./grinders
 import ./lots
-import ./panels { Carryover }
+import ./panels
 import ./seasonings
 import ./state { State }
 import ./stock { LotDetails }
@@ -17,23 +18,24 @@ pub data Pick { lot_id: Text, details: LotDetails }
 export mutation log_run(
   edit db: State,
   edit tx: Tx,
-  seen: Seen<Carryover>,
+  grinder_id: Text,
+  seen: Seen<Text>,
   run: Run,
   picks: Seen<List<Pick>>,
   note: Note,
 ) -> Int {
   claim if succeeds {
-    is_logged_as_seen(old db, db, result, seen.value, :run(run), note)
+    is_logged_as_seen(old db, db, result, grinder_id, seen.value, :run(run), note)
   }
 
   claim if succeeds { has_the_meat_picked(db, run, picks.value) }
   claim succeeds
-    == (is_current(old db, seen.value)
+    == (is_current(old db, grinder_id, seen.value)
       and has_the_meat_picked(old db, run, picks.value)
-      and (old db).grinders.row(seen.value.grinder_id)?.is_retired == false
+      and (old db).grinders.row(grinder_id)?.is_retired == false
       and makes_sense(old db, run))
 
-  grinder = grinders.find(db, seen.value.grinder_id)
+  grinder = grinders.find(db, grinder_id)
   if grinder.is_retired {
     fail calls.invalid(
       "{grinder.details.name} has been retired. Ask the head butcher to bring it back."
@@ -41,22 +43,23 @@ export mutation log_run(
   }
 
   check_run(db, run, picks)
-  append(edit db, tx, seen, :run(run), note)
+  append(edit db, tx, grinder_id, seen, :run(run), note)
 }
 
 export mutation log_clean_down(
   edit db: State,
   edit tx: Tx,
-  seen: Seen<Carryover>,
+  grinder_id: Text,
+  seen: Seen<Text>,
   done: List<CleaningStep>,
   note: Note,
 ) -> Int {
   claim if succeeds {
-    is_logged_as_seen(old db, db, result, seen.value, :clean_down, note)
+    is_logged_as_seen(old db, db, result, grinder_id, seen.value, :clean_down, note)
   }
 
   claim succeeds
-    == (is_current(old db, seen.value)
+    == (is_current(old db, grinder_id, seen.value)
       and done.has(:strip)
       and done.has(:wash)
       and done.has(:sanitise)
@@ -69,11 +72,12 @@ export mutation log_clean_down(
     )
   }
 
-  append(edit db, tx, seen, :clean_down, note)
+  append(edit db, tx, grinder_id, seen, :clean_down, note)
 }
 
-spec fn is_current(db: State, seen: Carryover) -> Bool {
-  db.grinders.row(seen.grinder_id) is not none and seen == panels.carryover_of(db, seen.grinder_id)
+spec fn is_current(db: State, grinder_id: Text, seen: Text) -> Bool {
+  db.grinders.row(grinder_id) is not none
+    and seen == panels.carryover_of(db, grinder_id).fingerprint
 }
 
 // All that's saved is one new entry, as it was given, on the grinder whose carryover was seen.
@@ -81,13 +85,14 @@ spec fn is_logged_as_seen(
   before: State,
   after: State,
   number: Int,
-  seen: Carryover,
+  grinder_id: Text,
+  seen: Text,
   work: Work,
   note: Note,
 ) -> Bool {
   added = after.entries.row(number) else return false
-  seen == panels.carryover_of(before, added.grinder_id)
-    and added.grinder_id == seen.grinder_id
+  seen == panels.carryover_of(before, added.grinder_id).fingerprint
+    and added.grinder_id == grinder_id
     and added.work == work
     and added.note == note
     and added.place == before.next_number()
@@ -98,14 +103,19 @@ spec fn is_logged_as_seen(
 }
 
 // A clean-down is checked as a run is, or it could wipe out a run that came after the cleaning.
-fn append(edit db: State, tx: Tx, seen: Seen<Carryover>, take work: Work, note: Note) -> Int {
-  claim if succeeds {
-    seen.value == panels.carryover_of(old db, seen.value.grinder_id)
-  }
+fn append(
+  edit db: State,
+  tx: Tx,
+  grinder_id: Text,
+  seen: Seen<Text>,
+  take work: Work,
+  note: Note,
+) -> Int {
+  claim if succeeds { is_current(old db, grinder_id, seen.value) }
 
-  grinder_id = grinders.find(db, seen.value.grinder_id).id
+  _ = grinders.find(db, grinder_id)
   seen.check_unchanged(
-    panels.carryover_of(db, grinder_id),
+    panels.carryover_of(db, grinder_id).fingerprint,
     "The carryover had changed, so this wasn't saved. Look it over, and save again.",
   )
 

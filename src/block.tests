@@ -85,7 +85,7 @@ test "a run is saved once, even if the server crashes or its disk fails" with sc
     same_call = shop.ann.with_header("idempotency-key", "first-run")
     _ = simulate(() => same_call.post_call(logging))
     expect same_call.send(logging) == 1
-    expect shop.seen(shop.big).value.batches.size == 1
+    expect shop.seen(shop.big).batches.size == 1
   })
 }
 
@@ -106,7 +106,7 @@ test "a run that makes no sense is refused, with the reason" with scenarios {
       expect shop.ann.send(shop.logging(seen, run)) fails e and e.message == reason
     }
 
-    elsewhere = Seen.of(Carryover { ..seen.value, grinder_id: "unknown" })
+    elsewhere = panels.Carryover { ..seen, grinder_id: "unknown" }
     expect shop.ann.send(clean_down(elsewhere)) fails e and e.message == "There's no such grinder."
     expect anonymous().send(clean_down(seen)) fails e and e.kind is :signed_out
   })

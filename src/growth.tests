@@ -69,12 +69,15 @@ fn make(call: Call, edit db: State, edit tx: saved_state.Tx) {
   picks = Seen.of(block.picks_for(db, pie))
   match call {
     :panels => _ = panels.all(db)
-    :log_run =>
-      _ = block.log_run(edit db, edit tx, Seen.of(panels.one(db, "big").carryover), pie, picks, "")
+    :log_run => {
+      seen = Seen.of(panels.one(db, "big").carryover.fingerprint)
+      _ = block.log_run(edit db, edit tx, "big", seen, pie, picks, "")
+    }
     :list => _ = logbook.list(db, Query {})
     :sheet => _ = logbook.sheet(db, db.next_number() - 1)
     :trace => _ = tracing.trace_of(db, "1")
-    :void => voiding.void(edit db, edit tx, Seen.of(voiding.preview_of(db, 1)), "A slip")
+    :void =>
+      voiding.void(edit db, edit tx, 1, Seen.of(voiding.preview_of(db, 1).fingerprint), "A slip")
     :correct => _ = voiding.correct(
       edit db,
       edit tx,

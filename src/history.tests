@@ -68,22 +68,29 @@ test "a form is stopped just if what it showed has changed" (
 
   for machine in Machine.all {
     shown = panels.one(earlier, machine.name).carryover
-    has_changed = shown != panels.one(trial.db, machine.name).carryover
+    now = panels.one(trial.db, machine.name).carryover
+    has_changed = shown != Carryover { ..now, fingerprint: shown.fingerprint }
     run = run_for(days[0].0, "Mince")
-    (seen, picks) = (Seen.of(shown), Seen.of(block.picks_for(earlier, run)))
-    expect has_changed
-      == is_stopped(trial.db, (db, tx) => _ = block.log_run(edit db, edit tx, seen, run, picks, ""))
+    (seen, picks) = (Seen.of(shown.fingerprint), Seen.of(block.picks_for(earlier, run)))
     expect has_changed == is_stopped(
       trial.db,
-      (db, tx) => _ = block.log_clean_down(edit db, edit tx, seen, CleaningStep.all, ""),
+      (db, tx) => _ = block.log_run(edit db, edit tx, machine.name, seen, run, picks, ""),
+    )
+    expect has_changed == is_stopped(
+      trial.db,
+      (db, tx) => _ =
+        block.log_clean_down(edit db, edit tx, machine.name, seen, CleaningStep.all, ""),
     )
   }
 
   for line in trial.board.lines {
     if line.is_crossed_out or not earlier.entries.has(line.number) { continue }
     shown = voiding.preview_of(earlier, line.number)
-    expect (shown != voiding.preview_of(trial.db, line.number))
-      == is_stopped(trial.db, (db, tx) => voiding.void(edit db, edit tx, Seen.of(shown), "A slip"))
+    (seen, now) = (Seen.of(shown.fingerprint), voiding.preview_of(trial.db, line.number))
+    expect (shown != voiding.Preview { ..now, fingerprint: shown.fingerprint }) == is_stopped(
+      trial.db,
+      (db, tx) => voiding.void(edit db, edit tx, line.number, seen, "A slip"),
+    )
   }
 }
 
@@ -152,13 +159,21 @@ fn Trial.take_turn(edit self, action: Action) {
 }
 
 fn Trial.log(edit self, edit tx: Tx, machine: Machine, grind: Grind?) {
-  seen = Seen.of(panels.one(@db, machine.name).carryover)
+  seen = Seen.of(panels.one(@db, machine.name).carryover.fingerprint)
   number = match grind {
     some(it) => {
       run = run_for(it, "Mince")
-      block.log_run(edit @db, edit tx, seen, run, Seen.of(block.picks_for(@db, run)), "")
+      block.log_run(
+        edit @db,
+        edit tx,
+        machine.name,
+        seen,
+        run,
+        Seen.of(block.picks_for(@db, run)),
+        "",
+      )
     }
-    none => block.log_clean_down(edit @db, edit tx, seen, CleaningStep.all, "")
+    none => block.log_clean_down(edit @db, edit tx, machine.name, seen, CleaningStep.all, "")
   }
 
   expect number == @board.next_number()
@@ -168,17 +183,18 @@ fn Trial.log(edit self, edit tx: Tx, machine: Machine, grind: Grind?) {
 fn Trial.void(edit self, edit tx: Tx, at: Int) {
   earlier = copy @board
   line = earlier.lines[at]
-  seen = Seen.of(voiding.preview_of(@db, line.number))
+  preview = voiding.preview_of(@db, line.number)
+  seen = Seen.of(preview.fingerprint)
   if line.is_crossed_out {
-    expect voiding.void(edit @db, edit tx, seen, "A slip") fails calls.CallError(e)
+    expect voiding.void(edit @db, edit tx, line.number, seen, "A slip") fails calls.CallError(e)
       and e.message.contains("already been voided")
     return
   }
 
-  voiding.void(edit @db, edit tx, seen, "A slip")
+  voiding.void(edit @db, edit tx, line.number, seen, "A slip")
   @board.lines[at].is_crossed_out = true
   relabels = @board.relabels_since(earlier, at)
-  expect seen.value.batches.map(relabel_for).sorted_by(it => it.batch) == relabels
+  expect preview.batches.map(relabel_for).sorted_by(it => it.batch) == relabels
   @retraces += relabels.map(relabel => Noted { cause: line.number, at: tx.now, relabel })
 }
 

@@ -1,7 +1,9 @@
 // What each grinder has handled since it was last cleaned down.
+import json { Json }
 import ./carryover { Residue }
 import ./contents { Contents }
 import ./entry { Entry, Kg, Signature }
+import ./fingerprint
 import ./grinders { Grinder }
 import ./history { Numbered }
 import ./meaning { carries_to, holds }
@@ -18,9 +20,18 @@ pub fn Signed.new(db: State, signature: Signature) -> Signed {
 
 pub data Batch { key number: Int, tub_number: Int, product: Text, weight: Kg, by: Text }
 
-// A form sends this back with its entry, which is refused if any of it has changed. It lists the
-// batches so that a colleague's run always counts as a change, even one that adds nothing new.
-pub data Carryover { grinder_id: Text, cleaned: Signed?, batches: List<Batch>, contents: Contents }
+// A form sends this one's fingerprint with its entry, which is refused if any of it has changed. It
+// lists the batches so that a colleague's run always counts as a change, even one that adds nothing
+// new.
+pub data Carryover {
+  grinder_id: Text,
+  cleaned: Signed?,
+  batches: List<Batch>,
+  contents: Contents,
+  fingerprint: Text = "",  // of all the rest
+}
+
+Carryover is Json
 
 pub data Panel { grinder: Grinder, carryover: Carryover }
 
@@ -28,6 +39,7 @@ pub data Panel { grinder: Grinder, carryover: Carryover }
 // the species, lots and allergens that were in them.
 pub spec fn Carryover.is_right(self, db: State, grinder_id: Text, place: Int) -> Bool {
   @grinder_id == grinder_id
+    and @fingerprint == fingerprint.of(Carryover { ..self, fingerprint: "" })
     and (every residue: Residue {
       @contents.lists(residue) == holds(db, grinder_id, place, residue)
     })
@@ -69,7 +81,9 @@ pub fn carryover_at(db: State, grinder_id: Text, place: Int) -> Carryover {
   }
 
   residues = history.carried_to(db, grinder_id, place)
-  Carryover { grinder_id, cleaned, batches, contents: contents.describe(db, residues) }
+  var shown = Carryover { grinder_id, cleaned, batches, contents: contents.describe(db, residues) }
+  shown.fingerprint = fingerprint.of(shown)
+  shown
 }
 
 fn since_clean_down(db: State, stretch: [Numbered]) -> (Signed?, List<Batch>) {

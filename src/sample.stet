@@ -37,8 +37,9 @@ Loading is backend.Change {
 
     fit_out(edit db)
     write_log(edit db, cutter_ids, tx.now)
-    seen = Seen.of(voiding.preview_of(db, sample_data.skimped_clean_down))
-    voiding.void(edit db, edit tx, seen, "Only rinsed. The worm was never taken out.")
+    skimped = sample_data.skimped_clean_down
+    seen = Seen.of(voiding.preview_of(db, skimped).fingerprint)
+    voiding.void(edit db, edit tx, skimped, seen, "Only rinsed. The worm was never taken out.")
   }
 }
 

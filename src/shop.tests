@@ -45,13 +45,13 @@ pub fn run_of(product: Name, lot_id: Text, weight: Weight, seasoning_ids: List<T
   Run { product, meats: [Meat { lot_id, weight }], seasoning_ids }
 }
 
-// What a form that was opened now would send.
-pub fn Shop.seen(self, grinder_id: Str) -> Seen<Carryover> {
-  Seen.of(@ann.send(Server.panels.one(grinder_id)).carryover)
+// What a form that was opened now would show.
+pub fn Shop.seen(self, grinder_id: Str) -> Carryover {
+  @ann.send(Server.panels.one(grinder_id)).carryover
 }
 
-pub fn clean_down(seen: Seen<Carryover>) -> ExportCall<Int> {
-  Server.block.log_clean_down(seen, CleaningStep.all, "")
+pub fn clean_down(seen: Carryover) -> ExportCall<Int> {
+  Server.block.log_clean_down(seen.grinder_id, Seen.of(seen.fingerprint), CleaningStep.all, "")
 }
 
 // The run's lots, as they'd read if they were picked now.
@@ -63,8 +63,8 @@ pub fn picked_by(person: TestClient, run: Run) -> Seen<List<Pick>> {
   }))
 }
 
-pub fn Shop.logging(self, seen: Seen<Carryover>, run: Run) -> ExportCall<Int> {
-  Server.block.log_run(seen, run, picked_by(@ann, run), "")
+pub fn Shop.logging(self, seen: Carryover, run: Run) -> ExportCall<Int> {
+  Server.block.log_run(seen.grinder_id, Seen.of(seen.fingerprint), run, picked_by(@ann, run), "")
 }
 
 // Ann logs a run.
@@ -83,4 +83,4 @@ pub fn words_for(contents: Contents) -> Text {
 }
 
 // What a grinder's panel lists, as in "Pork P1 Gluten".
-pub fn Shop.held_by(self, grinder_id: Str) -> Text { words_for(@seen(grinder_id).value.contents) }
+pub fn Shop.held_by(self, grinder_id: Str) -> Text { words_for(@seen(grinder_id).contents) }

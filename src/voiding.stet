@@ -1,9 +1,11 @@
 // How the head butcher strikes out an entry, or replaces a run that was logged wrongly.
 import calls { Seen }
+import json { Json }
 import server/backend { Tx, User }
 import ./access
 import ./block { Pick }
 import ./entry { Change, Correction, Entry, Reason, Retrace, Run, Signature, Void }
+import ./fingerprint
 import ./grinders
 import ./history { Numbered }
 import ./logbook
@@ -12,8 +14,24 @@ import ./retrace { ChangedBatch }
 import ./soundness { is_sound }
 import ./state { State }
 
-// What voiding an entry would do. The page sends it back, so nobody voids on an outdated list.
-pub data Preview { number: Int, batches: List<ChangedBatch> }
+// What voiding an entry would do. The page sends back its fingerprint, so nobody voids on an
+// outdated list.
+pub data Preview {
+  number: Int,
+  batches: List<ChangedBatch>,
+  fingerprint: Text = "",  // of all the rest
+}
+
+Preview is Json
+
+// It has every batch that's affected.
+spec fn Preview.is_right(self, before: State, after: State) -> Bool {
+  @fingerprint == fingerprint.of(Preview { ..self, fingerprint: "" }) and every batch: Int {
+    if meaning.is_affected(before, after, batch) {
+      any shown in @batches { shown.number == batch }
+    }
+  }
+}
 
 export query preview(user: User, db: State, number: Int) -> Preview {
   access.permit(user.role, :void)
@@ -21,7 +39,13 @@ export query preview(user: User, db: State, number: Int) -> Preview {
 }
 
 pub fn preview_of(db: State, number: Int) -> Preview {
-  Preview { number, batches: changes_if_voided(db, number).map(it => retrace.describe(db, it)) }
+  describe(db, number, changes_if_voided(db, number))
+}
+
+fn describe(db: State, number: Int, changes: [Change]) -> Preview {
+  var shown = Preview { number, batches: changes.map(it => retrace.describe(db, it)) }
+  shown.fingerprint = fingerprint.of(shown)
+  shown
 }
 
 fn changes_if_voided(db: State, number: Int) -> List<Change> {
@@ -33,23 +57,20 @@ fn changes_if_voided(db: State, number: Int) -> List<Change> {
   retrace.changes_at(db, without_it, entry.place, entry.grinder_id, entry.grinder_id)
 }
 
-export mutation void(edit db: State, edit tx: Tx, seen: Seen<Preview>, reason: Reason) {
-  claim if succeeds { db.entries.row(seen.value.number)?.void?.reason == reason }
-  claim if succeeds {
-    db.entries.differs_only_at(old db.entries, seen.value.number)
-  }
+export mutation void(edit db: State, edit tx: Tx, number: Int, seen: Seen<Text>, reason: Reason) {
+  claim if succeeds { db.entries.row(number)?.void?.reason == reason }
+  claim if succeeds { db.entries.differs_only_at(old db.entries, number) }
 
   claim if succeeds and is_sound(old db) { is_retraced(old db, db) }
 
   // It changes no batch that the head butcher wasn't shown.
-  claim every batch: Int {
-    if succeeds and is_sound(old db) and meaning.is_affected(old db, db, batch) {
-      any shown in seen.value.batches { shown.number == batch }
+  claim if succeeds and is_sound(old db) {
+    any shown: Preview {
+      shown.fingerprint == seen.value and shown.number == number and shown.is_right(old db, db)
     }
   }
 
   access.permit(tx.role, :void)
-  number = seen.value.number
   entry = logbook.find(db, number)
   if entry.void is not none { fail calls.invalid("No. {number} has already been voided.") }
 
@@ -60,7 +81,7 @@ export mutation void(edit db: State, edit tx: Tx, seen: Seen<Preview>, reason: R
 
   // A refusal undoes the void, so what's recorded is always what the head butcher saw.
   seen.check_unchanged(
-    Preview { number, batches: changes.map(it => retrace.describe(db, it)) },
+    describe(db, number, changes).fingerprint,
     "This now affects other batches. Look them over, and void it again.",
   )
 

@@ -7,7 +7,8 @@ import ./seasonings
 import ./shop { picked_by, run_of, Shop, words_for }
 
 pub fn void_call(shop: Shop, number: Int) -> calls.ExportCall<()> {
-  Server.voiding.void(Seen.of(shop.ruth.send(Server.voiding.preview(number))), "A slip")
+  preview = shop.ruth.send(Server.voiding.preview(number))
+  Server.voiding.void(number, Seen.of(preview.fingerprint), "A slip")
 }
 
 test "voiding a clean-down carries on what it had ended" with scenarios, test_tabs {
@@ -40,7 +41,7 @@ test "a voided run stays legible, and carries nothing" with scenarios, test_tabs
     shop = a_mornings_work()
     shop.ruth.send(void_call(shop, 5))
     expect shop.held_by(shop.big) == "Beef B1"
-    expect shop.seen(shop.big).value.batches.map(it => it.number) == [6]
+    expect shop.seen(shop.big).batches.map(it => it.number) == [6]
 
     tab = shop.ann.open_tab("/log")
     expect tab.texts(css(".voided .what")) == ["Burger"]

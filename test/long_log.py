@@ -65,19 +65,24 @@ def carryover(grinder):
     return call("panels/one", id=grinder)["carryover"]
 
 
+def sent_back(seen):
+    return {"grinder_id": seen["grinder_id"], "seen": seen["fingerprint"]}
+
+
 def clean_down(seen):
     steps = ["strip", "wash", "sanitise", "inspect"]
-    return call("block/log_clean_down", seen=seen, done=steps, note="")
+    return call("block/log_clean_down", **sent_back(seen), done=steps, note="")
 
 
 def void(preview):
-    call("voiding/void", seen=preview, reason="A slip")
+    call("voiding/void", number=preview["number"], seen=preview["fingerprint"], reason="A slip")
 
 
 def grind(grinder, *lots, weight=2.5, product="Mince"):
     meats = [{"lot_id": lot, "weight": weight} for lot in lots]
     run = {"product": product, "meats": meats, "seasoning_ids": []}
-    return call("block/log_run", seen=carryover(grinder), run=run, picks=picks(*lots), note="")
+    seen = sent_back(carryover(grinder))
+    return call("block/log_run", **seen, run=run, picks=picks(*lots), note="")
 
 
 def picks(*lots):

@@ -31,7 +31,7 @@ view CleanDownScreen(id: Text) at "/grinders/{id}/clean-down" in Shell {
 
   fn save(list: Checklist) -> Int {
     // allow(unchecked-edit): Only the person changes `seen`, by pressing the button in SignOff.
-    await Server.block.log_clean_down(Seen.of(list.seen), list.done, list.note)
+    await Server.block.log_clean_down(id, Seen.of(list.seen.fingerprint), list.done, list.note)
   }
 
   <Heading section="Procedure 1B" title="Clean down {@name}"/>

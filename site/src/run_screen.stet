@@ -40,7 +40,7 @@ view RunScreen(id: Text) at "/grinders/{id}/run" in Shell {
     picks = edited_lots.to_send(slip.run, slip.picks)
 
     // allow(unchecked-edit): Once the cutter has begun, only their press in SignOff changes `seen`.
-    await Server.block.log_run(Seen.of(slip.seen), slip.run, picks, slip.note)
+    await Server.block.log_run(id, Seen.of(slip.seen.fingerprint), slip.run, picks, slip.note)
   }
 
   <Heading section="Procedure 1A" title="Log a run on {@shown.grinder.details.name}"/>

@@ -5,7 +5,8 @@ import ./panel { SinceCleanDown }
 import ./tags { ContentsKey, ContentsTags, kilos }
 
 // `seen` is the carryover that the form began with, or that the person has since acknowledged.
-// The form sends that, so the server refuses it if a change hasn't reached this page yet.
+// The form sends its fingerprint, so the server refuses it if a change hasn't reached this page
+// yet.
 pub view SignOff(
   seen: Carryover,
   current: Carryover,

@@ -20,11 +20,11 @@ pub view VoidDialog(line: Line, on.close) {
 }
 
 view VoidForm(line: Line, preview: Preview, on.close) {
-  live decision = calls.deciding_on(preview)
+  live decision = calls.deciding_on(preview.fingerprint)
 
   <form
     on.submit={
-      await Server.voiding.void(@decision.seen, form)
+      await Server.voiding.void(line.number, @decision.seen, form)
       on.close()
     }
   >
