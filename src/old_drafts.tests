@@ -1,0 +1,42 @@
+// These drafts were copied from a browser that ran the version before fingerprints and picks. Each
+// was begun on a grinder with nothing logged.
+import test_tabs { BrowserTab, css }
+import server/scenarios
+import ./main { play }
+import ./shop { open_shop, run_of, Shop }
+
+const mince: Str = embed "old_drafts/run.json"
+const all_ticked: Str = embed "old_drafts/clean_down.json"
+
+fn come_back_to(shop: Shop, form: Str, draft: Str) -> BrowserTab {
+  shop.grind(shop.big, run_of("Sausage", shop.pork, 10))
+  tab = shop.bo.open_tab("/")
+  stored = draft.replace("GRINDER_ID", shop.big).replace("LOT_ID", shop.beef)
+  tab.store(:unsent, "stet-draft/old", stored)
+  tab.visit("/grinders/{shop.big}/{form}")
+  tab.click("Continue here")
+  expect tab.is_visible("Ann logged No. 1, Sausage, 10.00 kg.")
+  tab.click("I've seen the change")
+  tab
+}
+
+test "an older version's run comes back, and asks about its lot" with scenarios, test_tabs {
+  play(() => {
+    shop = open_shop()
+    tab = come_back_to(shop, "run", mince)
+    expect tab.is_disabled("Save run")
+    expect tab.texts(css(".edited-lot dd")) == ["Beef, trim · B1 · Hill Farm"]
+    tab.click("Accept the new details of B1")
+    tab.click("Save run")
+    expect shop.seen(shop.big).batches[1].weight == 5
+      and shop.held_by(shop.big) == "Beef Pork P1 B1"
+  })
+}
+
+test "an older version's clean-down comes back with its ticks" with scenarios, test_tabs {
+  play(() => {
+    shop = open_shop()
+    come_back_to(shop, "clean-down", all_ticked).click("Save clean-down")
+    expect shop.held_by(shop.big) == ""
+  })
+}
