@@ -134,11 +134,16 @@ def check_the_widest_runs():
     grinder = call("grinders/add", details={"name": "Mixer", "model": "mixer"})
     for run in range(WIDE_RUNS):
         lots = [book_in(f"wide-{run}-{at}") for at in range(12)]
-        grind(grinder, *lots)
+        newest = grind(grinder, *lots)
         if run == 0:
             suspect = lots[0]
 
     assert call("tracing/of_lot", id=suspect)["total"]["batches"] == WIDE_RUNS
+    for page in range(WIDE_RUNS // 100):
+        query = {"filter": f"grinder_id:{grinder}", "page": page + 1, "page_size": 1000}
+        found, top = call("logbook/list", query=query), newest - 100 * page
+        assert [row["line"]["number"] for row in found["rows"]] == list(range(top, top - 100, -1))
+        assert found["total"] == WIDE_RUNS
 
 
 def check_a_void_between_long_stretches(has_late_run):
