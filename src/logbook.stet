@@ -140,6 +140,8 @@ export query sheet(db: State, number: Int) -> Sheet {
 
 // Gives the newest first.
 export query list(db: State, query: Query) -> ServerPage<Record> {
+  claim if succeeds { result.rows.size <= 100 }
+
   (words, grinder_ids) = (query.search_words(), query.filter_values("grinder_id"))
   var numbers = List<Int>()
   for row in db.entries.all_by(it => it.place).reversed() {

@@ -43,6 +43,27 @@ test "the log can be searched, filtered and paged" with scenarios, test_tabs {
   })
 }
 
+test "whatever size of page is asked for, paging reaches each entry, 100 at most at a time"
+    with scenarios, test_tabs {
+  set_time_limit(3m)
+  play(() => {
+    shop = open_shop()
+    for _ in 0..205 { shop.clean(shop.big) }
+    tab = shop.bo.open_tab("/")
+    for (asked, size) in [(99, 99), (100, 100), (101, 100), (1000, 100), (1_000_000, 100)] {
+      tab.visit("/log?page_size={asked}")
+      for page, numbers in List.filled_by(205, at => 205 - at).chunks(size) {
+        if page > 0 { tab.click("Next page") }
+        found = shop.bo.send(Server.logbook.list(Query { page: page + 1, page_size: asked }))
+        expect found.total == 205 and found.rows.map(it => it.line.number) == numbers
+        expect tab.texts(css(".entry .code")) == numbers.map(it => Text("No. {it}"))
+      }
+
+      expect tab.is_disabled("Next page")
+    }
+  })
+}
+
 test "a batch's record keeps its carryover after the grinder is cleaned" with scenarios, test_tabs {
   play(() => {
     tab = a_mornings_work().bo.open_tab("/log/3")
