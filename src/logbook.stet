@@ -138,6 +138,9 @@ export query sheet(db: State, number: Int) -> Sheet {
   }
 }
 
+// Each row lists all that its batch picked up, which may be thousands of lots.
+const max_page_size = 100
+
 // Gives the newest first.
 export query list(db: State, query: Query) -> ServerPage<Record> {
   claim if succeeds { result.rows.size <= 100 }
@@ -149,7 +152,7 @@ export query list(db: State, query: Query) -> ServerPage<Record> {
     if words.is_empty() or has_words(db, row.key(), row.value(), words) { numbers.push(row.key()) }
   }
 
-  page = query.page_of(numbers)
+  page = Query { ..query, page_size: min(query.page_size, max_page_size) }.page_of(numbers)
   ServerPage {
     rows: page.rows.map(number => record_of(db, number)),
     total: page.total,

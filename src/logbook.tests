@@ -61,6 +61,9 @@ test "whatever size of page is asked for, paging reaches each entry, 100 at most
 
       expect tab.is_disabled("Next page")
     }
+
+    tab.type("Rows per page", "25")
+    expect tab.count(css(".entry")) == 25
   })
 }
 
