@@ -195,6 +195,12 @@ fn Trial.void(edit self, edit tx: Tx, at: Int) {
   @board.lines[at].is_crossed_out = true
   relabels = @board.relabels_since(earlier, at)
   expect preview.batches.map(relabel_for).sorted_by(it => it.batch) == relabels
+
+  was = earlier.uncleaned(line.machine, earlier.lines.size).residues
+  now = @board.uncleaned(line.machine, @board.lines.size)
+  expect residues_in(preview.panel.gained) == now.residues.difference(was)
+  expect residues_in(preview.panel.lost) == was.difference(now.residues)
+  expect preview.panel.is_clean == (now.batches.is_empty() and now.cleaned_at is not none)
   @retraces += relabels.map(relabel => Noted { cause: line.number, at: tx.now, relabel })
 }
 

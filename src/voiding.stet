@@ -4,33 +4,52 @@ import json { Json }
 import server/backend { Tx, User }
 import ./access
 import ./block { Pick }
+import ./carryover { Residue }
+import ./contents { Contents }
 import ./entry { Change, Correction, Entry, Reason, Retrace, Run, Signature, Void }
 import ./fingerprint
 import ./grinders
 import ./history { Numbered }
 import ./logbook
-import ./meaning { is_retraced, new_retrace }
+import ./meaning { holds, is_retraced, new_retrace }
 import ./retrace { ChangedBatch }
 import ./soundness { is_sound }
 import ./state { State }
 
 // What voiding an entry would do. The page sends back its fingerprint, so nobody voids on an
-// outdated list.
+// outdated one.
 pub data Preview {
   number: Int,
   batches: List<ChangedBatch>,
+  panel: PanelChange,
   fingerprint: Text = "",  // of all the rest
 }
 
 Preview is Json
 
-// It has every batch that's affected.
-spec fn Preview.is_right(self, before: State, after: State) -> Bool {
-  @fingerprint == fingerprint.of(Preview { ..self, fingerprint: "" }) and every batch: Int {
-    if meaning.is_affected(before, after, batch) {
-      any shown in @batches { shown.number == batch }
-    }
+// `is_clean` says whether the grinder will then show as Clean.
+pub data PanelChange { gained: Contents, lost: Contents, is_clean: Bool }
+
+spec fn PanelChange.is_right(self, before: State, after: State, grinder_id: Text) -> Bool {
+  every residue: Residue {
+    was = holds(before, grinder_id, before.next_number(), residue)
+    now = holds(after, grinder_id, after.next_number(), residue)
+    @gained.lists(residue) == (now and not was)
+      and @lost.lists(residue) == (was and not now)
+      and not (@is_clean and now)
   }
+}
+
+// It has every batch that's affected, and just what the entry's grinder gains and loses.
+spec fn Preview.is_right(self, before: State, after: State) -> Bool {
+  entry = before.entries.row(@number) else return false
+  @fingerprint == fingerprint.of(Preview { ..self, fingerprint: "" })
+    and @panel.is_right(before, after, entry.grinder_id)
+    and every batch: Int {
+      if meaning.is_affected(before, after, batch) {
+        any shown in @batches { shown.number == batch }
+      }
+    }
 }
 
 export query preview(user: User, db: State, number: Int) -> Preview {
@@ -39,22 +58,39 @@ export query preview(user: User, db: State, number: Int) -> Preview {
 }
 
 pub fn preview_of(db: State, number: Int) -> Preview {
-  describe(db, number, changes_if_voided(db, number))
-}
-
-fn describe(db: State, number: Int, changes: [Change]) -> Preview {
-  var shown = Preview { number, batches: changes.map(it => retrace.describe(db, it)) }
-  shown.fingerprint = fingerprint.of(shown)
-  shown
-}
-
-fn changes_if_voided(db: State, number: Int) -> List<Change> {
   entry = logbook.find(db, number)
   var without_it = copy db
 
   // allow(lost-edit): This is a dry run.
   without_it.entries.remove(number)
-  retrace.changes_at(db, without_it, entry.place, entry.grinder_id, entry.grinder_id)
+  changes = retrace.changes_at(db, without_it, entry.place, entry.grinder_id, entry.grinder_id)
+  describe(db, without_it, number, changes)
+}
+
+fn describe(before: State, after: State, number: Int, changes: [Change]) -> Preview {
+  var shown = Preview {
+    number,
+    batches: changes.map(it => retrace.describe(before, it)),
+    panel: panel_change(before, after, logbook.find(before, number).grinder_id),
+  }
+
+  shown.fingerprint = fingerprint.of(shown)
+  shown
+}
+
+fn panel_change(before: State, after: State, grinder_id: Text) -> PanelChange {
+  claim if is_sound(before) and is_sound(after) and after.next_number() == before.next_number() {
+    result.is_right(before, after, grinder_id)
+  }
+
+  end = before.next_number()  // A dry run's log is one entry short.
+  was = history.carried_to(before, grinder_id, end)
+  now = history.carried_to(after, grinder_id, end)
+  PanelChange {
+    gained: contents.describe(before, now.difference(was)),
+    lost: contents.describe(before, was.difference(now)),
+    is_clean: now.size == 0 and history.last_cleaned(after, grinder_id, end) > 0,
+  }
 }
 
 export mutation void(edit db: State, edit tx: Tx, number: Int, seen: Seen<Text>, reason: Reason) {
@@ -63,7 +99,7 @@ export mutation void(edit db: State, edit tx: Tx, number: Int, seen: Seen<Text>,
 
   claim if succeeds and is_sound(old db) { is_retraced(old db, db) }
 
-  // It changes no batch that the head butcher wasn't shown.
+  // It changes no batch that the head butcher wasn't shown, and the panel just as they were shown.
   claim if succeeds and is_sound(old db) {
     any shown: Preview {
       shown.fingerprint == seen.value and shown.number == number and shown.is_right(old db, db)
@@ -81,8 +117,8 @@ export mutation void(edit db: State, edit tx: Tx, number: Int, seen: Seen<Text>,
 
   // A refusal undoes the void, so what's recorded is always what the head butcher saw.
   seen.check_unchanged(
-    describe(db, number, changes).fingerprint,
-    "This now affects other batches. Look them over, and void it again.",
+    describe(before, db, number, changes).fingerprint,
+    "What this void does has changed. Look it over, and void it again.",
   )
 
   spec voided = db

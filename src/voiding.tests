@@ -1,10 +1,10 @@
 import tasks
-import test_tabs { css }
+import test_tabs { BrowserTab, css }
 import server/scenarios { kill, start }
 import ./logbook { a_mornings_work }
 import ./main { play }
 import ./seasonings
-import ./shop { picked_by, run_of, Shop, words_for }
+import ./shop { open_shop, picked_by, run_of, Shop, words_for }
 
 pub fn void_call(shop: Shop, number: Int) -> calls.ExportCall<()> {
   preview = shop.ruth.send(Server.voiding.preview(number))
@@ -97,6 +97,87 @@ test "of two voids at once, the second is told of the first" with scenarios {
     replies = tasks.map_index(2, _ => shop.ruth.post_call(call))
     expect replies.count(reply => reply.contains("No. 4 has already been voided.")) == 1
     expect shop.ruth.send(Server.logbook.sheet(4)).retraces.size == 2
+  })
+}
+
+// ## What a void does to the panel
+
+fn beef_clean_down_pork() -> Shop {
+  shop = open_shop()
+  shop.grind(shop.big, run_of("Mince", shop.beef, 5))
+  shop.clean(shop.big)
+  shop.grind(shop.big, run_of("Sausage", shop.pork, 10, [shop.rusk]))
+  shop
+}
+
+fn void_dialog(shop: Shop, number: Int) -> BrowserTab {
+  tab = shop.ruth.open_tab("/log/{number}")
+  tab.click("Void")
+  tab
+}
+
+// Returns what the dialog says is lost and gained, and whether it says Clean.
+fn effect_on_big(tab: BrowserTab) -> (Text, Text, Bool) {
+  (
+    tab.texts(css(".panel-loses .tag")).join(" "),
+    tab.texts(css(".panel-gains .tag")).join(" "),
+    tab.is_visible("Big will show as Clean"),
+  )
+}
+
+test "a void's dialog says what the panel will lose or gain" with scenarios, test_tabs {
+  play(() => {
+    shop = beef_clean_down_pork()
+    expect effect_on_big(void_dialog(shop, 3)) == ("Gluten Pork P1", "", true)
+
+    tab = void_dialog(shop, 2)
+    expect effect_on_big(tab) == ("", "Beef B1", false)
+    expect tab.is_visible("1 batch will be retraced")
+    expect tab.texts(css(".retraces li > a")) == ["No. 3 Sausage"]
+
+    expect void_dialog(shop, 1)
+      .is_visible("Big's panel will lose or gain no species, lot or allergen.")
+  })
+}
+
+test "a grinder that was never cleaned down isn't said to be Clean" with scenarios, test_tabs {
+  play(() => {
+    shop = open_shop()
+    shop.grind(shop.big, run_of("Mince", shop.beef, 5))
+    expect effect_on_big(void_dialog(shop, 1)) == ("Beef B1", "", false)
+  })
+}
+
+test "a void stops if its effect on the panel changes, though no batch is retraced"
+    with scenarios, test_tabs {
+  play(() => {
+    shop = beef_clean_down_pork()
+    (tab, outdated) = (void_dialog(shop, 3), void_call(shop, 3))
+    tab.type("Reason", "A slip")
+    expected: (Text, Text, Bool) = match each(0..3) {
+      0 => {
+        shop.ruth.send(Server.seasonings.declare(shop.rusk, [:soya]))
+        ("Gluten Soya Pork P1", "", true)
+      }
+      1 => {
+        shop.ruth.send(void_call(shop, 2))
+        ("Gluten Pork P1", "", false)
+      }
+      else => {
+        shop.grind(shop.big, run_of("Sausage", shop.pork, 10, [shop.rusk]))
+        ("", "", false)
+      }
+    }
+
+    expect shop.ruth.send(outdated) fails e and e.code == "changed_elsewhere"
+    scenarios.wait(2s)
+    tab.click("Void it")
+    expect shop.ruth.send(Server.logbook.sheet(3)).record.line.voided is none
+    expect effect_on_big(tab) == expected
+      and tab.is_visible("No batch that's been logged so far is affected.")
+
+    tab.click("Void it")
+    expect tab.has_text(css(".void-notice"), "A slip")
   })
 }
 
@@ -229,7 +310,7 @@ test "wherever a corrected batch is listed, so is its tub's number" with scenari
   })
 }
 
-fn lists_7_as_tub_5(tab: test_tabs.BrowserTab) -> Bool {
+fn lists_7_as_tub_5(tab: BrowserTab) -> Bool {
   tab.has_text(css(":has(> a[href='/log/7'])"), "tub No. 5")
 }
 

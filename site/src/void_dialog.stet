@@ -1,9 +1,10 @@
 // Where the head butcher sees what a void would change, and gives their reason.
 import calls
 import widgets/dialog
+import ../../src/grinders { Grinder }
 import ../../src/logbook { Line }
 import ../../src/retrace { ChangedBatch }
-import ../../src/voiding { Preview }
+import ../../src/voiding { PanelChange, Preview }
 import ./layout { Field, FormButtons }
 import ./tags { ContentsTags, product_and_tub }
 
@@ -42,6 +43,7 @@ view VoidForm(line: Line, preview: Preview, on.close) {
         "If it did go through, " <a href="/log/{line.number}/correct">"correct it instead"</a> "."
       </p>
     }
+    <PanelEffect grinder={line.grinder} change={preview.panel}/>
     if preview.batches.is_empty() {
       <p class="muted">"No batch that's been logged so far is affected."</p>
     } else {
@@ -53,6 +55,26 @@ view VoidForm(line: Line, preview: Preview, on.close) {
     <Field label="Reason" name="reason" required autocomplete="off"/>
     <FormButtons save="Void it" on.cancel={on.close()}/>
   </form>
+}
+
+view PanelEffect(grinder: Grinder, change: PanelChange) {
+  live name = grinder.details.name
+
+  if not tags.is_empty(change.lost) {
+    <p class="panel-loses">"{@name}'s panel will lose " <ContentsTags contents={change.lost}/></p>
+  }
+  if not tags.is_empty(change.gained) {
+    <p class="panel-gains">"{@name}'s panel will gain " <ContentsTags contents={change.gained}/></p>
+  }
+  if tags.is_empty(change.lost) and tags.is_empty(change.gained) {
+    <p class="muted">"{@name}'s panel will lose or gain no species, lot or allergen."</p>
+  }
+  if change.is_clean {
+    <div class="caution">
+      <h3>"{@name} will show as Clean"</h3>
+      if grinder.is_retired { <p>"It's retired, so it won't be among the panels."</p> }
+    </div>
+  }
 }
 
 pub view BatchChange(batch: ChangedBatch) {
