@@ -27,10 +27,13 @@ pub data Lot { details: LotDetails, is_used_up: Bool = false, is_queried: Bool =
 
 // `State.rules` keeps a new identity unique. A unique index would refuse to open an older log that
 // has two lots that read the same.
-pub data LotIndexes { identity: store.Index<(Text, Text, Text)> }
+pub data LotIndexes { identity: store.Index<(Text, Text, Text)>, code: store.Index<Text> }
 
 pub LotIndexes is store.Indexes<Text, Lot> {
-  fn add_keys(edit self, _id: Text, lot: Lot) { @identity.add(lot.details.identity()) }
+  fn add_keys(edit self, _id: Text, lot: Lot) {
+    @identity.add(lot.details.identity())
+    @code.add(spelling.key(lot.details.code))
+  }
 }
 
 // The fourteen that have to be declared in the UK and the EU.

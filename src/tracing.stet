@@ -10,6 +10,7 @@ import ./lots { Lot }
 import ./meaning { contact, holds, weight_of }
 import ./roles { Role }
 import ./soundness { is_sound }
+import ./spelling
 import ./state { State }
 import ./stock
 import ./stretches { is_cleaned_at, is_within }
@@ -21,9 +22,11 @@ pub TracedBatch is fields.Fields
 pub data Tally { batches: Int, weight: Kg }
 
 // `still_in` names the grinders that haven't been cleaned of the lot, and `voided` has the voided
-// runs that named it, which aren't counted.
+// runs that named it, which aren't counted. Nor are the batches of `namesakes`, the other lots
+// whose code reads the same.
 pub data Trace {
   lot: Lot,
+  namesakes: List<Lot>,
   batches: List<TracedBatch>,
   used: Tally,
   followed: Tally,
@@ -41,6 +44,7 @@ export query of_lot(user: User, db: State, id: Text) -> Trace {
 
   claim if succeeds { result.adds_up(db) }
   claim if succeeds and is_sound(db) { are_all_that_hold(db, id, result.still_in) }
+  claim if succeeds { are_all_namesakes(db, id, result.namesakes) }
 
   access.permit(user.role, :trace)
   trace_of(db, id)
@@ -79,12 +83,31 @@ spec fn is_holder(db: State, lot_id: Text, grinder_id: Text, name: Text) -> Bool
     and holds(db, grinder_id, db.next_number(), :lot(lot_id))
 }
 
+spec fn are_all_namesakes(db: State, lot_id: Text, namesakes: [Lot]) -> Bool {
+  code = db.lots.row(lot_id)?.details.code else return false
+  (every it in namesakes { db.lots.row(it.id)?.details == it.details }) and every id: Text {
+    (any it in namesakes { it.id == id })
+      == (id != lot_id
+        and db.lots.row(id) is some(other)
+        and spelling.key(other.details.code) == spelling.key(code))
+  }
+}
+
+fn namesakes_of(db: State, lot_id: Text) -> List<Lot> {
+  claim if succeeds { are_all_namesakes(db, lot_id, result) }
+
+  code = spelling.key(lots.saved_lot(db, lot_id).details.code)
+  ids = db.lots.all_with_key(it => it.code, code).keys().filter(id => id != lot_id)
+  ids.map(id => lots.find(db, id))
+}
+
 pub fn trace_of(db: State, id: Text) -> Trace {
   batches = batches_touched_by(db, id)
   naming_it =
     db.entries.all_with_key(it => it.lot, id).keys().map(number => logbook.line_of(db, number))
   Trace {
     lot: lots.find(db, id),
+    namesakes: namesakes_of(db, id),
     batches,
     used: tally(db, batches.filter(it => it.exposure is :used)),
     followed: tally(db, batches.filter(it => it.exposure is :followed)),

@@ -2,11 +2,12 @@ import calls { Edit }
 import csv
 import test_tabs { css }
 import server/scenarios { wait }
-import ./entry { Meat, Run }
+import ./entry { Meat, Run, Weight }
 import ./logbook { a_mornings_work }
 import ./lots { lot_of }
 import ./main { play }
 import ./shop { open_shop, run_of }
+import ./stock { LotDetails }
 import ./voiding { correction, void_call }
 
 data SheetRow { batch: Int, tub: Int, contact: Text, weight: Kg }
@@ -55,6 +56,35 @@ test "a corrected batch counts once, and gives the number on its tub" with scena
     tab.click("Download")
     rows = csv.decode<SheetRow>(tab.downloads()[0].text(), ',')
     expect rows[1] == SheetRow { batch: 8, tub: 3, contact: "Followed it", weight: 7 }
+  })
+}
+
+test "a trace names the other lots whose code reads the same, and doesn't count them"
+    with scenarios, test_tabs {
+  play(() => {
+    shop = open_shop()
+    shop.grind(shop.big, run_of("Mince", shop.pork, 10))
+    others: List<(LotDetails, Weight)> = [
+      (lot_of(each("p1", " P\u{200b}1"), :beef), 5),
+      (LotDetails { ..lot_of("P1", :pork), supplier: "Hill Farm Ltd" }, 7),
+      (lot_of("P10", :pork), 2),
+    ]
+    for (details, weight) in others {
+      shop.clean(shop.big)
+      shop.grind(shop.big, run_of("Mince", shop.ann.send(Server.lots.book_in(details)), weight))
+    }
+
+    shop.clean(shop.big)
+    tab = shop.ruth.open_tab("/lots/{shop.pork}")
+    expect tab.texts(css(".tallies dd"))[4..] == ["10.00 kg", "1 batch"]
+    expect tab.texts(css(".namesakes a"))
+      == ["Beef, trim · {others[0].0.code.trim()} · Hill Farm", "Pork, trim · P1 · Hill Farm Ltd"]
+
+    tab.click("Pork, trim · P1 · Hill Farm Ltd")
+    expect tab.texts(css(".tallies dd"))[4..] == ["7.00 kg", "1 batch"]
+    expect tab.is_visible("Pork, trim · P1 · Hill Farm")
+    tab.visit("/lots/{shop.beef}")
+    expect tab.count(css(".namesakes")) == 0
   })
 }
 

@@ -5,10 +5,11 @@ import locale
 import extra/data_table
 import ../../src/carryover { Exposure }
 import ../../src/logbook { Line }
+import ../../src/lots { Lot }
 import ../../src/tracing { Tally, Trace }
 import ./layout { Heading, Shell }
 import ./log_screen { LineCell, title_of }
-import ./tags { kilos, product_and_tub }
+import ./tags { kilos, lot_label, product_and_tub }
 
 const columns = [
   data_table.column("entry", "Batch", cell_class: "wrap", has_data: false),
@@ -51,6 +52,7 @@ view TraceScreen(id: Text) at "/lots/{id}" in Shell {
       if @found.lot.is_queried { "Lift the query" } else { "Flag as queried" }
     </button>
   </Heading>
+  if not @found.namesakes.is_empty() { <Namesakes lots={@found.namesakes}/> }
   <dl class="tallies">
     <TallyBox label="Used it" tally={@found.used}/>
     <TallyBox label="Followed it" tally={@found.followed}/>
@@ -83,6 +85,16 @@ view TraceScreen(id: Text) at "/lots/{id}" in Shell {
     }
   </data_table.Table>
   if not @found.voided.is_empty() { <VoidedRuns lines={@found.voided}/> }
+}
+
+view Namesakes(lots: [Lot]) {
+  <section class="caution namesakes">
+    <h3>"Other lots have this code"</h3>
+    <p>"They add nothing to this trace. If they're the same delivery, trace them too."</p>
+    for lot in lots {
+      <p><a href="/lots/{lot.id}">{lot_label(lot.details)}</a></p>
+    }
+  </section>
 }
 
 view TallyBox(label: Str, tally: Tally) {
