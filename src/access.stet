@@ -3,15 +3,16 @@
 import calls
 import ./roles { Role }
 
-pub table Duty  | words: Str {
-  keep_grinders | "change the grinders"
-  keep_recipes  | "change the recipes and seasonings"
-  void          | "void an entry"
-  correct       | "correct a run"
-  trace         | "trace a lot"
-  flag_lots     | "flag a lot, or lift a query"
-  edit_queried  | "edit a lot that has been queried"
-  load_sample   | "load the sample shop"
+pub table Duty    | words: Str {
+  keep_grinders   | "change the grinders"
+  keep_recipes    | "change the recipes and seasonings"
+  void            | "void an entry"
+  correct         | "correct a run"
+  trace           | "trace a lot"
+  trace_seasoning | "trace a seasoning"
+  flag_lots       | "flag a lot, or lift a query"
+  edit_queried    | "edit a lot that has been queried"
+  load_sample     | "load the sample shop"
 }
 
 // In a mutation, pass `tx.role`, which is the rank that `State.rules` goes by.

@@ -5,17 +5,18 @@ import ./stock { Allergen, Species }
 // Something that a run leaves behind. A lot goes by its id.
 pub type Residue = species(Species) | lot(Text) | allergen(Allergen)
 
-pub type Step = run(List<Residue>) | clean_down | voided
+// A panel follows what each run leaves behind, and a trace follows its ingredients.
+pub type Step<T> = run(List<T>) | clean_down | voided
 
 // How a step stands to one residue. A run that both used it and followed it has `used` it.
 pub type Exposure = used | followed | clear
 
-pub spec fn brings(step: Step, residue: Residue) -> Bool {
+pub spec fn brings<T: Key + Copy>(step: Step<T>, residue: T) -> Bool {
   step is :run(residues) and residues.has(residue)
 }
 
 // The rule itself: an earlier run brought it, and there has been no clean-down since.
-pub spec fn is_carried_to(steps: [Step], at: Int, residue: Residue) -> Bool {
+pub spec fn is_carried_to<T: Key + Copy>(steps: [Step<T>], at: Int, residue: T) -> Bool {
   any source in 0..min(at, steps.size) {
     brings(steps[source], residue)
       and every later in source..min(at, steps.size) { steps[later] is not :clean_down }
@@ -23,14 +24,14 @@ pub spec fn is_carried_to(steps: [Step], at: Int, residue: Residue) -> Bool {
 }
 
 // Returns what's in the grinder after these steps.
-pub fn left_after(steps: [Step]) -> Set<Residue> {
-  claim every residue: Residue {
+pub fn left_after<T: Key + Copy>(steps: [Step<T>]) -> Set<T> {
+  claim every residue: T {
     result.has(residue) == is_carried_to(steps, steps.size, residue)
   }
 
-  var left = Set<Residue>()
+  var left = Set<T>()
   for at, step in steps {
-    invariant every residue: Residue { left.has(residue) == is_carried_to(steps, at, residue) }
+    invariant every residue: T { left.has(residue) == is_carried_to(steps, at, residue) }
 
     match step {
       :run(residues) => for residue in residues { _ = left.add(residue) }
@@ -43,7 +44,7 @@ pub fn left_after(steps: [Step]) -> Set<Residue> {
 }
 
 // Returns how each step stands to a residue.
-pub fn follow(steps: [Step], residue: Residue) -> List<Exposure> {
+pub fn follow<T: Key + Copy>(steps: [Step<T>], residue: T) -> List<Exposure> {
   claim result.size == steps.size
   claim every at in 0..steps.size { result[at] == exposure_at(steps, at, residue) }
 
@@ -64,7 +65,7 @@ pub fn follow(steps: [Step], residue: Residue) -> List<Exposure> {
   exposures
 }
 
-pub spec fn exposure_at(steps: [Step], at: Int, residue: Residue) -> Exposure {
+pub spec fn exposure_at<T: Key + Copy>(steps: [Step<T>], at: Int, residue: T) -> Exposure {
   step = steps.get(at) else return :clear
   if brings(step, residue) { return :used }
   if step is :run(_) and is_carried_to(steps, at, residue) { :followed } else { :clear }
@@ -73,7 +74,11 @@ pub spec fn exposure_at(steps: [Step], at: Int, residue: Residue) -> Exposure {
 // ## What must never happen
 
 // Nothing drops off a grinder's panel unless the grinder is cleaned down.
-pub proof fn only_a_clean_down_removes_anything(steps: [Step], at: Size, residue: Residue) {
+pub proof fn only_a_clean_down_removes_anything<T: Key + Copy>(
+  steps: [Step<T>],
+  at: Size,
+  residue: T,
+) {
   require at < steps.size
   claim if left_after(steps[..at]).has(residue) and not left_after(steps[..at + 1]).has(residue) {
     steps[at] is :clean_down
@@ -81,7 +86,7 @@ pub proof fn only_a_clean_down_removes_anything(steps: [Step], at: Size, residue
 }
 
 // A recall never misses a batch that was ground while the panel showed the lot.
-pub proof fn a_trace_misses_no_batch(steps: [Step], at: Size, residue: Residue) {
+pub proof fn a_trace_misses_no_batch<T: Key + Copy>(steps: [Step<T>], at: Size, residue: T) {
   require at < steps.size
   claim if steps[at] is :run(_) and left_after(steps[..at]).has(residue) {
     follow(steps, residue)[at] is not :clear

@@ -48,8 +48,16 @@ pub data Chalked {
 }
 
 pub fn Chalked.is_batch(self) -> Bool { @grind is not none and not @is_crossed_out }
-pub fn Chalked.uses(self, lot: Delivery) -> Bool { @portions().any(it => it.lot == lot) }
 pub fn Chalked.weight(self) -> Kg { @portions().sum(it => Kg(it.weight)) }
+
+pub type Recalled = delivery(Delivery) | spice(Spice)
+
+pub fn Chalked.uses(self, recalled: Recalled) -> Bool {
+  match recalled {
+    :delivery(lot) => @portions().any(it => it.lot == lot)
+    :spice(spice) => @grind is some(grind) and grind.spices().has(spice)
+  }
+}
 
 fn Chalked.portions(self) -> List<Portion> { @grind?.portions() else [] }
 
@@ -114,10 +122,14 @@ pub fn Clipboard.relabels_since(self, earlier: Clipboard, amended_at: Int) -> Li
   relabels.sorted_by(it => it.batch)
 }
 
-pub fn Clipboard.recall(self, lot: Delivery) -> List<Chalked> {
+pub fn Clipboard.has_had(self, machine: Machine, at: Int, recalled: Recalled) -> Bool {
+  @uncleaned(machine, at).batches.any(it => it.uses(recalled))
+}
+
+pub fn Clipboard.recall(self, recalled: Recalled) -> List<Chalked> {
   var affected = List<Chalked>()
   for at, line in @lines {
-    if line.is_batch() and (line.uses(lot) or @picked_up(at).has(:lot(lot.name))) {
+    if line.is_batch() and (line.uses(recalled) or @has_had(line.machine, at, recalled)) {
       affected.push(line)
     }
   }

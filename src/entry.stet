@@ -22,6 +22,9 @@ pub spec fn Run.names(self, lot_id: Text) -> Bool {
   any meat in @meats { meat.lot_id == lot_id }
 }
 
+// What can be traced, by its id.
+pub type Ingredient = lot(Text) | seasoning(Text)
+
 pub type Work = run(Run) | clean_down
 
 pub data Signature { user_id: Text, at: Moment }

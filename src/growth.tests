@@ -11,14 +11,14 @@ import ./main { play }
 import ./roles { Role }
 import ./shop { clean_down, open_shop, run_of, Shop }
 import ./state { Grinder, GrinderDetails, State }
-import ./stock { Lot }
+import ./stock { Lot, Seasoning }
 import ./block
 import ./logbook
 import ./panels
 import ./tracing
 import ./voiding { correction, void_call }
 
-type Call = panels | log_run | list | sheet | trace | void | correct
+type Call = panels | log_run | list | sheet | trace | trace_seasoning | void | correct
 
 test "four times the runs since a clean-down take about four times the work" {
   call = each(Call.all)
@@ -75,7 +75,8 @@ fn make(call: Call, edit db: State, edit tx: saved_state.Tx) {
     }
     :list => _ = logbook.list(db, Query {})
     :sheet => _ = logbook.sheet(db, db.next_number() - 1)
-    :trace => _ = tracing.trace_of(db, "1")
+    :trace => _ = tracing.trace_of(db, :lot("1"))
+    :trace_seasoning => _ = tracing.trace_of(db, :seasoning("salt"))
     :void =>
       voiding.void(edit db, edit tx, 1, Seen.of(voiding.preview_of(db, 1).fingerprint), "A slip")
     :correct => _ = voiding.correct(
@@ -94,12 +95,13 @@ fn make(call: Call, edit db: State, edit tx: saved_state.Tx) {
 fn never_cleaned(runs: Int) -> State {
   var db = State {}
   db.grinders.insert("big", Grinder { details: GrinderDetails { name: "Big", model: :mixer } })
+  db.seasonings.insert("salt", Seasoning { name: "Salt", allergens: [] })
   for number in 1..=runs {
     db.lots.insert("{number}", Lot { details: lot_of("B{number}", :beef) })
     db.entries.insert(number, Entry {
       grinder_id: "big",
       place: number,
-      work: :run(run_of("Mince", "{number}", 1)),
+      work: :run(run_of("Mince", "{number}", 1, ["salt"])),
       note: "",
       signed: Signature { user_id: "ann", at: Moment.epoch() },
     })

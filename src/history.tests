@@ -5,10 +5,10 @@ import error
 import server/saved_state { Tx }
 import ./block { CleaningStep }
 import ./clipboard {
-  Chalked, Clipboard, Delivery, Grind, LateAllergen, Machine, Relabel, Spice, Uncleaned,
+  Chalked, Clipboard, Delivery, Grind, LateAllergen, Machine, Recalled, Relabel, Spice, Uncleaned,
 }
 import ./contents { Contents }
-import ./entry { Meat }
+import ./entry { Ingredient, Meat }
 import ./logbook
 import ./lots { lot_of }
 import ./panels { Carryover }
@@ -44,7 +44,8 @@ test "the log agrees with a clipboard" (days: List<(Grind, Action, Action)>) {
   }
 
   for at in 0..trial.board.lines.size { trial.compare_sheet(at) }
-  for lot in Delivery.all { trial.compare_trace(lot) }
+  for lot in Delivery.all { trial.compare_trace(:lot(lot.name), :delivery(lot)) }
+  for spice in Spice.all { trial.compare_trace(:seasoning(spice.name), :spice(spice)) }
 }
 
 test "a form is stopped just if what it showed has changed" (
@@ -282,19 +283,18 @@ fn Trial.compare_sheet(self, at: Int) {
     == expected.sorted_by(it => (it.at, it.relabel.batch))
 }
 
-fn Trial.compare_trace(self, lot: Delivery) {
-  (found, affected) = (tracing.trace_of(@db, lot.name), @board.recall(lot))
+fn Trial.compare_trace(self, ingredient: Ingredient, recalled: Recalled) {
+  (found, affected) = (tracing.trace_of(@db, ingredient), @board.recall(recalled))
   expect found.batches.map(it => (it.line.number, it.exposure.name))
-    == affected.map(it => (it.number, if it.uses(lot) { "used" } else { "followed" }))
+    == affected.map(it => (it.number, if it.uses(recalled) { "used" } else { "followed" }))
   expect found.total == tally_of(affected)
-  expect found.used == tally_of(affected.filter(it => it.uses(lot)))
-  expect found.followed == tally_of(affected.filter(it => not it.uses(lot)))
+  expect found.used == tally_of(affected.filter(it => it.uses(recalled)))
+  expect found.followed == tally_of(affected.filter(it => not it.uses(recalled)))
 
-  holding =
-    Machine.all.filter(it => @board.uncleaned(it, @board.lines.size).residues.has(:lot(lot.name)))
+  holding = Machine.all.filter(it => @board.has_had(it, @board.lines.size, recalled))
   expect found.still_in == holding.map(it => Text(it.name))
 
-  crossed_out = @board.lines.filter(it => it.is_crossed_out and it.uses(lot))
+  crossed_out = @board.lines.filter(it => it.is_crossed_out and it.uses(recalled))
   expect found.voided.map(it => it.number) == crossed_out.map(it => it.number).sorted()
 }
 

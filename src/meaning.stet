@@ -1,7 +1,7 @@
 // What the brief's words mean, in terms of the saved rows. The claims about panels, traces and
 // retraces are written in these. They use no index, and none of the code that they judge.
 import ./carryover { Exposure, Residue }
-import ./entry { Change, Entry, Kg, Meat, Retrace, Run }
+import ./entry { Change, Entry, Ingredient, Kg, Meat, Retrace, Run }
 import ./state { State }
 
 pub spec fn is_batch(entry: Entry) -> Bool { entry.work is :run(_) and entry.void is none }
@@ -63,12 +63,39 @@ pub spec fn picks_up(db: State, entry: Entry, residue: Residue) -> Bool {
     and not brings(db, entry, residue)
 }
 
-// How the entry with this number stands to a lot. Anything but a batch is clear of it.
-pub spec fn contact(db: State, number: Int, lot_id: Text) -> Exposure {
+pub spec fn is_made_with(entry: Entry, ingredient: Ingredient) -> Bool {
+  match ingredient {
+    :lot(id) => entry.names(id)
+    :seasoning(id) => entry.work is :run(run) and run.seasoning_ids.has(id)
+  }
+}
+
+// Whether the grinder held some of an ingredient just before `place`.
+pub spec fn holds_some(db: State, grinder_id: Text, place: Int, ingredient: Ingredient) -> Bool {
+  any number: Int {
+    db.entries.row(number) is some(entry)
+      and carries_to(db, entry, grinder_id, place)
+      and is_made_with(entry, ingredient)
+  }
+}
+
+pub proof fn a_lot_is_traced_wherever_a_panel_has_it(
+  db: State,
+  grinder_id: Text,
+  place: Int,
+  id: Text,
+) {
+  claim holds_some(db, grinder_id, place, :lot(id)) == holds(db, grinder_id, place, :lot(id))
+
+  prove every entry: Entry { brings(db, entry, :lot(id)) == entry.names(id) }
+}
+
+// How the entry with this number stands to an ingredient. Anything but a batch is clear of it.
+pub spec fn contact(db: State, number: Int, ingredient: Ingredient) -> Exposure {
   entry = db.entries.row(number) else return :clear
   if not is_batch(entry) { return :clear }
-  if entry.names(lot_id) { return :used }
-  if holds(db, entry.grinder_id, entry.place, :lot(lot_id)) { :followed } else { :clear }
+  if is_made_with(entry, ingredient) { return :used }
+  if holds_some(db, entry.grinder_id, entry.place, ingredient) { :followed } else { :clear }
 }
 
 pub spec fn weight_of(db: State, number: Int) -> Kg {

@@ -87,7 +87,7 @@ fn difference(held: Set<Residue>, holds: Set<Residue>) -> Difference? {
   Difference { gained: holds.difference(held), lost: held.difference(holds) }
 }
 
-fn take_step(edit held: Set<Residue>, step: Step) {
+fn take_step(edit held: Set<Residue>, step: Step<Residue>) {
   match step {
     :run(residues) => for residue in residues { _ = held.add(residue) }
     :clean_down => held = Set()

@@ -1,14 +1,15 @@
-// What the head butcher does when a supplier queries a lot.
+// What the head butcher does when a supplier queries a lot, or owns up to an allergen.
 import fields
 import server/backend { Tx, User }
 import ./access
 import ./carryover { Exposure }
-import ./entry { Kg }
+import ./entry { Ingredient, Kg }
 import ./history
 import ./logbook { Line }
 import ./lots { Lot }
-import ./meaning { contact, holds, weight_of }
+import ./meaning { contact, holds_some, is_made_with, weight_of }
 import ./roles { Role }
+import ./seasonings { Seasoning }
 import ./soundness { is_sound }
 import ./spelling
 import ./state { State }
@@ -21,12 +22,9 @@ pub TracedBatch is fields.Fields
 
 pub data Tally { batches: Int, weight: Kg }
 
-// `still_in` names the grinders that haven't been cleaned of the lot, and `voided` has the voided
-// runs that named it, which aren't counted. Nor are the batches of `namesakes`, the other lots
-// whose code reads the same.
+// `still_in` names the grinders that haven't been cleaned of the ingredient, and `voided` has the
+// voided runs that named it, which aren't counted.
 pub data Trace {
-  lot: Lot,
-  namesakes: List<Lot>,
   batches: List<TracedBatch>,
   used: Tally,
   followed: Tally,
@@ -35,29 +33,54 @@ pub data Trace {
   voided: List<Line>,
 }
 
-export query of_lot(user: User, db: State, id: Text) -> Trace {
-  claim if succeeds { user.role >= Role.head_butcher.rank() }
-  claim if succeeds and is_sound(db) { are_all_that_met(db, id, result.batches) }
-  claim if succeeds {
-    result.lot.id == id and every it in result.batches { it.line.is_right(db) }
-  }
+// `namesakes` are the other lots whose code reads the same. They add nothing to the trace.
+pub data LotTrace { lot: Lot, namesakes: List<Lot>, trace: Trace }
 
-  claim if succeeds { result.adds_up(db) }
-  claim if succeeds and is_sound(db) { are_all_that_hold(db, id, result.still_in) }
+export query of_lot(user: User, db: State, id: Text) -> LotTrace {
+  claim if succeeds { user.role >= Role.head_butcher.rank() }
+  claim if succeeds { result.lot.id == id and result.trace.is_right(db, :lot(id)) }
   claim if succeeds { are_all_namesakes(db, id, result.namesakes) }
 
   access.permit(user.role, :trace)
-  trace_of(db, id)
+  LotTrace {
+    lot: lots.find(db, id),
+    namesakes: namesakes_of(db, id),
+    trace: trace_of(db, :lot(id)),
+  }
 }
 
-// Each batch that used the lot or followed it is there, once, and nothing else is.
-spec fn are_all_that_met(db: State, lot_id: Text, batches: [TracedBatch]) -> Bool {
+pub data SeasoningTrace { seasoning: Seasoning, trace: Trace }
+
+export query of_seasoning(user: User, db: State, id: Text) -> SeasoningTrace {
+  claim if succeeds { user.role >= Role.head_butcher.rank() }
+  claim if succeeds {
+    result.seasoning.id == id and result.trace.is_right(db, :seasoning(id))
+  }
+
+  claim if succeeds {
+    db.seasonings.row(id)?.allergens == result.seasoning.allergens
+  }
+
+  access.permit(user.role, :trace_seasoning)
+  SeasoningTrace { seasoning: seasonings.find(db, id), trace: trace_of(db, :seasoning(id)) }
+}
+
+spec fn Trace.is_right(self, db: State, ingredient: Ingredient) -> Bool {
+  (every it in @batches { it.line.is_right(db) })
+    and @adds_up(db)
+    and if is_sound(db) {
+      are_all_that_met(db, ingredient, @batches) and are_all_that_hold(db, ingredient, @still_in)
+    }
+}
+
+// Each batch that used the ingredient or followed it is there, once, and nothing else is.
+spec fn are_all_that_met(db: State, ingredient: Ingredient, batches: [TracedBatch]) -> Bool {
   batches.all_distinct(it => it.line.number)
     and (every it in batches {
-      it.exposure == contact(db, it.line.number, lot_id) and it.exposure is not :clear
+      it.exposure == contact(db, it.line.number, ingredient) and it.exposure is not :clear
     })
     and every number: Int {
-      contact(db, number, lot_id) is :clear or any it in batches { it.line.number == number }
+      contact(db, number, ingredient) is :clear or any it in batches { it.line.number == number }
     }
 }
 
@@ -71,16 +94,16 @@ spec fn Tally.counts(self, db: State, batches: [TracedBatch]) -> Bool {
   @batches == batches.size and @weight == batches.sum(it => weight_of(db, it.line.number))
 }
 
-spec fn are_all_that_hold(db: State, lot_id: Text, names: [Text]) -> Bool {
+spec fn are_all_that_hold(db: State, ingredient: Ingredient, names: [Text]) -> Bool {
   every name: Text {
-    names.has(name) == any id: Text { is_holder(db, lot_id, id, name) }
+    names.has(name) == any id: Text { is_holder(db, ingredient, id, name) }
   }
 }
 
-spec fn is_holder(db: State, lot_id: Text, grinder_id: Text, name: Text) -> Bool {
+spec fn is_holder(db: State, ingredient: Ingredient, grinder_id: Text, name: Text) -> Bool {
   db.grinders.row(grinder_id) is some(grinder)
     and grinder.details.name == name
-    and holds(db, grinder_id, db.next_number(), :lot(lot_id))
+    and holds_some(db, grinder_id, db.next_number(), ingredient)
 }
 
 spec fn are_all_namesakes(db: State, lot_id: Text, namesakes: [Lot]) -> Bool {
@@ -101,30 +124,44 @@ fn namesakes_of(db: State, lot_id: Text) -> List<Lot> {
   ids.map(id => lots.find(db, id))
 }
 
-pub fn trace_of(db: State, id: Text) -> Trace {
-  batches = batches_touched_by(db, id)
-  naming_it =
-    db.entries.all_with_key(it => it.lot, id).keys().map(number => logbook.line_of(db, number))
+pub fn trace_of(db: State, ingredient: Ingredient) -> Trace {
+  claim if succeeds { result.is_right(db, ingredient) }
+
+  batches = batches_touched_by(db, ingredient)
+  voided = runs_using(db, ingredient).filter(number => db.entries.get(number)?.void is not none)
   Trace {
-    lot: lots.find(db, id),
-    namesakes: namesakes_of(db, id),
     batches,
     used: tally(db, batches.filter(it => it.exposure is :used)),
     followed: tally(db, batches.filter(it => it.exposure is :followed)),
     total: tally(db, batches),
-    still_in: grinders_holding(db, id),
-    voided: naming_it.filter(line => line.voided is not none),
+    still_in: grinders_holding(db, ingredient),
+    voided: voided.map(number => logbook.line_of(db, number)),
+  }
+}
+
+// Returns their numbers, whether they're voided or not.
+fn runs_using(db: State, ingredient: Ingredient) -> List<Int> {
+  claim every number: Int {
+    result.has(number)
+      == (db.entries.row(number) is some(entry) and is_made_with(entry, ingredient))
+  }
+
+  match ingredient {
+    :lot(id) => db.entries.all_with_key(it => it.lot, id).keys()
+    :seasoning(id) => db.entries.all().keys().filter(number => {
+      db.entries.get(number)?.work is some(:run(run)) and run.seasoning_ids.has(id)
+    })
   }
 }
 
 // Returns them in the order that they were ground.
-fn batches_touched_by(db: State, lot_id: Text) -> List<TracedBatch> {
-  claim if succeeds and is_sound(db) { are_all_that_met(db, lot_id, result) }
+fn batches_touched_by(db: State, ingredient: Ingredient) -> List<TracedBatch> {
+  claim if succeeds and is_sound(db) { are_all_that_met(db, ingredient, result) }
   claim if succeeds {
     every it in result { it.line.is_right(db) }
   }
 
-  exposures = exposures_to(db, lot_id)
+  exposures = exposures_to(db, ingredient)
   numbers = exposures.keys()
     .sorted_by(number => db.entries.get(number)?.place else panic("it was just found"))
   prove numbers.all_distinct(it => it)
@@ -142,9 +179,9 @@ fn batches_touched_by(db: State, lot_id: Text) -> List<TracedBatch> {
   batches
 }
 
-fn exposures_to(db: State, lot_id: Text) -> Map<Int, Exposure> {
+fn exposures_to(db: State, ingredient: Ingredient) -> Map<Int, Exposure> {
   claim if is_sound(db) {
-    every number: Int { result.get(number) == touch(db, number, lot_id) }
+    every number: Int { result.get(number) == touch(db, number, ingredient) }
   }
 
   var exposures = Map<Int, Exposure>()
@@ -154,53 +191,58 @@ fn exposures_to(db: State, lot_id: Text) -> Map<Int, Exposure> {
       every number: Int {
         exposures.get(number)
           == if db.entries.row(number) is some(entry) and grinder_ids[..at].has(entry.grinder_id) {
-            touch(db, number, lot_id)
+            touch(db, number, ingredient)
           } else {
             none
           }
       }
     }
 
-    add_exposures(db, grinder_id, lot_id, edit exposures)
+    add_exposures(db, grinder_id, ingredient, edit exposures)
   }
 
   exposures
 }
 
 // What the map of exposures should have for this number.
-spec fn touch(db: State, number: Int, lot_id: Text) -> Exposure? {
-  if contact(db, number, lot_id) is :clear { none } else { contact(db, number, lot_id) }
+spec fn touch(db: State, number: Int, ingredient: Ingredient) -> Exposure? {
+  if contact(db, number, ingredient) is :clear { none } else { contact(db, number, ingredient) }
 }
 
-fn add_exposures(db: State, grinder_id: Text, lot_id: Text, edit exposures: Map<Int, Exposure>) {
+fn add_exposures(
+  db: State,
+  grinder_id: Text,
+  ingredient: Ingredient,
+  edit exposures: Map<Int, Exposure>,
+) {
   claim if is_sound(db) {
     every number: Int {
       exposures.get(number)
-        == if is_touched_on(db, number, grinder_id, lot_id) {
-          touch(db, number, lot_id)
+        == if is_touched_on(db, number, grinder_id, ingredient) {
+          touch(db, number, ingredient)
         } else {
           (old exposures).get(number)
         }
     }
   }
 
-  (first, last) = reach(db, grinder_id, lot_id) else return
+  (first, last) = reach(db, grinder_id, ingredient) else return
   found = history.between(db, grinder_id, first, last)
-  steps = history.steps_of(db, found)
-  marks = carryover.follow(steps, :lot(lot_id))
+  steps = history.trace_steps_of(found)
+  marks = carryover.follow(steps, ingredient)
   prove every at in 0..found.size {
-    if is_sound(db) { marks[at] == contact(db, found[at].number, lot_id) }
+    if is_sound(db) { marks[at] == contact(db, found[at].number, ingredient) }
   } by {
-    stretches.exposure_is_contact(db, grinder_id, first, last, found, steps, at, lot_id)
+    stretches.exposure_is_contact(db, grinder_id, first, last, found, steps, at, ingredient)
   }
 
   for at, exposure in marks {
     invariant if is_sound(db) {
       every number: Int {
         exposures.get(number)
-          == if touch(db, number, lot_id) is not none
+          == if touch(db, number, ingredient) is not none
               and any i in 0..at { found[i].number == number } {
-                touch(db, number, lot_id)
+                touch(db, number, ingredient)
               } else {
                 (old exposures).get(number)
               }
@@ -211,32 +253,34 @@ fn add_exposures(db: State, grinder_id: Text, lot_id: Text, edit exposures: Map<
   }
 }
 
-spec fn is_touched_on(db: State, number: Int, grinder_id: Text, lot_id: Text) -> Bool {
-  db.entries.row(number)?.grinder_id == grinder_id and contact(db, number, lot_id) is not :clear
+spec fn is_touched_on(db: State, number: Int, grinder_id: Text, ingredient: Ingredient) -> Bool {
+  db.entries.row(number)?.grinder_id == grinder_id and contact(db, number, ingredient) is not :clear
 }
 
-// Returns the places of the lot's first run on a grinder, and of the clean-down after its last.
-fn reach(db: State, grinder_id: Text, lot_id: Text) -> (Int, Int)? {
+// Returns the places of the ingredient's first run on a grinder, and of the clean-down after its
+// last.
+fn reach(db: State, grinder_id: Text, ingredient: Ingredient) -> (Int, Int)? {
   claim every number: Int {
-    if is_sound(db) and is_touched_on(db, number, grinder_id, lot_id) {
+    if is_sound(db) and is_touched_on(db, number, grinder_id, ingredient) {
       result is some((first, last)) and is_within(db, number, grinder_id, first, last)
     }
   }
 
-  places = places_naming(db, grinder_id, lot_id)
+  places = places_using(db, grinder_id, ingredient)
   (try places.min(), history.next_cleaned(db, grinder_id, try places.max()))
 }
 
-fn places_naming(db: State, grinder_id: Text, lot_id: Text) -> List<Int> {
+fn places_using(db: State, grinder_id: Text, ingredient: Ingredient) -> List<Int> {
   claim every number: Int {
     if db.entries.row(number) is some(entry)
         and entry.grinder_id == grinder_id
-        and entry.names(lot_id) {
+        and is_made_with(entry, ingredient) {
       result.has(entry.place)
     }
   }
 
-  runs = db.entries.all_with_key(it => it.lot, lot_id).values()
+  runs =
+    runs_using(db, ingredient).map(number => db.entries.get(number) else panic("it was just found"))
   runs.filter(run => run.grinder_id == grinder_id).map(run => run.place)
 }
 
@@ -253,21 +297,19 @@ fn weigh(db: State, number: Int) -> Kg {
   run.weight()
 }
 
-fn grinders_holding(db: State, lot_id: Text) -> List<Text> {
-  claim if is_sound(db) { are_all_that_hold(db, lot_id, result) }
+fn grinders_holding(db: State, ingredient: Ingredient) -> List<Text> {
+  claim if is_sound(db) { are_all_that_hold(db, ingredient, result) }
 
   var names = List<Text>()
   grinders = db.grinders.all().to_list()
   for at, (id, grinder) in grinders {
     invariant if is_sound(db) {
       every name: Text {
-        names.has(name) == any i in 0..at { is_holder(db, lot_id, grinders[i].0, name) }
+        names.has(name) == any i in 0..at { is_holder(db, ingredient, grinders[i].0, name) }
       }
     }
 
-    if history.carried_to(db, id, db.next_number()).has(:lot(lot_id)) {
-      names.push(grinder.details.name)
-    }
+    if history.is_still_in(db, id, ingredient) { names.push(grinder.details.name) }
   }
 
   names

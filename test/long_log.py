@@ -110,12 +110,12 @@ def check_a_year():
         clean_down(carryover(daily))
 
     assert call("logbook/list", query={"search": "clean-down"})["total"] == DAYS
-    total = call("tracing/of_lot", id=suspect)["total"]
+    total = call("tracing/of_lot", id=suspect)["trace"]["total"]
     assert total == {"batches": DAYS + 1, "weight": (DAYS + 1) * 2.5}, total
 
     void(call("voiding/preview", number=first))
     assert len(call("logbook/sheet", number=first)["retraces"]) == DAYS
-    assert call("tracing/of_lot", id=suspect)["total"]["batches"] == 0
+    assert call("tracing/of_lot", id=suspect)["trace"]["total"]["batches"] == 0
 
     voided = call("voiding/original", number=first)
     put_back = call(
@@ -127,7 +127,7 @@ def check_a_year():
         reason="It did run",
     )
     assert len(call("logbook/sheet", number=put_back)["retraces"]) == DAYS
-    assert call("tracing/of_lot", id=suspect)["total"] == total
+    assert call("tracing/of_lot", id=suspect)["trace"]["total"] == total
 
 
 def check_the_widest_runs():
@@ -138,7 +138,7 @@ def check_the_widest_runs():
         if run == 0:
             suspect = lots[0]
 
-    assert call("tracing/of_lot", id=suspect)["total"]["batches"] == WIDE_RUNS
+    assert call("tracing/of_lot", id=suspect)["trace"]["total"]["batches"] == WIDE_RUNS
     for page in range(WIDE_RUNS // 100):
         query = {"filter": f"grinder_id:{grinder}", "page": page + 1, "page_size": 1000}
         found, top = call("logbook/list", query=query), newest - 100 * page
@@ -169,7 +169,8 @@ def check_a_void_between_long_stretches(has_late_run):
         assert [lot["id"] for lot in batch["gained"]["lots"]] == lots[:STRETCH]
         assert not any(batch["lost"].values())
     batches = 2 * STRETCH + has_late_run
-    assert call("tracing/of_lot", id=lots[0])["total"] == {"batches": batches, "weight": batches * 10}
+    total = call("tracing/of_lot", id=lots[0])["trace"]["total"]
+    assert total == {"batches": batches, "weight": batches * 10}, total
 
 
 def check_the_longest_names():

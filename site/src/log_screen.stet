@@ -21,7 +21,13 @@ view LogScreen(
   })
 
   // The server may give smaller pages than were asked for, and the paging has to go by those.
-  live query = Query { search: @search, filter: @filter, page: @page, page_size: @found.query.page_size }
+  live query = Query {
+    search: @search,
+    filter: @filter,
+    page: @page,
+    page_size: @found.query.page_size,
+  }
+
   live columns =
     columns_for(@machines.map(it => FilterOption { value: it.id, label: it.details.name }))
   live table = data_table.table(

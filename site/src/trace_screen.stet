@@ -6,7 +6,7 @@ import extra/data_table
 import ../../src/carryover { Exposure }
 import ../../src/logbook { Line }
 import ../../src/lots { Lot }
-import ../../src/tracing { Tally, Trace }
+import ../../src/tracing { LotTrace, Tally }
 import ./layout { Heading, Shell }
 import ./log_screen { LineCell, title_of }
 import ./tags { kilos, lot_label, product_and_tub }
@@ -32,7 +32,7 @@ view TraceScreen(id: Text) at "/lots/{id}" in Shell {
   // The rows are all on one page, so that a printout has every batch.
   var query = data_table.Query { page_size: 1_000_000 }
   live table = data_table.table(
-    @found.batches,
+    @found.trace.batches,
     batch => "{batch.line.number}",
     columns,
     @query,
@@ -54,13 +54,13 @@ view TraceScreen(id: Text) at "/lots/{id}" in Shell {
   </Heading>
   if not @found.namesakes.is_empty() { <Namesakes lots={@found.namesakes}/> }
   <dl class="tallies">
-    <TallyBox label="Used it" tally={@found.used}/>
-    <TallyBox label="Followed it" tally={@found.followed}/>
-    <TallyBox label="Total affected" tally={@found.total}/>
+    <TallyBox label="Used it" tally={@found.trace.used}/>
+    <TallyBox label="Followed it" tally={@found.trace.followed}/>
+    <TallyBox label="Total affected" tally={@found.trace.total}/>
   </dl>
-  if not @found.still_in.is_empty() {
+  if not @found.trace.still_in.is_empty() {
     <div class="caution">
-      <h3>"Still in {locale.list(@found.still_in)}"</h3>
+      <h3>"Still in {locale.list(@found.trace.still_in)}"</h3>
       <p>"Every batch ground there joins this list, until a clean-down is logged."</p>
     </div>
   }
@@ -84,7 +84,7 @@ view TraceScreen(id: Text) at "/lots/{id}" in Shell {
       }
     }
   </data_table.Table>
-  if not @found.voided.is_empty() { <VoidedRuns lines={@found.voided}/> }
+  if not @found.trace.voided.is_empty() { <VoidedRuns lines={@found.trace.voided}/> }
 }
 
 view Namesakes(lots: [Lot]) {
@@ -119,13 +119,13 @@ view VoidedRuns(lines: [Line]) {
   </section>
 }
 
-fn spreadsheet(found: Trace) -> Text {
+fn spreadsheet(found: LotTrace) -> Text {
   var sheet = csv.Writer.for_people(',', [:words, :codes])
   sheet.write_row([
     "Supplier", "Lot", "Batch", "Tub marked", "Product", "Contact", "Grinder", "When", "Cutter",
     "Weight (kg)",
   ])
-  for batch in found.batches {
+  for batch in found.trace.batches {
     (lot, line) = (found.lot.details, batch.line)
     run = line.run else panic("only a run is traced")
     sheet.write_row([
