@@ -23,6 +23,8 @@ test "a recipe shows its seasonings' allergens, even one that's declared late"
     tab.click("Add allergen to Dijon")
     tab.click("Sulphites")
     tab.click("Declare")
+    expect tab.texts(css(".eyebrow")) == ["Trace · Seasoning · Allergens: Mustard, Sulphites"]
+    tab.click("Recipes")
     tab.click("Edit Sausage")
     tab.click("Rusk")
     tab.click("Save")
@@ -57,7 +59,7 @@ test "a cutter reads the recipes, and can't change them" with scenarios, test_ta
     ruth.send(Server.recipes.add(sausage))
 
     tab = ann.open_tab("/recipes")
-    expect tab.is_visible("Sausage") and tab.count(css("tbody button")) == 0
+    expect tab.is_visible("Sausage") and tab.count(css("tbody :is(button, a)")) == 0
     expect ann.send(Server.recipes.add(sausage)) fails e and e.kind is :forbidden
     expect ann.send(Server.seasonings.declare(rusk, [:milk])) fails e and e.kind is :forbidden
   })

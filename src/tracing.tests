@@ -6,7 +6,8 @@ import ./entry { Meat, Run, Weight }
 import ./logbook { a_mornings_work }
 import ./lots { lot_of }
 import ./main { play }
-import ./shop { open_shop, run_of }
+import ./seasonings
+import ./shop { open_shop, run_of, Shop }
 import ./stock { LotDetails }
 import ./voiding { correction, void_call }
 
@@ -154,5 +155,75 @@ test "a cutter can't take a query off a lot by editing it" with scenarios, test_
     expect tab.is_visible("Edit B1") and not tab.is_visible("Edit P1")
     expect shop.ruth.open_tab("/lots").is_visible("Edit P1")
     expect shop.ruth.send(recoding).code == "P2"
+  })
+}
+
+// ## Seasonings
+
+// Returns the id of Crumb, which has no allergens so far.
+fn work_with_crumb(shop: Shop) -> Text {
+  crumb = shop.ruth.send(Server.seasonings.add("Crumb", []))
+  shop.grind(shop.big, run_of("Sausage", shop.pork, 10, [crumb]))
+  shop.grind(shop.big, run_of("Mince", shop.beef, 5))
+  shop.grind(shop.small, run_of("Kofta", shop.lamb, 4, [shop.dijon]))
+  shop.clean(shop.big)
+  shop.grind(shop.big, run_of("Mince", shop.beef, 6))
+  shop.grind(shop.big, run_of("Sausage", shop.pork, 2.5, [crumb]))
+  crumb
+}
+
+test "declaring an allergen ends on its seasoning's trace, which follows voids and corrections"
+    with scenarios, test_tabs {
+  play(() => {
+    shop = open_shop()
+    _ = work_with_crumb(shop)
+    tab = shop.ruth.open_tab("/recipes")
+    for label in ["Add allergen to Crumb", "Soya", "Declare"] { tab.click(label) }
+    expect tab.texts(css(".heading :is(p, h1)")) == ["Trace · Seasoning · Allergens: Soya", "Crumb"]
+    expect tab.texts(css(".entry .code")) == ["No. 1", "No. 2", "No. 6"]
+    expect tab.texts(css(".contact")) == ["Used it", "Followed it", "Used it"]
+    expect tab.texts(css(".tallies dd"))
+      == ["12.50 kg", "2 batches", "5.00 kg", "1 batch", "17.50 kg", "3 batches"]
+    expect tab.is_visible("Still in Big")
+    for number in 1..=6 {
+      expect shop.ruth.send(Server.logbook.sheet(number)).retraces.is_empty()
+    }
+
+    tab.click("Download")
+    download = tab.downloads()[0].text()
+    expect download.contains("Seasoning,Allergens,Batch,")
+      and download.contains("Crumb,Soya,2,2,Mince,")
+    expect csv.decode<SheetRow>(download, ',').map(row => row.batch) == [1, 2, 6]
+
+    shop.ruth.send(void_call(shop, 4))
+    wait(2s)
+    expect tab.texts(css(".entry .code")) == ["No. 1", "No. 2", "No. 5", "No. 6"]
+    expect tab.texts(css(".tallies dd"))[2..] == ["11.00 kg", "2 batches", "23.50 kg", "4 batches"]
+
+    _ = shop.ruth.send(correction(shop, 1, shop.big, run_of("Sausage", shop.pork, 10)))
+    wait(2s)
+    expect tab.texts(css(".entry .code")) == ["No. 6"]
+    expect tab.texts(css(".kilos")) == ["2.50 kg", "0.00 kg", "2.50 kg"]
+    expect tab.texts(css(".not-counted p")) == ["No. 1 Sausage: A slip"]
+  })
+}
+
+test "the head butcher, and nobody else, traces even a retired seasoning with no allergens"
+    with scenarios, test_tabs {
+  play(() => {
+    shop = open_shop()
+    crumb = work_with_crumb(shop)
+    shop.ruth.send(Server.seasonings.set_retired(crumb, true))
+    tab = shop.ruth.open_tab("/recipes")
+    tab.click("Trace Crumb")
+    expect tab.is_visible("Trace · Seasoning · Allergens: None")
+    expect tab.texts(css(".kilos")) == ["12.50 kg", "5.00 kg", "17.50 kg"]
+    expect shop.ann.open_tab(tab.address())
+      .is_visible("Only the head butcher can trace a seasoning.")
+
+    tab.visit("/recipes/seasonings/{shop.rusk}")
+    expect tab.is_visible("No batch has used this seasoning.")
+    tab.visit("/recipes/seasonings/{shop.pork}")
+    expect tab.is_visible("There's no such seasoning.")
   })
 }

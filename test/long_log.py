@@ -1,6 +1,6 @@
 #!/usr/bin/env python3
 """Puts a year of work through the built server, with one grinder that's never cleaned down, and
-checks a trace, a void and a correction at that size. It then voids a clean-down between two long
+checks traces, a void and a correction at that size. It then voids a clean-down between two long
 stretches, and logs long series of runs with the most lots and the longest names allowed. It prints
 the slowest call of each kind."""
 import http.cookiejar
@@ -78,9 +78,9 @@ def void(preview):
     call("voiding/void", number=preview["number"], seen=preview["fingerprint"], reason="A slip")
 
 
-def grind(grinder, *lots, weight=2.5, product="Mince"):
+def grind(grinder, *lots, weight=2.5, product="Mince", seasonings=()):
     meats = [{"lot_id": lot, "weight": weight} for lot in lots]
-    run = {"product": product, "meats": meats, "seasoning_ids": []}
+    run = {"product": product, "meats": meats, "seasoning_ids": seasonings}
     seen = sent_back(carryover(grinder))
     return call("block/log_run", **seen, run=run, picks=picks(*lots), note="")
 
@@ -101,17 +101,21 @@ def check_a_year():
     daily = call("grinders/add", details={"name": "Daily", "model": "bench"})
     neglected = call("grinders/add", details={"name": "Neglected", "model": "hand"})
     suspect = book_in("suspect")
+    salt = call("seasonings/add", name="Salt", allergens=[])
     first = grind(neglected, suspect)
     for day in range(DAYS):
         lot = book_in(f"day-{day}")
         grind(neglected, lot)
-        for _ in range(RUNS_A_DAY):
-            grind(daily, lot)
+        for run in range(RUNS_A_DAY):
+            grind(daily, lot, seasonings=[salt] if run == 1 else [])
         clean_down(carryover(daily))
 
     assert call("logbook/list", query={"search": "clean-down"})["total"] == DAYS
     total = call("tracing/of_lot", id=suspect)["trace"]["total"]
     assert total == {"batches": DAYS + 1, "weight": (DAYS + 1) * 2.5}, total
+    salted = call("tracing/of_seasoning", id=salt)["trace"]
+    assert salted["used"]["batches"] == DAYS, salted["used"]
+    assert salted["total"]["weight"] == DAYS * (RUNS_A_DAY - 1) * 2.5, salted["total"]
 
     void(call("voiding/preview", number=first))
     assert len(call("logbook/sheet", number=first)["retraces"]) == DAYS

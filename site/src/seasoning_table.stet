@@ -1,4 +1,5 @@
 // The seasonings and their allergens, with the head butcher's dialogs for them.
+import router
 import extra/data_table
 import widgets/dialog
 import ../../src/seasonings { Seasoning }
@@ -9,7 +10,7 @@ import ./tags { AllergenTags }
 const columns = [
   data_table.column("name", "Seasoning", cell_class: "wrap"),
   data_table.column("contains", "Allergens", cell_class: "wrap", has_data: false),
-  data_table.actions_column("Actions", width: 220),
+  data_table.actions_column("Actions", width: 290),
 ]
 
 pub view SeasoningTable(shelf: List<Seasoning>) {
@@ -61,6 +62,13 @@ view SeasoningButtons(seasoning: Seasoning, on.declare) {
       >
         {verb}
       </button>
+      <a
+        class="button small"
+        href="/recipes/seasonings/{seasoning.id}"
+        aria-label="Trace {seasoning.name}"
+      >
+        "Trace"
+      </a>
     </div>
   </HeadButcherOnly>
 }
@@ -87,12 +95,12 @@ view DeclareDialog(seasoning: Seasoning, on.close) {
       on.submit={
         // allow(unchecked-edit): This only adds allergens, so it replaces nothing.
         await Server.seasonings.declare(seasoning.id, form)
-        on.close()
+        router.push("/recipes/seasonings/{seasoning.id}")
       }
     >
       <h2>"What else is in {seasoning.name}?"</h2>
       <p>
-        "It will show in every batch that has used this seasoning or followed it. If only new stock has it, add a new seasoning instead."
+        "It will show in every batch that has used this seasoning or followed it, and you'll be shown that list. If only new stock has it, add a new seasoning instead."
       </p>
       <AllergenBoxes choices={Allergen.all.filter(it => not seasoning.allergens.has(it))}/>
       <FormButtons save="Declare" on.cancel={on.close()}/>

@@ -1,4 +1,4 @@
-// The head butcher's answer to a supplier: every batch that a lot has touched.
+// The head butcher's answer to a supplier: every batch that a lot or a seasoning has touched.
 import browser
 import csv
 import locale
@@ -6,7 +6,7 @@ import extra/data_table
 import ../../src/carryover { Exposure }
 import ../../src/logbook { Line }
 import ../../src/lots { Lot }
-import ../../src/tracing { LotTrace, Tally }
+import ../../src/tracing { Tally, Trace }
 import ./layout { Heading, Shell }
 import ./log_screen { LineCell, title_of }
 import ./tags { kilos, lot_label, product_and_tub }
@@ -25,26 +25,15 @@ table contact(exposure: Exposure) -> Str {
   :clear    => "None"
 }
 
-view TraceScreen(id: Text) at "/lots/{id}" in Shell {
+view LotTraceScreen(id: Text) at "/lots/{id}" in Shell {
   live found = await Server.tracing.of_lot(id)
   live lot = @found.lot.details
-
-  // The rows are all on one page, so that a printout has every batch.
-  var query = data_table.Query { page_size: 1_000_000 }
-  live table = data_table.table(
-    @found.trace.batches,
-    batch => "{batch.line.number}",
-    columns,
-    @query,
-    on.query: @query = value,
-  )
 
   <Heading
     section="Trace · {@lot.supplier} · {@lot.species.label}, {@lot.cut}"
     title="Lot {@lot.code}"
   >
-    <button on.click={Files.download(File([spreadsheet(@found)], "trace.csv"))}>"Download"</button>
-    <button on.click={Window.print()}>"Print"</button>
+    <CopyButtons trace={@found.trace} subject={[("Supplier", @lot.supplier), ("Lot", @lot.code)]}/>
     <button
       class.primary={not @found.lot.is_queried}
       on.click={await Server.tracing.set_queried(id, not @found.lot.is_queried)}
@@ -53,23 +42,52 @@ view TraceScreen(id: Text) at "/lots/{id}" in Shell {
     </button>
   </Heading>
   if not @found.namesakes.is_empty() { <Namesakes lots={@found.namesakes}/> }
+  <Findings found={@found.trace} empty="No batch has used this lot."/>
+}
+
+view SeasoningTraceScreen(id: Text) at "/recipes/seasonings/{id}" in Shell {
+  live found = await Server.tracing.of_seasoning(id)
+  live name = @found.seasoning.name
+  live labels = @found.seasoning.allergens.map(it => Text(it.label))
+  live allergens: Text = if @labels.is_empty() { "None" } else { @labels.join(", ") }
+
+  <Heading section="Trace · Seasoning · Allergens: {@allergens}" title={@name}>
+    <CopyButtons trace={@found.trace} subject={[("Seasoning", @name), ("Allergens", @allergens)]}/>
+  </Heading>
+  <Findings found={@found.trace} empty="No batch has used this seasoning."/>
+}
+
+// `subject` has the heading and the value of each column that says what was traced.
+view CopyButtons(trace: Trace, subject: List<(Text, Text)>) {
+  <button on.click={Files.download(File([spreadsheet(trace, subject)], "trace.csv"))}>
+    "Download"
+  </button>
+  <button on.click={Window.print()}>"Print"</button>
+}
+
+view Findings(found: Trace, empty: Str) {
+  // The rows are all on one page, so that a printout has every batch.
+  var query = data_table.Query { page_size: 1_000_000 }
+  live table = data_table.table(
+    found.batches,
+    batch => "{batch.line.number}",
+    columns,
+    @query,
+    on.query: @query = value,
+  )
+
   <dl class="tallies">
-    <TallyBox label="Used it" tally={@found.trace.used}/>
-    <TallyBox label="Followed it" tally={@found.trace.followed}/>
-    <TallyBox label="Total affected" tally={@found.trace.total}/>
+    <TallyBox label="Used it" tally={found.used}/>
+    <TallyBox label="Followed it" tally={found.followed}/>
+    <TallyBox label="Total affected" tally={found.total}/>
   </dl>
-  if not @found.trace.still_in.is_empty() {
+  if not found.still_in.is_empty() {
     <div class="caution">
-      <h3>"Still in {locale.list(@found.trace.still_in)}"</h3>
+      <h3>"Still in {locale.list(found.still_in)}"</h3>
       <p>"Every batch ground there joins this list, until a clean-down is logged."</p>
     </div>
   }
-  <data_table.Table
-    class="ruled"
-    table={@table}
-    label="Affected batches"
-    empty="No batch has used this lot."
-  >
+  <data_table.Table class="ruled" table={@table} label="Affected batches" empty={empty}>
     view cell(batch, field) {
       if field == "exposure" {
         <span
@@ -84,7 +102,7 @@ view TraceScreen(id: Text) at "/lots/{id}" in Shell {
       }
     }
   </data_table.Table>
-  if not @found.trace.voided.is_empty() { <VoidedRuns lines={@found.trace.voided}/> }
+  if not found.voided.is_empty() { <VoidedRuns lines={found.voided}/> }
 }
 
 view Namesakes(lots: [Lot]) {
@@ -119,27 +137,27 @@ view VoidedRuns(lines: [Line]) {
   </section>
 }
 
-fn spreadsheet(found: LotTrace) -> Text {
+fn spreadsheet(found: Trace, subject: [(Text, Text)]) -> Text {
   var sheet = csv.Writer.for_people(',', [:words, :codes])
-  sheet.write_row([
-    "Supplier", "Lot", "Batch", "Tub marked", "Product", "Contact", "Grinder", "When", "Cutter",
-    "Weight (kg)",
-  ])
-  for batch in found.trace.batches {
-    (lot, line) = (found.lot.details, batch.line)
+  sheet.write_row(
+    subject.map(it => it.0)
+      + ["Batch", "Tub marked", "Product", "Contact", "Grinder", "When", "Cutter", "Weight (kg)"]
+  )
+  for batch in found.batches {
+    line = batch.line
     run = line.run else panic("only a run is traced")
-    sheet.write_row([
-      lot.supplier,
-      lot.code,
-      "{line.number}",
-      "{line.tub_number}",
-      run.product,
-      contact(batch.exposure),
-      line.grinder.details.name,
-      locale.date_time(line.signed.at),
-      line.signed.by,
-      "{run.weight}",
-    ])
+    sheet.write_row(
+      subject.map(it => it.1) + [
+        "{line.number}",
+        "{line.tub_number}",
+        run.product,
+        contact(batch.exposure),
+        line.grinder.details.name,
+        locale.date_time(line.signed.at),
+        line.signed.by,
+        "{run.weight}",
+      ]
+    )
   }
 
   "\u{feff}{sheet.take_text()}"  // Excel needs the byte-order mark.
