@@ -23,6 +23,10 @@ pub fn saved_lot(db: State, id: Str) -> stock.Lot {
 }
 
 pub fn find(db: State, id: Str) -> Lot {
+  claim if succeeds {
+    result.id == id and db.lots.row(id)?.details == result.details
+  }
+
   stock.Lot { details, is_used_up, is_queried } = saved_lot(db, id)
   Lot { id, details, is_used_up, is_queried, is_logged: db.is_lot_logged(id) }
 }

@@ -121,7 +121,19 @@ fn namesakes_of(db: State, lot_id: Text) -> List<Lot> {
 
   code = spelling.key(lots.saved_lot(db, lot_id).details.code)
   ids = db.lots.all_with_key(it => it.code, code).keys().filter(id => id != lot_id)
-  ids.map(id => lots.find(db, id))
+  prove every id: Text {
+    ids.has(id)
+      == (id != lot_id
+        and db.lots.row(id) is some(other)
+        and spelling.key(other.details.code) == code)
+  }
+
+  found = ids.map(id => lots.find(db, id))
+  prove every at in 0..found.size {
+    found[at].id == ids[at] and db.lots.row(ids[at])?.details == found[at].details
+  }
+
+  found
 }
 
 pub fn trace_of(db: State, ingredient: Ingredient) -> Trace {

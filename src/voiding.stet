@@ -110,20 +110,28 @@ export mutation void(edit db: State, edit tx: Tx, number: Int, seen: Seen<Text>,
   entry = logbook.find(db, number)
   if entry.void is not none { fail calls.invalid("No. {number} has already been voided.") }
 
+  spec grinder_id = entry.grinder_id
   before = copy db
   signed = Signature { user_id: tx.user_id, at: tx.now }
   db.entries.put(number, Entry { ..entry, void: Void { signed, reason } })
   changes = retrace.changes_at(before, db, entry.place, entry.grinder_id, entry.grinder_id)
 
   // A refusal undoes the void, so what's recorded is always what the head butcher saw.
+  due = describe(before, db, number, changes)
   seen.check_unchanged(
-    describe(before, db, number, changes).fingerprint,
+    due.fingerprint,
     "What this void does has changed. Look it over, and void it again.",
   )
 
   spec voided = db
   record(edit db, edit tx, number, changes)
   proof if is_sound(before) { retrace.recording_retraces(before, voided, db, changes) }
+  prove every residue: Residue {
+    holds(voided, grinder_id, db.next_number(), residue)
+      == holds(db, grinder_id, db.next_number(), residue)
+  }
+
+  prove if is_sound(before) { due.is_right(before, db) }
 }
 
 fn record(edit db: State, edit tx: Tx, cause: Int, changes: [Change]) {
