@@ -1,6 +1,6 @@
 # Grinder Log
 
-A shared log of everything that goes through a butcher's grinders, drawn as a workshop manual. Cutters log runs and clean-downs at the block, and everyone sees a live panel of the species, lots and allergens in each machine. The head butcher traces a supplier's lot through every batch that used it or followed it, and voids or corrects mistakes. NOTES.md has the rules.
+A shared log of everything that goes through a butcher's grinders, drawn as a workshop manual. Cutters log runs and clean-downs at the block, and everyone sees a live panel of the species, lots and allergens in each machine. The head butcher traces a supplier's lot, or a seasoning, through every batch that used it or followed it, and voids or corrects mistakes. NOTES.md has the rules.
 
     ADMIN_NAME="Ruth Hale" ADMIN_PASSWORD=… stet run --watch    # then open http://127.0.0.1:8081
     stet prove && stet test --scripts
@@ -26,25 +26,36 @@ A head butcher's first save into an empty shop is how the sample gets in. Its en
 
 Proved of the calls that the page makes, for any sound log. src/meaning.stet defines their words from the saved rows:
 - A panel lists just the batches that no standing clean-down of that same grinder has followed, and just their species, lots and allergens. No grinder with such a batch is left off the list, even a retired one (src/panels.stet).
-- An entry's record gives the same for the moment before it, with its batch's weight and just what that picked up (src/logbook.stet).
-- Only a head butcher gets a trace. It has each batch that used the lot or followed it before a clean-down, once, rightly marked, with its tub, grinder, product and weight, and no others. Its total and its two subtotals are those batches' counts and weights, and it names just the grinders that still hold the lot (src/tracing.stet).
-- A run or a clean-down is only saved if the carryover that was sent with it is what its grinder's panel has at that moment. It's then saved as it was given, on that grinder, and nothing else in the shop's tables changes. One that's up to date and valid isn't refused by the mutation itself (src/block.stet).
-- A void strikes out the entry that was named, and changes no batch that wasn't in the list that the head butcher saw. A correction saves the run and the grinder that were given, in the old run's place, and changes no other entry (src/voiding.stet).
+- An entry's record gives the same for the moment before it, with its batch's weight and just what that picked up. A page of the log has at most 100 rows (src/logbook.stet).
+- Only a head butcher gets a trace, of a lot or of a seasoning. It has each batch that used that or followed it before a clean-down of the same grinder, once, rightly marked, with its tub, grinder, product and weight, and no others. Its total and its two subtotals are those batches' counts and weights, and it names just the grinders that still hold it. A seasoning's gives its allergens, and a lot's names just the other lots whose code reads the same (src/tracing.stet).
+- A run or a clean-down is only saved if the fingerprint that was sent with it is that of all that its grinder's panel has at that moment. It's then saved as it was given, on that grinder, and nothing else in the shop's tables changes. One that's up to date and valid isn't refused by the mutation itself (src/block.stet).
+- A run or a correction is only saved if each of its lots has the supplier, code, species and cut that were sent with it.
+- A void strikes out the entry that was named. It's only saved with the fingerprint of a preview that lists every batch that it changes, and just what the panel gains and loses, and that doesn't say Clean if anything is left.
+- A correction saves the run and the grinder that were given, in the old run's place, and changes no other entry (src/voiding.stet).
 
 Where the proofs stop:
 - They take the word of Stet's store and sign-in, say nothing of a call that panics, and end at the server's reply.
-- The stored rules can't see a request. So a new mutation that adds entries would need its own claim that the carryover was seen.
+- A form sends back a fingerprint of the carryover or the preview that it showed, which is the SHA-256 of its JSON. That two which differ have different fingerprints is taken on trust, and tested on random logs.
+- The stored rules can't see a request. So a new mutation that adds entries would need its own claims that the carryover and the lots were seen.
 
 Checked as the server runs, and not proved:
 - On every save: that a run's lots and seasonings exist, that no lot is booked in twice, that nobody's name changes, and that no batch is retraced twice in that save.
 - When a new release starts: that the rows which were saved before it are sound.
 
 Only tested:
-- The order of a panel's or a trace's batches, the weights and the last clean-down on a panel, a trace's voided runs, a void's preview, and showing saved retraces. src/history.tests compares those, and what's proved above about panels, traces and retraces, with a plain model on random logs. They have mixed batches, three species, allergens that are declared late, voids, corrections and a clock that jumps.
-- The names and codes that are shown beside ids, the tub numbers on panels and retraces, and the log's list and search.
-- Which names read the same, and that a call's work grows no faster than the runs since a clean-down, going by what it allocates.
+- The order of a panel's or a trace's batches, the weights and the last clean-down on a panel, a trace's voided runs, the preview that a void's dialog is sent, including just when it says Clean, and showing saved retraces. src/history.tests compares those, and what's proved above about panels, traces and retraces, with a plain model on random logs. They have mixed batches, three species, allergens that are declared late, voids, corrections and a clock that jumps.
+- The names and codes that are shown beside ids, the tub numbers on panels and retraces, and the log's list, search and paging.
+- Which names read the same, that no save's request grows with the log, and that a call's work grows no faster than the runs since a clean-down, going by what it allocates.
 - That a good void, correction or trace is accepted, that visitors see nothing, and that only a head butcher can tell who has been invited.
-- The page, including that it stops a cutter to show them a changed carryover, even after a reload, and sends the lots and seasonings that were entered. Scenes cover people acting at once, lost replies and crashes.
+- The page, including that it stops a cutter to show them a changed carryover or an edited lot, even after a reload, and sends the lots and seasonings that were entered, with each lot as it read when it was picked. Scenes cover people acting at once, lost replies and crashes.
+
+## Limits
+These only matter on a grinder that goes a very long time with no logged clean-down.
+- A request may use 256 MiB of the server's memory. That lets one reply list lots about 750,000 times over with short names, or 170,000 with the longest. Past that it gives an error about memory, and nothing is saved.
+  - A void's dialog lists each lot that each batch gains or loses, and so does the entry's page afterward. With 12 new lots a run, the limit is about 250 runs on each side of a clean-down, or 120 with the longest names. In those trials, every void whose dialog could be fetched was accepted.
+  - A page of the log lists each lot that each row picked up, so ask for fewer rows. After 400 such runs, 100 rows fit with short names, though a browser takes about half a minute to draw them. With the longest names 25 rows fit, and 100 don't.
+  - A panel lists each lot once, and runs and clean-downs need no more than their panel does.
+- A browser keeps about 5 MB of half-filled forms, which is a panel of a few thousand lots. Past that a form still saves, but the browser asks before a reload, and the form then starts empty.
 
 ## Finding your way
 Start at src/entry.stet, src/meaning.stet and src/carryover.stet. src/state.stet has the tables, src/access.stet the head butcher's duties, and src/routes.stet lists the files that the page calls. The page starts in site/src/app.stet.

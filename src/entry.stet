@@ -22,7 +22,7 @@ pub spec fn Run.names(self, lot_id: Text) -> Bool {
   any meat in @meats { meat.lot_id == lot_id }
 }
 
-// What can be traced, by its id.
+// What can be traced, by its id. A seasoning isn't a Residue, since panels list only its allergens.
 pub type Ingredient = lot(Text) | seasoning(Text)
 
 pub type Work = run(Run) | clean_down
