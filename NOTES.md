@@ -13,26 +13,40 @@ None.
 2. Nobody saves a run, a clean-down or a void against a carryover, a lot or an effect that differs from what they were shown, however long the log is.
 3. Only the head butcher voids an entry, and they have to say why.
 4. No entry is ever removed or rewritten. A voided one stays legible, and a void is never undone.
-5. A voided entry counts for nothing, and every batch whose carryover that changes is retraced in the same save. So is every batch that a correction changes. Nothing else adds a retrace, and none is ever changed.
-6. A trace of a lot or a seasoning has every batch that used it or followed it before a clean-down of that same grinder, each once, and no others. Its total is the weight of those batches.
+5. A voided entry counts for nothing, and every batch, on any grinder, whose made-with or pick-up that changes is retraced in the same save. So is every batch that a correction changes. Nothing else adds a retrace, and none is ever changed.
+6. A trace of a lot or a seasoning has every batch that's made with it or picked it up, each once, and no others. Its total is what's left of those batches, so each kilo counts once.
 7. Every entry and every void is signed with who saved it and when. The sample log is the one exception, and only goes into an empty shop.
 8. Nothing is washed out by editing: a lot's details are fixed once it's in the log, and an allergen is never taken off a seasoning.
+9. Whatever is in a tub is in every batch made from it, and in that grinder until its clean-down. No clean-down cleans a tub. Panels, traces and retraces miss none of it, and add nothing.
+10. Standing runs never take more from a tub than it weighs, or take from a voided or later one, whatever is voided, corrected or saved at once.
+11. Nobody saves a run or a correction with a tub whose contents differ from what they were shown.
 
 ## Other rules
 - Entries are numbered across the shop, and a run's number is its batch number. Their order is the order of saving, and not the clock's.
 - A forgotten run is logged as happening now, since nothing can be backdated.
-- A run has 1 to 12 different lots, each from 0.01 to 500 kg. Its weight is the meat's, and leaves out seasonings.
+- A run has 1 to 12 rows, each a different lot or earlier batch's tub, from 0.01 to 500 kg. Tubs alone will do. Its weight is the meat's, and leaves out seasonings.
+- A tub goes by the number that its batch was first logged under. A correction's number names the same tub.
+- What's left of a tub is its batch's weight, less what standing runs took from it. Taking more is refused, saying what's left. So is a tub that's voided, or isn't a batch.
+- A form offers the 20 newest tubs with meat left, and takes any other by its number. Picking one shows what's in it, and fills in what's left.
 - Any run on the same grinder stops a form that a colleague has begun, even if it adds nothing new. So does any other change to the panel's contents. Work on another grinder doesn't.
 - A run or a correction is stopped if a chosen lot's supplier, code, species or cut has changed since it was picked. The form shows the old and new details, until they're accepted or another lot is picked. Editing another lot doesn't stop it.
-- A half-filled run, clean-down or correction is kept on the device until it's saved or cancelled, along with the carryover and the lots as its cutter had seen them.
+- It's stopped in the same way if a chosen tub's species, lots or allergens, made with or picked up, have changed. A change to its weight, to what's left or to a lot's flag doesn't stop it.
+- On a screen of 1280 by 800, the run form keeps Save run, the stop notices and the caution in sight.
+- A half-filled run, clean-down or correction is kept on the device until it's saved or cancelled, along with the carryover, the lots and the tubs as its cutter had seen them.
 - No run, clean-down or void is refused for the size of what its form showed.
 - A clean-down needs all four steps ticked. It can be voided, but not corrected.
-- A batch "picks up" what was in the grinder and isn't among its own ingredients. A retrace lists the batches for which that has changed. A corrected batch is among them if moving it to another grinder has changed that.
+- A batch is "made with" its own lots and seasonings, and all that its tubs were made with, to any depth. It "picks up" what the grinder held and what its tubs had picked up, less what it's made with.
+- A retrace gives the species, lots and allergens that a batch has gained and lost, for its made-with and its pick-up apart. So a seasoning with no allergens causes none. A corrected batch itself is only retraced if moving it to another grinder has changed its pick-up.
+- The log's search finds a batch by any lot that it's made with, even through a tub.
+- An entry's page gives what's left, and links to the tubs in it and the standing runs made from it, with weights.
 - A correction may move a run to another grinder, or put back one that was voided. It gets a new number. Every list shows the first one too, as the number on the tub, and the log's search finds it by either.
-- A voided run carries nothing. Meat that did go through needs a correction.
-- A void's dialog lists the batches to be retraced, and the species, lots and allergens that the grinder's panel will lose or gain. It says so if the grinder will then show as Clean. The void is refused if any of that has changed since the head butcher saw it.
+- A correction may only use standing tubs that were ground before its own place, and what the replaced run took is given back first. It can't weigh less than standing runs took from it, and they follow it.
+- A voided run carries nothing, and gives back what it took from tubs. Meat that did go through needs a correction.
+- A batch can't be voided while a standing run has some of it. The refusal names those runs.
+- A voided run's page still names its tubs, but shows nothing as coming from one that has been voided too.
+- A void's dialog lists the batches to be retraced, and the species, lots and allergens that its grinder's panel, and any other that changes, will lose or gain. It says so if its grinder will then show as Clean. The void is refused if any of that has changed since the head butcher saw it.
 - A page of the log has at most 100 rows.
-- A trace counts each batch's whole weight. A batch that both used a lot or a seasoning and followed it counts as having used it.
+- In a trace, a batch that's made with the lot or the seasoning used it, and one that picked it up followed it. Each row gives the batch's weight, what's left, and each of its own tubs that had any in it. A wholly reground batch is still listed.
 - Any seasoning can be traced, even one that's retired or has no allergens. Declaring an allergen ends on that trace, and saves no retrace.
 - A lot's trace names every other lot whose code reads the same, on screen and in print. Their batches add nothing to it.
 - A queried lot is flagged wherever it appears, and isn't refused.
