@@ -40,3 +40,29 @@ test "an older version's clean-down comes back with its ticks" with scenarios, t
     expect shop.held_by(shop.big) == ""
   })
 }
+
+// ## From the version before tubs
+// Each was begun just after Ann had logged No. 1.
+
+table Form   | path: Str                  | save: Str         | held: Str {
+  run        | "/grinders/GRINDER_ID/run" | "Save run"        | "Beef Pork P1 B1"
+  correction | "/log/1/correct"           | "Save correction" | "Beef B1"
+}
+
+const run_with_picks: Str = embed "old_drafts/run_with_picks.json"
+const correction: Str = embed "old_drafts/correction.json"
+
+test "a form from before tubs comes back, and saves with no stop" with scenarios, test_tabs {
+  form = each(Form.all)
+  play(() => {
+    shop = open_shop()
+    shop.grind(shop.big, run_of("Sausage", shop.pork, 10))
+    draft = if form is :run { run_with_picks } else { correction }
+    stored = draft.replace("GRINDER_ID", shop.big).replace("LOT_ID", shop.beef)
+    tab = shop.ruth.open_tab("/")
+    tab.store(:unsent, "stet-draft/old", stored.replace("LOGGED_ID", shop.pork))
+    tab.visit(form.path.replace("GRINDER_ID", shop.big))
+    tab.click(form.save)
+    expect shop.held_by(shop.big) == form.held
+  })
+}
