@@ -2,13 +2,14 @@
 // form showed, and returns the new entry's number.
 import calls { Seen }
 import server/backend { Tx }
-import ./entry { Entry, max_meats, Note, Run, Signature, Work }
+import ./entry { Entry, max_rows, Note, Run, Signature, Work }
 import ./grinders
 import ./lots
 import ./panels
 import ./seasonings
 import ./state { State }
 import ./stock { LotDetails }
+import ./tubs
 
 pub type CleaningStep = strip | wash | sanitise | inspect
 
@@ -24,8 +25,9 @@ export mutation log_run(
   picks: Seen<List<Pick>>,
   note: Note,
 ) -> Int {
+  spec given = tubs.as_marked(old db, run)
   claim if succeeds {
-    is_logged_as_seen(old db, db, result, grinder_id, seen.value, :run(run), note)
+    is_logged_as_seen(old db, db, result, grinder_id, seen.value, :run(given), note)
   }
 
   claim if succeeds { has_the_meat_picked(db, run, picks.value) }
@@ -33,7 +35,7 @@ export mutation log_run(
     == (is_current(old db, grinder_id, seen.value)
       and has_the_meat_picked(old db, run, picks.value)
       and (old db).grinders.row(grinder_id)?.is_retired == false
-      and makes_sense(old db, run))
+      and makes_sense(old db, given))
 
   grinder = grinders.find(db, grinder_id)
   if grinder.is_retired {
@@ -42,8 +44,9 @@ export mutation log_run(
     )
   }
 
-  check_run(db, run, picks)
-  append(edit db, tx, grinder_id, seen, :run(run), note)
+  marked = tubs.as_marked(db, run)
+  check_run(db, marked, picks, db.next_number())
+  append(edit db, tx, grinder_id, seen, :run(marked), note)
 }
 
 export mutation log_clean_down(
@@ -126,11 +129,11 @@ fn append(
 }
 
 // A lot that's used up or queried is accepted, since whatever has gone through has to be logged.
-pub fn check_run(db: State, run: Run, picks: Seen<List<Pick>>) {
+pub fn check_run(db: State, run: Run, picks: Seen<List<Pick>>, place: Int) {
   claim succeeds == (makes_sense(db, run) and has_the_meat_picked(db, run, picks.value))
 
-  if not (1 <= run.meats.size <= max_meats) {
-    fail calls.invalid("A run takes from 1 to {max_meats} lots of meat.")
+  if not (1 <= run.meats.size + run.tubs.size <= max_rows) {
+    fail calls.invalid("A run takes from 1 to {max_rows} lots or tubs of meat.")
   }
 
   for at, meat in run.meats {
@@ -141,6 +144,7 @@ pub fn check_run(db: State, run: Run, picks: Seen<List<Pick>>) {
     }
   }
 
+  tubs.check_scoops(db, run.tubs, place)
   seasonings.check_ids(db, run.seasoning_ids)
   picks.check_unchanged(
     picks_for(db, run),
@@ -161,7 +165,7 @@ pub spec fn has_the_meat_picked(db: State, run: Run, picks: [Pick]) -> Bool {
 }
 
 pub spec fn makes_sense(db: State, run: Run) -> Bool {
-  1 <= run.meats.size <= 12
+  1 <= run.meats.size + run.tubs.size <= 12
     and run.meats.all_distinct(meat => meat.lot_id)
     and run.meats.all(meat => db.lots.row(meat.lot_id) is not none)
     and run.seasoning_ids.all_distinct(id => id)

@@ -94,7 +94,7 @@ test "a run that makes no sense is refused, with the reason" with scenarios {
     shop = open_shop()
     (seen, mince) = (shop.seen(shop.big), run_of("Mince", shop.beef, 5))
     for (run, reason) in [
-      (Run { ..mince, meats: [] }, "A run takes from 1 to 12 lots of meat."),
+      (Run { ..mince, meats: [] }, "A run takes from 1 to 12 lots or tubs of meat."),
       (
         Run { ..mince, meats: mince.meats + mince.meats },
         "That lot is listed twice. Add its weights together.",

@@ -12,11 +12,21 @@ pub type Reason = Text
   where not it.is_blank() and it.char_count() <= 300, "Say why, in up to 300 characters."
 
 pub data Meat { lot_id: Text, weight: Weight }
-pub data Run { product: Name, meats: List<Meat>, seasoning_ids: List<Text> }
 
-pub const max_meats = 12
+// Some of an earlier batch. The number on its tub is that batch's `place`.
+pub data Scoop { tub_number: Int, weight: Weight }
 
-pub fn Run.weight(self) -> Kg { @meats.sum(meat => Kg(meat.weight)) }
+pub data Run { product: Name, meats: List<Meat>, seasoning_ids: List<Text>, tubs: List<Scoop> = [] }
+
+pub const max_rows = 12
+
+pub fn Run.weight(self) -> Kg {
+  @meats.sum(meat => Kg(meat.weight)) + @tubs.sum(scoop => Kg(scoop.weight))
+}
+
+pub spec fn Run.names_tub(self, tub_number: Int) -> Bool {
+  any scoop in @tubs { scoop.tub_number == tub_number }
+}
 
 pub spec fn Run.names(self, lot_id: Text) -> Bool {
   any meat in @meats { meat.lot_id == lot_id }
@@ -43,11 +53,22 @@ pub data Entry {
 
 pub spec fn Entry.names(self, lot_id: Text) -> Bool { @work is :run(run) and run.names(lot_id) }
 
+pub fn Entry.scoops(self) -> List<Scoop> {
+  if @work is :run(run) { run.tubs } else { [] }
+}
+
+// A voided run has given back what it took.
+pub fn Entry.taken_from(self, tub_number: Int) -> Kg {
+  if @void is not none { return 0 }
+  @scoops().sum(it => if it.tub_number == tub_number { Kg(it.weight) } else { 0 })
+}
+
 pub data EntryIndexes {
   grinder: store.Index<(Text, Int)>,
   lot: store.Index<Text>,
   place: store.Index<Int>,
   standing: store.Index<Int>,
+  tub: store.Index<Int>,  // the tubs that a standing run took from
 }
 
 pub EntryIndexes is store.Indexes<Int, Entry> {
@@ -58,6 +79,7 @@ pub EntryIndexes is store.Indexes<Int, Entry> {
     // A run and its correction never both count.
     if entry.void is none { @standing.add_unique(entry.place) }
     if entry.work is :run(run) { add_lots(edit @lot, run) }
+    if entry.void is none and entry.work is :run(run) { add_tubs(edit @tub, run) }
   }
 }
 
@@ -66,6 +88,14 @@ fn add_lots(edit index: store.Index<Text>, run: Run) {
   claim every id: Text { index.has(id) == ((old index).has(id) or run.names(id)) }
 
   for meat in run.meats { index.add(meat.lot_id) }
+}
+
+fn add_tubs(edit index: store.Index<Int>, run: Run) {
+  claim every number: Int {
+    index.has(number) == ((old index).has(number) or run.names_tub(number))
+  }
+
+  for scoop in run.tubs { index.add(scoop.tub_number) }
 }
 
 // A difference in what one batch picks up.

@@ -100,7 +100,7 @@ pub spec fn contact(db: State, number: Int, ingredient: Ingredient) -> Exposure 
 
 pub spec fn weight_of(db: State, number: Int) -> Kg {
   some(:run(run)) = db.entries.row(number)?.work else return 0
-  run.meats.sum(meat => Kg(meat.weight))
+  run.meats.sum(meat => Kg(meat.weight)) + run.tubs.sum(scoop => Kg(scoop.weight))
 }
 
 // ## Retraces

@@ -4,6 +4,7 @@ import ./entry { Entry, Signature }
 import ./roles { Role }
 import ./state { State }
 import ./stock { Lot, LotDetails }
+import ./tubs
 
 fn is_head_butcher(tx: Tx) -> Bool { tx.role >= Role.head_butcher.rank() }
 
@@ -63,7 +64,7 @@ pub fn entries_can_be_traced(before: State, after: State) -> Bool {
     (none, some(added)) = (old_entry, new_entry) else return true
     if not after.grinders.has(added.grinder_id) { return false }
     :run(run) = added.work else return true
-    not run.meats.is_empty()
+    run.meats.size + run.tubs.size > 0
       and run.meats.all(meat => after.lots.has(meat.lot_id))
       and run.seasoning_ids.all(id => after.seasonings.has(id))
   })
@@ -74,6 +75,18 @@ pub fn entries_are_numbered(before: State, after: State) -> Bool {
     entry = now else return true
     1 <= entry.place <= number <= after.entries.size()
   })
+}
+
+// A tub with no standing batch weighs nothing, so nothing can be taken from it.
+pub fn tubs_cover_what_is_taken(before: State, after: State) -> Bool {
+  var touched = Set<Int>()
+  are_earlier = after.entries.all_changes(before.entries, (_, _, now) => {
+    entry = now else return true
+    touched.extend([entry.place] + entry.scoops().map(it => it.tub_number))
+    entry.scoops().all(it => it.tub_number < entry.place)
+  })
+
+  are_earlier and touched.all(tub_number => tubs.left_in(after, tub_number) >= 0)
 }
 
 // ## What the log refers to

@@ -4,7 +4,7 @@ import server/scenarios { TestClient }
 import ./account { cutter, head_butcher }
 import ./block { CleaningStep, Pick }
 import ./contents { Contents }
-import ./entry { Meat, Run, Weight }
+import ./entry { Meat, Run, Scoop, Weight }
 import ./grinders
 import ./lots { lot_of }
 import ./panels { Carryover }
@@ -43,6 +43,14 @@ pub fn open_shop() -> Shop {
 
 pub fn run_of(product: Name, lot_id: Text, weight: Weight, seasoning_ids: List<Text> = []) -> Run {
   Run { product, meats: [Meat { lot_id, weight }], seasoning_ids }
+}
+
+pub fn regrind(tub_number: Int, weight: Weight) -> Run {
+  Run { product: "Regrind", meats: [], seasoning_ids: [], tubs: [Scoop { tub_number, weight }] }
+}
+
+pub fn plus_tub(run: Run, tub_number: Int, weight: Weight) -> Run {
+  Run { ..run, tubs: run.tubs + [Scoop { tub_number, weight }] }
 }
 
 // What a form that was opened now would show.

@@ -175,5 +175,9 @@ pub State is saved_state.Stored {
       "entries are numbered without gaps, and none is placed beyond its number",
       rules.entries_are_numbered(before, after),
     )
+    checks.guard_rule(
+      "runs only take from earlier tubs that stand, and no more than they weigh",
+      rules.tubs_cover_what_is_taken(before, after),
+    )
   }
 }

@@ -1,9 +1,9 @@
 // These tests break each rule in `State.rules` on purpose. The mutations never do, so nothing else
 // would notice if a rule were weakened or removed.
 import ./carryover { Residue }
-import ./entry { Change, Correction, Run, Signature, Void, Work }
+import ./entry { Change, Correction, Run, Signature, Void, Weight, Work }
 import ./lots { lot_of }
-import ./shop { run_of }
+import ./shop { regrind, run_of }
 
 const rusk = Seasoning { name: "Rusk", allergens: [:gluten] }
 const a_grinder = Grinder { details: GrinderDetails { name: "Bench", model: :bench } }
@@ -208,6 +208,36 @@ fn correct_first(edit db: State, number: Int) {
     ..entry_by("ruth", 1, :run(run_of("Mince", "used", 5))),
     corrects: Correction { number: 1, reason: "A slip" },
   })
+}
+
+// ## Tubs
+
+const uncovered = "only take from earlier tubs"
+
+fn take_from(edit db: State, tub_number: Int, weight: Weight) {
+  number = db.next_number()
+  db.entries.put(number, entry_by("ruth", number, :run(regrind(tub_number, weight))))
+}
+
+test "runs only take from earlier tubs that stand, and no more than they weigh" {
+  expect is_allowed("ruth", db => take_from(edit db, 1, 10))
+  expect refusal("ruth", db => take_from(edit db, 1, 10.01)).contains(uncovered)
+  expect refusal("ruth", db => take_from(edit db, each(0, 2, 3, 4), 1)).contains(uncovered)
+}
+
+test "a tub that's been taken from is never overdrawn, voided or made too light" {
+  var before = starting_state()
+  take_from(edit before, 1, 5)
+  expect refusal_from(before, "ruth", db => take_from(edit db, 1, 5.01)).contains(uncovered)
+  expect refusal_from(before, "ruth", db => correct_first(edit db, 4)) == ""
+
+  // This is the same pork on the same grinder, so nothing has to be retraced.
+  take_from(edit before, 1, 0.01)
+  expect refusal_from(before, "ruth", db => correct_first(edit db, 5)).contains(uncovered)
+
+  var voided = copy before
+  set_void(edit voided, 1, void_by("ruth"))
+  expect not rules.tubs_cover_what_is_taken(before, voided)
 }
 
 // ## Retraces

@@ -15,6 +15,7 @@ import ./meaning { holds, is_retraced, new_retrace }
 import ./retrace { ChangedBatch }
 import ./soundness { is_sound }
 import ./state { State }
+import ./tubs
 
 // What voiding an entry would do. The page sends back its fingerprint, so nobody voids on an
 // outdated one.
@@ -59,12 +60,21 @@ export query preview(user: User, db: State, number: Int) -> Preview {
 
 pub fn preview_of(db: State, number: Int) -> Preview {
   entry = logbook.find(db, number)
+  check_none_is_taken(db, number, entry)
   var without_it = copy db
 
   // allow(lost-edit): This is a dry run.
   without_it.entries.remove(number)
   changes = retrace.changes_at(db, without_it, entry.place, entry.grinder_id, entry.grinder_id)
   describe(db, without_it, number, changes)
+}
+
+fn check_none_is_taken(db: State, number: Int, entry: Entry) {
+  if entry.void is none and not tubs.takers_of(db, entry.place).is_empty() {
+    fail calls.invalid(
+      "No. {number} can't be voided while some of it is in {tubs.name_takers(db, entry.place)}."
+    )
+  }
 }
 
 fn describe(before: State, after: State, number: Int, changes: [Change]) -> Preview {
@@ -109,6 +119,7 @@ export mutation void(edit db: State, edit tx: Tx, number: Int, seen: Seen<Text>,
   access.permit(tx.role, :void)
   entry = logbook.find(db, number)
   if entry.void is not none { fail calls.invalid("No. {number} has already been voided.") }
+  check_none_is_taken(db, number, entry)
 
   spec grinder_id = entry.grinder_id
   before = copy db
@@ -191,7 +202,7 @@ export mutation correct(
 ) -> Int {
   claim if succeeds {
     db.entries.row(result) is some(added)
-      and added.work == :run(run)
+      and added.work == :run(tubs.as_marked(old db, run))
       and added.grinder_id == grinder_id
       and added.void is none
       and db.entries.row(seen.value.number) is some(replaced)
@@ -209,7 +220,8 @@ export mutation correct(
   claim if succeeds and is_sound(old db) { is_retraced(old db, db) }
 
   access.permit(tx.role, :correct)
-  check_correction(db, seen, run, picks, grinder_id)
+  marked = tubs.as_marked(db, run)
+  check_correction(db, seen, marked, picks, grinder_id)
 
   (number, new_number, before) = (seen.value.number, db.next_number(), copy db)
   wrong = logbook.find(db, number)
@@ -217,7 +229,7 @@ export mutation correct(
   right = Entry {
     ..wrong,
     grinder_id,
-    work: :run(run),
+    work: :run(marked),
     signed,
     void: none,
     corrects: Correction { number, reason },
@@ -256,7 +268,15 @@ fn check_correction(
 
   seen.check_unchanged(logged, "This run has been voided since you opened it.")
   _ = grinders.find(db, grinder_id)
-  block.check_run(db, run, picks)
+  place = logbook.find(db, logged.number).place
+  block.check_run(db, run, picks, place)
+  taken = tubs.taken_from(db, place)
+  if run.weight() < taken {
+    fail calls.invalid(
+      "It can't weigh less than the {taken} kg that went into {tubs.name_takers(db, place)}."
+    )
+  }
+
   if logged == (Original { number: logged.number, grinder_id, run, is_voided: false }) {
     fail calls.invalid("That's the same as what was logged. Change whatever was wrong.")
   }
