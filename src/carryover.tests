@@ -7,16 +7,3 @@ test "a grinder holds all that has gone through it since its last clean-down" {
   expect left_after([:run([pork]), :clean_down, :run([beef])]) == Set.of([beef])
   expect left_after<Residue>([:clean_down, :run([pork]), :clean_down, :clean_down]).size == 0
 }
-
-test "a trace follows a residue up to each clean-down" {
-  steps: List<Step<Residue>> = [
-    :run([beef]),
-    :run([pork]),
-    :voided,
-    :run([beef]),
-    :run([pork]),
-    :clean_down,
-    :run([beef]),
-  ]
-  expect follow(steps, pork) == [:clear, :used, :clear, :followed, :used, :clear, :clear]
-}

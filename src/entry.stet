@@ -68,7 +68,7 @@ pub data EntryIndexes {
   lot: store.Index<Text>,
   place: store.Index<Int>,
   standing: store.Index<Int>,
-  tub: store.Index<Int>,  // the tubs that a standing run took from
+  tub: store.Index<Int>,
 }
 
 pub EntryIndexes is store.Indexes<Int, Entry> {
@@ -78,8 +78,10 @@ pub EntryIndexes is store.Indexes<Int, Entry> {
 
     // A run and its correction never both count.
     if entry.void is none { @standing.add_unique(entry.place) }
-    if entry.work is :run(run) { add_lots(edit @lot, run) }
-    if entry.void is none and entry.work is :run(run) { add_tubs(edit @tub, run) }
+    if entry.work is :run(run) {
+      add_lots(edit @lot, run)
+      add_tubs(edit @tub, run)
+    }
   }
 }
 

@@ -1,6 +1,6 @@
 // Reads a grinder's part of the log, and turns it into the steps that carryover.stet works on.
 import ./carryover { is_carried_to, Residue, Step }
-import ./entry { Entry, Ingredient, Run }
+import ./entry { Entry, Run }
 import ./meaning { holds, is_in_meats, is_in_seasonings, picks_up }
 import ./soundness { is_sound }
 import ./state { State }
@@ -108,49 +108,6 @@ pub fn steps_of(db: State, found: [Numbered]) -> List<Step<Residue>> {
   claim are_steps_for(db, found, result)
 
   found.map(it => step_of(db, it.entry))
-}
-
-pub fn trace_steps_of(found: [Numbered]) -> List<Step<Ingredient>> {
-  claim stretches.are_trace_steps_for(found, result)
-
-  found.map(it => trace_step_of(it.entry))
-}
-
-fn trace_step_of(entry: Entry) -> Step<Ingredient> {
-  claim stretches.is_trace_step_for(entry, result)
-
-  if entry.void is not none { return :voided }
-  :run(run) = entry.work else return :clean_down
-  :run(
-    run.meats.map(it => Ingredient.lot(it.lot_id))
-      + run.seasoning_ids.map(id => Ingredient.seasoning(id))
-  )
-}
-
-pub fn is_still_in(db: State, grinder_id: Text, ingredient: Ingredient) -> Bool {
-  claim if is_sound(db) {
-    result == meaning.holds_some(db, grinder_id, db.next_number(), ingredient)
-  }
-
-  end = db.next_number()
-  first = last_cleaned(db, grinder_id, end)
-  found = between(db, grinder_id, first, end - 1)
-  steps = trace_steps_of(found)
-  proof if is_sound(db) {
-    stretches.trace_steps_follow_the_log(
-      db,
-      grinder_id,
-      first,
-      end - 1,
-      found,
-      steps,
-      steps.size,
-      end,
-      ingredient,
-    )
-  }
-
-  carryover.left_after(steps).has(ingredient)
 }
 
 // Returns what was carried into a run, apart from what it had in it anyway.

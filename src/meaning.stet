@@ -1,12 +1,12 @@
 // What the brief's words mean, in terms of the saved rows. The claims about panels, traces and
 // retraces are written in these. They use no index, and none of the code that they judge.
-import ./carryover { Exposure, Residue }
+import ./carryover { Exposure, Residue, Route }
 import ./entry { Change, Entry, Ingredient, Kg, Meat, Retrace, Run }
 import ./state { State }
 
 pub spec fn is_batch(entry: Entry) -> Bool { entry.work is :run(_) and entry.void is none }
 
-// A run has its lots, their species, and its seasonings' allergens.
+// A run brings its own lots, their species, and its seasonings' allergens.
 pub spec fn is_in_run(db: State, run: Run, residue: Residue) -> Bool {
   opaque
   is_in_meats(db, run.meats, residue) or is_in_seasonings(db, run.seasoning_ids, residue)
@@ -48,59 +48,97 @@ pub spec fn carries_to(db: State, entry: Entry, grinder_id: Text, place: Int) ->
     and not is_cleaned_between(db, grinder_id, entry.place, place)
 }
 
-// Whether the grinder held a residue just before `place`.
-pub spec fn holds(db: State, grinder_id: Text, place: Int, residue: Residue) -> Bool {
-  any number: Int {
-    db.entries.row(number) is some(entry)
-      and carries_to(db, entry, grinder_id, place)
-      and brings(db, entry, residue)
+// Whatever can pass from one batch to another.
+pub type Substance = residue(Residue) | seasoning(Text)
+
+pub spec fn substance_of(ingredient: Ingredient) -> Substance {
+  match ingredient {
+    :lot(id) => :residue(:lot(id))
+    :seasoning(id) => :seasoning(id)
   }
 }
 
-pub spec fn picks_up(db: State, entry: Entry, residue: Residue) -> Bool {
-  entry.work is :run(_)
-    and holds(db, entry.grinder_id, entry.place, residue)
-    and not brings(db, entry, residue)
-}
-
-pub spec fn is_made_with(entry: Entry, ingredient: Ingredient) -> Bool {
-  match ingredient {
-    :lot(id) => entry.names(id)
+// Whether it came in with the run's own lots and seasonings.
+pub spec fn adds(db: State, entry: Entry, substance: Substance) -> Bool {
+  match substance {
+    :residue(residue) => brings(db, entry, residue)
     :seasoning(id) => entry.work is :run(run) and run.seasoning_ids.has(id)
   }
 }
 
-// Whether the grinder held some of an ingredient just before `place`.
-pub spec fn holds_some(db: State, grinder_id: Text, place: Int, ingredient: Ingredient) -> Bool {
+// Whether a run took from this earlier batch's tub. No clean-down has any say in that.
+pub spec fn is_tub_in(source: Entry, entry: Entry) -> Bool {
+  is_batch(source)
+    and source.place < entry.place
+    and entry.work is :run(run)
+    and run.names_tub(source.place)
+}
+
+pub spec fn feeds(db: State, source: Entry, entry: Entry, route: Route) -> Bool {
+  is_tub_in(source, entry)
+    or (route is :any_way and carries_to(db, source, entry.grinder_id, entry.place))
+}
+
+// A run has what it adds, and all that the batches which feed it had, to any depth.
+pub spec fn has(db: State, entry: Entry, substance: Substance, route: Route) -> Bool {
+  decreases entry.place
+
+  entry.work is :run(_)
+    and (adds(db, entry, substance) or any number: Int {
+      db.entries.row(number) is some(source)
+        and source.place > 0
+        and feeds(db, source, entry, route)
+        and has(db, source, substance, route)
+    })
+}
+
+// Whether the grinder held some of it just before `place`.
+pub spec fn holds_some(db: State, grinder_id: Text, place: Int, substance: Substance) -> Bool {
   any number: Int {
     db.entries.row(number) is some(entry)
       and carries_to(db, entry, grinder_id, place)
-      and is_made_with(entry, ingredient)
+      and has(db, entry, substance, :any_way)
   }
 }
 
-pub proof fn a_lot_is_traced_wherever_a_panel_has_it(
-  db: State,
-  grinder_id: Text,
-  place: Int,
-  id: Text,
-) {
-  claim holds_some(db, grinder_id, place, :lot(id)) == holds(db, grinder_id, place, :lot(id))
+pub spec fn holds(db: State, grinder_id: Text, place: Int, residue: Residue) -> Bool {
+  holds_some(db, grinder_id, place, :residue(residue))
+}
 
-  prove every entry: Entry { brings(db, entry, :lot(id)) == entry.names(id) }
+pub spec fn is_made_with(db: State, entry: Entry, residue: Residue) -> Bool {
+  has(db, entry, :residue(residue), :by_tub)
+}
+
+pub spec fn picks_up(db: State, entry: Entry, residue: Residue) -> Bool {
+  has(db, entry, :residue(residue), :any_way) and not is_made_with(db, entry, residue)
 }
 
 // How the entry with this number stands to an ingredient. Anything but a batch is clear of it.
 pub spec fn contact(db: State, number: Int, ingredient: Ingredient) -> Exposure {
   entry = db.entries.row(number) else return :clear
   if not is_batch(entry) { return :clear }
-  if is_made_with(entry, ingredient) { return :used }
-  if holds_some(db, entry.grinder_id, entry.place, ingredient) { :followed } else { :clear }
+  if has(db, entry, substance_of(ingredient), :by_tub) { return :used }
+  if has(db, entry, substance_of(ingredient), :any_way) { :followed } else { :clear }
 }
 
 pub spec fn weight_of(db: State, number: Int) -> Kg {
   some(:run(run)) = db.entries.row(number)?.work else return 0
   run.meats.sum(meat => Kg(meat.weight)) + run.tubs.sum(scoop => Kg(scoop.weight))
+}
+
+// What standing runs have taken from a tub, in hundredths of a kilo.
+pub spec fn taken_from(db: State, tub_number: Int) -> Int {
+  db.entries.sum(entry => share_of(entry, tub_number))
+}
+
+pub spec fn share_of(entry: Entry, tub_number: Int) -> Int {
+  (none, :run(run)) = (entry.void, entry.work) else return 0
+  run.tubs.sum(it => if it.tub_number == tub_number { it.weight.units } else { 0 })
+}
+
+pub spec fn left_of(db: State, number: Int) -> Kg {
+  entry = db.entries.row(number) else return 0
+  weight_of(db, number) - Kg.units(taken_from(db, entry.place))
 }
 
 // ## Retraces

@@ -193,6 +193,6 @@ spec fn is_cleaned_after(db: State, entry: Entry) -> Bool {
 
 spec fn Panel.shows_all_of(self, db: State, entry: Entry) -> Bool {
   @grinder.id == entry.grinder_id and every residue: Residue {
-    if meaning.brings(db, entry, residue) { @carryover.contents.lists(residue) }
+    if meaning.has(db, entry, :residue(residue), :any_way) { @carryover.contents.lists(residue) }
   }
 }

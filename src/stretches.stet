@@ -2,9 +2,9 @@
 // in meaning.stet. The code reads only a stretch of the log, and these lemmas say when that's
 // enough.
 import ./carryover { is_carried_to, Residue, Step }
-import ./entry { Entry, Ingredient }
+import ./entry { Entry }
 import ./history { Numbered }
-import ./meaning { brings, carries_to, cleans, contact, holds, holds_some, is_batch, is_made_with }
+import ./meaning { brings, carries_to, cleans, holds, is_batch }
 import ./soundness { is_sound }
 import ./state { State }
 
@@ -116,88 +116,4 @@ pub proof fn steps_follow_the_log(
   claim is_carried_to(steps, at, residue) == holds(db, grinder_id, place, residue)
 
   clean_downs_are_in_the_stretch(db, grinder_id, first, last, found, at, place)
-}
-
-// ## The same, for a trace's steps
-
-pub spec fn is_trace_step_for(entry: Entry, step: Step<Ingredient>) -> Bool {
-  (step is :run(_)) == is_batch(entry)
-    and (step is :clean_down) == cleans(entry, entry.grinder_id)
-    and every ingredient: Ingredient {
-      carryover.brings(step, ingredient) == (is_batch(entry) and is_made_with(entry, ingredient))
-    }
-}
-
-pub spec fn are_trace_steps_for(found: [Numbered], steps: [Step<Ingredient>]) -> Bool {
-  steps.size == found.size
-    and every at in 0..found.size { is_trace_step_for(found[at].entry, steps[at]) }
-}
-
-pub proof fn trace_steps_follow_the_log(
-  db: State,
-  grinder_id: Text,
-  first: Int,
-  last: Int,
-  found: [Numbered],
-  steps: [Step<Ingredient>],
-  at: Int,
-  place: Int,
-  ingredient: Ingredient,
-) {
-  require is_sound(db), is_stretch(db, grinder_id, first, last, found)
-  require are_trace_steps_for(found, steps), place <= last + 1, splits_at(found, at, place)
-  require every number: Int {
-    if db.entries.row(number) is some(entry)
-        and carries_to(db, entry, grinder_id, place)
-        and is_made_with(entry, ingredient) {
-      entry.place >= first
-    }
-  }
-
-  claim is_carried_to(steps, at, ingredient) == holds_some(db, grinder_id, place, ingredient)
-
-  clean_downs_are_in_the_stretch(db, grinder_id, first, last, found, at, place)
-}
-
-// So a stretch that has all of an ingredient's batches on the grinder is enough to trace it.
-pub proof fn exposure_is_contact(
-  db: State,
-  grinder_id: Text,
-  first: Int,
-  last: Int,
-  found: [Numbered],
-  steps: [Step<Ingredient>],
-  at: Int,
-  ingredient: Ingredient,
-) {
-  require is_sound(db), is_stretch(db, grinder_id, first, last, found)
-  require are_trace_steps_for(found, steps), 0 <= at < found.size
-  require every number: Int {
-    if db.entries.row(number) is some(entry)
-        and entry.grinder_id == grinder_id
-        and contact(db, number, ingredient) is :used {
-      entry.place >= first
-    }
-  }
-
-  claim carryover.exposure_at(steps, at, ingredient) == contact(db, found[at].number, ingredient)
-
-  place = found[at].entry.place
-  if is_batch(found[at].entry) and not is_made_with(found[at].entry, ingredient) {
-    // The prover doesn't know that a walk gives each row once, so this goes by the first time.
-    if found.find_where(it => it.number == found[at].number) is some(start) {
-      trace_steps_follow_the_log(
-        db, grinder_id, first, last, found, steps, start, place, ingredient,
-      )
-      prove start <= at and every i in start..at {
-        found[i].entry.void is not none or found[i].number == found[at].number
-      }
-
-      prove every i in start..at {
-        steps[i] is not :clean_down and not carryover.brings(steps[i], ingredient)
-      }
-
-      prove is_carried_to(steps, at, ingredient) == is_carried_to(steps, start, ingredient)
-    }
-  }
 }

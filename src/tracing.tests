@@ -1,6 +1,6 @@
 import calls { Edit }
 import csv
-import test_tabs { css }
+import test_tabs { BrowserTab, css }
 import server/scenarios { wait }
 import ./entry { Meat, Run, Weight }
 import ./logbook { a_mornings_work }
@@ -9,6 +9,7 @@ import ./main { play }
 import ./seasonings
 import ./shop { open_shop, run_of, Shop }
 import ./stock { LotDetails }
+import ./tubs { beef_ground_twice, sausage_ground_twice }
 import ./voiding { correction, void_call }
 
 data SheetRow { batch: Int, tub: Int, contact: Text, weight: Kg }
@@ -155,6 +156,70 @@ test "a cutter can't take a query off a lot by editing it" with scenarios, test_
     expect tab.is_visible("Edit B1") and not tab.is_visible("Edit P1")
     expect shop.ruth.open_tab("/lots").is_visible("Edit P1")
     expect shop.ruth.send(recoding).code == "P2"
+  })
+}
+
+// ## Tubs
+
+data TubRow { batch: Int, weight: Kg, left: Kg, came_in: Text }
+
+TubRow is csv.Csv {
+  batch as "Batch", weight as "Weight (kg)", left as "Left (kg)", came_in as "Came in"
+}
+
+fn tallies(tab: BrowserTab) -> Text { tab.texts(css(".tallies dd")).join(", ") }
+
+test "a trace follows a tub to another grinder, and counts each kilo once"
+    with scenarios, test_tabs {
+  play(() => {
+    shop = beef_ground_twice()
+    tab = shop.ruth.open_tab(each(Text("/lots/{shop.pork}"), "/recipes/seasonings/{shop.rusk}"))
+    expect tab.texts(css(".entry .code")) == ["No. 1", "No. 2", "No. 4", "No. 5"]
+    expect tab.texts(css(".contact")) == ["Used it", "Followed it", "Followed it", "Followed it"]
+    expect tallies(tab) == "10.00 kg, 1 batch, 13.00 kg, 3 batches, 23.00 kg, 4 batches"
+    expect tab.is_visible("Still in Small")
+
+    tab.click("Download")
+    expect csv.decode<TubRow>(tab.downloads()[0].text(), ',')[1..3] == [
+      TubRow { batch: 2, weight: 8, left: 3, came_in: "" },
+      TubRow { batch: 4, weight: 7, left: 7, came_in: "Tub No. 2" },
+    ]
+
+    tab.set_printing(each(false, true))
+    expect tab.texts(css(".weight")) == ["10.00 kg", "8.00 kg", "7.00 kg", "3.00 kg"]
+    expect tab.texts(css(".left")) == ["10.00 kg", "3.00 kg", "7.00 kg", "3.00 kg"]
+    expect tab.texts(css("tr:has(a[href='/log/4']) .brought-by")) == ["Tub No. 2"]
+
+    tab.visit("/lots/{shop.beef}")
+    expect tab.texts(css(".contact")) == ["Used it", "Used it", "Followed it"]
+    expect tallies(tab) == "10.00 kg, 2 batches, 3.00 kg, 1 batch, 13.00 kg, 3 batches"
+  })
+}
+
+test "a wholly reground batch is still listed, and so is a voided regrind"
+    with scenarios, test_tabs {
+  play(() => {
+    shop = sausage_ground_twice()
+    tab = shop.ruth.open_tab("/lots/{shop.pork}")
+    expect tab.texts(css(".left")) == ["0.00 kg", "10.00 kg"]
+    expect tallies(tab) == "10.00 kg, 2 batches, 0.00 kg, 0 batches, 10.00 kg, 2 batches"
+
+    shop.ruth.send(void_call(shop, 3))
+    wait(2s)
+    expect tab.texts(css(".left")) == ["10.00 kg"]
+    expect tab.texts(css(".not-counted p")) == ["No. 3 Regrind: A slip"]
+  })
+}
+
+test "a trace follows a corrected tub" with scenarios, test_tabs {
+  play(() => {
+    shop = beef_ground_twice()
+    _ = shop.ruth.send(correction(shop, 2, shop.big, run_of("Mince", shop.pork, 6)))
+    tab = shop.ruth.open_tab("/lots/{shop.pork}")
+    expect tab.texts(css(".entry .code")) == ["No. 1", "No. 6", "No. 4", "No. 5"]
+    expect tallies(tab) == "18.00 kg, 3 batches, 3.00 kg, 1 batch, 21.00 kg, 4 batches"
+    tab.visit("/lots/{shop.beef}")
+    expect tab.is_visible("No batch has used this lot.")
   })
 }
 

@@ -10,9 +10,14 @@ pub fn batch_in(db: State, tub_number: Int) -> Int? {
   if db.entries.get(number)?.work is some(:run(_)) { number } else { none }
 }
 
+// Returns the numbers of the runs that were logged with some of it, even if they're voided.
+pub fn runs_from(db: State, tub_number: Int) -> List<Int> {
+  db.entries.all_with_key(it => it.tub, tub_number).keys()
+}
+
 // Returns the numbers of the standing runs that have some of it.
 pub fn takers_of(db: State, tub_number: Int) -> List<Int> {
-  db.entries.all_with_key(it => it.tub, tub_number).keys()
+  runs_from(db, tub_number).filter(number => db.entries.get(number)?.void is none)
 }
 
 pub fn weight_in(db: State, tub_number: Int) -> Kg {

@@ -14,9 +14,11 @@ import ./tags { kilos, lot_label, product_and_tub }
 const columns = [
   data_table.column("entry", "Batch", cell_class: "wrap", has_data: false),
   data_table.column("exposure", "Contact", sortable: false),
+  data_table.column("brought_by", "Came in", sortable: false, cell_class: "wrap"),
   data_table.column("grinder_id", "Grinder", has_data: false),
   data_table.column("when", "When", has_data: false),
   data_table.column("weight", "Weight", numeric: true, has_data: false),
+  data_table.column("left", "Left", sortable: false, numeric: true),
 ]
 
 table contact(exposure: Exposure) -> Str {
@@ -81,6 +83,11 @@ view Findings(found: Trace, empty: Str) {
     <TallyBox label="Followed it" tally={found.followed}/>
     <TallyBox label="Total affected" tally={found.total}/>
   </dl>
+  if found.batches.any(it => it.left != it.line.run?.weight) {
+    <p class="muted">
+      "These add up what's left of each batch, so meat that was ground again counts once."
+    </p>
+  }
   if not found.still_in.is_empty() {
     <div class="caution">
       <h3>"Still in {locale.list(found.still_in)}"</h3>
@@ -97,6 +104,10 @@ view Findings(found: Trace, empty: Str) {
         >
           {contact(batch.exposure)}
         </span>
+      } else if field == "brought_by" {
+        <span class="brought-by">{name_tubs(batch.brought_by)}</span>
+      } else if field == "left" {
+        <span class="left">{kilos(batch.left)}</span>
       } else {
         <LineCell line={batch.line} field={field}/>
       }
@@ -104,6 +115,8 @@ view Findings(found: Trace, empty: Str) {
   </data_table.Table>
   if not found.voided.is_empty() { <VoidedRuns lines={found.voided}/> }
 }
+
+fn name_tubs(numbers: [Int]) -> Text { numbers.map(it => Text("Tub No. {it}")).join(", ") }
 
 view Namesakes(lots: [Lot]) {
   <section class="caution namesakes">
@@ -142,6 +155,7 @@ fn spreadsheet(found: Trace, subject: [(Text, Text)]) -> Text {
   sheet.write_row(
     subject.map(it => it.0)
       + ["Batch", "Tub marked", "Product", "Contact", "Grinder", "When", "Cutter", "Weight (kg)"]
+      + ["Left (kg)", "Came in"]
   )
   for batch in found.batches {
     line = batch.line
@@ -156,6 +170,8 @@ fn spreadsheet(found: Trace, subject: [(Text, Text)]) -> Text {
         locale.date_time(line.signed.at),
         line.signed.by,
         "{run.weight}",
+        "{batch.left}",
+        name_tubs(batch.brought_by),
       ]
     )
   }
