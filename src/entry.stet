@@ -100,8 +100,14 @@ fn add_tubs(edit index: store.Index<Int>, run: Run) {
   for scoop in run.tubs { index.add(scoop.tub_number) }
 }
 
-// A difference in what one batch picks up.
-pub data Change { batch: Int, gained: List<Residue>, lost: List<Residue> }
+// A difference in one batch. `gained` and `lost` are about what it picks up.
+pub data Change {
+  batch: Int,
+  gained: List<Residue>,
+  lost: List<Residue>,
+  now_made_with: List<Residue> = [],
+  no_longer_made_with: List<Residue> = [],
+}
 
 // A record of a change, so that the shop knows what to relabel. `cause` is the number of the voided
 // entry, or of the correction.

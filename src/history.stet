@@ -1,10 +1,13 @@
-// Reads a grinder's part of the log, and turns it into the steps that carryover.stet works on.
-import ./carryover { is_carried_to, Residue, Step }
+// Works out what's in a batch or a grinder. Nothing here is saved: it's all read afresh from the
+// log.
+import ./carryover { Residue, Route }
 import ./entry { Entry, Run }
-import ./meaning { holds, is_in_meats, is_in_seasonings, picks_up }
+import ./lineage
+import ./meaning { has, holds, is_in_meats, is_in_seasonings, picks_up }
 import ./soundness { is_sound }
 import ./state { State }
-import ./stretches { are_steps_for, is_cleaned_at, is_step_for, is_stretch, is_within, place_of }
+import ./tubs
+import ./stretches { is_cleaned_at, is_stretch, is_within, place_of }
 
 pub data Numbered { number: Int, entry: Entry }
 
@@ -36,16 +39,6 @@ pub fn residues_of(db: State, run: Run) -> List<Residue> {
   residues
 }
 
-pub fn step_of(db: State, entry: Entry) -> Step<Residue> {
-  claim is_step_for(db, entry, result)
-
-  if entry.void is not none { return :voided }
-  match entry.work {
-    :run(run) => :run(residues_of(db, run))
-    :clean_down => :clean_down
-  }
-}
-
 fn ends_carryover(entry: Entry) -> Bool { entry.work is :clean_down and entry.void is none }
 
 // Returns the place of the grinder's last clean-down before `place`, or 0 if it has had none.
@@ -63,61 +56,84 @@ pub fn last_cleaned(db: State, grinder_id: Text, place: Int) -> Int {
   0
 }
 
-// Returns the place of the grinder's first clean-down after `place`, or else the next free place.
-pub fn next_cleaned(db: State, grinder_id: Text, place: Int) -> Int {
-  claim result == db.next_number() or (result > place and is_cleaned_at(db, grinder_id, result))
-
-  for row in db.entries.all_by(it => it.grinder).under(grinder_id).after((grinder_id, place)) {
-    if row.read(ends_carryover) { return row.value().place }
-  }
-
-  db.next_number()
-}
-
 // Returns what was in the grinder just before `place`.
 pub fn carried_to(db: State, grinder_id: Text, place: Int) -> Set<Residue> {
   claim if is_sound(db) {
     every residue: Residue { result.has(residue) == holds(db, grinder_id, place, residue) }
   }
 
-  first = last_cleaned(db, grinder_id, place)
-  found = between(db, grinder_id, first, place - 1)
-  steps = steps_of(db, found)
-  prove every residue: Residue {
-    if is_sound(db) {
-      is_carried_to(steps, steps.size, residue) == holds(db, grinder_id, place, residue)
+  last = lineage.last_through(db, grinder_id, place) else return Set()
+  gather(db, [last], :any_way)
+}
+
+// Returns what's in the tub with this number, which is nothing if no batch stands in its place.
+pub fn in_tub(db: State, tub_number: Int, route: Route) -> Set<Residue> {
+  number = tubs.batch_in(db, tub_number) else return Set()
+  gather(db, [number], route)
+}
+
+// By tub, this is what a run is made with. Any way, it's that and all that it picked up.
+pub fn residues_in(db: State, entry: Entry, route: Route) -> Set<Residue> {
+  claim if is_sound(db) {
+    every residue: Residue {
+      result.has(residue) == has(db, entry, :residue(residue), route)
     }
-  } by {
-    stretches.steps_follow_the_log(
-      db,
-      grinder_id,
-      first,
-      place - 1,
-      found,
-      steps,
-      steps.size,
-      place,
-      residue,
-    )
   }
 
-  carryover.left_after(steps)
+  :run(run) = entry.work else return Set()
+  var found = gather(db, lineage.sources_of(db, entry, route), route)
+  found.extend(residues_of(db, run))
+  found
 }
 
-pub fn steps_of(db: State, found: [Numbered]) -> List<Step<Residue>> {
-  claim are_steps_for(db, found, result)
+// Returns all that's in these batches, in the order that it first went through a grinder.
+fn gather(db: State, batches: [Int], route: Route) -> Set<Residue> {
+  var found = Set<Residue>()
+  for source in lineage.walk(db, batches, :back, route) {
+    if source.entry.work is :run(run) { found.extend(residues_of(db, run)) }
+  }
 
-  found.map(it => step_of(db, it.entry))
+  found
 }
 
-// Returns what was carried into a run, apart from what it had in it anyway.
+// Returns which of the `wanted` residues each of these batches has. It goes through their sources
+// once, where calling `residues_in` for each batch would go through them again and again.
+pub fn sift(
+  db: State,
+  batches: [Int],
+  route: Route,
+  wanted: Set<Residue>,
+) -> Map<Int, Set<Residue>> {
+  asked = Set.of(batches)
+  var sifted = Map<Int, Set<Residue>>()
+  for batch in lineage.walk(db, batches, :back, route) {
+    var found = Set<Residue>()
+    for source in lineage.sources_of(db, batch.entry, route) {
+      if asked.has(source) or tubs.was_ever_taken_from(db, source) {
+        found.add_all(sifted[source])
+      } else {
+        // Nothing else needs it, so a long stretch hands one set along.
+        found = (sifted.swap_remove(source) else panic("a source comes first")).union(found)
+      }
+    }
+
+    if batch.entry.work is :run(run) {
+      found.extend(residues_of(db, run).filter(it => wanted.has(it)))
+    }
+
+    sifted[batch.number] = found
+  }
+
+  sifted
+}
+
+// Returns what was carried into a run, apart from what it's made with.
 pub fn picked_up_by(db: State, entry: Entry) -> Set<Residue> {
   claim if is_sound(db) {
     every residue: Residue { result.has(residue) == picks_up(db, entry, residue) }
   }
 
-  :run(run) = entry.work else return Set()
-  carried_to(db, entry.grinder_id, entry.place).difference(Set.of(residues_of(db, run)))
+  residues_in(db, entry, :any_way).difference(residues_in(db, entry, :by_tub))
 }
 
 // Returns the grinder's entries from one place to another, including both.

@@ -199,8 +199,8 @@ fn Trial.void(edit self, edit tx: Tx, at: Int) {
 
   was = earlier.uncleaned(line.machine, earlier.lines.size).residues
   now = @board.uncleaned(line.machine, @board.lines.size)
-  expect residues_in(preview.panel.gained) == now.residues.difference(was)
-  expect residues_in(preview.panel.lost) == was.difference(now.residues)
+  expect listed_in(preview.panel.gained) == now.residues.difference(was)
+  expect listed_in(preview.panel.lost) == was.difference(now.residues)
   expect preview.panel.is_clean == (now.batches.is_empty() and now.cleaned_at is not none)
   @retraces += relabels.map(relabel => Noted { cause: line.number, at: tx.now, relabel })
 }
@@ -238,7 +238,7 @@ fn Trial.correct(edit self, edit tx: Tx, at: Int, grind: Grind) {
 
 // ## Comparing
 
-fn residues_in(contents: Contents) -> Set<Residue> {
+fn listed_in(contents: Contents) -> Set<Residue> {
   listed = contents.species.map(it => Residue.species(it))
     + contents.lots.map(it => Residue.lot(it.id))
     + contents.allergens.map(it => Residue.allergen(it))
@@ -247,11 +247,11 @@ fn residues_in(contents: Contents) -> Set<Residue> {
 }
 
 fn relabel_for(batch: ChangedBatch) -> Relabel {
-  Relabel { batch: batch.number, gained: residues_in(batch.gained), lost: residues_in(batch.lost) }
+  Relabel { batch: batch.number, gained: listed_in(batch.gained), lost: listed_in(batch.lost) }
 }
 
 fn compare_carryover(shown: Carryover, expected: Uncleaned) {
-  expect residues_in(shown.contents) == expected.residues
+  expect listed_in(shown.contents) == expected.residues
   expect shown.cleaned?.at == expected.cleaned_at
   expect shown.batches.map(it => (it.number, it.tub_number, it.weight))
     == expected.batches.map(it => (it.number, it.tub, it.weight()))
@@ -272,7 +272,7 @@ fn Trial.compare_sheet(self, at: Int) {
     and sheet.record.line.grinder.id == line.machine.name
   expect (sheet.record.line.voided is not none) == line.is_crossed_out
   expect sheet.record.line.run.map(
-    it => (it.weight, residues_in(it.own), residues_in(sheet.record.picked_up))
+    it => (it.weight, listed_in(sheet.record.made_with), listed_in(sheet.record.picked_up))
   ) == line.grind.map(_ => (line.weight(), @board.ingredients(line), @board.picked_up(at)))
   compare_carryover(sheet.before, @board.uncleaned(line.machine, at))
 

@@ -39,7 +39,7 @@ pub fn sources_of(db: State, entry: Entry, route: Route) -> List<Int> {
 }
 
 // Returns the batches that one in this place leads straight to.
-fn followers_of(db: State, grinder_id: Text, place: Int, route: Route) -> List<Int> {
+pub fn followers_of(db: State, grinder_id: Text, place: Int, route: Route) -> List<Int> {
   var followers = tubs.takers_of(db, place)
   if route is :any_way and next_through(db, grinder_id, place) is some(next) {
     followers.push(next)

@@ -15,16 +15,11 @@ import ./retrace { Retraced }
 import ./seasonings { Seasoning }
 import ./soundness { is_sound }
 import ./state { State }
+import ./tubs
 
 pub data Portion { lot: Lot, weight: Weight }
 
-pub data RunSheet {
-  product: Text,
-  weight: Kg,
-  meats: List<Portion>,
-  seasonings: List<Seasoning>,
-  own: Contents,
-}
+pub data RunSheet { product: Text, weight: Kg, meats: List<Portion>, seasonings: List<Seasoning> }
 
 pub data Voided { signed: Signed, reason: Text, replacement: Int? }
 pub data Corrects { signed: Signed, reason: Text, number: Int }
@@ -41,9 +36,9 @@ pub data Line {
   corrects: Corrects?,
 }
 
-// `picked_up` is what was carried into a batch, apart from what's among its own contents. Finding
-// it reads back to the last clean-down, so it's kept out of a Line, of which a trace has many.
-pub data Record { line: Line, picked_up: Contents }
+// `picked_up` is what was carried into a batch, apart from what it's made with. Finding those reads
+// back through earlier batches, so they're kept out of a Line, of which a trace has many.
+pub data Record { line: Line, made_with: Contents, picked_up: Contents }
 
 pub Record is fields.Fields
 
@@ -65,16 +60,19 @@ pub spec fn Line.is_right(self, db: State) -> Bool {
 spec fn Record.is_right(self, db: State) -> Bool {
   entry = db.entries.row(@line.number) else return false
   @line.is_right(db) and every residue: Residue {
-    @picked_up.lists(residue) == meaning.picks_up(db, entry, residue)
+    @made_with.lists(residue) == meaning.is_made_with(db, entry, residue)
+      and @picked_up.lists(residue) == meaning.picks_up(db, entry, residue)
   }
 }
 
 fn record_of(db: State, number: Int) -> Record {
   claim if succeeds and is_sound(db) { result.line.number == number and result.is_right(db) }
 
+  entry = find(db, number)
   Record {
     line: line_of(db, number),
-    picked_up: contents.describe(db, history.picked_up_by(db, find(db, number))),
+    made_with: contents.describe(db, history.residues_in(db, entry, :by_tub)),
+    picked_up: contents.describe(db, history.picked_up_by(db, entry)),
   }
 }
 
@@ -116,12 +114,27 @@ fn sheet_of(db: State, run: Run) -> RunSheet {
     weight: run.weight(),
     meats: run.meats.map(meat => Portion { lot: lots.find(db, meat.lot_id), weight: meat.weight }),
     seasonings: run.seasoning_ids.map(id => seasonings.find(db, id)),
-    own: contents.describe(db, Set.of(history.residues_of(db, run))),
   }
 }
 
-// An entry, and the grinder's carryover just before it.
-pub data Sheet { record: Record, before: panels.Carryover, retraces: List<Retraced> }
+// Some meat that went from one batch into another. The rest is about the batch at the other end.
+pub data Transfer { key number: Int, tub_number: Int, product: Text, weight: Kg }
+
+fn transfer_with(db: State, number: Int, weight: Kg) -> Transfer {
+  entry = find(db, number)
+  :run(run) = entry.work else panic("only a run has a tub, or takes from one")
+  Transfer { number, tub_number: entry.place, product: run.product, weight }
+}
+
+// An entry, and the grinder's carryover just before it. Only a standing run has anything `left`.
+pub data Sheet {
+  record: Record,
+  before: panels.Carryover,
+  retraces: List<Retraced>,
+  left: Kg?,
+  made_from: List<Transfer>,
+  made_into: List<Transfer>,
+}
 
 export query sheet(db: State, number: Int) -> Sheet {
   claim if succeeds and is_sound(db) and db.entries.row(number) is some(saved) {
@@ -131,10 +144,19 @@ export query sheet(db: State, number: Int) -> Sheet {
   }
 
   entry = find(db, number)
+  has_tub = tubs.batch_in(db, entry.place) == number
+  takers: List<Int> = if has_tub { tubs.takers_of(db, entry.place) } else { [] }
   Sheet {
     record: record_of(db, number),
     before: panels.carryover_at(db, entry.grinder_id, entry.place),
     retraces: retrace.involving(db, number),
+    left: if has_tub { tubs.left_in(db, entry.place) } else { none },
+
+    // A voided run's tub may have been voided since, and then no batch stands in it.
+    made_from: entry.scoops().map(it => {
+      transfer_with(db, tubs.batch_in(db, it.tub_number) else it.tub_number, it.weight)
+    }),
+    made_into: takers.map(it => transfer_with(db, it, find(db, it).taken_from(entry.place))),
   }
 }
 
@@ -146,10 +168,13 @@ export query list(db: State, query: Query) -> ServerPage<Record> {
   claim if succeeds { result.rows.size <= 100 }
 
   (words, grinder_ids) = (query.search_words(), query.filter_values("grinder_id"))
+  searches = words.map(word => Search { word, tubs: tubs_made_with(db, word) })
   var numbers = List<Int>()
   for row in db.entries.all_by(it => it.place).reversed() {
     if not grinder_ids.is_empty() and not grinder_ids.has(row.value().grinder_id) { continue }
-    if words.is_empty() or has_words(db, row.key(), row.value(), words) { numbers.push(row.key()) }
+    if words.is_empty() or has_words(db, row.key(), row.value(), searches) {
+      numbers.push(row.key())
+    }
   }
 
   page = Query { ..query, page_size: min(query.page_size, max_page_size) }.page_of(numbers)
@@ -160,7 +185,26 @@ export query list(db: State, query: Query) -> ServerPage<Record> {
   }
 }
 
-fn has_words(db: State, number: Int, entry: Entry, words: [Text]) -> Bool {
+data Search { word: Text, tubs: Set<Int> }
+
+// Of the tubs that were ever taken from, returns those made with a lot that this word finds.
+fn tubs_made_with(db: State, word: Str) -> Set<Int> {
+  var found = Set<Int>()
+  regrinds = Set.of(db.entries.all_by(it => it.tub).keys()).keys()
+  taken = Set.of(regrinds.flat_map(it => find(db, it).scoops().map(scoop => scoop.tub_number)))
+  for tub_number in taken.keys().sorted() {
+    number = tubs.batch_in(db, tub_number) else continue
+    :run(run) = find(db, number).work else panic("a batch is a run")
+    if run.tubs.any(it => found.has(it.tub_number))
+        or run.meats.any(it => text_search.contains(lots.label_text(db, it.lot_id), word)) {
+      found.add(tub_number)
+    }
+  }
+
+  found
+}
+
+fn has_words(db: State, number: Int, entry: Entry, searches: [Search]) -> Bool {
   var text: Text = "{number} {entry.place} {first_signed(db, entry).by} {entry.note} "
   match entry.work {
     :clean_down => text.add("full clean-down")
@@ -170,5 +214,8 @@ fn has_words(db: State, number: Int, entry: Entry, words: [Text]) -> Bool {
     }
   }
 
-  words.all(word => text_search.contains(text, word))
+  searches.all(it => {
+    text_search.contains(text, it.word)
+      or entry.scoops().any(scoop => it.tubs.has(scoop.tub_number))
+  })
 }

@@ -141,6 +141,20 @@ pub spec fn left_of(db: State, number: Int) -> Kg {
   weight_of(db, number) - Kg.units(taken_from(db, entry.place))
 }
 
+// ## What must never happen
+
+// Nothing drops off a grinder's panel unless the grinder is cleaned down.
+pub proof fn only_a_clean_down_removes_anything(
+  db: State,
+  grinder_id: Text,
+  place: Int,
+  residue: Residue,
+) {
+  claim if holds(db, grinder_id, place, residue) and not holds(db, grinder_id, place + 1, residue) {
+    is_cleaned_between(db, grinder_id, place - 1, place + 1)
+  }
+}
+
 // ## Retraces
 
 // Gives a batch as the earlier log would have had it, and as the later one does. A new correction
@@ -157,11 +171,12 @@ pub spec fn in_both(before: State, after: State, number: Int) -> (Entry, Entry)?
   (Entry { ..now, grinder_id: replaced.grinder_id }, now)
 }
 
-// Whether this batch picks up something in one log that it doesn't in the other.
+// Whether this batch is made with something, or picks it up, in one log and not in the other.
 pub spec fn is_affected(before: State, after: State, number: Int) -> Bool {
   (was, now) = in_both(before, after, number) else return false
   any residue: Residue {
     picks_up(before, was, residue) != picks_up(after, now, residue)
+      or is_made_with(before, was, residue) != is_made_with(after, now, residue)
   }
 }
 
@@ -172,6 +187,10 @@ pub spec fn is_true_change(before: State, after: State, change: Change) -> Bool 
         == (picks_up(after, now, residue) and not picks_up(before, was, residue))
       and change.lost.has(residue)
         == (picks_up(before, was, residue) and not picks_up(after, now, residue))
+      and change.now_made_with.has(residue)
+        == (is_made_with(after, now, residue) and not is_made_with(before, was, residue))
+      and change.no_longer_made_with.has(residue)
+        == (is_made_with(before, was, residue) and not is_made_with(after, now, residue))
   }
 }
 

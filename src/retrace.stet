@@ -1,13 +1,14 @@
-// Finds the batches whose carryover a void or a correction changes.
-import ./carryover { Residue }
+// Finds the batches whose made-with or pick-up a void or a correction changes.
+import ./carryover { Residue, Route }
 import ./contents { Contents }
 import ./entry { Change, Entry }
 import ./history { Numbered }
+import ./lineage
 import ./logbook
-import ./meaning { holds, is_affected, is_cleaned_between, is_true_change, new_retrace, picks_up }
+import ./meaning { holds, is_affected, is_true_change, new_retrace, picks_up }
 import ./soundness { is_sound }
 import ./state { State }
-import ./stretches { is_stretch, is_within }
+import ./tubs
 
 // Returns the changes to later batches from striking out or replacing the entry in one place. A
 // correction may move it from one grinder to another.
@@ -32,20 +33,72 @@ pub fn changes_at(
     }
   }
 
-  prove every number: Int {
-    if differ_only_at(before, after, place)
-        and is_just_those
-        and before.entries.row(number) is not none
-        and is_affected(before, after, number) {
-      before.entries.row(number) is some(batch)
-        and (batch.grinder_id == was_on or batch.grinder_id == is_on)
-    }
-  } by {
-    only_followers_are_affected(before, after, place, number)
+  starts = lineage.followers_of(after, was_on, place, :any_way)
+    + lineage.followers_of(after, is_on, place, :any_way)
+  followers = lineage.walk(after, starts, :onward, :any_way)
+
+  // If a run has moved, the grinder that it moved to is listed last.
+  numbers =
+    followers.sorted_by(it => is_on != was_on and it.entry.grinder_id == is_on).map(it => it.number)
+  suspects = differences_at(before, after, place, was_on, is_on)
+  (was, now) = (Sifted(before, numbers, suspects), Sifted(after, numbers, suspects))
+  numbers.filter_map(number => change_of(number, was.mix_of(number), now.mix_of(number)))
+}
+
+// Returns what the amended place passes on in one log and not in the other, by a grinder or by its
+// tub. Nothing else can differ later on, so nothing else has to be followed.
+fn differences_at(
+  before: State,
+  after: State,
+  place: Int,
+  was_on: Text,
+  is_on: Text,
+) -> Set<Residue> {
+  var found = Set<Residue>()
+  for id in [was_on, is_on] {
+    found.add_all(
+      in_just_one(
+        history.carried_to(before, id, place + 1),
+        history.carried_to(after, id, place + 1),
+      )
+    )
   }
 
-  changes = changes_after(before, after, was_on, place)
-  if is_on == was_on { changes } else { changes + changes_after(before, after, is_on, place) }
+  if tubs.takers_of(after, place).is_empty() { return found }
+  for route in [Route.by_tub, :any_way] {
+    found.add_all(
+      in_just_one(history.in_tub(before, place, route), history.in_tub(after, place, route))
+    )
+  }
+
+  found
+}
+
+fn in_just_one(was: Set<Residue>, now: Set<Residue>) -> Set<Residue> {
+  was.difference(now).union(now.difference(was))
+}
+
+data Mix { made_with: Set<Residue>, picked_up: Set<Residue> }
+
+fn Mix.new(db: State, entry: Entry) -> Mix {
+  Mix {
+    made_with: history.residues_in(db, entry, :by_tub),
+    picked_up: history.picked_up_by(db, entry),
+  }
+}
+
+// Which of some residues each of some batches has, by number.
+data Sifted { by_tub: Map<Int, Set<Residue>>, any_way: Map<Int, Set<Residue>> }
+
+fn Sifted.new(db: State, batches: [Int], wanted: Set<Residue>) -> Sifted {
+  Sifted {
+    by_tub: history.sift(db, batches, :by_tub, wanted),
+    any_way: history.sift(db, batches, :any_way, wanted),
+  }
+}
+
+fn Sifted.mix_of(self, number: Int) -> Mix {
+  Mix { made_with: @by_tub[number], picked_up: @any_way[number].difference(@by_tub[number]) }
 }
 
 // Returns the change to a corrected batch itself, which had been logged on the grinder `was_on`.
@@ -64,9 +117,8 @@ pub fn change_by_moving(
     }
   }
 
-  was = history.picked_up_by(before, Entry { ..correction.entry, grinder_id: was_on })
-  now = history.picked_up_by(after, correction.entry)
-  change_of(correction.number, now.difference(was), was.difference(now))
+  was = Mix(before, Entry { ..correction.entry, grinder_id: was_on })
+  change_of(correction.number, was, Mix(after, correction.entry))
 }
 
 pub spec fn are_the_changes(before: State, after: State, changes: [Change]) -> Bool {
@@ -77,112 +129,16 @@ pub spec fn are_the_changes(before: State, after: State, changes: [Change]) -> B
   }
 }
 
-// Compares what the grinder holds just after a place, in the log as it was and as it's going to be,
-// and follows the difference as far as the next clean-down.
-fn changes_after(before: State, after: State, grinder_id: Text, place: Int) -> List<Change> {
-  spec is_amended = differ_only_at(before, after, place)
-  claim if is_amended {
-    every change in result { is_true_change(before, after, change) }
+fn change_of(batch: Int, was: Mix, now: Mix) -> Change? {
+  change = Change {
+    batch,
+    gained: now.picked_up.difference(was.picked_up).into_list(),
+    lost: was.picked_up.difference(now.picked_up).into_list(),
+    now_made_with: now.made_with.difference(was.made_with).into_list(),
+    no_longer_made_with: was.made_with.difference(now.made_with).into_list(),
   }
 
-  claim every number: Int {
-    if is_amended
-        and is_affected(before, after, number)
-        and before.entries.row(number)?.grinder_id == grinder_id {
-      any change in result { change.batch == number }
-    }
-  }
-
-  last = history.next_cleaned(after, grinder_id, place)
-  following = history.between(after, grinder_id, place + 1, last)
-  prove every number: Int {
-    if is_amended
-        and is_affected(before, after, number)
-        and before.entries.row(number)?.grinder_id == grinder_id {
-      is_within(after, number, grinder_id, place + 1, last)
-    }
-  } by {
-    only_followers_are_affected(before, after, place, number)
-  }
-
-  was = history.carried_to(before, grinder_id, place + 1)
-  now = history.carried_to(after, grinder_id, place + 1)
-  var gained = now.difference(was), lost = was.difference(now), changes = List<Change>()
-  for at, later in following {
-    invariant every residue: Residue {
-      gained.has(residue)
-          == (now.has(residue)
-            and not was.has(residue)
-            and all_pass_on(after, following, at, residue))
-        and lost.has(residue)
-          == (was.has(residue)
-            and not now.has(residue)
-            and all_pass_on(after, following, at, residue))
-    }
-
-    invariant if is_amended {
-      every change in changes { is_true_change(before, after, change) }
-    }
-
-    invariant every i in 0..at {
-      if is_amended and is_affected(before, after, following[i].number) {
-        any change in changes { change.batch == following[i].number }
-      }
-    }
-
-    gained = passed_on(after, later.entry, gained)
-    lost = passed_on(after, later.entry, lost)
-    if later.entry.void is not none or later.entry.work is :clean_down { continue }
-
-    prove every residue: Residue {
-      if is_amended {
-        gained.has(residue)
-            == (picks_up(after, later.entry, residue)
-              and not picks_up(before, later.entry, residue))
-          and lost.has(residue)
-            == (picks_up(before, later.entry, residue)
-              and not picks_up(after, later.entry, residue))
-      }
-    } by {
-      a_difference_is_passed_on(before, after, grinder_id, place, last, following, at, residue)
-    }
-
-    if change_of(later.number, gained, lost) is some(change) { changes.push(change) }
-  }
-
-  changes
-}
-
-// A difference between two logs ends at a clean-down, or at a batch that has the residue anyway.
-spec fn passes_on(db: State, entry: Entry, residue: Residue) -> Bool {
-  entry.void is not none or (entry.work is :run(_) and not meaning.brings(db, entry, residue))
-}
-
-fn passed_on(db: State, entry: Entry, take residues: Set<Residue>) -> Set<Residue> {
-  claim every residue: Residue {
-    result.has(residue) == (residues.has(residue) and passes_on(db, entry, residue))
-  }
-
-  match history.step_of(db, entry) {
-    :run(own) => residues.difference(Set.of(own))
-    :clean_down => Set()
-    :voided => residues
-  }
-}
-
-fn change_of(batch: Int, gained: Set<Residue>, lost: Set<Residue>) -> Change? {
-  claim (result is not none) == any residue: Residue { gained.has(residue) or lost.has(residue) }
-  claim if result is some(change) {
-    change.batch == batch and every residue: Residue {
-      change.gained.has(residue) == gained.has(residue)
-        and change.lost.has(residue) == lost.has(residue)
-    }
-  }
-
-  change = Change { batch, gained: gained.into_list(), lost: lost.into_list() }
-  if change.gained.is_empty() and change.lost.is_empty() { return none }
-  prove if change.gained.size > 0 { gained.has(change.gained[0]) } else { lost.has(change.lost[0]) }
-  change
+  if change == (Change { batch, gained: [], lost: [] }) { none } else { change }
 }
 
 pub data ChangedBatch {
@@ -191,6 +147,8 @@ pub data ChangedBatch {
   product: Text,
   gained: Contents,
   lost: Contents,
+  now_made_with: Contents,
+  no_longer_made_with: Contents,
 }
 
 pub fn describe(db: State, change: Change) -> ChangedBatch {
@@ -204,6 +162,8 @@ pub fn describe(db: State, change: Change) -> ChangedBatch {
     product: run.product,
     gained: contents.describe(db, Set.of(change.gained)),
     lost: contents.describe(db, Set.of(change.lost)),
+    now_made_with: contents.describe(db, Set.of(change.now_made_with)),
+    no_longer_made_with: contents.describe(db, Set.of(change.no_longer_made_with)),
   }
 }
 
@@ -228,61 +188,6 @@ pub spec fn differ_only_at(before: State, after: State, place: Int) -> Bool {
         or ((before.entries.row(number)?.place else place) == place
           and after.entries.row(number)?.place == place)
     }
-}
-
-// An old batch is only affected by an entry that changed on its grinder, with no clean-down since.
-pub proof fn only_followers_are_affected(before: State, after: State, place: Int, number: Int) {
-  require differ_only_at(before, after, place)
-  require before.entries.row(number) is not none, is_affected(before, after, number)
-  claim after.entries.row(number) is some(batch)
-    and batch.place > place
-    and not is_cleaned_between(after, batch.grinder_id, place, batch.place)
-    and any changed: Int { differs_on(before, after, changed, batch.grinder_id) }
-
-  if after.entries.row(number) is some(batch) {
-    if batch.place <= place
-        or is_cleaned_between(after, batch.grinder_id, place, batch.place)
-        or not any changed: Int { differs_on(before, after, changed, batch.grinder_id) } {
-      prove every source: Int {
-        carrier(before, source, batch) == carrier(after, source, batch)
-      }
-
-      same_carriers_leave_the_same(before, after, batch)
-    }
-  }
-}
-
-spec fn all_pass_on(db: State, following: [Numbered], count: Int, residue: Residue) -> Bool {
-  every i in 0..min(count, following.size) { passes_on(db, following[i].entry, residue) }
-}
-
-// A batch picks up what the grinder held just after the amended place, if every entry since has
-// passed that on. Otherwise the amendment makes no difference to it.
-proof fn a_difference_is_passed_on(
-  before: State,
-  after: State,
-  grinder_id: Text,
-  place: Int,
-  last: Int,
-  following: [Numbered],
-  at: Int,
-  residue: Residue,
-) {
-  require differ_only_at(before, after, place),
-    is_stretch(after, grinder_id, place + 1, last, following)
-  require 0 <= at < following.size, meaning.is_batch(following[at].entry)
-
-  spec batch = following[at].entry
-  claim if all_pass_on(after, following, at + 1, residue) {
-    picks_up(before, batch, residue) == holds(before, grinder_id, place + 1, residue)
-      and picks_up(after, batch, residue) == holds(after, grinder_id, place + 1, residue)
-  } else {
-    picks_up(before, batch, residue) == picks_up(after, batch, residue)
-  }
-
-  prove every entry: Entry {
-    meaning.brings(before, entry, residue) == meaning.brings(after, entry, residue)
-  }
 }
 
 pub spec fn differs_on(before: State, after: State, number: Int, grinder_id: Text) -> Bool {

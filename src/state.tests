@@ -331,3 +331,32 @@ test "a retrace is only added by the void or the correction that caused it" {
   expect refusal_from(pork_then_beef(), person, db => add_retraces(edit db, cause, due))
     .contains("that caused it")
 }
+
+test "a correction retraces what's made from its tub, on any grinder" {
+  var before = pork_then_beef()
+  before.entries.insert(6, Entry { ..entry_by("ann", 6, :run(regrind(5, 1))), grinder_id: "small" })
+  beef: List<Residue> = [:lot("beef"), :species(:beef)]
+  right = Change { batch: 6, gained: [], lost: [], now_made_with: pork, no_longer_made_with: beef }
+  recorded: List<Change> = each(
+    [right],
+    [],
+    [Change { ..right, now_made_with: [] }],
+    [Change { batch: 6, gained: pork, lost: beef }],
+  )
+  reason = refusal_from(before, "ruth", db => {
+    set_void(edit db, 5, void_by("ruth"))
+    db.entries.put(7, Entry {
+      ..entry_by("ruth", 5, :run(run_of("Mince", "used", 5))),
+      grinder_id: "small",
+      corrects: Correction { number: 5, reason: "It was pork" },
+    })
+
+    add_retraces(edit db, 7, recorded)
+  })
+
+  expect if recorded == [right] {
+    reason == ""
+  } else {
+    reason.contains("retraces just the batches")
+  }
+}

@@ -1,10 +1,6 @@
-// The link between the rule on a grinder's steps, in carryover.stet, and the rule on the whole log,
-// in meaning.stet. The code reads only a stretch of the log, and these lemmas say when that's
-// enough.
-import ./carryover { is_carried_to, Residue, Step }
-import ./entry { Entry }
+// A panel reads only a stretch of the log to list its batches. This says when that's enough.
 import ./history { Numbered }
-import ./meaning { brings, carries_to, cleans, holds, is_batch }
+import ./meaning { carries_to, cleans, is_batch }
 import ./soundness { is_sound }
 import ./state { State }
 
@@ -45,19 +41,6 @@ pub spec fn is_stretch(
     }
 }
 
-pub spec fn is_step_for(db: State, entry: Entry, step: Step<Residue>) -> Bool {
-  (step is :run(_)) == is_batch(entry)
-    and (step is :clean_down) == cleans(entry, entry.grinder_id)
-    and every residue: Residue {
-      carryover.brings(step, residue) == (is_batch(entry) and brings(db, entry, residue))
-    }
-}
-
-pub spec fn are_steps_for(db: State, found: [Numbered], steps: [Step<Residue>]) -> Bool {
-  steps.size == found.size
-    and every at in 0..found.size { is_step_for(db, found[at].entry, steps[at]) }
-}
-
 // The entries that stand before position `at` are those before `place`.
 pub spec fn splits_at(found: [Numbered], at: Int, place: Int) -> Bool {
   0 <= at <= found.size and every i in 0..found.size {
@@ -86,34 +69,4 @@ pub proof fn clean_downs_are_in_the_stretch(
   claim every source in 0..at {
     carries_to(db, found[source].entry, grinder_id, place) == is_uncleaned(found, source, at)
   }
-}
-
-// The rule on a stretch's steps gives the same answer as the rule on the whole log, provided that
-// nothing from before the stretch carries the residue to `place`.
-pub proof fn steps_follow_the_log(
-  db: State,
-  grinder_id: Text,
-  first: Int,
-  last: Int,
-  found: [Numbered],
-  steps: [Step<Residue>],
-  at: Int,
-  place: Int,
-  residue: Residue,
-) {
-  require is_sound(db),
-    is_stretch(db, grinder_id, first, last, found),
-    are_steps_for(db, found, steps)
-  require place <= last + 1, splits_at(found, at, place)
-  require every number: Int {
-    if db.entries.row(number) is some(entry)
-        and carries_to(db, entry, grinder_id, place)
-        and brings(db, entry, residue) {
-      entry.place >= first
-    }
-  }
-
-  claim is_carried_to(steps, at, residue) == holds(db, grinder_id, place, residue)
-
-  clean_downs_are_in_the_stretch(db, grinder_id, first, last, found, at, place)
 }

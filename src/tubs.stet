@@ -20,6 +20,10 @@ pub fn takers_of(db: State, tub_number: Int) -> List<Int> {
   runs_from(db, tub_number).filter(number => db.entries.get(number)?.void is none)
 }
 
+pub fn was_ever_taken_from(db: State, number: Int) -> Bool {
+  db.entries.count_by(it => it.tub, marked_number(db, number)) > 0
+}
+
 pub fn weight_in(db: State, tub_number: Int) -> Kg {
   number = batch_in(db, tub_number) else return 0
   some(:run(run)) = db.entries.get(number)?.work else panic("it was just found")

@@ -5,6 +5,7 @@ import ./logbook { a_mornings_work }
 import ./main { play }
 import ./seasonings
 import ./shop { open_shop, picked_by, run_of, Shop, words_for }
+import ./tubs { beef_ground_twice }
 
 pub fn void_call(shop: Shop, number: Int) -> calls.ExportCall<()> {
   preview = shop.ruth.send(Server.voiding.preview(number))
@@ -312,6 +313,34 @@ test "wherever a corrected batch is listed, so is its tub's number" with scenari
 
 fn lists_7_as_tub_5(tab: BrowserTab) -> Bool {
   tab.has_text(css(":has(> a[href='/log/7'])"), "tub No. 5")
+}
+
+// ## Tubs
+
+test "voiding a regrind retraces what followed it" with scenarios {
+  play(() => {
+    shop = beef_ground_twice()
+    shop.ruth.send(void_call(shop, 4))
+    retraces = shop.ruth.send(Server.logbook.sheet(4)).retraces.map(it => it.batch)
+    expect retraces.map(it => "{it.number} -{words_for(it.lost)}") == ["5 -Beef Pork P1 B1 Gluten"]
+    expect words_for(shop.ruth.send(Server.logbook.sheet(5)).record.picked_up) == ""
+    expect shop.ruth.send(Server.logbook.sheet(2)).left == some(8)
+  })
+}
+
+test "runs follow a corrected tub, with their made-with and pick-up retraced apart"
+    with scenarios, test_tabs {
+  play(() => {
+    shop = beef_ground_twice()
+    _ = shop.ruth.send(correction(shop, 2, shop.big, run_of("Mince", shop.pork, 6)))
+    tab = shop.ruth.open_tab("/log/6")
+    expect tab.texts(css(".retraces li > a")) == ["No. 4 Burger", "No. 5 Kofta"]
+    expect tab.texts(css(".now-made-with .tag")) == ["Pork", "P1"]
+    expect tab.texts(css(".no-longer-made-with .tag")) == ["Beef", "B1"]
+    expect tab.texts(css(".lost .tag")) == ["Pork", "P1", "Beef", "B1"]
+    expect tab.count(css(".gained")) == 0
+    expect words_for(shop.ruth.send(Server.logbook.sheet(4)).record.picked_up) == "Gluten"
+  })
 }
 
 // ## People acting at once

@@ -1,12 +1,11 @@
 // One entry in full. For a run, that's the batch's record.
 import locale
-import ../../src/contents { Contents }
-import ../../src/logbook { Line, RunSheet, Voided }
+import ../../src/logbook { RunSheet, Sheet, Transfer, Voided }
 import ../../src/retrace { Retraced }
 import ./layout { HeadButcherOnly, Heading, Shell }
 import ./log_screen { title_of }
 import ./panel { SinceCleanDown }
-import ./tags { AllergenTags, ContentsKey, ContentsTags, kilos }
+import ./tags { AllergenTags, ContentsKey, ContentsTags, kilos, product_and_tub }
 import ./void_dialog { BatchChange, VoidDialog }
 
 view EntryScreen(number: Int) at "/log/{number}" in Shell {
@@ -31,7 +30,7 @@ view EntryScreen(number: Int) at "/log/{number}" in Shell {
   if @line.voided is some(voided) { <VoidNotice voided={voided}/> }
   <div class="spread">
     <div class="stack">
-      <Facts line={@line} picked_up={@sheet.record.picked_up}/>
+      <Facts sheet={@sheet}/>
       if not @sheet.retraces.is_empty() { <Retraces retraces={@sheet.retraces}/> }
     </div>
     <aside class="card stack">
@@ -42,7 +41,9 @@ view EntryScreen(number: Int) at "/log/{number}" in Shell {
   </div>
 }
 
-view Facts(line: Line, picked_up: Contents) {
+view Facts(sheet: Sheet) {
+  line = sheet.record.line
+
   <dl class="key facts">
     <div><dt>"Grinder"</dt><dd>{line.grinder.details.name}</dd></div>
     <div><dt>"Logged"</dt><dd>"{locale.date_time(line.signed.at)} by {line.signed.by}"</dd></div>
@@ -57,12 +58,14 @@ view Facts(line: Line, picked_up: Contents) {
         </dd>
       </div>
     }
-    if line.run is some(run) { <RunFacts run={run} picked_up={picked_up}/> }
+    if line.run is some(run) { <RunFacts run={run} sheet={sheet}/> }
     if not line.note.is_blank() { <div><dt>"Note"</dt><dd>{line.note}</dd></div> }
   </dl>
 }
 
-view RunFacts(run: RunSheet, picked_up: Contents) {
+view RunFacts(run: RunSheet, sheet: Sheet) {
+  record = sheet.record
+
   <div>
     <dt>"Meat"</dt>
     <dd>
@@ -74,6 +77,9 @@ view RunFacts(run: RunSheet, picked_up: Contents) {
           if meat.lot.is_queried { " " <span class="badge danger">"Queried"</span> }
         </p>
       }
+      for tub in sheet.made_from {
+        <p class="made-from">"{kilos(tub.weight)} of " <BatchLink batch={tub}/></p>
+      }
     </dd>
   </div>
   <div><dt>"Weight"</dt><dd>{kilos(run.weight)}</dd></div>
@@ -81,16 +87,41 @@ view RunFacts(run: RunSheet, picked_up: Contents) {
     <dt>"Seasonings"</dt>
     <dd>
       if run.seasonings.is_empty() {
-        "None"
+        if sheet.made_from.is_empty() { "None" } else { "None added" }
       } else {
         {run.seasonings.map(it => it.name).join(", ")}
       }
     </dd>
   </div>
-  <div><dt>"Allergens"</dt><dd><AllergenTags allergens={run.own.allergens}/></dd></div>
+  <div><dt>"Allergens"</dt><dd><AllergenTags allergens={record.made_with.allergens}/></dd></div>
+  if not sheet.made_from.is_empty() {
+    <div>
+      <dt>"Made with"</dt><dd class="made-with"><ContentsTags contents={record.made_with}/></dd>
+    </div>
+  }
   <div>
-    <dt>"May also contain"</dt><dd class="picked-up"><ContentsTags contents={picked_up}/></dd>
+    <dt>"May also contain"</dt>
+    <dd class="picked-up"><ContentsTags contents={record.picked_up}/></dd>
   </div>
+  if sheet.left is some(left) {
+    <div><dt>"Left"</dt><dd class="left">{kilos(left)}</dd></div>
+  }
+  if not sheet.made_into.is_empty() {
+    <div>
+      <dt>"Ground again"</dt>
+      <dd>
+        for taker in sheet.made_into {
+          <p class="made-into">"{kilos(taker.weight)} went into " <BatchLink batch={taker}/></p>
+        }
+      </dd>
+    </div>
+  }
+}
+
+view BatchLink(batch: Transfer) {
+  <a href="/log/{batch.number}">
+    "No. {batch.number} {product_and_tub(batch.product, batch.number, batch.tub_number)}"
+  </a>
 }
 
 view VoidNotice(voided: Voided) {

@@ -53,10 +53,14 @@ view LogScreen(
     empty="Nothing has been logged yet."
   >
     view cell(record, field) {
-      if field != "picked_up" {
-        <LineCell line={record.line} field={field}/>
-      } else if record.line.run is not none {
-        <span class="picked-up"><ContentsTags contents={record.picked_up}/></span>
+      match (field, record.line.run) {
+        ("made_with", some(_)) => <span class="made-with">
+          <ContentsTags contents={record.made_with}/>
+        </span>
+        ("picked_up", some(_)) => <span class="picked-up">
+          <ContentsTags contents={record.picked_up}/>
+        </span>
+        else => <LineCell line={record.line} field={field}/>
       }
     }
   </data_table.Table>
@@ -69,7 +73,7 @@ fn columns_for(machines: [FilterOption]) -> List<data_table.Column> {
     data_table.column("entry", "Entry", sortable: false, cell_class: "wrap"),
     data_table.column("when", "When", sortable: false),
     data_table.column("grinder_id", "Grinder", sortable: false, options: machines),
-    data_table.column("own", "Made with", sortable: false, cell_class: "wrap"),
+    data_table.column("made_with", "Made with", sortable: false, cell_class: "wrap"),
     data_table.column("picked_up", "Picked up", sortable: false, cell_class: "wrap"),
     data_table.column("weight", "Weight", sortable: false, numeric: true),
   ]
@@ -82,7 +86,6 @@ pub view LineCell(line: Line, field: Str) {
       {locale.date_time(line.signed.at)}<small>{line.signed.by}</small>
     </span>
     ("grinder_id", _) => "{line.grinder.details.name}"
-    ("own", some(run)) => <ContentsTags contents={run.own}/>
     ("weight", some(run)) => <span class="weight">{kilos(run.weight)}</span>
     else => {}
   }

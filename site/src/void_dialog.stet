@@ -81,6 +81,14 @@ pub view BatchChange(batch: ChangedBatch) {
   <a href="/log/{batch.number}">
     "No. {batch.number} {product_and_tub(batch.product, batch.number, batch.tub_number)}"
   </a>
+  if not tags.is_empty(batch.now_made_with) {
+    <p class="now-made-with">"Now made with " <ContentsTags contents={batch.now_made_with}/></p>
+  }
+  if not tags.is_empty(batch.no_longer_made_with) {
+    <p class="no-longer-made-with">
+      "No longer made with " <ContentsTags contents={batch.no_longer_made_with}/>
+    </p>
+  }
   if not tags.is_empty(batch.gained) {
     <p class="gained">"Now picks up " <ContentsTags contents={batch.gained}/></p>
   }
