@@ -14,6 +14,10 @@ pub spec fn Contents.lists(self, residue: Residue) -> Bool {
   }
 }
 
+pub fn Contents.is_empty(self) -> Bool {
+  @species.is_empty() and @lots.is_empty() and @allergens.is_empty()
+}
+
 pub fn describe(db: State, residues: Set<Residue>) -> Contents {
   claim every residue: Residue { result.lists(residue) == residues.has(residue) }
 

@@ -23,13 +23,16 @@ pub data Preview {
   number: Int,
   batches: List<ChangedBatch>,
   panel: PanelChange,
-  fingerprint: Text = "",  // of all the rest
+  other_panels: List<OtherPanel>,  // only those that change
+  fingerprint: Text = "",          // of all the rest
 }
 
 Preview is Json
 
 // `is_clean` says whether the grinder will then show as Clean.
 pub data PanelChange { gained: Contents, lost: Contents, is_clean: Bool }
+
+pub data OtherPanel { key grinder_id: Text, name: Text, change: PanelChange }
 
 spec fn PanelChange.is_right(self, before: State, after: State, grinder_id: Text) -> Bool {
   every residue: Residue {
@@ -41,11 +44,30 @@ spec fn PanelChange.is_right(self, before: State, after: State, grinder_id: Text
   }
 }
 
-// It has every batch that's affected, and just what the entry's grinder gains and loses.
+// Each grinder that gains or loses anything is there, unless it's `own_id`, with just what it does.
+spec fn are_the_other_panels(
+  before: State,
+  after: State,
+  own_id: Text,
+  panels: [OtherPanel],
+) -> Bool {
+  (every it in panels { it.change.is_right(before, after, it.grinder_id) }) and every id: Text {
+    every residue: Residue {
+      if id != own_id
+          and holds(before, id, before.next_number(), residue)
+            != holds(after, id, after.next_number(), residue) {
+        any it in panels { it.grinder_id == id }
+      }
+    }
+  }
+}
+
+// It has every batch that's affected, and just what each grinder gains and loses.
 spec fn Preview.is_right(self, before: State, after: State) -> Bool {
   entry = before.entries.row(@number) else return false
   @fingerprint == fingerprint.of(Preview { ..self, fingerprint: "" })
     and @panel.is_right(before, after, entry.grinder_id)
+    and are_the_other_panels(before, after, entry.grinder_id, @other_panels)
     and every batch: Int {
       if meaning.is_affected(before, after, batch) {
         any shown in @batches { shown.number == batch }
@@ -78,14 +100,33 @@ fn check_none_is_taken(db: State, number: Int, entry: Entry) {
 }
 
 fn describe(before: State, after: State, number: Int, changes: [Change]) -> Preview {
+  grinder_id = logbook.find(before, number).grinder_id
   var shown = Preview {
     number,
     batches: changes.map(it => retrace.describe(before, it)),
-    panel: panel_change(before, after, logbook.find(before, number).grinder_id),
+    panel: panel_change(before, after, grinder_id),
+    other_panels: other_panels(before, after, grinder_id),
   }
 
   shown.fingerprint = fingerprint.of(shown)
   shown
+}
+
+fn other_panels(before: State, after: State, own_id: Text) -> List<OtherPanel> {
+  claim if is_sound(before) and is_sound(after) and after.next_number() == before.next_number() {
+    are_the_other_panels(before, after, own_id, result)
+  }
+
+  var changed = List<OtherPanel>()
+  for (id, grinder) in before.grinders.all().to_list() {
+    if id == own_id { continue }
+    change = panel_change(before, after, id)
+    if not change.gained.is_empty() or not change.lost.is_empty() {
+      changed.push(OtherPanel { grinder_id: id, name: grinder.details.name, change })
+    }
+  }
+
+  changed
 }
 
 fn panel_change(before: State, after: State, grinder_id: Text) -> PanelChange {
@@ -109,7 +150,7 @@ export mutation void(edit db: State, edit tx: Tx, number: Int, seen: Seen<Text>,
 
   claim if succeeds and is_sound(old db) { is_retraced(old db, db) }
 
-  // It changes no batch that the head butcher wasn't shown, and the panel just as they were shown.
+  // It changes no batch that the head butcher wasn't shown, and each panel just as they were shown.
   claim if succeeds and is_sound(old db) {
     any shown: Preview {
       shown.fingerprint == seen.value and shown.number == number and shown.is_right(old db, db)

@@ -4,7 +4,7 @@ import server/scenarios { kill, start }
 import ./logbook { a_mornings_work }
 import ./main { play }
 import ./seasonings
-import ./shop { open_shop, picked_by, run_of, Shop, words_for }
+import ./shop { open_shop, picked_by, regrind, run_of, Shop, words_for }
 import ./tubs { beef_ground_twice }
 
 pub fn void_call(shop: Shop, number: Int) -> calls.ExportCall<()> {
@@ -316,6 +316,39 @@ fn lists_7_as_tub_5(tab: BrowserTab) -> Bool {
 }
 
 // ## Tubs
+
+test "a void's dialog gives its effect on another grinder" with scenarios, test_tabs {
+  play(() => {
+    shop = beef_ground_twice()
+    (tab, outdated) = (void_dialog(shop, 1), void_call(shop, 1))
+    expect tab.texts(css(".retraces li > a")) == ["No. 2 Mince", "No. 4 Burger", "No. 5 Kofta"]
+    expect tab.texts(css(".lost .tag")).chunks(3).map(it => it.join(" "))
+      == List.filled(3, Text("Gluten Pork P1"))
+    expect tab.count(css(".panel-loses")) == 1
+      and tab.has_text(css(".panel-loses"), "Small's panel will lose")
+    expect tab.texts(css(".panel-loses .tag")) == ["Gluten", "Pork", "P1"]
+
+    // The same batches would be retraced, but Small has nothing to lose any more.
+    shop.clean(shop.small)
+    expect shop.ruth.send(outdated) fails e and e.code == "changed_elsewhere"
+    expect void_dialog(shop, 1).count(css(".panel-loses")) == 0
+  })
+}
+
+test "a void's dialog names the runs that have some of the batch" with scenarios, test_tabs {
+  play(() => {
+    shop = beef_ground_twice()
+    var tab = void_dialog(shop, 2)
+    expect tab.is_visible("No. 2 can't be voided while some of it is in No. 4.")
+    tab.click("Close")
+    expect tab.count(css("dialog")) == 0
+
+    tab = void_dialog(shop, 5)
+    shop.grind(shop.big, regrind(5, 1))
+    scenarios.wait(2s)
+    expect tab.is_visible("No. 5 can't be voided while some of it is in No. 6.")
+  })
+}
 
 test "voiding a regrind retraces what followed it" with scenarios {
   play(() => {

@@ -16,6 +16,7 @@ pub view VoidDialog(line: Line, on.close) {
       <VoidForm line={line} preview={preview} on.close={on.close()}/>
     } else {
       <p>{@preview.failure?.message else "Retracing…"}</p>
+      if @preview.failure is not none { <button on.click={on.close()}>"Close"</button> }
     }
   </dialog.Dialog>
 }
@@ -44,6 +45,9 @@ view VoidForm(line: Line, preview: Preview, on.close) {
       </p>
     }
     <PanelEffect grinder={line.grinder} change={preview.panel}/>
+    for other in preview.other_panels {
+      <GainsAndLosses name={other.name} change={other.change}/>
+    }
     if preview.batches.is_empty() {
       <p class="muted">"No batch that's been logged so far is affected."</p>
     } else {
@@ -60,12 +64,7 @@ view VoidForm(line: Line, preview: Preview, on.close) {
 view PanelEffect(grinder: Grinder, change: PanelChange) {
   live name = grinder.details.name
 
-  if not tags.is_empty(change.lost) {
-    <p class="panel-loses">"{@name}'s panel will lose " <ContentsTags contents={change.lost}/></p>
-  }
-  if not tags.is_empty(change.gained) {
-    <p class="panel-gains">"{@name}'s panel will gain " <ContentsTags contents={change.gained}/></p>
-  }
+  <GainsAndLosses name={@name} change={change}/>
   if tags.is_empty(change.lost) and tags.is_empty(change.gained) {
     <p class="muted">"{@name}'s panel will lose or gain no species, lot or allergen."</p>
   }
@@ -74,6 +73,15 @@ view PanelEffect(grinder: Grinder, change: PanelChange) {
       <h3>"{@name} will show as Clean"</h3>
       if grinder.is_retired { <p>"It's retired, so it won't be among the panels."</p> }
     </div>
+  }
+}
+
+view GainsAndLosses(name: Str, change: PanelChange) {
+  if not tags.is_empty(change.lost) {
+    <p class="panel-loses">"{name}'s panel will lose " <ContentsTags contents={change.lost}/></p>
+  }
+  if not tags.is_empty(change.gained) {
+    <p class="panel-gains">"{name}'s panel will gain " <ContentsTags contents={change.gained}/></p>
   }
 }
 
