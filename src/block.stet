@@ -9,6 +9,7 @@ import ./panels
 import ./seasonings
 import ./state { State }
 import ./stock { LotDetails }
+import ./tub_picks
 import ./tubs
 
 pub type CleaningStep = strip | wash | sanitise | inspect
@@ -24,6 +25,8 @@ export mutation log_run(
   run: Run,
   picks: Seen<List<Pick>>,
   note: Note,
+  // allow(unchecked-edit): There has to be a fingerprint for each tub, so this only suits none.
+  fillings: Seen<List<Text>> = Seen.of([]),
 ) -> Int {
   spec given = tubs.as_marked(old db, run)
   claim if succeeds {
@@ -46,6 +49,7 @@ export mutation log_run(
 
   marked = tubs.as_marked(db, run)
   check_run(db, marked, picks, db.next_number())
+  tub_picks.check_unchanged(db, marked.tubs, fillings)
   append(edit db, tx, grinder_id, seen, :run(marked), note)
 }
 

@@ -13,6 +13,7 @@ import ./sample
 import ./seasonings
 import ./state { database }
 import ./tracing
+import ./tub_picks
 import ./voiding
 
 pub fn config() -> http.Config {
@@ -34,6 +35,7 @@ pub fn add(edit router: backend.Router) {
   sample.add_routes(edit router)
   seasonings.add_routes(edit router)
   tracing.add_routes(edit router)
+  tub_picks.add_routes(edit router)
   voiding.add_routes(edit router)
   backend.add_sign_out(edit router, database)
 }

@@ -10,6 +10,7 @@ import ./lots { lot_of }
 import ./panels { Carryover }
 import ./seasonings
 import ./state { GrinderDetails, Name }
+import ./tub_picks
 
 // Ruth is the head butcher, and Ann and Bo are cutters. The rest are ids.
 pub data Shop {
@@ -71,8 +72,27 @@ pub fn picked_by(person: TestClient, run: Run) -> Seen<List<Pick>> {
   }))
 }
 
+// The fingerprints of the run's tubs, as they'd be if they were picked now.
+pub fn tubs_seen_by(person: TestClient, run: Run) -> Seen<List<Text>> {
+  if run.tubs.is_empty() { return Seen.of([]) }
+  found = person.send(Server.tub_picks.look_up(run.tubs.map(it => it.tub_number), none))
+  Seen.of(found.filter_map(it => if it.answer is :found(tub) {
+    tub.filling.fingerprint
+  } else {
+    none
+  }))
+}
+
 pub fn Shop.logging(self, seen: Carryover, run: Run) -> ExportCall<Int> {
-  Server.block.log_run(seen.grinder_id, Seen.of(seen.fingerprint), run, picked_by(@ann, run), "")
+  (picks, fillings) = (picked_by(@ann, run), tubs_seen_by(@ann, run))
+  Server.block.log_run(
+    seen.grinder_id,
+    Seen.of(seen.fingerprint),
+    run,
+    picks,
+    "",
+    fillings: fillings,
+  )
 }
 
 // Ann logs a run.

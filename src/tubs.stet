@@ -46,10 +46,10 @@ pub fn as_marked(db: State, run: Run) -> Run {
   }
 }
 
-fn marked_number(db: State, number: Int) -> Int { db.entries.get(number)?.place else number }
+pub fn marked_number(db: State, number: Int) -> Int { db.entries.get(number)?.place else number }
 
 // Says why a run in this place can't take from a tub, however little.
-fn refusal_of(db: State, tub_number: Int, place: Int) -> Text? {
+pub fn refusal_of(db: State, tub_number: Int, place: Int) -> Text? {
   first = db.entries.get(tub_number) else return "There's no tub No. {tub_number}."
   if first.work is :clean_down { return "No. {tub_number} is a clean-down, and not a batch." }
   if tub_number >= place {
@@ -61,7 +61,7 @@ fn refusal_of(db: State, tub_number: Int, place: Int) -> Text? {
 }
 
 // What a run in this place may take. Any run that it replaces gives back its share first.
-fn left_for(db: State, tub_number: Int, place: Int) -> Kg {
+pub fn left_for(db: State, tub_number: Int, place: Int) -> Kg {
   number = batch_in(db, place) else return left_in(db, tub_number)
   replaced = db.entries.get(number) else panic("it was just found")
   left_in(db, tub_number) + replaced.taken_from(tub_number)

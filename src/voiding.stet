@@ -15,6 +15,7 @@ import ./meaning { holds, is_retraced, new_retrace }
 import ./retrace { ChangedBatch }
 import ./soundness { is_sound }
 import ./state { State }
+import ./tub_picks
 import ./tubs
 
 // What voiding an entry would do. The page sends back its fingerprint, so nobody voids on an
@@ -240,6 +241,8 @@ export mutation correct(
   picks: Seen<List<Pick>>,
   grinder_id: Text,
   reason: Reason,
+  // allow(unchecked-edit): There has to be a fingerprint for each tub, so this only suits none.
+  fillings: Seen<List<Text>> = Seen.of([]),
 ) -> Int {
   claim if succeeds {
     db.entries.row(result) is some(added)
@@ -263,6 +266,7 @@ export mutation correct(
   access.permit(tx.role, :correct)
   marked = tubs.as_marked(db, run)
   check_correction(db, seen, marked, picks, grinder_id)
+  tub_picks.check_unchanged(db, marked.tubs, fillings)
 
   (number, new_number, before) = (seen.value.number, db.next_number(), copy db)
   wrong = logbook.find(db, number)

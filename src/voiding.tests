@@ -4,7 +4,7 @@ import server/scenarios { kill, start }
 import ./logbook { a_mornings_work }
 import ./main { play }
 import ./seasonings
-import ./shop { open_shop, picked_by, regrind, run_of, Shop, words_for }
+import ./shop { open_shop, picked_by, regrind, run_of, Shop, tubs_seen_by, words_for }
 import ./tubs { beef_ground_twice }
 
 pub fn void_call(shop: Shop, number: Int) -> calls.ExportCall<()> {
@@ -186,7 +186,8 @@ test "a void stops if its effect on the panel changes, though no batch is retrac
 
 pub fn correction(shop: Shop, number: Int, grinder_id: Str, run: Run) -> calls.ExportCall<Int> {
   seen = Seen.of(shop.ruth.send(Server.voiding.original(number)))
-  Server.voiding.correct(seen, run, picked_by(shop.ruth, run), grinder_id, "A slip")
+  (picks, fillings) = (picked_by(shop.ruth, run), tubs_seen_by(shop.ruth, run))
+  Server.voiding.correct(seen, run, picks, grinder_id, "A slip", fillings: fillings)
 }
 
 test "a correction takes the wrong run's place in the order" with scenarios, test_tabs {
