@@ -5,10 +5,11 @@ import error
 import server/saved_state { Tx }
 import ./block { CleaningStep }
 import ./clipboard {
-  Chalked, Clipboard, Delivery, Grind, LateAllergen, Machine, Recalled, Relabel, Spice, Uncleaned,
+  Chalked, Clipboard, Delivery, Grind, LateAllergen, Machine, Recall, Recalled, Relabel, Spice,
+  Uncleaned,
 }
 import ./contents { Contents }
-import ./entry { Ingredient, Meat }
+import ./entry { Ingredient, Kg, Meat, Scoop }
 import ./logbook
 import ./lots { lot_of }
 import ./panels { Carryover }
@@ -18,7 +19,9 @@ import ./seasonings
 import ./state { Grinder, GrinderDetails, Name }
 import ./stock { Lot, Seasoning }
 import ./tracing { Tally }
+import ./tub_picks
 import ./voiding
+import ./shop
 
 // A u8 picks one of the lines so far.
 type Action =
@@ -60,7 +63,7 @@ test "a form is stopped just if what it showed has changed" (
     for action in [Action.grind(grind), second] { trial.take_turn(action) }
   }
 
-  earlier = copy trial.db
+  (earlier, old_board) = (copy trial.db, copy trial.board)
   trial.take_turn(meanwhile.0)
   if meanwhile.1 is some(action) { trial.take_turn(action) }
   if flagged is some(lot) {
@@ -71,7 +74,7 @@ test "a form is stopped just if what it showed has changed" (
     shown = panels.one(earlier, machine.name).carryover
     now = panels.one(trial.db, machine.name).carryover
     has_changed = shown != Carryover { ..now, fingerprint: shown.fingerprint }
-    run = run_for(days[0].0, "Mince")
+    run = run_for(Grind { ..days[0].0, is_tubs_alone: false }, "Mince", [])
     (seen, picks) = (Seen.of(shown.fingerprint), Seen.of(block.picks_for(earlier, run)))
     expect has_changed == is_stopped(
       trial.db,
@@ -86,6 +89,7 @@ test "a form is stopped just if what it showed has changed" (
 
   for line in trial.board.lines {
     if line.is_crossed_out or not earlier.entries.has(line.number) { continue }
+    if [old_board, trial.board].any(it => not it.takers(line.tub).is_empty()) { continue }
     shown = voiding.preview_of(earlier, line.number)
     (seen, now) = (Seen.of(shown.fingerprint), voiding.preview_of(trial.db, line.number))
     expect (shown != voiding.Preview { ..now, fingerprint: shown.fingerprint }) == is_stopped(
@@ -93,6 +97,25 @@ test "a form is stopped just if what it showed has changed" (
       (db, tx) => voiding.void(edit db, edit tx, line.number, seen, "A slip"),
     )
   }
+
+  for line in old_board.lines {
+    if not line.is_batch() or trial.board.left(line.tub) == 0 { continue }
+    run = shop.regrind(line.number, 0.01)
+    seen = Seen.of(panels.one(trial.db, "bench").carryover.fingerprint)
+    fillings =
+      Seen.of(tub_picks.fingerprints_for(earlier, [Scoop { tub_number: line.tub, weight: 1 }]))
+    expect (label_on(old_board, line.tub) != label_on(trial.board, line.tub)) == is_stopped(
+      trial.db,
+      (db, tx) => _ =
+        block.log_run(edit db, edit tx, "bench", seen, run, Seen.of([]), "", fillings: fillings),
+    )
+  }
+}
+
+fn label_on(board: Clipboard, tub: Int) -> (Set<Residue>, Set<Residue>) {
+  at = board.lines.find_where(it => it.tub == tub and it.is_batch()) else panic("it has meat left")
+  labels = board.labels()
+  (labels[at].made_with.residues, labels[at].picked_up.residues)
 }
 
 fn is_stopped(
@@ -129,12 +152,17 @@ fn fitted_shop() -> State {
   db
 }
 
-fn run_for(grind: Grind, product: Name) -> Run {
+fn run_for(grind: Grind, product: Name, dips: [(Int, clipboard.Taken)]) -> Run {
   Run {
     product,
     meats: grind.portions().map(it => Meat { lot_id: it.lot.name, weight: it.weight }),
     seasoning_ids: grind.spices().map(it => Text(it.name)),
+    tubs: dips.map(((typed, taken)) => Scoop { tub_number: typed, weight: taken.weight }),
   }
+}
+
+fn Trial.fillings(self, run: Run) -> Seen<List<Text>> {
+  Seen.of(tub_picks.fingerprints_for(@db, tubs.as_marked(@db, run).tubs))
 }
 
 fn Trial.take_turn(edit self, action: Action) {
@@ -144,8 +172,11 @@ fn Trial.take_turn(edit self, action: Action) {
   var tx = saved_state.fake_tx("ruth", now, Role.head_butcher.rank())
   before = copy @db
   match action {
-    :grind(grind) => @log(edit tx, grind.machine, grind)
-    :clean(machine) => @log(edit tx, machine, none)
+    // The log mustn't stay empty, so a run whose tubs are refused is logged without them.
+    :grind(grind) => if not @log(edit tx, grind.machine, grind) {
+      expect @log(edit tx, grind.machine, Grind { ..grind, dips: (none, none) })
+    }
+    :clean(machine) => expect @log(edit tx, machine, none)
     :void(pick) => @void(edit tx, Int(pick) % @board.lines.size)
     :correct(pick, grind) => @correct(edit tx, Int(pick) % @board.lines.size, grind)
     :declare(spice, late) => {
@@ -159,31 +190,62 @@ fn Trial.take_turn(edit self, action: Action) {
   expect @db.retraces.size() == @retraces.size
 }
 
-fn Trial.log(edit self, edit tx: Tx, machine: Machine, grind: Grind?) {
+// Returns whether it was accepted.
+fn Trial.log(edit self, edit tx: Tx, machine: Machine, grind: Grind?) -> Bool {
   seen = Seen.of(panels.one(@db, machine.name).carryover.fingerprint)
-  number = match grind {
-    some(it) => {
-      run = run_for(it, "Mince")
-      block.log_run(
-        edit @db,
-        edit tx,
-        machine.name,
-        seen,
-        run,
-        Seen.of(block.picks_for(@db, run)),
-        "",
-      )
+  dips = grind.map(it => @board.dip(it)) else []
+  var board = copy @board
+  number = board.next_number()
+  board.lines.push(Chalked {
+    number,
+    tub: number,
+    at: tx.now,
+    machine,
+    grind,
+    taken: dips.map(it => it.1),
+  })
+
+  if grind is some(it) {
+    run = run_for(it, "Mince", dips)
+    (picks, fillings) = (Seen.of(block.picks_for(@db, run)), @fillings(run))
+    logged = block.log_run(
+      edit @db,
+      edit tx,
+      machine.name,
+      seen,
+      run,
+      picks,
+      "",
+      fillings: fillings,
+    ) catch calls.CallError(e) {
+      expect e.kind is :invalid and not board.is_possible()
+      return false
     }
-    none => block.log_clean_down(edit @db, edit tx, machine.name, seen, CleaningStep.all, "")
+
+    expect logged == number and board.is_possible()
+  } else {
+    expect block.log_clean_down(edit @db, edit tx, machine.name, seen, CleaningStep.all, "")
+      == number
   }
 
-  expect number == @board.next_number()
-  @board.lines.push(Chalked { number, tub: number, at: tx.now, machine, grind })
+  @board = board
+  true
 }
 
 fn Trial.void(edit self, edit tx: Tx, at: Int) {
   earlier = copy @board
   line = earlier.lines[at]
+  if not line.is_crossed_out and earlier.takers(line.tub).first() is some(taker) {
+    expect voiding.void(
+      edit @db,
+      edit tx,
+      line.number,
+      Seen.of(""),
+      "A slip",
+    ) fails calls.CallError(e) and e.message.contains("No. {taker.number}")
+    return
+  }
+
   preview = voiding.preview_of(@db, line.number)
   seen = Seen.of(preview.fingerprint)
   if line.is_crossed_out {
@@ -196,12 +258,7 @@ fn Trial.void(edit self, edit tx: Tx, at: Int) {
   @board.lines[at].is_crossed_out = true
   relabels = @board.relabels_since(earlier, at)
   expect preview.batches.map(relabel_for).sorted_by(it => it.batch) == relabels
-
-  was = earlier.uncleaned(line.machine, earlier.lines.size).residues
-  now = @board.uncleaned(line.machine, @board.lines.size)
-  expect listed_in(preview.panel.gained) == now.residues.difference(was)
-  expect listed_in(preview.panel.lost) == was.difference(now.residues)
-  expect preview.panel.is_clean == (now.batches.is_empty() and now.cleaned_at is not none)
+  compare_panel_changes(preview, line.machine, earlier, @board)
   @retraces += relabels.map(relabel => Noted { cause: line.number, at: tx.now, relabel })
 }
 
@@ -213,25 +270,44 @@ fn Trial.correct(edit self, edit tx: Tx, at: Int, grind: Grind) {
     return
   }
 
-  (run, machine) = (run_for(grind, "In place of {wrong.number}"), grind.machine)
-  picks = Seen.of(block.picks_for(@db, run))
-  if earlier.lines.any(it => it.tub == wrong.tub and it != wrong and not it.is_crossed_out) {
-    expect voiding.correct(
-      edit @db,
-      edit tx,
-      seen,
-      run,
-      picks,
-      machine.name,
-      "A slip",
-    ) fails calls.CallError(e) and e.message.contains("already been corrected")
+  var board = copy earlier
+  board.lines[at].is_crossed_out = true
+  (dips, machine) = (board.dip(grind), grind.machine)
+  last = earlier.lines.find_last_where(it => it.tub == wrong.tub) else panic("`wrong` is there")
+  board.lines.insert(last + 1, Chalked {
+    number,
+    tub: wrong.tub,
+    at: tx.now,
+    machine,
+    grind,
+    taken: dips.map(it => it.1),
+  })
+
+  run = run_for(grind, "In place of {wrong.number}", dips)
+  (picks, fillings) = (Seen.of(block.picks_for(@db, run)), @fillings(run))
+  is_replaced =
+    earlier.lines.any(it => it.tub == wrong.tub and it != wrong and not it.is_crossed_out)
+  saved = voiding.correct(
+    edit @db,
+    edit tx,
+    seen,
+    run,
+    picks,
+    machine.name,
+    "A slip",
+    fillings: fillings,
+  ) catch calls.CallError(e) {
+    expect if is_replaced {
+      e.message.contains("already been corrected")
+    } else {
+      e.kind is :invalid and not board.is_possible()
+    }
+
     return
   }
 
-  expect voiding.correct(edit @db, edit tx, seen, run, picks, machine.name, "A slip") == number
-  @board.lines[at].is_crossed_out = true
-  last = earlier.lines.find_last_where(it => it.tub == wrong.tub) else panic("`wrong` is there")
-  @board.lines.insert(last + 1, Chalked { number, tub: wrong.tub, at: tx.now, machine, grind })
+  expect saved == number and not is_replaced and board.is_possible()
+  @board = board
   relabels = @board.relabels_since(earlier, at)
   @retraces += relabels.map(relabel => Noted { cause: number, at: tx.now, relabel })
 }
@@ -247,34 +323,67 @@ fn listed_in(contents: Contents) -> Set<Residue> {
 }
 
 fn relabel_for(batch: ChangedBatch) -> Relabel {
-  Relabel { batch: batch.number, gained: listed_in(batch.gained), lost: listed_in(batch.lost) }
+  Relabel {
+    batch: batch.number,
+    made_with: (listed_in(batch.now_made_with), listed_in(batch.no_longer_made_with)),
+    picked_up: (listed_in(batch.gained), listed_in(batch.lost)),
+  }
+}
+
+fn compare_panel_changes(
+  preview: voiding.Preview,
+  own: Machine,
+  before: Clipboard,
+  after: Clipboard,
+) {
+  for machine in Machine.all {
+    (was, now) =
+      (before.uncleaned(machine, before.labels()), after.uncleaned(machine, after.labels()))
+    expected = clipboard.gains_and_losses(was.held, now.held)
+    other = preview.other_panels.first_where(it => it.grinder_id == machine.name)
+    expect (other is not none) == (machine != own and expected != (Set(), Set()))
+
+    shown = if machine == own { preview.panel } else { other?.change else continue }
+    expect (listed_in(shown.gained), listed_in(shown.lost)) == expected
+    expect shown.is_clean == (now.batches.is_empty() and now.cleaned_at is not none)
+  }
 }
 
 fn compare_carryover(shown: Carryover, expected: Uncleaned) {
-  expect listed_in(shown.contents) == expected.residues
+  expect listed_in(shown.contents) == expected.held.residues
   expect shown.cleaned?.at == expected.cleaned_at
   expect shown.batches.map(it => (it.number, it.tub_number, it.weight))
     == expected.batches.map(it => (it.number, it.tub, it.weight()))
 }
 
 fn Trial.compare_panels(self) {
-  shown = panels.all(@db)
+  (shown, labels) = (panels.all(@db), @board.labels())
   expect shown.map(it => it.grinder.id) == Machine.all.map(it => Text(it.name))
   for at, machine in Machine.all {
-    compare_carryover(shown[at].carryover, @board.uncleaned(machine, @board.lines.size))
+    compare_carryover(shown[at].carryover, @board.uncleaned(machine, labels))
   }
 }
 
 fn Trial.compare_sheet(self, at: Int) {
-  line = @board.lines[at]
+  (line, labels) = (@board.lines[at], @board.labels())
   sheet = logbook.sheet(@db, line.number)
   expect sheet.record.line.tub_number == line.tub
     and sheet.record.line.grinder.id == line.machine.name
   expect (sheet.record.line.voided is not none) == line.is_crossed_out
   expect sheet.record.line.run.map(
     it => (it.weight, listed_in(sheet.record.made_with), listed_in(sheet.record.picked_up))
-  ) == line.grind.map(_ => (line.weight(), @board.ingredients(line), @board.picked_up(at)))
-  compare_carryover(sheet.before, @board.uncleaned(line.machine, at))
+  )
+    == line.grind.map(
+      _ => (line.weight(), labels[at].made_with.residues, labels[at].picked_up.residues)
+    )
+  compare_carryover(sheet.before, @board.uncleaned(line.machine, labels[..at]))
+  expect sheet.made_from.map(it => (it.tub_number, it.weight))
+    == line.taken.map(it => (it.tub, Kg(it.weight)))
+  if line.is_batch() {
+    expect sheet.left == @board.left(line.tub)
+    expect sheet.made_into.map(it => it.number)
+      == @board.takers(line.tub).map(it => it.number).sorted()
+  }
 
   shown =
     sheet.retraces.map(it => Noted { cause: it.cause, at: it.at, relabel: relabel_for(it.batch) })
@@ -285,19 +394,28 @@ fn Trial.compare_sheet(self, at: Int) {
 
 fn Trial.compare_trace(self, ingredient: Ingredient, recalled: Recalled) {
   (found, affected) = (tracing.trace_of(@db, ingredient), @board.recall(recalled))
-  expect found.batches.map(it => (it.line.number, it.exposure.name))
-    == affected.map(it => (it.number, if it.uses(recalled) { "used" } else { "followed" }))
+  expect found.batches.map(it => (it.line.number, it.exposure.name, it.left, it.brought_by))
+    == affected.map(
+      it => (it.line.number, if it.is_used { "used" } else { "followed" }, it.left, it.came_in)
+    )
   expect found.total == tally_of(affected)
-  expect found.used == tally_of(affected.filter(it => it.uses(recalled)))
-  expect found.followed == tally_of(affected.filter(it => not it.uses(recalled)))
+  expect found.used == tally_of(affected.filter(it => it.is_used))
+  expect found.followed == tally_of(affected.filter(it => not it.is_used))
 
-  holding = Machine.all.filter(it => @board.has_had(it, @board.lines.size, recalled))
+  labels = @board.labels()
+  holding = Machine.all.filter(it => @board.uncleaned(it, labels).held.recalls.has(recalled))
   expect found.still_in == holding.map(it => Text(it.name))
 
-  crossed_out = @board.lines.filter(it => it.is_crossed_out and it.uses(recalled))
-  expect found.voided.map(it => it.number) == crossed_out.map(it => it.number).sorted()
+  var crossed_out = List<Int>()
+  for at, line in @board.lines {
+    if line.is_crossed_out and labels[at].made_with.recalls.has(recalled) {
+      crossed_out.push(line.number)
+    }
+  }
+
+  expect found.voided.map(it => it.number) == crossed_out.sorted()
 }
 
-fn tally_of(lines: [Chalked]) -> Tally {
-  Tally { batches: lines.size, weight: lines.sum(it => it.weight()) }
+fn tally_of(batches: [Recall]) -> Tally {
+  Tally { batches: batches.size, weight: batches.sum(it => it.left) }
 }
