@@ -10,18 +10,28 @@ import ../../src/lots
 import ../../src/recipes
 import ../../src/seasonings
 import ../../src/voiding
+import ../../src/tub_picks
+import ./chosen_tubs { ChangedTubs, TubPick }
 import ./edited_lots { EditedLots }
 import ./layout { Field, Heading, Shell }
 import ./lot_forms { NewLotDialog }
 import ./run_fields { RunFields }
 
-data Amendment { grinder_id: Text, run: Run, picks: List<Pick>, reason: Reason }
+data Amendment {
+  grinder_id: Text,
+  run: Run,
+  picks: List<Pick>,
+  tubs_seen: List<TubPick>,
+  reason: Reason,
+}
 
 view CorrectionScreen(number: Int) at "/log/{number}/correct" in Shell {
   live original = await Server.voiding.original(number)
   live machines = await Server.grinders.list()
   live book = await Server.recipes.list()
   live stock = await Server.lots.choices(:every_lot)
+  live offers = await Server.tub_picks.choices(number)
+  live fillings = await Server.tub_picks.in_run(number)
   live shelf = await Server.seasonings.list()
   live decision = calls.deciding_on(@original)
   var draft = Draft<Amendment>.blank().preset((edit new) => {
@@ -32,16 +42,30 @@ view CorrectionScreen(number: Int) at "/log/{number}/correct" in Shell {
         edited_lots.accept(edit new.picks, lot)
       }
     }
+
+    for it in @fillings { chosen_tubs.accept(edit new.tubs_seen, it.tub_number, it) }
   })
 
   live edited = edited_lots.find(@draft.run, @draft.picks, @stock)
+  live latest = Server.tub_picks.look_up(chosen_tubs.numbers_in(@draft.run), number)
+  live lookups = calls.keep_previous(@latest)
+  live tubs = chosen_tubs.find(@draft.run, @draft.tubs_seen, @lookups.value else [])
+  live is_stopped = not @edited.is_empty() or @tubs.any(chosen_tubs.has_changed)
   var is_booking_in = false
 
   fn save(it: Amendment) -> Int {
     picks = edited_lots.to_send(it.run, it.picks)
+    seen = chosen_tubs.to_send(it.run, it.tubs_seen)
 
     // allow(unchecked-edit): A logged run never changes, and the server refuses a second correction.
-    await Server.voiding.correct(@decision.seen, it.run, picks, it.grinder_id, it.reason)
+    await Server.voiding.correct(
+      @decision.seen,
+      it.run,
+      picks,
+      it.grinder_id,
+      it.reason,
+      fillings: seen,
+    )
   }
 
   <Heading section="Procedure 2A" title="Correct No. {number}"/>
@@ -68,8 +92,11 @@ view CorrectionScreen(number: Int) at "/log/{number}/correct" in Shell {
       <RunFields
         run={edit @draft.run}
         picks={edit @draft.picks}
+        tubs_seen={edit @draft.tubs_seen}
         book={@book}
         stock={@stock}
+        offers={@offers}
+        lookups={@lookups.value else []}
         shelf={@shelf}
         offers_retired={true}
         on.book_in={@is_booking_in = true}
@@ -78,11 +105,12 @@ view CorrectionScreen(number: Int) at "/log/{number}/correct" in Shell {
     <aside class="card stack">
       <h2>"What this does"</h2>
       <p>
-        "No. {number} stays in the log, marked void. The correction gets a new number and takes its place in the order, and the batches that followed it are retraced."
+        "No. {number} stays in the log, marked void. The correction gets a new number and takes its place in the order, and the batches that followed it, or were made from it, are retraced."
       </p>
       <Field label="Reason" value={edit @draft.reason} required autocomplete="off"/>
       <EditedLots edited={@edited} picks={edit @draft.picks}/>
-      <button class="primary" disabled={not @edited.is_empty()}>"Save correction"</button>
+      <ChangedTubs chosen={@tubs} picks={edit @draft.tubs_seen}/>
+      <button class="primary" disabled={@is_stopped}>"Save correction"</button>
       <button
         type="button"
         on.click={

@@ -5,12 +5,15 @@ import editing { Draft }
 import router
 import widgets/toasts
 import ../../src/block { Pick }
-import ../../src/contents { Contents }
+import ../../src/contents { Contents, LotTag }
 import ../../src/entry { Note, Run }
 import ../../src/lots { Lot }
 import ../../src/panels { Carryover }
 import ../../src/recipes
 import ../../src/seasonings { Seasoning }
+import ../../src/stock { Allergen, Species }
+import ../../src/tub_picks
+import ./chosen_tubs { ChangedTubs, Chosen, TubPick }
 import ./edited_lots { EditedLots }
 import ./layout { Field, Heading, Shell }
 import ./lot_forms { NewLotDialog }
@@ -21,12 +24,13 @@ import ./tags { ContentsTags }
 
 // What the cutter has seen is part of the draft, so a draft that comes back after a reload still
 // has to be checked against whatever has been logged meanwhile.
-data Slip { seen: Carryover, run: Run, picks: List<Pick>, note: Note }
+data Slip { seen: Carryover, run: Run, picks: List<Pick>, tubs_seen: List<TubPick>, note: Note }
 
 view RunScreen(id: Text) at "/grinders/{id}/run" in Shell {
   live shown = await Server.panels.one(id)
   live book = await Server.recipes.list()
   live stock = await Server.lots.choices(:recent)
+  live offers = await Server.tub_picks.choices(none)
   live shelf = await Server.seasonings.list()
   var draft = Draft<Slip>.blank().preset((edit new) => {
     new.seen.set(@shown.carryover)
@@ -34,13 +38,25 @@ view RunScreen(id: Text) at "/grinders/{id}/run" in Shell {
   })
 
   live edited = edited_lots.find(@draft.run, @draft.picks, @stock)
+  live latest = Server.tub_picks.look_up(chosen_tubs.numbers_in(@draft.run), none)
+  live lookups = calls.keep_previous(@latest)
+  live tubs = chosen_tubs.find(@draft.run, @draft.tubs_seen, @lookups.value else [])
+  live is_stopped = not @edited.is_empty() or @tubs.any(chosen_tubs.has_changed)
   var is_booking_in = false
 
   fn save(slip: Slip) -> Int {
     picks = edited_lots.to_send(slip.run, slip.picks)
+    fillings = chosen_tubs.to_send(slip.run, slip.tubs_seen)
 
     // allow(unchecked-edit): Once the cutter has begun, only their press in SignOff changes `seen`.
-    await Server.block.log_run(id, Seen.of(slip.seen.fingerprint), slip.run, picks, slip.note)
+    await Server.block.log_run(
+      id,
+      Seen.of(slip.seen.fingerprint),
+      slip.run,
+      picks,
+      slip.note,
+      fillings: fillings,
+    )
   }
 
   <Heading section="Procedure 1A" title="Log a run on {@shown.grinder.details.name}"/>
@@ -60,8 +76,11 @@ view RunScreen(id: Text) at "/grinders/{id}/run" in Shell {
       <RunFields
         run={edit @draft.run}
         picks={edit @draft.picks}
+        tubs_seen={edit @draft.tubs_seen}
         book={@book}
         stock={@stock}
+        offers={@offers}
+        lookups={@lookups.value else []}
         shelf={@shelf}
         on.book_in={@is_booking_in = true}
       />
@@ -74,12 +93,14 @@ view RunScreen(id: Text) at "/grinders/{id}/run" in Shell {
         on.acknowledge={@draft.seen.set(value)}
         current={@shown.carryover}
         save="Save run"
-        has_other_stop={not @edited.is_empty()}
+        has_other_stop={@is_stopped}
       >
         <EditedLots edited={@edited} picks={edit @draft.picks}/>
+        <ChangedTubs chosen={@tubs} picks={edit @draft.tubs_seen}/>
         <Cautions
           carried={@shown.carryover.contents}
           meats={@stock.filter(lot => @draft.run.meats.any(meat => meat.lot_id.text() == lot.id))}
+          tubs={@tubs}
           seasoned={@shelf.filter(it => (@draft.run.seasoning_ids.value() else []).has(it.id))}
         />
       </SignOff>
@@ -98,22 +119,43 @@ view RunScreen(id: Text) at "/grinders/{id}/run" in Shell {
 }
 
 // Warns of what the batch will pick up that isn't in it already, and of a queried lot.
-view Cautions(carried: Contents, meats: [Lot], seasoned: [Seasoning]) {
-  live foreign = Contents {
-    species: carried.species.filter(species => not meats.any(it => it.details.species == species)),
-    lots: carried.lots.filter(lot => lot.is_queried and not meats.any(it => it.id == lot.id)),
-    allergens: carried.allergens.filter(it => not tags.allergens_in(seasoned).has(it)),
+view Cautions(carried: Contents, meats: [Lot], tubs: [Chosen], seasoned: [Seasoning]) {
+  live own = Contents {
+    species: meats.map(it => it.details.species),
+    lots: meats.map(it => LotTag {
+      id: it.id,
+      code: it.details.code,
+      supplier: it.details.supplier,
+      is_queried: it.is_queried,
+    }),
+    allergens: tags.allergens_in(seasoned),
   }
 
-  if not meats.is_empty() and not tags.is_empty(@foreign) {
+  live made_with = together([@own] + tubs.map(it => it.now.filling.made_with))
+  live met = together([carried] + tubs.map(it => it.now.filling.picked_up))
+  live foreign = Contents {
+    species: @met.species.filter(it => not @made_with.species.has(it)),
+    lots: @met.lots.filter(
+      lot => lot.is_queried and not @made_with.lots.any(it => it.id == lot.id)
+    ),
+    allergens: @met.allergens.filter(it => not @made_with.allergens.has(it)),
+  }
+
+  if not @made_with.lots.is_empty() and not tags.is_empty(@foreign) {
     <div class="caution picks-up" role="status">
       <h3>"Caution: this batch picks up"</h3>
       <ContentsTags contents={@foreign}/>
     </div>
   }
-  for lot in meats if lot.is_queried {
-    <p class="alert danger">
-      "{lot.details.supplier} has queried {lot.details.code}. Tell the head butcher."
-    </p>
+  for lot in @made_with.lots if lot.is_queried {
+    <p class="alert danger">"{lot.supplier} has queried {lot.code}. Tell the head butcher."</p>
+  }
+}
+
+fn together(parts: [Contents]) -> Contents {
+  Contents {
+    species: Species.all.filter(species => parts.any(it => it.species.has(species))),
+    lots: Map.of(parts.flat_map(it => it.lots), lot => (lot.id, lot)).values(),
+    allergens: Allergen.all.filter(allergen => parts.any(it => it.allergens.has(allergen))),
   }
 }

@@ -1,0 +1,79 @@
+// The tubs in a run's form, and the stop if one no longer holds what it did when it was picked.
+import calls { Seen }
+import editing { Draft }
+import ../../src/entry { Run }
+import ../../src/tub_picks { Answer, Filling, Lookup, Tub }
+import ./tags { ContentsTags }
+
+// `number` is the one that was entered, which may be a correction's.
+pub data TubPick { number: Int, filling: Filling }
+
+pub fn numbers_in(run: Draft<Run>) -> List<Int> {
+  run.tubs.filter_map(scoop => scoop.tub_number.value())
+}
+
+pub fn answer_for(lookups: [Lookup], number: Int?) -> Answer? {
+  lookups.first_where(it => it.number == number)?.answer
+}
+
+// `was` is none if the form was left before the tub had been shown.
+pub data Chosen { key number: Int, now: Tub, was: Filling? }
+
+pub fn find(run: Draft<Run>, picks: Draft<List<TubPick>>, lookups: [Lookup]) -> List<Chosen> {
+  Set.of(numbers_in(run)).filter_map(number => {
+    :found(now) = try answer_for(lookups, number) else return none
+    Chosen { number, now, was: filling_of(kept(picks), number) }
+  })
+}
+
+pub fn has_changed(tub: Chosen) -> Bool { tub.was?.fingerprint != tub.now.filling.fingerprint }
+
+// Notes that the person has seen what's now in the tub.
+pub fn accept(edit picks: Draft<List<TubPick>>, number: Int, filling: Filling) {
+  picks.set(kept(picks).filter(it => it.number != number) + [TubPick { number, filling }])
+}
+
+// The server refuses these if a change hasn't reached this page yet.
+pub fn to_send(run: Run, picks: [TubPick]) -> Seen<List<Text>> {
+  // allow(unchecked-edit): Only the person changes a pick, by picking a tub or accepting a change.
+  Seen.of(run.tubs.filter_map(scoop => filling_of(picks, scoop.tub_number)?.fingerprint))
+}
+
+fn kept(picks: Draft<List<TubPick>>) -> List<TubPick> {
+  picks.value() else panic("picks are only set whole")
+}
+
+fn filling_of(picks: [TubPick], number: Int) -> Filling? {
+  picks.first_where(it => it.number == number)?.filling
+}
+
+pub view FillingTags(filling: Filling) {
+  <p class="made-with">"Made with " <ContentsTags contents={filling.made_with}/></p>
+  <p class="picked-up">"Picked up " <ContentsTags contents={filling.picked_up}/></p>
+}
+
+pub view ChangedTubs(chosen: [Chosen], edit picks: Draft<List<TubPick>>) {
+  for tub in chosen if has_changed(tub) {
+    name = "tub No. {tub.now.offer.tub_number}"
+    <div class="caution changed changed-tub" role="alert">
+      <h3>
+        if tub.was is none { "Stop: check {name}" } else { "Stop: {name} has changed" }
+      </h3>
+      <dl class="key">
+        if tub.was is some(was) {
+          <div><dt>"It had"</dt><dd class="had"><FillingTags filling={was}/></dd></div>
+        }
+        <div>
+          <dt>"It now has"</dt><dd class="has"><FillingTags filling={tub.now.filling}/></dd>
+        </div>
+      </dl>
+      <button
+        type="button"
+        aria-label="Accept the new contents of {name}"
+        on.click={accept(edit @picks, tub.number, tub.now.filling)}
+      >
+        "Accept the new contents"
+      </button>
+    </div>
+  }
+}

@@ -1,0 +1,204 @@
+// These scenes put tubs in a run's form, and in a correction's.
+import test_tabs { BrowserTab, css }
+import server/scenarios { wait }
+import ./entry { Run }
+import ./main { play }
+import ./shop { open_shop, regrind, run_of, Shop }
+import ./tracing
+import ./tubs { beef_ground_twice, burger }
+import ./voiding { correction, void_call }
+
+fn tags_in(tab: BrowserTab, selector: Str) -> Text { tab.texts(css("{selector} .tag")).join(" ") }
+
+fn logged(shop: Shop, number: Int) -> Run? {
+  original = shop.ruth.send(Server.voiding.original(number)) catch e {
+    expect e.kind is :not_found
+    return none
+  }
+
+  original.run
+}
+
+fn start_regrind(shop: Shop, grinder_id: Str) -> BrowserTab {
+  tab = shop.ann.open_tab("/grinders/{grinder_id}/run")
+  tab.type("Product", "Regrind")
+  tab.click("Add a tub")
+  tab
+}
+
+test "picking a tub shows what's in it, and fills in what's left" with scenarios, test_tabs {
+  play(() => {
+    shop = beef_ground_twice()
+    tab = start_regrind(shop, shop.big)
+    expect tab.texts(css(".tub option"))[1..3]
+      == ["No. 5 Kofta · 3.00 kg left", "No. 4 Burger · 7.00 kg left"]
+    tab.type(each("Tub 1", "Number of tub 1"), "2")
+    wait(1s)
+    expect tab.value("Kilos of tub 1") == "3.00" and tab.is_visible("Total 3.00 kg")
+    expect tags_in(tab, ".filling .made-with") == "Beef B1"
+    expect tags_in(tab, ".filling .picked-up") == "Gluten Pork P1"
+    expect tags_in(tab, ".picks-up") == "Gluten Pork"
+
+    tab.type("Kilos of tub 1", "2.5")
+    if each(false, true) { tab.reload() }
+    tab.click("Save run")
+    expect logged(shop, 6) == regrind(2, 2.5)
+  })
+}
+
+test "a run mixes lots and tubs, and its cautions follow both" with scenarios, test_tabs {
+  play(() => {
+    shop = beef_ground_twice()
+    for lot in [shop.pork, shop.beef] { shop.ruth.send(Server.tracing.set_queried(lot, true)) }
+    tab = start_regrind(shop, shop.small)
+    tab.type("Tub 1", "2")
+    wait(1s)
+    expect tags_in(tab, ".picks-up") == "Gluten Pork Lamb P1 queried"
+    expect tab.is_visible("Hill Farm has queried B1. Tell the head butcher.")
+
+    for label in ["Add a lot", "Add a tub"] { tab.click(label) }
+    tab.type("Lot 1", shop.lamb)
+    tab.type("Kilos of lot 1", "2")
+    tab.type("Tub 2", "1")
+    wait(1s)
+    expect tab.count(css(".picks-up")) == 0 and tab.is_visible("Total 15.00 kg")
+
+    tab.click("Remove tub 2")
+    tab.click("Save run")
+    expect logged(shop, 6) == Run { ..burger(shop, 3), product: "Regrind" }
+  })
+}
+
+test "a row says why a number can't be used, and takes a correction's" with scenarios, test_tabs {
+  play(() => {
+    shop = beef_ground_twice()
+    _ = shop.ruth.send(correction(shop, 2, shop.big, run_of("Mince", shop.pork, 6)))
+    shop.ruth.send(void_call(shop, 5))
+    tab = start_regrind(shop, shop.big)
+    for (number, why) in [
+      ("3", "No. 3 is a clean-down, and not a batch."),
+      ("5", "Tub No. 5 has been voided."),
+      ("19", "There's no tub No. 19."),
+    ] {
+      tab.type("Number of tub 1", number)
+      wait(1s)
+      expect tab.texts(css(".tub .alert")) == [why]
+    }
+
+    tab.type("Number of tub 1", "6")
+    wait(1s)
+    expect tab.texts(css(".tub option:checked")) == ["No. 2 Mince · 1.00 kg left"]
+    tab.click("Save run")
+    expect logged(shop, 7) == regrind(2, 1)
+  })
+}
+
+test "a colleague's taking some of a tub only matters if too little is left"
+    with scenarios, test_tabs {
+  play(() => {
+    shop = open_shop()
+    shop.grind(shop.big, run_of("Mince", shop.beef, 10))
+    (tab, is_too_much) = (start_regrind(shop, shop.small), each(false, true))
+    tab.type("Tub 1", "1")
+    wait(1s)
+    tab.type("Kilos of tub 1", if is_too_much { "6" } else { "4" })
+    shop.grind(shop.big, regrind(1, 6))
+    wait(each(0s, 2s))
+    tab.click("Save run")
+    if is_too_much {
+      expect tab.texts(css(".tub .field-error")) == ["Tub No. 1 has 4.00 kg left."]
+      expect logged(shop, 3) is none
+    } else {
+      expect logged(shop, 3) == regrind(1, 4)
+    }
+  })
+}
+
+// ## A tub that changes under a form
+
+table Form   | save: Str {
+  run        | "Save run"
+  correction | "Save correction"
+}
+
+fn Form.address(self, shop: Shop) -> Text {
+  if self is :run { "/grinders/{shop.small}/run" } else { "/log/2/correct" }
+}
+
+// Ruth enters 6 kg of tub 1, which is beef. A correction's run had that tub already.
+fn fill_in(shop: Shop, form: Form) -> BrowserTab {
+  shop.grind(shop.big, run_of("Mince", shop.beef, 10))
+  shop.grind(shop.big, regrind(1, 1))
+  tab = shop.ruth.open_tab(form.address(shop))
+  if form is :run {
+    tab.type("Product", "Regrind")
+    tab.click("Add a tub")
+    tab.type("Tub 1", "1")
+    wait(1s)
+  } else {
+    tab.type("Reason", "It was more")
+  }
+
+  tab.type("Kilos of tub 1", "6")
+  wait(2s)
+  expect tab.is_enabled(form.save)
+  tab
+}
+
+fn make_it_pork(shop: Shop) {
+  _ = shop.ruth.send(correction(shop, 1, shop.big, run_of("Mince", shop.pork, 10)))
+}
+
+fn expect_stop(shop: Shop, tab: BrowserTab, form: Form) {
+  tab.press_in("Kilos of tub 1", "enter")
+  wait(2s)
+  expect tab.is_disabled(form.save) and logged(shop, 4) is none
+  expect tags_in(tab, ".had") == "Beef B1" and tags_in(tab, ".has") == "Pork P1"
+}
+
+type Return = stay | reload | back | new_tab | overtaken
+
+test "however a form comes back, it's still stopped by a changed tub" with scenarios, test_tabs {
+  set_time_limit(3m)
+  (form, way) = (each(Form.all), each(Return.all))
+  play(() => {
+    shop = open_shop()
+    var tab = fill_in(shop, form)
+    if way is :back { tab.click("Grinder Log") }
+    if way is :new_tab { tab.close() }
+    if way is :overtaken {
+      tab.set_network(:late_request(2s))
+      tab.click(form.save)
+    }
+
+    make_it_pork(shop)
+    match way {
+      :stay => {}
+      :reload => tab.reload()
+      :back => tab.back()
+      :new_tab => tab = shop.ruth.open_tab(form.address(shop))
+      :overtaken => tab.set_network(:ok)
+    }
+
+    wait(10s)
+    if tab.is_visible("Continue here") { tab.click("Continue here") }
+    expect_stop(shop, tab, form)
+    tab.click("Accept the new contents of tub No. 1")
+    tab.click(form.save)
+    expect logged(shop, 4) == regrind(1, 6)
+  })
+}
+
+test "picking a changed tub in another row doesn't lift the stop" with scenarios, test_tabs {
+  form = each(Form.all)
+  play(() => {
+    shop = open_shop()
+    tab = fill_in(shop, form)
+    make_it_pork(shop)
+    tab.click("Add a tub")
+    tab.type("Number of tub 2", each("1", "3"))
+    wait(2s)
+    tab.click("Remove tub 2")
+    expect_stop(shop, tab, form)
+  })
+}
