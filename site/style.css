@@ -114,6 +114,26 @@ tr:has(.clean-down) { --row-background: color-mix(in srgb, var(--clean) 12%, var
 .caution.changed::before { background: repeating-linear-gradient(-45deg, #a3261c 0 9px, #fff 9px 18px) }
 .caution.changed button { background: var(--ink); color: var(--card); font-weight: 700 }
 
+.caution div.details { display: grid; gap: 0.5rem }
+
+/* The end of a run's form stays at the foot of the window, wherever there's room for that. A long
+   notice scrolls by itself, so that its button stays in sight. */
+form.run { display: block; max-width: none }
+.sign-off { display: grid; gap: 0.75rem 2rem; margin-top: 1.5rem; padding-block: 0.75rem; border-top: 2px solid var(--ink); background: var(--background) }
+.notices { display: grid; gap: 0.75rem; align-items: start }
+.sign-off .buttons { display: grid; grid-template-columns: 2fr 1fr; gap: 0.5rem; align-self: end }
+@media screen and (min-width: 56rem) and (min-height: 36rem) {
+  :root:has(.sign-off) { scroll-padding-bottom: 6rem }
+  :root:has(.notices > *) { scroll-padding-bottom: 45dvh }
+  .sign-off { position: sticky; bottom: 0; z-index: 1; grid-template-columns: minmax(0, 1fr) 16rem }
+  .notices { grid-template-columns: repeat(auto-fit, minmax(13rem, 1fr)); max-height: 55dvh; overflow-y: auto }
+  .notices .caution { container-type: inline-size; grid-template-columns: minmax(0, 1fr) }
+  .notices .details { max-height: 28dvh; overflow-y: auto }
+  .notices .details:has(+ .details), .notices .details + .details { max-height: 14dvh }
+  .notices button { white-space: normal }
+  @container (max-width: 20rem) { .notices .key > div { display: block } }
+}
+
 /* A person's own entry changes the carryover just before they leave the form. */
 form[aria-busy=true] .caution.changed { display: none }
 aside > button { width: 100% }

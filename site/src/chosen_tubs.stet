@@ -59,7 +59,7 @@ pub view ChangedTubs(chosen: [Chosen], edit picks: Draft<List<TubPick>>) {
       <h3>
         if tub.was is none { "Stop: check {name}" } else { "Stop: {name} has changed" }
       </h3>
-      <dl class="key">
+      <dl class="key details">
         if tub.was is some(was) {
           <div><dt>"It had"</dt><dd class="had"><FillingTags filling={was}/></dd></div>
         }
@@ -70,7 +70,10 @@ pub view ChangedTubs(chosen: [Chosen], edit picks: Draft<List<TubPick>>) {
       <button
         type="button"
         aria-label="Accept the new contents of {name}"
-        on.click={accept(edit @picks, tub.number, tub.now.filling)}
+        on.click={
+          // The next stop moves up under the second press of a double one.
+          if event.click_count <= 1 { accept(edit @picks, tub.number, tub.now.filling) }
+        }
       >
         "Accept the new contents"
       </button>

@@ -44,7 +44,7 @@ pub view EditedLots(edited: [EditedLot], edit picks: Draft<List<Pick>>) {
       <h3>
         if lot.was is none { "Stop: check this lot" } else { "Stop: a lot has been edited" }
       </h3>
-      <dl class="key">
+      <dl class="key details">
         if lot.was is some(was) {
           <div><dt>"You picked"</dt><dd>{lot_label(was.details)}</dd></div>
         }
@@ -54,7 +54,10 @@ pub view EditedLots(edited: [EditedLot], edit picks: Draft<List<Pick>>) {
       <button
         type="button"
         aria-label="Accept the new details of {lot.now.details.code}"
-        on.click={accept(edit @picks, lot.now)}
+        on.click={
+          // The next stop moves up under the second press of a double one.
+          if event.click_count <= 1 { accept(edit @picks, lot.now) }
+        }
       >
         "Accept the new details"
       </button>

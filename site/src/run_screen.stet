@@ -17,10 +17,10 @@ import ./chosen_tubs { ChangedTubs, Chosen, TubPick }
 import ./edited_lots { EditedLots }
 import ./layout { Field, Heading, Shell }
 import ./lot_forms { NewLotDialog }
-import ./panel { PanelFigure }
+import ./panel { PanelFigure, SinceCleanDown }
 import ./run_fields { RunFields }
-import ./sign_off { SignOff }
-import ./tags { ContentsTags }
+import ./sign_off { CarryoverStop }
+import ./tags { ContentsKey, ContentsTags }
 
 // What the cutter has seen is part of the draft, so a draft that comes back after a reload still
 // has to be checked against whatever has been logged meanwhile.
@@ -41,14 +41,16 @@ view RunScreen(id: Text) at "/grinders/{id}/run" in Shell {
   live latest = Server.tub_picks.look_up(chosen_tubs.numbers_in(@draft.run), none)
   live lookups = calls.keep_previous(@latest)
   live tubs = chosen_tubs.find(@draft.run, @draft.tubs_seen, @lookups.value else [])
-  live is_stopped = not @edited.is_empty() or @tubs.any(chosen_tubs.has_changed)
+  live seen = @draft.seen.value() else panic("the preset fills it in")
+  live is_stopped =
+    @seen != @shown.carryover or not @edited.is_empty() or @tubs.any(chosen_tubs.has_changed)
   var is_booking_in = false
 
   fn save(slip: Slip) -> Int {
     picks = edited_lots.to_send(slip.run, slip.picks)
     fillings = chosen_tubs.to_send(slip.run, slip.tubs_seen)
 
-    // allow(unchecked-edit): Once the cutter has begun, only their press in SignOff changes `seen`.
+    // allow(unchecked-edit): Once the cutter has begun, only their press in the stop changes `seen`.
     await Server.block.log_run(
       id,
       Seen.of(slip.seen.fingerprint),
@@ -61,7 +63,7 @@ view RunScreen(id: Text) at "/grinders/{id}/run" in Shell {
 
   <Heading section="Procedure 1A" title="Log a run on {@shown.grinder.details.name}"/>
   <form
-    class="spread"
+    class="run"
     edits={edit @draft}
     key={id}
     on.submit={
@@ -71,30 +73,35 @@ view RunScreen(id: Text) at "/grinders/{id}/run" in Shell {
       router.push("/")
     }
   >
-    <div class="stack run-form">
-      <drafts.Autosave name="run"/>
-      <RunFields
-        run={edit @draft.run}
-        picks={edit @draft.picks}
-        tubs_seen={edit @draft.tubs_seen}
-        book={@book}
-        stock={@stock}
-        offers={@offers}
-        lookups={@lookups.value else []}
-        shelf={@shelf}
-        on.book_in={@is_booking_in = true}
-      />
-      <Field label="Note (optional)" value={edit @draft.note} autocomplete="off"/>
+    <div class="spread">
+      <div class="stack run-form">
+        <drafts.Autosave name="run"/>
+        <RunFields
+          run={edit @draft.run}
+          picks={edit @draft.picks}
+          tubs_seen={edit @draft.tubs_seen}
+          book={@book}
+          stock={@stock}
+          offers={@offers}
+          lookups={@lookups.value else []}
+          shelf={@shelf}
+          on.book_in={@is_booking_in = true}
+        />
+        <Field label="Note (optional)" value={edit @draft.note} autocomplete="off"/>
+      </div>
+      <aside class="card stack">
+        <PanelFigure panel={@shown} caption="Fig. 1A"/>
+        <ContentsKey contents={@shown.carryover.contents}/>
+        <SinceCleanDown carryover={@shown.carryover}/>
+      </aside>
     </div>
-    <aside class="card stack">
-      <PanelFigure panel={@shown} caption="Fig. 1A"/>
-      <SignOff
-        seen={@draft.seen.value() else panic("the preset fills it in")}
-        on.acknowledge={@draft.seen.set(value)}
-        current={@shown.carryover}
-        save="Save run"
-        has_other_stop={@is_stopped}
-      >
+    <div class="sign-off">
+      <div class="notices">
+        <CarryoverStop
+          seen={@seen}
+          current={@shown.carryover}
+          on.acknowledge={@draft.seen.set(value)}
+        />
         <EditedLots edited={@edited} picks={edit @draft.picks}/>
         <ChangedTubs chosen={@tubs} picks={edit @draft.tubs_seen}/>
         <Cautions
@@ -103,17 +110,20 @@ view RunScreen(id: Text) at "/grinders/{id}/run" in Shell {
           tubs={@tubs}
           seasoned={@shelf.filter(it => (@draft.run.seasoning_ids.value() else []).has(it.id))}
         />
-      </SignOff>
-      <button
-        type="button"
-        on.click={
-          form.reset()
-          router.push("/")
-        }
-      >
-        "Cancel"
-      </button>
-    </aside>
+      </div>
+      <div class="buttons">
+        <button class="primary" disabled={@is_stopped}>"Save run"</button>
+        <button
+          type="button"
+          on.click={
+            form.reset()
+            router.push("/")
+          }
+        >
+          "Cancel"
+        </button>
+      </div>
+    </div>
   </form>
   if @is_booking_in { <NewLotDialog on.close={@is_booking_in = false}/> }
 }
@@ -144,7 +154,7 @@ view Cautions(carried: Contents, meats: [Lot], tubs: [Chosen], seasoned: [Season
   if not @made_with.lots.is_empty() and not tags.is_empty(@foreign) {
     <div class="caution picks-up" role="status">
       <h3>"Caution: this batch picks up"</h3>
-      <ContentsTags contents={@foreign}/>
+      <div class="details"><ContentsTags contents={@foreign}/></div>
     </div>
   }
   for lot in @made_with.lots if lot.is_queried {

@@ -11,40 +11,45 @@ pub view SignOff(
   seen: Carryover,
   current: Carryover,
   save: Str,
-  has_other_stop: Bool = false,
   on.acknowledge: Carryover,
   children: view(),
 ) {
-  live has_changed = seen != current
-
   <ContentsKey contents={current.contents}/>
   <SinceCleanDown carryover={current}/>
-  if @has_changed {
+  <CarryoverStop seen={seen} current={current} on.acknowledge={on.acknowledge(value)}/>
+  children()
+  <button class="primary" disabled={seen != current}>{save}</button>
+}
+
+pub view CarryoverStop(seen: Carryover, current: Carryover, on.acknowledge: Carryover) {
+  if seen != current {
     <div class="caution changed" role="alert">
       <h3>"Stop: the carryover has changed"</h3>
       <Changes seen={seen} current={current}/>
       <button type="button" on.click={on.acknowledge(current)}>"I've seen the change"</button>
     </div>
   }
-  children()
-  <button class="primary" disabled={@has_changed or has_other_stop}>{save}</button>
 }
 
 view Changes(seen: Carryover, current: Carryover) {
   live added = beyond(current.contents, seen.contents)
 
-  if current.cleaned != seen.cleaned {
-    <p>"The last clean-down is no longer the one that you saw."</p>
-  } else {
-    for batch in seen.batches if not current.batches.has(batch) {
-      <p>"No. {batch.number}, {batch.product}, has been voided."</p>
+  <div class="details">
+    if current.cleaned != seen.cleaned {
+      <p>"The last clean-down is no longer the one that you saw."</p>
+    } else {
+      for batch in seen.batches if not current.batches.has(batch) {
+        <p>"No. {batch.number}, {batch.product}, has been voided."</p>
+      }
     }
-  }
-  for batch in current.batches if not seen.batches.has(batch) {
-    <p>"{batch.by} logged No. {batch.number}, {batch.product}, {kilos(batch.weight)}."</p>
-  }
+    for batch in current.batches if not seen.batches.has(batch) {
+      <p>"{batch.by} logged No. {batch.number}, {batch.product}, {kilos(batch.weight)}."</p>
+    }
+  </div>
   if not tags.is_empty(@added) {
-    <div class="added"><strong>"New to you: "</strong><ContentsTags contents={@added}/></div>
+    <div class="added details">
+      <p><strong>"New to you: "</strong><ContentsTags contents={@added}/></p>
+    </div>
   }
 }
 

@@ -1,0 +1,96 @@
+// These scenes run in a real browser, since they're about where things fall on the screen.
+import calls { Edit }
+import test_tabs { BrowserTab, css }
+import server/scenarios { wait }
+import ./lots { lot_of }
+import ./main { play }
+import ./sample_data { Spice }
+import ./seasonings
+import ./shop { open_shop, run_of, Shop }
+import ./voiding { correction }
+import ./grinders
+
+// Big has had ten batches of pork with rusk, and Ann enters 3 kg of lamb.
+fn lamb_after_pork(shop: Shop) -> BrowserTab {
+  for spice in Spice.all {
+    if spice is not :rusk {
+      _ = shop.ruth.send(Server.seasonings.add(spice.title, spice.allergens))
+    }
+  }
+
+  shop.ruth.send(Server.seasonings.set_retired(shop.dijon, true))
+  shop.clean(shop.big)
+  for _ in 0..10 {
+    shop.grind(shop.big, run_of("Sausage", shop.pork, 10, [shop.rusk]))
+  }
+
+  tab = shop.ann.open_tab("/grinders/{shop.big}/run")
+  tab.resize(1280, 800)
+  tab.type("Product", "Kofta")
+  tab.type("Lot 1", shop.lamb)
+  tab.type("Kilos of lot 1", "3")
+  tab
+}
+
+fn expect_in_sight(tab: BrowserTab, targets: [Text]) {
+  for target in targets {
+    box = tab.bounding_box(target)
+    expect box.y >= 0.0 and box.y + box.height <= 800.0 and box.x + box.width <= 1280.0
+  }
+}
+
+test "the caution, the stop and Save run are in sight without scrolling" with scenarios, test_tabs {
+  set_time_limit(3m)
+  play(() => {
+    shop = open_shop()
+    tab = lamb_after_pork(shop)
+    expect tab.count(css("input[type=checkbox]")) == 10
+    expect_in_sight(tab, [css("h1"), css(".picks-up"), "Save run"])
+
+    shop.grind(shop.big, run_of("Mince", shop.beef, 5))
+    wait(2s)
+    expect_in_sight(tab, [
+      css("h1"),
+      css(".changed"),
+      "I've seen the change",
+      css(".picks-up"),
+      "Save run",
+    ])
+  })
+}
+
+test "so are all three kinds of stop at once, even long ones" with scenarios, test_tabs {
+  set_time_limit(3m)
+  play(() => {
+    shop = open_shop()
+    tab = lamb_after_pork(shop)
+    tab.click("Add a tub")
+    tab.type("Tub 1", "2")
+    wait(2s)
+    _ = shop.bo.send(
+      Server.lots.update(shop.lamb, Edit.of(lot_of("L1", :lamb), lot_of("G8", :goat)))
+    )
+    _ = shop.ruth.send(correction(shop, 2, shop.big, run_of("Mince", shop.beef, 10)))
+    for _ in 0..15 { shop.grind(shop.big, run_of("Mince", shop.beef, 5)) }
+    wait(2s)
+    expect_in_sight(tab, [
+      "I've seen the change",
+      "Accept the new details of G8",
+      "Accept the new contents of tub No. 2",
+      css(".picks-up"),
+      "Save run",
+    ])
+  })
+}
+
+test "so is a refusal" with scenarios, test_tabs {
+  set_time_limit(3m)
+  play(() => {
+    shop = open_shop()
+    tab = lamb_after_pork(shop)
+    shop.ruth.send(Server.grinders.set_retired(shop.big, true))
+    tab.click("Save run")
+    wait(2s)
+    expect_in_sight(tab, [css("form > [role=alert]"), "Save run"])
+  })
+}
