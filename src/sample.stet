@@ -3,7 +3,7 @@ import calls { Seen }
 import server/backend { After, Password, Tx, User }
 import server/members { PasswordHash }
 import ./access
-import ./entry { Entry, Meat, Run, Signature, Work }
+import ./entry { Entry, Meat, Run, Scoop, Signature, Work }
 import ./sample_data { Cutter, Delivery, Job, Machine, Product, Spice }
 import ./soundness { is_sound }
 import ./state { database, Grinder, GrinderDetails, State }
@@ -116,8 +116,18 @@ spec fn only_adds_plain_entries(before: State, after: State) -> Bool {
 }
 
 fn work_for(job: Job) -> Work {
-  :grind(product, portions) = job else return :clean_down
+  match job {
+    :grind(product, portions) => :run(Run {
+      ..run_for(product),
+      meats: portions.map(((delivery, weight)) => Meat { lot_id: lot_id(delivery), weight }),
+    })
+    :regrind(product, tub_number, weight) =>
+      :run(Run { ..run_for(product), tubs: [Scoop { tub_number, weight }] })
+    :clean => :clean_down
+  }
+}
+
+fn run_for(product: Product) -> Run {
   recipe = recipe_for(product)
-  meats = portions.map(((delivery, weight)) => Meat { lot_id: lot_id(delivery), weight })
-  :run(Run { product: recipe.name, meats, seasoning_ids: recipe.seasoning_ids })
+  Run { product: recipe.name, meats: [], seasoning_ids: recipe.seasoning_ids }
 }

@@ -51,7 +51,8 @@ pub table Product | title: Str           | spices: [Spice] {
   game            | "Venison sausage"    | [:juniper, :wine, :salt]
 }
 
-pub type Job = grind(Product, List<(Delivery, Weight)>) | clean
+// A regrind takes from the tub with that number.
+pub type Job = grind(Product, List<(Delivery, Weight)>) | regrind(Product, Int, Weight) | clean
 pub data Event { ago: Duration, cutter: Cutter, machine: Machine, job: Job }
 
 pub fn Event.new(ago: Duration, cutter: Cutter, machine: Machine, take job: Job) -> Event {
@@ -77,6 +78,7 @@ pub const events: List<Event> = [
   Event(95m, :tom, :bertha, :grind(:cumberland, [(:shoulder, 24), (:back_fat, 6)])),
   Event(50m, :marta, :counter, :grind(:lamb_mince, [(:lamb, 5.5)])),
   Event(20m, :priya, :bertha, :grind(:meatballs, [(:brisket, 10.5)])),
+  Event(10m, :marta, :counter, :regrind(:meatballs, 14, 4)),
 ]
 
 // The clean-down that the head butcher voids, so that there's a retrace to look at.
