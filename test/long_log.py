@@ -2,7 +2,7 @@
 """Puts a year of work through the built server, with one grinder that's never cleaned down, and
 checks traces, a void and a correction at that size. It then voids a clean-down between two long
 stretches, and logs long series of runs with the most lots and the longest names allowed. It prints
-the slowest call of each kind."""
+the slowest call of each kind. Before all that, it grinds 20 kg again and again."""
 import http.cookiejar
 import json
 import os
@@ -89,15 +89,54 @@ def picks(*lots):
     return [{"lot_id": lot, "details": lot_details[lot]} for lot in lots]
 
 
-def book_in(code, supplier="Hill Farm"):
-    details = {"supplier": supplier, "code": code, "species": "beef", "cut": "trim"}
+def regrind(grinder, tubs, weight):
+    scoops = [{"tub_number": tub, "weight": weight} for tub in tubs]
+    run = {"product": "Regrind", "meats": [], "seasoning_ids": [], "tubs": scoops}
+    found = call("tub_picks/look_up", numbers=tubs, correcting=None)
+    fillings = [it["answer"]["found"]["filling"]["fingerprint"] for it in found]
+    seen = sent_back(carryover(grinder))
+    return call("block/log_run", **seen, run=run, picks=[], note="", fillings=fillings)
+
+
+def book_in(code, supplier="Hill Farm", species="beef"):
+    details = {"supplier": supplier, "code": code, "species": species, "cut": "trim"}
     lot = call("lots/book_in", details=details)
     lot_details[lot] = details
     return lot
 
 
+def correct_lot(number, grinder, lot):
+    logged = call("voiding/original", number=number)
+    run = {**logged["run"], "meats": [{"lot_id": lot, "weight": 10}]}
+    return call(
+        "voiding/correct", seen=logged, run=run, picks=picks(lot), grinder_id=grinder, reason="A slip"
+    )
+
+
+def check_a_chain_of_regrinds():
+    big = call("grinders/add", details={"name": "Big", "model": "mixer"})
+    pork, lamb = book_in("P1", species="pork"), book_in("L1", species="lamb")
+    grind(big, pork, weight=10)
+    grind(big, book_in("B1"), weight=10)
+    for number in range(3, 501):
+        assert regrind(big, [number - 2, number - 1], 5) == number
+
+    trace = call("tracing/of_lot", id=pork)["trace"]
+    assert trace["total"] == {"batches": 500, "weight": 20}, trace["total"]
+    rows = {it["line"]["number"]: it for it in trace["batches"]}
+    assert {number: it["left"] for number, it in rows.items() if it["left"]} == {1: 5, 499: 5, 500: 10}
+    assert [number for number, it in rows.items() if it["exposure"] == "followed"] == [2]
+    offers = call("tub_picks/choices", correcting=None)
+    assert [it["tub_number"] for it in offers] == [500, 499, 1]
+    assert call("logbook/list", query={"search": "P1", "page_size": 100})["total"] == 499
+
+    retraces = call("logbook/sheet", number=correct_lot(1, big, lamb))["retraces"]
+    assert [it["batch"]["number"] for it in retraces] == list(range(2, 501))
+    for export in ["block/log_run", "tracing/of_lot", "voiding/correct"]:
+        assert slowest[export] < 2, slowest
+
+
 def check_a_year():
-    call("account/sign_in", name="Ruth", password="a-password")
     daily = call("grinders/add", details={"name": "Daily", "model": "bench"})
     neglected = call("grinders/add", details={"name": "Neglected", "model": "hand"})
     suspect = book_in("suspect")
@@ -202,6 +241,8 @@ with open("server.log", "w") as log:
     server = subprocess.Popen([os.environ["PROGRAM"]], env=settings, stdout=log, stderr=log)
 try:
     wait_for_server()
+    call("account/sign_in", name="Ruth", password="a-password")
+    check_a_chain_of_regrinds()
     check_a_year()
     check_a_void_between_long_stretches(has_late_run=False)
     check_a_void_between_long_stretches(has_late_run=True)
