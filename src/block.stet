@@ -7,10 +7,13 @@ import ./grinders
 import ./lots
 import ./panels
 import ./seasonings
+import ./meaning { are_tubs_covered }
+import ./soundness { is_sound }
 import ./state { State }
 import ./stock { LotDetails }
 import ./tub_picks
 import ./tubs
+import ./weights
 
 pub type CleaningStep = strip | wash | sanitise | inspect
 
@@ -34,11 +37,18 @@ export mutation log_run(
   }
 
   claim if succeeds { has_the_meat_picked(db, run, picks.value) }
-  claim succeeds
-    == (is_current(old db, grinder_id, seen.value)
-      and has_the_meat_picked(old db, run, picks.value)
-      and (old db).grinders.row(grinder_id)?.is_retired == false
-      and makes_sense(old db, given))
+  claim if is_sound(old db) or run.tubs.is_empty() {
+    succeeds
+      == (is_current(old db, grinder_id, seen.value)
+        and has_the_meat_picked(old db, run, picks.value)
+        and (old db).grinders.row(grinder_id)?.is_retired == false
+        and makes_sense(old db, given, (old db).next_number())
+        and fillings.value == tub_picks.fingerprints_for(old db, given.tubs))
+  }
+
+  claim if succeeds and is_sound(old db) {
+    tub_picks.were_shown(old db, given.tubs, fillings.value)
+  }
 
   grinder = grinders.find(db, grinder_id)
   if grinder.is_retired {
@@ -119,6 +129,12 @@ fn append(
   note: Note,
 ) -> Int {
   claim if succeeds { is_current(old db, grinder_id, seen.value) }
+  claim if succeeds
+      and is_sound(old db)
+      and are_tubs_covered(old db)
+      and may_go_last(old db, work) {
+    are_tubs_covered(db)
+  }
 
   _ = grinders.find(db, grinder_id)
   seen.check_unchanged(
@@ -128,13 +144,25 @@ fn append(
 
   number = db.next_number()
   signed = Signature { user_id: tx.user_id, at: tx.now }
+  spec (before, given) = (db, work)
   db.entries.insert(number, Entry { grinder_id, place: number, work, note, signed })
+  proof if is_sound(before) and are_tubs_covered(before) and may_go_last(before, given) {
+    weights.a_checked_save_keeps_tubs_covered(before, db, 0)
+  }
+
   number
+}
+
+pub spec fn may_go_last(db: State, work: Work) -> Bool {
+  if work is :run(run) { meaning.may_take(db, run.tubs, db.next_number()) }
 }
 
 // A lot that's used up or queried is accepted, since whatever has gone through has to be logged.
 pub fn check_run(db: State, run: Run, picks: Seen<List<Pick>>, place: Int) {
-  claim succeeds == (makes_sense(db, run) and has_the_meat_picked(db, run, picks.value))
+  claim if succeeds { has_the_meat_picked(db, run, picks.value) }
+  claim if is_sound(db) or run.tubs.is_empty() {
+    succeeds == (makes_sense(db, run, place) and has_the_meat_picked(db, run, picks.value))
+  }
 
   if not (1 <= run.meats.size + run.tubs.size <= max_rows) {
     fail calls.invalid("A run takes from 1 to {max_rows} lots or tubs of meat.")
@@ -168,10 +196,11 @@ pub spec fn has_the_meat_picked(db: State, run: Run, picks: [Pick]) -> Bool {
   }
 }
 
-pub spec fn makes_sense(db: State, run: Run) -> Bool {
+pub spec fn makes_sense(db: State, run: Run, place: Int) -> Bool {
   1 <= run.meats.size + run.tubs.size <= 12
     and run.meats.all_distinct(meat => meat.lot_id)
     and run.meats.all(meat => db.lots.row(meat.lot_id) is not none)
+    and meaning.may_take(db, run.tubs, place)
     and run.seasoning_ids.all_distinct(id => id)
     and run.seasoning_ids.all(id => db.seasonings.row(id) is not none)
 }

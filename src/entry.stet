@@ -53,14 +53,18 @@ pub data Entry {
 
 pub spec fn Entry.names(self, lot_id: Text) -> Bool { @work is :run(run) and run.names(lot_id) }
 
-pub fn Entry.scoops(self) -> List<Scoop> {
-  if @work is :run(run) { run.tubs } else { [] }
+pub spec fn Entry.names_tub(self, tub_number: Int) -> Bool {
+  @work is :run(run) and run.names_tub(tub_number)
 }
 
-// A voided run has given back what it took.
-pub fn Entry.taken_from(self, tub_number: Int) -> Kg {
-  if @void is not none { return 0 }
-  @scoops().sum(it => if it.tub_number == tub_number { Kg(it.weight) } else { 0 })
+pub spec fn Entry.takes_only_earlier(self) -> Bool {
+  every tub_number: Int {
+    if @names_tub(tub_number) { tub_number < @place }
+  }
+}
+
+pub fn Entry.scoops(self) -> List<Scoop> {
+  if @work is :run(run) { run.tubs } else { [] }
 }
 
 pub data EntryIndexes {

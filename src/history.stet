@@ -3,6 +3,7 @@
 import ./carryover { Residue, Route }
 import ./entry { Entry, Run }
 import ./lineage
+import ./links { batch_adds, batch_has, is_batch_number }
 import ./meaning { has, holds, is_in_meats, is_in_seasonings, picks_up }
 import ./soundness { is_sound }
 import ./state { State }
@@ -62,35 +63,108 @@ pub fn carried_to(db: State, grinder_id: Text, place: Int) -> Set<Residue> {
     every residue: Residue { result.has(residue) == holds(db, grinder_id, place, residue) }
   }
 
+  prove every residue: Residue {
+    if is_sound(db) {
+      holds(db, grinder_id, place, residue) == any number: Int {
+        links.is_last_through(db, number, grinder_id, place)
+          and batch_has(db, number, :residue(residue), :any_way)
+      }
+    }
+  } by {
+    links.a_grinder_holds_what_its_last_batch_had(db, grinder_id, place, :residue(residue))
+  }
+
   last = lineage.last_through(db, grinder_id, place) else return Set()
   gather(db, [last], :any_way)
 }
 
 // Returns what's in the tub with this number, which is nothing if no batch stands in its place.
 pub fn in_tub(db: State, tub_number: Int, route: Route) -> Set<Residue> {
+  claim if is_sound(db) {
+    every residue: Residue {
+      result.has(residue) == links.tub_has(db, tub_number, :residue(residue), route)
+    }
+  }
+
   number = tubs.batch_in(db, tub_number) else return Set()
   gather(db, [number], route)
 }
 
 // By tub, this is what a run is made with. Any way, it's that and all that it picked up.
 pub fn residues_in(db: State, entry: Entry, route: Route) -> Set<Residue> {
-  claim if is_sound(db) {
+  claim if is_sound(db) and entry.takes_only_earlier() {
     every residue: Residue {
       result.has(residue) == has(db, entry, :residue(residue), route)
     }
   }
 
   :run(run) = entry.work else return Set()
-  var found = gather(db, lineage.sources_of(db, entry, route), route)
+  sources = lineage.sources_of(db, entry, route)
+  proof if is_sound(db) and entry.takes_only_earlier() {
+    sources_give_the_rest(db, entry, route, sources)
+  }
+
+  var found = gather(db, sources, route)
   found.extend(residues_of(db, run))
   found
 }
 
+proof fn sources_give_the_rest(db: State, entry: Entry, route: Route, sources: [Int]) {
+  require is_sound(db), entry.work is :run(_)
+  require every number: Int {
+    sources.has(number) == links.is_source(db, number, entry, route)
+  }
+
+  claim every residue: Residue {
+    has(db, entry, :residue(residue), route)
+      == (meaning.brings(db, entry, residue)
+        or any number in sources { batch_has(db, number, :residue(residue), route) })
+  } by {
+    links.a_run_has_what_its_sources_had(db, entry, :residue(residue), route)
+  }
+}
+
 // Returns all that's in these batches, in the order that it first went through a grinder.
 fn gather(db: State, batches: [Int], route: Route) -> Set<Residue> {
+  spec is_ready = is_sound(db) and every number in batches { is_batch_number(db, number) }
+  claim every residue: Residue {
+    if is_ready {
+      result.has(residue)
+        == any number in batches { batch_has(db, number, :residue(residue), route) }
+    }
+  }
+
+  met = lineage.walk(db, batches, :back, route)
+  sources = lineage.in_order(db, met)
+  found = brought_by(db, sources)
+  prove every residue: Residue {
+    if is_ready {
+      found.has(residue)
+        == any number in batches { batch_has(db, number, :residue(residue), route) }
+    }
+  } by {
+    prove found.has(residue) == any number: Int {
+      met.has(number) and batch_adds(db, number, :residue(residue))
+    }
+
+    links.a_walk_back_finds_just_what_is_there(db, batches, route, met, :residue(residue))
+  }
+
+  found
+}
+
+fn brought_by(db: State, runs: [Numbered]) -> Set<Residue> {
+  claim every residue: Residue {
+    result.has(residue) == any it in runs { meaning.brings(db, it.entry, residue) }
+  }
+
   var found = Set<Residue>()
-  for source in lineage.walk(db, batches, :back, route) {
-    if source.entry.work is :run(run) { found.extend(residues_of(db, run)) }
+  for at, it in runs {
+    invariant every residue: Residue {
+      found.has(residue) == any i in 0..at { meaning.brings(db, runs[i].entry, residue) }
+    }
+
+    if it.entry.work is :run(run) { found.extend(residues_of(db, run)) }
   }
 
   found
@@ -104,32 +178,124 @@ pub fn sift(
   route: Route,
   wanted: Set<Residue>,
 ) -> Map<Int, Set<Residue>> {
+  claim if is_sound(db) { is_sifted(db, route, wanted, result) }
+
   asked = Set.of(batches)
   var sifted = Map<Int, Set<Residue>>()
-  for batch in lineage.walk(db, batches, :back, route) {
-    var found = Set<Residue>()
-    for source in lineage.sources_of(db, batch.entry, route) {
-      if asked.has(source) or tubs.was_ever_taken_from(db, source) {
-        found.add_all(sifted[source])
-      } else {
-        // Nothing else needs it, so a long stretch hands one set along.
-        found = (sifted.swap_remove(source) else panic("a source comes first")).union(found)
-      }
-    }
+  for batch in lineage.in_order(db, lineage.walk(db, batches, :back, route)) {
+    invariant if is_sound(db) { is_sifted(db, route, wanted, sifted) }
 
-    if batch.entry.work is :run(run) {
-      found.extend(residues_of(db, run).filter(it => wanted.has(it)))
-    }
-
+    found = sift_one(db, batch, route, wanted, asked, edit sifted)
     sifted[batch.number] = found
   }
 
   sifted
 }
 
+fn sift_one(
+  db: State,
+  batch: Numbered,
+  route: Route,
+  wanted: Set<Residue>,
+  asked: Set<Int>,
+  edit sifted: Map<Int, Set<Residue>>,
+) -> Set<Residue> {
+  spec is_ready = is_sound(db)
+    and db.entries.row(batch.number) == batch.entry
+    and is_sifted(db, route, wanted, old sifted)
+  claim if is_ready { is_sifted(db, route, wanted, sifted) }
+  claim if is_ready { is_sifted_from(db, batch.number, route, wanted, result) }
+
+  :run(run) = batch.entry.work else panic("a walk only meets batches")
+  sources = lineage.sources_of(db, batch.entry, route)
+  proof if is_ready { sources_give_the_rest(db, batch.entry, route, sources) }
+  var found = pool(db, sources, asked, edit sifted)
+  prove every residue: Residue {
+    if is_ready {
+      found.has(residue)
+        == (wanted.has(residue)
+          and any source in sources { batch_has(db, source, :residue(residue), route) })
+    }
+  }
+
+  found.extend(wanted_in(db, run, wanted))
+  found
+}
+
+fn wanted_in(db: State, run: Run, wanted: Set<Residue>) -> List<Residue> {
+  claim every residue: Residue {
+    result.has(residue) == (wanted.has(residue) and meaning.is_in_run(db, run, residue))
+  }
+
+  residues_of(db, run).filter(it => wanted.has(it))
+}
+
+// Returns all that was found in these sources. Any that nothing else needs is taken out of
+// `sifted`, so that a long stretch hands one set along.
+fn pool(
+  db: State,
+  sources: [Int],
+  asked: Set<Int>,
+  edit sifted: Map<Int, Set<Residue>>,
+) -> Set<Residue> {
+  claim every number: Int {
+    sifted.get(number) is none or identical(sifted.get(number), (old sifted).get(number))
+  }
+
+  claim every source in sources { (old sifted).has(source) }
+  claim every residue: Residue {
+    result.has(residue)
+      == any source in sources { (old sifted).get(source) is some(it) and it.has(residue) }
+  }
+
+  var found = Set<Residue>()
+  for at, source in sources {
+    invariant every number: Int {
+      sifted.get(number) is none or identical(sifted.get(number), (old sifted).get(number))
+    }
+
+    invariant every i in 0..at { (old sifted).has(sources[i]) }
+    invariant every residue: Residue {
+      found.has(residue)
+        == any i in 0..at { (old sifted).get(sources[i]) is some(it) and it.has(residue) }
+    }
+
+    if asked.has(source) or tubs.was_ever_taken_from(db, source) {
+      found.add_all(sifted.get(source) else panic("a source comes first"))
+    } else {
+      found = (sifted.swap_remove(source) else panic("a source comes first")).union(found)
+    }
+  }
+
+  found
+}
+
+pub spec fn is_sifted(
+  db: State,
+  route: Route,
+  wanted: Set<Residue>,
+  sifted: Map<Int, Set<Residue>>,
+) -> Bool {
+  every number: Int {
+    if sifted.get(number) is some(found) { is_sifted_from(db, number, route, wanted, found) }
+  }
+}
+
+spec fn is_sifted_from(
+  db: State,
+  number: Int,
+  route: Route,
+  wanted: Set<Residue>,
+  found: Set<Residue>,
+) -> Bool {
+  db.entries.row(number) is some(entry) and every residue: Residue {
+    found.has(residue) == (wanted.has(residue) and has(db, entry, :residue(residue), route))
+  }
+}
+
 // Returns what was carried into a run, apart from what it's made with.
 pub fn picked_up_by(db: State, entry: Entry) -> Set<Residue> {
-  claim if is_sound(db) {
+  claim if is_sound(db) and entry.takes_only_earlier() {
     every residue: Residue { result.has(residue) == picks_up(db, entry, residue) }
   }
 
@@ -153,7 +319,7 @@ pub fn between(db: State, grinder_id: Text, first: Int, last: Int) -> List<Numbe
   found
 }
 
-fn numbers_between(db: State, grinder_id: Text, first: Int, last: Int) -> List<Int> {
+pub fn numbers_between(db: State, grinder_id: Text, first: Int, last: Int) -> List<Int> {
   claim every number in result { is_within(db, number, grinder_id, first, last) }
   claim every number: Int {
     if is_within(db, number, grinder_id, first, last) { result.has(number) }

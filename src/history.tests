@@ -162,7 +162,8 @@ fn run_for(grind: Grind, product: Name, dips: [(Int, clipboard.Taken)]) -> Run {
 }
 
 fn Trial.fillings(self, run: Run) -> Seen<List<Text>> {
-  Seen.of(tub_picks.fingerprints_for(@db, tubs.as_marked(@db, run).tubs))
+  marked = tubs.as_marked(@db, run).tubs
+  Seen.of(marked.filter_map(it => tub_picks.filling_of(@db, it.tub_number)?.fingerprint))
 }
 
 fn Trial.take_turn(edit self, action: Action) {

@@ -141,6 +141,11 @@ export query sheet(db: State, number: Int) -> Sheet {
     result.record.line.number == number
       and result.record.is_right(db)
       and result.before.is_right(db, saved.grinder_id, saved.place)
+      and (if meaning.is_batch(saved) {
+        result.left == meaning.left_of(db, number)
+      } else {
+        result.left is none
+      })
   }
 
   entry = find(db, number)
@@ -156,7 +161,7 @@ export query sheet(db: State, number: Int) -> Sheet {
     made_from: entry.scoops().map(it => {
       transfer_with(db, tubs.batch_in(db, it.tub_number) else it.tub_number, it.weight)
     }),
-    made_into: takers.map(it => transfer_with(db, it, find(db, it).taken_from(entry.place))),
+    made_into: takers.map(it => transfer_with(db, it, tubs.share_of(db, it, entry.place))),
   }
 }
 

@@ -1,8 +1,9 @@
 // What the brief's words mean, in terms of the saved rows. The claims about panels, traces and
 // retraces are written in these. They use no index, and none of the code that they judge.
 import ./carryover { Exposure, Residue, Route }
-import ./entry { Change, Entry, Ingredient, Kg, Meat, Retrace, Run }
-import ./state { State }
+import ./entry { Change, Entry, Ingredient, Kg, Meat, Retrace, Run, Scoop }
+import ./soundness
+import ./state { Entries, State }
 
 pub spec fn is_batch(entry: Entry) -> Bool { entry.work is :run(_) and entry.void is none }
 
@@ -126,22 +127,68 @@ pub spec fn weight_of(db: State, number: Int) -> Kg {
   run.meats.sum(meat => Kg(meat.weight)) + run.tubs.sum(scoop => Kg(scoop.weight))
 }
 
-// What standing runs have taken from a tub, in hundredths of a kilo.
-pub spec fn taken_from(db: State, tub_number: Int) -> Int {
-  db.entries.sum(entry => share_of(entry, tub_number))
+// ## What's left in a tub
+
+pub spec fn share_in(scoops: [Scoop], tub_number: Int) -> Kg {
+  claim result >= 0
+
+  scoops.sum(it => if it.tub_number == tub_number { Kg(it.weight) } else { 0 })
 }
 
-pub spec fn share_of(entry: Entry, tub_number: Int) -> Int {
-  (none, :run(run)) = (entry.void, entry.work) else return 0
-  run.tubs.sum(it => if it.tub_number == tub_number { it.weight.units } else { 0 })
+pub spec fn share_of(entries: Entries, number: Int, tub_number: Int) -> Kg {
+  entry = entries.row(number) else return 0
+  if entry.void is none and entry.work is :run(run) { share_in(run.tubs, tub_number) } else { 0 }
+}
+
+// What the standing runs up to No. `last` have taken from a tub.
+pub spec fn taken_by(entries: Entries, last: Int, tub_number: Int) -> Kg {
+  claim result >= 0
+
+  if last < 1 { return 0 }
+  taken_by(entries, last - 1, tub_number) + share_of(entries, last, tub_number)
+}
+
+pub spec fn taken_from(db: State, tub_number: Int) -> Kg {
+  taken_by(db.entries, db.entries.size(), tub_number)
 }
 
 pub spec fn left_of(db: State, number: Int) -> Kg {
   entry = db.entries.row(number) else return 0
-  weight_of(db, number) - Kg.units(taken_from(db, entry.place))
+  weight_of(db, number) - taken_from(db, entry.place)
+}
+
+pub spec fn is_batch_at(db: State, number: Int, place: Int) -> Bool {
+  db.entries.row(number) is some(entry) and is_batch(entry) and entry.place == place
+}
+
+// Whether a run in this place may have these. Any run that it replaces gives back its share first.
+pub spec fn may_take(db: State, scoops: [Scoop], place: Int) -> Bool {
+  scoops.all_distinct(it => it.tub_number)
+    and every scoop in scoops { is_there_for(db, scoop, place) }
+}
+
+pub spec fn is_there_for(db: State, scoop: Scoop, place: Int) -> Bool {
+  scoop.tub_number < place and any number: Int {
+    is_batch_at(db, number, scoop.tub_number)
+      and (scoop.weight <= left_of(db, number) or any replaced: Int {
+        is_batch_at(db, replaced, place)
+          and scoop.weight <= left_of(db, number) + share_of(db.entries, replaced, scoop.tub_number)
+      })
+  }
 }
 
 // ## What must never happen
+
+// Whatever standing runs have taken from a tub came from a standing batch that weighs that much.
+pub spec fn are_tubs_covered(db: State) -> Bool {
+  every tub_number: Int { is_covered(db, tub_number) }
+}
+
+pub spec fn is_covered(db: State, tub_number: Int) -> Bool {
+  taken_from(db, tub_number) == 0 or any number: Int {
+    is_batch_at(db, number, tub_number) and taken_from(db, tub_number) <= weight_of(db, number)
+  }
+}
 
 // Nothing drops off a grinder's panel unless the grinder is cleaned down.
 pub proof fn only_a_clean_down_removes_anything(
@@ -152,6 +199,65 @@ pub proof fn only_a_clean_down_removes_anything(
 ) {
   claim if holds(db, grinder_id, place, residue) and not holds(db, grinder_id, place + 1, residue) {
     is_cleaned_between(db, grinder_id, place - 1, place + 1)
+  }
+}
+
+// Whatever is in a tub is in each batch that's made from it, and stays in that batch's grinder
+// until it's cleaned down.
+pub proof fn nothing_is_lost_from_a_tub(
+  db: State,
+  tub: Int,
+  batch: Int,
+  place: Int,
+  residue: Residue,
+) {
+  require soundness.is_sound(db)
+  claim if db.entries.row(tub) is some(source)
+      and db.entries.row(batch) is some(entry)
+      and is_batch(source)
+      and is_batch(entry)
+      and entry.names_tub(source.place)
+      and (is_made_with(db, source, residue) or picks_up(db, source, residue)) {
+    (is_made_with(db, entry, residue) or picks_up(db, entry, residue))
+      and (place <= entry.place
+        or holds(db, entry.grinder_id, place, residue)
+        or is_cleaned_between(db, entry.grinder_id, entry.place, place))
+  }
+
+  if db.entries.row(tub) is some(source) {
+    what_it_is_made_with_is_in_it(db, source, :residue(residue))
+  }
+
+  if db.entries.row(batch) is some(entry) {
+    what_it_is_made_with_is_in_it(db, entry, :residue(residue))
+  }
+}
+
+pub proof fn what_it_is_made_with_is_in_it(db: State, entry: Entry, substance: Substance) {
+  decreases entry.place
+  claim if has(db, entry, substance, :by_tub) { has(db, entry, substance, :any_way) }
+
+  prove every number: Int {
+    if db.entries.row(number) is some(source)
+        and source.place > 0
+        and is_tub_in(source, entry)
+        and has(db, source, substance, :by_tub) {
+      has(db, source, substance, :any_way)
+    }
+  } by {
+    if db.entries.row(number) is some(source) {
+      what_it_is_made_with_is_in_it(db, source, substance)
+    }
+  }
+}
+
+// A recall never misses a batch that was ground while the panel showed the lot.
+pub proof fn a_trace_misses_no_batch(db: State, number: Int, lot_id: Text) {
+  require soundness.is_sound(db)
+  claim if db.entries.row(number) is some(entry)
+      and is_batch(entry)
+      and holds(db, entry.grinder_id, entry.place, :lot(lot_id)) {
+    contact(db, number, :lot(lot_id)) is not :clear
   }
 }
 

@@ -1,11 +1,13 @@
 // Finds the batches whose made-with or pick-up a void or a correction changes.
+import ./amendments { differ_only_at, differs_on }
 import ./carryover { Residue, Route }
 import ./contents { Contents }
 import ./entry { Change, Entry }
 import ./history { Numbered }
 import ./lineage
+import ./links { batch_has }
 import ./logbook
-import ./meaning { holds, is_affected, is_true_change, new_retrace, picks_up }
+import ./meaning { holds, is_affected, is_true_change, new_retrace }
 import ./soundness { is_sound }
 import ./state { State }
 import ./tubs
@@ -35,14 +37,27 @@ pub fn changes_at(
 
   starts = lineage.followers_of(after, was_on, place, :any_way)
     + lineage.followers_of(after, is_on, place, :any_way)
-  followers = lineage.walk(after, starts, :onward, :any_way)
-
-  // If a run has moved, the grinder that it moved to is listed last.
-  numbers =
-    followers.sorted_by(it => is_on != was_on and it.entry.grinder_id == is_on).map(it => it.number)
+  reached = lineage.walk(after, starts, :onward, :any_way)
   suspects = differences_at(before, after, place, was_on, is_on)
-  (was, now) = (Sifted(before, numbers, suspects), Sifted(after, numbers, suspects))
-  numbers.filter_map(number => change_of(number, was.mix_of(number), now.mix_of(number)))
+  proof if differ_only_at(before, after, place) and is_just_those {
+    only_these_change(before, after, place, was_on, is_on, starts, reached, suspects)
+  }
+
+  compare(
+    before,
+    after,
+    listed(after, reached, if is_on == was_on { none } else { is_on }),
+    suspects,
+  )
+}
+
+// Returns the batches in order, except that those on a grinder that a run has moved to go last.
+fn listed(db: State, batches: Set<Int>, moved_to: Text?) -> List<Int> {
+  claim every number: Int { result.has(number) == batches.has(number) }
+
+  lineage.in_order(db, batches)
+    .sorted_by(it => moved_to == it.entry.grinder_id)
+    .map(it => it.number)
 }
 
 // Returns what the amended place passes on in one log and not in the other, by a grinder or by its
@@ -54,33 +69,111 @@ fn differences_at(
   was_on: Text,
   is_on: Text,
 ) -> Set<Residue> {
-  var found = Set<Residue>()
-  for id in [was_on, is_on] {
-    found.add_all(
-      in_just_one(
-        history.carried_to(before, id, place + 1),
-        history.carried_to(after, id, place + 1),
-      )
-    )
+  claim every residue: Residue {
+    if is_sound(before) and is_sound(after) and not result.has(residue) {
+      is_passed_on_alike(before, after, place, was_on, is_on, residue)
+    }
   }
 
-  if tubs.takers_of(after, place).is_empty() { return found }
-  for route in [Route.by_tub, :any_way] {
-    found.add_all(
-      in_just_one(history.in_tub(before, place, route), history.in_tub(after, place, route))
-    )
+  var found = in_grinder_of_one(before, after, was_on, place + 1)
+  if is_on != was_on {
+    found.add_all(in_grinder_of_one(before, after, is_on, place + 1))
+  }
+
+  if not tubs.takers_of(after, place).is_empty() {
+    found.add_all(in_tub_of_one(before, after, place, :by_tub))
+    found.add_all(in_tub_of_one(before, after, place, :any_way))
   }
 
   found
 }
 
+fn in_grinder_of_one(before: State, after: State, id: Text, place: Int) -> Set<Residue> {
+  in_just_one(history.carried_to(before, id, place), history.carried_to(after, id, place))
+}
+
+fn in_tub_of_one(before: State, after: State, tub_number: Int, route: Route) -> Set<Residue> {
+  in_just_one(history.in_tub(before, tub_number, route), history.in_tub(after, tub_number, route))
+}
+
 fn in_just_one(was: Set<Residue>, now: Set<Residue>) -> Set<Residue> {
+  claim every residue: Residue {
+    result.has(residue) == (was.has(residue) != now.has(residue))
+  }
+
   was.difference(now).union(now.difference(was))
+}
+
+// Returns the changes to these batches, given that only the `suspects` can differ.
+fn compare(before: State, after: State, batches: [Int], suspects: Set<Residue>) -> List<Change> {
+  spec is_ready = is_sound(before)
+    and is_sound(after)
+    and every number in batches { can_only_differ_in(before, after, number, suspects) }
+
+  claim if is_ready {
+    (every change in result { is_true_change(before, after, change) }) and every number in batches {
+      if is_affected(before, after, number) {
+        any change in result { change.batch == number }
+      }
+    }
+  }
+
+  was = Sifted(before, batches, suspects)
+  now = Sifted(after, batches, suspects)
+  var changes = List<Change>()
+  for at, number in batches {
+    invariant if is_ready {
+      every change in changes { is_true_change(before, after, change) }
+    }
+
+    invariant every i in 0..at {
+      if is_ready and is_affected(before, after, batches[i]) {
+        any change in changes { change.batch == batches[i] }
+      }
+    }
+
+    if sifted_change(before, after, number, suspects, was, now) is some(change) {
+      changes.push(change)
+    }
+  }
+
+  changes
+}
+
+fn sifted_change(
+  before: State,
+  after: State,
+  number: Int,
+  suspects: Set<Residue>,
+  was: Sifted,
+  now: Sifted,
+) -> Change? {
+  claim if was.is_right(before, suspects)
+      and now.is_right(after, suspects)
+      and can_only_differ_in(before, after, number, suspects) {
+    is_the_change(before, after, number, result)
+  }
+
+  change_of(number, was.mix_of(number), now.mix_of(number))
+}
+
+pub spec fn is_the_change(before: State, after: State, number: Int, found: Change?) -> Bool {
+  match found {
+    some(change) => change.batch == number and is_true_change(before, after, change)
+    none => not is_affected(before, after, number)
+  }
 }
 
 data Mix { made_with: Set<Residue>, picked_up: Set<Residue> }
 
 fn Mix.new(db: State, entry: Entry) -> Mix {
+  claim every residue: Residue {
+    if is_sound(db) and entry.takes_only_earlier() {
+      result.made_with.has(residue) == meaning.is_made_with(db, entry, residue)
+        and result.picked_up.has(residue) == meaning.picks_up(db, entry, residue)
+    }
+  }
+
   Mix {
     made_with: history.residues_in(db, entry, :by_tub),
     picked_up: history.picked_up_by(db, entry),
@@ -90,6 +183,11 @@ fn Mix.new(db: State, entry: Entry) -> Mix {
 // Which of some residues each of some batches has, by number.
 data Sifted { by_tub: Map<Int, Set<Residue>>, any_way: Map<Int, Set<Residue>> }
 
+spec fn Sifted.is_right(self, db: State, wanted: Set<Residue>) -> Bool {
+  history.is_sifted(db, :by_tub, wanted, @by_tub)
+    and history.is_sifted(db, :any_way, wanted, @any_way)
+}
+
 fn Sifted.new(db: State, batches: [Int], wanted: Set<Residue>) -> Sifted {
   Sifted {
     by_tub: history.sift(db, batches, :by_tub, wanted),
@@ -98,7 +196,9 @@ fn Sifted.new(db: State, batches: [Int], wanted: Set<Residue>) -> Sifted {
 }
 
 fn Sifted.mix_of(self, number: Int) -> Mix {
-  Mix { made_with: @by_tub[number], picked_up: @any_way[number].difference(@by_tub[number]) }
+  made_with = @by_tub.get(number) else panic("it was sifted")
+  all = @any_way.get(number) else panic("it was sifted")
+  Mix { made_with, picked_up: all.difference(made_with) }
 }
 
 // Returns the change to a corrected batch itself, which had been logged on the grinder `was_on`.
@@ -111,14 +211,22 @@ pub fn change_by_moving(
   spec is_correction = meaning.in_both(before, after, correction.number)
     == some((Entry { ..correction.entry, grinder_id: was_on }, correction.entry))
   claim if is_sound(before) and is_sound(after) and is_correction {
-    match result {
-      some(change) => change.batch == correction.number and is_true_change(before, after, change)
-      none => not is_affected(before, after, correction.number)
-    }
+    is_the_change(before, after, correction.number, result)
   }
 
-  was = Mix(before, Entry { ..correction.entry, grinder_id: was_on })
-  change_of(correction.number, was, Mix(after, correction.entry))
+  unmoved = Entry { ..correction.entry, grinder_id: was_on }
+  prove if is_sound(after) and is_correction {
+    correction.entry.takes_only_earlier() and unmoved.takes_only_earlier()
+  }
+
+  was = Mix(before, unmoved)
+  now = Mix(after, correction.entry)
+  found = change_of(correction.number, was, now)
+  prove if is_sound(before) and is_sound(after) and is_correction {
+    is_affected(before, after, correction.number) == (found is not none)
+  }
+
+  found
 }
 
 pub spec fn are_the_changes(before: State, after: State, changes: [Change]) -> Bool {
@@ -130,15 +238,45 @@ pub spec fn are_the_changes(before: State, after: State, changes: [Change]) -> B
 }
 
 fn change_of(batch: Int, was: Mix, now: Mix) -> Change? {
-  change = Change {
-    batch,
-    gained: now.picked_up.difference(was.picked_up).into_list(),
-    lost: was.picked_up.difference(now.picked_up).into_list(),
-    now_made_with: now.made_with.difference(was.made_with).into_list(),
-    no_longer_made_with: was.made_with.difference(now.made_with).into_list(),
+  claim (result is none) == every residue: Residue {
+    was.picked_up.has(residue) == now.picked_up.has(residue)
+      and was.made_with.has(residue) == now.made_with.has(residue)
   }
 
-  if change == (Change { batch, gained: [], lost: [] }) { none } else { change }
+  claim if result is some(change) {
+    change.batch == batch
+      and is_difference(change.gained, now.picked_up, was.picked_up)
+      and is_difference(change.lost, was.picked_up, now.picked_up)
+      and is_difference(change.now_made_with, now.made_with, was.made_with)
+      and is_difference(change.no_longer_made_with, was.made_with, now.made_with)
+  }
+
+  change = Change {
+    batch,
+    gained: less(now.picked_up, was.picked_up),
+    lost: less(was.picked_up, now.picked_up),
+    now_made_with: less(now.made_with, was.made_with),
+    no_longer_made_with: less(was.made_with, now.made_with),
+  }
+
+  is_same = change.gained.is_empty()
+    and change.lost.is_empty()
+    and change.now_made_with.is_empty()
+    and change.no_longer_made_with.is_empty()
+  if is_same { none } else { change }
+}
+
+spec fn is_difference(found: [Residue], these: Set<Residue>, those: Set<Residue>) -> Bool {
+  every residue: Residue {
+    found.has(residue) == (these.has(residue) and not those.has(residue))
+  }
+}
+
+fn less(these: Set<Residue>, those: Set<Residue>) -> List<Residue> {
+  claim is_difference(result, these, those)
+  claim if result.size > 0 { these.has(result[0]) and not those.has(result[0]) }
+
+  these.difference(those).into_list()
 }
 
 pub data ChangedBatch {
@@ -177,48 +315,122 @@ pub fn involving(db: State, number: Int) -> List<Retraced> {
 
 // ## For the proofs
 
-// Two sound logs that have the same entries in every other place.
-pub spec fn differ_only_at(before: State, after: State, place: Int) -> Bool {
-  is_sound(before)
-    and is_sound(after)
-    and identical(before.lots, after.lots)
-    and identical(before.seasonings, after.seasonings)
+spec fn is_passed_on_alike(
+  before: State,
+  after: State,
+  place: Int,
+  was_on: Text,
+  is_on: Text,
+  residue: Residue,
+) -> Bool {
+  holds(before, was_on, place + 1, residue) == holds(after, was_on, place + 1, residue)
+    and holds(before, is_on, place + 1, residue) == holds(after, is_on, place + 1, residue)
     and every number: Int {
-      before.entries.row(number) == after.entries.row(number)
-        or ((before.entries.row(number)?.place else place) == place
-          and after.entries.row(number)?.place == place)
+      every route: Route {
+        if after.entries.row(number) is some(it) and meaning.is_batch(it) and it.names_tub(place) {
+          links.tub_has(before, place, :residue(residue), route)
+            == links.tub_has(after, place, :residue(residue), route)
+        }
+      }
     }
 }
 
-pub spec fn differs_on(before: State, after: State, number: Int, grinder_id: Text) -> Bool {
-  (was, now) = (before.entries.row(number), after.entries.row(number))
-  was != now and (was?.grinder_id == grinder_id or now?.grinder_id == grinder_id)
+// It's the same batch in both logs, and has the same in it, but for the `suspects`.
+spec fn can_only_differ_in(
+  before: State,
+  after: State,
+  number: Int,
+  suspects: Set<Residue>,
+) -> Bool {
+  links.is_batch_number(after, number)
+    and before.entries.row(number) == after.entries.row(number)
+    and every residue: Residue {
+      every route: Route {
+        suspects.has(residue)
+          or batch_has(before, number, :residue(residue), route)
+            == batch_has(after, number, :residue(residue), route)
+      }
+    }
 }
 
-spec fn carrier(db: State, number: Int, batch: Entry) -> Entry? {
-  entry = try db.entries.row(number)
-  if meaning.carries_to(db, entry, batch.grinder_id, batch.place) { entry } else { none }
-}
-
-proof fn same_carriers_leave_the_same(before: State, after: State, batch: Entry) {
-  require identical(before.lots, after.lots), identical(before.seasonings, after.seasonings)
-  require every source: Int {
-    carrier(before, source, batch) == carrier(after, source, batch)
+proof fn only_these_change(
+  before: State,
+  after: State,
+  place: Int,
+  was_on: Text,
+  is_on: Text,
+  starts: [Int],
+  reached: Set<Int>,
+  suspects: Set<Residue>,
+) {
+  require differ_only_at(before, after, place)
+  require every number: Int {
+    every id: Text {
+      if differs_on(before, after, number, id) { id == was_on or id == is_on }
+    }
   }
 
-  claim every residue: Residue {
-    picks_up(before, batch, residue) == picks_up(after, batch, residue)
+  require every number: Int {
+    starts.has(number)
+      == (links.is_follower(after, number, was_on, place, :any_way)
+        or links.is_follower(after, number, is_on, place, :any_way))
   }
 
-  prove every entry: Entry {
+  require links.is_walk(after, starts, :onward, :any_way, reached)
+  require every residue: Residue {
+    suspects.has(residue) or is_passed_on_alike(before, after, place, was_on, is_on, residue)
+  }
+
+  claim every number: Int {
+    if reached.has(number) { can_only_differ_in(before, after, number, suspects) }
+  }
+
+  claim every number: Int {
+    if before.entries.row(number) is not none and is_affected(before, after, number) {
+      reached.has(number)
+    }
+  }
+
+  prove every id: Text {
     every residue: Residue {
-      meaning.brings(before, entry, residue) == meaning.brings(after, entry, residue)
+      if id != was_on and id != is_on {
+        holds(before, id, place + 1, residue) == holds(after, id, place + 1, residue)
+      }
     }
+  } by {
+    amendments.other_grinders_hold_the_same(before, after, place, id, :residue(residue))
   }
 
-  prove every residue: Residue {
-    holds(before, batch.grinder_id, batch.place, residue)
-      == holds(after, batch.grinder_id, batch.place, residue)
+  prove every number: Int {
+    if reached.has(number) { before.entries.row(number) == after.entries.row(number) }
+  } by {
+    amendments.a_walk_onward_stays_later(after, starts, reached, place, number)
+  }
+
+  prove every number: Int {
+    every residue: Residue {
+      every route: Route {
+        if before.entries.row(number) == after.entries.row(number)
+            and not (reached.has(number) and suspects.has(residue)) {
+          batch_has(before, number, :residue(residue), route)
+            == batch_has(after, number, :residue(residue), route)
+        }
+      }
+    }
+  } by {
+    if suspects.has(residue) {
+      amendments.nothing_else_changes(
+        before,
+        after,
+        place,
+        reached,
+        :residue(residue),
+        route,
+        number,
+      )
+    } else {
+      amendments.nothing_else_changes(before, after, place, Set(), :residue(residue), route, number)
+    }
   }
 }
 
@@ -238,17 +450,10 @@ pub spec fn only_records(before: State, after: State, changes: [Change]) -> Bool
 // Recording the changes alters nothing that any batch picks up, so they're still the right ones.
 pub proof fn recording_retraces(before: State, amended: State, after: State, changes: [Change]) {
   require are_the_changes(before, amended, changes), only_records(amended, after, changes)
-  require identical(before.retraces, amended.retraces)
+  require identical(before.retraces, amended.retraces), is_sound(amended)
   claim are_the_changes(before, after, changes), meaning.is_retraced(before, after)
 
-  prove every batch: Entry {
-    every residue: Residue {
-      picks_up(amended, batch, residue) == picks_up(after, batch, residue)
-    }
-  } by {
-    same_carriers_leave_the_same(amended, after, batch)
-  }
-
+  amendments.retraces_carry_nothing(amended, after)
   prove every number: Int {
     is_affected(before, amended, number) == is_affected(before, after, number)
   }

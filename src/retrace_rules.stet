@@ -112,14 +112,16 @@ fn add_differences(before: State, after: State, amended: [Entry], edit due: Map<
   }
 }
 
-// Returns the last place that the amendments can reach, and the first that feeds any such batch.
+// Returns the first place that feeds any batch that the amendments reach, and the last such
+// batch's.
 fn span_of(before: State, after: State, amended: [Entry]) -> (Int, Int)? {
   starts = amended.flat_map(it => lineage.followers_of(after, it.grinder_id, it.place, :any_way))
-  reached = lineage.walk(after, starts, :onward, :any_way)
-  numbers = reached.map(it => it.number).filter(number => before.entries.has(number))
-  first_before = try lineage.walk(before, numbers, :back, :any_way).first()?.entry.place
-  first_after = try lineage.walk(after, numbers, :back, :any_way).first()?.entry.place
-  (min(first_before, first_after), try reached.last()?.entry.place)
+  reached =
+    lineage.walk(after, starts, :onward, :any_way).keys().filter(it => before.entries.has(it))
+  sources = lineage.walk(before, reached, :back, :any_way)
+    .union(lineage.walk(after, reached, :back, :any_way))
+  places = sources.filter_map(number => after.entries.get(number)?.place)
+  (try places.min(), try places.max())
 }
 
 // To follow every lot as well would take too much memory on a grinder that's seldom cleaned.

@@ -4,11 +4,14 @@ import server/backend { After, Password, Tx, User }
 import server/members { PasswordHash }
 import ./access
 import ./entry { Entry, Meat, Run, Scoop, Signature, Work }
+import ./meaning { are_tubs_covered }
 import ./sample_data { Cutter, Delivery, Job, Machine, Product, Spice }
 import ./soundness { is_sound }
 import ./state { database, Grinder, GrinderDetails, State }
 import ./stock { Lot, LotDetails, Recipe, RecipeDetails, Seasoning }
+import ./tubs
 import ./voiding
+import ./weights
 
 export query can_load(db: State) -> Bool { db.is_empty_shop() }
 
@@ -82,22 +85,31 @@ fn recipe_for(product: Product) -> RecipeDetails {
 }
 
 fn write_log(edit db: State, cutter_ids: [Text], now: Moment) {
+  spec is_ready = is_sound(old db) and has_machines(old db)
   claim identical(db, State { ..old db, entries: db.entries })
   claim only_adds_plain_entries(old db, db)
-  claim if is_sound(old db) and has_machines(old db) { is_sound(db) }
+  claim if is_ready { is_sound(db) }
+  claim if is_ready and are_tubs_covered(old db) { are_tubs_covered(db) }
 
   for event in sample_data.events {
     invariant only_adds_plain_entries(old db, db)
-    invariant if is_sound(old db) and has_machines(old db) { is_sound(db) }
+    invariant if is_ready { is_sound(db) }
+    invariant if is_ready and are_tubs_covered(old db) { are_tubs_covered(db) }
 
-    number = db.next_number()
+    (number, work) = (db.next_number(), work_for(event.job))
+    if work is :run(run) { tubs.check_scoops(db, run.tubs, number) }
+    spec before = db
     db.entries.insert(number, Entry {
       grinder_id: event.machine.name,
       place: number,
-      work: work_for(event.job),
+      work,
       note: "Sample entry",
       signed: Signature { user_id: cutter_ids[Int(event.cutter)], at: now - event.ago },
     })
+
+    proof if is_ready and are_tubs_covered(old db) {
+      weights.a_checked_save_keeps_tubs_covered(before, db, 0)
+    }
   }
 }
 

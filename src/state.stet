@@ -4,7 +4,7 @@ import server/members
 import server/saved_state
 import server/store
 import ./entry { Entry, EntryIndexes, Retrace, RetraceIndexes }
-import ./meaning { is_retraced }
+import ./meaning { are_tubs_covered, is_retraced }
 import ./retrace_rules { amends_the_log }
 import ./roles { Role }
 import ./rules
@@ -25,13 +25,15 @@ pub table Model | label: Str {
 pub data GrinderDetails { name: Name, model: Model }
 pub data Grinder { details: GrinderDetails, is_retired: Bool = false }
 
+pub type Entries = store.Table<Int, Entry, store.InMemory, EntryIndexes>
+
 pub type State {
   pub names: store.Table<Text, Text> = store.Table(),  // by user id
   pub grinders: store.Table<Text, Grinder> = store.Table(),
   pub lots: store.Table<Text, Lot, store.InMemory, LotIndexes> = store.Table(),
   pub seasonings: store.Table<Text, Seasoning> = store.Table(),
   pub recipes: store.Table<Text, Recipe> = store.Table(),
-  pub entries: store.Table<Int, Entry, store.InMemory, EntryIndexes> = store.Table(),
+  pub entries: Entries = store.Table(),
   pub retraces: store.Table<Text, Retrace, store.InMemory, RetraceIndexes> = store.Table(),
 }
 
@@ -144,6 +146,7 @@ pub State is saved_state.Stored {
 
     if not tx.skips_proof {
       proved require if is_sound(before) { is_sound(after) }
+      proved require if is_sound(before) and are_tubs_covered(before) { are_tubs_covered(after) }
       proved require if is_sound(before)
           and not before.is_empty_shop()
           and amends_the_log(before, after) {

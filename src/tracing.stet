@@ -2,10 +2,11 @@
 import fields
 import server/backend { Tx, User }
 import ./access
-import ./carryover { Exposure }
-import ./entry { Ingredient, Kg }
+import ./carryover { Exposure, Route }
+import ./entry { Entry, Ingredient, Kg }
 import ./history { Numbered }
 import ./lineage
+import ./links { batch_has }
 import ./logbook { Line }
 import ./lots { Lot }
 import ./meaning { adds, contact, holds_some, left_of, substance_of }
@@ -157,28 +158,75 @@ pub fn trace_of(db: State, ingredient: Ingredient) -> Trace {
   claim if succeeds { result.is_right(db, ingredient) }
 
   named = runs_naming(db, ingredient)
-  starts = named.filter(number => db.entries.get(number)?.void is none)
-  used = lineage.walk(db, starts, :onward, :by_tub)
-  met = lineage.walk(db, starts, :onward, :any_way)
-  batches = describe(db, met, Set.of(used.map(it => it.number)))
-
-  made_with_it = Set.of(named + used.flat_map(it => tubs.runs_from(db, it.entry.place)))
-  voided = made_with_it.keys().filter(number => db.entries.get(number)?.void is not none)
+  used = batches_with(db, ingredient, named, :by_tub)
+  met = batches_with(db, ingredient, named, :any_way)
+  batches = describe(db, ingredient, used, met)
   Trace {
     batches,
-    used: tally(batches.filter(it => it.exposure is :used)),
-    followed: tally(batches.filter(it => it.exposure is :followed)),
-    total: tally(batches),
-    still_in: grinders_left_by(db, Set.of(met.map(it => it.number))),
-    voided: voided.sorted().map(number => logbook.line_of(db, number)),
+    used: tally(db, batches.filter(it => it.exposure is :used)),
+    followed: tally(db, batches.filter(it => it.exposure is :followed)),
+    total: tally(db, batches),
+    still_in: grinders_holding(db, ingredient, met),
+    voided: voided_runs(db, named, used),
   }
+}
+
+fn voided_runs(db: State, named: [Int], used: Set<Int>) -> List<Line> {
+  regrinds = used.keys().flat_map(it => tubs.runs_from(db, tubs.marked_number(db, it)))
+  voided =
+    Set.of(named + regrinds).keys().filter(number => db.entries.get(number)?.void is not none)
+  voided.sorted().map(number => logbook.line_of(db, number))
+}
+
+spec fn are_all_with(db: State, ingredient: Ingredient, route: Route, batches: Set<Int>) -> Bool {
+  every number: Int {
+    batches.has(number) == batch_has(db, number, substance_of(ingredient), route)
+  }
+}
+
+spec fn are_all_naming(db: State, ingredient: Ingredient, named: [Int]) -> Bool {
+  every number: Int {
+    named.has(number)
+      == (db.entries.row(number) is some(entry) and adds(db, entry, substance_of(ingredient)))
+  }
+}
+
+fn batches_with(db: State, ingredient: Ingredient, named: [Int], route: Route) -> Set<Int> {
+  spec is_ready = is_sound(db) and are_all_naming(db, ingredient, named)
+  claim if is_ready { are_all_with(db, ingredient, route, result) }
+
+  starts = named.filter(number => db.entries.get(number)?.void is none)
+  met = lineage.walk(db, starts, :onward, route)
+  prove every number: Int {
+    if is_ready {
+      starts.has(number) == links.batch_adds(db, number, substance_of(ingredient))
+    }
+  }
+
+  prove every number: Int {
+    if is_ready {
+      met.has(number) == batch_has(db, number, substance_of(ingredient), route)
+    }
+  } by {
+    links.a_walk_onward_meets_just_those_that_have_it(
+      db,
+      starts,
+      route,
+      met,
+      substance_of(ingredient),
+      number,
+    )
+  }
+
+  met
 }
 
 // Returns the numbers of the runs that added it themselves, whether they're voided or not.
 fn runs_naming(db: State, ingredient: Ingredient) -> List<Int> {
-  claim every number: Int {
-    result.has(number)
-      == (db.entries.row(number) is some(entry) and adds(db, entry, substance_of(ingredient)))
+  claim are_all_naming(db, ingredient, result)
+
+  prove every entry: Entry {
+    every id: Text { meaning.brings(db, entry, :lot(id)) == entry.names(id) }
   }
 
   match ingredient {
@@ -189,25 +237,114 @@ fn runs_naming(db: State, ingredient: Ingredient) -> List<Int> {
   }
 }
 
-fn describe(db: State, met: [Numbered], used: Set<Int>) -> List<TracedBatch> {
-  tainted = Set.of(met.map(it => it.entry.place))
-  met.map(it => TracedBatch {
-    line: logbook.line_of(db, it.number),
-    exposure: if used.has(it.number) { :used } else { :followed },
-    left: tubs.left_in(db, it.entry.place),
-    brought_by: it.entry.scoops().map(scoop => scoop.tub_number).filter(tub => tainted.has(tub)),
-  })
+// Returns them in the order that they were ground. `ingredient` is only for the proof.
+fn describe(db: State, ingredient: Ingredient, used: Set<Int>, met: Set<Int>) -> List<TracedBatch> {
+  spec is_ready = is_sound(db)
+    and are_all_with(db, ingredient, :by_tub, used)
+    and are_all_with(db, ingredient, :any_way, met)
+  claim if succeeds and is_ready { are_all_that_met(db, ingredient, result) }
+  claim if succeeds {
+    every it in result { it.line.is_right(db) }
+  }
+
+  prove every number: Int {
+    if is_ready {
+      met.has(number) == (contact(db, number, ingredient) is not :clear)
+        and used.has(number) == (contact(db, number, ingredient) is :used)
+    }
+  } by {
+    if db.entries.row(number) is some(entry) {
+      meaning.what_it_is_made_with_is_in_it(db, entry, substance_of(ingredient))
+    }
+  }
+
+  found = lineage.in_order(db, met)
+  batches = found.map(it => row_for(db, ingredient, it, used, met))
+  prove every at in 0..batches.size {
+    batches[at].line.number == found[at].number
+      and if is_ready { batches[at].is_right(db, ingredient) }
+  }
+
+  batches
 }
 
-fn tally(batches: [TracedBatch]) -> Tally {
+fn row_for(
+  db: State,
+  ingredient: Ingredient,
+  batch: Numbered,
+  used: Set<Int>,
+  met: Set<Int>,
+) -> TracedBatch {
+  spec is_ready = is_sound(db)
+    and db.entries.row(batch.number) == batch.entry
+    and met.has(batch.number)
+    and every number: Int {
+      met.has(number) == (contact(db, number, ingredient) is not :clear)
+        and used.has(number) == (contact(db, number, ingredient) is :used)
+    }
+
+  claim if succeeds {
+    result.line.number == batch.number and result.line.is_right(db)
+  }
+
+  claim if succeeds and is_ready { result.is_right(db, ingredient) }
+
+  TracedBatch {
+    line: logbook.line_of(db, batch.number),
+    exposure: if used.has(batch.number) { :used } else { :followed },
+    left: tubs.left_in(db, batch.entry.place),
+    brought_by: tubs_among(db, batch.entry, met),
+  }
+}
+
+// Returns the numbers on a run's tubs whose batches are among these.
+fn tubs_among(db: State, run: Entry, batches: Set<Int>) -> List<Int> {
+  claim every tub_number: Int {
+    if is_sound(db) {
+      result.has(tub_number)
+        == (run.names_tub(tub_number) and any number: Int {
+          meaning.is_batch_at(db, number, tub_number) and batches.has(number)
+        })
+    }
+  }
+
+  run.scoops()
+    .map(it => it.tub_number)
+    .filter(tub => tubs.batch_in(db, tub) is some(it) and batches.has(it))
+}
+
+fn tally(db: State, batches: [TracedBatch]) -> Tally {
+  claim if every it in batches { it.left == left_of(db, it.line.number) } {
+    result.counts(db, batches)
+  }
+
   Tally { batches: batches.size, weight: batches.sum(it => it.left) }
 }
 
-// Names the grinders whose last batch is one of these, and that haven't been cleaned since.
-fn grinders_left_by(db: State, batches: Set<Int>) -> List<Text> {
+// A grinder still has it if its last batch did, and it hasn't been cleaned since.
+fn grinders_holding(db: State, ingredient: Ingredient, met: Set<Int>) -> List<Text> {
+  spec is_ready = is_sound(db) and are_all_with(db, ingredient, :any_way, met)
+  claim if is_ready { are_all_that_hold(db, ingredient, result) }
+
   var names = List<Text>()
-  for (id, grinder) in db.grinders.all().to_list() {
-    if lineage.last_through(db, id, db.next_number()) is some(last) and batches.has(last) {
+  grinders = db.grinders.all().to_list()
+  for at, (id, grinder) in grinders {
+    invariant if is_ready {
+      every name: Text {
+        names.has(name) == any i in 0..at { is_holder(db, ingredient, grinders[i].0, name) }
+      }
+    }
+
+    proof if is_ready {
+      links.a_grinder_holds_what_its_last_batch_had(
+        db,
+        id,
+        db.next_number(),
+        substance_of(ingredient),
+      )
+    }
+
+    if lineage.last_through(db, id, db.next_number()) is some(last) and met.has(last) {
       names.push(grinder.details.name)
     }
   }

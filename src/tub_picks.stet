@@ -66,10 +66,33 @@ pub fn filling_of(db: State, tub_number: Int) -> Filling? {
 }
 
 pub fn fingerprints_for(db: State, scoops: [Scoop]) -> List<Text> {
-  scoops.map(it => filling_of(db, it.tub_number)?.fingerprint else "")
+  claim if is_sound(db) { were_shown(db, scoops, result) }
+
+  fillings = scoops.map(it => filling_of(db, it.tub_number) else panic("its tub was checked"))
+  prove every at in 0..scoops.size {
+    if is_sound(db) {
+      fillings[at].tub_number == scoops[at].tub_number and fillings[at].is_right(db)
+    }
+  }
+
+  fillings.map(it => it.fingerprint)
+}
+
+// Each fingerprint is that of a true list of what's now in its tub.
+pub spec fn were_shown(db: State, scoops: [Scoop], seen: [Text]) -> Bool {
+  seen.size == scoops.size and every at in 0..scoops.size {
+    any shown: Filling {
+      shown.tub_number == scoops[at].tub_number
+        and shown.fingerprint == seen[at]
+        and shown.is_right(db)
+    }
+  }
 }
 
 pub fn check_unchanged(db: State, scoops: [Scoop], seen: Seen<List<Text>>) {
+  claim succeeds == (seen.value == fingerprints_for(db, scoops))
+  claim if succeeds and is_sound(db) { were_shown(db, scoops, seen.value) }
+
   seen.check_unchanged(
     fingerprints_for(db, scoops),
     "What's in a tub had changed, so this wasn't saved. Look it over, and save again.",
@@ -103,13 +126,15 @@ pub data Tub { offer: Offer, filling: Filling }
 pub type Answer = found(Tub) | refused(Text)
 pub data Lookup { number: Int, answer: Answer }
 
+spec fn is_found(db: State, number: Int, tub: Tub) -> Bool {
+  tub.filling.tub_number == (db.entries.row(number)?.place else number) and tub.filling.is_right(db)
+}
+
 // Looks up the numbers that were entered in a form's rows.
 export query look_up(db: State, numbers: List<Int>, correcting: Int?) -> List<Lookup> {
   claim if succeeds and is_sound(db) {
     every it in result {
-      if it.answer is :found(tub) {
-        db.entries.row(it.number)?.place == tub.filling.tub_number and tub.filling.is_right(db)
-      }
+      if it.answer is :found(tub) { is_found(db, it.number, tub) }
     }
   }
 
@@ -119,6 +144,8 @@ export query look_up(db: State, numbers: List<Int>, correcting: Int?) -> List<Lo
 }
 
 fn answer_for(db: State, number: Int, place: Int) -> Answer {
+  claim if is_sound(db) and result is :found(tub) { is_found(db, number, tub) }
+
   tub_number = tubs.marked_number(db, number)
   if tubs.refusal_of(db, tub_number, place) is some(why) { return :refused(why) }
   :found(Tub {

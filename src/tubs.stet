@@ -2,10 +2,17 @@
 // which is its batch's place in the log, so it stays the same tub when that batch is corrected.
 import calls
 import ./entry { Kg, Run, Scoop }
+import ./meaning { is_batch, is_batch_at }
+import ./soundness { is_sound }
 import ./state { State }
+import ./weights
 
 // Returns the number of the run that stands in this tub's place.
 pub fn batch_in(db: State, tub_number: Int) -> Int? {
+  claim if is_sound(db) {
+    every number: Int { (result == number) == is_batch_at(db, number, tub_number) }
+  }
+
   number = try db.entries.all_with_key(it => it.standing, tub_number).keys().first()
   if db.entries.get(number)?.work is some(:run(_)) { number } else { none }
 }
@@ -17,6 +24,11 @@ pub fn runs_from(db: State, tub_number: Int) -> List<Int> {
 
 // Returns the numbers of the standing runs that have some of it.
 pub fn takers_of(db: State, tub_number: Int) -> List<Int> {
+  claim every number: Int {
+    result.has(number)
+      == (db.entries.row(number) is some(it) and is_batch(it) and it.names_tub(tub_number))
+  }
+
   runs_from(db, tub_number).filter(number => db.entries.get(number)?.void is none)
 }
 
@@ -31,10 +43,35 @@ pub fn weight_in(db: State, tub_number: Int) -> Kg {
 }
 
 pub fn taken_from(db: State, tub_number: Int) -> Kg {
-  db.entries.all_with_key(it => it.tub, tub_number).values().sum(it => it.taken_from(tub_number))
+  claim if is_sound(db) { result == meaning.taken_from(db, tub_number) }
+
+  numbers = runs_from(db, tub_number)
+  prove every number: Int {
+    numbers.has(number) or meaning.share_of(db.entries, number, tub_number) == 0
+  }
+
+  proof if is_sound(db) {
+    weights.only_takers_count(db, numbers, db.entries.size(), tub_number)
+  }
+
+  numbers.sum(number => share_of(db, number, tub_number))
+}
+
+pub fn share_of(db: State, number: Int, tub_number: Int) -> Kg {
+  claim result == meaning.share_of(db.entries, number, tub_number)
+
+  entry = db.entries.get(number) else panic("an entry is never removed")
+  if entry.void is not none { return 0 }
+  entry.scoops().sum(it => if it.tub_number == tub_number { Kg(it.weight) } else { 0 })
 }
 
 pub fn left_in(db: State, tub_number: Int) -> Kg {
+  claim every number: Int {
+    if is_sound(db) and is_batch_at(db, number, tub_number) {
+      result == meaning.left_of(db, number)
+    }
+  }
+
   weight_in(db, tub_number) - taken_from(db, tub_number)
 }
 
@@ -50,25 +87,32 @@ pub fn marked_number(db: State, number: Int) -> Int { db.entries.get(number)?.pl
 
 // Says why a run in this place can't take from a tub, however little.
 pub fn refusal_of(db: State, tub_number: Int, place: Int) -> Text? {
-  first = db.entries.get(tub_number) else return "There's no tub No. {tub_number}."
-  if first.work is :clean_down { return "No. {tub_number} is a clean-down, and not a batch." }
-  if tub_number >= place {
+  claim (result is none) == (batch_in(db, tub_number) is not none and tub_number < place)
+
+  if batch_in(db, tub_number) is not none {
+    if tub_number < place { return none }
     return "Tub No. {tub_number} wasn't ground before this run, so it can't have gone into it."
   }
 
-  if batch_in(db, tub_number) is none { return "Tub No. {tub_number} has been voided." }
-  none
+  match db.entries.get(tub_number)?.work {
+    some(:run(_)) => "Tub No. {tub_number} has been voided."
+    some(:clean_down) => "No. {tub_number} is a clean-down, and not a batch."
+    none => "There's no tub No. {tub_number}."
+  }
 }
 
 // What a run in this place may take. Any run that it replaces gives back its share first.
 pub fn left_for(db: State, tub_number: Int, place: Int) -> Kg {
   number = batch_in(db, place) else return left_in(db, tub_number)
-  replaced = db.entries.get(number) else panic("it was just found")
-  left_in(db, tub_number) + replaced.taken_from(tub_number)
+  left_in(db, tub_number) + share_of(db, number, tub_number)
 }
 
 pub fn check_scoops(db: State, scoops: [Scoop], place: Int) {
+  claim if is_sound(db) or scoops.is_empty() { succeeds == meaning.may_take(db, scoops, place) }
+
   for at, scoop in scoops {
+    invariant if is_sound(db) { meaning.may_take(db, scoops[..at], place) }
+
     field = "tubs[{at}].tub_number"
     if refusal_of(db, scoop.tub_number, place) is some(why) {
       fail calls.invalid(why, field: field)

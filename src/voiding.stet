@@ -3,6 +3,7 @@ import calls { Seen }
 import json { Json }
 import server/backend { Tx, User }
 import ./access
+import ./amendments
 import ./block { Pick }
 import ./carryover { Residue }
 import ./contents { Contents }
@@ -11,12 +12,13 @@ import ./fingerprint
 import ./grinders
 import ./history { Numbered }
 import ./logbook
-import ./meaning { holds, is_retraced, new_retrace }
+import ./meaning { are_tubs_covered, holds, is_retraced, new_retrace }
 import ./retrace { ChangedBatch }
 import ./soundness { is_sound }
 import ./state { State }
 import ./tub_picks
 import ./tubs
+import ./weights
 
 // What voiding an entry would do. The page sends back its fingerprint, so nobody voids on an
 // outdated one.
@@ -45,6 +47,11 @@ spec fn PanelChange.is_right(self, before: State, after: State, grinder_id: Text
   }
 }
 
+spec fn shifts(before: State, after: State, grinder_id: Text, residue: Residue) -> Bool {
+  holds(before, grinder_id, before.next_number(), residue)
+    != holds(after, grinder_id, after.next_number(), residue)
+}
+
 // Each grinder that gains or loses anything is there, unless it's `own_id`, with just what it does.
 spec fn are_the_other_panels(
   before: State,
@@ -54,9 +61,7 @@ spec fn are_the_other_panels(
 ) -> Bool {
   (every it in panels { it.change.is_right(before, after, it.grinder_id) }) and every id: Text {
     every residue: Residue {
-      if id != own_id
-          and holds(before, id, before.next_number(), residue)
-            != holds(after, id, after.next_number(), residue) {
+      if id != own_id and shifts(before, after, id, residue) {
         any it in panels { it.grinder_id == id }
       }
     }
@@ -93,7 +98,11 @@ pub fn preview_of(db: State, number: Int) -> Preview {
 }
 
 fn check_none_is_taken(db: State, number: Int, entry: Entry) {
-  if entry.void is none and not tubs.takers_of(db, entry.place).is_empty() {
+  claim if is_sound(db) {
+    succeeds == (entry.void is not none or meaning.taken_from(db, entry.place) == 0)
+  }
+
+  if entry.void is none and tubs.taken_from(db, entry.place) > 0 {
     fail calls.invalid(
       "No. {number} can't be voided while some of it is in {tubs.name_takers(db, entry.place)}."
     )
@@ -114,12 +123,27 @@ fn describe(before: State, after: State, number: Int, changes: [Change]) -> Prev
 }
 
 fn other_panels(before: State, after: State, own_id: Text) -> List<OtherPanel> {
-  claim if is_sound(before) and is_sound(after) and after.next_number() == before.next_number() {
-    are_the_other_panels(before, after, own_id, result)
-  }
+  spec is_ready = is_sound(before)
+    and is_sound(after)
+    and after.next_number() == before.next_number()
+    and identical(before.grinders, after.grinders)
+  claim if is_ready { are_the_other_panels(before, after, own_id, result) }
 
   var changed = List<OtherPanel>()
-  for (id, grinder) in before.grinders.all().to_list() {
+  all = before.grinders.all().to_list()
+  for at, (id, grinder) in all {
+    invariant if is_ready {
+      every it in changed { it.change.is_right(before, after, it.grinder_id) }
+    }
+
+    invariant every i in 0..at {
+      every residue: Residue {
+        if is_ready and all[i].0 != own_id and shifts(before, after, all[i].0, residue) {
+          any it in changed { it.grinder_id == all[i].0 }
+        }
+      }
+    }
+
     if id == own_id { continue }
     change = panel_change(before, after, id)
     if not change.gained.is_empty() or not change.lost.is_empty() {
@@ -150,6 +174,7 @@ export mutation void(edit db: State, edit tx: Tx, number: Int, seen: Seen<Text>,
   claim if succeeds { db.entries.differs_only_at(old db.entries, number) }
 
   claim if succeeds and is_sound(old db) { is_retraced(old db, db) }
+  claim if succeeds and is_sound(old db) and are_tubs_covered(old db) { are_tubs_covered(db) }
 
   // It changes no batch that the head butcher wasn't shown, and each panel just as they were shown.
   claim if succeeds and is_sound(old db) {
@@ -163,10 +188,13 @@ export mutation void(edit db: State, edit tx: Tx, number: Int, seen: Seen<Text>,
   if entry.void is not none { fail calls.invalid("No. {number} has already been voided.") }
   check_none_is_taken(db, number, entry)
 
-  spec grinder_id = entry.grinder_id
   before = copy db
   signed = Signature { user_id: tx.user_id, at: tx.now }
   db.entries.put(number, Entry { ..entry, void: Void { signed, reason } })
+  proof if is_sound(before) and are_tubs_covered(before) {
+    weights.a_checked_save_keeps_tubs_covered(before, db, number)
+  }
+
   changes = retrace.changes_at(before, db, entry.place, entry.grinder_id, entry.grinder_id)
 
   // A refusal undoes the void, so what's recorded is always what the head butcher saw.
@@ -179,9 +207,14 @@ export mutation void(edit db: State, edit tx: Tx, number: Int, seen: Seen<Text>,
   spec voided = db
   record(edit db, edit tx, number, changes)
   proof if is_sound(before) { retrace.recording_retraces(before, voided, db, changes) }
-  prove every residue: Residue {
-    holds(voided, grinder_id, db.next_number(), residue)
-      == holds(db, grinder_id, db.next_number(), residue)
+  prove every id: Text {
+    every residue: Residue {
+      if is_sound(before) {
+        holds(voided, id, db.next_number(), residue) == holds(db, id, db.next_number(), residue)
+      }
+    }
+  } by {
+    if is_sound(before) { amendments.retraces_carry_nothing(voided, db) }
   }
 
   prove if is_sound(before) { due.is_right(before, db) }
@@ -262,6 +295,10 @@ export mutation correct(
   }
 
   claim if succeeds and is_sound(old db) { is_retraced(old db, db) }
+  claim if succeeds and is_sound(old db) and are_tubs_covered(old db) { are_tubs_covered(db) }
+  claim if succeeds and is_sound(old db) {
+    tub_picks.were_shown(old db, tubs.as_marked(old db, run).tubs, fillings.value)
+  }
 
   access.permit(tx.role, :correct)
   marked = tubs.as_marked(db, run)
@@ -286,6 +323,9 @@ export mutation correct(
 
   db.entries.insert(new_number, right)
   prove if is_sound(before) { is_sound(db) }
+  proof if is_sound(before) and are_tubs_covered(before) {
+    weights.a_checked_save_keeps_tubs_covered(before, db, number)
+  }
 
   var changes = retrace.changes_at(before, db, wrong.place, wrong.grinder_id, grinder_id)
   moved = Numbered { number: new_number, entry: right }
@@ -306,6 +346,21 @@ fn check_correction(
   picks: Seen<List<Pick>>,
   grinder_id: Text,
 ) {
+  claim if succeeds {
+    block.has_the_meat_picked(db, run, picks.value) and db.grinders.row(grinder_id) is not none
+  }
+
+  claim if succeeds { db.entries.row(seen.value.number)?.work is some(:run(_)) }
+  claim if succeeds and is_sound(db) and db.entries.row(seen.value.number) is some(wrong) {
+    meaning.may_take(db, run.tubs, wrong.place)
+      and meaning.taken_from(db, wrong.place) <= run.weight()
+      and every number: Int {
+        if db.entries.row(number) is some(it) and it.void is none and it.place == wrong.place {
+          number == seen.value.number
+        }
+      }
+  }
+
   logged = original_of(db, seen.value.number)
   if logbook.replacement_of(db, logged.number) is some(other) {
     fail calls.invalid("No. {logged.number} has already been corrected, as No. {other}.")
