@@ -65,17 +65,57 @@ pub fn carried_to(db: State, grinder_id: Text, place: Int) -> Set<Residue> {
 
   prove every residue: Residue {
     if is_sound(db) {
-      holds(db, grinder_id, place, residue) == any number: Int {
-        links.is_last_through(db, number, grinder_id, place)
-          and batch_has(db, number, :residue(residue), :any_way)
-      }
+      holds(db, grinder_id, place, residue)
+        == links.was_put_in(db, grinder_id, place, :residue(residue))
     }
   } by {
-    links.a_grinder_holds_what_its_last_batch_had(db, grinder_id, place, :residue(residue))
+    links.a_grinder_holds_what_was_put_in(db, grinder_id, place, :residue(residue))
   }
 
-  last = lineage.last_through(db, grinder_id, place) else return Set()
-  gather(db, [last], :any_way)
+  put_into(db, uncleaned(db, grinder_id, place), :any_way)
+}
+
+// Returns the grinder's batches before `place`, back to a clean-down. To read them all at once is
+// much quicker than to walk from each to the one before.
+fn uncleaned(db: State, grinder_id: Text, place: Int) -> List<Entry> {
+  claim every entry: Entry {
+    if is_sound(db) {
+      result.has(entry) == any number: Int {
+        db.entries.row(number) == entry and meaning.carries_to(db, entry, grinder_id, place)
+      }
+    }
+  }
+
+  first = last_cleaned(db, grinder_id, place)
+  stretch = between(db, grinder_id, first, place - 1)
+  proof if is_sound(db) {
+    stretches.clean_downs_are_in_the_stretch(
+      db,
+      grinder_id,
+      first,
+      place - 1,
+      stretch,
+      stretch.size,
+      place,
+    )
+  }
+
+  var batches = List<Entry>()
+  for at, it in stretch {
+    invariant every entry: Entry {
+      batches.has(entry) == any i in 0..at {
+        stretch[i].entry == entry and stretches.is_uncleaned(stretch, i, at)
+      }
+    }
+
+    if ends_carryover(it.entry) {
+      batches.clear()
+    } else if it.entry.void is none {
+      batches.push(it.entry)
+    }
+  }
+
+  batches
 }
 
 // Returns what's in the tub with this number, which is nothing if no batch stands in its place.
@@ -98,30 +138,50 @@ pub fn residues_in(db: State, entry: Entry, route: Route) -> Set<Residue> {
     }
   }
 
-  :run(run) = entry.work else return Set()
-  sources = lineage.sources_of(db, entry, route)
-  proof if is_sound(db) and entry.takes_only_earlier() {
-    sources_give_the_rest(db, entry, route, sources)
+  if entry.work is :clean_down { return Set() }
+  prove every residue: Residue {
+    if is_sound(db) and entry.takes_only_earlier() {
+      has(db, entry, :residue(residue), route)
+        == (links.puts_in(db, entry, :residue(residue), route)
+          or (route is :any_way
+            and links.was_put_in(db, entry.grinder_id, entry.place, :residue(residue))))
+    }
+  } by {
+    links.a_grinder_holds_what_was_put_in(db, entry.grinder_id, entry.place, :residue(residue))
+    links.a_run_has_what_its_tubs_and_grinder_had(db, entry, :residue(residue), route)
+  }
+
+  var runs: List<Entry> = if route is :any_way {
+    uncleaned(db, entry.grinder_id, entry.place)
+  } else {
+    []
+  }
+
+  runs.push(entry)
+  put_into(db, runs, route)
+}
+
+// Returns what came in these runs' tubs, and then what came with their own lots and seasonings.
+fn put_into(db: State, runs: [Entry], route: Route) -> Set<Residue> {
+  claim every residue: Residue {
+    if is_sound(db) {
+      result.has(residue) == any it in runs { links.puts_in(db, it, :residue(residue), route) }
+    }
+  }
+
+  sources = runs.flat_map(it => lineage.tubs_in(db, it))
+  prove every number: Int {
+    if is_sound(db) {
+      sources.has(number)
+        == (db.entries.row(number) is some(tub)
+          and meaning.is_batch(tub)
+          and any it in runs { it.names_tub(tub.place) })
+    }
   }
 
   var found = gather(db, sources, route)
-  found.extend(residues_of(db, run))
+  add_brought(db, runs, edit found)
   found
-}
-
-proof fn sources_give_the_rest(db: State, entry: Entry, route: Route, sources: [Int]) {
-  require is_sound(db), entry.work is :run(_)
-  require every number: Int {
-    sources.has(number) == links.is_source(db, number, entry, route)
-  }
-
-  claim every residue: Residue {
-    has(db, entry, :residue(residue), route)
-      == (meaning.brings(db, entry, residue)
-        or any number in sources { batch_has(db, number, :residue(residue), route) })
-  } by {
-    links.a_run_has_what_its_sources_had(db, entry, :residue(residue), route)
-  }
 }
 
 // Returns all that's in these batches, in the order that it first went through a grinder.
@@ -136,7 +196,10 @@ fn gather(db: State, batches: [Int], route: Route) -> Set<Residue> {
 
   met = lineage.walk(db, batches, :back, route)
   sources = lineage.in_order(db, met)
-  found = brought_by(db, sources)
+  entries = sources.map(it => it.entry)
+  prove every at in 0..entries.size { db.entries.row(sources[at].number) == entries[at] }
+  var found = Set<Residue>()
+  add_brought(db, entries, edit found)
   prove every residue: Residue {
     if is_ready {
       found.has(residue)
@@ -153,21 +216,20 @@ fn gather(db: State, batches: [Int], route: Route) -> Set<Residue> {
   found
 }
 
-fn brought_by(db: State, runs: [Numbered]) -> Set<Residue> {
+fn add_brought(db: State, runs: [Entry], edit found: Set<Residue>) {
   claim every residue: Residue {
-    result.has(residue) == any it in runs { meaning.brings(db, it.entry, residue) }
+    found.has(residue)
+      == ((old found).has(residue) or any it in runs { meaning.brings(db, it, residue) })
   }
 
-  var found = Set<Residue>()
-  for at, it in runs {
+  for at, entry in runs {
     invariant every residue: Residue {
-      found.has(residue) == any i in 0..at { meaning.brings(db, runs[i].entry, residue) }
+      found.has(residue)
+        == ((old found).has(residue) or any i in 0..at { meaning.brings(db, runs[i], residue) })
     }
 
-    if it.entry.work is :run(run) { found.extend(residues_of(db, run)) }
+    if entry.work is :run(run) { found.extend(residues_of(db, run)) }
   }
-
-  found
 }
 
 // Returns which of the `wanted` residues each of these batches has. It goes through their sources
@@ -220,6 +282,21 @@ fn sift_one(
 
   found.extend(wanted_in(db, run, wanted))
   found
+}
+
+proof fn sources_give_the_rest(db: State, entry: Entry, route: Route, sources: [Int]) {
+  require is_sound(db), entry.work is :run(_)
+  require every number: Int {
+    sources.has(number) == links.is_source(db, number, entry, route)
+  }
+
+  claim every residue: Residue {
+    has(db, entry, :residue(residue), route)
+      == (meaning.brings(db, entry, residue)
+        or any number in sources { batch_has(db, number, :residue(residue), route) })
+  } by {
+    links.a_run_has_what_its_sources_had(db, entry, :residue(residue), route)
+  }
 }
 
 fn wanted_in(db: State, run: Run, wanted: Set<Residue>) -> List<Residue> {

@@ -80,7 +80,7 @@ pub fn sources_of(db: State, entry: Entry, route: Route) -> List<Int> {
   sources
 }
 
-fn tubs_in(db: State, entry: Entry) -> List<Int> {
+pub fn tubs_in(db: State, entry: Entry) -> List<Int> {
   claim every number: Int {
     if is_sound(db) {
       result.has(number)

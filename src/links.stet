@@ -157,11 +157,47 @@ pub proof fn a_run_has_what_its_tubs_and_grinder_had(
 ) {
   require is_sound(db), entry.work is :run(_), entry.takes_only_earlier()
   claim has(db, entry, substance, route)
-    == (adds(db, entry, substance)
-      or (any tub_number: Int {
-        entry.names_tub(tub_number) and tub_has(db, tub_number, substance, route)
-      })
+    == (puts_in(db, entry, substance, route)
       or (route is :any_way and holds_some(db, entry.grinder_id, entry.place, substance)))
+}
+
+// Whether it comes with a run's own lots and seasonings, or in its tubs.
+pub spec fn puts_in(db: State, entry: Entry, substance: Substance, route: Route) -> Bool {
+  adds(db, entry, substance) or any tub_number: Int {
+    entry.names_tub(tub_number) and tub_has(db, tub_number, substance, route)
+  }
+}
+
+pub spec fn was_put_in(db: State, grinder_id: Text, place: Int, substance: Substance) -> Bool {
+  any number: Int {
+    db.entries.row(number) is some(entry)
+      and meaning.carries_to(db, entry, grinder_id, place)
+      and puts_in(db, entry, substance, :any_way)
+  }
+}
+
+pub proof fn a_grinder_holds_what_was_put_in(
+  db: State,
+  grinder_id: Text,
+  place: Int,
+  substance: Substance,
+) {
+  require is_sound(db)
+  decreases place
+  claim holds_some(db, grinder_id, place, substance) == was_put_in(db, grinder_id, place, substance)
+
+  prove every number: Int {
+    if db.entries.row(number) is some(entry) and meaning.carries_to(db, entry, grinder_id, place) {
+      has(db, entry, substance, :any_way)
+        == (puts_in(db, entry, substance, :any_way)
+          or was_put_in(db, grinder_id, entry.place, substance))
+    }
+  } by {
+    if db.entries.row(number) is some(entry) {
+      a_run_has_what_its_tubs_and_grinder_had(db, entry, substance, :any_way)
+      a_grinder_holds_what_was_put_in(db, grinder_id, entry.place, substance)
+    }
+  }
 }
 
 // ## Walking back
