@@ -14,7 +14,7 @@ test "the head butcher loads the sample, and its cutters can sign in" with scena
     tab.visit("/lots")
     tab.click("Trace OP-2291")
     expect tab.texts(css(".kilos")) == ["81.20 kg", "25.10 kg", "106.30 kg"]
-    expect tab.texts(css("tr:has(a[href='/log/19']) .brought-by")) == ["Tub No. 14"]
+    expect tab.texts(css("tr:has(a[href='/log/19']) .brought-by")) == ["From tub No. 14"]
     expect tab.is_visible("Still in Big Bertha and Counter 22")
 
     voided = signed_in("Marta Kowal").open_tab("/log/11")

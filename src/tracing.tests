@@ -188,7 +188,7 @@ test "a trace follows a tub to another grinder, and counts each kilo once"
     tab.set_printing(each(false, true))
     expect tab.texts(css(".weight")) == ["10.00 kg", "8.00 kg", "7.00 kg", "3.00 kg"]
     expect tab.texts(css(".left")) == ["10.00 kg", "3.00 kg", "7.00 kg", "3.00 kg"]
-    expect tab.texts(css("tr:has(a[href='/log/4']) .brought-by")) == ["Tub No. 2"]
+    expect tab.texts(css("tr:has(a[href='/log/4']) .brought-by")) == ["From tub No. 2"]
 
     tab.visit("/lots/{shop.beef}")
     expect tab.texts(css(".contact")) == ["Used it", "Used it", "Followed it"]

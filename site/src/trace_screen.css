@@ -5,3 +5,4 @@
 .tallies dt { color: var(--ink); font: 700 0.9rem var(--font-heading); text-transform: uppercase; letter-spacing: 0.06em }
 .kilos { font: 700 clamp(1.3rem, 4vw, 2.5rem) var(--font-heading) }
 .tallies > div:last-child .kilos { color: var(--primary-text) }
+.brought-by { display: block; white-space: nowrap }

@@ -14,7 +14,6 @@ import ./tags { kilos, lot_label, product_and_tub }
 const columns = [
   data_table.column("entry", "Batch", cell_class: "wrap", has_data: false),
   data_table.column("exposure", "Contact", sortable: false),
-  data_table.column("brought_by", "Came in", sortable: false, cell_class: "wrap"),
   data_table.column("grinder_id", "Grinder", has_data: false),
   data_table.column("when", "When", has_data: false),
   data_table.column("weight", "Weight", numeric: true, has_data: false),
@@ -104,8 +103,7 @@ view Findings(found: Trace, empty: Str) {
         >
           {contact(batch.exposure)}
         </span>
-      } else if field == "brought_by" {
-        <span class="brought-by">{name_tubs(batch.brought_by)}</span>
+        for tub in batch.brought_by { <small class="brought-by">"From tub No. {tub}"</small> }
       } else if field == "left" {
         <span class="left">{kilos(batch.left)}</span>
       } else {
@@ -115,8 +113,6 @@ view Findings(found: Trace, empty: Str) {
   </data_table.Table>
   if not found.voided.is_empty() { <VoidedRuns lines={found.voided}/> }
 }
-
-fn name_tubs(numbers: [Int]) -> Text { numbers.map(it => Text("Tub No. {it}")).join(", ") }
 
 view Namesakes(lots: [Lot]) {
   <section class="caution namesakes">
@@ -171,7 +167,7 @@ fn spreadsheet(found: Trace, subject: [(Text, Text)]) -> Text {
         line.signed.by,
         "{run.weight}",
         "{batch.left}",
-        name_tubs(batch.brought_by),
+        batch.brought_by.map(it => Text("Tub No. {it}")).join(", "),
       ]
     )
   }

@@ -15,8 +15,10 @@ pub view VoidDialog(line: Line, on.close) {
     if @preview is some(preview) {
       <VoidForm line={line} preview={preview} on.close={on.close()}/>
     } else {
-      <p>{@preview.failure?.message else "Retracing…"}</p>
-      if @preview.failure is not none { <button on.click={on.close()}>"Close"</button> }
+      <div class="stack">
+        <p>{@preview.failure?.message else "Retracing…"}</p>
+        if @preview.failure is not none { <button on.click={on.close()}>"Close"</button> }
+      </div>
     }
   </dialog.Dialog>
 }
