@@ -13,7 +13,7 @@ None.
 2. Nobody saves a run, a clean-down or a void against a carryover, a lot or an effect that differs from what they were shown, however long the log is.
 3. Only the head butcher voids an entry, and they have to say why.
 4. No entry is ever removed or rewritten. A voided one stays legible, and a void is never undone.
-5. A voided entry counts for nothing, and every batch, on any grinder, whose made-with or pick-up that changes is retraced in the same save. So is every batch that a correction changes. Nothing else adds a retrace, and none is ever changed.
+5. A voided entry counts for nothing, and every batch, on any grinder, whose made-with or pick-up it changes is retraced in the same save. So is every batch that a correction changes. Nothing else adds a retrace, and none is ever changed.
 6. A trace of a lot or a seasoning has every batch that's made with it or picked it up, each once, and no others. Its total is what's left of those batches, so each kilo counts once.
 7. Every entry and every void is signed with who saved it and when. The sample log is the one exception, and only goes into an empty shop.
 8. Nothing is washed out by editing: a lot's details are fixed once it's in the log, and an allergen is never taken off a seasoning.
@@ -27,10 +27,10 @@ None.
 - A run has 1 to 12 rows, each a different lot or earlier batch's tub, from 0.01 to 500 kg. Tubs alone will do. Its weight is the meat's, and leaves out seasonings.
 - A tub goes by the number that its batch was first logged under. A correction's number names the same tub.
 - What's left of a tub is its batch's weight, less what standing runs took from it. Taking more is refused, saying what's left. So is a tub that's voided, or isn't a batch.
-- A form offers the 20 newest tubs with meat left, and takes any other by its number. Picking one shows what's in it, and fills in what's left.
+- A form offers the 20 newest tubs with meat left, and takes any other by its number. Picking one shows what's in it, and fills in what's left, up to a row's 500 kg.
 - Any run on the same grinder stops a form that a colleague has begun, even if it adds nothing new. So does any other change to the panel's contents. Work on another grinder doesn't.
 - A run or a correction is stopped if a chosen lot's supplier, code, species or cut has changed since it was picked. The form shows the old and new details, until they're accepted or another lot is picked. Editing another lot doesn't stop it.
-- It's stopped in the same way if a chosen tub's species, lots or allergens, made with or picked up, have changed. A change to its weight, to what's left or to a lot's flag doesn't stop it.
+- It's stopped in the same way if a chosen tub's species, lots or allergens, made with or picked up, have changed. So it is if one has moved between made with and picked up. A change to the tub's weight, to what's left or to a lot's flag doesn't itself stop it.
 - On a screen of 1280 by 800, the run form keeps Save run, the stop notices and the caution in sight.
 - A half-filled run, clean-down or correction is kept on the device until it's saved or cancelled, along with the carryover, the lots and the tubs as its cutter had seen them.
 - No run, clean-down or void is refused for the size of what its form showed.

@@ -77,6 +77,13 @@ pub fn left_in(db: State, tub_number: Int) -> Kg {
 
 // Names each tub by the number that's marked on it, where a correction's number was given.
 pub fn as_marked(db: State, run: Run) -> Run {
+  claim result == (Run { ..run, tubs: result.tubs }) and result.tubs.size == run.tubs.size
+  claim every at in 0..run.tubs.size {
+    given = run.tubs[at].tub_number
+    result.tubs[at].weight == run.tubs[at].weight
+      and result.tubs[at].tub_number == (db.entries.row(given)?.place else given)
+  }
+
   Run {
     ..run,
     tubs: run.tubs.map(it => Scoop { ..it, tub_number: marked_number(db, it.tub_number) }),
