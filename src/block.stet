@@ -169,6 +169,10 @@ pub fn check_run(db: State, run: Run, picks: Seen<List<Pick>>, place: Int) {
   }
 
   for at, meat in run.meats {
+    invariant every i in 0..at {
+      every j in 0..i { run.meats[i].lot_id != run.meats[j].lot_id }
+    }
+
     field = "meats[{at}].lot_id"
     if not db.lots.has(meat.lot_id) { fail calls.invalid("Choose a lot.", field: field) }
     if run.meats[..at].any(it => it.lot_id == meat.lot_id) {
