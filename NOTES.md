@@ -1,11 +1,11 @@
 # Notes
 
 ## Open questions for the owner
-None.
+- Should a trace go on counting meat that's been sold? The ticket says that a sold tub has nothing left, and rule 6 adds up what's left. Read together, they would take sold meat out of a recall's total, though that's the meat that has reached customers. So for now a mark changes none of a trace's figures, and its download doesn't say what's sold.
 
 ## Who may do what
 - A visitor can sign in, or use a code from the head butcher to choose a password. They see nothing else.
-- A cutter sees the panels, the log, the lots and the recipes. They log runs and clean-downs, book lots in, and mark them used up.
+- A cutter sees the panels, the log, the lots and the recipes. They log runs and clean-downs, book lots in, mark them used up, mark tubs as sold, and take anyone's mark off.
 - The head butcher does all that too. Only they void and correct entries, trace lots and seasonings, flag lots, keep the grinders, seasonings, recipes and staff, and load the sample shop.
 
 ## Rules that always hold
@@ -14,12 +14,14 @@ None.
 3. Only the head butcher voids an entry, and they have to say why.
 4. No entry is ever removed or rewritten. A voided one stays legible, and a void is never undone.
 5. A voided entry counts for nothing, and every batch, on any grinder, whose made-with or pick-up it changes is retraced in the same save. So is every batch that a correction changes. Nothing else adds a retrace, and none is ever changed.
-6. A trace of a lot or a seasoning has every batch that's made with it or picked it up, each once, and no others. Its total is what's left of those batches, so each kilo counts once.
+6. A trace of a lot or a seasoning has every batch that's made with it or picked it up, each once, and no others. Its total is all of those batches that wasn't ground again, sold or not, so each kilo counts once.
 7. Every entry and every void is signed with who saved it and when. The sample log is the one exception, and only goes into an empty shop.
 8. Nothing is washed out by editing: a lot's details are fixed once it's in the log, and an allergen is never taken off a seasoning.
 9. Whatever is in a tub is in every batch made from it, and in that grinder until its clean-down. No clean-down cleans a tub. Panels, traces and retraces miss none of it, and add nothing.
 10. Standing runs never take more from a tub than it weighs, or take from a voided or later one, whatever is voided, corrected or saved at once.
 11. Nobody saves a run or a correction with a tub whose contents differ from what they were shown.
+12. No new run takes from a tub while it's marked as sold, whatever is saved at once.
+13. A sold tub names the person who really marked it, and when.
 
 ## Other rules
 - Entries are numbered across the shop, and a run's number is its batch number. Their order is the order of saving, and not the clock's.
@@ -27,8 +29,15 @@ None.
 - A run has 1 to 12 rows, each a different lot or earlier batch's tub, from 0.01 to 500 kg. Tubs alone will do. Its weight is the meat's, and leaves out seasonings.
 - A tub goes by the number that its batch was first logged under. A correction's number names the same tub.
 - What's left of a tub is its batch's weight, less what standing runs took from it. Taking more is refused, saying what's left. So is a tub that's voided, or isn't a batch.
+- Anyone may mark a standing batch's tub as sold, with one press on its entry's page or its row in the log. A clean-down or a voided run can't be marked. Marking takes no entry number, saves no retrace, and changes no panel.
+- A sold tub has nothing left. Its entry's page says so, with who marked it and when, and its row in the log says Sold. A new run that takes from it is refused, saying that it's sold, even if it was picked first.
+- Marking a sold tub again changes nothing, and nor does taking off a mark that isn't there. Once a mark is off, it's as if it had never been made, and no record of it is shown.
+- The mark belongs to the tub, so it shows, and can be made or taken off, under any of its numbers. That includes a number that a correction has replaced, though its page and its row have no button for marking.
+- Voids and corrections pay no heed to a mark, and never take one off. So a correction's form still offers a sold tub, with what it would have left. A voided batch keeps its mark, which can still be taken off.
+- A trace says Sold beside a sold batch, and still counts it. Its Left is what wasn't ground again.
 - A form offers the 20 newest tubs with meat left, and takes any other by its number. Picking one shows what's in it, and fills in what's left, up to a row's 500 kg.
 - Any run on the same grinder stops a form that a colleague has begun, even if it adds nothing new. So does any other change to the panel's contents. Work on another grinder doesn't.
+- That stop lists the species, lots and allergens that are new, and those that are gone. A lot whose flag has changed isn't gone.
 - A run or a correction is stopped if a chosen lot's supplier, code, species or cut has changed since it was picked. The form shows the old and new details, until they're accepted or another lot is picked. Editing another lot doesn't stop it.
 - It's stopped in the same way if a chosen tub's species, lots or allergens, made with or picked up, have changed. So it is if one has moved between made with and picked up. A change to the tub's weight, to what's left or to a lot's flag doesn't itself stop it.
 - On a screen of 1280 by 800, the run form keeps Save run, the stop notices and the caution in sight.
