@@ -34,6 +34,7 @@ pub data Line {
   run: RunSheet?,
   voided: Voided?,
   corrects: Corrects?,
+  sold: Signed?,  // who marked its tub as sold
 }
 
 // `picked_up` is what was carried into a batch, apart from what it's made with. Finding those reads
@@ -46,11 +47,17 @@ pub fn find(db: State, number: Int) -> Entry {
   db.entries.get(number) else fail calls.not_found("There's no entry with that number.")
 }
 
-// It gives its entry's tub, grinder, product and weight, and says whether that's voided.
+// It gives its entry's tub, grinder, product and weight, and says whether that's voided. If the tub
+// is sold, it gives the name and the time on the mark.
 pub spec fn Line.is_right(self, db: State) -> Bool {
   entry = db.entries.row(@number) else return false
   if @tub_number != entry.place or @grinder.id != entry.grinder_id { return false }
   if (@voided is none) != (entry.void is none) { return false }
+  if @sold != db.sold.row(entry.place)
+      .map(it => Signed { by: db.names.row(it.user_id) else "", at: it.at }) {
+    return false
+  }
+
   run = @run else return entry.work is :clean_down
   entry.work is :run(logged)
     and run.product == logged.product
@@ -97,6 +104,7 @@ pub fn line_of(db: State, number: Int) -> Line {
       reason: it.reason,
       number: it.number,
     }),
+    sold: db.sold.get(entry.place).map(it => Signed(db, it)),
   }
 }
 
@@ -142,7 +150,8 @@ export query sheet(db: State, number: Int) -> Sheet {
       and result.record.is_right(db)
       and result.before.is_right(db, saved.grinder_id, saved.place)
       and (if meaning.is_batch(saved) {
-        result.left == meaning.left_of(db, number)
+        result.left
+          == some(if meaning.is_sold(db, saved.place) { 0 } else { meaning.left_of(db, number) })
       } else {
         result.left is none
       })
@@ -151,11 +160,12 @@ export query sheet(db: State, number: Int) -> Sheet {
   entry = find(db, number)
   has_tub = tubs.batch_in(db, entry.place) == number
   takers: List<Int> = if has_tub { tubs.takers_of(db, entry.place) } else { [] }
+  left: Kg = if db.sold.has(entry.place) { 0 } else { tubs.left_in(db, entry.place) }
   Sheet {
     record: record_of(db, number),
     before: panels.carryover_at(db, entry.grinder_id, entry.place),
     retraces: retrace.involving(db, number),
-    left: if has_tub { tubs.left_in(db, entry.place) } else { none },
+    left: if has_tub { left } else { none },
 
     // A voided run's tub may have been voided since, and then no batch stands in it.
     made_from: entry.scoops().map(it => {

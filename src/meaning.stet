@@ -152,10 +152,13 @@ pub spec fn taken_from(db: State, tub_number: Int) -> Kg {
   taken_by(db.entries, db.entries.size(), tub_number)
 }
 
+// What wasn't ground again, even if it's been sold since. A recall has to count that too.
 pub spec fn left_of(db: State, number: Int) -> Kg {
   entry = db.entries.row(number) else return 0
   weight_of(db, number) - taken_from(db, entry.place)
 }
+
+pub spec fn is_sold(db: State, tub_number: Int) -> Bool { db.sold.row(tub_number) is not none }
 
 pub spec fn is_batch_at(db: State, number: Int, place: Int) -> Bool {
   db.entries.row(number) is some(entry) and is_batch(entry) and entry.place == place

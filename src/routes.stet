@@ -9,6 +9,7 @@ import ./lots
 import ./panels
 import ./people
 import ./recipes
+import ./sales
 import ./sample
 import ./seasonings
 import ./state { database }
@@ -32,6 +33,7 @@ pub fn add(edit router: backend.Router) {
   panels.add_routes(edit router)
   people.add_routes(edit router)
   recipes.add_routes(edit router)
+  sales.add_routes(edit router)
   sample.add_routes(edit router)
   seasonings.add_routes(edit router)
   tracing.add_routes(edit router)

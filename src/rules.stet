@@ -89,6 +89,15 @@ pub fn tubs_cover_what_is_taken(before: State, after: State) -> Bool {
   are_earlier and touched.all(tub_number => tubs.left_in(after, tub_number) >= 0)
 }
 
+// ## Sold tubs
+
+pub fn marks_are_signed(before: State, after: State, tx: Tx) -> Bool {
+  after.sold.all_changes(before.sold, (_, old_mark, new_mark) => {
+    mark = new_mark else return true
+    if old_mark is some(was) { mark == was } else { is_own(mark, tx) }
+  })
+}
+
 // ## What the log refers to
 // Entries go by these rows' ids, so editing one could rewrite the log.
 

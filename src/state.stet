@@ -3,7 +3,7 @@
 import server/members
 import server/saved_state
 import server/store
-import ./entry { Entry, EntryIndexes, Retrace, RetraceIndexes }
+import ./entry { Entry, EntryIndexes, Retrace, RetraceIndexes, Signature }
 import ./meaning { are_tubs_covered, is_retraced }
 import ./retrace_rules { amends_the_log }
 import ./roles { Role }
@@ -35,6 +35,7 @@ pub type State {
   pub recipes: store.Table<Text, Recipe> = store.Table(),
   pub entries: Entries = store.Table(),
   pub retraces: store.Table<Text, Retrace, store.InMemory, RetraceIndexes> = store.Table(),
+  pub sold: store.Table<Int, Signature> = store.Table(),  // who marked each tub, by its number
 }
 
 pub State is store.Tables
@@ -54,6 +55,7 @@ pub fn State.is_empty_shop(self) -> Bool {
     and @lots.size() == 0
     and @seasonings.size() == 0
     and @recipes.size() == 0
+    and @sold.size() == 0
 }
 
 pub const database = saved_state.Database<State>.new()
@@ -75,8 +77,16 @@ pub State is saved_state.Stored {
   // nothing is saved. To add a rule, copy one of these, and test it in state.tests.
   fn rules(before: State, after: State, edit tx: saved_state.Tx) {
     // A new table won't compile until it's listed here, as a reminder to give it a rule.
-    State { names: _, grinders: _, lots: _, seasonings: _, recipes: _, entries: _, retraces } =
-      after
+    State {
+      names: _,
+      grinders: _,
+      lots: _,
+      seasonings: _,
+      recipes: _,
+      entries: _,
+      retraces,
+      sold: _,
+    } = after
 
     kept_log = tx.keeps_rule(
       "an entry is never removed, rewritten or unvoided",
@@ -113,6 +123,12 @@ pub State is saved_state.Stored {
       retrace_rules.retraces_have_causes(before, after, tx),
     )
     proved require kept_causes
+
+    kept_marks = tx.keeps_rule(
+      "a tub is marked as sold by whoever saves the mark, as they do, and no mark is rewritten",
+      rules.marks_are_signed(before, after, tx),
+    )
+    proved require kept_marks
 
     kept_grinders = tx.keeps_rule(
       "only the head butcher changes a grinder, and nobody removes one",

@@ -240,6 +240,24 @@ test "a tub that's been taken from is never overdrawn, voided or made too light"
   expect not rules.tubs_cover_what_is_taken(before, voided)
 }
 
+// ## Sold tubs
+
+fn mark_by(user_id: Str) -> Signature { Signature { user_id, at: Moment.epoch() } }
+
+test "a mark of sold is signed by whoever saves it, as they do, and is never rewritten" {
+  (rule, backdated) =
+    ("marked as sold by whoever", Signature { user_id: "ann", at: Moment.epoch() - 1h })
+  expect is_allowed("ann", db => db.sold.put(1, mark_by("ann")))
+  expect refusal("ruth", db => db.sold.put(1, mark_by("ann"))).contains(rule)
+  expect refusal("ann", db => db.sold.put(1, backdated)).contains(rule)
+
+  var before = starting_state()
+  before.sold.put(1, backdated)
+  person = each("ann", "bo", "ruth")
+  expect refusal_from(before, person, db => db.sold.put(1, mark_by(person))).contains(rule)
+  expect refusal_from(before, person, db => db.sold.remove(1)) == ""
+}
+
 // ## Retraces
 
 // Batches 3 and 4 follow the pork in No. 1, and batch 5 is on the other grinder.

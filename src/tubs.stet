@@ -65,6 +65,7 @@ pub fn share_of(db: State, number: Int, tub_number: Int) -> Kg {
   entry.scoops().sum(it => if it.tub_number == tub_number { Kg(it.weight) } else { 0 })
 }
 
+// This pays no heed to a mark of sold, and nor do traces and corrections, which go by it.
 pub fn left_in(db: State, tub_number: Int) -> Kg {
   claim every number: Int {
     if is_sound(db) and is_batch_at(db, number, tub_number) {
@@ -101,6 +102,11 @@ pub fn refusal_of(db: State, tub_number: Int, place: Int) -> Text? {
     return "Tub No. {tub_number} wasn't ground before this run, so it can't have gone into it."
   }
 
+  why_missing(db, tub_number)
+}
+
+// Says why no batch stands under this number.
+pub fn why_missing(db: State, tub_number: Int) -> Text {
   match db.entries.get(tub_number)?.work {
     some(:run(_)) => "Tub No. {tub_number} has been voided."
     some(:clean_down) => "No. {tub_number} is a clean-down, and not a batch."

@@ -172,6 +172,7 @@ fn panel_change(before: State, after: State, grinder_id: Text) -> PanelChange {
 export mutation void(edit db: State, edit tx: Tx, number: Int, seen: Seen<Text>, reason: Reason) {
   claim if succeeds { db.entries.row(number)?.void?.reason == reason }
   claim if succeeds { db.entries.differs_only_at(old db.entries, number) }
+  claim if succeeds { identical(db.sold, old db.sold) }
 
   claim if succeeds and is_sound(old db) { is_retraced(old db, db) }
   claim if succeeds and is_sound(old db) and are_tubs_covered(old db) { are_tubs_covered(db) }
@@ -288,6 +289,7 @@ export mutation correct(
   }
 
   claim if succeeds { block.has_the_meat_picked(db, run, picks.value) }
+  claim if succeeds { identical(db.sold, old db.sold) }
   claim every other: Int {
     if succeeds and other != result and other != seen.value.number {
       db.entries.row(other) == (old db).entries.row(other)

@@ -1,0 +1,122 @@
+// These scenes mark tubs as sold by calling the server directly, as anyone could.
+import tasks
+import server/scenarios { anonymous, wait }
+import ./entry { Kg }
+import ./logbook
+import ./main { play }
+import ./shop { open_shop, run_of, Shop }
+import ./tracing
+import ./tubs { burger }
+import ./voiding { correction, void_call }
+
+// Logs entries 1 to 4. No. 4, on Small, has 5 kg of tub 2, which is 8 kg of beef.
+pub fn beef_in_a_burger() -> Shop {
+  shop = open_shop()
+  shop.grind(shop.big, run_of("Sausage", shop.pork, 10))
+  shop.grind(shop.big, run_of("Mince", shop.beef, 8))
+  shop.clean(shop.big)
+  shop.grind(shop.small, burger(shop, 5))
+  shop
+}
+
+// Ann then marks tub 2 as sold.
+pub fn beef_sold() -> Shop {
+  shop = beef_in_a_burger()
+  shop.ann.send(Server.sales.mark(2))
+  shop
+}
+
+// Returns who marked an entry's tub as sold, or "", and what its page has as left.
+pub fn standing_of(shop: Shop, number: Int) -> (Text, Kg?) {
+  sheet = shop.bo.send(Server.logbook.sheet(number))
+  (sheet.record.line.sold?.by else "", sheet.left)
+}
+
+test "marking a sold tub again changes nothing" with scenarios {
+  play(() => {
+    shop = beef_sold()
+    marked = shop.bo.send(Server.logbook.sheet(2))
+    wait(1h)
+    each(shop.ann, shop.bo).send(Server.sales.mark(2))
+    expect shop.bo.send(Server.logbook.sheet(2)) == marked and standing_of(shop, 2) == ("Ann", 0)
+  })
+}
+
+test "only a standing batch can be marked, and not by a visitor" with scenarios {
+  play(() => {
+    shop = beef_sold()
+    expect anonymous().send(Server.sales.mark(1)) fails _
+    expect anonymous().send(Server.sales.unmark(2)) fails _
+    expect standing_of(shop, 1) == ("", 10) and standing_of(shop, 2) == ("Ann", 0)
+
+    shop.ruth.send(void_call(shop, 1))
+    for (number, why) in [
+      (1, "Tub No. 1 has been voided."),
+      (3, "No. 3 is a clean-down, and not a batch."),
+      (9, "There's no tub No. 9."),
+    ] {
+      expect shop.bo.send(Server.sales.mark(number)) fails e and e.message == why
+    }
+  })
+}
+
+test "a correction may take from a sold tub, and one of the tub leaves it sold" with scenarios {
+  play(() => {
+    shop = beef_sold()
+    expect shop.ruth.send(correction(shop, 4, shop.small, burger(shop, 8.01))) fails e
+      and e.message == "Tub No. 2 has 8.00 kg left."
+    expect shop.ruth.send(correction(shop, 4, shop.small, burger(shop, 8))) == 5
+    expect shop.ruth.send(correction(shop, 2, shop.big, run_of("Mince", shop.beef, 9))) == 6
+    expect standing_of(shop, 6) == ("Ann", 0) and standing_of(shop, 2) == ("Ann", none)
+
+    shop.bo.send(Server.sales.unmark(each(6, 2)))
+    expect standing_of(shop, 6) == ("", 1)
+    shop.bo.send(Server.sales.mark(each(6, 2)))
+    expect standing_of(shop, 6) == ("Bo", 0)
+  })
+}
+
+test "voiding a run that took from a sold tub leaves it sold" with scenarios {
+  play(() => {
+    shop = beef_sold()
+    expect void_call(shop, 2) fails e
+      and e.message == "No. 2 can't be voided while some of it is in No. 4."
+    shop.ruth.send(void_call(shop, 4))
+    expect standing_of(shop, 2) == ("Ann", 0)
+    shop.bo.send(Server.sales.unmark(2))
+    expect standing_of(shop, 2) == ("", 8)
+  })
+}
+
+test "a sold batch that's voided and put back is still sold" with scenarios {
+  play(() => {
+    shop = beef_sold()
+    for number in [4, 2] { shop.ruth.send(void_call(shop, number)) }
+    expect standing_of(shop, 2) == ("Ann", none)
+    expect shop.ruth.send(correction(shop, 2, shop.big, run_of("Mince", shop.beef, 8))) == 5
+    expect standing_of(shop, 5) == ("Ann", 0)
+  })
+}
+
+test "a recall still counts meat that's been sold" with scenarios {
+  play(() => {
+    shop = beef_sold()
+    shop.bo.send(Server.sales.mark(4))
+    found = shop.ruth.send(Server.tracing.of_lot(shop.beef)).trace
+    expect found.batches.map(it => (it.line.number, it.left)) == [(2, 3), (4, 7)]
+    expect found.total.weight == 10
+  })
+}
+
+test "if two people mark a tub at once, each is shown the same name" with scenarios {
+  play(() => {
+    shop = beef_in_a_burger()
+    names = simulate(only: [], () => tasks.map_index(2, i => {
+      person = if i == 0 { shop.ann } else { shop.bo }
+      person.send(Server.sales.mark(2))
+      standing_of(shop, 2).0
+    }))
+
+    expect names == ["Ann", "Ann"] or names == ["Bo", "Bo"]
+  })
+}
