@@ -160,6 +160,7 @@ pub spec fn may_go_last(db: State, work: Work) -> Bool {
 // A lot that's used up or queried is accepted, since whatever has gone through has to be logged.
 pub fn check_run(db: State, run: Run, picks: Seen<List<Pick>>, place: Int) {
   claim if succeeds { has_the_meat_picked(db, run, picks.value) }
+  claim if succeeds and place == db.next_number() { meaning.are_unsold(db, run.tubs) }
   claim if is_sound(db) or run.tubs.is_empty() {
     succeeds == (makes_sense(db, run, place) and has_the_meat_picked(db, run, picks.value))
   }

@@ -165,9 +165,15 @@ pub spec fn is_batch_at(db: State, number: Int, place: Int) -> Bool {
 }
 
 // Whether a run in this place may have these. Any run that it replaces gives back its share first.
+// A mark of sold only bars a new run, which is one that goes last.
 pub spec fn may_take(db: State, scoops: [Scoop], place: Int) -> Bool {
   scoops.all_distinct(it => it.tub_number)
-    and every scoop in scoops { is_there_for(db, scoop, place) }
+    and (every scoop in scoops { is_there_for(db, scoop, place) })
+    and if place == db.next_number() { are_unsold(db, scoops) }
+}
+
+pub spec fn are_unsold(db: State, scoops: [Scoop]) -> Bool {
+  every scoop in scoops { not is_sold(db, scoop.tub_number) }
 }
 
 pub spec fn is_there_for(db: State, scoop: Scoop, place: Int) -> Bool {

@@ -98,6 +98,15 @@ pub fn marks_are_signed(before: State, after: State, tx: Tx) -> Bool {
   })
 }
 
+// A correction says what went through at the time, so it may take from one.
+pub fn sold_tubs_are_left_alone(before: State, after: State) -> Bool {
+  after.entries.all_changes(before.entries, (_, old_entry, new_entry) => {
+    (none, some(added)) = (old_entry, new_entry) else return true
+    added.corrects is not none
+      or added.scoops().all(it => not before.sold.has(it.tub_number) and not after.sold.has(it.tub_number))
+  })
+}
+
 // ## What the log refers to
 // Entries go by these rows' ids, so editing one could rewrite the log.
 

@@ -4,9 +4,10 @@ import server/scenarios { anonymous, wait }
 import ./entry { Kg }
 import ./logbook
 import ./main { play }
-import ./shop { open_shop, run_of, Shop }
+import ./shop { open_shop, regrind, run_of, Shop }
 import ./tracing
-import ./tubs { burger }
+import ./tub_picks { offered }
+import ./tubs { burger, refusal }
 import ./voiding { correction, void_call }
 
 // Logs entries 1 to 4. No. 4, on Small, has 5 kg of tub 2, which is 8 kg of beef.
@@ -118,5 +119,53 @@ test "if two people mark a tub at once, each is shown the same name" with scenar
     }))
 
     expect names == ["Ann", "Ann"] or names == ["Bo", "Bo"]
+  })
+}
+
+// ## New runs
+
+test "a sold tub is neither offered nor taken from, until its mark is off" with scenarios {
+  play(() => {
+    shop = beef_sold()
+    expect offered(shop, none) == ["4: 7.00", "1: 10.00"]
+    expect offered(shop, 4) == ["2: 8.00", "1: 10.00"]
+    for run in [regrind(2, 0.01), regrind(2, 4), burger(shop, 1)] {
+      expect refusal(shop, run) == "Tub No. 2 is sold."
+    }
+
+    shop.bo.send(Server.sales.unmark(2))
+    expect offered(shop, none) == ["4: 7.00", "2: 3.00", "1: 10.00"]
+    expect refusal(shop, regrind(2, 3)) == ""
+  })
+}
+
+test "a correction's number doesn't get a run past the mark" with scenarios {
+  play(() => {
+    shop = beef_sold()
+    expect shop.ruth.send(correction(shop, 2, shop.big, run_of("Mince", shop.beef, 9))) == 5
+    expect refusal(shop, regrind(each(2, 5), 1)) == "Tub No. 2 is sold."
+  })
+}
+
+test "a run that's sent as its tub is marked is saved before the mark, or not at all"
+    with scenarios {
+  set_time_limit(3m)
+  first = each(0, 1)
+  play(() => {
+    shop = beef_in_a_burger()
+    logging = shop.logging(shop.seen(shop.big), regrind(2, 1))
+    seen = simulate(only: [], () => tasks.map_index(2, i => {
+      if i == first {
+        shop.bo.send(Server.sales.mark(2))
+      } else {
+        _ = shop.ann.send(logging) catch e { expect e.message == "Tub No. 2 is sold." }
+      }
+
+      shop.bo.send(Server.logbook.sheet(2))
+    }))
+
+    // Nothing more went into a run once the mark had been made.
+    expect seen[first] == shop.bo.send(Server.logbook.sheet(2))
+    expect standing_of(shop, 2) == ("Bo", 0)
   })
 }

@@ -73,9 +73,9 @@ pub fn picked_by(person: TestClient, run: Run) -> Seen<List<Pick>> {
 }
 
 // The fingerprints of the run's tubs, as they'd be if they were picked now.
-pub fn tubs_seen_by(person: TestClient, run: Run) -> Seen<List<Text>> {
+pub fn tubs_seen_by(person: TestClient, run: Run, correcting: Int? = none) -> Seen<List<Text>> {
   if run.tubs.is_empty() { return Seen.of([]) }
-  found = person.send(Server.tub_picks.look_up(run.tubs.map(it => it.tub_number), none))
+  found = person.send(Server.tub_picks.look_up(run.tubs.map(it => it.tub_number), correcting))
   Seen.of(found.filter_map(it => if it.answer is :found(tub) {
     tub.filling.fingerprint
   } else {

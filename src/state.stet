@@ -130,6 +130,12 @@ pub State is saved_state.Stored {
     )
     proved require kept_marks
 
+    kept_sold = tx.keeps_rule(
+      "no new run takes from a tub that's marked as sold",
+      rules.sold_tubs_are_left_alone(before, after),
+    )
+    proved require kept_sold
+
     kept_grinders = tx.keeps_rule(
       "only the head butcher changes a grinder, and nobody removes one",
       rules.grinders_stay(before, after, tx),

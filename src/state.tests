@@ -258,6 +258,29 @@ test "a mark of sold is signed by whoever saves it, as they do, and is never rew
   expect refusal_from(before, person, db => db.sold.remove(1)) == ""
 }
 
+test "no new run takes from a tub that's marked as sold, though a correction may" {
+  var before = starting_state()
+  take_from(edit before, 1, 1)
+  expect refusal_from(before, "ruth", db => {
+    db.sold.put(1, mark_by("ruth"))
+    take_from(edit db, 1, 1)
+  }).contains("no new run")
+
+  before.sold.put(1, mark_by("ann"))
+  expect refusal_from(before, "ruth", db => {
+    if each(false, true) { db.sold.remove(1) }
+    take_from(edit db, 1, 1)
+  }).contains("no new run")
+
+  expect refusal_from(before, "ruth", db => {
+    set_void(edit db, 3, void_by("ruth"))
+    db.entries.put(4, Entry {
+      ..entry_by("ruth", 3, :run(regrind(1, 2))),
+      corrects: Correction { number: 3, reason: "It was more" },
+    })
+  }) == ""
+}
+
 // ## Retraces
 
 // Batches 3 and 4 follow the pork in No. 1, and batch 5 is on the other grinder.

@@ -112,9 +112,14 @@ const most_offers = 20
 
 // Gives the newest tubs that have meat left, with the newest first.
 export query choices(db: State, correcting: Int?) -> List<Offer> {
+  claim if succeeds and correcting is none {
+    every it in result { not meaning.is_sold(db, it.tub_number) }
+  }
+
   place = place_for(db, correcting)
   var offers = List<Offer>()
   for tub_number in reverse 1..place {
+    if tubs.is_sold_for(db, tub_number, place) { continue }
     if offer_of(db, tub_number, place) is some(offer) and offer.left > 0 { offers.push(offer) }
     if offers.size == most_offers { break }
   }

@@ -7,7 +7,7 @@ import ./tracing
 import ./tubs { beef_ground_twice }
 import ./voiding { correction, void_call }
 
-fn offered(shop: Shop, correcting: Int?) -> List<Text> {
+pub fn offered(shop: Shop, correcting: Int?) -> List<Text> {
   shop.bo.send(Server.tub_picks.choices(correcting)).map(it => Text("{it.tub_number}: {it.left}"))
 }
 

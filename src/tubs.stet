@@ -93,11 +93,20 @@ pub fn as_marked(db: State, run: Run) -> Run {
 
 pub fn marked_number(db: State, number: Int) -> Int { db.entries.get(number)?.place else number }
 
+// A mark only bars a new run. A correction takes an earlier place, and says what went through then.
+pub fn is_sold_for(db: State, tub_number: Int, place: Int) -> Bool {
+  place == db.next_number() and db.sold.has(tub_number)
+}
+
 // Says why a run in this place can't take from a tub, however little.
 pub fn refusal_of(db: State, tub_number: Int, place: Int) -> Text? {
-  claim (result is none) == (batch_in(db, tub_number) is not none and tub_number < place)
+  claim (result is none)
+    == (batch_in(db, tub_number) is not none
+      and tub_number < place
+      and not is_sold_for(db, tub_number, place))
 
   if batch_in(db, tub_number) is not none {
+    if is_sold_for(db, tub_number, place) { return "Tub No. {tub_number} is sold." }
     if tub_number < place { return none }
     return "Tub No. {tub_number} wasn't ground before this run, so it can't have gone into it."
   }
@@ -122,9 +131,11 @@ pub fn left_for(db: State, tub_number: Int, place: Int) -> Kg {
 
 pub fn check_scoops(db: State, scoops: [Scoop], place: Int) {
   claim if is_sound(db) or scoops.is_empty() { succeeds == meaning.may_take(db, scoops, place) }
+  claim if succeeds and place == db.next_number() { meaning.are_unsold(db, scoops) }
 
   for at, scoop in scoops {
     invariant if is_sound(db) { meaning.may_take(db, scoops[..at], place) }
+    invariant if place == db.next_number() { meaning.are_unsold(db, scoops[..at]) }
 
     field = "tubs[{at}].tub_number"
     if refusal_of(db, scoop.tub_number, place) is some(why) {

@@ -30,7 +30,7 @@ pub fn sausage_ground_twice() -> Shop {
   shop
 }
 
-fn refusal(shop: Shop, run: Run) -> Text {
+pub fn refusal(shop: Shop, run: Run) -> Text {
   shop.grind(shop.small, run) catch e { return e.message }
   ""
 }

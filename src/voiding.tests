@@ -186,7 +186,7 @@ test "a void stops if its effect on the panel changes, though no batch is retrac
 
 pub fn correction(shop: Shop, number: Int, grinder_id: Str, run: Run) -> calls.ExportCall<Int> {
   seen = Seen.of(shop.ruth.send(Server.voiding.original(number)))
-  (picks, fillings) = (picked_by(shop.ruth, run), tubs_seen_by(shop.ruth, run))
+  (picks, fillings) = (picked_by(shop.ruth, run), tubs_seen_by(shop.ruth, run, correcting: number))
   Server.voiding.correct(seen, run, picks, grinder_id, "A slip", fillings: fillings)
 }
 
