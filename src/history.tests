@@ -6,7 +6,7 @@ import server/saved_state { Tx }
 import ./block { CleaningStep }
 import ./clipboard {
   Chalked, Clipboard, Delivery, Grind, LateAllergen, Machine, Recall, Recalled, Relabel, Spice,
-  Uncleaned,
+  Sticker, Uncleaned,
 }
 import ./contents { Contents }
 import ./entry { Ingredient, Kg, Meat, Scoop }
@@ -15,6 +15,7 @@ import ./lots { lot_of }
 import ./panels { Carryover }
 import ./retrace { ChangedBatch }
 import ./roles { Role }
+import ./sales
 import ./seasonings
 import ./state { Grinder, GrinderDetails, Name }
 import ./stock { Lot, Seasoning }
@@ -31,19 +32,24 @@ type Action =
   | correct(u8, Grind)
   | declare(Spice, LateAllergen)
 
+type Marking = mark(u8) | unmark(u8)
+
 data Noted { cause: Int, at: Moment, relabel: Relabel }
 
 // `retraces` is what the model expects the server to have recorded.
 data Trial { db: State, board: Clipboard = Clipboard {}, retraces: List<Noted> = [], turn: Int = 0 }
 
-test "the log agrees with a clipboard" (days: List<(Grind, Action, Action)>) {
+test "the log agrees with a clipboard" (days: List<(Grind, Action, Action, Marking?)>) {
   set_time_limit(3m)
   var trial = Trial { db: fitted_shop() }
-  for (grind, second, third) in days[..min(days.size, 10)] {
+  for (grind, second, third, marking) in days[..min(days.size, 10)] {
     for action in [Action.grind(grind), second, third] {
       trial.take_turn(action)
       trial.compare_panels()
     }
+
+    if marking is some(it) { trial.mark(it) }
+    trial.compare_offers()
   }
 
   for at in 0..trial.board.lines.size { trial.compare_sheet(at) }
@@ -135,6 +141,7 @@ fn is_stopped(
 
 fn fitted_shop() -> State {
   var db = State {}
+  for name in ["Ann", "Bo"] { db.names.insert(name, name) }
   for it in Machine.all {
     db.grinders.insert(it.name, Grinder {
       details: GrinderDetails { name: it.name, model: :bench },
@@ -206,6 +213,7 @@ fn Trial.log(edit self, edit tx: Tx, machine: Machine, grind: Grind?) -> Bool {
     taken: dips.map(it => it.1),
   })
 
+  is_allowed = board.is_possible() and dips.all(it => board.sticker_on(it.1.tub) is none)
   if grind is some(it) {
     run = run_for(it, "Mince", dips)
     (picks, fillings) = (Seen.of(block.picks_for(@db, run)), @fillings(run))
@@ -219,11 +227,11 @@ fn Trial.log(edit self, edit tx: Tx, machine: Machine, grind: Grind?) -> Bool {
       "",
       fillings: fillings,
     ) catch calls.CallError(e) {
-      expect e.kind is :invalid and not board.is_possible()
+      expect e.kind is :invalid and not is_allowed
       return false
     }
 
-    expect logged == number and board.is_possible()
+    expect logged == number and is_allowed
   } else {
     expect block.log_clean_down(edit @db, edit tx, machine.name, seen, CleaningStep.all, "")
       == number
@@ -313,6 +321,35 @@ fn Trial.correct(edit self, edit tx: Tx, at: Int, grind: Grind) {
   @retraces += relabels.map(relabel => Noted { cause: number, at: tx.now, relabel })
 }
 
+fn Trial.mark(edit self, marking: Marking) {
+  @turn += 1
+  (by, at) = (if @turn % 2 == 0 { "Ann" } else { "Bo" }, Moment.epoch() + 1h * @turn)
+  var tx = saved_state.fake_tx(by, at, Role.cutter.rank())
+  before = copy @db
+  match marking {
+    :mark(pick) => {
+      line = @board.lines[Int(pick) % @board.lines.size]
+      if @board.tub(line.tub) is none {
+        expect sales.mark(edit @db, edit tx, line.number) fails calls.CallError(_)
+      } else {
+        sales.mark(edit @db, edit tx, line.number)
+        if @board.sticker_on(line.tub) is none {
+          @board.stickers.push(Sticker { tub: line.tub, by, at })
+        }
+      }
+    }
+    :unmark(pick) => {
+      line = @board.lines[Int(pick) % @board.lines.size]
+      sales.unmark(edit @db, line.number)
+      @board.stickers.retain(it => it.tub != line.tub)
+    }
+  }
+
+  saved_state.run_rules(before, @db, edit tx)
+  expect tx.broken_rule is none
+  expect panels.all(@db) == panels.all(before)
+}
+
 // ## Comparing
 
 fn listed_in(contents: Contents) -> Set<Residue> {
@@ -365,6 +402,12 @@ fn Trial.compare_panels(self) {
   }
 }
 
+fn Trial.compare_offers(self) {
+  expected = @board.lines.reversed().filter(it => it.is_batch() and @board.to_hand(it.tub) > 0)
+  expect tub_picks.choices(@db, none).map(it => (it.tub_number, it.left))
+    == expected[..min(expected.size, 20)].map(it => (it.tub, @board.to_hand(it.tub)))
+}
+
 fn Trial.compare_sheet(self, at: Int) {
   (line, labels) = (@board.lines[at], @board.labels())
   sheet = logbook.sheet(@db, line.number)
@@ -380,8 +423,10 @@ fn Trial.compare_sheet(self, at: Int) {
   compare_carryover(sheet.before, @board.uncleaned(line.machine, labels[..at]))
   expect sheet.made_from.map(it => (it.tub_number, it.weight))
     == line.taken.map(it => (it.tub, Kg(it.weight)))
+  expect sheet.record.line.sold.map(it => Sticker { tub: line.tub, by: it.by, at: it.at })
+    == @board.sticker_on(line.tub)
   if line.is_batch() {
-    expect sheet.left == @board.left(line.tub)
+    expect sheet.left == @board.to_hand(line.tub)
     expect sheet.made_into.map(it => it.number)
       == @board.takers(line.tub).map(it => it.number).sorted()
   }
