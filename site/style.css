@@ -64,6 +64,7 @@ figcaption { font: italic 0.9rem Georgia, "Liberation Serif", serif; text-align:
 .ruled thead th { background: var(--card); border-bottom: 2px solid var(--ink); color: var(--ink); font: 700 0.9rem var(--font-heading) }
 .ruled thead :is(th, button) { color: var(--ink); text-transform: uppercase; letter-spacing: 0.06em }
 .ruled .entry { display: block }
+.with-button { justify-content: space-between; gap: 0.1rem 0.5rem }
 .ruled .tags, .ruled .entry { padding-block: 0.25rem }
 .ruled .tag { font-size: 0.8rem; line-height: 1.3rem; padding-inline: 0.35rem }
 .when small { display: block; color: var(--muted-foreground) }
@@ -173,4 +174,4 @@ tr:has(.voided) .tag { background: none; color: var(--muted-foreground); border-
 .sign-in-again::backdrop { background: var(--background) }
 .handover-code { padding: 1rem; border: 2px dashed; font: 700 1.4rem var(--font-code); text-align: center }
 
-@media print { .heading .row { display: none } }
+@media print { .heading .row, .with-button button { display: none } }

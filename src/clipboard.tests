@@ -78,7 +78,11 @@ fn Chalked.portions(self) -> List<Portion> { @grind?.portions() else [] }
 // It goes on a tub that's sold.
 pub data Sticker { tub: Int, by: Text, at: Moment }
 
-pub data Clipboard { lines: List<Chalked> = [], declared: List<(Spice, Allergen)> = [], stickers: List<Sticker> = [] }
+pub data Clipboard {
+  lines: List<Chalked> = [],
+  declared: List<(Spice, Allergen)> = [],
+  stickers: List<Sticker> = [],
+}
 
 pub fn Clipboard.next_number(self) -> Int { @lines.size + 1 }
 
@@ -103,10 +107,14 @@ pub fn Clipboard.left(self, tub: Int) -> Kg {
   left
 }
 
-pub fn Clipboard.sticker_on(self, tub: Int) -> Sticker? { @stickers.first_where(it => it.tub == tub) }
+pub fn Clipboard.sticker_on(self, tub: Int) -> Sticker? {
+  @stickers.first_where(it => it.tub == tub)
+}
 
 // What a new run could still have.
-pub fn Clipboard.to_hand(self, tub: Int) -> Kg { if @sticker_on(tub) is none { @left(tub) } else { 0 } }
+pub fn Clipboard.to_hand(self, tub: Int) -> Kg {
+  if @sticker_on(tub) is none { @left(tub) } else { 0 }
+}
 
 // Returns the number that's typed for each of a grind's tubs, and what that takes.
 pub fn Clipboard.dip(self, grind: Grind) -> List<(Int, Taken)> {

@@ -4,6 +4,7 @@ import test_tabs { BrowserTab, css }
 import server/scenarios { wait }
 import ./lots { lot_of }
 import ./main { play }
+import ./sales { beef_in_a_burger }
 import ./sample_data { Spice }
 import ./seasonings
 import ./shop { open_shop, run_of, Shop }
@@ -92,5 +93,19 @@ test "so is a refusal" with scenarios, test_tabs {
     tab.click("Save run")
     wait(2s)
     expect_in_sight(tab, [css("form > [role=alert]"), "Save run"])
+  })
+}
+
+test "a row's button for a sold tub is in sight on a tablet, and above the row's link"
+    with scenarios, test_tabs {
+  set_time_limit(3m)
+  play(() => {
+    tab = beef_in_a_burger().ann.open_tab("/log")
+    tab.resize(768, 800)
+    box = tab.bounding_box("Mark No. 2 as sold")
+    expect box.x + box.width <= 768.0
+    tab.double_click("Mark No. 2 as sold")
+    wait(2s)
+    expect tab.address() == "/log" and tab.texts(css(".sold")) == ["Sold"]
   })
 }

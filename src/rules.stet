@@ -103,7 +103,8 @@ pub fn sold_tubs_are_left_alone(before: State, after: State) -> Bool {
   after.entries.all_changes(before.entries, (_, old_entry, new_entry) => {
     (none, some(added)) = (old_entry, new_entry) else return true
     added.corrects is not none
-      or added.scoops().all(it => not before.sold.has(it.tub_number) and not after.sold.has(it.tub_number))
+      or added.scoops()
+        .all(it => not before.sold.has(it.tub_number) and not after.sold.has(it.tub_number))
   })
 }
 

@@ -10,7 +10,7 @@ import ./voiding { correction, void_call }
 
 fn tags_in(tab: BrowserTab, selector: Str) -> Text { tab.texts(css("{selector} .tag")).join(" ") }
 
-fn logged(shop: Shop, number: Int) -> Run? {
+pub fn logged(shop: Shop, number: Int) -> Run? {
   original = shop.ruth.send(Server.voiding.original(number)) catch e {
     expect e.kind is :not_found
     return none
@@ -19,7 +19,7 @@ fn logged(shop: Shop, number: Int) -> Run? {
   original.run
 }
 
-fn start_regrind(shop: Shop, grinder_id: Str) -> BrowserTab {
+pub fn start_regrind(shop: Shop, grinder_id: Str) -> BrowserTab {
   tab = shop.ann.open_tab("/grinders/{grinder_id}/run")
   tab.type("Product", "Regrind")
   tab.click("Add a tub")

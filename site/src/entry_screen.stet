@@ -5,6 +5,7 @@ import ../../src/retrace { Retraced }
 import ./layout { HeadButcherOnly, Heading, Shell }
 import ./log_screen { title_of }
 import ./panel { SinceCleanDown }
+import ./sold_button { SoldButton }
 import ./tags { AllergenTags, ContentsKey, ContentsTags, kilos, product_and_tub }
 import ./void_dialog { BatchChange, VoidDialog }
 
@@ -15,6 +16,7 @@ view EntryScreen(number: Int) at "/log/{number}" in Shell {
 
   <Heading section="Entry No. {number}" title={title_of(@line)}>
     <button on.click={Window.print()}>"Print"</button>
+    <SoldButton line={@line}/>
     <HeadButcherOnly>
       if @line.run is not none and @line.voided?.replacement is none {
         <a class="button" href="/log/{number}/correct">"Correct"</a>
@@ -105,6 +107,11 @@ view RunFacts(run: RunSheet, sheet: Sheet) {
   </div>
   if sheet.left is some(left) {
     <div><dt>"Left"</dt><dd class="left">{kilos(left)}</dd></div>
+  }
+  if record.line.sold is some(sold) {
+    <div>
+      <dt>"Sold"</dt><dd class="sold-by">"Marked {locale.date_time(sold.at)} by {sold.by}"</dd>
+    </div>
   }
   if not sheet.made_into.is_empty() {
     <div>

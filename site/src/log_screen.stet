@@ -4,6 +4,7 @@ import extra/data_table { FilterOption, Query }
 import ../../src/grinders
 import ../../src/logbook { Line }
 import ./layout { Heading, Shell }
+import ./sold_button { SoldButton }
 import ./tags { ContentsTags, kilos }
 
 view LogScreen(
@@ -54,6 +55,11 @@ view LogScreen(
   >
     view cell(record, field) {
       match (field, record.line.run) {
+        // In a column of its own, the button would be off the side of a tablet.
+        ("entry", some(_)) => <div class="row with-button">
+          <EntryLink line={record.line}/>
+          <SoldButton line={record.line} is_small={true}/>
+        </div>
         ("made_with", some(_)) => <span class="made-with">
           <ContentsTags contents={record.made_with}/>
         </span>
@@ -101,6 +107,7 @@ view EntryLink(line: Line) {
     <span class="code">"No. {line.number} "</span>
     <span class="what">{title_of(line)}</span>
     if line.voided is not none { " " <span class="badge danger">"Void"</span> }
+    if line.sold is not none { " " <span class="badge sold">"Sold"</span> }
     if line.corrects is not none {
       " " <span class="badge">"Corrected: tub No. {line.tub_number}"</span>
     }

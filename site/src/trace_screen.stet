@@ -87,6 +87,11 @@ view Findings(found: Trace, empty: Str) {
       "These add up what's left of each batch, so meat that was ground again counts once."
     </p>
   }
+  if found.batches.any(it => it.line.sold is not none) {
+    <p class="muted">
+      "Meat that's been sold still counts here, so Left is all that wasn't ground again."
+    </p>
+  }
   if not found.still_in.is_empty() {
     <div class="caution">
       <h3>"Still in {locale.list(found.still_in)}"</h3>
