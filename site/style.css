@@ -131,6 +131,7 @@ form.run { display: block; max-width: none }
   .notices .caution { container-type: inline-size; grid-template-columns: minmax(0, 1fr) }
   .notices .details { max-height: 28dvh; overflow-y: auto }
   .notices .details:has(+ .details), .notices .details + .details { max-height: 14dvh }
+  .notices .caution:has(.added + .gone) .details { max-height: 11dvh }
   .notices button { white-space: normal }
   @container (max-width: 20rem) { .notices .key > div { display: block } }
 }

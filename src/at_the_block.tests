@@ -7,6 +7,8 @@ import ./main { play }
 import ./shop { open_shop, run_of, Shop }
 import ./recipes
 import ./stock
+import ./tracing
+import ./voiding { correction }
 
 fn tick(tab: BrowserTab, labels: [Str]) {
   for label in labels { tab.click(label) }
@@ -120,6 +122,25 @@ test "the second cutter has to see the changed carryover before saving" with sce
     tab.click("I've seen the change")
     tab.click("Save run")
     expect tab.is_visible("Logged. Mark the tub No. 4.")
+  })
+}
+
+test "the stop lists what's gone beside what's new, and a flagged lot isn't gone"
+    with scenarios, test_tabs {
+  form = each(Form.all)
+  play(() => {
+    shop = open_shop()
+    shop.grind(shop.big, run_of("Mince", shop.beef, 8))
+    shop.grind(shop.big, run_of("Sausage", shop.pork, 10, [shop.rusk]))
+    tab = fill_in(shop, form)
+    shop.ruth.send(Server.tracing.set_queried(shop.beef, true))
+    wait(2s)
+    expect tab.texts(css(".added .tag")) == ["B1 queried"] and tab.count(css(".gone")) == 0
+
+    _ = shop.ruth.send(correction(shop, 2, shop.big, run_of("Kofta", shop.lamb, 10)))
+    wait(2s)
+    expect tab.texts(css(".added .tag")) == ["Lamb", "B1 queried", "L1"]
+    expect tab.texts(css(".gone .tag")) == ["Gluten", "Pork", "P1"]
   })
 }
 

@@ -4,12 +4,13 @@ import test_tabs { BrowserTab, css }
 import server/scenarios { wait }
 import ./lots { lot_of }
 import ./main { play }
-import ./sales { beef_in_a_burger }
+import ./sales { beef_in_a_burger, beef_sold }
 import ./sample_data { Spice }
 import ./seasonings
 import ./shop { open_shop, run_of, Shop }
 import ./voiding { correction }
 import ./grinders
+import ./stock
 
 // Big has had ten batches of pork with rusk, and Ann enters 3 kg of lamb.
 fn lamb_after_pork(shop: Shop) -> BrowserTab {
@@ -94,6 +95,48 @@ test "so is a refusal" with scenarios, test_tabs {
     wait(2s)
     expect_in_sight(tab, [css("form > [role=alert]"), "Save run"])
   })
+}
+
+test "so is what a correction on another grinder takes off the panel" with scenarios, test_tabs {
+  set_time_limit(3m)
+  play(() => {
+    shop = beef_sold()
+    tab = shop.bo.open_tab("/grinders/{shop.small}/run")
+    tab.resize(1280, 800)
+    tab.type("Product", "Kofta")
+    tab.type("Lot 1", shop.lamb)
+    _ = shop.ruth.send(correction(shop, 2, shop.big, run_of("Mince", shop.pork, 8)))
+    wait(2s)
+    expect tab.texts(css(".gone .tag")) == ["Beef", "B1"] and tab.count(css(".added")) == 0
+    expect_in_sight(tab, [css("h1"), css(".gone p"), "I've seen the change", "Save run"])
+  })
+}
+
+test "long lists of what's new and what's gone leave room for the stop's button"
+    with scenarios, test_tabs {
+  set_time_limit(3m)
+  play(() => {
+    shop = open_shop()
+    grind_new_lots(shop, "OLD", :goat)
+    tab = shop.ann.open_tab("/grinders/{shop.big}/run")
+    tab.resize(1280, 800)
+    tab.type("Lot 1", shop.lamb)
+    shop.clean(shop.big)
+    grind_new_lots(shop, "NEW", :duck)
+    wait(2s)
+    expect tab.count(css(".added .tag")) == 21 and tab.count(css(".gone .tag")) == 21
+    (button, notices) =
+      (tab.bounding_box("I've seen the change"), tab.bounding_box(css(".notices")))
+    expect button.y + button.height <= notices.y + notices.height
+    expect_in_sight(tab, [css(".notices"), css(".added"), css(".gone"), "Save run"])
+  })
+}
+
+fn grind_new_lots(shop: Shop, prefix: Str, species: stock.Species) {
+  for number in 1..=20 {
+    lot = shop.bo.send(Server.lots.book_in(lot_of("{prefix}-270108-{number}", species)))
+    shop.grind(shop.big, run_of("Mince", lot, 5))
+  }
 }
 
 test "a row's button for a sold tub is in sight on a tablet, and above the row's link"

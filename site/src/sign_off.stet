@@ -34,6 +34,12 @@ pub view CarryoverStop(seen: Carryover, current: Carryover, on.acknowledge: Carr
 view Changes(seen: Carryover, current: Carryover) {
   live added = beyond(current.contents, seen.contents)
 
+  // A lot whose flag has changed is new to the cutter, but it isn't gone.
+  live gone = Contents {
+    ..beyond(seen.contents, current.contents),
+    lots: seen.contents.lots.filter(lot => not current.contents.lots.any(it => it.id == lot.id)),
+  }
+
   <div class="details">
     if current.cleaned != seen.cleaned {
       <p>"The last clean-down is no longer the one that you saw."</p>
@@ -49,6 +55,11 @@ view Changes(seen: Carryover, current: Carryover) {
   if not tags.is_empty(@added) {
     <div class="added details">
       <p><strong>"New to you: "</strong><ContentsTags contents={@added}/></p>
+    </div>
+  }
+  if not tags.is_empty(@gone) {
+    <div class="gone details">
+      <p><strong>"Now gone: "</strong><ContentsTags contents={@gone}/></p>
     </div>
   }
 }
