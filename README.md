@@ -1,13 +1,13 @@
 # Grinder Log
 
-A shared log of everything that goes through a butcher's grinders, drawn as a workshop manual. Cutters log runs and clean-downs at the block, and everyone sees a live panel of the species, lots and allergens in each machine. A run may grind an earlier batch's tub again, and whatever is in the tub goes with it. The head butcher traces a supplier's lot, or a seasoning, through every batch that used it or followed it, and voids or corrects mistakes. NOTES.md has the rules.
+A shared log of everything that goes through a butcher's grinders, drawn as a workshop manual. Cutters log runs and clean-downs at the block, and everyone sees a live panel of the species, lots and allergens in each machine. A run may grind an earlier batch's tub again, and whatever is in the tub goes with it. A tub that has gone to the counter is marked as sold, which keeps it out of new runs, but not out of a recall. The head butcher traces a supplier's lot, or a seasoning, through every batch that used it or followed it, and voids or corrects mistakes. NOTES.md has the rules.
 
     ADMIN_NAME="Ruth Hale" ADMIN_PASSWORD=… stet run --watch    # then open http://127.0.0.1:8081
     stet prove && stet test --scripts
 
-Sign in with that name and password, as the head butcher. The first screen offers a sample shop, with three cutters to sign in as. Entries are never removed, so try the sample in a data folder that you'll throw away. The commands need Node 22.15 or later, one script needs Python 3, and a few tests need Chromium.
+Sign in with that name and password, as the head butcher. The first screen offers a sample shop, with three cutters to sign in as. Entries are never removed, so try the sample in a data folder that you'll throw away. The commands need Node 22.15 or later, two scripts need Python 3, and a few tests need Chromium.
 
-There's no email. The head butcher hands each cutter a code for choosing a password, and a new one if they forget it, so a head butcher could sign in as someone else, and log entries in their name. Head butchers can also demote or disable each other. Everyone who is signed in may read the whole log, so no table is private.
+There's no email. The head butcher hands each cutter a code for choosing a password, and a new one if they forget it, so a head butcher could sign in as someone else, and log entries or mark tubs in their name. Head butchers can also demote or disable each other. Everyone who is signed in may read the whole log, so no table is private.
 
 Log each run as it happens. A forgotten one is logged as happening now, so the traces of its lots and seasonings miss the batches that were logged in between. And if a clean-down was logged in between, it's missing from the traces of whatever it really followed.
 
@@ -22,18 +22,21 @@ Proved of every change that the server can save (src/state.stet):
 - A lot's details don't change once it's in the log, and a seasoning never loses an allergen.
 - The log stays sound: entries are numbered without gaps, each is on a grinder that exists, only one stands in each place, and a run only names tubs from before its own place.
 - Standing runs never have more of a tub than its batch weighs, or any of one that's voided or isn't a batch.
+- No new run takes from a tub that's marked as sold. A correction may.
+- Each mark of sold is signed by whoever saved it, at that time. It can be taken off, but not rewritten.
 
 A head butcher's first save into an empty shop is how the sample gets in. Its entries' signatures, and what its retraces say, are left out of those proofs.
 
 Proved of the calls that the page makes, for any sound log. src/meaning.stet defines their words from the saved rows, through tubs to any depth:
 - A panel lists just the batches that no standing clean-down of that same grinder has followed, and just the species, lots and allergens that they were made with or picked up. No grinder with such a batch is left off the list, even a retired one (src/panels.stet).
-- An entry's record gives the same for the moment before it, with its batch's weight, what's left of it, and just what it's made with and picked up. A page of the log has at most 100 rows (src/logbook.stet).
-- Only a head butcher gets a trace, of a lot or of a seasoning. It has each batch that's made with that or picked it up, once, rightly marked, and no others. Each has its tub, grinder, product, weight, what's left, and just the tubs that brought it in. The total and the two subtotals count those batches and add up what's left of them. A trace names just the grinders that still hold it. A seasoning's gives its allergens, and a lot's names just the other lots whose code reads the same (src/tracing.stet).
+- An entry's record gives the same for the moment before it, with its batch's weight, what's left of it, and just what it's made with and picked up. For a sold tub, it has nothing left, and gives the name and the time on the mark. A page of the log has at most 100 rows (src/logbook.stet).
+- Only a head butcher gets a trace, of a lot or of a seasoning. It has each batch that's made with that or picked it up, once, rightly marked, and no others. Each has its tub, grinder, product, weight, what's left, and just the tubs that brought it in. The total and the two subtotals count those batches and add up what's left of them. Here that's all that wasn't ground again, sold or not. A trace names just the grinders that still hold it. A seasoning's gives its allergens, and a lot's names just the other lots whose code reads the same (src/tracing.stet).
 - A run or a clean-down is only saved if the fingerprint that was sent with it is that of all that its grinder's panel has at that moment. It's then saved as it was given, with each tub under its first number, on that grinder, and nothing else in the shop's tables changes. One that's up to date and valid isn't refused by the mutation itself (src/block.stet).
 - A run or a correction is only saved if each of its lots has the supplier, code, species and cut that were sent with it.
 - It's also only saved with a fingerprint for each of its tubs, which has to be that of a true list of what the tub is made with and picked up at that moment. A tub that a form looks up has such a list (src/tub_picks.stet).
 - A void strikes out the entry that was named. It's only saved with the fingerprint of a preview that lists every batch that it changes, and just what each panel gains and loses, and that doesn't say Clean if anything is left.
-- A correction saves the run and the grinder that were given, in the old run's place, and changes no other entry (src/voiding.stet).
+- A correction saves the run and the grinder that were given, in the old run's place, and changes no other entry (src/voiding.stet). Neither a void nor a correction changes a mark of sold.
+- Marking is accepted just when a batch stands in that tub, under any of its numbers, and keeps a mark that's already there. Taking a mark off leaves the tub unsold. Neither changes another tub's mark, or anything else in the shop's tables (src/sales.stet). The run form is offered no sold tub.
 
 Where the proofs stop:
 - They take the word of Stet's store and sign-in, say nothing of a call that panics, and end at the server's reply.
@@ -45,12 +48,12 @@ Checked as the server runs, and not proved:
 - When a new release starts: that the rows which were saved before it are sound, and that no tub is overdrawn.
 
 Only tested:
-- The order of a panel's or a trace's batches, the weights and the last clean-down on a panel, a trace's voided runs, an entry's links to its tubs and to the runs made from it, the preview that a void's dialog is sent, including just when it says Clean, and showing saved retraces. src/history.tests compares those, and what's proved above about panels, traces and retraces, with a plain model on random logs. They have mixed batches, regrinds, three species, allergens that are declared late, voids, corrections and a clock that jumps.
+- The order of a panel's or a trace's batches, the weights and the last clean-down on a panel, a trace's voided runs, an entry's links to its tubs and to the runs made from it, the preview that a void's dialog is sent, including just when it says Clean, and showing saved retraces. src/history.tests compares those, and what's proved above about panels, traces and retraces, with a plain model on random logs. They have mixed batches, regrinds, three species, allergens that are declared late, voids, corrections, sold tubs and a clock that jumps.
 - The names and codes that are shown beside ids, the tub numbers on panels and retraces, and the log's list, search and paging.
-- Which tubs a form offers, how much it says is left, and the wording of refusals.
+- Which of the other tubs a form offers, how much it says is left, and the wording of refusals.
 - Which names read the same, that no save's request grows with the log, and that a call's work grows no faster than the runs since a clean-down, or the regrinds in a chain, going by what it allocates.
-- That a good void, correction or trace is accepted, that visitors see nothing, and that only a head butcher can tell who has been invited.
-- The page, including that it stops a cutter to show them a changed carryover, an edited lot or a changed tub, even after a reload, and sends the lots, tubs and seasonings that were entered, with each lot and tub as it read when it was picked. The run form's cautions, and that they stay in sight at 1280 by 800, which needs Chromium. Scenes cover people acting at once, lost replies and crashes.
+- That a good void, correction or trace is accepted, even with a sold tub, that visitors see nothing and mark nothing, and that only a head butcher can tell who has been invited.
+- The page, including that it stops a cutter to show them a changed carryover, an edited lot or a changed tub, even after a reload, and sends the lots, tubs and seasonings that were entered, with each lot and tub as it read when it was picked. What the stop lists as new and as gone, the run form's cautions, and that they stay in sight at 1280 by 800, which needs Chromium. Scenes cover people acting at once, lost replies and crashes.
 
 ## Limits
 These only matter on a grinder that goes a very long time with no logged clean-down, or where hundreds of batches are each made from the one before, since no clean-down cleans a tub.
