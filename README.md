@@ -5,7 +5,7 @@ A shared log of everything that goes through a butcher's grinders, drawn as a wo
     ADMIN_NAME="Ruth Hale" ADMIN_PASSWORD=… stet run --watch    # then open http://127.0.0.1:8081
     stet prove && stet test --scripts
 
-Sign in with that name and password, as the head butcher. The first screen offers a sample shop, with three cutters to sign in as. Entries are never removed, so try the sample in a data folder that you'll throw away. The commands need Node 22.15 or later, two scripts need Python 3, and a few tests need Chromium.
+Sign in with that name and password, as the head butcher. The first screen offers a sample shop, with three cutters to sign in as. Entries are never removed, so try the sample in a data folder that you'll throw away. The commands need Node 22.15 or later, three scripts need Python 3, and a few tests need Chromium.
 
 There's no email. The head butcher hands each cutter a code for choosing a password, and a new one if they forget it, so a head butcher could sign in as someone else, and log entries or mark tubs in their name. Head butchers can also demote or disable each other. Everyone who is signed in may read the whole log, so no table is private.
 
