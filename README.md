@@ -13,47 +13,59 @@ Log each run as it happens. A forgotten one is logged as happening now, so the t
 
 ## What's proved, and what's tested
 
+A batch is *made with* its own lots and seasonings, and whatever its tubs were made with. It *picks up* anything else that its grinder or its tubs held. A *retrace* records how a void or a correction changed either. An entry *stands* until it's voided. src/meaning.stet defines the words for the proofs, through tubs to any depth.
+
 Proved of every change that the server can save (src/state.stet):
 - No entry or retrace is removed or rewritten, and no void is undone or reworded.
 - Only a head butcher voids an entry, flags a lot, edits a flagged one's details, or changes a grinder, a seasoning or a recipe.
-- Each void and each entry is signed by whoever saved it, at that time.
-- A new entry goes after all the earlier ones. The exception is a head butcher's correction, which takes a voided run's place.
-- A void or a correction is saved with a retrace for every batch, on any grinder, whose made-with or pick-up it changes, and for no other. Each retrace says just what its batch gained and lost of each, and no other save adds one. A corrected batch itself is compared with the same run on the grinder that it had been logged on, so a change to its own ingredients isn't a retrace.
+- Each entry, void and mark of sold is saved with the account that made it, and the time.
+- A new entry goes after all the earlier ones. The exception is a head butcher's correction, which takes a voided run's place in the order.
+- A void or a correction retraces every batch that it changes, on any grinder, and no other. Each retrace says just what its batch gained and lost, and nothing else adds one. The corrected batch itself is retraced for a move to another grinder, and not for a change to its own ingredients.
 - A lot's details don't change once it's in the log, and a seasoning never loses an allergen.
-- The log stays sound: entries are numbered without gaps, each is on a grinder that exists, only one stands in each place, and a run only names tubs from before its own place.
-- Standing runs never have more of a tub than its batch weighs, or any of one that's voided or isn't a batch.
-- No new run takes from a tub that's marked as sold. A correction may.
-- Each mark of sold is signed by whoever saved it, at that time. It can be taken off, but not rewritten.
+- The log stays sound: entries are numbered without gaps, each is on a grinder that exists, only one stands in each place in the order, and a run only takes from earlier tubs.
+- Standing runs never take more from a tub than its batch weighs, or any from one that's voided or isn't a batch.
+- No new run takes from a tub while it's marked as sold. A correction may.
+- A mark of sold is never rewritten. But anyone may take it off and mark the tub afresh, and the log keeps no record of the first.
 
-A head butcher's first save into an empty shop is how the sample gets in. Its entries' signatures, and what its retraces say, are left out of those proofs.
+The sample shop gets in as a head butcher's first save into an empty shop. Who signed that save's entries, and what its retraces say, are left out of those proofs.
 
-Proved of the calls that the page makes, for any sound log. src/meaning.stet defines their words from the saved rows, through tubs to any depth:
-- A panel lists just the batches that no standing clean-down of that same grinder has followed, and just the species, lots and allergens that they were made with or picked up. No grinder with such a batch is left off the list, even a retired one (src/panels.stet).
-- An entry's record gives the same for the moment before it, with its batch's weight, what's left of it, and just what it's made with and picked up. For a sold tub, it has nothing left, and gives the name and the time on the mark. A page of the log has at most 100 rows (src/logbook.stet).
-- Only a head butcher gets a trace, of a lot or of a seasoning. It has each batch that's made with that or picked it up, once, rightly marked, and no others. Each has its tub, grinder, product, weight, what's left, and just the tubs that brought it in. The total and the two subtotals count those batches and add up what's left of them. Here that's all that wasn't ground again, sold or not. A trace names just the grinders that still hold it. A seasoning's gives its allergens, and a lot's names just the other lots whose code reads the same (src/tracing.stet).
-- A run or a clean-down is only saved if the fingerprint that was sent with it is that of all that its grinder's panel has at that moment. It's then saved as it was given, with each tub under its first number, on that grinder, and nothing else in the shop's tables changes. One that's up to date and valid isn't refused by the mutation itself (src/block.stet).
-- A run or a correction is only saved if each of its lots has the supplier, code, species and cut that were sent with it.
-- It's also only saved with a fingerprint for each of its tubs, which has to be that of a true list of what the tub is made with and picked up at that moment. A tub that a form looks up has such a list (src/tub_picks.stet).
-- A void strikes out the entry that was named. It's only saved with the fingerprint of a preview that lists every batch that it changes, and just what each panel gains and loses, and that doesn't say Clean if anything is left.
-- A correction saves the run and the grinder that were given, in the old run's place, and changes no other entry (src/voiding.stet). Neither a void nor a correction changes a mark of sold.
-- Marking is accepted just when a batch stands in that tub, under any of its numbers, and keeps a mark that's already there. Taking a mark off leaves the tub unsold. Neither changes another tub's mark, or anything else in the shop's tables (src/sales.stet). The run form is offered no sold tub.
+Proved of what the server answers, for any sound log:
+- A panel lists just the batches since that same grinder's last standing clean-down, and just the species, lots and allergens that they were made with or picked up. Every grinder with such a batch has a panel, even a retired one (src/panels.stet).
+- An entry's page gets its grinder's panel as it was just before. It also gets the batch's weight, what's left, and just what it's made with and picked up. A sold tub has nothing left, and has the name and the time on its mark (src/logbook.stet).
+- A page of the log has at most 100 rows.
+- Only a head butcher gets a trace, of a lot or of a seasoning (src/tracing.stet).
+  - It has every batch that used it or followed it, once each, says which of the two, and has no others.
+  - Each row has the right tub, grinder, product, weight and what's left, and names just the tubs that brought it in.
+  - The total and the two subtotals count those batches, and add up all of their meat that wasn't ground again, sold or not.
+  - It names just the grinders that still hold it. A seasoning's trace gives its allergens, and a lot's names just the other lots whose code reads the same.
+
+Proved of what the server accepts, for any sound log:
+- A run or a clean-down is only saved if its form had the grinder's panel as it is at that moment. It's saved as it was sent, on that grinder, and changes nothing else in the shop. One that's valid and up to date passes these checks (src/block.stet).
+- A run or a correction is only saved if its form had each lot's supplier, code, species and cut as they now are, and a true list of what each tub is made with and picked up (src/tub_picks.stet).
+- A void strikes out just the entry that was named. It's only saved if its dialog had every batch that it changes, and just what each panel gains and loses, and didn't call a grinder Clean that still holds something (src/voiding.stet).
+- A correction saves the run and the grinder that were sent, in the old run's place, and changes no other entry. It has no such check on the panels, and no preview.
+- A tub can be marked as sold just when its batch stands, under any of its numbers. Marking it again keeps the first mark, and taking the mark off leaves it unsold. Neither changes anything else in the shop (src/sales.stet).
+- No void or correction changes a mark, and the run form is offered no sold tub.
 
 Where the proofs stop:
-- They take the word of Stet's store and sign-in, say nothing of a call that panics, and end at the server's reply.
-- A form sends back a fingerprint of the carryover, the tub or the preview that it showed, which is the SHA-256 of its JSON. A tub's only covers its number, species, lots and allergens. That two which differ have different fingerprints is taken on trust, and tested on random logs.
-- The stored rules can't see a request. So a new mutation that adds entries would need its own claims that the carryover, the lots and the tubs were seen.
+- They end at the server's reply, so nothing about the page is proved. They take the word of Stet's store and sign-in, and say nothing of a call that panics.
+- The server knows what a form "had" only by what it sends back. For a panel, a tub or a void's preview, that's a fingerprint: a SHA-256 of the whole, or of just a tub's number, species, lots and allergens. That any change gives a different fingerprint is taken on trust, and tested on random logs.
+- The checks on what a form had are proved of today's calls. A new call that adds entries would need claims of its own.
 
 Checked as the server runs, and not proved:
 - On every save: that a run's lots and seasonings exist, that no lot is booked in twice, that nobody's name changes, and that no batch is retraced twice in that save.
 - When a new release starts: that the rows which were saved before it are sound, and that no tub is overdrawn.
 
 Only tested:
+- Who an entry is shown as logged or voided by, and when, and the lots, seasonings and reasons that are listed on it. The proofs cover how those are saved, and not how they're read back.
+- The names and codes of lots and grinders as they're shown, where a queried lot is flagged, and the tub numbers on panels and retraces.
+- The log's list, search and paging, and which names read the same.
 - The order of a panel's or a trace's batches, the weights and the last clean-down on a panel, a trace's voided runs, an entry's links to its tubs and to the runs made from it, the preview that a void's dialog is sent, including just when it says Clean, and showing saved retraces. src/history.tests compares those, and what's proved above about panels, traces and retraces, with a plain model on random logs. They have mixed batches, regrinds, three species, allergens that are declared late, voids, corrections, sold tubs and a clock that jumps.
-- The names and codes that are shown beside ids, the tub numbers on panels and retraces, and the log's list, search and paging.
-- Which of the other tubs a form offers, how much it says is left, and the wording of refusals.
-- Which names read the same, that no save's request grows with the log, and that a call's work grows no faster than the runs since a clean-down, or the regrinds in a chain, going by what it allocates.
+- Which unsold tubs a form offers, how much it says is left, and the wording of refusals.
+- That a form is stopped only when it should be. The proofs would allow a stop for nothing.
 - That a good void, correction or trace is accepted, even with a sold tub, that visitors see nothing and mark nothing, and that only a head butcher can tell who has been invited.
-- The page, including that it stops a cutter to show them a changed carryover, an edited lot or a changed tub, even after a reload, and sends the lots, tubs and seasonings that were entered, with each lot and tub as it read when it was picked. What the stop lists as new and as gone, the run form's cautions, and that they stay in sight at 1280 by 800, which needs Chromium. Scenes cover people acting at once, lost replies and crashes.
+- That no save's request grows with the log, and that a call's work grows no faster than the runs since a clean-down, or the regrinds in a chain, going by what it allocates.
+- The page. It sends what was entered, with each lot and tub as it read when it was picked. It stops a cutter to show a changed carryover, lot or tub, even after a reload, and lists what's new and what's gone. The stops and cautions stay in sight at 1280 by 800, which needs Chromium. Scenes cover people acting at once, lost replies and crashes.
 
 ## Limits
 These only matter on a grinder that goes a very long time with no logged clean-down, or where hundreds of batches are each made from the one before, since no clean-down cleans a tub.
