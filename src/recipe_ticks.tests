@@ -1,0 +1,55 @@
+// These scenes type and pick recipes on a run's form, and look at its seasonings.
+import test_tabs { BrowserTab, css }
+import server/scenarios
+import ./main { play }
+import ./shop { open_shop, Shop }
+import ./stock { RecipeDetails }
+import ./recipes
+import ./seasonings
+
+fn shop_with_recipes() -> Shop {
+  shop = open_shop()
+  book: List<RecipeDetails> = [
+    RecipeDetails { name: "Banger", seasoning_ids: [shop.rusk] },
+    RecipeDetails { name: "Mustard burger", seasoning_ids: [shop.dijon] },
+    RecipeDetails { name: "Plain mince", seasoning_ids: [] },
+  ]
+  for recipe in book { shop.ruth.send(Server.recipes.add(recipe)) }
+  shop
+}
+
+// Ann enters 3 kg of B1 on Big.
+fn start_run(shop: Shop) -> BrowserTab {
+  tab = shop.ann.open_tab("/grinders/{shop.big}/run")
+  tab.type("Lot 1", shop.beef)
+  tab.type("Kilos of lot 1", "3")
+  tab
+}
+
+fn pick(tab: BrowserTab, recipe: Str) {
+  tab.type("Product", recipe[..3])
+  tab.click(css("[role=option]", text: recipe))
+}
+
+fn has_box(tab: BrowserTab, name: Str) -> Bool { tab.count(css("input[aria-label='{name}']")) == 1 }
+
+test "a recipe's retired seasoning can be ticked, whether the recipe is typed or picked"
+    with scenarios, test_tabs {
+  play(() => {
+    shop = shop_with_recipes()
+    shop.ruth.send(Server.seasonings.set_retired(shop.dijon, true))
+    tab = start_run(shop)
+    expect not has_box(tab, "Dijon")
+    if each(true, false) {
+      tab.type("Product", "Mustard burger")
+    } else {
+      pick(tab, "Mustard burger")
+      tab.click("Dijon")
+    }
+
+    expect has_box(tab, "Dijon") and not tab.is_checked("Dijon")
+    tab.click("Dijon")
+    tab.click("Save run")
+    expect shop.held_by(shop.big) == "Beef B1 Mustard"
+  })
+}
