@@ -1,7 +1,7 @@
-// This presses a run's controls at random, and keeps its own note of what the person has entered.
+// These press a run's controls at random, and keep their own note of what the person has entered.
 import random
 import test_tabs { BrowserTab, css }
-import server/scenarios
+import server/scenarios { wait }
 import ./lots { lot_of }
 import ./main { play }
 import ./shop { open_shop, run_of, Shop }
@@ -11,8 +11,14 @@ import ./recipes
 import ./seasonings
 import ./voiding
 
-// A tick is the person's own, or else came with the recipe that they picked last.
-data Entered { lots: List<Text>, own: List<Text> = [], from_recipe: List<Text> = [] }
+// A tick is the person's own, or else came with the recipe that they picked last. `called_for` has
+// the seasonings of the recipe that Product names.
+data Entered {
+  lots: List<Text>,
+  own: List<Text> = [],
+  from_recipe: List<Text> = [],
+  called_for: List<Text> = [],
+}
 
 fn Entered.ticked(self) -> Set<Text> { Set.of(@own + @from_recipe) }
 
@@ -45,8 +51,22 @@ fn Entered.press_box(edit self, tab: BrowserTab, id: Text) {
 
 fn Entered.pick(edit self, tab: BrowserTab, recipe: RecipeDetails) {
   tab.type("Product", recipe.name[..3])
-  tab.click(css("[role=option]"))
+  tab.click(css("[role=option]", text: recipe.name))
   @from_recipe = recipe.seasoning_ids
+  @called_for = recipe.seasoning_ids
+}
+
+// Typing ticks nothing. The last spelling is another product.
+fn Entered.type_in(edit self, tab: BrowserTab, recipe: RecipeDetails, spelling: Int) {
+  spellings: List<Text> = [
+    recipe.name,
+    " {recipe.name.lower_ascii()} ",
+    recipe.name.replace(" ", " \u{a0}"),
+    recipe.name.replace(" ", "\u{200b} "),
+    "{recipe.name} mix",
+  ]
+  tab.type("Product", spellings[spelling])
+  @called_for = if spelling < 4 { recipe.seasoning_ids } else { [] }
 }
 
 fn box_for(id: Str) -> Text { css("input[value='{id}']") }
@@ -106,5 +126,57 @@ test "a run is saved with just the lots and seasonings that were entered"
     expect saved.grinder_id == if is_correction { shop.small } else { shop.big }
     expect saved.run.meats.map(it => it.lot_id) == entered.lots
     expect Set.of(saved.run.seasoning_ids) == entered.ticked()
+  })
+}
+
+// ## Recipes and their seasonings
+
+test "whatever is retired, a form has the boxes and the ticks that its recipes call for"
+    with scenarios, test_tabs {
+  set_time_limit(3m)
+  play(() => {
+    shop = open_shop()
+    sage = shop.ruth.send(Server.seasonings.add("Sage", []))
+    shelf = [shop.rusk, shop.dijon, sage]
+    book = [
+      RecipeDetails { name: "Plain mince", seasoning_ids: [] },
+      RecipeDetails { name: "Pork sausage", seasoning_ids: [shop.rusk, sage] },
+      RecipeDetails { name: "Beef burger", seasoning_ids: [shop.rusk, shop.dijon] },
+      RecipeDetails { name: "Liver pate", seasoning_ids: [sage] },
+      RecipeDetails { name: "Liver pâté", seasoning_ids: [shop.dijon] },
+    ]
+    for recipe in book { shop.ruth.send(Server.recipes.add(recipe)) }
+
+    tab = shop.ruth.open_tab("/grinders/{shop.big}/run")
+    tab.type("Lot 1", shop.beef)
+    tab.type("Kilos of lot 1", "5")
+    var entered = Entered { lots: [shop.beef] }, retired = Set<Text>(), dice = random.new(1)
+    for _ in 0..200 {
+      (seasoning, recipe) = (shelf[dice.below(shelf.size)], book[dice.below(book.size)])
+      match dice.below(4) {
+        0 => if tab.count(box_for(seasoning)) > 0 { entered.press_box(tab, seasoning) }
+        1 => entered.type_in(tab, recipe, dice.below(5))
+        2 => entered.pick(tab, recipe)
+        else => {
+          if retired.has(seasoning) {
+            retired.swap_remove(seasoning)
+          } else {
+            retired.add(seasoning)
+          }
+
+          shop.ruth.send(Server.seasonings.set_retired(seasoning, retired.has(seasoning)))
+          wait(2s)
+        }
+      }
+
+      boxes = shelf.filter(id => tab.count(box_for(id)) > 0)
+      expect boxes == shelf.filter(
+        id => not retired.has(id) or entered.called_for.has(id) or entered.ticked().has(id)
+      )
+      expect Set.of(boxes.filter(id => tab.is_checked(box_for(id)))) == entered.ticked()
+    }
+
+    tab.click("Save run")
+    expect Set.of(shop.ruth.send(Server.voiding.original(1)).run.seasoning_ids) == entered.ticked()
   })
 }
