@@ -64,5 +64,7 @@
 - A run's form offers the lots in stock, and those of the 20 newest that are used up. A correction's offers every lot, seasoning and grinder that the shop has had.
 - The allergens are the fourteen of the UK and the EU. One that's added to a seasoning shows in past batches too.
 - A recipe only fills in the form. Picking one ticks its seasonings in place of the last one's, and leaves the cutter's own ticks alone. A cutter may log any product, with any seasonings.
+- While Product names a recipe, typed or picked, each of its seasonings has a box, retired or not. So it does in the recipe's editor. Any other retired seasoning only has a box on the run form while it's ticked.
+- A product names a recipe if they read the same. Accents may be left off, unless they're all that tells two recipes apart.
 - A retired grinder takes no new runs, and keeps its panel while it has carryover.
 - People sign in with their name, which can't be changed. A shop may have several head butchers, and each may reset a password.

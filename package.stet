@@ -14,3 +14,4 @@ limits site
   may connect to self
 
 ui site/
+shared share/

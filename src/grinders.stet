@@ -2,7 +2,7 @@
 import calls { Edit }
 import server/backend { Tx }
 import ./access
-import ./spelling
+import ../share/spelling
 import ./state { GrinderDetails, State }
 
 pub data Grinder { key id: Text, details: GrinderDetails, is_retired: Bool }

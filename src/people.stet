@@ -5,7 +5,7 @@ import server/backend { ShownOnce, Staff, Tx }
 import server/members
 import server/password_reset
 import ./roles { Role }
-import ./spelling
+import ../share/spelling
 import ./state { database, Name, State }
 
 // If the role went to whoever came first, a stranger could take over a new server.

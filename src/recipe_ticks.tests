@@ -53,3 +53,15 @@ test "a recipe's retired seasoning can be ticked, whether the recipe is typed or
     expect shop.held_by(shop.big) == "Beef B1 Mustard"
   })
 }
+
+test "a recipe's editor keeps a box for the retired seasoning that it takes"
+    with scenarios, test_tabs {
+  play(() => {
+    shop = shop_with_recipes()
+    for id in [shop.rusk, shop.dijon] { shop.ruth.send(Server.seasonings.set_retired(id, true)) }
+    tab = shop.ruth.open_tab("/recipes")
+    tab.click("Edit Mustard burger")
+    tab.click(css("input[aria-label='Dijon']"))
+    expect has_box(tab, "Dijon") and not has_box(tab, "Rusk")
+  })
+}

@@ -4,7 +4,7 @@ import fields
 import server/backend { Tx }
 import ./access
 import ./seasonings
-import ./spelling
+import ../share/spelling
 import ./state { State }
 import ./stock { RecipeDetails }
 

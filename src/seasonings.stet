@@ -3,7 +3,7 @@ import calls
 import fields
 import server/backend { Tx }
 import ./access
-import ./spelling
+import ../share/spelling
 import ./state { Name, State }
 import ./stock { Allergen }
 

@@ -1,6 +1,6 @@
 // The saved form of what goes into a grinder.
 import server/store
-import ./spelling
+import ../share/spelling
 import ./state { Name }
 
 pub table Species | label: Str {

@@ -13,7 +13,7 @@ import ./meaning { adds, contact, holds_some, left_of, substance_of }
 import ./roles { Role }
 import ./seasonings { Seasoning }
 import ./soundness { is_sound }
-import ./spelling
+import ../share/spelling
 import ./state { State }
 import ./stock
 import ./tubs

@@ -40,17 +40,21 @@ pub view RecipeEditor(recipe: Recipe, shelf: [Seasoning], on.close) {
     >
       <h2>"Edit recipe"</h2>
       <Field label="Name" value={edit @draft.name} required/>
-      <SeasoningBoxes shelf={shelf} ids={edit @draft.seasoning_ids}/>
+      <SeasoningBoxes
+        shelf={shelf}
+        ids={edit @draft.seasoning_ids}
+        even_if_retired={recipe.details.seasoning_ids}
+      />
       <FormButtons save="Save" on.cancel={on.close()}/>
     </form>
   </dialog.Dialog>
 }
 
-// Without `offers_retired`, a retired seasoning only has a box while it's ticked.
+// A retired seasoning only has a box while it's ticked, unless it's in `even_if_retired`.
 pub view SeasoningBoxes(
   shelf: [Seasoning],
   edit ids: Draft<List<Text>>,
-  offers_retired: Bool = false,
+  even_if_retired: [Text] = [],
 ) {
   live ticked = @ids.value() else []
 
@@ -58,7 +62,9 @@ pub view SeasoningBoxes(
     <legend>"Seasonings"</legend>
     if shelf.is_empty() { <p class="muted">"None have been added yet."</p> }
     for seasoning in shelf
-        if offers_retired or not seasoning.is_retired or @ticked.has(seasoning.id) {
+        if not seasoning.is_retired
+          or even_if_retired.has(seasoning.id)
+          or @ticked.has(seasoning.id) {
       <label>
         <input
           type="checkbox"

@@ -3,6 +3,7 @@ import editing { Draft }
 import icons
 import text_search
 import widgets/combobox
+import ../../share/spelling
 import ../../src/block { Pick }
 import ../../src/entry { Kg, Meat, Run, Weight }
 import ../../src/lots { Lot }
@@ -29,6 +30,7 @@ pub view RunFields(
   on.book_in,
 ) {
   live rows = @run.meats.size + @run.tubs.size
+  live called_for = seasonings_for(@run.product.text(), book)
 
   // Picking a lot in a second row doesn't accept an edit for the first.
   fn note_pick(id: Str) {
@@ -92,13 +94,22 @@ pub view RunFields(
       </output>
     </div>
   </fieldset>
-  <SeasoningBoxes shelf={shelf} ids={edit @run.seasoning_ids} offers_retired={offers_retired}/>
-  <LeftOut
-    product={@run.product.text()}
-    ticked={@run.seasoning_ids.value() else []}
-    book={book}
+  <SeasoningBoxes
     shelf={shelf}
+    ids={edit @run.seasoning_ids}
+    even_if_retired={if offers_retired { shelf.map(it => it.id) } else { @called_for }}
   />
+  <LeftOut called_for={@called_for} ticked={@run.seasoning_ids.value() else []} shelf={shelf}/>
+}
+
+// Returns the seasonings of the recipe that a product names, if it names one. Accents may be left
+// off, unless they're all that tells two recipes apart.
+fn seasonings_for(product: Str, book: [Recipe]) -> List<Text> {
+  name = spelling.key(product)
+  alike =
+    book.filter(it => text_search.fold(spelling.key(it.details.name)) == text_search.fold(name))
+  exact = alike.filter(it => spelling.key(it.details.name) == name)
+  (exact + alike).first()?.details.seasoning_ids else []
 }
 
 fn entered(weight: Draft<Weight>) -> Kg { Kg(weight.value() else return 0) }
@@ -187,11 +198,8 @@ fn label_of(lot: Lot) -> Text {
 }
 
 // Someone who types a recipe's name in full gets no ticks, and an allergen could go unlogged.
-view LeftOut(product: Str, ticked: [Text], book: [Recipe], shelf: [Seasoning]) {
-  recipe = book.first_where(
-    it => text_search.fold(it.details.name.trim()) == text_search.fold(product.trim())
-  ) else return
-  missing = shelf.filter(it => recipe.details.seasoning_ids.has(it.id) and not ticked.has(it.id))
+view LeftOut(called_for: [Text], ticked: [Text], shelf: [Seasoning]) {
+  missing = shelf.filter(it => called_for.has(it.id) and not ticked.has(it.id))
 
   if not missing.is_empty() {
     <p class="alert warning" role="status">
