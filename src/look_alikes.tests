@@ -3,12 +3,14 @@ import server/scenarios { TestClient }
 import ./account { cutter, head_butcher, signed_in }
 import ./lots { lot_of }
 import ./main { play }
+import ./shop { open_shop }
 import ./state { GrinderDetails, Name }
 import ./stock { LotDetails, RecipeDetails }
 import ./grinders
 import ./recipes
 import ./seasonings
 import ./people
+import ./tracing
 
 type Named = supplier | lot_code | grinder | seasoning | recipe | person
 
@@ -44,5 +46,26 @@ test "someone signs in with their name as it reads, however it was typed for the
     code = head_butcher().send(Server.people.invite("Ann  Lee"))
     scenarios.anonymous().send(Server.account.use_code(code, "a-password"))
     expect signed_in("Ann Lee").send(Server.account.me()).name == "Ann Lee"
+  })
+}
+
+// ## Hyphens in lots
+
+test "a look-alike hyphen doesn't book a lot in twice, or hide it from a trace" with scenarios {
+  play(() => {
+    shop = open_shop()
+    first = shop.ann.send(Server.lots.book_in(lot_of("HB-0412", :beef)))
+    for code in ["HB\u{2011}0412", "HB\u{2013}0412", "HB\u{2212}0412"] {
+      expect shop.ann.send(Server.lots.book_in(lot_of(code, :beef))) fails e
+        and e.message == "That lot has already been booked in."
+    }
+
+    for code in ["HB 0412", "HB0412"] {
+      _ = shop.ann.send(Server.lots.book_in(lot_of(code, :beef)))
+    }
+
+    oak = LotDetails { ..lot_of("HB\u{2011}0412", :beef), supplier: "Oak Farm" }
+    other = shop.ann.send(Server.lots.book_in(oak))
+    expect shop.ruth.send(Server.tracing.of_lot(first)).namesakes.map(it => it.id) == [other]
   })
 }
