@@ -1,12 +1,15 @@
 // Whatever people pick out by its name must not have a twin that reads the same on a screen.
+import random
+import extra/data_table { Query }
 import server/scenarios { TestClient }
 import ./account { cutter, head_butcher, signed_in }
 import ./lots { lot_of }
 import ./main { play }
-import ./shop { open_shop }
+import ./shop { open_shop, regrind, run_of }
 import ./state { GrinderDetails, Name }
-import ./stock { LotDetails, RecipeDetails }
+import ./stock { LotDetails, RecipeDetails, Species }
 import ./grinders
+import ./logbook
 import ./recipes
 import ./seasonings
 import ./people
@@ -67,5 +70,86 @@ test "a look-alike hyphen doesn't book a lot in twice, or hide it from a trace" 
     oak = LotDetails { ..lot_of("HB\u{2011}0412", :beef), supplier: "Oak Farm" }
     other = shop.ann.send(Server.lots.book_in(oak))
     expect shop.ruth.send(Server.tracing.of_lot(first)).namesakes.map(it => it.id) == [other]
+  })
+}
+
+// The plain hyphen, U+2010 to U+2015, and the minus sign.
+const hyphens: List<Text> = [
+  "-",
+  "\u{2010}",
+  "\u{2011}",
+  "\u{2012}",
+  "\u{2013}",
+  "\u{2014}",
+  "\u{2015}",
+  "\u{2212}",
+]
+
+// What may stand between the parts of a code or a supplier. Only the hyphens read alike.
+const joints: List<Text> = hyphens + [" ", "", "--", "_", "\u{2016}", "\u{2213}"]
+
+fn read_alike(a: Str, b: Str) -> Bool { a == b or (hyphens.has(a) and hyphens.has(b)) }
+
+data Label { in_code: Text, in_supplier: Text, species: Species }
+
+fn Label.is_twin_of(self, other: Label) -> Bool {
+  read_alike(@in_code, other.in_code)
+    and read_alike(@in_supplier, other.in_supplier)
+    and @species == other.species
+}
+
+fn Label.details(self) -> LotDetails {
+  LotDetails {
+    supplier: "Hill{@in_supplier}Farm",
+    code: "HB{@in_code}04{@in_code}12",
+    species: @species,
+    cut: "trim",
+  }
+}
+
+test "however lots are hyphenated, those that read alike are refused, named and found"
+    with scenarios {
+  play(() => {
+    ruth = head_butcher()
+    var booked = Map<Text, Label>(), dice = random.new(1)
+    for _ in 0..200 {
+      label = Label {
+        in_code: joints[dice.below(joints.size)],
+        in_supplier: joints[dice.below(joints.size)],
+        species: Species.all[dice.below(2)],
+      }
+
+      booking = Server.lots.book_in(label.details())
+      if booked.any((_, it) => it.is_twin_of(label)) {
+        expect ruth.send(booking) fails e and e.field == "code"
+      } else {
+        booked[ruth.send(booking)] = label
+      }
+    }
+
+    for id, label in booked {
+      alike = booked.keys().filter(it => read_alike(booked[it].in_code, label.in_code))
+      namesakes = ruth.send(Server.tracing.of_lot(id)).namesakes
+      expect Set.of(namesakes.map(it => it.id)) == Set.of(alike.filter(it => it != id))
+
+      found = ruth.send(Server.lots.list(Query { search: label.details().code, page_size: 200 }))
+      expect alike.all(other => found.rows.any(it => it.id == other))
+    }
+  })
+}
+
+test "the log's search finds a lot by any hyphen, even through a tub" with scenarios {
+  play(() => {
+    shop = open_shop()
+    for at, hyphen in hyphens {
+      lot = shop.ann.send(Server.lots.book_in(lot_of("HB{hyphen}{at}", :beef)))
+      shop.grind(shop.big, run_of("Mince", lot, 5))
+      shop.grind(shop.big, regrind(2 * at + 1, 5))
+    }
+
+    for hyphen in hyphens {
+      expect shop.ann.send(Server.logbook.list(Query { search: "HB{hyphen}" })).total
+        == 2 * hyphens.size
+    }
   })
 }

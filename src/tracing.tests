@@ -1,6 +1,7 @@
-import calls { Edit }
+import calls { Edit, Seen }
 import csv
 import test_tabs { BrowserTab, css }
+import server/saved_state
 import server/scenarios { wait }
 import ./entry { Meat, Run, Weight }
 import ./logbook { a_mornings_work }
@@ -10,6 +11,9 @@ import ./seasonings
 import ./shop { open_shop, run_of, Shop }
 import ./stock { LotDetails }
 import ./tubs { beef_ground_twice, sausage_ground_twice }
+import ./block { CleaningStep }
+import ./panels
+import ./state { Grinder, GrinderDetails }
 import ./voiding { correction, void_call }
 
 data SheetRow { batch: Int, tub: Int, contact: Text, weight: Kg }
@@ -157,6 +161,58 @@ test "a cutter can't take a query off a lot by editing it" with scenarios, test_
     expect shop.ruth.open_tab("/lots").is_visible("Edit P1")
     expect shop.ruth.send(recoding).code == "P2"
   })
+}
+
+// ## Twins from an older log
+// They can't be booked in now, so these calls go to a State that starts with them.
+
+fn save(edit db: State, change: fn(edit State, edit Tx)) {
+  before = copy db
+  var tx = saved_state.fake_tx("ruth", Moment.epoch(), Role.head_butcher.rank())
+  change(edit db, edit tx)
+  saved_state.run_rules(before, db, edit tx)
+  expect tx.broken_rule is none
+}
+
+fn seen_on_big(db: State) -> Seen<Text> { Seen.of(panels.one(db, "big").carryover.fingerprint) }
+
+fn grind_on_big(edit state: State, lot_id: Text, weight: Weight) {
+  run = run_of("Mince", lot_id, weight)
+  (seen, picks) = (seen_on_big(state), Seen.of(block.picks_for(state, run)))
+  save(edit state, (db, tx) => {
+    _ = block.log_run(edit db, edit tx, "big", seen, run, picks, "")
+  })
+}
+
+fn clean_big(edit state: State) {
+  seen = seen_on_big(state)
+  save(edit state, (db, tx) => {
+    _ = block.log_clean_down(edit db, edit tx, "big", seen, CleaningStep.all, "")
+  })
+}
+
+test "lots that differ by a look-alike hyphen name each other, and go on working" {
+  var state = State {}
+  state.grinders.insert("big", Grinder { details: GrinderDetails { name: "Big", model: :mixer } })
+  state.lots.insert("first", stock.Lot { details: lot_of("HB-0412", :beef) })
+  state.lots.insert("second", stock.Lot { details: lot_of("HB\u{2011}0412", :beef) })
+  id: Text = each("first", "second")
+  was = lots.find(state, id).details
+  new_cut = Edit.of(was, LotDetails { ..was, cut: "shin" })
+  save(edit state, (db, tx) => { _ = lots.update(edit db, edit tx, id, new_cut) })
+
+  grind_on_big(edit state, "first", 10)
+  clean_big(edit state)
+  grind_on_big(edit state, "second", 7)
+  expect trace_of(state, :lot("first")).total == Tally { batches: 1, weight: 10 }
+  expect trace_of(state, :lot("second")).total == Tally { batches: 1, weight: 7 }
+  expect namesakes_of(state, "first").map(it => it.id) == ["second"]
+  expect namesakes_of(state, "second").map(it => it.id) == ["first"]
+
+  save(edit state, (db, tx) => set_queried(edit db, edit tx, id, true))
+  save(edit state, (db, _) => lots.set_used_up(edit db, id, true))
+  grind_on_big(edit state, id, 1)
+  expect trace_of(state, :lot(id)).used.batches == 2
 }
 
 // ## Tubs
