@@ -22,6 +22,7 @@
 11. Nobody saves a run or a correction with a tub whose contents differ from what they were shown.
 12. No new run takes from a tub while it's marked as sold, whatever is saved at once.
 13. A sold tub names the person who really marked it, and when.
+14. A lot's trace names every other lot whose code reads the same.
 
 ## Other rules
 - Entries are numbered across the shop, and a run's number is its batch number. Their order is the order of saving, and not the clock's.
@@ -57,9 +58,10 @@
 - A page of the log has at most 100 rows.
 - In a trace, a batch that's made with the lot or the seasoning used it, and one that picked it up followed it. Each row gives the batch's weight, what's left, and each of its own tubs that had any in it. A wholly reground batch is still listed.
 - Any seasoning can be traced, even one that's retired or has no allergens. Declaring an allergen ends on that trace, and saves no retrace.
-- A lot's trace names every other lot whose code reads the same, on screen and in print. Their batches add nothing to it.
+- A lot's trace names the other lots with its code on screen and in print. Their batches add nothing to it.
 - A queried lot is flagged wherever it appears, and isn't refused.
 - Names and codes that read the same are the same, whatever their capitals, extra spaces or invisible characters.
+- In a lot's code or supplier, and in a search, U+2010 to U+2015 and the minus sign read as the plain hyphen. Twins that an older log holds are both kept, and work as any other lots do.
 - A lot is known by its supplier, code and species. Anyone may edit one until it's in the log, but only the head butcher while it's queried.
 - A run's form offers the lots in stock, and those of the 20 newest that are used up. A correction's offers every lot, seasoning and grinder that the shop has had.
 - The allergens are the fourteen of the UK and the EU. One that's added to a seasoning shows in past batches too.

@@ -11,6 +11,14 @@ There's no email. The head butcher hands each cutter a code for choosing a passw
 
 Log each run as it happens. A forgotten one is logged as happening now, so the traces of its lots and seasonings miss the batches that were logged in between. And if a clean-down was logged in between, it's missing from the traces of whatever it really followed.
 
+Type a lot's code as its label has it. Two codes or suppliers read the same whatever their capitals, extra spaces or invisible characters, and the hyphens and dashes U+2010 to U+2015 and the minus sign U+2212 read as `-`. Other look-alikes aren't caught, so they can be booked in as a second lot, which the first one's trace doesn't name if the code differs:
+- A space, or nothing, for a hyphen, as in `HB 0412` or `HB0412`. A soft hyphen is invisible, so it counts as nothing.
+- Any other dash, such as the full-width U+FF0D, the small U+FE63 or the bullet U+2043.
+- `O` for `0`, `l` or `I` for `1`, full-width letters and digits, and a Greek or Cyrillic letter for a Latin one.
+- A curly apostrophe for a straight one, or a letter without its accent.
+
+In the names of people, grinders, seasonings and recipes, no dash counts as a hyphen.
+
 ## What's proved, and what's tested
 
 A batch is *made with* its own lots and seasonings, and whatever its tubs were made with. It *picks up* anything else that its grinder or its tubs held. A *retrace* records how a void or a correction changed either. An entry *stands* until it's voided. src/meaning.stet defines the words for the proofs, through tubs to any depth.

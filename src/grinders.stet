@@ -1,8 +1,8 @@
 // The shop's machines.
 import calls { Edit }
 import server/backend { Tx }
-import ./access
 import ../share/spelling
+import ./access
 import ./state { GrinderDetails, State }
 
 pub data Grinder { key id: Text, details: GrinderDetails, is_retired: Bool }

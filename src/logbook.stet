@@ -1,8 +1,8 @@
 // The log, as people read it.
 import calls
 import fields
-import text_search
 import extra/data_table { Query, ServerPage }
+import ../share/spelling
 import ./carryover { Residue }
 import ./contents { Contents }
 import ./entry { Entry, Kg, Run, Weight }
@@ -211,7 +211,7 @@ fn tubs_made_with(db: State, word: Str) -> Set<Int> {
     number = tubs.batch_in(db, tub_number) else continue
     :run(run) = find(db, number).work else panic("a batch is a run")
     if run.tubs.any(it => found.has(it.tub_number))
-        or run.meats.any(it => text_search.contains(lots.label_text(db, it.lot_id), word)) {
+        or run.meats.any(it => spelling.has_word(lots.label_text(db, it.lot_id), word)) {
       found.add(tub_number)
     }
   }
@@ -230,7 +230,6 @@ fn has_words(db: State, number: Int, entry: Entry, searches: [Search]) -> Bool {
   }
 
   searches.all(it => {
-    text_search.contains(text, it.word)
-      or entry.scoops().any(scoop => it.tubs.has(scoop.tub_number))
+    spelling.has_word(text, it.word) or entry.scoops().any(scoop => it.tubs.has(scoop.tub_number))
   })
 }

@@ -1,9 +1,9 @@
 // The suppliers' lots, which anyone may book in.
 import calls { Edit }
 import fields
-import text_search
 import extra/data_table { Query, ServerPage }
 import server/backend { Tx }
+import ../share/spelling
 import ./access
 import ./state { State }
 import ./stock { LotDetails }
@@ -35,7 +35,7 @@ pub fn find(db: State, id: Str) -> Lot {
 export query list(db: State, query: Query) -> ServerPage<Lot> {
   words = query.search_words()
   var found = db.lots.all().reversed().keys().map(id => find(db, id))
-  found.retain(lot => words.all(word => text_search.contains(label_text(db, lot.id), word)))
+  found.retain(lot => words.all(word => spelling.has_word(label_text(db, lot.id), word)))
   query.page_of(found)
 }
 
@@ -63,7 +63,7 @@ const recent_lots = 20
 
 export mutation book_in(edit db: State, edit tx: Tx, details: LotDetails) -> Text {
   id = tx.new_id()
-  check_is_new(db, id, details)
+  check_is_new(db, details)
   db.lots.insert(id, stock.Lot { details })
   id
 }
@@ -83,7 +83,9 @@ export mutation update(
 
   if saved.is_queried { access.permit(tx.role, :edit_queried) }
   details = change.over(saved.details)
-  check_is_new(db, id, details)
+
+  // An older log may have twins, whose cuts can still be mended.
+  if details.identity() != saved.details.identity() { check_is_new(db, details) }
   db.lots.put(id, stock.Lot { ..saved, details })
   details
 }
@@ -92,8 +94,8 @@ export mutation set_used_up(edit db: State, id: Text, is_used_up: Bool) {
   db.lots.put(id, stock.Lot { ..saved_lot(db, id), is_used_up })
 }
 
-fn check_is_new(db: State, id: Str, details: LotDetails) {
-  if db.lots.all_with_key(it => it.identity, details.identity()).keys().any(other => other != id) {
+fn check_is_new(db: State, details: LotDetails) {
+  if db.lots.count_by(it => it.identity, details.identity()) > 0 {
     fail calls.invalid("That lot has already been booked in.", field: "code")
   }
 }

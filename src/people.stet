@@ -4,8 +4,8 @@
 import server/backend { ShownOnce, Staff, Tx }
 import server/members
 import server/password_reset
-import ./roles { Role }
 import ../share/spelling
+import ./roles { Role }
 import ./state { database, Name, State }
 
 // If the role went to whoever came first, a stranger could take over a new server.

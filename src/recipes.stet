@@ -2,9 +2,9 @@
 import calls { Edit, Seen }
 import fields
 import server/backend { Tx }
+import ../share/spelling
 import ./access
 import ./seasonings
-import ../share/spelling
 import ./state { State }
 import ./stock { RecipeDetails }
 

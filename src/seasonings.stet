@@ -2,8 +2,8 @@
 import calls
 import fields
 import server/backend { Tx }
-import ./access
 import ../share/spelling
+import ./access
 import ./state { Name, State }
 import ./stock { Allergen }
 

@@ -20,7 +20,7 @@ pub data LotDetails { supplier: Name, code: Name, species: Species, cut: Name }
 
 // Two lots with the same identity would split one delivery's trace between them.
 pub fn LotDetails.identity(self) -> (Text, Text, Text) {
-  (spelling.key(@supplier), spelling.key(@code), Text(@species.name))
+  (spelling.lot_key(@supplier), spelling.lot_key(@code), Text(@species.name))
 }
 
 pub data Lot { details: LotDetails, is_used_up: Bool = false, is_queried: Bool = false }
@@ -32,7 +32,7 @@ pub data LotIndexes { identity: store.Index<(Text, Text, Text)>, code: store.Ind
 pub LotIndexes is store.Indexes<Text, Lot> {
   fn add_keys(edit self, _id: Text, lot: Lot) {
     @identity.add(lot.details.identity())
-    @code.add(spelling.key(lot.details.code))
+    @code.add(spelling.lot_key(lot.details.code))
   }
 }
 

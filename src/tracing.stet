@@ -1,6 +1,7 @@
 // What the head butcher does when a supplier queries a lot, or owns up to an allergen.
 import fields
 import server/backend { Tx, User }
+import ../share/spelling
 import ./access
 import ./carryover { Exposure, Route }
 import ./entry { Entry, Ingredient, Kg }
@@ -13,7 +14,6 @@ import ./meaning { adds, contact, holds_some, left_of, substance_of }
 import ./roles { Role }
 import ./seasonings { Seasoning }
 import ./soundness { is_sound }
-import ../share/spelling
 import ./state { State }
 import ./stock
 import ./tubs
@@ -130,20 +130,20 @@ spec fn are_all_namesakes(db: State, lot_id: Text, namesakes: [Lot]) -> Bool {
     (any it in namesakes { it.id == id })
       == (id != lot_id
         and db.lots.row(id) is some(other)
-        and spelling.key(other.details.code) == spelling.key(code))
+        and spelling.lot_key(other.details.code) == spelling.lot_key(code))
   }
 }
 
 fn namesakes_of(db: State, lot_id: Text) -> List<Lot> {
   claim if succeeds { are_all_namesakes(db, lot_id, result) }
 
-  code = spelling.key(lots.saved_lot(db, lot_id).details.code)
+  code = spelling.lot_key(lots.saved_lot(db, lot_id).details.code)
   ids = db.lots.all_with_key(it => it.code, code).keys().filter(id => id != lot_id)
   prove every id: Text {
     ids.has(id)
       == (id != lot_id
         and db.lots.row(id) is some(other)
-        and spelling.key(other.details.code) == code)
+        and spelling.lot_key(other.details.code) == code)
   }
 
   found = ids.map(id => lots.find(db, id))
