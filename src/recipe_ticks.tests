@@ -2,10 +2,11 @@
 import test_tabs { BrowserTab, css }
 import server/scenarios
 import ./main { play }
-import ./shop { open_shop, Shop }
+import ./shop { open_shop, run_of, Shop }
 import ./stock { RecipeDetails }
 import ./recipes
 import ./seasonings
+import ./voiding
 
 fn shop_with_recipes() -> Shop {
   shop = open_shop()
@@ -63,5 +64,52 @@ test "a recipe's editor keeps a box for the retired seasoning that it takes"
     tab.click("Edit Mustard burger")
     tab.click(css("input[aria-label='Dijon']"))
     expect has_box(tab, "Dijon") and not has_box(tab, "Rusk")
+  })
+}
+
+// ## One recipe after another
+
+fn seasonings_in(shop: Shop, number: Int) -> Set<Text> {
+  Set.of(shop.ruth.send(Server.voiding.original(number)).run.seasoning_ids)
+}
+
+test "a recipe replaces the last one's ticks after the form has been left"
+    with scenarios, test_tabs {
+  play(() => {
+    shop = shop_with_recipes()
+    tab = start_run(shop)
+    pick(tab, "Banger")
+    tab.click("Dijon")
+    if each(true, false) {
+      tab.click("Log")
+      tab.back()
+    } else {
+      tab.reload()
+    }
+
+    pick(tab, "Plain mince")
+    tab.click("Save run")
+    expect seasonings_in(shop, 1) == Set.of([shop.dijon])
+    expect shop.held_by(shop.big) == "Beef B1 Mustard"
+  })
+}
+
+// Ruth opens the correction of a Banger that had Dijon too.
+fn start_correction(shop: Shop) -> BrowserTab {
+  shop.grind(shop.big, run_of("Banger", shop.beef, 3, [shop.rusk, shop.dijon]))
+  tab = shop.ruth.open_tab("/log/1/correct")
+  expect tab.is_checked("Rusk") and tab.is_checked("Dijon")
+  tab.type("Reason", "A slip")
+  tab
+}
+
+test "a correction keeps its ticks until another recipe is picked" with scenarios, test_tabs {
+  play(() => {
+    shop = shop_with_recipes()
+    (tab, is_mince) = (start_correction(shop), each(false, true))
+    if is_mince { pick(tab, "Plain mince") } else { tab.type("Kilos of lot 1", "4") }
+    tab.click("Save correction")
+    expect seasonings_in(shop, 2)
+      == if is_mince { Set.of([shop.dijon]) } else { Set.of([shop.rusk, shop.dijon]) }
   })
 }
