@@ -1,7 +1,9 @@
 // These scenes type and pick recipes on a run's form, and look at its seasonings.
+import calls { Edit }
 import test_tabs { BrowserTab, css }
 import server/scenarios
 import ./main { play }
+import ./run_form { come_back, Return }
 import ./shop { open_shop, run_of, Shop }
 import ./stock { RecipeDetails }
 import ./recipes
@@ -111,5 +113,43 @@ test "a correction keeps its ticks until another recipe is picked" with scenario
     tab.click("Save correction")
     expect seasonings_in(shop, 2)
       == if is_mince { Set.of([shop.dijon]) } else { Set.of([shop.rusk, shop.dijon]) }
+  })
+}
+
+// Banger takes Dijon in place of Rusk.
+fn change_banger(shop: Shop) {
+  banger = shop.ruth.send(Server.recipes.list())[0]
+  changed = RecipeDetails { ..banger.details, seasoning_ids: [shop.dijon] }
+  _ = shop.ruth.send(Server.recipes.update(banger.id, Edit.of(banger.details, changed)))
+}
+
+test "a correction goes by its recipe as that reads today" with scenarios, test_tabs {
+  play(() => {
+    shop = shop_with_recipes()
+    shop.grind(shop.big, run_of("Banger", shop.beef, 3, [shop.rusk, shop.dijon]))
+    change_banger(shop)
+    tab = shop.ruth.open_tab("/log/1/correct")
+    pick(tab, "Plain mince")
+    expect tab.is_checked("Rusk") and not tab.is_checked("Dijon")
+  })
+}
+
+test "a form that's under way keeps its recipe's ticks, whatever changes while it's left"
+    with scenarios, test_tabs {
+  set_time_limit(3m)
+  (is_correction, way) = (each(false, true), each(Return.all))
+  play(() => {
+    shop = shop_with_recipes()
+    var tab = if is_correction { start_correction(shop) } else { start_run(shop) }
+    if not is_correction {
+      pick(tab, "Banger")
+      tab.click("Dijon")
+    }
+
+    change_banger(shop)
+    shop.grind(shop.big, run_of("Kofta", shop.lamb, 3))
+    come_back(edit tab, if is_correction { shop.ruth } else { shop.ann }, way)
+    pick(tab, "Plain mince")
+    expect tab.is_checked("Dijon") and not tab.is_checked("Rusk")
   })
 }

@@ -1,7 +1,7 @@
 // These press a run's controls at random, and keep their own note of what the person has entered.
 import random
 import test_tabs { BrowserTab, css }
-import server/scenarios { wait }
+import server/scenarios { TestClient, wait }
 import ./lots { lot_of }
 import ./main { play }
 import ./shop { open_shop, run_of, Shop }
@@ -66,6 +66,7 @@ fn Entered.type_in(edit self, tab: BrowserTab, recipe: RecipeDetails, spelling: 
     "{recipe.name} mix",
   ]
   tab.type("Product", spellings[spelling])
+  tab.press("tab")
   @called_for = if spelling < 4 { recipe.seasoning_ids } else { [] }
 }
 
@@ -131,7 +132,27 @@ test "a run is saved with just the lots and seasonings that were entered"
 
 // ## Recipes and their seasonings
 
-test "whatever is retired, a form has the boxes and the ticks that its recipes call for"
+pub type Return = reload | back | by_address | new_tab
+
+// Leaves a half-filled form, and returns to it.
+pub fn come_back(edit tab: BrowserTab, person: TestClient, way: Return) {
+  address = tab.address()
+  wait(2s)
+  if way is :back | :by_address { tab.click("Log") }
+  match way {
+    :reload => tab.reload()
+    :back => tab.back()
+    :by_address => tab.visit(address)
+    :new_tab => {
+      tab.close()
+      tab = person.open_tab(address)
+    }
+  }
+
+  if tab.is_visible("Continue here") { tab.click("Continue here") }
+}
+
+test "a form has the boxes and ticks that its recipes call for, however often it's left"
     with scenarios, test_tabs {
   set_time_limit(3m)
   play(() => {
@@ -146,17 +167,27 @@ test "whatever is retired, a form has the boxes and the ticks that its recipes c
       RecipeDetails { name: "Liver pâté", seasoning_ids: [shop.dijon] },
     ]
     for recipe in book { shop.ruth.send(Server.recipes.add(recipe)) }
+    shop.grind(shop.big, run_of("pork sausage", shop.beef, 5, [shop.rusk, shop.dijon]))
 
-    tab = shop.ruth.open_tab("/grinders/{shop.big}/run")
-    tab.type("Lot 1", shop.beef)
-    tab.type("Kilos of lot 1", "5")
+    is_correction = each(false, true)
+    address: Text = if is_correction { "/log/1/correct" } else { "/grinders/{shop.big}/run" }
+    var tab = shop.ruth.open_tab(address)
     var entered = Entered { lots: [shop.beef] }, retired = Set<Text>(), dice = random.new(1)
+    if is_correction {
+      tab.type("Reason", "A slip")
+      (entered.own, entered.from_recipe) = ([shop.dijon], [shop.rusk])
+    } else {
+      tab.type("Lot 1", shop.beef)
+      tab.type("Kilos of lot 1", "5")
+    }
+
     for _ in 0..200 {
       (seasoning, recipe) = (shelf[dice.below(shelf.size)], book[dice.below(book.size)])
-      match dice.below(4) {
+      match dice.below(5) {
         0 => if tab.count(box_for(seasoning)) > 0 { entered.press_box(tab, seasoning) }
         1 => entered.type_in(tab, recipe, dice.below(5))
         2 => entered.pick(tab, recipe)
+        3 => come_back(edit tab, shop.ruth, Return.all[dice.below(Return.all.size)])
         else => {
           if retired.has(seasoning) {
             retired.swap_remove(seasoning)
@@ -171,12 +202,15 @@ test "whatever is retired, a form has the boxes and the ticks that its recipes c
 
       boxes = shelf.filter(id => tab.count(box_for(id)) > 0)
       expect boxes == shelf.filter(
-        id => not retired.has(id) or entered.called_for.has(id) or entered.ticked().has(id)
+        id => is_correction
+          or not retired.has(id)
+          or entered.called_for.has(id)
+          or entered.ticked().has(id)
       )
       expect Set.of(boxes.filter(id => tab.is_checked(box_for(id)))) == entered.ticked()
     }
 
-    tab.click("Save run")
-    expect Set.of(shop.ruth.send(Server.voiding.original(1)).run.seasoning_ids) == entered.ticked()
+    tab.click(if is_correction { "Save correction" } else { "Save run" })
+    expect Set.of(shop.ruth.send(Server.voiding.original(2)).run.seasoning_ids) == entered.ticked()
   })
 }
