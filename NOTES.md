@@ -23,6 +23,7 @@
 12. No new run takes from a tub while it's marked as sold, whatever is saved at once.
 13. A sold tub names the person who really marked it, and when.
 14. A lot's trace names every other lot whose code reads the same.
+15. Leaving or reloading a form never changes what a recipe ticks.
 
 ## Other rules
 - Entries are numbered across the shop, and a run's number is its batch number. Their order is the order of saving, and not the clock's.
@@ -65,7 +66,9 @@
 - A lot is known by its supplier, code and species. Anyone may edit one until it's in the log, but only the head butcher while it's queried.
 - A run's form offers the lots in stock, and those of the 20 newest that are used up. A correction's offers every lot, seasoning and grinder that the shop has had.
 - The allergens are the fourteen of the UK and the EU. One that's added to a seasoning shows in past batches too.
-- A recipe only fills in the form. Picking one ticks its seasonings in place of the last one's, and leaves the cutter's own ticks alone. A cutter may log any product, with any seasonings.
+- A recipe only fills in the form. Picking one ticks its seasonings in place of the last one's, and leaves the cutter's own ticks alone. A box that they untick and tick again is their own. A cutter may log any product, with any seasonings.
+- Opening a correction changes no tick.
+- In a form that was begun under a version that didn't keep its recipe's ticks, they all count as the cutter's own.
 - While Product names a recipe, typed or picked, each of its seasonings has a box, retired or not. So it does in the recipe's editor. Any other retired seasoning only has a box on the run form while it's ticked.
 - A product names a recipe if they read the same. Accents may be left off, unless they're all that tells two recipes apart.
 - A retired grinder takes no new runs, and keeps its panel while it has carryover.

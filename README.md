@@ -11,6 +11,8 @@ There's no email. The head butcher hands each cutter a code for choosing a passw
 
 Log each run as it happens. A forgotten one is logged as happening now, so the traces of its lots and seasonings miss the batches that were logged in between. And if a clean-down was logged in between, it's missing from the traces of whatever it really followed.
 
+Check a correction's ticks after picking another recipe, since the log doesn't record which of them a recipe made. At first the last recipe is the one that the run's product names, as that recipe reads today, and the run's other seasonings count as the cutter's own. So a seasoning that has since left the recipe stays ticked, as they all do if it has been renamed or removed. One that's in the recipe today is unticked, even if the cutter had ticked it by hand.
+
 Type a lot's code as its label has it. Two codes or suppliers read the same whatever their capitals, extra spaces or invisible characters, and the hyphens and dashes U+2010 to U+2015 and the minus sign U+2212 read as `-`. Other look-alikes aren't caught, so they can be booked in as a second lot, which the first one's trace doesn't name if the code differs:
 - A space, or nothing, for a hyphen, as in `HB 0412` or `HB0412`. A soft hyphen is invisible, so it counts as nothing.
 - Any other dash, such as the full-width U+FF0D, the small U+FE63 or the bullet U+2043.

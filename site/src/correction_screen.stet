@@ -20,6 +20,7 @@ import ./run_fields { RunFields }
 data Amendment {
   grinder_id: Text,
   run: Run,
+  from_recipe: List<Text>,
   picks: List<Pick>,
   tubs_seen: List<TubPick>,
   reason: Reason,
@@ -37,6 +38,10 @@ view CorrectionScreen(number: Int) at "/log/{number}/correct" in Shell {
   var draft = Draft<Amendment>.blank().preset((edit new) => {
     new.grinder_id.set(@original.grinder_id)
     new.run.set(@original.run)
+
+    // The log doesn't say which ticks a recipe made, so this goes by the recipe as it reads today.
+    called_for = run_fields.seasonings_for(@original.run.product, @book)
+    new.from_recipe.set(@original.run.seasoning_ids.filter(id => called_for.has(id)))
     for lot in @stock {
       if @original.run.meats.any(it => it.lot_id == lot.id) {
         edited_lots.accept(edit new.picks, lot)
@@ -91,6 +96,7 @@ view CorrectionScreen(number: Int) at "/log/{number}/correct" in Shell {
       </label>
       <RunFields
         run={edit @draft.run}
+        from_recipe={edit @draft.from_recipe}
         picks={edit @draft.picks}
         tubs_seen={edit @draft.tubs_seen}
         book={@book}

@@ -55,6 +55,7 @@ pub view SeasoningBoxes(
   shelf: [Seasoning],
   edit ids: Draft<List<Text>>,
   even_if_retired: [Text] = [],
+  on.press: Text,
 ) {
   live ticked = @ids.value() else []
 
@@ -71,6 +72,7 @@ pub view SeasoningBoxes(
           aria-label={seasoning.name}
           value={seasoning.id}
           checked={edit @ids}
+          on.change={on.press(seasoning.id)}
         />
         <span>
           {seasoning.name}<small>{seasoning.allergens.map(it => Text(it.label)).join(", ")}</small>

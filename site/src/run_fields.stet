@@ -9,6 +9,7 @@ import ../../src/entry { Kg, Meat, Run, Weight }
 import ../../src/lots { Lot }
 import ../../src/recipes { Recipe }
 import ../../src/seasonings { Seasoning }
+import ../../src/state { Name }
 import ../../src/tub_picks { Lookup, Offer, Tub }
 import ./chosen_tubs { TubPick }
 import ./edited_lots
@@ -16,9 +17,11 @@ import ./recipe_forms { SeasoningBoxes }
 import ./tags { kilos, lot_label }
 import ./tub_fields { TubFields }
 
-// The picks have to be in the same draft as `run`, so that it never comes back without them.
+// `from_recipe` has the ticks that the last recipe made. It and the picks have to be in the same
+// draft as `run`, so that it never comes back without them.
 pub view RunFields(
   edit run: Draft<Run>,
+  edit from_recipe: Draft<List<Text>>,
   edit picks: Draft<List<Pick>>,
   edit tubs_seen: Draft<List<TubPick>>,
   book: [Recipe],
@@ -31,6 +34,21 @@ pub view RunFields(
 ) {
   live rows = @run.meats.size + @run.tubs.size
   live called_for = seasonings_for(@run.product.text(), book)
+  live ticked = @run.seasoning_ids.value() else []
+  live recipe_ticks = @from_recipe.value() else []
+
+  // Its seasonings are ticked in place of the last one's, and the cutter's own ticks are left
+  // alone.
+  fn pick_recipe(recipe: Recipe) {
+    own = @ticked.filter(id => not @recipe_ticks.has(id))
+    added = recipe.details.seasoning_ids.filter(id => not own.has(id))
+    @run.product.set(recipe.details.name)
+    @run.seasoning_ids.set(own + added)
+    @from_recipe.set(added)
+  }
+
+  // A box that's unticked and then ticked again is the cutter's own.
+  fn note_press(id: Str) { @from_recipe.set(@recipe_ticks.filter(it => it != id)) }
 
   // Picking a lot in a second row doesn't accept an edit for the first.
   fn note_pick(id: Str) {
@@ -54,7 +72,7 @@ pub view RunFields(
     _ = @run.tubs.add()
   }
 
-  <ProductField run={edit @run} book={book}/>
+  <ProductField product={edit @run.product} book={book} on.pick={pick_recipe(value)}/>
   <fieldset class="meats">
     <legend>"Meat, and its weight in kg"</legend>
     for at, _meat in @run.meats key at {
@@ -98,13 +116,14 @@ pub view RunFields(
     shelf={shelf}
     ids={edit @run.seasoning_ids}
     even_if_retired={if offers_retired { shelf.map(it => it.id) } else { @called_for }}
+    on.press={note_press(value)}
   />
-  <LeftOut called_for={@called_for} ticked={@run.seasoning_ids.value() else []} shelf={shelf}/>
+  <LeftOut called_for={@called_for} ticked={@ticked} shelf={shelf}/>
 }
 
 // Returns the seasonings of the recipe that a product names, if it names one. Accents may be left
 // off, unless they're all that tells two recipes apart.
-fn seasonings_for(product: Str, book: [Recipe]) -> List<Text> {
+pub fn seasonings_for(product: Str, book: [Recipe]) -> List<Text> {
   name = spelling.key(product)
   alike =
     book.filter(it => text_search.fold(spelling.key(it.details.name)) == text_search.fold(name))
@@ -128,27 +147,10 @@ view RemoveButton(label: Str, on.remove) {
   </button>
 }
 
-// Picking a recipe ticks its seasonings in place of the last one's, and leaves the cutter's own
-// ticks alone. Any other product can be typed.
-view ProductField(edit run: Draft<Run>, book: [Recipe]) {
-  live typed = @run.product.text()
+// A recipe can be picked, and any other product typed.
+view ProductField(edit product: Draft<Name>, book: [Recipe], on.pick: Recipe) {
+  live typed = @product.text()
   live matches = book.filter(it => text_search.contains(it.details.name, @typed))
-  live ticked = @run.seasoning_ids.value() else []
-  var from_recipe: List<Text> = []
-
-  // A box that's unticked and then ticked again is the cutter's own.
-  task forget_unticked {
-    restart on @ticked
-
-    @from_recipe = @from_recipe.filter(id => @ticked.has(id))
-  }
-
-  fn pick(recipe: Recipe) {
-    own = @ticked.filter(id => not @from_recipe.has(id))
-    @from_recipe = recipe.details.seasoning_ids.filter(id => not own.has(id))
-    @run.product.set(recipe.details.name)
-    @run.seasoning_ids.set(own + @from_recipe)
-  }
 
   <div class="product">
     <label for="product">"Product"</label>
@@ -158,9 +160,9 @@ view ProductField(edit run: Draft<Run>, book: [Recipe]) {
       text={@typed}
       options={@matches}
       no_options=""
-      form-part={edit @run.product}
-      on.input={editing.enter(edit @run.product, value)}
-      on.pick={pick(value)}
+      form-part={edit @product}
+      on.input={editing.enter(edit @product, value)}
+      on.pick={on.pick(value)}
     >
       view row(recipe) { {recipe.details.name} }
     </combobox.Combobox>

@@ -24,7 +24,14 @@ import ./tags { ContentsKey, ContentsTags }
 
 // What the cutter has seen is part of the draft, so a draft that comes back after a reload still
 // has to be checked against whatever has been logged meanwhile.
-data Slip { seen: Carryover, run: Run, picks: List<Pick>, tubs_seen: List<TubPick>, note: Note }
+data Slip {
+  seen: Carryover,
+  run: Run,
+  from_recipe: List<Text>,
+  picks: List<Pick>,
+  tubs_seen: List<TubPick>,
+  note: Note,
+}
 
 view RunScreen(id: Text) at "/grinders/{id}/run" in Shell {
   live shown = await Server.panels.one(id)
@@ -78,6 +85,7 @@ view RunScreen(id: Text) at "/grinders/{id}/run" in Shell {
         <drafts.Autosave name="run"/>
         <RunFields
           run={edit @draft.run}
+          from_recipe={edit @draft.from_recipe}
           picks={edit @draft.picks}
           tubs_seen={edit @draft.tubs_seen}
           book={@book}
