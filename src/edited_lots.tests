@@ -165,3 +165,49 @@ test "a cancelled correction starts again from what was logged" with scenarios, 
     expect tab.count(css(".meat select")) == 1 and tab.value("Reason") == ""
   })
 }
+
+// ## A lot that's used up under a form
+
+// After this, a fresh run form only offers the shop's first lots while they're in stock.
+fn book_in_newer_lots(shop: Shop) {
+  for newer in 1..=21 {
+    _ = shop.bo.send(Server.lots.book_in(lot_of("N{newer}", :goat)))
+  }
+}
+
+fn label_in_row(tab: BrowserTab, row: Int) -> Text {
+  lot = "select[aria-label='Lot {row}']"
+  tab.texts(css("{lot} option[value='{tab.value("Lot {row}")}']"))[0]
+}
+
+test "an old lot stays in its row when a colleague marks it used up" with scenarios, test_tabs {
+  (is_reloaded, is_edited) = (each(false, true), each(false, true))
+  play(() => {
+    shop = open_shop()
+    book_in_newer_lots(shop)
+    shop.grind(shop.big, run_of("Sausage", shop.pork, 10, [shop.rusk]))
+    tab = shop.ann.open_tab("/grinders/{shop.big}/run")
+    tab.type("Product", "Mince")
+    tab.type("Lot 1", shop.beef)
+    tab.type("Kilos of lot 1", "3")
+
+    now = if is_edited { LotDetails { ..beef, cut: "shin" } } else { beef }
+    shop.bo.send(Server.lots.set_used_up(shop.beef, true))
+    if is_edited { edit_lot(shop, shop.beef, beef, now) }
+    wait(2s)
+    if is_reloaded { tab.reload() }
+    expect label_in_row(tab, 1) == "Beef, {now.cut} · B1 · Hill Farm (used up)"
+    expect tab.texts(css(".picks-up .tag")) == ["Gluten", "Pork"]
+    if is_edited {
+      expect tab.is_disabled("Save run")
+      expect tab.texts(css(".edited-lot dd"))
+        == ["Beef, trim · B1 · Hill Farm", "Beef, shin · B1 · Hill Farm"]
+      tab.click("Accept the new details of B1")
+    }
+
+    tab.click("Save run")
+    expect saved_meat(shop) == some([now])
+    tab.click("Log a run on Big")
+    expect tab.count(css("option[value='{shop.beef}']")) == 0
+  })
+}
