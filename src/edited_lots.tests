@@ -1,10 +1,12 @@
 // Whatever a colleague does to the lots while a form is open, it saves the meat that its person
 // saw.
 import calls { Edit }
+import random
 import test_tabs { BrowserTab, css }
 import server/scenarios { wait }
 import ./lots { lot_of }
 import ./main { play }
+import ./run_form { come_back }
 import ./shop { open_shop, run_of, Shop }
 import ./stock { LotDetails }
 import ./logbook
@@ -209,5 +211,89 @@ test "an old lot stays in its row when a colleague marks it used up" with scenar
     expect saved_meat(shop) == some([now])
     tab.click("Log a run on Big")
     expect tab.count(css("option[value='{shop.beef}']")) == 0
+  })
+}
+
+// A lot as it is, and as it read when it was last picked or accepted.
+data Watched {
+  id: Text,
+  now: LotDetails,
+  seen: LotDetails,
+  is_used_up: Bool = false,
+  is_queried: Bool = false,
+}
+
+fn Watched.label(self) -> Text {
+  "{@now.species.label}, {@now.cut} · {@now.code} · Hill Farm"
+    + (if @is_queried { " · QUERIED" } else { "" })
+    + if @is_used_up { " (used up)" } else { "" }
+}
+
+test "whatever is done to old lots, a form's rows, cautions and stops follow those it has"
+    with scenarios, test_tabs {
+  set_time_limit(3m)
+  play(() => {
+    shop = open_shop()
+    goat_id = shop.bo.send(Server.lots.book_in(goat))
+    book_in_newer_lots(shop)
+    shop.grind(shop.big, run_of("Sausage", shop.pork, 10, [shop.rusk]))
+    var tab = shop.ann.open_tab("/grinders/{shop.big}/run")
+    tab.type("Product", "Mince")
+    tab.click("Add another lot")
+    for row, id in [shop.beef, shop.lamb] {
+      tab.type("Lot {row + 1}", id)
+      tab.type("Kilos of lot {row + 1}", "1")
+    }
+
+    // The first two are in the form's rows.
+    var watched = [(shop.beef, beef), (shop.lamb, lamb), (goat_id, goat)].map(
+      ((id, now)) => Watched { id, now, seen: now }
+    )
+    var dice = random.new(1)
+    for step in 0..80 {
+      at = dice.below(3)
+      edit lot = watched[at]
+      match dice.below(6) {
+        0 => {
+          lot.is_used_up = not lot.is_used_up
+          shop.bo.send(Server.lots.set_used_up(lot.id, lot.is_used_up))
+        }
+        1 => {
+          lot.is_queried = not lot.is_queried
+          shop.ruth.send(Server.tracing.set_queried(lot.id, lot.is_queried))
+        }
+        2 => {
+          recut = LotDetails { ..lot.now, cut: "cut {step}" }
+          lot.now = shop.ruth.send(Server.lots.update(lot.id, Edit.of(lot.now, recut)))
+        }
+        3 => if at < 2 and lot.seen != lot.now {
+          tab.click("Accept the new details of {lot.now.code}")
+          lot.seen = lot.now
+        }
+        4 => if at < 2 and not watched[2].is_used_up {
+          watched.swap(at, 2)
+          watched[at].seen = watched[at].now
+          tab.type("Lot {at + 1}", watched[at].id)
+        }
+        else => come_back(edit tab, shop.ann, run_form.Return.all[dice.below(4)])
+      }
+
+      wait(2s)
+      rows = watched[..2]
+      expect [1, 2].map(row => label_in_row(tab, row)) == rows.map(it => it.label())
+      expect tab.count(css(".edited-lot")) == rows.count(it => it.seen != it.now)
+      expect tab.count(css(".notices .danger")) == rows.count(it => it.is_queried)
+      expect tab.texts(css(".picks-up .tag")) == ["Gluten", "Pork"]
+      expect (tab.count(css("option[value='{watched[2].id}']")) == 0) == watched[2].is_used_up
+    }
+
+    for lot in watched[..2] {
+      shop.bo.send(Server.lots.set_used_up(lot.id, true))
+      wait(2s)
+      if lot.seen != lot.now { tab.click("Accept the new details of {lot.now.code}") }
+    }
+
+    tab.click("Save run")
+    expect saved_meat(shop) == watched[..2].map(it => it.now)
   })
 }
