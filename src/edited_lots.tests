@@ -2,6 +2,7 @@
 // saw.
 import calls { Edit }
 import random
+import test_server
 import test_tabs { BrowserTab, css }
 import server/scenarios { wait }
 import ./lots { lot_of }
@@ -211,6 +212,38 @@ test "an old lot stays in its row when a colleague marks it used up" with scenar
     expect saved_meat(shop) == some([now])
     tab.click("Log a run on Big")
     expect tab.count(css("option[value='{shop.beef}']")) == 0
+  })
+}
+
+fn lose_look_ups(tab: BrowserTab) {
+  tab.set_network(
+    :lost_request(test_server.every_time),
+    only: "/_calls/lots/look_up",
+    optional: true,
+  )
+}
+
+test "a used-up lot's row isn't blank while it's being looked up" with scenarios, test_tabs {
+  play(() => {
+    shop = open_shop()
+    book_in_newer_lots(shop)
+    tab = fill_in(shop, :run)
+    lose_look_ups(tab)
+    shop.bo.send(Server.lots.set_used_up(shop.beef, true))
+    wait(2s)
+    if each(false, true) { tab.reload() }
+    expect label_in_row(tab, 2) == "Beef, trim · B1 · Hill Farm (used up)"
+  })
+}
+
+test "a lot that's on offer is saved without waiting for a look-up" with scenarios, test_tabs {
+  play(() => {
+    shop = open_shop()
+    tab = fill_in(shop, :run)
+    lose_look_ups(tab)
+    tab.type("Lot 2", shop.pork)
+    tab.click("Save run")
+    expect saved_meat(shop) == some([lamb, lot_of("P1", :pork)])
   })
 }
 

@@ -61,6 +61,11 @@ export query choices(db: State, reach: Reach) -> List<Lot> {
 
 const recent_lots = 20
 
+// For a form to follow the lots in its rows that are no longer on offer.
+export query look_up(db: State, ids: List<Text>) -> List<Lot> {
+  Set.of(ids).keys().filter(id => db.lots.has(id)).map(id => find(db, id))
+}
+
 export mutation book_in(edit db: State, edit tx: Tx, details: LotDetails) -> Text {
   id = tx.new_id()
   check_is_new(db, details)

@@ -1,4 +1,4 @@
-// Stops a run's form if one of its lots no longer reads as it did when it was picked.
+// The lots in a run's form, and the stop if one no longer reads as it did when it was picked.
 import calls { Seen }
 import editing { Draft }
 import ../../src/block { Pick }
@@ -14,6 +14,23 @@ pub fn find(run: Draft<Run>, picks: Draft<List<Pick>>, stock: [Lot]) -> List<Edi
   chosen
     .map(now => EditedLot { now, was: pick_of(kept(picks), now.id) })
     .filter(it => it.was?.details != it.now.details)
+}
+
+// Returns the ids of the lots that rows have, and that are no longer on offer.
+pub fn withdrawn_from(run: Draft<Run>, offered: [Lot]) -> List<Text> {
+  ids = Set.of(run.meats.map(meat => Text(meat.lot_id.text()))).keys()
+  ids.filter(id => id != "" and not offered.any(it => it.id == id))
+}
+
+// Stands in for withdrawn lots until they've been looked up. Only a used-up lot is withdrawn.
+pub fn as_picked(ids: [Text], picks: Draft<List<Pick>>) -> List<Lot> {
+  kept(picks).filter(it => ids.has(it.lot_id)).map(it => Lot {
+    id: it.lot_id,
+    details: it.details,
+    is_used_up: true,
+    is_queried: false,
+    is_logged: false,
+  })
 }
 
 pub fn rows_with(run: Draft<Run>, lot_id: Str) -> Int {

@@ -36,7 +36,7 @@ data Slip {
 view RunScreen(id: Text) at "/grinders/{id}/run" in Shell {
   live shown = await Server.panels.one(id)
   live book = await Server.recipes.list()
-  live stock = await Server.lots.choices(:recent)
+  live offered = await Server.lots.choices(:recent)
   live offers = await Server.tub_picks.choices(none)
   live shelf = await Server.seasonings.list()
   var draft = Draft<Slip>.blank().preset((edit new) => {
@@ -44,6 +44,10 @@ view RunScreen(id: Text) at "/grinders/{id}/run" in Shell {
     _ = new.run.meats.add()
   })
 
+  // A form can't be sent while a query is loading, so picking a lot that's on offer starts none.
+  live withdrawn = edited_lots.withdrawn_from(@draft.run, @offered)
+  live looked_up = Server.lots.look_up(@withdrawn)
+  live stock = @offered + (@looked_up else edited_lots.as_picked(@withdrawn, @draft.picks))
   live edited = edited_lots.find(@draft.run, @draft.picks, @stock)
   live latest = Server.tub_picks.look_up(chosen_tubs.numbers_in(@draft.run), none)
   live lookups = calls.keep_previous(@latest)
