@@ -1,6 +1,6 @@
 import test_tabs { css, open_tab }
 import server/scenarios { anonymous }
-import ./account { cutter, head_butcher, sign_in_by_form }
+import ./account { cutter, head_butcher, sign_in_by_form, signed_in }
 import ./main { play }
 
 pub fn id_of(name: Str) -> Text {
@@ -39,6 +39,22 @@ test "two people can't have the same name" with scenarios {
   play(() => {
     _ = cutter("Ann")
     expect head_butcher().send(Server.people.invite("ann")) fails e and e.kind is :invalid
+  })
+}
+
+test "a name is taken even while its owner has only a code, which goes on working" with scenarios {
+  play(() => {
+    (ruth, _) = (head_butcher(), cutter("Ann"))
+    anns_code = ruth.send(Server.people.renew_code(id_of("Ann")))
+    cys_code = ruth.send(Server.people.invite("Cy"))
+    for name in ["Ann", "ann", "cy"] {
+      expect ruth.send(Server.people.invite(name)) fails e and e.code == "taken"
+    }
+
+    for (name, code) in [("Ann", anns_code), ("Cy", cys_code)] {
+      anonymous().send(Server.account.use_code(code, "a-password"))
+      expect signed_in(name).send(Server.account.me()).name == name
+    }
   })
 }
 
