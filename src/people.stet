@@ -42,11 +42,20 @@ export query list(staff: Staff) -> List<Person> {
 
 // Adds a cutter, and returns their code.
 export mutation invite(staff: Staff, edit db: State, edit tx: Tx, name: Name) -> ShownOnce {
+  claim if succeeds { db.names.size() == (old db).names.size() + 1 }
+  claim if succeeds { not is_taken(old db, name) }
+
   plain_name = spelling.as_it_reads(name)
   (member, code) =
     password_reset.invite_by_hand(edit tx, plain_name, members.as_staff(staff), database)
   if not db.names.has(member.id) { db.names.insert(member.id, plain_name) }
   backend.show_once(code)
+}
+
+spec fn is_taken(db: State, name: Text) -> Bool {
+  any id: Text {
+    db.names.row(id) is some(other) and spelling.key(other) == spelling.key(name)
+  }
 }
 
 // For a lost code or a forgotten password, which stops working.
