@@ -24,6 +24,7 @@
 13. A sold tub names the person who really marked it, and when.
 14. A lot's trace names every other lot whose code reads the same.
 15. Leaving or reloading a form never changes what a recipe ticks.
+16. Adding a cutter never changes anyone else's account or code.
 
 ## Other rules
 - Entries are numbered across the shop, and a run's number is its batch number. Their order is the order of saving, and not the clock's.
@@ -72,4 +73,5 @@
 - While Product names a recipe, typed or picked, each of its seasonings has a box, retired or not. So it does in the recipe's editor. Any other retired seasoning only has a box on the run form while it's ticked.
 - A product names a recipe if they read the same. Accents may be left off, unless they're all that tells two recipes apart.
 - A retired grinder takes no new runs, and keeps its panel while it has carryover.
+- Adding a cutter whose name reads the same as anyone's is refused as taken, even if that person is disabled or has no password yet.
 - People sign in with their name, which can't be changed. A shop may have several head butchers, and each may reset a password.

@@ -1,6 +1,7 @@
 // What a head butcher does to other people's accounts. Nobody can change their own, so a head
 // butcher is always left. The shop needs no email: each person is handed a code, and chooses their
 // password with it.
+import error
 import server/backend { ShownOnce, Staff, Tx }
 import server/members
 import server/password_reset
@@ -45,10 +46,15 @@ export mutation invite(staff: Staff, edit db: State, edit tx: Tx, name: Name) ->
   claim if succeeds { db.names.size() == (old db).names.size() + 1 }
   claim if succeeds { not is_taken(old db, name) }
 
+  // `invite_by_hand` would hand over the account of a namesake who has no password yet.
+  if db.names.all().values().any(other => spelling.key(other) == spelling.key(name)) {
+    fail error.conflict("That name or email address already has an account.", code: "taken")
+  }
+
   plain_name = spelling.as_it_reads(name)
   (member, code) =
     password_reset.invite_by_hand(edit tx, plain_name, members.as_staff(staff), database)
-  if not db.names.has(member.id) { db.names.insert(member.id, plain_name) }
+  db.names.insert(member.id, plain_name)
   backend.show_once(code)
 }
 
