@@ -1,7 +1,7 @@
 # Notes
 
 ## Open questions for the owner
-- Should a trace go on counting meat that's been sold? The ticket says that a sold tub has nothing left, and rule 6 adds up what's left. Read together, they would take sold meat out of a recall's total, though that's the meat that has reached customers. So for now a mark changes none of a trace's figures, and its download doesn't say what's sold.
+- Should a dash read as a hyphen in people's names too? The ticket gives the rule for a lot's code and supplier, so for now Mary-Ann can still be added beside a Mary-Ann with a non-breaking hyphen, as a second account.
 
 ## Who may do what
 - A visitor can sign in, or use a code from the head butcher to choose a password. They see nothing else.
@@ -37,7 +37,7 @@
 - Marking a sold tub again changes nothing, and nor does taking off a mark that isn't there. Once a mark is off, it's as if it had never been made, and no record of it is shown.
 - The mark belongs to the tub, so it shows, and can be made or taken off, under any of its numbers. That includes a number that a correction has replaced, though its page and its row have no button for marking.
 - Voids and corrections pay no heed to a mark, and never take one off. So a correction's form still offers a sold tub, with what it would have left. A voided batch keeps its mark, which can still be taken off.
-- A trace says Sold beside a sold batch, and still counts it. Its Left is what wasn't ground again.
+- A trace says Sold beside a sold batch, and still counts it. Its Left is what wasn't ground again. Its download's last column, Sold, is Yes for a sold batch, and otherwise empty.
 - A form offers the 20 newest tubs with meat left, and takes any other by its number. Picking one shows what's in it, and fills in what's left, up to a row's 500 kg.
 - Any run on the same grinder stops a form that a colleague has begun, even if it adds nothing new. So does any other change to the panel's contents. Work on another grinder doesn't.
 - That stop lists the species, lots and allergens that are new, and those that are gone. A lot whose flag has changed isn't gone.

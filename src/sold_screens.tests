@@ -1,9 +1,11 @@
 // These scenes mark tubs as sold from the page.
+import csv
 import test_tabs { BrowserTab, css }
 import server/scenarios { kill, start, wait }
+import ./entry { Kg }
 import ./main { play }
 import ./sales { beef_in_a_burger, beef_sold, standing_of }
-import ./shop { open_shop, regrind, run_of, Shop }
+import ./shop { open_shop, plus_tub, regrind, run_of, Shop }
 import ./tub_forms { logged, start_regrind }
 import ./voiding { correction, void_call }
 import ./tubs
@@ -98,6 +100,27 @@ test "a trace says what's sold, and still counts it" with scenarios, test_tabs {
     expect tab.texts(css(".left")) == ["3.00 kg", "7.00 kg"]
     expect tab.texts(css(".kilos")) == ["10.00 kg", "0.00 kg", "10.00 kg"]
     expect tab.has_text(css("main"), "Meat that's been sold still counts here")
+  })
+}
+
+data SoldRow { batch: Int, left: Kg, sold: Text }
+
+SoldRow is csv.Csv { batch as "Batch", left as "Left (kg)", sold as "Sold" }
+
+test "a trace's download says what's sold, in its last column" with scenarios, test_tabs {
+  play(() => {
+    shop = open_shop()
+    shop.grind(shop.big, run_of("Mince", shop.beef, 8, [shop.rusk]))
+    shop.grind(shop.small, plus_tub(run_of("Kofta", shop.lamb, 2), 1, 5))
+    shop.ann.send(Server.sales.mark(1))
+    tab = shop.ruth.open_tab(each(Text("/lots/{shop.beef}"), "/recipes/seasonings/{shop.rusk}"))
+    expect tab.texts(css(".tallies dd"))[4..] == ["10.00 kg", "2 batches"]
+
+    tab.click("Download")
+    download = tab.downloads()[0].text()
+    expect download.lines()[0].trim().ends_with(",Left (kg),Came in,Sold")
+    expect csv.decode<SoldRow>(download, ',')
+      == [SoldRow { batch: 1, left: 3, sold: "Yes" }, SoldRow { batch: 2, left: 7, sold: "" }]
   })
 }
 

@@ -156,7 +156,7 @@ fn spreadsheet(found: Trace, subject: [(Text, Text)]) -> Text {
   sheet.write_row(
     subject.map(it => it.0)
       + ["Batch", "Tub marked", "Product", "Contact", "Grinder", "When", "Cutter", "Weight (kg)"]
-      + ["Left (kg)", "Came in"]
+      + ["Left (kg)", "Came in", "Sold"]
   )
   for batch in found.batches {
     line = batch.line
@@ -173,6 +173,7 @@ fn spreadsheet(found: Trace, subject: [(Text, Text)]) -> Text {
         "{run.weight}",
         "{batch.left}",
         batch.brought_by.map(it => Text("Tub No. {it}")).join(", "),
+        if line.sold is none { "" } else { "Yes" },
       ]
     )
   }
