@@ -56,6 +56,7 @@ Proved of what the server accepts, for any sound log:
 - A correction saves the run and the grinder that were sent, in the old run's place, and changes no other entry. It has no such check on the panels, and no preview.
 - A tub can be marked as sold just when its batch stands, under any of its numbers. Marking it again keeps the first mark, and taking the mark off leaves it unsold. Neither changes anything else in the shop (src/sales.stet).
 - No void or correction changes a mark, and the run form is offered no sold tub.
+- A cutter is only added under a name that doesn't read the same as anyone's, and the shop then has one more name (src/people.stet).
 
 Where the proofs stop:
 - They end at the server's reply, so nothing about the page is proved. They take the word of Stet's store and sign-in, and say nothing of a call that panics.
@@ -69,13 +70,15 @@ Checked as the server runs, and not proved:
 Only tested:
 - Who an entry is shown as logged or voided by, and when, and the lots, seasonings and reasons that are listed on it. The proofs cover how those are saved, and not how they're read back.
 - The names and codes of lots and grinders as they're shown, where a queried lot is flagged, and the tub numbers on panels and retraces.
-- The log's list, search and paging, and which names read the same.
+- The log's list, search and paging, and which names and codes read the same. The proofs take that as given.
+- That a new name is accepted, and that adding a cutter leaves everyone else's account and code as they were.
+- That twins in an older log, which differ by a look-alike hyphen, go on working.
 - The order of a panel's or a trace's batches, the weights and the last clean-down on a panel, a trace's voided runs, an entry's links to its tubs and to the runs made from it, the preview that a void's dialog is sent, including just when it says Clean, and showing saved retraces. src/history.tests compares those, and what's proved above about panels, traces and retraces, with a plain model on random logs. They have mixed batches, regrinds, three species, allergens that are declared late, voids, corrections, sold tubs and a clock that jumps.
 - Which unsold tubs a form offers, how much it says is left, and the wording of refusals.
 - That a form is stopped only when it should be. The proofs would allow a stop for nothing.
 - That a good void, correction or trace is accepted, even with a sold tub, that visitors see nothing and mark nothing, and that only a head butcher can tell who has been invited.
 - That no save's request grows with the log, and that a call's work grows no faster than the runs since a clean-down, or the regrinds in a chain, going by what it allocates.
-- The page. It sends what was entered, with each lot and tub as it read when it was picked. It stops a cutter to show a changed carryover, lot or tub, even after a reload, and lists what's new and what's gone. The stops and cautions stay in sight at 1280 by 800, which needs Chromium. Scenes cover people acting at once, lost replies and crashes.
+- The page. It sends what was entered, with each lot and tub as it read when it was picked. It stops a cutter to show a changed carryover, lot or tub, even after a reload, and lists what's new and what's gone. It has a box for each of a recipe's seasonings, knows which ticks a recipe made, and keeps a picked lot that's used up. A trace's download says what's sold. The stops and cautions stay in sight at 1280 by 800, which needs Chromium. Scenes cover people acting at once, lost replies and crashes.
 
 ## Limits
 These only matter on a grinder that goes a very long time with no logged clean-down, or where hundreds of batches are each made from the one before, since no clean-down cleans a tub.
