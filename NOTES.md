@@ -65,7 +65,8 @@
 - Names and codes that read the same are the same, whatever their capitals, extra spaces or invisible characters.
 - In a lot's code or supplier, and in a search, U+2010 to U+2015 and the minus sign read as the plain hyphen. Twins that an older log holds are both kept, and work as any other lots do.
 - A lot is known by its supplier, code and species. Anyone may edit one until it's in the log, but only the head butcher while it's queried.
-- A run's form offers the lots in stock, and those of the 20 newest that are used up. Any other lot stays for as long as a row has it, shown as used up, and its cautions and stops still apply. A correction's offers every lot, seasoning and grinder that the shop has had.
+- A run's form offers the lots in stock, and those of the 20 newest that are used up. Any other lot stays for as long as a row has it, shown as used up, and its cautions and stops still apply. For the moment that it takes to look that lot up, a press on Save run is asked for again.
+- A correction's form offers every lot, seasoning and grinder that the shop has had.
 - The allergens are the fourteen of the UK and the EU. One that's added to a seasoning shows in past batches too.
 - A recipe only fills in the form. Picking one ticks its seasonings in place of the last one's, and leaves the cutter's own ticks alone. A box that they untick and tick again is their own. A cutter may log any product, with any seasonings.
 - Opening a correction changes no tick.

@@ -56,7 +56,7 @@ Proved of what the server accepts, for any sound log:
 - A correction saves the run and the grinder that were sent, in the old run's place, and changes no other entry. It has no such check on the panels, and no preview.
 - A tub can be marked as sold just when its batch stands, under any of its numbers. Marking it again keeps the first mark, and taking the mark off leaves it unsold. Neither changes anything else in the shop (src/sales.stet).
 - No void or correction changes a mark, and the run form is offered no sold tub.
-- A cutter is only added under a name that doesn't read the same as anyone's, and the shop then has one more name (src/people.stet).
+- A cutter is only added under a name that doesn't read the same as anyone's (src/people.stet).
 
 Where the proofs stop:
 - They end at the server's reply, so nothing about the page is proved. They take the word of Stet's store and sign-in, and say nothing of a call that panics.
@@ -65,6 +65,7 @@ Where the proofs stop:
 
 Checked as the server runs, and not proved:
 - On every save: that a run's lots and seasonings exist, that no lot is booked in twice, that nobody's name changes, and that no batch is retraced twice in that save.
+- Whenever a cutter is added: that the account is a new one, so that the shop has one more name.
 - When a new release starts: that the rows which were saved before it are sound, and that no tub is overdrawn.
 
 Only tested:

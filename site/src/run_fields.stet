@@ -37,8 +37,7 @@ pub view RunFields(
   live ticked = @run.seasoning_ids.value() else []
   live recipe_ticks = @from_recipe.value() else []
 
-  // Its seasonings are ticked in place of the last one's, and the cutter's own ticks are left
-  // alone.
+  // Replaces the last recipe's ticks, and leaves the cutter's own alone.
   fn pick_recipe(recipe: Recipe) {
     own = @ticked.filter(id => not @recipe_ticks.has(id))
     added = recipe.details.seasoning_ids.filter(id => not own.has(id))
