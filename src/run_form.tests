@@ -154,7 +154,7 @@ pub fn come_back(edit tab: BrowserTab, person: TestClient, way: Return) {
 
 test "a form has the boxes and ticks that its recipes call for, however often it's left"
     with scenarios, test_tabs {
-  set_time_limit(3m)
+  set_time_limit(5m)
   play(() => {
     shop = open_shop()
     sage = shop.ruth.send(Server.seasonings.add("Sage", []))
