@@ -2,6 +2,8 @@
 
 A shared log of everything that goes through a butcher's grinders, drawn as a workshop manual. Cutters log runs and clean-downs at the block, and everyone sees a live panel of the species, lots and allergens in each machine. A run may grind an earlier batch's tub again, and whatever is in the tub goes with it. A tub that has gone to the counter is marked as sold, which keeps it out of new runs, but not out of a recall. The head butcher traces a supplier's lot, or a seasoning, through every batch that used it or followed it, and voids or corrects mistakes. NOTES.md has the rules.
 
+A cutter sees the panels, the log, the lots and the recipes. They log runs and clean-downs, book lots in, mark them used up, and mark or unmark any tub as sold. A head butcher does all that too. Only they void and correct entries, trace and flag lots, trace seasonings, keep the grinders, seasonings, recipes and staff, and load the sample shop. A visitor can only sign in, or choose a password with a code.
+
     ADMIN_NAME="Ruth Hale" ADMIN_PASSWORD=… stet run --watch    # then open http://127.0.0.1:8081
     stet prove && stet test --scripts
 
