@@ -3,10 +3,10 @@ import server/access_test { Customer }
 import server/scenarios { TestClient, anonymous }
 import server/two_worlds
 import ./account { cutter, head_butcher }
-import ./lots { lot_of }
+import ./lots
 import ./main { play }
 import ./people { id_of }
-import ./shop { clean_down, open_shop, picked_by, run_of }
+import ./shop { clean_down, lot_of, open_shop, picked_by, run_of }
 import ./state { GrinderDetails }
 import ./block
 import ./grinders

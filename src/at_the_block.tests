@@ -4,11 +4,10 @@ import test_tabs { BrowserTab, css }
 import server/scenarios { wait }
 import ./lots { book_in_by_form }
 import ./main { play }
-import ./shop { open_shop, run_of, Shop }
+import ./shop { correction, lot_of, open_shop, run_of, Shop }
 import ./recipes
 import ./stock
 import ./tracing
-import ./voiding { correction }
 
 fn tick(tab: BrowserTab, labels: [Str]) {
   for label in labels { tab.click(label) }
@@ -300,7 +299,7 @@ test "however a filled form comes back, it's stopped just if a colleague has log
 test "a run isn't saved under a lot that was edited after it was picked" with scenarios, test_tabs {
   play(() => {
     shop = open_shop()
-    (beef, pork) = (lots.lot_of("B7", :beef), lots.lot_of("P8", :pork))
+    (beef, pork) = (lot_of("B7", :beef), lot_of("P8", :pork))
     id = shop.ann.send(Server.lots.book_in(beef))
     tab = shop.ann.open_tab("/grinders/{shop.big}/run")
     tab.type("Product", "Mince")

@@ -3,9 +3,8 @@ import tasks
 import server/scenarios { anonymous, kill, start, wait }
 import ./lots
 import ./main { play }
-import ./shop { clean_down, open_shop, run_of }
+import ./shop { clean_down, correction, lot_of, open_shop, run_of }
 import ./tracing
-import ./voiding { correction }
 
 test "carryover ends at a clean-down of that same grinder, and at nothing else" with scenarios {
   play(() => {
@@ -129,7 +128,7 @@ test "a lot's details are fixed once it's in the log" with scenarios {
   play(() => {
     shop = open_shop()
     shop.grind(shop.big, run_of("Sausage", shop.pork, 10))
-    change = calls.Edit.of(lots.lot_of("P1", :pork), lots.lot_of("P1", :beef))
+    change = calls.Edit.of(lot_of("P1", :pork), lot_of("P1", :beef))
     expect shop.ruth.send(Server.lots.update(shop.pork, change)) fails e
       and e.message.contains("in the log")
   })

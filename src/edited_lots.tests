@@ -5,10 +5,10 @@ import random
 import test_server
 import test_tabs { BrowserTab, css }
 import server/scenarios { wait }
-import ./lots { lot_of }
+import ./lots
 import ./main { play }
 import ./run_form { come_back }
-import ./shop { open_shop, run_of, Shop }
+import ./shop { lot_of, open_shop, run_of, Shop }
 import ./stock { LotDetails }
 import ./logbook
 import ./tracing

@@ -6,10 +6,12 @@ import extra/data_table { Query }
 import server/saved_state
 import server/scenarios
 import ./entry { Entry, Signature }
-import ./lots { lot_of }
+import ./lots
 import ./main { play }
 import ./roles { Role }
-import ./shop { clean_down, open_shop, plus_tub, regrind, run_of, Shop }
+import ./shop {
+  clean_down, correction, lot_of, open_shop, plus_tub, regrind, run_of, Shop, void_call,
+}
 import ./state { Grinder, GrinderDetails, State }
 import ./stock { Lot, Seasoning }
 import ./block
@@ -17,7 +19,7 @@ import ./logbook
 import ./panels
 import ./tracing
 import ./tub_picks
-import ./voiding { correction, void_call }
+import ./voiding
 
 type Call = panels | log_run | list | sheet | trace | trace_seasoning | void | correct | regrind
 

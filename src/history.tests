@@ -11,7 +11,6 @@ import ./clipboard {
 import ./contents { Contents }
 import ./entry { Ingredient, Kg, Meat, Scoop }
 import ./logbook
-import ./lots { lot_of }
 import ./panels { Carryover }
 import ./retrace { ChangedBatch }
 import ./roles { Role }
@@ -22,7 +21,7 @@ import ./stock { Lot, Seasoning }
 import ./tracing { Tally }
 import ./tub_picks
 import ./voiding
-import ./shop
+import ./shop { lot_of, regrind }
 
 // A u8 picks one of the lines so far.
 type Action =
@@ -106,7 +105,7 @@ test "a form is stopped just if what it showed has changed" (
 
   for line in old_board.lines {
     if not line.is_batch() or trial.board.left(line.tub) == 0 { continue }
-    run = shop.regrind(line.number, 0.01)
+    run = regrind(line.number, 0.01)
     seen = Seen.of(panels.one(trial.db, "bench").carryover.fingerprint)
     fillings =
       Seen.of(tub_picks.fingerprints_for(earlier, [Scoop { tub_number: line.tub, weight: 1 }]))

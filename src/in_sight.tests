@@ -2,13 +2,12 @@
 import calls { Edit }
 import test_tabs { BrowserTab, css }
 import server/scenarios { wait }
-import ./lots { lot_of }
+import ./lots
 import ./main { play }
-import ./sales { beef_in_a_burger, beef_sold }
 import ./sample_data { Spice }
 import ./seasonings
-import ./shop { open_shop, run_of, Shop }
-import ./voiding { correction }
+import ./shop { correction, lot_of, open_shop, run_of, Shop }
+import ./short_logs { beef_in_a_burger, beef_sold }
 import ./grinders
 import ./stock
 

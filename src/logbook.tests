@@ -1,22 +1,9 @@
 import test_tabs { BrowserTab, css }
 import server/scenarios
 import ./main { play }
-import ./shop { open_shop, regrind, run_of, Shop }
-import ./tubs { beef_ground_twice, sausage_ground_twice }
-import ./voiding { correction, void_call }
+import ./shop { correction, open_shop, regrind, run_of, Shop, void_call }
+import ./short_logs { a_mornings_work, beef_ground_twice, sausage_ground_twice }
 import ./tracing
-
-// Logs entries 1 to 6.
-pub fn a_mornings_work() -> Shop {
-  shop = open_shop()
-  shop.grind(shop.big, run_of("Sausage", shop.pork, 10.5, [shop.rusk]))
-  shop.grind(shop.small, run_of("Kofta", shop.lamb, 3))
-  shop.grind(shop.big, run_of("Mince", shop.beef, 5.25))
-  shop.clean(shop.big)
-  shop.grind(shop.big, run_of("Burger", shop.beef, 8, [shop.dijon]))
-  shop.grind(shop.big, run_of("Mince", shop.beef, 2))
-  shop
-}
 
 test "the log lists every entry, with what each batch picked up" with scenarios, test_tabs {
   play(() => {

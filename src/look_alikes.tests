@@ -3,9 +3,9 @@ import random
 import extra/data_table { Query }
 import server/scenarios { TestClient }
 import ./account { cutter, head_butcher, signed_in }
-import ./lots { lot_of }
+import ./lots
 import ./main { play }
-import ./shop { open_shop, regrind, run_of }
+import ./shop { lot_of, open_shop, regrind, run_of }
 import ./state { GrinderDetails, Name }
 import ./stock { LotDetails, RecipeDetails, Species }
 import ./grinders

@@ -2,11 +2,8 @@ import test_tabs { BrowserTab, css }
 import server/scenarios
 import ./account { cutter }
 import ./main { play }
+import ./shop { lot_of }
 import ./stock { Species }
-
-pub fn lot_of(code: Str, species: Species) -> LotDetails {
-  LotDetails { supplier: "Hill Farm", code, species, cut: "trim" }
-}
 
 pub fn book_in_by_form(tab: BrowserTab, code: Str, species: Species) {
   tab.type("Supplier", "Hill Farm")

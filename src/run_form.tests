@@ -2,9 +2,9 @@
 import random
 import test_tabs { BrowserTab, css }
 import server/scenarios { TestClient, wait }
-import ./lots { lot_of }
+import ./lots
 import ./main { play }
-import ./shop { open_shop, run_of, Shop }
+import ./shop { lot_of, open_shop, run_of, Shop }
 import ./stock { RecipeDetails }
 import ./grinders
 import ./recipes

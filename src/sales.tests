@@ -1,37 +1,13 @@
 // These scenes mark tubs as sold by calling the server directly, as anyone could.
 import tasks
 import server/scenarios { anonymous, wait }
-import ./entry { Kg }
 import ./logbook
 import ./main { play }
-import ./shop { open_shop, regrind, run_of, Shop }
+import ./shop {
+  correction, offered, open_shop, refusal, regrind, run_of, Shop, standing_of, void_call,
+}
+import ./short_logs { beef_in_a_burger, beef_sold, burger }
 import ./tracing
-import ./tub_picks { offered }
-import ./tubs { burger, refusal }
-import ./voiding { correction, void_call }
-
-// Logs entries 1 to 4. No. 4, on Small, has 5 kg of tub 2, which is 8 kg of beef.
-pub fn beef_in_a_burger() -> Shop {
-  shop = open_shop()
-  shop.grind(shop.big, run_of("Sausage", shop.pork, 10))
-  shop.grind(shop.big, run_of("Mince", shop.beef, 8))
-  shop.clean(shop.big)
-  shop.grind(shop.small, burger(shop, 5))
-  shop
-}
-
-// Ann then marks tub 2 as sold.
-pub fn beef_sold() -> Shop {
-  shop = beef_in_a_burger()
-  shop.ann.send(Server.sales.mark(2))
-  shop
-}
-
-// Returns who marked an entry's tub as sold, or "", and what its page has as left.
-pub fn standing_of(shop: Shop, number: Int) -> (Text, Kg?) {
-  sheet = shop.bo.send(Server.logbook.sheet(number))
-  (sheet.record.line.sold?.by else "", sheet.left)
-}
 
 test "marking a sold tub again changes nothing" with scenarios {
   play(() => {

@@ -1,16 +1,19 @@
-// A small shop for the scenes to work in, with nothing in its log.
+// A small shop for the scenes to work in, with nothing in its log, and the calls that they make.
 import calls { ExportCall, Seen }
 import server/scenarios { TestClient }
 import ./account { cutter, head_butcher }
 import ./block { CleaningStep, Pick }
 import ./contents { Contents }
-import ./entry { Meat, Run, Scoop, Weight }
+import ./entry { Kg, Meat, Run, Scoop, Weight }
 import ./grinders
-import ./lots { lot_of }
+import ./logbook
+import ./lots
 import ./panels { Carryover }
 import ./seasonings
 import ./state { GrinderDetails, Name }
+import ./stock { LotDetails, Species }
 import ./tub_picks
+import ./voiding
 
 // Ruth is the head butcher, and Ann and Bo are cutters. The rest are ids.
 pub data Shop {
@@ -42,6 +45,10 @@ pub fn open_shop() -> Shop {
   }
 }
 
+pub fn lot_of(code: Str, species: Species) -> LotDetails {
+  LotDetails { supplier: "Hill Farm", code, species, cut: "trim" }
+}
+
 pub fn run_of(product: Name, lot_id: Text, weight: Weight, seasoning_ids: List<Text> = []) -> Run {
   Run { product, meats: [Meat { lot_id, weight }], seasoning_ids }
 }
@@ -53,6 +60,8 @@ pub fn regrind(tub_number: Int, weight: Weight) -> Run {
 pub fn plus_tub(run: Run, tub_number: Int, weight: Weight) -> Run {
   Run { ..run, tubs: run.tubs + [Scoop { tub_number, weight }] }
 }
+
+// ## Calls, as a form would send them
 
 // What a form that was opened now would show.
 pub fn Shop.seen(self, grinder_id: Str) -> Carryover {
@@ -95,13 +104,32 @@ pub fn Shop.logging(self, seen: Carryover, run: Run) -> ExportCall<Int> {
   )
 }
 
+pub fn void_call(shop: Shop, number: Int) -> ExportCall<()> {
+  preview = shop.ruth.send(Server.voiding.preview(number))
+  Server.voiding.void(number, Seen.of(preview.fingerprint), "A slip")
+}
+
+pub fn correction(shop: Shop, number: Int, grinder_id: Str, run: Run) -> ExportCall<Int> {
+  seen = Seen.of(shop.ruth.send(Server.voiding.original(number)))
+  (picks, fillings) = (picked_by(shop.ruth, run), tubs_seen_by(shop.ruth, run, correcting: number))
+  Server.voiding.correct(seen, run, picks, grinder_id, "A slip", fillings: fillings)
+}
+
 // Ann logs a run.
 pub fn Shop.grind(self, grinder_id: Str, run: Run) {
   _ = @ann.send(@logging(@seen(grinder_id), run))
 }
 
+// Returns why a run on Small is refused, or "" if it's logged.
+pub fn refusal(shop: Shop, run: Run) -> Text {
+  shop.grind(shop.small, run) catch e { return e.message }
+  ""
+}
+
 // Bo logs a clean-down.
 pub fn Shop.clean(self, grinder_id: Str) { _ = @bo.send(clean_down(@seen(grinder_id))) }
+
+// ## Reading back
 
 pub fn words_for(contents: Contents) -> Text {
   species = contents.species.map(it => Text(it.label))
@@ -112,3 +140,24 @@ pub fn words_for(contents: Contents) -> Text {
 
 // What a grinder's panel lists, as in "Pork P1 Gluten".
 pub fn Shop.held_by(self, grinder_id: Str) -> Text { words_for(@seen(grinder_id).contents) }
+
+// Returns none if there's no such entry yet.
+pub fn logged(shop: Shop, number: Int) -> Run? {
+  original = shop.ruth.send(Server.voiding.original(number)) catch e {
+    expect e.kind is :not_found
+    return none
+  }
+
+  original.run
+}
+
+// The tubs on offer, each with what's left, as in "4: 7.00".
+pub fn offered(shop: Shop, correcting: Int?) -> List<Text> {
+  shop.bo.send(Server.tub_picks.choices(correcting)).map(it => Text("{it.tub_number}: {it.left}"))
+}
+
+// Returns who marked an entry's tub as sold, or "", and what its page has as left.
+pub fn standing_of(shop: Shop, number: Int) -> (Text, Kg?) {
+  sheet = shop.bo.send(Server.logbook.sheet(number))
+  (sheet.record.line.sold?.by else "", sheet.left)
+}

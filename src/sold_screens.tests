@@ -4,11 +4,12 @@ import test_tabs { BrowserTab, css }
 import server/scenarios { kill, start, wait }
 import ./entry { Kg }
 import ./main { play }
-import ./sales { beef_in_a_burger, beef_sold, standing_of }
-import ./shop { open_shop, plus_tub, regrind, run_of, Shop }
-import ./tub_forms { logged, start_regrind }
-import ./voiding { correction, void_call }
-import ./tubs
+import ./sales
+import ./shop {
+  correction, logged, open_shop, plus_tub, regrind, run_of, Shop, standing_of, void_call,
+}
+import ./short_logs { beef_in_a_burger, beef_sold, burger }
+import ./tub_forms { start_regrind }
 
 fn tubs_on_the_form(shop: Shop) -> List<Int> {
   tab = start_regrind(shop, shop.small)
@@ -182,6 +183,6 @@ test "a correction's form still takes from a sold tub" with scenarios, test_tabs
     tab.type("Kilos of tub 1", "8")
     tab.type("Reason", "It was all of it")
     tab.click("Save correction")
-    expect logged(shop, 5) == tubs.burger(shop, 8) and standing_of(shop, 2) == ("Ann", 0)
+    expect logged(shop, 5) == burger(shop, 8) and standing_of(shop, 2) == ("Ann", 0)
   })
 }

@@ -2,8 +2,7 @@
 // would notice if a rule were weakened or removed.
 import ./carryover { Residue }
 import ./entry { Change, Correction, Run, Signature, Void, Weight, Work }
-import ./lots { lot_of }
-import ./shop { regrind, run_of }
+import ./shop { lot_of, regrind, run_of }
 
 const rusk = Seasoning { name: "Rusk", allergens: [:gluten] }
 const a_grinder = Grinder { details: GrinderDetails { name: "Bench", model: :bench } }

@@ -4,17 +4,16 @@ import test_tabs { BrowserTab, css }
 import server/saved_state
 import server/scenarios { wait }
 import ./entry { Meat, Run, Weight }
-import ./logbook { a_mornings_work }
-import ./lots { lot_of }
+import ./logbook
+import ./lots
 import ./main { play }
 import ./seasonings
-import ./shop { open_shop, run_of, Shop }
+import ./shop { correction, lot_of, open_shop, run_of, Shop, void_call }
+import ./short_logs { a_mornings_work, beef_ground_twice, sausage_ground_twice }
 import ./stock { LotDetails }
-import ./tubs { beef_ground_twice, sausage_ground_twice }
 import ./block { CleaningStep }
 import ./panels
 import ./state { Grinder, GrinderDetails }
-import ./voiding { correction, void_call }
 
 data SheetRow { batch: Int, tub: Int, contact: Text, weight: Kg }
 

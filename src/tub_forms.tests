@@ -3,21 +3,11 @@ import test_tabs { BrowserTab, css }
 import server/scenarios { wait }
 import ./entry { Run }
 import ./main { play }
-import ./shop { open_shop, regrind, run_of, Shop }
+import ./shop { correction, logged, open_shop, regrind, run_of, Shop, void_call }
+import ./short_logs { beef_ground_twice, burger }
 import ./tracing
-import ./tubs { beef_ground_twice, burger }
-import ./voiding { correction, void_call }
 
 fn tags_in(tab: BrowserTab, selector: Str) -> Text { tab.texts(css("{selector} .tag")).join(" ") }
-
-pub fn logged(shop: Shop, number: Int) -> Run? {
-  original = shop.ruth.send(Server.voiding.original(number)) catch e {
-    expect e.kind is :not_found
-    return none
-  }
-
-  original.run
-}
 
 pub fn start_regrind(shop: Shop, grinder_id: Str) -> BrowserTab {
   tab = shop.ann.open_tab("/grinders/{grinder_id}/run")

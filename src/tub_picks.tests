@@ -2,14 +2,9 @@ import server/scenarios
 import ./entry { Meat, Run }
 import ./main { play }
 import ./seasonings
-import ./shop { open_shop, regrind, run_of, Shop, words_for }
+import ./shop { correction, offered, open_shop, regrind, run_of, Shop, void_call, words_for }
+import ./short_logs { beef_ground_twice }
 import ./tracing
-import ./tubs { beef_ground_twice }
-import ./voiding { correction, void_call }
-
-pub fn offered(shop: Shop, correcting: Int?) -> List<Text> {
-  shop.bo.send(Server.tub_picks.choices(correcting)).map(it => Text("{it.tub_number}: {it.left}"))
-}
 
 test "the 20 newest tubs with meat left are offered, and any other is found" with scenarios {
   play(() => {

@@ -2,38 +2,10 @@
 import tasks
 import server/scenarios
 import ./main { play }
-import ./shop { open_shop, plus_tub, regrind, run_of, Shop }
-import ./voiding { correction, void_call }
+import ./shop { correction, open_shop, plus_tub, refusal, regrind, run_of, Shop, void_call }
+import ./short_logs { beef_ground_twice, burger, sausage_ground_twice }
+import ./voiding
 import ./logbook
-
-// Logs entries 1 to 5. No. 4, on Small, has 5 kg of tub 2, which had followed the pork on Big.
-pub fn beef_ground_twice() -> Shop {
-  shop = open_shop()
-  shop.grind(shop.big, run_of("Sausage", shop.pork, 10, [shop.rusk]))
-  shop.grind(shop.big, run_of("Mince", shop.beef, 8))
-  shop.clean(shop.big)
-  shop.grind(shop.small, burger(shop, 5))
-  shop.grind(shop.small, run_of("Kofta", shop.lamb, 3))
-  shop
-}
-
-pub fn burger(shop: Shop, of_tub_2: entry.Weight) -> Run {
-  plus_tub(run_of("Burger", shop.lamb, 2), 2, of_tub_2)
-}
-
-// Logs entries 1 to 3. No. 3 is all of tub 1, after a clean-down.
-pub fn sausage_ground_twice() -> Shop {
-  shop = open_shop()
-  shop.grind(shop.big, run_of("Sausage", shop.pork, 10, [shop.rusk]))
-  shop.clean(shop.big)
-  shop.grind(shop.big, regrind(1, 10))
-  shop
-}
-
-pub fn refusal(shop: Shop, run: Run) -> Text {
-  shop.grind(shop.small, run) catch e { return e.message }
-  ""
-}
 
 test "a run is refused a tub that's empty, voided, repeated or not a batch" with scenarios {
   play(() => {

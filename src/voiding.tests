@@ -1,16 +1,13 @@
 import tasks
 import test_tabs { BrowserTab, css }
 import server/scenarios { kill, start }
-import ./logbook { a_mornings_work }
+import ./logbook
 import ./main { play }
 import ./seasonings
-import ./shop { open_shop, picked_by, regrind, run_of, Shop, tubs_seen_by, words_for }
-import ./tubs { beef_ground_twice }
-
-pub fn void_call(shop: Shop, number: Int) -> calls.ExportCall<()> {
-  preview = shop.ruth.send(Server.voiding.preview(number))
-  Server.voiding.void(number, Seen.of(preview.fingerprint), "A slip")
+import ./shop {
+  correction, open_shop, picked_by, regrind, run_of, Shop, tubs_seen_by, void_call, words_for,
 }
+import ./short_logs { a_mornings_work, beef_ground_twice }
 
 test "voiding a clean-down carries on what it had ended" with scenarios, test_tabs {
   play(() => {
@@ -183,12 +180,6 @@ test "a void stops if its effect on the panel changes, though no batch is retrac
 }
 
 // ## Corrections
-
-pub fn correction(shop: Shop, number: Int, grinder_id: Str, run: Run) -> calls.ExportCall<Int> {
-  seen = Seen.of(shop.ruth.send(Server.voiding.original(number)))
-  (picks, fillings) = (picked_by(shop.ruth, run), tubs_seen_by(shop.ruth, run, correcting: number))
-  Server.voiding.correct(seen, run, picks, grinder_id, "A slip", fillings: fillings)
-}
 
 test "a correction takes the wrong run's place in the order" with scenarios, test_tabs {
   play(() => {
