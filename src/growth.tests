@@ -5,6 +5,7 @@ import sim
 import extra/data_table { Query }
 import server/saved_state
 import server/scenarios
+import ./bare_state { broken_rule, tx_of }
 import ./entry { Entry, Signature }
 import ./lots
 import ./main { play }
@@ -61,14 +62,11 @@ fn request_sizes(shop: Shop) -> List<Int> {
 
 fn work_of(call: Call, runs: Int, has_tubs: Bool) -> Int {
   before = never_cleaned(runs, has_tubs)
-  var db = copy before, tx = saved_state.fake_tx("ruth", Moment.epoch(), Role.head_butcher.rank())
-  work = sim.bytes_allocated(() => {
+  var db = copy before, tx = tx_of("ruth")
+  sim.bytes_allocated(() => {
     make(call, edit db, edit tx)
-    saved_state.run_rules(before, db, edit tx)
+    expect broken_rule(before, db, edit tx) == ""
   })
-
-  expect tx.broken_rule is none
-  work
 }
 
 fn make(call: Call, edit db: State, edit tx: saved_state.Tx) {

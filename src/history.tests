@@ -3,6 +3,7 @@
 import calls { Seen }
 import error
 import server/saved_state { Tx }
+import ./bare_state { broken_rule, tx_of }
 import ./block { CleaningStep }
 import ./clipboard {
   Chalked, Clipboard, Delivery, Grind, LateAllergen, Machine, Recall, Recalled, Relabel, Spice,
@@ -127,7 +128,7 @@ fn is_stopped(
   before: State,
   save: fn(edit State, edit Tx) fails calls.CallError | error.Error,
 ) -> Bool {
-  var db = copy before, tx = saved_state.fake_tx("ruth", Moment.epoch(), Role.head_butcher.rank())
+  var db = copy before, tx = tx_of("ruth")
   save(edit db, edit tx) catch calls.CallError(e) {
     expect e.code == "changed_elsewhere"
     return true
@@ -176,7 +177,7 @@ fn Trial.take_turn(edit self, action: Action) {
   // The clock jumps back and forth by days, which must make no difference to the carryover.
   @turn += 1
   now = Moment.epoch() + 24h * (@turn * 37 % 101)
-  var tx = saved_state.fake_tx("ruth", now, Role.head_butcher.rank())
+  var tx = tx_of("ruth", at: now)
   before = copy @db
   match action {
     // The log mustn't stay empty, so a run whose tubs are refused is logged without them.
@@ -192,8 +193,7 @@ fn Trial.take_turn(edit self, action: Action) {
     }
   }
 
-  saved_state.run_rules(before, @db, edit tx)
-  expect tx.broken_rule is none
+  expect broken_rule(before, @db, edit tx) == ""
   expect @db.retraces.size() == @retraces.size
 }
 
@@ -323,7 +323,7 @@ fn Trial.correct(edit self, edit tx: Tx, at: Int, grind: Grind) {
 fn Trial.mark(edit self, marking: Marking) {
   @turn += 1
   (by, at) = (if @turn % 2 == 0 { "Ann" } else { "Bo" }, Moment.epoch() + 1h * @turn)
-  var tx = saved_state.fake_tx(by, at, Role.cutter.rank())
+  var tx = tx_of(by, at: at)
   before = copy @db
   match marking {
     :mark(pick) => {
@@ -344,8 +344,7 @@ fn Trial.mark(edit self, marking: Marking) {
     }
   }
 
-  saved_state.run_rules(before, @db, edit tx)
-  expect tx.broken_rule is none
+  expect broken_rule(before, @db, edit tx) == ""
   expect panels.all(@db) == panels.all(before)
 }
 

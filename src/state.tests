@@ -1,5 +1,6 @@
 // These tests break each rule in `State.rules` on purpose. The mutations never do, so nothing else
 // would notice if a rule were weakened or removed.
+import ./bare_state { broken_rule, tx_of }
 import ./carryover { Residue }
 import ./entry { Change, Correction, Run, Signature, Void, Weight, Work }
 import ./shop { lot_of, regrind, run_of }
@@ -48,11 +49,9 @@ fn refusal(user_id: Str, make_edit: fn(edit State)) -> Text {
 }
 
 fn refusal_from(before: State, user_id: Str, make_edit: fn(edit State)) -> Text {
-  role = if user_id == "ruth" { Role.head_butcher } else { Role.cutter }
-  var after = copy before, tx = saved_state.fake_tx(user_id, Moment.epoch(), role.rank())
+  var after = copy before, tx = tx_of(user_id)
   make_edit(edit after)
-  saved_state.run_rules(before, after, edit tx)
-  if tx.broken_rule is some(broken) { "{broken}" } else { "" }
+  broken_rule(before, after, edit tx)
 }
 
 test "only the head butcher adds a name, and nobody changes one" {

@@ -3,6 +3,7 @@ import csv
 import test_tabs { BrowserTab, css }
 import server/saved_state
 import server/scenarios { wait }
+import ./bare_state { broken_rule, tx_of }
 import ./entry { Meat, Run, Weight }
 import ./logbook
 import ./lots
@@ -167,10 +168,9 @@ test "a cutter can't take a query off a lot by editing it" with scenarios, test_
 
 fn save(edit db: State, change: fn(edit State, edit Tx)) {
   before = copy db
-  var tx = saved_state.fake_tx("ruth", Moment.epoch(), Role.head_butcher.rank())
+  var tx = tx_of("ruth")
   change(edit db, edit tx)
-  saved_state.run_rules(before, db, edit tx)
-  expect tx.broken_rule is none
+  expect broken_rule(before, db, edit tx) == ""
 }
 
 fn seen_on_big(db: State) -> Seen<Text> { Seen.of(panels.one(db, "big").carryover.fingerprint) }
