@@ -2,16 +2,13 @@
 import calls
 import test_tabs { BrowserTab, css }
 import server/scenarios { wait }
-import ./lots { book_in_by_form }
+import ./forms { book_in_by_form, come_back_after, Form, link_to, Return, start_run, tick }
+import ./lots
 import ./main { play }
 import ./shop { correction, lot_of, open_shop, run_of, Shop }
 import ./recipes
 import ./stock
 import ./tracing
-
-fn tick(tab: BrowserTab, labels: [Str]) {
-  for label in labels { tab.click(label) }
-}
 
 test "a clean-down only counts once every step is ticked" with scenarios, test_tabs {
   play(() => {
@@ -61,16 +58,6 @@ test "a reload doesn't get a ticked clean-down past a colleague's run" with scen
   })
 }
 
-// Bo fills in 5 kg of beef mince on the big grinder, and doesn't save it yet.
-fn start_mince(shop: Shop) -> BrowserTab {
-  tab = shop.bo.open_tab("/")
-  tab.click("Log a run on Big")
-  tab.type("Product", "Mince")
-  tab.type("Lot 1", shop.beef)
-  tab.type("Kilos of lot 1", "5")
-  tab
-}
-
 test "a cutter logs a recipe with two lots, one of them just delivered" with scenarios, test_tabs {
   play(() => {
     shop = open_shop()
@@ -79,7 +66,7 @@ test "a cutter logs a recipe with two lots, one of them just delivered" with sce
       seasoning_ids: [shop.rusk],
     }))
 
-    tab = start_mince(shop)
+    tab = start_run(shop.bo, "Mince", shop.beef, 5)
     tab.type("Product", "sausage")
     expect tab.is_visible("The recipe also takes: Rusk. Tick whatever went in.")
     tab.click(css("[role=option]"))
@@ -105,7 +92,7 @@ test "the second cutter has to see the changed carryover before saving" with sce
   play(() => {
     shop = open_shop()
     shop.grind(shop.big, run_of("Burger", shop.beef, 8, [shop.dijon]))
-    tab = start_mince(shop)
+    tab = start_run(shop.bo, "Mince", shop.beef, 5)
     shop.grind(shop.small, run_of("Kofta", shop.lamb, 3))
     wait(2s)
     expect tab.is_enabled("Save run") and tab.texts(css(".picks-up .tag")) == ["Mustard"]
@@ -126,7 +113,7 @@ test "the second cutter has to see the changed carryover before saving" with sce
 
 test "the stop lists what's gone beside what's new, and a flagged lot isn't gone"
     with scenarios, test_tabs {
-  form = each(Form.all)
+  form = each(Form.run, :clean_down)
   play(() => {
     shop = open_shop()
     shop.grind(shop.big, run_of("Mince", shop.beef, 8))
@@ -147,7 +134,7 @@ test "a save that a colleague's overtakes is refused, and keeps its typing"
     with scenarios, test_tabs {
   play(() => {
     shop = open_shop()
-    tab = start_mince(shop)
+    tab = start_run(shop.bo, "Mince", shop.beef, 5)
     tab.set_network(:late_request(2s))
     tab.click("Save run")
     shop.grind(shop.big, run_of("Sausage", shop.pork, 10, [shop.rusk]))
@@ -166,7 +153,7 @@ test "a save that a colleague's overtakes is refused, and keeps its typing"
 test "a run is logged once, whatever the network does" with scenarios, test_tabs {
   play(() => {
     shop = open_shop()
-    tab = start_mince(shop)
+    tab = start_run(shop.bo, "Mince", shop.beef, 5)
     tab.set_network(each(:lost_request(1), :lost_reply(1), :repeat(5s)))
     tab.click("Save run")
     wait(45s)
@@ -177,7 +164,7 @@ test "a run is logged once, whatever the network does" with scenarios, test_tabs
 test "a half-filled run outlasts a reload, but not Cancel or a save" with scenarios, test_tabs {
   play(() => {
     shop = open_shop()
-    tab = start_mince(shop)
+    tab = start_run(shop.bo, "Mince", shop.beef, 5)
     tick(tab, ["Rusk", "Add another lot"])
     tab.type("Lot 2", shop.pork)
     tab.type("Kilos of lot 2", "1")
@@ -195,7 +182,7 @@ test "a reload doesn't get a half-filled run past a changed carryover" with scen
     shop = open_shop()
     shop.clean(shop.big)
     shop.grind(shop.big, run_of("Kofta", shop.lamb, 3))
-    tab = start_mince(shop)
+    tab = start_run(shop.bo, "Mince", shop.beef, 5)
     shop.grind(shop.big, run_of("Sausage", shop.pork, 10, [shop.rusk]))
     tab.reload()
     tab.click("Continue here")
@@ -210,7 +197,7 @@ test "a reload doesn't get a half-filled run past a changed carryover" with scen
 test "a lot that's listed twice is pointed out" with scenarios, test_tabs {
   play(() => {
     shop = open_shop()
-    tab = start_mince(shop)
+    tab = start_run(shop.bo, "Mince", shop.beef, 5)
     tab.click("Add another lot")
     tab.type("Lot 2", shop.beef)
     tab.type("Kilos of lot 2", "1")
@@ -223,7 +210,7 @@ test "a lot that's listed twice is pointed out" with scenarios, test_tabs {
 test "a double press on Remove takes out one lot" with scenarios, test_tabs {
   play(() => {
     shop = open_shop()
-    tab = start_mince(shop)
+    tab = start_run(shop.bo, "Mince", shop.beef, 5)
     tick(tab, ["Add another lot", "Add another lot"])
     tab.type("Lot 2", shop.pork)
     tab.type("Lot 3", shop.lamb)
@@ -237,7 +224,7 @@ test "picking a recipe keeps a seasoning that the cutter has ticked" with scenar
     shop = open_shop()
     sausage = stock.RecipeDetails { name: "Sausage", seasoning_ids: [shop.rusk] }
     shop.ruth.send(Server.recipes.add(sausage))
-    tab = start_mince(shop)
+    tab = start_run(shop.bo, "Mince", shop.beef, 5)
     tab.click("Dijon")
     tab.type("Product", "Sausage")
     tick(tab, [css("[role=option]"), "Save run"])
@@ -247,41 +234,29 @@ test "picking a recipe keeps a seasoning that the cutter has ticked" with scenar
 
 // ## Coming back to a form
 
-table Form   | link: Str                 | save: Str {
-  run        | "Log a run on Big"        | "Save run"
-  clean_down | "Log a clean-down of Big" | "Save clean-down"
-}
-
-type Return = stay | reload | back | by_link | new_tab
-
 fn fill_in(shop: Shop, form: Form) -> BrowserTab {
-  if form is :run { return start_mince(shop) }
+  if form is :run { return start_run(shop.bo, "Mince", shop.beef, 5) }
   tab = shop.bo.open_tab("/")
-  tick(tab, [form.link, "Strip", "Wash", "Sanitise", "Inspect"])
+  tick(tab, ["Log a clean-down of Big", "Strip", "Wash", "Sanitise", "Inspect"])
   tab
 }
 
 test "however a filled form comes back, it's stopped just if a colleague has logged a run"
     with scenarios, test_tabs {
   set_time_limit(3m)
-  (form, way, has_colleague) = (each(Form.all), each(Return.all), each(true, false))
+  (form, has_colleague) = (each(Form.run, :clean_down), each(true, false))
+  way = each(Return.stay, :reload, :back, :by_link, :link_in_new_tab)
   play(() => {
     shop = open_shop()
     var tab = fill_in(shop, form)
-    wait(2s)
-    if way is :back | :by_link { tab.click("Grinder Log") }
-    if way is :new_tab { tab.close() }
-    if has_colleague {
-      shop.grind(shop.big, run_of("Sausage", shop.pork, 10, [shop.rusk]))
-    }
+    come_back_after(edit tab, shop.bo, way, () => {
+      if has_colleague {
+        shop.grind(shop.big, run_of("Sausage", shop.pork, 10, [shop.rusk]))
+      }
 
-    wait(2s)
+      wait(2s)
+    })
 
-    if way is :reload { tab.reload() }
-    if way is :back { tab.back() }
-    if way is :new_tab { tab = shop.bo.open_tab("/") }
-    if way is :by_link | :new_tab { tab.click(form.link) }
-    if tab.is_visible("Continue here") { tab.click("Continue here") }
     expect tab.is_disabled(form.save) == has_colleague
 
     if has_colleague { tab.click("I've seen the change") }
@@ -289,7 +264,7 @@ test "however a filled form comes back, it's stopped just if a colleague has log
     expect tab.address() == "/"
 
     // The next form starts empty, so it can't be saved as it is.
-    tick(tab, [form.link, form.save])
+    tick(tab, [link_to(form.address(shop.big)), form.save])
     expect tab.address() != "/" and not tab.is_visible("Continue here")
   })
 }
@@ -301,10 +276,7 @@ test "a run isn't saved under a lot that was edited after it was picked" with sc
     shop = open_shop()
     (beef, pork) = (lot_of("B7", :beef), lot_of("P8", :pork))
     id = shop.ann.send(Server.lots.book_in(beef))
-    tab = shop.ann.open_tab("/grinders/{shop.big}/run")
-    tab.type("Product", "Mince")
-    tab.type("Lot 1", id)
-    tab.type("Kilos of lot 1", "3")
+    tab = start_run(shop.ann, "Mince", id, 3)
     _ = shop.bo.send(Server.lots.update(id, calls.Edit.of(beef, pork)))
     tab.reload()
     tab.press_in("Kilos of lot 1", "enter")

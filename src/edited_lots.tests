@@ -5,27 +5,17 @@ import random
 import test_server
 import test_tabs { BrowserTab, css }
 import server/scenarios { wait }
+import ./forms { come_back, come_back_after, Form, Return, round_trips, start_run }
 import ./lots
 import ./main { play }
-import ./run_form { come_back }
-import ./shop { lot_of, open_shop, run_of, Shop }
+import ./shop { logged_lots, lot_of, open_shop, run_of, Shop }
 import ./stock { LotDetails }
-import ./logbook
 import ./tracing
-
-table Form   | save: Str {
-  run        | "Save run"
-  correction | "Save correction"
-}
-
-fn Form.address(self, shop: Shop) -> Text {
-  if self is :run { "/grinders/{shop.big}/run" } else { "/log/1/correct" }
-}
 
 // Ruth enters lamb L1 and beef B1, in a form that will be No. 2.
 fn fill_in(shop: Shop, form: Form) -> BrowserTab {
   shop.grind(shop.small, run_of("Kofta", shop.lamb, 3))
-  tab = shop.ruth.open_tab(form.address(shop))
+  tab = shop.ruth.open_tab(form.address(shop.big))
   if form is :run {
     tab.type("Product", "Kofta")
     tab.type("Lot 1", shop.lamb)
@@ -49,26 +39,16 @@ fn edit_lot(shop: Shop, id: Text, was: LotDetails, now: LotDetails) {
   _ = shop.bo.send(Server.lots.update(id, Edit.of(was, now)))
 }
 
-// Returns none if the form hasn't been saved.
-fn saved_meat(shop: Shop) -> List<LotDetails>? {
-  sheet = shop.ruth.send(Server.logbook.sheet(2)) catch e {
-    expect e.kind is :not_found
-    return none
-  }
-
-  sheet.record.line.run?.meats.map(it => it.lot.details)
-}
-
 fn expect_stop(shop: Shop, tab: BrowserTab, was: LotDetails, now: LotDetails) {
   tab.press_in("Kilos of lot 2", "enter")
   wait(2s)
-  expect saved_meat(shop) is none
+  expect logged_lots(shop, 2) is none
   expect tab.texts(css(".edited-lot dd"))
     == [was, now].map(it => "{it.species.label}, {it.cut} · {it.code} · {it.supplier}")
 }
 
 test "a change to any detail of a chosen lot stops the form, each time" with scenarios, test_tabs {
-  form = each(Form.all)
+  form = each(Form.run, :correction)
   play(() => {
     shop = open_shop()
     tab = fill_in(shop, form)
@@ -89,12 +69,12 @@ test "a change to any detail of a chosen lot stops the form, each time" with sce
     }
 
     tab.click(form.save)
-    expect saved_meat(shop) == some([lamb, seen])
+    expect logged_lots(shop, 2) == some([lamb, seen])
   })
 }
 
 test "nothing else that's done to the lots stops the form" with scenarios, test_tabs {
-  form = each(Form.all)
+  form = each(Form.run, :correction)
   play(() => {
     shop = open_shop()
     tab = fill_in(shop, form)
@@ -104,45 +84,27 @@ test "nothing else that's done to the lots stops the form" with scenarios, test_
     wait(2s)
     if each(false, true) { tab.reload() }
     tab.click(form.save)
-    expect saved_meat(shop) == some([lamb, beef])
+    expect logged_lots(shop, 2) == some([lamb, beef])
   })
 }
 
-type Return = reload | back | by_address | new_tab | overtaken
-
 test "however a form comes back, it's still stopped by an edited lot" with scenarios, test_tabs {
   set_time_limit(3m)
-  (form, way) = (each(Form.all), each(Return.all))
+  (form, way) = (each(Form.run, :correction), each(round_trips + [Return.overtaken]))
   play(() => {
     shop = open_shop()
     var tab = fill_in(shop, form)
-    if way is :back | :by_address { tab.click("Grinder Log") }
-    if way is :new_tab { tab.close() }
-    if way is :overtaken {
-      tab.set_network(:late_request(2s))
-      tab.click(form.save)
-    }
-
-    edit_lot(shop, shop.beef, beef, goat)
-    match way {
-      :reload => tab.reload()
-      :back => tab.back()
-      :by_address => tab.visit(form.address(shop))
-      :new_tab => tab = shop.ruth.open_tab(form.address(shop))
-      :overtaken => tab.set_network(:ok)
-    }
-
+    come_back_after(edit tab, shop.ruth, way, () => edit_lot(shop, shop.beef, beef, goat))
     wait(10s)
-    if tab.is_visible("Continue here") { tab.click("Continue here") }
     expect_stop(shop, tab, beef, goat)
     tab.click("Accept the new details of G8")
     tab.click(form.save)
-    expect saved_meat(shop) == some([lamb, goat])
+    expect logged_lots(shop, 2) == some([lamb, goat])
   })
 }
 
 test "only picking another lot in its own row lifts the stop" with scenarios, test_tabs {
-  form = each(Form.all)
+  form = each(Form.run, :correction)
   play(() => {
     shop = open_shop()
     tab = fill_in(shop, form)
@@ -156,7 +118,7 @@ test "only picking another lot in its own row lifts the stop" with scenarios, te
 
     tab.type("Lot 2", shop.lamb)
     tab.click(form.save)
-    expect saved_meat(shop) == some([lot_of("P1", :pork), lamb])
+    expect logged_lots(shop, 2) == some([lot_of("P1", :pork), lamb])
   })
 }
 
@@ -189,10 +151,7 @@ test "an old lot stays in its row when a colleague marks it used up" with scenar
     shop = open_shop()
     book_in_newer_lots(shop)
     shop.grind(shop.big, run_of("Sausage", shop.pork, 10, [shop.rusk]))
-    tab = shop.ann.open_tab("/grinders/{shop.big}/run")
-    tab.type("Product", "Mince")
-    tab.type("Lot 1", shop.beef)
-    tab.type("Kilos of lot 1", "3")
+    tab = start_run(shop.ann, "Mince", shop.beef, 3)
 
     now = if is_edited { LotDetails { ..beef, cut: "shin" } } else { beef }
     shop.bo.send(Server.lots.set_used_up(shop.beef, true))
@@ -209,7 +168,7 @@ test "an old lot stays in its row when a colleague marks it used up" with scenar
     }
 
     tab.click("Save run")
-    expect saved_meat(shop) == some([now])
+    expect logged_lots(shop, 2) == some([now])
     tab.click("Log a run on Big")
     expect tab.count(css("option[value='{shop.beef}']")) == 0
   })
@@ -243,7 +202,7 @@ test "a lot that's on offer is saved without waiting for a look-up" with scenari
     lose_look_ups(tab)
     tab.type("Lot 2", shop.pork)
     tab.click("Save run")
-    expect saved_meat(shop) == some([lamb, lot_of("P1", :pork)])
+    expect logged_lots(shop, 2) == some([lamb, lot_of("P1", :pork)])
   })
 }
 
@@ -308,7 +267,7 @@ test "whatever is done to old lots, a form's rows, cautions and stops follow tho
           watched[at].seen = watched[at].now
           tab.type("Lot {at + 1}", watched[at].id)
         }
-        else => come_back(edit tab, shop.ann, run_form.Return.all[dice.below(4)])
+        else => come_back(edit tab, shop.ann, round_trips[dice.below(4)])
       }
 
       wait(2s)
@@ -327,6 +286,6 @@ test "whatever is done to old lots, a form's rows, cautions and stops follow tho
     }
 
     tab.click("Save run")
-    expect saved_meat(shop) == watched[..2].map(it => it.now)
+    expect logged_lots(shop, 2) == watched[..2].map(it => it.now)
   })
 }

@@ -9,7 +9,6 @@ import ./bare_state { broken_rule, tx_of }
 import ./entry { Entry, Signature }
 import ./lots
 import ./main { play }
-import ./roles { Role }
 import ./shop {
   clean_down, correction, lot_of, open_shop, plus_tub, regrind, run_of, Shop, void_call,
 }

@@ -14,7 +14,6 @@ import ./entry { Ingredient, Kg, Meat, Scoop }
 import ./logbook
 import ./panels { Carryover }
 import ./retrace { ChangedBatch }
-import ./roles { Role }
 import ./sales
 import ./seasonings
 import ./state { Grinder, GrinderDetails, Name }

@@ -1,17 +1,10 @@
 import test_tabs { BrowserTab, css }
 import server/scenarios
 import ./account { cutter }
+import ./forms { book_in_by_form }
 import ./main { play }
 import ./shop { lot_of }
 import ./stock { Species }
-
-pub fn book_in_by_form(tab: BrowserTab, code: Str, species: Species) {
-  tab.type("Supplier", "Hill Farm")
-  tab.type("Lot code", code)
-  tab.type("Species", species.name)
-  tab.type("Cut", "trim")
-  tab.click("Book in")
-}
 
 test "a cutter books a lot in, mends its code, and marks it used up" with scenarios, test_tabs {
   play(() => {

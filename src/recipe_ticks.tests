@@ -2,13 +2,12 @@
 import calls { Edit }
 import test_tabs { BrowserTab, css }
 import server/scenarios
+import ./forms { come_back, round_trips, start_run }
 import ./main { play }
-import ./run_form { come_back, Return }
-import ./shop { open_shop, run_of, Shop }
+import ./shop { logged, open_shop, run_of, Shop }
 import ./stock { RecipeDetails }
 import ./recipes
 import ./seasonings
-import ./voiding
 
 fn shop_with_recipes() -> Shop {
   shop = open_shop()
@@ -19,14 +18,6 @@ fn shop_with_recipes() -> Shop {
   ]
   for recipe in book { shop.ruth.send(Server.recipes.add(recipe)) }
   shop
-}
-
-// Ann enters 3 kg of B1 on Big.
-fn start_run(shop: Shop) -> BrowserTab {
-  tab = shop.ann.open_tab("/grinders/{shop.big}/run")
-  tab.type("Lot 1", shop.beef)
-  tab.type("Kilos of lot 1", "3")
-  tab
 }
 
 fn pick(tab: BrowserTab, recipe: Str) {
@@ -41,7 +32,7 @@ test "a recipe's retired seasoning can be ticked, whether the recipe is typed or
   play(() => {
     shop = shop_with_recipes()
     shop.ruth.send(Server.seasonings.set_retired(shop.dijon, true))
-    tab = start_run(shop)
+    tab = start_run(shop.ann, "", shop.beef, 3)
     expect not has_box(tab, "Dijon")
     if each(true, false) {
       tab.type("Product", "Mustard burger")
@@ -71,15 +62,11 @@ test "a recipe's editor keeps a box for the retired seasoning that it takes"
 
 // ## One recipe after another
 
-fn seasonings_in(shop: Shop, number: Int) -> Set<Text> {
-  Set.of(shop.ruth.send(Server.voiding.original(number)).run.seasoning_ids)
-}
-
 test "a recipe replaces the last one's ticks after the form has been left"
     with scenarios, test_tabs {
   play(() => {
     shop = shop_with_recipes()
-    tab = start_run(shop)
+    tab = start_run(shop.ann, "", shop.beef, 3)
     pick(tab, "Banger")
     tab.click("Dijon")
     if each(true, false) {
@@ -91,7 +78,7 @@ test "a recipe replaces the last one's ticks after the form has been left"
 
     pick(tab, "Plain mince")
     tab.click("Save run")
-    expect seasonings_in(shop, 1) == Set.of([shop.dijon])
+    expect logged(shop, 1) == run_of("Plain mince", shop.beef, 3, [shop.dijon])
     expect shop.held_by(shop.big) == "Beef B1 Mustard"
   })
 }
@@ -111,8 +98,12 @@ test "a correction keeps its ticks until another recipe is picked" with scenario
     (tab, is_mince) = (start_correction(shop), each(false, true))
     if is_mince { pick(tab, "Plain mince") } else { tab.type("Kilos of lot 1", "4") }
     tab.click("Save correction")
-    expect seasonings_in(shop, 2)
-      == if is_mince { Set.of([shop.dijon]) } else { Set.of([shop.rusk, shop.dijon]) }
+    expect logged(shop, 2)
+      == if is_mince {
+        run_of("Plain mince", shop.beef, 3, [shop.dijon])
+      } else {
+        run_of("Banger", shop.beef, 4, [shop.rusk, shop.dijon])
+      }
   })
 }
 
@@ -137,10 +128,15 @@ test "a correction goes by its recipe as that reads today" with scenarios, test_
 test "a form that's under way keeps its recipe's ticks, whatever changes while it's left"
     with scenarios, test_tabs {
   set_time_limit(3m)
-  (is_correction, way) = (each(false, true), each(Return.all))
+  (is_correction, way) = (each(false, true), each(round_trips))
   play(() => {
     shop = shop_with_recipes()
-    var tab = if is_correction { start_correction(shop) } else { start_run(shop) }
+    var tab = if is_correction {
+      start_correction(shop)
+    } else {
+      start_run(shop.ann, "", shop.beef, 3)
+    }
+
     if not is_correction {
       pick(tab, "Banger")
       tab.click("Dijon")

@@ -2,6 +2,7 @@
 import random
 import test_tabs { BrowserTab, css }
 import server/scenarios { TestClient, wait }
+import ./forms { come_back, round_trips }
 import ./lots
 import ./main { play }
 import ./shop { lot_of, open_shop, run_of, Shop }
@@ -132,26 +133,6 @@ test "a run is saved with just the lots and seasonings that were entered"
 
 // ## Recipes and their seasonings
 
-pub type Return = reload | back | by_address | new_tab
-
-// Leaves a half-filled form, and returns to it.
-pub fn come_back(edit tab: BrowserTab, person: TestClient, way: Return) {
-  address = tab.address()
-  wait(2s)
-  if way is :back | :by_address { tab.click("Log") }
-  match way {
-    :reload => tab.reload()
-    :back => tab.back()
-    :by_address => tab.visit(address)
-    :new_tab => {
-      tab.close()
-      tab = person.open_tab(address)
-    }
-  }
-
-  if tab.is_visible("Continue here") { tab.click("Continue here") }
-}
-
 test "a form has the boxes and ticks that its recipes call for, however often it's left"
     with scenarios, test_tabs {
   set_time_limit(5m)
@@ -187,7 +168,7 @@ test "a form has the boxes and ticks that its recipes call for, however often it
         0 => if tab.count(box_for(seasoning)) > 0 { entered.press_box(tab, seasoning) }
         1 => entered.type_in(tab, recipe, dice.below(5))
         2 => entered.pick(tab, recipe)
-        3 => come_back(edit tab, shop.ruth, Return.all[dice.below(Return.all.size)])
+        3 => come_back(edit tab, shop.ruth, round_trips[dice.below(round_trips.size)])
         else => {
           if retired.has(seasoning) {
             retired.swap_remove(seasoning)

@@ -151,6 +151,12 @@ pub fn logged(shop: Shop, number: Int) -> Run? {
   original.run
 }
 
+// The details of a run's lots, as its entry's page gives them.
+pub fn logged_lots(shop: Shop, number: Int) -> List<LotDetails>? {
+  _ = try logged(shop, number)
+  shop.ruth.send(Server.logbook.sheet(number)).record.line.run?.meats.map(it => it.lot.details)
+}
+
 // The tubs on offer, each with what's left, as in "4: 7.00".
 pub fn offered(shop: Shop, correcting: Int?) -> List<Text> {
   shop.bo.send(Server.tub_picks.choices(correcting)).map(it => Text("{it.tub_number}: {it.left}"))

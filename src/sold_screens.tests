@@ -3,13 +3,13 @@ import csv
 import test_tabs { BrowserTab, css }
 import server/scenarios { kill, start, wait }
 import ./entry { Kg }
+import ./forms { start_regrind, start_run }
 import ./main { play }
 import ./sales
 import ./shop {
   correction, logged, open_shop, plus_tub, regrind, run_of, Shop, standing_of, void_call,
 }
 import ./short_logs { beef_in_a_burger, beef_sold, burger }
-import ./tub_forms { start_regrind }
 
 fn tubs_on_the_form(shop: Shop) -> List<Int> {
   tab = start_regrind(shop, shop.small)
@@ -165,10 +165,7 @@ test "a mark doesn't stop a run that takes nothing from the tub" with scenarios,
   play(() => {
     shop = open_shop()
     shop.grind(shop.big, run_of("Mince", shop.beef, 10))
-    tab = shop.ann.open_tab("/grinders/{shop.big}/run")
-    tab.type("Product", "Kofta")
-    tab.type("Lot 1", shop.lamb)
-    tab.type("Kilos of lot 1", "6")
+    tab = start_run(shop.ann, "Kofta", shop.lamb, 6)
     shop.bo.send(Server.sales.mark(1))
     wait(each(0s, 2s))
     tab.click("Save run")

@@ -1,7 +1,6 @@
 import calls { Edit, Seen }
 import csv
 import test_tabs { BrowserTab, css }
-import server/saved_state
 import server/scenarios { wait }
 import ./bare_state { broken_rule, tx_of }
 import ./entry { Meat, Run, Weight }

@@ -2,19 +2,13 @@
 import test_tabs { BrowserTab, css }
 import server/scenarios { wait }
 import ./entry { Run }
+import ./forms { come_back_after, Form, Return, round_trips, start_regrind }
 import ./main { play }
 import ./shop { correction, logged, open_shop, regrind, run_of, Shop, void_call }
 import ./short_logs { beef_ground_twice, burger }
 import ./tracing
 
 fn tags_in(tab: BrowserTab, selector: Str) -> Text { tab.texts(css("{selector} .tag")).join(" ") }
-
-pub fn start_regrind(shop: Shop, grinder_id: Str) -> BrowserTab {
-  tab = shop.ann.open_tab("/grinders/{grinder_id}/run")
-  tab.type("Product", "Regrind")
-  tab.click("Add a tub")
-  tab
-}
 
 test "picking a tub shows what's in it, and fills in what's left" with scenarios, test_tabs {
   play(() => {
@@ -106,20 +100,11 @@ test "a colleague's taking some of a tub only matters if too little is left"
 
 // ## A tub that changes under a form
 
-table Form   | save: Str {
-  run        | "Save run"
-  correction | "Save correction"
-}
-
-fn Form.address(self, shop: Shop) -> Text {
-  if self is :run { "/grinders/{shop.small}/run" } else { "/log/2/correct" }
-}
-
 // Ruth enters 6 kg of tub 1, which is beef. A correction's run had that tub already.
 fn fill_in(shop: Shop, form: Form) -> BrowserTab {
   shop.grind(shop.big, run_of("Mince", shop.beef, 10))
   shop.grind(shop.big, regrind(1, 1))
-  tab = shop.ruth.open_tab(form.address(shop))
+  tab = shop.ruth.open_tab(form.address(shop.small, number: 2))
   if form is :run {
     tab.type("Product", "Regrind")
     tab.click("Add a tub")
@@ -146,32 +131,14 @@ fn expect_stop(shop: Shop, tab: BrowserTab, form: Form) {
   expect tags_in(tab, ".had") == "Beef B1" and tags_in(tab, ".has") == "Pork P1"
 }
 
-type Return = stay | reload | back | new_tab | overtaken
-
 test "however a form comes back, it's still stopped by a changed tub" with scenarios, test_tabs {
   set_time_limit(3m)
-  (form, way) = (each(Form.all), each(Return.all))
+  (form, way) = (each(Form.run, :correction), each(round_trips + [Return.stay, :overtaken]))
   play(() => {
     shop = open_shop()
     var tab = fill_in(shop, form)
-    if way is :back { tab.click("Grinder Log") }
-    if way is :new_tab { tab.close() }
-    if way is :overtaken {
-      tab.set_network(:late_request(2s))
-      tab.click(form.save)
-    }
-
-    make_it_pork(shop)
-    match way {
-      :stay => {}
-      :reload => tab.reload()
-      :back => tab.back()
-      :new_tab => tab = shop.ruth.open_tab(form.address(shop))
-      :overtaken => tab.set_network(:ok)
-    }
-
+    come_back_after(edit tab, shop.ruth, way, () => make_it_pork(shop))
     wait(10s)
-    if tab.is_visible("Continue here") { tab.click("Continue here") }
     expect_stop(shop, tab, form)
     tab.click("Accept the new contents of tub No. 1")
     tab.click(form.save)
@@ -180,7 +147,7 @@ test "however a form comes back, it's still stopped by a changed tub" with scena
 }
 
 test "picking a changed tub in another row doesn't lift the stop" with scenarios, test_tabs {
-  form = each(Form.all)
+  form = each(Form.run, :correction)
   play(() => {
     shop = open_shop()
     tab = fill_in(shop, form)
