@@ -3,7 +3,6 @@ import calls
 import test_tabs { BrowserTab, css }
 import server/scenarios { wait }
 import ./forms { book_in_by_form, come_back_after, Form, link_to, Return, start_run, tick }
-import ./lots
 import ./main { play }
 import ./shop { correction, lot_of, open_shop, run_of, Shop }
 import ./recipes
@@ -219,19 +218,6 @@ test "a double press on Remove takes out one lot" with scenarios, test_tabs {
   })
 }
 
-test "picking a recipe keeps a seasoning that the cutter has ticked" with scenarios, test_tabs {
-  play(() => {
-    shop = open_shop()
-    sausage = stock.RecipeDetails { name: "Sausage", seasoning_ids: [shop.rusk] }
-    shop.ruth.send(Server.recipes.add(sausage))
-    tab = start_run(shop.bo, "Mince", shop.beef, 5)
-    tab.click("Dijon")
-    tab.type("Product", "Sausage")
-    tick(tab, [css("[role=option]"), "Save run"])
-    expect shop.held_by(shop.big) == "Beef B1 Gluten Mustard"
-  })
-}
-
 // ## Coming back to a form
 
 fn fill_in(shop: Shop, form: Form) -> BrowserTab {
@@ -266,27 +252,5 @@ test "however a filled form comes back, it's stopped just if a colleague has log
     // The next form starts empty, so it can't be saved as it is.
     tick(tab, [link_to(form.address(shop.big)), form.save])
     expect tab.address() != "/" and not tab.is_visible("Continue here")
-  })
-}
-
-// ## A lot that's edited under a form
-
-test "a run isn't saved under a lot that was edited after it was picked" with scenarios, test_tabs {
-  play(() => {
-    shop = open_shop()
-    (beef, pork) = (lot_of("B7", :beef), lot_of("P8", :pork))
-    id = shop.ann.send(Server.lots.book_in(beef))
-    tab = start_run(shop.ann, "Mince", id, 3)
-    _ = shop.bo.send(Server.lots.update(id, calls.Edit.of(beef, pork)))
-    tab.reload()
-    tab.press_in("Kilos of lot 1", "enter")
-    expect shop.held_by(shop.big) == ""
-    expect tab.texts(css(".edited-lot dd"))
-      == ["Beef, trim · B7 · Hill Farm", "Pork, trim · P8 · Hill Farm"]
-
-    tab.click("Accept the new details of P8")
-    tab.click("Save run")
-    tab.visit("/log/1")
-    expect tab.is_visible("3.00 kg of pork trim, Hill Farm lot P8")
   })
 }

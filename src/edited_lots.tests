@@ -47,6 +47,26 @@ fn expect_stop(shop: Shop, tab: BrowserTab, was: LotDetails, now: LotDetails) {
     == [was, now].map(it => "{it.species.label}, {it.cut} · {it.code} · {it.supplier}")
 }
 
+test "a run isn't saved under a lot that was edited after it was picked" with scenarios, test_tabs {
+  play(() => {
+    shop = open_shop()
+    (picked, edited) = (lot_of("B7", :beef), lot_of("P8", :pork))
+    id = shop.ann.send(Server.lots.book_in(picked))
+    tab = start_run(shop.ann, "Mince", id, 3)
+    edit_lot(shop, id, picked, edited)
+    tab.reload()
+    tab.press_in("Kilos of lot 1", "enter")
+    expect shop.held_by(shop.big) == ""
+    expect tab.texts(css(".edited-lot dd"))
+      == ["Beef, trim · B7 · Hill Farm", "Pork, trim · P8 · Hill Farm"]
+
+    tab.click("Accept the new details of P8")
+    tab.click("Save run")
+    tab.visit("/log/1")
+    expect tab.is_visible("3.00 kg of pork trim, Hill Farm lot P8")
+  })
+}
+
 test "a change to any detail of a chosen lot stops the form, each time" with scenarios, test_tabs {
   form = each(Form.run, :correction)
   play(() => {
