@@ -4,7 +4,7 @@ import test_tabs { BrowserTab, css }
 import server/scenarios { wait }
 import ./forms { book_in_by_form, come_back_after, Form, link_to, Return, start_run, tick }
 import ./main { play }
-import ./shop { correction, lot_of, open_shop, run_of, Shop }
+import ./shop { correction, lot_of, open_shop, run_of, Shop, void_call }
 import ./recipes
 import ./stock
 import ./tracing
@@ -54,6 +54,23 @@ test "a reload doesn't get a ticked clean-down past a colleague's run" with scen
     if tab.is_visible("Continue here") { tab.click("Continue here") }
     expect tab.is_checked("Inspect")
     expect tab.is_disabled("Save clean-down")
+  })
+}
+
+test "a void stops a clean-down, and Cancel clears its ticks and its stop"
+    with scenarios, test_tabs {
+  play(() => {
+    shop = open_shop()
+    shop.grind(shop.big, run_of("Mince", shop.beef, 5))
+    tab = fill_in(shop, :clean_down)
+    shop.ruth.send(void_call(shop, 1))
+    wait(2s)
+    expect tab.is_visible("No. 1, Mince, has been voided.") and tab.is_disabled("Save clean-down")
+    expect tab.texts(css(".gone .tag")) == ["Beef", "B1"]
+
+    tick(tab, ["Cancel", "Log a clean-down of Big"])
+    expect not ["Strip", "Wash", "Sanitise", "Inspect"].any(step => tab.is_checked(step))
+    expect tab.count(css(".changed")) == 0
   })
 }
 
@@ -126,6 +143,22 @@ test "the stop lists what's gone beside what's new, and a flagged lot isn't gone
     wait(2s)
     expect tab.texts(css(".added .tag")) == ["Lamb", "B1 queried", "L1"]
     expect tab.texts(css(".gone .tag")) == ["Gluten", "Pork", "P1"]
+  })
+}
+
+test "a colleague's clean-down stops a run, and lifts its caution" with scenarios, test_tabs {
+  play(() => {
+    shop = open_shop()
+    shop.grind(shop.big, run_of("Sausage", shop.pork, 10, [shop.rusk]))
+    tab = start_run(shop.ann, "Mince", shop.beef, 3)
+    shop.clean(shop.big)
+    wait(2s)
+    expect tab.is_visible("The last clean-down is no longer the one that you saw.")
+    expect tab.texts(css(".gone .tag")) == ["Gluten", "Pork", "P1"]
+    expect tab.count(css(".picks-up")) == 0
+
+    tick(tab, ["I've seen the change", "Save run"])
+    expect tab.is_visible("Logged. Mark the tub No. 3.") and shop.held_by(shop.big) == "Beef B1"
   })
 }
 

@@ -1,4 +1,5 @@
 // Whatever people pick out by its name must not have a twin that reads the same on a screen.
+import calls { Edit }
 import random
 import extra/data_table { Query }
 import server/scenarios { TestClient }
@@ -41,6 +42,37 @@ test "names that read the same are the same, and others aren't" with scenarios {
     }
 
     for other in ["Zoe Hill", "ZoëHill", "Zoë Hill 2"] { expect add(ruth, kind, other) succeeds }
+  })
+}
+
+test "a grinder or a recipe may be renamed to its own name, and not to another's" with scenarios {
+  play(() => {
+    shop = open_shop()
+    small = GrinderDetails { name: "Small", model: :bench }
+    to_big = Edit.of(small, GrinderDetails { ..small, name: "big" })
+    expect shop.ruth.send(Server.grinders.update(shop.small, to_big)) fails e
+      and e.message == "Another grinder has that name."
+    louder = Edit.of(small, GrinderDetails { ..small, name: "SMALL" })
+    expect shop.ruth.send(Server.grinders.update(shop.small, louder)).name == "SMALL"
+
+    for name in ["Banger", "Plain mince"] { add(shop.ruth, :recipe, name) }
+    expect rename_banger(shop.ruth, "plain mince") fails e
+      and e.message == "Another recipe has that name."
+    expect rename_banger(shop.ruth, "BANGER") == "BANGER"
+  })
+}
+
+fn rename_banger(ruth: TestClient, name: Name) -> Text {
+  banger = ruth.send(Server.recipes.list())[0]
+  change = Edit.of(banger.details, RecipeDetails { ..banger.details, name })
+  ruth.send(Server.recipes.update(banger.id, change)).name
+}
+
+test "in a person's name, a dash isn't a hyphen" with scenarios {
+  play(() => {
+    for name in ["Mary-Ann", "Mary\u{2011}Ann"] {
+      expect cutter(name).send(Server.account.me()).name == name
+    }
   })
 }
 

@@ -52,6 +52,23 @@ test "a recipe's retired seasoning can be ticked, whether the recipe is typed or
   })
 }
 
+test "a recipe is known without its accents, and only by its whole name" with scenarios, test_tabs {
+  play(() => {
+    shop = open_shop()
+    shop.ruth.send(Server.recipes.add(RecipeDetails {
+      name: "Liver pâté",
+      seasoning_ids: [shop.dijon],
+    }))
+
+    shop.ruth.send(Server.seasonings.set_retired(shop.dijon, true))
+    tab = start_run(shop.ann, "liver pate", shop.beef, 3)
+    notice = "The recipe also takes: Dijon. Tick whatever went in."
+    expect has_box(tab, "Dijon") and not tab.is_checked("Dijon") and tab.is_visible(notice)
+    tab.type("Product", "liver pate mix")
+    expect not has_box(tab, "Dijon") and not tab.is_visible(notice)
+  })
+}
+
 test "a recipe's editor keeps a box for the retired seasoning that it takes"
     with scenarios, test_tabs {
   play(() => {

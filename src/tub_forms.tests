@@ -1,11 +1,14 @@
 // These scenes put tubs in a run's form, and in a correction's.
+import calls { Edit }
 import test_tabs { BrowserTab, css }
 import server/scenarios { wait }
-import ./entry { Run }
+import ./entry { Meat, Run }
 import ./forms { come_back_after, Form, Return, round_trips, start_regrind }
+import ./lots
 import ./main { play }
-import ./shop { correction, logged, open_shop, regrind, run_of, Shop, void_call }
+import ./shop { correction, logged, lot_of, open_shop, regrind, run_of, Shop, void_call }
 import ./short_logs { beef_ground_twice, burger }
+import ./stock { LotDetails }
 import ./tracing
 
 fn tags_in(tab: BrowserTab, selector: Str) -> Text { tab.texts(css("{selector} .tag")).join(" ") }
@@ -27,6 +30,37 @@ test "picking a tub shows what's in it, and fills in what's left" with scenarios
     if each(false, true) { tab.reload() }
     tab.click("Save run")
     expect logged(shop, 6) == regrind(2, 2.5)
+  })
+}
+
+test "a tub fills in no more than one row can take" with scenarios, test_tabs {
+  play(() => {
+    shop = open_shop()
+    meats: List<Meat> = [
+      Meat { lot_id: shop.beef, weight: 400 },
+      Meat { lot_id: shop.pork, weight: 250 },
+    ]
+    shop.grind(shop.big, Run { product: "Mince", meats, seasoning_ids: [] })
+    tab = start_regrind(shop, shop.small)
+    tab.type("Tub 1", "1")
+    wait(1s)
+    expect tab.value("Kilos of tub 1") == "500.00"
+    tab.click("Save run")
+    expect logged(shop, 2) == regrind(1, 500)
+
+    tab.visit("/log/1")
+    expect tab.texts(css(".left")) == ["150.00 kg"]
+    tab.visit("/log/2")
+    expect tab.is_visible("None added")
+  })
+}
+
+test "a form with 12 rows takes no further tub" with scenarios, test_tabs {
+  play(() => {
+    shop = open_shop()
+    tab = start_regrind(shop, shop.big)
+    for _ in 2..=12 { tab.click("Add a tub") }
+    expect tab.count(css(".tub")) == 12 and tab.is_disabled("Add a tub")
   })
 }
 
@@ -157,5 +191,38 @@ test "picking a changed tub in another row doesn't lift the stop" with scenarios
     wait(2s)
     tab.click("Remove tub 2")
     expect_stop(shop, tab, form)
+  })
+}
+
+test "a correction with two stops isn't saved until both are accepted" with scenarios, test_tabs {
+  stops: List<Str> = ["Accept the new details of L1", "Accept the new contents of tub No. 1"]
+  first = each(0, 1)
+  play(() => {
+    shop = open_shop()
+    shop.grind(shop.big, run_of("Mince", shop.beef, 10))
+    shop.grind(shop.small, regrind(1, 4))
+    var tab = shop.ruth.open_tab("/log/2/correct")
+    tab.type("Reason", "It had lamb too")
+    tab.click("Add a lot")
+    tab.type("Lot 1", shop.lamb)
+    tab.type("Kilos of lot 1", "2")
+    come_back_after(edit tab, shop.ruth, :reload, () => {
+      trim = lot_of("L1", :lamb)
+      _ = shop.bo.send(Server.lots.update(shop.lamb, Edit.of(trim, LotDetails {
+        ..trim,
+        cut: "neck",
+      })))
+
+      make_it_pork(shop)
+    })
+
+    expect tab.texts(css(".changed h3"))
+      == ["Stop: a lot has been edited", "Stop: tub No. 1 has changed"]
+    tab.click(stops[first])
+    expect tab.is_disabled("Save correction")
+    tab.click(stops[1 - first])
+    tab.click("Save correction")
+    expect tab.address() == "/log/4" and logged(shop, 4)?.weight() == some(6)
+    expect shop.held_by(shop.small) == "Pork Lamb P1 L1"
   })
 }

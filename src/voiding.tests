@@ -1,6 +1,7 @@
 import tasks
 import test_tabs { BrowserTab, css }
 import server/scenarios { kill, start }
+import ./forms { come_back, start_run }
 import ./logbook
 import ./main { play }
 import ./seasonings
@@ -146,6 +147,26 @@ test "a grinder that was never cleaned down isn't said to be Clean" with scenari
   })
 }
 
+test "a void's dialog says that a retired grinder will lose its panel" with scenarios, test_tabs {
+  play(() => {
+    shop = open_shop()
+    shop.clean(shop.big)
+    shop.grind(shop.big, run_of("Mince", shop.beef, 5))
+    shop.ruth.send(Server.grinders.set_retired(shop.big, true))
+    tab = void_dialog(shop, 2)
+    expect effect_on_big(tab) == ("Beef B1", "", true)
+    expect tab.is_visible("It's retired, so it won't be among the panels.")
+    tab.type("Reason", "A slip")
+    tab.click("Void it")
+    tab.visit("/")
+    expect tab.texts(css(".panel h2")) == ["Small"]
+
+    shop.ruth.send(Server.grinders.set_retired(shop.big, false))
+    scenarios.wait(2s)
+    expect tab.texts(css(".panel :is(h2, .stamp)")) == ["Big", "Clean", "Small", "Nothing logged"]
+  })
+}
+
 test "a void stops if its effect on the panel changes, though no batch is retraced"
     with scenarios, test_tabs {
   play(() => {
@@ -203,6 +224,24 @@ test "a correction takes the wrong run's place in the order" with scenarios, tes
     expect tab.texts(css(".entry .code"))[4..] == ["No. 2", "No. 7", "No. 1"]
     tab.visit("/log/1")
     expect tab.is_visible("See No. 7, which replaces it.") and not tab.is_visible("Correct")
+  })
+}
+
+test "a correction keeps the run's note, and a search finds both by it" with scenarios, test_tabs {
+  play(() => {
+    shop = open_shop()
+    var form = start_run(shop.ann, "Mince", shop.beef, 3)
+    form.type("Note (optional)", "Coarse plate")
+    come_back(edit form, shop.ann, :reload)
+    form.click("Save run")
+
+    tab = shop.ruth.open_tab("/log/1/correct")
+    tab.type("Kilos of lot 1", "4")
+    tab.type("Reason", "A slip")
+    tab.click("Save correction")
+    expect tab.address() == "/log/2" and tab.is_visible("Coarse plate")
+    tab.visit("/log?search=coarse")
+    expect tab.texts(css(".entry .code")) == ["No. 2", "No. 1"]
   })
 }
 
