@@ -15,6 +15,7 @@ import ./chosen_tubs { ChangedTubs, TubPick }
 import ./edited_lots { EditedLots }
 import ./layout { Field, Heading, Shell }
 import ./lot_forms { NewLotDialog }
+import ./recipe_ticks
 import ./run_fields { RunFields }
 
 data Amendment {
@@ -38,10 +39,7 @@ view CorrectionScreen(number: Int) at "/log/{number}/correct" in Shell {
   var draft = Draft<Amendment>.blank().preset((edit new) => {
     new.grinder_id.set(@original.grinder_id)
     new.run.set(@original.run)
-
-    // The log doesn't say which ticks a recipe made, so this goes by the recipe as it reads today.
-    called_for = run_fields.seasonings_for(@original.run.product, @book)
-    new.from_recipe.set(@original.run.seasoning_ids.filter(id => called_for.has(id)))
+    new.from_recipe.set(recipe_ticks.made_by_recipe(@original.run, @book))
     for lot in @stock {
       if @original.run.meats.any(it => it.lot_id == lot.id) {
         edited_lots.accept(edit new.picks, lot)

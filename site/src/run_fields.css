@@ -1,4 +1,3 @@
-.product { display: grid; gap: 0.4rem }
 .meats { display: grid; gap: 0.5rem; min-width: 0 }
 .meat { display: flex; gap: 0.5rem; align-items: start; min-width: 0 }
 .lot { flex: 1; min-width: 0 }

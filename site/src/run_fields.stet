@@ -1,19 +1,16 @@
-// The fields that describe a run.
+// The fields that describe a run, and its rows of meat.
 import editing { Draft }
 import icons
-import text_search
-import widgets/combobox
-import ../../share/spelling
 import ../../src/block { Pick }
 import ../../src/entry { Kg, Meat, Run, Weight }
 import ../../src/lots { Lot }
 import ../../src/recipes { Recipe }
 import ../../src/seasonings { Seasoning }
-import ../../src/state { Name }
 import ../../src/tub_picks { Lookup, Offer, Tub }
 import ./chosen_tubs { TubPick }
 import ./edited_lots
 import ./recipe_forms { SeasoningBoxes }
+import ./recipe_ticks { ProductField, SeasoningFields }
 import ./tags { kilos, lot_label }
 import ./tub_fields { TubFields }
 
@@ -33,21 +30,6 @@ pub view RunFields(
   on.book_in,
 ) {
   live rows = @run.meats.size + @run.tubs.size
-  live called_for = seasonings_for(@run.product.text(), book)
-  live ticked = @run.seasoning_ids.value() else []
-  live recipe_ticks = @from_recipe.value() else []
-
-  // Replaces the last recipe's ticks, and leaves the cutter's own alone.
-  fn pick_recipe(recipe: Recipe) {
-    own = @ticked.filter(id => not @recipe_ticks.has(id))
-    added = recipe.details.seasoning_ids.filter(id => not own.has(id))
-    @run.product.set(recipe.details.name)
-    @run.seasoning_ids.set(own + added)
-    @from_recipe.set(added)
-  }
-
-  // A box that's unticked and then ticked again is the cutter's own.
-  fn note_press(id: Str) { @from_recipe.set(@recipe_ticks.filter(it => it != id)) }
 
   // Picking a lot in a second row doesn't accept an edit for the first.
   fn note_pick(id: Str) {
@@ -71,7 +53,7 @@ pub view RunFields(
     _ = @run.tubs.add()
   }
 
-  <ProductField product={edit @run.product} book={book} on.pick={pick_recipe(value)}/>
+  <ProductField run={edit @run} from_recipe={edit @from_recipe} book={book}/>
   <fieldset class="meats">
     <legend>"Meat, and its weight in kg"</legend>
     for at, _meat in @run.meats key at {
@@ -111,23 +93,13 @@ pub view RunFields(
       </output>
     </div>
   </fieldset>
-  <SeasoningBoxes
+  <SeasoningFields
+    run={edit @run}
+    from_recipe={edit @from_recipe}
+    book={book}
     shelf={shelf}
-    ids={edit @run.seasoning_ids}
-    even_if_retired={if offers_retired { shelf.map(it => it.id) } else { @called_for }}
-    on.press={note_press(value)}
+    offers_retired={offers_retired}
   />
-  <LeftOut called_for={@called_for} ticked={@ticked} shelf={shelf}/>
-}
-
-// Returns the seasonings of the recipe that a product names, if it names one. Accents may be left
-// off, unless they're all that tells two recipes apart.
-pub fn seasonings_for(product: Str, book: [Recipe]) -> List<Text> {
-  name = spelling.key(product)
-  alike =
-    book.filter(it => text_search.fold(spelling.key(it.details.name)) == text_search.fold(name))
-  exact = alike.filter(it => spelling.key(it.details.name) == name)
-  (exact + alike).first()?.details.seasoning_ids else []
 }
 
 fn entered(weight: Draft<Weight>) -> Kg { Kg(weight.value() else return 0) }
@@ -144,28 +116,6 @@ view RemoveButton(label: Str, on.remove) {
   >
     <icons.Icon name={icons.x}/>
   </button>
-}
-
-// A recipe can be picked, and any other product typed.
-view ProductField(edit product: Draft<Name>, book: [Recipe], on.pick: Recipe) {
-  live typed = @product.text()
-  live matches = book.filter(it => text_search.contains(it.details.name, @typed))
-
-  <div class="product">
-    <label for="product">"Product"</label>
-    <combobox.Combobox
-      id="product"
-      placeholder="Pick a recipe, or type a name"
-      text={@typed}
-      options={@matches}
-      no_options=""
-      form-part={edit @product}
-      on.input={editing.enter(edit @product, value)}
-      on.pick={on.pick(value)}
-    >
-      view row(recipe) { {recipe.details.name} }
-    </combobox.Combobox>
-  </div>
 }
 
 view MeatFields(edit meat: Draft<Meat>, position: Int, stock: [Lot], on.pick: Text) {
@@ -196,15 +146,4 @@ view MeatFields(edit meat: Draft<Meat>, position: Int, stock: [Lot], on.pick: Te
 
 fn label_of(lot: Lot) -> Text {
   lot_label(lot.details) + if lot.is_queried { " · QUERIED" } else { "" }
-}
-
-// Someone who types a recipe's name in full gets no ticks, and an allergen could go unlogged.
-view LeftOut(called_for: [Text], ticked: [Text], shelf: [Seasoning]) {
-  missing = shelf.filter(it => called_for.has(it.id) and not ticked.has(it.id))
-
-  if not missing.is_empty() {
-    <p class="alert warning" role="status">
-      "The recipe also takes: {missing.map(it => it.name).join(", ")}. Tick whatever went in."
-    </p>
-  }
 }

@@ -1,0 +1,1 @@
+.product { display: grid; gap: 0.4rem }
