@@ -1,10 +1,9 @@
 // These scenes use the forms that a cutter fills in at the block.
-import calls
 import test_tabs { BrowserTab, css }
 import server/scenarios { wait }
 import ./forms { book_in_by_form, come_back_after, Form, link_to, Return, start_run, tick }
 import ./main { play }
-import ./shop { correction, lot_of, open_shop, run_of, Shop, void_call }
+import ./shop { correction, open_shop, run_of, Shop, void_call }
 import ./recipes
 import ./stock
 import ./tracing

@@ -1,7 +1,7 @@
 import test_tabs { BrowserTab, css }
 import server/scenarios
 import ./main { play }
-import ./shop { correction, open_shop, regrind, run_of, Shop, void_call }
+import ./shop { correction, open_shop, regrind, run_of, void_call }
 import ./short_logs { a_mornings_work, beef_ground_twice, sausage_ground_twice }
 import ./tracing
 

@@ -1,10 +1,9 @@
-import test_tabs { BrowserTab, css }
+import test_tabs { css }
 import server/scenarios
 import ./account { cutter }
 import ./forms { book_in_by_form }
 import ./main { play }
 import ./shop { lot_of }
-import ./stock { Species }
 
 test "a cutter books a lot in, mends its code, and marks it used up" with scenarios, test_tabs {
   play(() => {

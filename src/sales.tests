@@ -3,9 +3,7 @@ import tasks
 import server/scenarios { anonymous, wait }
 import ./logbook
 import ./main { play }
-import ./shop {
-  correction, offered, open_shop, refusal, regrind, run_of, Shop, standing_of, void_call,
-}
+import ./shop { correction, offered, refusal, regrind, run_of, standing_of, void_call }
 import ./short_logs { beef_in_a_burger, beef_sold, burger }
 import ./tracing
 

@@ -1,6 +1,6 @@
 // These scenes mark tubs as sold from the page.
 import csv
-import test_tabs { BrowserTab, css }
+import test_tabs { css }
 import server/scenarios { kill, start, wait }
 import ./entry { Kg }
 import ./forms { start_regrind, start_run }

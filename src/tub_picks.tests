@@ -2,7 +2,7 @@ import server/scenarios
 import ./entry { Meat, Run }
 import ./main { play }
 import ./seasonings
-import ./shop { correction, offered, open_shop, regrind, run_of, Shop, void_call, words_for }
+import ./shop { correction, offered, open_shop, regrind, run_of, void_call, words_for }
 import ./short_logs { beef_ground_twice }
 import ./tracing
 

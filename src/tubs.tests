@@ -2,7 +2,7 @@
 import tasks
 import server/scenarios
 import ./main { play }
-import ./shop { correction, open_shop, plus_tub, refusal, regrind, run_of, Shop, void_call }
+import ./shop { correction, open_shop, plus_tub, refusal, regrind, run_of, void_call }
 import ./short_logs { beef_ground_twice, burger, sausage_ground_twice }
 import ./voiding
 import ./logbook

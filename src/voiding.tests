@@ -5,9 +5,7 @@ import ./forms { come_back, start_run }
 import ./logbook
 import ./main { play }
 import ./seasonings
-import ./shop {
-  correction, open_shop, picked_by, regrind, run_of, Shop, tubs_seen_by, void_call, words_for,
-}
+import ./shop { correction, open_shop, regrind, run_of, Shop, void_call, words_for }
 import ./short_logs { a_mornings_work, beef_ground_twice }
 
 test "voiding a clean-down carries on what it had ended" with scenarios, test_tabs {
@@ -287,6 +285,17 @@ test "a correction is the head butcher's, is of a run, and changes something" wi
     expect shop.ruth.send(Server.voiding.original(4)) fails e and e.message.contains("clean-down")
     shop.ruth.send(void_call(shop, 6))
     expect shop.ruth.send(heavier) fails e and e.code == "changed_elsewhere"
+  })
+}
+
+test "a correction's form asks why, beside any other mistake" with scenarios, test_tabs {
+  play(() => {
+    tab = a_mornings_work().ruth.open_tab("/log/1/correct")
+    tab.type("Kilos of lot 1", "0")
+    tab.type("Reason", each(Text(""), " ", "x".repeat(301)))
+    tab.click("Save correction")
+    expect tab.texts(css(".field-error"))
+      == ["Enter a weight from 0.01 to 500 kg.", "Say why, in up to 300 characters."]
   })
 }
 

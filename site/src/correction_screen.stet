@@ -3,29 +3,17 @@ import calls
 import drafts
 import editing { Draft }
 import router
-import ../../src/block { Pick }
-import ../../src/entry { Reason, Run }
+import ../../src/entry { Reason }
 import ../../src/grinders
 import ../../src/lots
 import ../../src/recipes
 import ../../src/seasonings
 import ../../src/voiding
 import ../../src/tub_picks
-import ./chosen_tubs { ChangedTubs, TubPick }
-import ./edited_lots { EditedLots }
 import ./layout { Field, Heading, Shell }
 import ./lot_forms { NewLotDialog }
-import ./recipe_ticks
+import ./run_draft { Choices, row_checks, RowStops, RunDraft }
 import ./run_fields { RunFields }
-
-data Amendment {
-  grinder_id: Text,
-  run: Run,
-  from_recipe: List<Text>,
-  picks: List<Pick>,
-  tubs_seen: List<TubPick>,
-  reason: Reason,
-}
 
 view CorrectionScreen(number: Int) at "/log/{number}/correct" in Shell {
   live original = await Server.voiding.original(number)
@@ -33,32 +21,28 @@ view CorrectionScreen(number: Int) at "/log/{number}/correct" in Shell {
   live book = await Server.recipes.list()
   live stock = await Server.lots.choices(:every_lot)
   live offers = await Server.tub_picks.choices(number)
-  live fillings = await Server.tub_picks.in_run(number)
+  live logged_tubs = await Server.tub_picks.in_run(number)
   live shelf = await Server.seasonings.list()
-  live decision = calls.deciding_on(@original)
-  var draft = Draft<Amendment>.blank().preset((edit new) => {
-    new.grinder_id.set(@original.grinder_id)
-    new.run.set(@original.run)
-    new.from_recipe.set(recipe_ticks.made_by_recipe(@original.run, @book))
-    for lot in @stock {
-      if @original.run.meats.any(it => it.lot_id == lot.id) {
-        edited_lots.accept(edit new.picks, lot)
-      }
-    }
+  live choices = Choices {
+    correcting: number,
+    book: @book,
+    stock: @stock,
+    offers: @offers,
+    shelf: @shelf,
+  }
 
-    for it in @fillings { chosen_tubs.accept(edit new.tubs_seen, it.tub_number, it) }
+  live decision = calls.deciding_on(@original)
+  var draft = Draft<RunDraft>.blank().preset((edit new) => {
+    new.grinder_id.set(@original.grinder_id)
+    run_draft.start_from(edit new, @original.run, @logged_tubs, @choices)
   })
 
-  live edited = edited_lots.find(@draft.run, @draft.picks, @stock)
-  live latest = Server.tub_picks.look_up(chosen_tubs.numbers_in(@draft.run), number)
-  live lookups = calls.keep_previous(@latest)
-  live tubs = chosen_tubs.find(@draft.run, @draft.tubs_seen, @lookups.value else [])
-  live is_stopped = not @edited.is_empty() or @tubs.any(chosen_tubs.has_changed)
+  live checks = row_checks(@draft, @choices)
   var is_booking_in = false
 
-  fn save(it: Amendment) -> Int {
-    picks = edited_lots.to_send(it.run, it.picks)
-    seen = chosen_tubs.to_send(it.run, it.tubs_seen)
+  // `reason` is read from the field of that name, since the draft allows a blank one.
+  fn save(it: RunDraft, reason: Reason) -> Int {
+    (picks, fillings) = it.to_send()
 
     // allow(unchecked-edit): A logged run never changes, and the server refuses a second correction.
     await Server.voiding.correct(
@@ -66,8 +50,8 @@ view CorrectionScreen(number: Int) at "/log/{number}/correct" in Shell {
       it.run,
       picks,
       it.grinder_id,
-      it.reason,
-      fillings: seen,
+      reason,
+      fillings: fillings,
     )
   }
 
@@ -93,16 +77,9 @@ view CorrectionScreen(number: Int) at "/log/{number}/correct" in Shell {
         </select>
       </label>
       <RunFields
-        run={edit @draft.run}
-        from_recipe={edit @draft.from_recipe}
-        picks={edit @draft.picks}
-        tubs_seen={edit @draft.tubs_seen}
-        book={@book}
-        stock={@stock}
-        offers={@offers}
-        lookups={@lookups.value else []}
-        shelf={@shelf}
-        offers_retired={true}
+        draft={edit @draft}
+        choices={@choices}
+        lookups={@checks.lookups}
         on.book_in={@is_booking_in = true}
       />
     </div>
@@ -111,10 +88,9 @@ view CorrectionScreen(number: Int) at "/log/{number}/correct" in Shell {
       <p>
         "No. {number} stays in the log, marked void. The correction gets a new number and takes its place in the order, and the batches that followed it, or were made from it, are retraced."
       </p>
-      <Field label="Reason" value={edit @draft.reason} required autocomplete="off"/>
-      <EditedLots edited={@edited} picks={edit @draft.picks}/>
-      <ChangedTubs chosen={@tubs} picks={edit @draft.tubs_seen}/>
-      <button class="primary" disabled={@is_stopped}>"Save correction"</button>
+      <Field label="Reason" name="reason" value={edit @draft.reason} required autocomplete="off"/>
+      <RowStops draft={edit @draft} checks={@checks}/>
+      <button class="primary" disabled={@checks.is_stopped}>"Save correction"</button>
       <button
         type="button"
         on.click={

@@ -1,105 +1,90 @@
 // The fields that describe a run, and its rows of meat.
 import editing { Draft }
 import icons
-import ../../src/block { Pick }
 import ../../src/entry { Kg, Meat, Run, Weight }
 import ../../src/lots { Lot }
-import ../../src/recipes { Recipe }
-import ../../src/seasonings { Seasoning }
-import ../../src/tub_picks { Lookup, Offer, Tub }
-import ./chosen_tubs { TubPick }
+import ../../src/tub_picks { Lookup, Tub }
+import ./chosen_tubs
 import ./edited_lots
-import ./recipe_forms { SeasoningBoxes }
 import ./recipe_ticks { ProductField, SeasoningFields }
+import ./run_draft { Choices, RunDraft }
 import ./tags { kilos, lot_label }
 import ./tub_fields { TubFields }
 
-// `from_recipe` has the ticks that the last recipe made. It and the picks have to be in the same
-// draft as `run`, so that it never comes back without them.
-pub view RunFields(
-  edit run: Draft<Run>,
-  edit from_recipe: Draft<List<Text>>,
-  edit picks: Draft<List<Pick>>,
-  edit tubs_seen: Draft<List<TubPick>>,
-  book: [Recipe],
-  stock: [Lot],
-  offers: [Offer],
-  lookups: [Lookup],
-  shelf: [Seasoning],
-  offers_retired: Bool = false,
-  on.book_in,
-) {
-  live rows = @run.meats.size + @run.tubs.size
+pub view RunFields(edit draft: Draft<RunDraft>, choices: Choices, lookups: [Lookup], on.book_in) {
+  live rows = @draft.run.meats.size + @draft.run.tubs.size
 
   // Picking a lot in a second row doesn't accept an edit for the first.
   fn note_pick(id: Str) {
-    lot = stock.first_where(it => it.id == id) else return
-    if edited_lots.rows_with(@run, id) == 1 { edited_lots.accept(edit @picks, lot) }
+    lot = choices.stock.first_where(it => it.id == id) else return
+    if edited_lots.rows_with(@draft.run, id) == 1 { edited_lots.accept(edit @draft.picks, lot) }
   }
 
   fn note_tub(at: Int, tub: Tub) {
-    number = @run.tubs[at].tub_number.value() else return
-    if chosen_tubs.numbers_in(@run).count(it => it == number) == 1 {
-      chosen_tubs.accept(edit @tubs_seen, number, tub.filling)
+    number = @draft.run.tubs[at].tub_number.value() else return
+    if chosen_tubs.numbers_in(@draft.run).count(it => it == number) == 1 {
+      chosen_tubs.accept(edit @draft.tubs_seen, number, tub.filling)
     }
   }
 
   // A form opens with a row for a lot, which tubs alone don't need.
   fn add_tub() {
     if @rows == 1 {
-      @run.meats.retain(it => it.lot_id.text() != "" or it.weight.text() != "")
+      @draft.run.meats.retain(it => it.lot_id.text() != "" or it.weight.text() != "")
     }
 
-    _ = @run.tubs.add()
+    _ = @draft.run.tubs.add()
   }
 
-  <ProductField run={edit @run} from_recipe={edit @from_recipe} book={book}/>
+  <ProductField run={edit @draft.run} from_recipe={edit @draft.from_recipe} book={choices.book}/>
   <fieldset class="meats">
     <legend>"Meat, and its weight in kg"</legend>
-    for at, _meat in @run.meats key at {
+    for at, _meat in @draft.run.meats key at {
       <div class="meat">
         <MeatFields
-          meat={edit @run.meats[at]}
+          meat={edit @draft.run.meats[at]}
           position={at + 1}
-          stock={stock}
+          stock={choices.stock}
           on.pick={note_pick(value)}
         />
         if @rows > 1 {
-          <RemoveButton label="Remove lot {at + 1}" on.remove={_ = @run.meats.remove(at)}/>
+          <RemoveButton label="Remove lot {at + 1}" on.remove={_ = @draft.run.meats.remove(at)}/>
         }
       </div>
     }
-    for at, _scoop in @run.tubs key at {
+    for at, _scoop in @draft.run.tubs key at {
       <TubFields
-        scoop={edit @run.tubs[at]}
+        scoop={edit @draft.run.tubs[at]}
         position={at + 1}
-        offers={offers}
+        offers={choices.offers}
         lookups={lookups}
         on.pick={note_tub(at, value)}
       >
         if @rows > 1 {
-          <RemoveButton label="Remove tub {at + 1}" on.remove={_ = @run.tubs.remove(at)}/>
+          <RemoveButton label="Remove tub {at + 1}" on.remove={_ = @draft.run.tubs.remove(at)}/>
         }
       </TubFields>
     }
     <div class="row">
-      <button type="button" on.click={_ = @run.meats.add()}>
-        if @run.meats.is_empty() { "Add a lot" } else { "Add another lot" }
+      <button type="button" on.click={_ = @draft.run.meats.add()}>
+        if @draft.run.meats.is_empty() { "Add a lot" } else { "Add another lot" }
       </button>
       <button type="button" disabled={@rows >= 12} on.click={add_tub()}>"Add a tub"</button>
       <button type="button" class="link" on.click={on.book_in()}>"Book in a new delivery"</button>
-      <output class="end number">
-        "Total {kilos(@run.meats.sum(it => entered(it.weight)) + @run.tubs.sum(it => entered(it.weight)))}"
-      </output>
+      <output class="end number">"Total {kilos(total_of(@draft.run))}"</output>
     </div>
   </fieldset>
   <SeasoningFields
-    run={edit @run}
-    from_recipe={edit @from_recipe}
-    book={book}
-    shelf={shelf}
-    offers_retired={offers_retired}
+    run={edit @draft.run}
+    from_recipe={edit @draft.from_recipe}
+    book={choices.book}
+    shelf={choices.shelf}
+    offers_retired={choices.correcting is not none}
   />
+}
+
+fn total_of(run: Draft<Run>) -> Kg {
+  run.meats.sum(it => entered(it.weight)) + run.tubs.sum(it => entered(it.weight))
 }
 
 fn entered(weight: Draft<Weight>) -> Kg { Kg(weight.value() else return 0) }

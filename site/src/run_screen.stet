@@ -4,34 +4,23 @@ import drafts
 import editing { Draft }
 import router
 import widgets/toasts
-import ../../src/block { Pick }
+import ../../src/block
 import ../../src/contents { Contents, LotTag }
-import ../../src/entry { Note, Run }
 import ../../src/lots { Lot }
-import ../../src/panels { Carryover }
+import ../../src/panels
 import ../../src/recipes
 import ../../src/seasonings { Seasoning }
 import ../../src/stock { Allergen, Species }
 import ../../src/tub_picks
-import ./chosen_tubs { ChangedTubs, Chosen, TubPick }
-import ./edited_lots { EditedLots }
+import ./chosen_tubs { Chosen }
+import ./edited_lots
 import ./layout { Field, Heading, Shell }
 import ./lot_forms { NewLotDialog }
 import ./panel { PanelFigure, SinceCleanDown }
+import ./run_draft { Choices, row_checks, RowStops, RunDraft }
 import ./run_fields { RunFields }
 import ./sign_off { CarryoverStop }
 import ./tags { ContentsKey, ContentsTags }
-
-// What the cutter has seen is part of the draft, so a draft that comes back after a reload still
-// has to be checked against whatever has been logged meanwhile.
-data Slip {
-  seen: Carryover,
-  run: Run,
-  from_recipe: List<Text>,
-  picks: List<Pick>,
-  tubs_seen: List<TubPick>,
-  note: Note,
-}
 
 view RunScreen(id: Text) at "/grinders/{id}/run" in Shell {
   live shown = await Server.panels.one(id)
@@ -39,7 +28,7 @@ view RunScreen(id: Text) at "/grinders/{id}/run" in Shell {
   live offered = await Server.lots.choices(:recent)
   live offers = await Server.tub_picks.choices(none)
   live shelf = await Server.seasonings.list()
-  var draft = Draft<Slip>.blank().preset((edit new) => {
+  var draft = Draft<RunDraft>.blank().preset((edit new) => {
     new.seen.set(@shown.carryover)
     _ = new.run.meats.add()
   })
@@ -48,26 +37,29 @@ view RunScreen(id: Text) at "/grinders/{id}/run" in Shell {
   live withdrawn = edited_lots.withdrawn_from(@draft.run, @offered)
   live looked_up = Server.lots.look_up(@withdrawn)
   live stock = @offered + (@looked_up else edited_lots.as_picked(@withdrawn, @draft.picks))
-  live edited = edited_lots.find(@draft.run, @draft.picks, @stock)
-  live latest = Server.tub_picks.look_up(chosen_tubs.numbers_in(@draft.run), none)
-  live lookups = calls.keep_previous(@latest)
-  live tubs = chosen_tubs.find(@draft.run, @draft.tubs_seen, @lookups.value else [])
+  live choices = Choices {
+    correcting: none,
+    book: @book,
+    stock: @stock,
+    offers: @offers,
+    shelf: @shelf,
+  }
+
+  live checks = row_checks(@draft, @choices)
   live seen = @draft.seen.value() else panic("the preset fills it in")
-  live is_stopped =
-    @seen != @shown.carryover or not @edited.is_empty() or @tubs.any(chosen_tubs.has_changed)
+  live is_stopped = @seen != @shown.carryover or @checks.is_stopped
   var is_booking_in = false
 
-  fn save(slip: Slip) -> Int {
-    picks = edited_lots.to_send(slip.run, slip.picks)
-    fillings = chosen_tubs.to_send(slip.run, slip.tubs_seen)
+  fn save(it: RunDraft) -> Int {
+    (picks, fillings) = it.to_send()
 
     // allow(unchecked-edit): Once the cutter has begun, only their press in the stop changes `seen`.
     await Server.block.log_run(
       id,
-      Seen.of(slip.seen.fingerprint),
-      slip.run,
+      Seen.of(it.seen.fingerprint),
+      it.run,
       picks,
-      slip.note,
+      it.note,
       fillings: fillings,
     )
   }
@@ -88,15 +80,9 @@ view RunScreen(id: Text) at "/grinders/{id}/run" in Shell {
       <div class="stack run-form">
         <drafts.Autosave name="run"/>
         <RunFields
-          run={edit @draft.run}
-          from_recipe={edit @draft.from_recipe}
-          picks={edit @draft.picks}
-          tubs_seen={edit @draft.tubs_seen}
-          book={@book}
-          stock={@stock}
-          offers={@offers}
-          lookups={@lookups.value else []}
-          shelf={@shelf}
+          draft={edit @draft}
+          choices={@choices}
+          lookups={@checks.lookups}
           on.book_in={@is_booking_in = true}
         />
         <Field label="Note (optional)" value={edit @draft.note} autocomplete="off"/>
@@ -114,12 +100,11 @@ view RunScreen(id: Text) at "/grinders/{id}/run" in Shell {
           current={@shown.carryover}
           on.acknowledge={@draft.seen.set(value)}
         />
-        <EditedLots edited={@edited} picks={edit @draft.picks}/>
-        <ChangedTubs chosen={@tubs} picks={edit @draft.tubs_seen}/>
+        <RowStops draft={edit @draft} checks={@checks}/>
         <Cautions
           carried={@shown.carryover.contents}
           meats={@stock.filter(lot => @draft.run.meats.any(meat => meat.lot_id.text() == lot.id))}
-          tubs={@tubs}
+          tubs={@checks.tubs}
           seasoned={@shelf.filter(it => (@draft.run.seasoning_ids.value() else []).has(it.id))}
         />
       </div>
