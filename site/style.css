@@ -120,13 +120,13 @@ tr:has(.clean-down) { --row-background: color-mix(in srgb, var(--clean) 12%, var
 /* The end of a run's form stays at the foot of the window, wherever there's room for that. A long
    notice scrolls by itself, so that its button stays in sight. */
 form.run { display: block; max-width: none }
-.sign-off { display: grid; gap: 0.75rem 2rem; margin-top: 1.5rem; padding-block: 0.75rem; border-top: 2px solid var(--ink); background: var(--background) }
+.run-footer { display: grid; gap: 0.75rem 2rem; margin-top: 1.5rem; padding-block: 0.75rem; border-top: 2px solid var(--ink); background: var(--background) }
 .notices { display: grid; gap: 0.75rem; align-items: start }
-.sign-off .buttons { display: grid; grid-template-columns: 2fr 1fr; gap: 0.5rem; align-self: end }
+.run-footer .buttons { display: grid; grid-template-columns: 2fr 1fr; gap: 0.5rem; align-self: end }
 @media screen and (min-width: 56rem) and (min-height: 36rem) {
-  :root:has(.sign-off) { scroll-padding-bottom: 6rem }
+  :root:has(.run-footer) { scroll-padding-bottom: 6rem }
   :root:has(.notices > *) { scroll-padding-bottom: 45dvh }
-  .sign-off { position: sticky; bottom: 0; z-index: 1; grid-template-columns: minmax(0, 1fr) 16rem }
+  .run-footer { position: sticky; bottom: 0; z-index: 1; grid-template-columns: minmax(0, 1fr) 16rem }
   .notices { grid-template-columns: repeat(auto-fit, minmax(13rem, 1fr)); max-height: 55dvh; overflow-y: auto }
   .notices .caution { container-type: inline-size; grid-template-columns: minmax(0, 1fr) }
   .notices .details { max-height: 28dvh; overflow-y: auto }

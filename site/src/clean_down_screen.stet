@@ -7,9 +7,11 @@ import widgets/toasts
 import ../../src/block { CleaningStep }
 import ../../src/entry { Note }
 import ../../src/panels { Carryover }
+import ./carryover_stop { CarryoverStop }
 import ./drawings { ExplodedHead }
 import ./layout { Field, Heading, Shell }
-import ./sign_off { SignOff }
+import ./panel { SinceCleanDown }
+import ./tags { ContentsKey }
 
 table instruction(step: CleaningStep) -> (Str, Str) {
   :strip    => ("Strip", "Isolate the machine. Take off the ring, plate, knife, worm and barrel.")
@@ -28,9 +30,10 @@ view CleanDownScreen(id: Text) at "/grinders/{id}/clean-down" in Shell {
   // This doesn't follow the panel, since someone may do all the cleaning before their first tick.
   var at_opening = @panel.carryover
   var draft = Draft<Checklist>.blank().preset((edit new) => new.seen.set(@at_opening))
+  live seen = @draft.seen.value() else panic("the preset fills it in")
 
   fn save(list: Checklist) -> Int {
-    // allow(unchecked-edit): Only the person changes `seen`, by pressing the button in SignOff.
+    // allow(unchecked-edit): Only the person changes `seen`, by pressing the button in the stop.
     await Server.block.log_clean_down(id, Seen.of(list.seen.fingerprint), list.done, list.note)
   }
 
@@ -66,18 +69,17 @@ view CleanDownScreen(id: Text) at "/grinders/{id}/clean-down" in Shell {
     </div>
     <aside class="card stack">
       <h2>"What this will clear"</h2>
-      <SignOff
-        seen={@draft.seen.value() else panic("the preset fills it in")}
-        on.acknowledge={@draft.seen.set(value)}
+      <ContentsKey contents={@panel.carryover.contents}/>
+      <SinceCleanDown carryover={@panel.carryover}/>
+      <CarryoverStop
+        seen={@seen}
         current={@panel.carryover}
-        save="Save clean-down"
-      >
-        if not @panel.carryover.batches.is_empty() {
-          <p class="muted">
-            "If any of these went through after you cleaned, clean it again first."
-          </p>
-        }
-      </SignOff>
+        on.acknowledge={@draft.seen.set(value)}
+      />
+      if not @panel.carryover.batches.is_empty() {
+        <p class="muted">"If any of these went through after you cleaned, clean it again first."</p>
+      }
+      <button class="primary" disabled={@seen != @panel.carryover}>"Save clean-down"</button>
       <button
         type="button"
         on.click={

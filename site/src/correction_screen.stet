@@ -42,7 +42,7 @@ view CorrectionScreen(number: Int) at "/log/{number}/correct" in Shell {
 
   // `reason` is read from the field of that name, since the draft allows a blank one.
   fn save(it: RunDraft, reason: Reason) -> Int {
-    (picks, fillings) = it.to_send()
+    (picks, tubs_seen) = it.to_send()
 
     // allow(unchecked-edit): A logged run never changes, and the server refuses a second correction.
     await Server.voiding.correct(
@@ -51,7 +51,7 @@ view CorrectionScreen(number: Int) at "/log/{number}/correct" in Shell {
       picks,
       it.grinder_id,
       reason,
-      fillings: fillings,
+      fillings: tubs_seen,
     )
   }
 

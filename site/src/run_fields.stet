@@ -4,12 +4,12 @@ import icons
 import ../../src/entry { Kg, Meat, Run, Weight }
 import ../../src/lots { Lot }
 import ../../src/tub_picks { Lookup, Tub }
-import ./chosen_tubs
-import ./edited_lots
+import ./lot_stop
 import ./recipe_ticks { ProductField, SeasoningFields }
 import ./run_draft { Choices, RunDraft }
 import ./tags { kilos, lot_label }
 import ./tub_fields { TubFields }
+import ./tub_stop
 
 pub view RunFields(edit draft: Draft<RunDraft>, choices: Choices, lookups: [Lookup], on.book_in) {
   live rows = @draft.run.meats.size + @draft.run.tubs.size
@@ -17,13 +17,13 @@ pub view RunFields(edit draft: Draft<RunDraft>, choices: Choices, lookups: [Look
   // Picking a lot in a second row doesn't accept an edit for the first.
   fn note_pick(id: Str) {
     lot = choices.stock.first_where(it => it.id == id) else return
-    if edited_lots.rows_with(@draft.run, id) == 1 { edited_lots.accept(edit @draft.picks, lot) }
+    if lot_stop.rows_with(@draft.run, id) == 1 { lot_stop.accept(edit @draft.picks, lot) }
   }
 
   fn note_tub(at: Int, tub: Tub) {
     number = @draft.run.tubs[at].tub_number.value() else return
-    if chosen_tubs.numbers_in(@draft.run).count(it => it == number) == 1 {
-      chosen_tubs.accept(edit @draft.tubs_seen, number, tub.filling)
+    if tub_stop.numbers_in(@draft.run).count(it => it == number) == 1 {
+      tub_stop.accept(edit @draft.tubs_seen, number, tub.filling)
     }
   }
 

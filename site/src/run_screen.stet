@@ -12,15 +12,15 @@ import ../../src/recipes
 import ../../src/seasonings { Seasoning }
 import ../../src/stock { Allergen, Species }
 import ../../src/tub_picks
-import ./chosen_tubs { Chosen }
-import ./edited_lots
+import ./carryover_stop { CarryoverStop }
 import ./layout { Field, Heading, Shell }
 import ./lot_forms { NewLotDialog }
 import ./panel { PanelFigure, SinceCleanDown }
 import ./run_draft { Choices, row_checks, RowStops, RunDraft }
 import ./run_fields { RunFields }
-import ./sign_off { CarryoverStop }
 import ./tags { ContentsKey, ContentsTags }
+import ./tub_stop { ChosenTub }
+import ./used_up_lots { lots_in_reach }
 
 view RunScreen(id: Text) at "/grinders/{id}/run" in Shell {
   live shown = await Server.panels.one(id)
@@ -33,14 +33,11 @@ view RunScreen(id: Text) at "/grinders/{id}/run" in Shell {
     _ = new.run.meats.add()
   })
 
-  // A form can't be sent while a query is loading, so picking a lot that's on offer starts none.
-  live withdrawn = edited_lots.withdrawn_from(@draft.run, @offered)
-  live looked_up = Server.lots.look_up(@withdrawn)
-  live stock = @offered + (@looked_up else edited_lots.as_picked(@withdrawn, @draft.picks))
+  live stock = lots_in_reach(@offered, @draft)
   live choices = Choices {
     correcting: none,
     book: @book,
-    stock: @stock,
+    stock: @stock.all,
     offers: @offers,
     shelf: @shelf,
   }
@@ -51,7 +48,7 @@ view RunScreen(id: Text) at "/grinders/{id}/run" in Shell {
   var is_booking_in = false
 
   fn save(it: RunDraft) -> Int {
-    (picks, fillings) = it.to_send()
+    (picks, tubs_seen) = it.to_send()
 
     // allow(unchecked-edit): Once the cutter has begun, only their press in the stop changes `seen`.
     await Server.block.log_run(
@@ -60,7 +57,7 @@ view RunScreen(id: Text) at "/grinders/{id}/run" in Shell {
       it.run,
       picks,
       it.note,
-      fillings: fillings,
+      fillings: tubs_seen,
     )
   }
 
@@ -93,7 +90,7 @@ view RunScreen(id: Text) at "/grinders/{id}/run" in Shell {
         <SinceCleanDown carryover={@shown.carryover}/>
       </aside>
     </div>
-    <div class="sign-off">
+    <div class="run-footer">
       <div class="notices">
         <CarryoverStop
           seen={@seen}
@@ -103,7 +100,9 @@ view RunScreen(id: Text) at "/grinders/{id}/run" in Shell {
         <RowStops draft={edit @draft} checks={@checks}/>
         <Cautions
           carried={@shown.carryover.contents}
-          meats={@stock.filter(lot => @draft.run.meats.any(meat => meat.lot_id.text() == lot.id))}
+          meats={@stock.all.filter(
+            lot => @draft.run.meats.any(meat => meat.lot_id.text() == lot.id)
+          )}
           tubs={@checks.tubs}
           seasoned={@shelf.filter(it => (@draft.run.seasoning_ids.value() else []).has(it.id))}
         />
@@ -126,7 +125,7 @@ view RunScreen(id: Text) at "/grinders/{id}/run" in Shell {
 }
 
 // Warns of what the batch will pick up that isn't in it already, and of a queried lot.
-view Cautions(carried: Contents, meats: [Lot], tubs: [Chosen], seasoned: [Seasoning]) {
+view Cautions(carried: Contents, meats: [Lot], tubs: [ChosenTub], seasoned: [Seasoning]) {
   live own = Contents {
     species: meats.map(it => it.details.species),
     lots: meats.map(it => LotTag {

@@ -2,8 +2,8 @@
 import editing { Draft }
 import ../../src/entry { Scoop, Weight }
 import ../../src/tub_picks { Lookup, Offer, Tub }
-import ./chosen_tubs { FillingTags }
 import ./tags { kilos }
+import ./tub_stop { FillingTags }
 
 // A tub counts as picked once the row has shown what's in it. Its children follow the fields.
 pub view TubFields(
@@ -15,7 +15,7 @@ pub view TubFields(
   children: view(),
 ) {
   live number = @scoop.tub_number.value()
-  live answer = chosen_tubs.answer_for(lookups, @number)
+  live answer = tub_stop.answer_for(lookups, @number)
 
   // The number that the person has just entered, and what the weight's field had in it then.
   var awaited: (Int, Text)? = none

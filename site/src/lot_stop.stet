@@ -1,4 +1,4 @@
-// The lots in a run's form, and the stop if one no longer reads as it did when it was picked.
+// The stop if a lot in a form's rows no longer reads as it did when it was picked.
 import calls { Seen }
 import editing { Draft }
 import ../../src/block { Pick }
@@ -14,23 +14,6 @@ pub fn find(run: Draft<Run>, picks: Draft<List<Pick>>, stock: [Lot]) -> List<Edi
   chosen
     .map(now => EditedLot { now, was: pick_of(kept(picks), now.id) })
     .filter(it => it.was?.details != it.now.details)
-}
-
-// Returns the ids of the lots that rows have, and that are no longer on offer.
-pub fn withdrawn_from(run: Draft<Run>, offered: [Lot]) -> List<Text> {
-  ids = Set.of(run.meats.map(meat => Text(meat.lot_id.text()))).keys()
-  ids.filter(id => id != "" and not offered.any(it => it.id == id))
-}
-
-// Stands in for withdrawn lots until they've been looked up. Only a used-up lot is withdrawn.
-pub fn as_picked(ids: [Text], picks: Draft<List<Pick>>) -> List<Lot> {
-  kept(picks).filter(it => ids.has(it.lot_id)).map(it => Lot {
-    id: it.lot_id,
-    details: it.details,
-    is_used_up: true,
-    is_queried: false,
-    is_logged: false,
-  })
 }
 
 pub fn rows_with(run: Draft<Run>, lot_id: Str) -> Int {
@@ -49,13 +32,13 @@ pub fn to_send(run: Run, picks: [Pick]) -> Seen<List<Pick>> {
   Seen.of(run.meats.filter_map(meat => pick_of(picks, meat.lot_id)))
 }
 
-fn kept(picks: Draft<List<Pick>>) -> List<Pick> {
+pub fn kept(picks: Draft<List<Pick>>) -> List<Pick> {
   picks.value() else panic("picks are only set whole")
 }
 
 fn pick_of(picks: [Pick], lot_id: Str) -> Pick? { picks.first_where(it => it.lot_id == lot_id) }
 
-pub view EditedLots(edited: [EditedLot], edit picks: Draft<List<Pick>>) {
+pub view LotStops(edited: [EditedLot], edit picks: Draft<List<Pick>>) {
   for lot in edited key lot.now.id {
     <div class="caution changed edited-lot" role="alert">
       <h3>

@@ -1,12 +1,12 @@
-// The tubs in a run's form, and the stop if one no longer holds what it did when it was picked.
+// The stop if a tub in a form's rows no longer holds what it did when it was picked.
 import calls { Seen }
 import editing { Draft }
 import ../../src/entry { Run }
 import ../../src/tub_picks { Answer, Filling, Lookup, Tub }
 import ./tags { ContentsTags }
 
-// `number` is the one that was entered, which may be a correction's.
-pub data TubPick { number: Int, filling: Filling }
+// What a form showed of a tub. `number` is the one that was entered, which may be a correction's.
+pub data TubSeen { number: Int, filling: Filling }
 
 pub fn numbers_in(run: Draft<Run>) -> List<Int> {
   run.tubs.filter_map(scoop => scoop.tub_number.value())
@@ -17,34 +17,38 @@ pub fn answer_for(lookups: [Lookup], number: Int?) -> Answer? {
 }
 
 // `was` is none if the form was left before the tub had been shown.
-pub data Chosen { key number: Int, now: Tub, was: Filling? }
+pub data ChosenTub { key number: Int, now: Tub, was: Filling? }
 
-pub fn find(run: Draft<Run>, picks: Draft<List<TubPick>>, lookups: [Lookup]) -> List<Chosen> {
+pub fn find(
+  run: Draft<Run>,
+  tubs_seen: Draft<List<TubSeen>>,
+  lookups: [Lookup],
+) -> List<ChosenTub> {
   Set.of(numbers_in(run)).filter_map(number => {
     :found(now) = try answer_for(lookups, number) else return none
-    Chosen { number, now, was: filling_of(kept(picks), number) }
+    ChosenTub { number, now, was: filling_of(kept(tubs_seen), number) }
   })
 }
 
-pub fn has_changed(tub: Chosen) -> Bool { tub.was?.fingerprint != tub.now.filling.fingerprint }
+pub fn has_changed(tub: ChosenTub) -> Bool { tub.was?.fingerprint != tub.now.filling.fingerprint }
 
 // Notes that the person has seen what's now in the tub.
-pub fn accept(edit picks: Draft<List<TubPick>>, number: Int, filling: Filling) {
-  picks.set(kept(picks).filter(it => it.number != number) + [TubPick { number, filling }])
+pub fn accept(edit tubs_seen: Draft<List<TubSeen>>, number: Int, filling: Filling) {
+  tubs_seen.set(kept(tubs_seen).filter(it => it.number != number) + [TubSeen { number, filling }])
 }
 
 // The server refuses these if a change hasn't reached this page yet.
-pub fn to_send(run: Run, picks: [TubPick]) -> Seen<List<Text>> {
-  // allow(unchecked-edit): Only the person changes a pick, by picking a tub or accepting a change.
-  Seen.of(run.tubs.filter_map(scoop => filling_of(picks, scoop.tub_number)?.fingerprint))
+pub fn to_send(run: Run, tubs_seen: [TubSeen]) -> Seen<List<Text>> {
+  // allow(unchecked-edit): Only the person changes these, by picking a tub or accepting a change.
+  Seen.of(run.tubs.filter_map(scoop => filling_of(tubs_seen, scoop.tub_number)?.fingerprint))
 }
 
-fn kept(picks: Draft<List<TubPick>>) -> List<TubPick> {
-  picks.value() else panic("picks are only set whole")
+fn kept(tubs_seen: Draft<List<TubSeen>>) -> List<TubSeen> {
+  tubs_seen.value() else panic("it's only set whole")
 }
 
-fn filling_of(picks: [TubPick], number: Int) -> Filling? {
-  picks.first_where(it => it.number == number)?.filling
+fn filling_of(tubs_seen: [TubSeen], number: Int) -> Filling? {
+  tubs_seen.first_where(it => it.number == number)?.filling
 }
 
 pub view FillingTags(filling: Filling) {
@@ -52,7 +56,7 @@ pub view FillingTags(filling: Filling) {
   <p class="picked-up">"Picked up " <ContentsTags contents={filling.picked_up}/></p>
 }
 
-pub view ChangedTubs(chosen: [Chosen], edit picks: Draft<List<TubPick>>) {
+pub view TubStops(chosen: [ChosenTub], edit tubs_seen: Draft<List<TubSeen>>) {
   for tub in chosen if has_changed(tub) {
     name = "tub No. {tub.now.offer.tub_number}"
     <div class="caution changed changed-tub" role="alert">
@@ -72,7 +76,7 @@ pub view ChangedTubs(chosen: [Chosen], edit picks: Draft<List<TubPick>>) {
         aria-label="Accept the new contents of {name}"
         on.click={
           // The next stop moves up under the second press of a double one.
-          if event.click_count <= 1 { accept(edit @picks, tub.number, tub.now.filling) }
+          if event.click_count <= 1 { accept(edit @tubs_seen, tub.number, tub.now.filling) }
         }
       >
         "Accept the new contents"

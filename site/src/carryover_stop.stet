@@ -1,26 +1,11 @@
-// The end of a form at the block: the grinder's live carryover, and then the button that saves.
+// The stop if a grinder's carryover has changed under a run's form, or a clean-down's.
 import ../../src/contents { Contents }
 import ../../src/panels { Carryover }
-import ./panel { SinceCleanDown }
-import ./tags { ContentsKey, ContentsTags, kilos }
+import ./tags { ContentsTags, kilos }
 
 // `seen` is the carryover that the form began with, or that the person has since acknowledged.
 // The form sends its fingerprint, so the server refuses it if a change hasn't reached this page
 // yet.
-pub view SignOff(
-  seen: Carryover,
-  current: Carryover,
-  save: Str,
-  on.acknowledge: Carryover,
-  children: view(),
-) {
-  <ContentsKey contents={current.contents}/>
-  <SinceCleanDown carryover={current}/>
-  <CarryoverStop seen={seen} current={current} on.acknowledge={on.acknowledge(value)}/>
-  children()
-  <button class="primary" disabled={seen != current}>{save}</button>
-}
-
 pub view CarryoverStop(seen: Carryover, current: Carryover, on.acknowledge: Carryover) {
   if seen != current {
     <div class="caution changed" role="alert">
