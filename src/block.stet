@@ -28,10 +28,11 @@ export mutation log_run(
   run: Run,
   picks: Seen<List<Pick>>,
   note: Note,
+  // This is the form's `tubs_seen`, under the name that open pages send it by.
   // allow(unchecked-edit): There has to be a fingerprint for each tub, so this only suits none.
   fillings: Seen<List<Text>> = Seen.of([]),
 ) -> Int {
-  spec given = tubs.as_marked(old db, run)
+  spec given = tubs.with_tub_numbers(old db, run)
   claim if succeeds {
     is_logged_as_seen(old db, db, result, grinder_id, seen.value, :run(given), note)
   }
@@ -57,10 +58,10 @@ export mutation log_run(
     )
   }
 
-  marked = tubs.as_marked(db, run)
-  check_run(db, marked, picks, db.next_number())
-  tub_picks.check_unchanged(db, marked.tubs, fillings)
-  append(edit db, tx, grinder_id, seen, :run(marked), note)
+  to_save = tubs.with_tub_numbers(db, run)
+  check_run(db, to_save, picks, db.next_number())
+  tub_picks.check_unchanged(db, to_save.tubs, fillings)
+  append(edit db, tx, grinder_id, seen, :run(to_save), note)
 }
 
 export mutation log_clean_down(

@@ -80,8 +80,8 @@ fn make(call: Call, edit db: State, edit tx: saved_state.Tx) {
     :regrind => {
       run = regrind(db.next_number() - 1, 1)
       seen = Seen.of(panels.one(db, "big").carryover.fingerprint)
-      fillings = Seen.of(tub_picks.fingerprints_for(db, run.tubs))
-      _ = block.log_run(edit db, edit tx, "big", seen, run, Seen.of([]), "", fillings: fillings)
+      tubs_seen = Seen.of(tub_picks.fingerprints_for(db, run.tubs))
+      _ = block.log_run(edit db, edit tx, "big", seen, run, Seen.of([]), "", fillings: tubs_seen)
     }
     :list => _ = logbook.list(db, Query {})
     :sheet => _ = logbook.sheet(db, db.next_number() - 1)

@@ -107,12 +107,12 @@ test "a form is stopped just if what it showed has changed" (
     if not line.is_batch() or trial.board.left(line.tub) == 0 { continue }
     run = regrind(line.number, 0.01)
     seen = Seen.of(panels.one(trial.db, "bench").carryover.fingerprint)
-    fillings =
+    tubs_seen =
       Seen.of(tub_picks.fingerprints_for(earlier, [Scoop { tub_number: line.tub, weight: 1 }]))
     expect (label_on(old_board, line.tub) != label_on(trial.board, line.tub)) == is_stopped(
       trial.db,
       (db, tx) => _ =
-        block.log_run(edit db, edit tx, "bench", seen, run, Seen.of([]), "", fillings: fillings),
+        block.log_run(edit db, edit tx, "bench", seen, run, Seen.of([]), "", fillings: tubs_seen),
     )
   }
 }
@@ -167,9 +167,9 @@ fn run_for(grind: Grind, product: Name, dips: [(Int, clipboard.Taken)]) -> Run {
   }
 }
 
-fn Trial.fillings(self, run: Run) -> Seen<List<Text>> {
-  marked = tubs.as_marked(@db, run).tubs
-  Seen.of(marked.filter_map(it => tub_picks.filling_of(@db, it.tub_number)?.fingerprint))
+fn Trial.tubs_seen(self, run: Run) -> Seen<List<Text>> {
+  scoops = tubs.with_tub_numbers(@db, run).tubs
+  Seen.of(scoops.filter_map(it => tub_picks.filling_of(@db, it.tub_number)?.fingerprint))
 }
 
 fn Trial.take_turn(edit self, action: Action) {
@@ -214,7 +214,7 @@ fn Trial.log(edit self, edit tx: Tx, machine: Machine, grind: Grind?) -> Bool {
   is_allowed = board.is_possible() and dips.all(it => board.sticker_on(it.1.tub) is none)
   if grind is some(it) {
     run = run_for(it, "Mince", dips)
-    (picks, fillings) = (Seen.of(block.picks_for(@db, run)), @fillings(run))
+    (picks, tubs_seen) = (Seen.of(block.picks_for(@db, run)), @tubs_seen(run))
     logged = block.log_run(
       edit @db,
       edit tx,
@@ -223,7 +223,7 @@ fn Trial.log(edit self, edit tx: Tx, machine: Machine, grind: Grind?) -> Bool {
       run,
       picks,
       "",
-      fillings: fillings,
+      fillings: tubs_seen,
     ) catch calls.CallError(e) {
       expect e.kind is :invalid and not is_allowed
       return false
@@ -291,7 +291,7 @@ fn Trial.correct(edit self, edit tx: Tx, at: Int, grind: Grind) {
   })
 
   run = run_for(grind, "In place of {wrong.number}", dips)
-  (picks, fillings) = (Seen.of(block.picks_for(@db, run)), @fillings(run))
+  (picks, tubs_seen) = (Seen.of(block.picks_for(@db, run)), @tubs_seen(run))
   is_replaced =
     earlier.lines.any(it => it.tub == wrong.tub and it != wrong and not it.is_crossed_out)
   saved = voiding.correct(
@@ -302,7 +302,7 @@ fn Trial.correct(edit self, edit tx: Tx, at: Int, grind: Grind) {
     picks,
     machine.name,
     "A slip",
-    fillings: fillings,
+    fillings: tubs_seen,
   ) catch calls.CallError(e) {
     expect if is_replaced {
       e.message.contains("already been corrected")

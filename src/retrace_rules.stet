@@ -1,4 +1,4 @@
-// The tests that tie a void or a correction to its retraces. They work out the changes in one pass
+// The checks that tie a void or a correction to its retraces. They work out the changes in one pass
 // of their own, and not with retrace.stet, so that one slip can't change both.
 import server/saved_state { Tx }
 import ./carryover { Residue, Route }

@@ -1,4 +1,4 @@
-// The tests that `State.rules` and `State.invariants` make of every change.
+// The checks that `State.rules` and `State.invariants` make of every change.
 import server/saved_state { Tx }
 import ./entry { Entry, Signature }
 import ./roles { Role }

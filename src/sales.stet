@@ -18,7 +18,7 @@ export mutation mark(edit db: State, edit tx: Tx, number: Int) {
   claim if succeeds { db.sold.row(tub) == some((old db).sold.row(tub) else own) }
   claim changes_only_the_mark(old db, db, tub)
 
-  tub_number = tubs.marked_number(db, number)
+  tub_number = tubs.tub_number_of(db, number)
   if tubs.batch_in(db, tub_number) is none { fail calls.invalid(tubs.why_missing(db, tub_number)) }
   if db.sold.has(tub_number) { return }
   db.sold.insert(tub_number, Signature { user_id: tx.user_id, at: tx.now })
@@ -29,7 +29,7 @@ export mutation unmark(edit db: State, number: Int) {
   claim not meaning.is_sold(db, tub)
   claim changes_only_the_mark(old db, db, tub)
 
-  db.sold.remove(tubs.marked_number(db, number))
+  db.sold.remove(tubs.tub_number_of(db, number))
 }
 
 spec fn changes_only_the_mark(before: State, after: State, tub_number: Int) -> Bool {

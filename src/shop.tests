@@ -93,14 +93,14 @@ pub fn tubs_seen_by(person: TestClient, run: Run, correcting: Int? = none) -> Se
 }
 
 pub fn Shop.logging(self, seen: Carryover, run: Run) -> ExportCall<Int> {
-  (picks, fillings) = (picked_by(@ann, run), tubs_seen_by(@ann, run))
+  (picks, tubs_seen) = (picked_by(@ann, run), tubs_seen_by(@ann, run))
   Server.block.log_run(
     seen.grinder_id,
     Seen.of(seen.fingerprint),
     run,
     picks,
     "",
-    fillings: fillings,
+    fillings: tubs_seen,
   )
 }
 
@@ -111,8 +111,8 @@ pub fn void_call(shop: Shop, number: Int) -> ExportCall<()> {
 
 pub fn correction(shop: Shop, number: Int, grinder_id: Str, run: Run) -> ExportCall<Int> {
   seen = Seen.of(shop.ruth.send(Server.voiding.original(number)))
-  (picks, fillings) = (picked_by(shop.ruth, run), tubs_seen_by(shop.ruth, run, correcting: number))
-  Server.voiding.correct(seen, run, picks, grinder_id, "A slip", fillings: fillings)
+  (picks, tubs_seen) = (picked_by(shop.ruth, run), tubs_seen_by(shop.ruth, run, correcting: number))
+  Server.voiding.correct(seen, run, picks, grinder_id, "A slip", fillings: tubs_seen)
 }
 
 // Ann logs a run.

@@ -172,7 +172,7 @@ pub fn trace_of(db: State, ingredient: Ingredient) -> Trace {
 }
 
 fn voided_runs(db: State, named: [Int], used: Set<Int>) -> List<Line> {
-  regrinds = used.keys().flat_map(it => tubs.runs_from(db, tubs.marked_number(db, it)))
+  regrinds = used.keys().flat_map(it => tubs.runs_from(db, tubs.tub_number_of(db, it)))
   voided =
     Set.of(named + regrinds).keys().filter(number => db.entries.get(number)?.void is not none)
   voided.sorted().map(number => logbook.line_of(db, number))

@@ -79,21 +79,21 @@ pub fn fingerprints_for(db: State, scoops: [Scoop]) -> List<Text> {
 }
 
 // Each fingerprint is that of a true list of what's now in its tub.
-pub spec fn were_shown(db: State, scoops: [Scoop], seen: [Text]) -> Bool {
-  seen.size == scoops.size and every at in 0..scoops.size {
+pub spec fn were_shown(db: State, scoops: [Scoop], tubs_seen: [Text]) -> Bool {
+  tubs_seen.size == scoops.size and every at in 0..scoops.size {
     any shown: Filling {
       shown.tub_number == scoops[at].tub_number
-        and shown.fingerprint == seen[at]
+        and shown.fingerprint == tubs_seen[at]
         and shown.is_right(db)
     }
   }
 }
 
-pub fn check_unchanged(db: State, scoops: [Scoop], seen: Seen<List<Text>>) {
-  claim succeeds == (seen.value == fingerprints_for(db, scoops))
-  claim if succeeds and is_sound(db) { were_shown(db, scoops, seen.value) }
+pub fn check_unchanged(db: State, scoops: [Scoop], tubs_seen: Seen<List<Text>>) {
+  claim succeeds == (tubs_seen.value == fingerprints_for(db, scoops))
+  claim if succeeds and is_sound(db) { were_shown(db, scoops, tubs_seen.value) }
 
-  seen.check_unchanged(
+  tubs_seen.check_unchanged(
     fingerprints_for(db, scoops),
     "What's in a tub had changed, so this wasn't saved. Look it over, and save again.",
   )
@@ -151,7 +151,7 @@ export query look_up(db: State, numbers: List<Int>, correcting: Int?) -> List<Lo
 fn answer_for(db: State, number: Int, place: Int) -> Answer {
   claim if is_sound(db) and result is :found(tub) { is_found(db, number, tub) }
 
-  tub_number = tubs.marked_number(db, number)
+  tub_number = tubs.tub_number_of(db, number)
   if tubs.refusal_of(db, tub_number, place) is some(why) { return :refused(why) }
   :found(Tub {
     offer: offer_of(db, tub_number, place) else panic("it wasn't refused"),

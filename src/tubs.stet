@@ -1,4 +1,4 @@
-// A batch's tub, which a later run may grind again. It goes by the number that's marked on it,
+// A batch's tub, which a later run may grind again. It goes by the number that's written on it,
 // which is its batch's place in the log, so it stays the same tub when that batch is corrected.
 import calls
 import ./entry { Kg, Run, Scoop }
@@ -33,7 +33,7 @@ pub fn takers_of(db: State, tub_number: Int) -> List<Int> {
 }
 
 pub fn was_ever_taken_from(db: State, number: Int) -> Bool {
-  db.entries.count_by(it => it.tub, marked_number(db, number)) > 0
+  db.entries.count_by(it => it.tub, tub_number_of(db, number)) > 0
 }
 
 pub fn weight_in(db: State, tub_number: Int) -> Kg {
@@ -76,8 +76,8 @@ pub fn left_in(db: State, tub_number: Int) -> Kg {
   weight_in(db, tub_number) - taken_from(db, tub_number)
 }
 
-// Names each tub by the number that's marked on it, where a correction's number was given.
-pub fn as_marked(db: State, run: Run) -> Run {
+// Names each tub by the number that's written on it, where a correction's number was given.
+pub fn with_tub_numbers(db: State, run: Run) -> Run {
   claim result == (Run { ..run, tubs: result.tubs }) and result.tubs.size == run.tubs.size
   claim every at in 0..run.tubs.size {
     given = run.tubs[at].tub_number
@@ -87,11 +87,11 @@ pub fn as_marked(db: State, run: Run) -> Run {
 
   Run {
     ..run,
-    tubs: run.tubs.map(it => Scoop { ..it, tub_number: marked_number(db, it.tub_number) }),
+    tubs: run.tubs.map(it => Scoop { ..it, tub_number: tub_number_of(db, it.tub_number) }),
   }
 }
 
-pub fn marked_number(db: State, number: Int) -> Int { db.entries.get(number)?.place else number }
+pub fn tub_number_of(db: State, number: Int) -> Int { db.entries.get(number)?.place else number }
 
 // A mark only bars a new run. A correction takes an earlier place, and says what went through then.
 pub fn is_sold_for(db: State, tub_number: Int, place: Int) -> Bool {
@@ -159,8 +159,8 @@ pub fn check_scoops(db: State, scoops: [Scoop], place: Int) {
 // Names the standing runs that have some of it, as in "No. 4, No. 7 (tub No. 5)".
 pub fn name_takers(db: State, tub_number: Int) -> Text {
   names = takers_of(db, tub_number).map(number => {
-    marked = marked_number(db, number)
-    Text(if marked == number { "No. {number}" } else { "No. {number} (tub No. {marked})" })
+    on_tub = tub_number_of(db, number)
+    Text(if on_tub == number { "No. {number}" } else { "No. {number} (tub No. {on_tub})" })
   })
 
   names.join(", ")

@@ -275,12 +275,13 @@ export mutation correct(
   picks: Seen<List<Pick>>,
   grinder_id: Text,
   reason: Reason,
+  // This is the form's `tubs_seen`, under the name that open pages send it by.
   // allow(unchecked-edit): There has to be a fingerprint for each tub, so this only suits none.
   fillings: Seen<List<Text>> = Seen.of([]),
 ) -> Int {
   claim if succeeds {
     db.entries.row(result) is some(added)
-      and added.work == :run(tubs.as_marked(old db, run))
+      and added.work == :run(tubs.with_tub_numbers(old db, run))
       and added.grinder_id == grinder_id
       and added.void is none
       and db.entries.row(seen.value.number) is some(replaced)
@@ -299,13 +300,13 @@ export mutation correct(
   claim if succeeds and is_sound(old db) { is_retraced(old db, db) }
   claim if succeeds and is_sound(old db) and are_tubs_covered(old db) { are_tubs_covered(db) }
   claim if succeeds and is_sound(old db) {
-    tub_picks.were_shown(old db, tubs.as_marked(old db, run).tubs, fillings.value)
+    tub_picks.were_shown(old db, tubs.with_tub_numbers(old db, run).tubs, fillings.value)
   }
 
   access.permit(tx.role, :correct)
-  marked = tubs.as_marked(db, run)
-  check_correction(db, seen, marked, picks, grinder_id)
-  tub_picks.check_unchanged(db, marked.tubs, fillings)
+  to_save = tubs.with_tub_numbers(db, run)
+  check_correction(db, seen, to_save, picks, grinder_id)
+  tub_picks.check_unchanged(db, to_save.tubs, fillings)
 
   (number, new_number, before) = (seen.value.number, db.next_number(), copy db)
   wrong = logbook.find(db, number)
@@ -313,7 +314,7 @@ export mutation correct(
   right = Entry {
     ..wrong,
     grinder_id,
-    work: :run(marked),
+    work: :run(to_save),
     signed,
     void: none,
     corrects: Correction { number, reason },

@@ -86,9 +86,9 @@ def regrind(grinder, tubs, weight):
     scoops = [{"tub_number": tub, "weight": weight} for tub in tubs]
     run = {"product": "Regrind", "meats": [], "seasoning_ids": [], "tubs": scoops}
     found = call("tub_picks/look_up", numbers=tubs, correcting=None)
-    fillings = [it["answer"]["found"]["filling"]["fingerprint"] for it in found]
+    tubs_seen = [it["answer"]["found"]["filling"]["fingerprint"] for it in found]
     seen = sent_back(carryover(grinder))
-    return call("block/log_run", **seen, run=run, picks=[], note="", fillings=fillings)
+    return call("block/log_run", **seen, run=run, picks=[], note="", fillings=tubs_seen)
 
 
 def book_in(code, supplier="Hill Farm", species="beef"):
