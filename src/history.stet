@@ -161,6 +161,25 @@ pub fn residues_in(db: State, entry: Entry, route: Route) -> Set<Residue> {
   put_into(db, runs, route)
 }
 
+// What a run is made with, and what was carried into it apart from that.
+pub data Mix { made_with: Set<Residue>, picked_up: Set<Residue> }
+
+pub fn Mix.new(db: State, entry: Entry) -> Mix {
+  claim every residue: Residue {
+    if is_sound(db) and entry.takes_only_earlier() {
+      result.made_with.has(residue) == meaning.is_made_with(db, entry, residue)
+        and result.picked_up.has(residue) == picks_up(db, entry, residue)
+    }
+  }
+
+  Mix.of(residues_in(db, entry, :by_tub), residues_in(db, entry, :any_way))
+}
+
+pub fn Mix.of(take made_with: Set<Residue>, all: Set<Residue>) -> Mix {
+  picked_up = all.difference(made_with)
+  Mix { made_with, picked_up }
+}
+
 // Returns what came in these runs' tubs, and then what came with their own lots and seasonings.
 fn put_into(db: State, runs: [Entry], route: Route) -> Set<Residue> {
   claim every residue: Residue {
@@ -230,153 +249,6 @@ fn add_brought(db: State, runs: [Entry], edit found: Set<Residue>) {
 
     if entry.work is :run(run) { found.extend(residues_of(db, run)) }
   }
-}
-
-// Returns which of the `wanted` residues each of these batches has. It goes through their sources
-// once, where calling `residues_in` for each batch would go through them again and again.
-pub fn sift(
-  db: State,
-  batches: [Int],
-  route: Route,
-  wanted: Set<Residue>,
-) -> Map<Int, Set<Residue>> {
-  claim if is_sound(db) { is_sifted(db, route, wanted, result) }
-
-  asked = Set.of(batches)
-  var sifted = Map<Int, Set<Residue>>()
-  for batch in lineage.in_order(db, lineage.walk(db, batches, :back, route)) {
-    invariant if is_sound(db) { is_sifted(db, route, wanted, sifted) }
-
-    found = sift_one(db, batch, route, wanted, asked, edit sifted)
-    sifted[batch.number] = found
-  }
-
-  sifted
-}
-
-fn sift_one(
-  db: State,
-  batch: Numbered,
-  route: Route,
-  wanted: Set<Residue>,
-  asked: Set<Int>,
-  edit sifted: Map<Int, Set<Residue>>,
-) -> Set<Residue> {
-  spec is_ready = is_sound(db)
-    and db.entries.row(batch.number) == batch.entry
-    and is_sifted(db, route, wanted, old sifted)
-  claim if is_ready { is_sifted(db, route, wanted, sifted) }
-  claim if is_ready { is_sifted_from(db, batch.number, route, wanted, result) }
-
-  :run(run) = batch.entry.work else panic("a walk only meets batches")
-  sources = lineage.sources_of(db, batch.entry, route)
-  proof if is_ready { sources_give_the_rest(db, batch.entry, route, sources) }
-  var found = pool(db, sources, asked, edit sifted)
-  prove every residue: Residue {
-    if is_ready {
-      found.has(residue)
-        == (wanted.has(residue)
-          and any source in sources { batch_has(db, source, :residue(residue), route) })
-    }
-  }
-
-  found.extend(wanted_in(db, run, wanted))
-  found
-}
-
-proof fn sources_give_the_rest(db: State, entry: Entry, route: Route, sources: [Int]) {
-  require is_sound(db), entry.work is :run(_)
-  require every number: Int {
-    sources.has(number) == links.is_source(db, number, entry, route)
-  }
-
-  claim every residue: Residue {
-    has(db, entry, :residue(residue), route)
-      == (meaning.brings(db, entry, residue)
-        or any number in sources { batch_has(db, number, :residue(residue), route) })
-  } by {
-    links.a_run_has_what_its_sources_had(db, entry, :residue(residue), route)
-  }
-}
-
-fn wanted_in(db: State, run: Run, wanted: Set<Residue>) -> List<Residue> {
-  claim every residue: Residue {
-    result.has(residue) == (wanted.has(residue) and meaning.is_in_run(db, run, residue))
-  }
-
-  residues_of(db, run).filter(it => wanted.has(it))
-}
-
-// Returns all that was found in these sources. Any that nothing else needs is taken out of
-// `sifted`, so that a long stretch hands one set along.
-fn pool(
-  db: State,
-  sources: [Int],
-  asked: Set<Int>,
-  edit sifted: Map<Int, Set<Residue>>,
-) -> Set<Residue> {
-  claim every number: Int {
-    sifted.get(number) is none or identical(sifted.get(number), (old sifted).get(number))
-  }
-
-  claim every source in sources { (old sifted).has(source) }
-  claim every residue: Residue {
-    result.has(residue)
-      == any source in sources { (old sifted).get(source) is some(it) and it.has(residue) }
-  }
-
-  var found = Set<Residue>()
-  for at, source in sources {
-    invariant every number: Int {
-      sifted.get(number) is none or identical(sifted.get(number), (old sifted).get(number))
-    }
-
-    invariant every i in 0..at { (old sifted).has(sources[i]) }
-    invariant every residue: Residue {
-      found.has(residue)
-        == any i in 0..at { (old sifted).get(sources[i]) is some(it) and it.has(residue) }
-    }
-
-    if asked.has(source) or tubs.was_ever_taken_from(db, source) {
-      found.add_all(sifted.get(source) else panic("a source comes first"))
-    } else {
-      found = (sifted.swap_remove(source) else panic("a source comes first")).union(found)
-    }
-  }
-
-  found
-}
-
-pub spec fn is_sifted(
-  db: State,
-  route: Route,
-  wanted: Set<Residue>,
-  sifted: Map<Int, Set<Residue>>,
-) -> Bool {
-  every number: Int {
-    if sifted.get(number) is some(found) { is_sifted_from(db, number, route, wanted, found) }
-  }
-}
-
-spec fn is_sifted_from(
-  db: State,
-  number: Int,
-  route: Route,
-  wanted: Set<Residue>,
-  found: Set<Residue>,
-) -> Bool {
-  db.entries.row(number) is some(entry) and every residue: Residue {
-    found.has(residue) == (wanted.has(residue) and has(db, entry, :residue(residue), route))
-  }
-}
-
-// Returns what was carried into a run, apart from what it's made with.
-pub fn picked_up_by(db: State, entry: Entry) -> Set<Residue> {
-  claim if is_sound(db) and entry.takes_only_earlier() {
-    every residue: Residue { result.has(residue) == picks_up(db, entry, residue) }
-  }
-
-  residues_in(db, entry, :any_way).difference(residues_in(db, entry, :by_tub))
 }
 
 // Returns the grinder's entries from one place to another, including both.

@@ -7,7 +7,7 @@ import ./carryover { Residue }
 import ./contents { Contents }
 import ./entry { Entry, Kg, Run, Weight }
 import ./grinders { Grinder }
-import ./history
+import ./history { Mix }
 import ./lots { Lot }
 import ./meaning
 import ./panels { Signed }
@@ -75,11 +75,11 @@ spec fn Record.is_right(self, db: State) -> Bool {
 fn record_of(db: State, number: Int) -> Record {
   claim if succeeds and is_sound(db) { result.line.number == number and result.is_right(db) }
 
-  entry = find(db, number)
+  mix = Mix(db, find(db, number))
   Record {
     line: line_of(db, number),
-    made_with: contents.describe(db, history.residues_in(db, entry, :by_tub)),
-    picked_up: contents.describe(db, history.picked_up_by(db, entry)),
+    made_with: contents.describe(db, mix.made_with),
+    picked_up: contents.describe(db, mix.picked_up),
   }
 }
 

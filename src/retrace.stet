@@ -3,11 +3,12 @@ import ./amendments { differ_only_at, differs_on }
 import ./carryover { Residue, Route }
 import ./contents { Contents }
 import ./entry { Change, Entry }
-import ./history { Numbered }
+import ./history { Mix, Numbered }
 import ./lineage
 import ./links { batch_has }
 import ./logbook
 import ./meaning { holds, is_affected, is_true_change, new_retrace }
+import ./sifting { Sifted }
 import ./soundness { is_sound }
 import ./state { State }
 import ./tubs
@@ -162,43 +163,6 @@ pub spec fn is_the_change(before: State, after: State, number: Int, found: Chang
     some(change) => change.batch == number and is_true_change(before, after, change)
     none => not is_affected(before, after, number)
   }
-}
-
-data Mix { made_with: Set<Residue>, picked_up: Set<Residue> }
-
-fn Mix.new(db: State, entry: Entry) -> Mix {
-  claim every residue: Residue {
-    if is_sound(db) and entry.takes_only_earlier() {
-      result.made_with.has(residue) == meaning.is_made_with(db, entry, residue)
-        and result.picked_up.has(residue) == meaning.picks_up(db, entry, residue)
-    }
-  }
-
-  Mix {
-    made_with: history.residues_in(db, entry, :by_tub),
-    picked_up: history.picked_up_by(db, entry),
-  }
-}
-
-// Which of some residues each of some batches has, by number.
-data Sifted { by_tub: Map<Int, Set<Residue>>, any_way: Map<Int, Set<Residue>> }
-
-spec fn Sifted.is_right(self, db: State, wanted: Set<Residue>) -> Bool {
-  history.is_sifted(db, :by_tub, wanted, @by_tub)
-    and history.is_sifted(db, :any_way, wanted, @any_way)
-}
-
-fn Sifted.new(db: State, batches: [Int], wanted: Set<Residue>) -> Sifted {
-  Sifted {
-    by_tub: history.sift(db, batches, :by_tub, wanted),
-    any_way: history.sift(db, batches, :any_way, wanted),
-  }
-}
-
-fn Sifted.mix_of(self, number: Int) -> Mix {
-  made_with = @by_tub.get(number) else panic("it was sifted")
-  all = @any_way.get(number) else panic("it was sifted")
-  Mix { made_with, picked_up: all.difference(made_with) }
 }
 
 // Returns the change to a corrected batch itself, which had been logged on the grinder `was_on`.

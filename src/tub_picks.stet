@@ -6,7 +6,7 @@ import ./carryover { Residue }
 import ./contents { Contents }
 import ./entry { Kg, max_rows, Scoop }
 import ./fingerprint
-import ./history
+import ./history { Mix }
 import ./logbook
 import ./meaning
 import ./soundness { is_sound }
@@ -55,8 +55,9 @@ pub fn filling_of(db: State, tub_number: Int) -> Filling? {
   claim if is_sound(db) and result is some(it) { it.tub_number == tub_number and it.is_right(db) }
 
   batch = db.entries.get(try tubs.batch_in(db, tub_number)) else panic("it was just found")
-  made_with = contents.describe(db, history.residues_in(db, batch, :by_tub))
-  picked_up = contents.describe(db, history.picked_up_by(db, batch))
+  mix = Mix(db, batch)
+  made_with = contents.describe(db, mix.made_with)
+  picked_up = contents.describe(db, mix.picked_up)
   Filling {
     tub_number,
     made_with,
