@@ -8,9 +8,7 @@ import ./meaning { has, holds, is_in_meats, is_in_seasonings, picks_up }
 import ./soundness { is_sound }
 import ./state { State }
 import ./tubs
-import ./stretches { is_cleaned_at, is_stretch, is_within, place_of }
-
-pub data Numbered { number: Int, entry: Entry }
+import ./stretches
 
 pub fn residues_of(db: State, run: Run) -> List<Residue> {
   claim every residue: Residue { result.has(residue) == meaning.is_in_run(db, run, residue) }
@@ -40,23 +38,6 @@ pub fn residues_of(db: State, run: Run) -> List<Residue> {
   residues
 }
 
-fn ends_carryover(entry: Entry) -> Bool { entry.work is :clean_down and entry.void is none }
-
-// Returns the place of the grinder's last clean-down before `place`, or 0 if it has had none.
-pub fn last_cleaned(db: State, grinder_id: Text, place: Int) -> Int {
-  claim result == 0 or (result < place and is_cleaned_at(db, grinder_id, result))
-
-  for row in db.entries
-      .all_by(it => it.grinder)
-      .under(grinder_id)
-      .before((grinder_id, place))
-      .reversed() {
-    if row.read(ends_carryover) { return row.value().place }
-  }
-
-  0
-}
-
 // Returns what was in the grinder just before `place`.
 pub fn carried_to(db: State, grinder_id: Text, place: Int) -> Set<Residue> {
   claim if is_sound(db) {
@@ -75,8 +56,7 @@ pub fn carried_to(db: State, grinder_id: Text, place: Int) -> Set<Residue> {
   put_into(db, uncleaned(db, grinder_id, place), :any_way)
 }
 
-// Returns the grinder's batches before `place`, back to a clean-down. To read them all at once is
-// much quicker than to walk from each to the one before.
+// Returns the grinder's batches before `place`, back to a clean-down.
 fn uncleaned(db: State, grinder_id: Text, place: Int) -> List<Entry> {
   claim every entry: Entry {
     if is_sound(db) {
@@ -86,36 +66,7 @@ fn uncleaned(db: State, grinder_id: Text, place: Int) -> List<Entry> {
     }
   }
 
-  first = last_cleaned(db, grinder_id, place)
-  stretch = between(db, grinder_id, first, place - 1)
-  proof if is_sound(db) {
-    stretches.clean_downs_are_in_the_stretch(
-      db,
-      grinder_id,
-      first,
-      place - 1,
-      stretch,
-      stretch.size,
-      place,
-    )
-  }
-
-  var batches = List<Entry>()
-  for at, it in stretch {
-    invariant every entry: Entry {
-      batches.has(entry) == any i in 0..at {
-        stretch[i].entry == entry and stretches.is_uncleaned(stretch, i, at)
-      }
-    }
-
-    if ends_carryover(it.entry) {
-      batches.clear()
-    } else if it.entry.void is none {
-      batches.push(it.entry)
-    }
-  }
-
-  batches
+  stretches.since_clean_down(db, grinder_id, place).batches.map(it => it.entry)
 }
 
 // Returns what's in the tub with this number, which is nothing if no batch stands in its place.
@@ -249,34 +200,4 @@ fn add_brought(db: State, runs: [Entry], edit found: Set<Residue>) {
 
     if entry.work is :run(run) { found.extend(residues_of(db, run)) }
   }
-}
-
-// Returns the grinder's entries from one place to another, including both.
-pub fn between(db: State, grinder_id: Text, first: Int, last: Int) -> List<Numbered> {
-  claim is_stretch(db, grinder_id, first, last, result)
-
-  numbers = numbers_between(db, grinder_id, first, last)
-  found = numbers.map(number => Numbered {
-    number,
-    entry: db.entries.get(number) else panic("it was just found"),
-  })
-
-  prove every at in 0..found.size {
-    found[at].number == numbers[at] and db.entries.row(numbers[at]) == found[at].entry
-  }
-
-  found
-}
-
-pub fn numbers_between(db: State, grinder_id: Text, first: Int, last: Int) -> List<Int> {
-  claim every number in result { is_within(db, number, grinder_id, first, last) }
-  claim every number: Int {
-    if is_within(db, number, grinder_id, first, last) { result.has(number) }
-  }
-
-  claim every at in 0..result.size {
-    every earlier in 0..at { place_of(db, result[earlier]) <= place_of(db, result[at]) }
-  }
-
-  db.entries.all_by(it => it.grinder).from((grinder_id, first)).through((grinder_id, last)).keys()
 }

@@ -3,12 +3,11 @@
 // visits each batch once, however many ways lead to it.
 import ./carryover { Route }
 import ./entry { Entry }
-import ./history { Numbered }
 import ./links { is_batch_number, is_step }
 import ./meaning
 import ./soundness { is_sound }
 import ./state { State }
-import ./stretches { is_within, place_of }
+import ./stretches { is_within, Numbered, place_of }
 import ./tubs
 
 pub type Direction = back | onward
@@ -181,6 +180,6 @@ fn standing_between(db: State, grinder_id: Text, first: Int, last: Int) -> List<
     every earlier in 0..at { place_of(db, result[earlier]) <= place_of(db, result[at]) }
   }
 
-  history.numbers_between(db, grinder_id, first, last)
+  stretches.numbers_between(db, grinder_id, first, last)
     .filter(it => db.entries.get(it)?.void is none)
 }

@@ -5,11 +5,11 @@ import ./contents { Contents }
 import ./entry { Entry, Kg, Signature }
 import ./fingerprint
 import ./grinders { Grinder }
-import ./history { Numbered }
+import ./history
 import ./meaning { carries_to, holds }
 import ./soundness { is_sound }
 import ./state { State }
-import ./stretches
+import ./stretches { Numbered }
 
 // A signature, with the person's name in place of their id.
 pub data Signed { by: Text, at: Moment }
@@ -65,61 +65,26 @@ pub fn carryover_of(db: State, grinder_id: Text) -> Carryover {
 pub fn carryover_at(db: State, grinder_id: Text, place: Int) -> Carryover {
   claim if is_sound(db) { result.is_right(db, grinder_id, place) }
 
-  first = history.last_cleaned(db, grinder_id, place)
-  stretch = history.between(db, grinder_id, first, place - 1)
-  (cleaned, batches) = since_clean_down(db, stretch)
-  proof if is_sound(db) {
-    stretches.clean_downs_are_in_the_stretch(
-      db,
-      grinder_id,
-      first,
-      place - 1,
-      stretch,
-      stretch.size,
-      place,
-    )
+  since = stretches.since_clean_down(db, grinder_id, place)
+  var shown = Carryover {
+    grinder_id,
+    cleaned: since.cleaned.map(it => Signed(db, it)),
+    batches: since.batches.map(it => batch_of(db, it)),
+    contents: contents.describe(db, history.carried_to(db, grinder_id, place)),
   }
 
-  residues = history.carried_to(db, grinder_id, place)
-  var shown = Carryover { grinder_id, cleaned, batches, contents: contents.describe(db, residues) }
   shown.fingerprint = fingerprint.of(shown)
   shown
 }
 
-fn since_clean_down(db: State, stretch: [Numbered]) -> (Signed?, List<Batch>) {
-  claim every number: Int {
-    has_batch(result.1, number) == is_left_by(stretch, stretch.size, number)
-  }
-
-  var cleaned: Signed? = none, batches = List<Batch>()
-  for at, found in stretch {
-    invariant every number: Int {
-      has_batch(batches, number) == is_left_by(stretch, at, number)
-    }
-
-    if found.entry.void is not none { continue }
-    signed = Signed(db, found.entry.signed)
-    match found.entry.work {
-      :clean_down => {
-        cleaned = signed
-        batches.clear()
-      }
-      :run(run) => batches.push(Batch {
-        number: found.number,
-        tub_number: found.entry.place,
-        product: run.product,
-        weight: run.weight(),
-        by: signed.by,
-      })
-    }
-  }
-
-  (cleaned, batches)
-}
-
-spec fn is_left_by(stretch: [Numbered], at: Int, number: Int) -> Bool {
-  any source in 0..min(at, stretch.size) {
-    stretch[source].number == number and stretches.is_uncleaned(stretch, source, at)
+fn batch_of(db: State, found: Numbered) -> Batch {
+  :run(run) = found.entry.work else panic("a batch is a run")
+  Batch {
+    number: found.number,
+    tub_number: found.entry.place,
+    product: run.product,
+    weight: run.weight(),
+    by: db.name_of(found.entry.signed.user_id),
   }
 }
 

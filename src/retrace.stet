@@ -3,7 +3,7 @@ import ./amendments { differ_only_at, differs_on }
 import ./carryover { Residue, Route }
 import ./contents { Contents }
 import ./entry { Change, Entry }
-import ./history { Mix, Numbered }
+import ./history { Mix }
 import ./lineage
 import ./links { batch_has }
 import ./logbook
@@ -11,6 +11,7 @@ import ./meaning { holds, is_affected, is_true_change, new_retrace }
 import ./sifting { Sifted }
 import ./soundness { is_sound }
 import ./state { State }
+import ./stretches { Numbered }
 import ./tubs
 
 // Returns the changes to later batches from striking out or replacing the entry in one place. A

@@ -1,12 +1,13 @@
 // Finds which of a few residues are in each of many batches at once, for retrace.stet.
 import ./carryover { Residue, Route }
 import ./entry { Entry, Run }
-import ./history { Mix, Numbered }
+import ./history { Mix }
 import ./lineage
 import ./links { batch_has }
 import ./meaning { has }
 import ./soundness { is_sound }
 import ./state { State }
+import ./stretches { Numbered }
 import ./tubs
 
 // Which of some residues each of some batches has, by number.

@@ -1,8 +1,96 @@
-// A panel reads only a stretch of the log to list its batches. This says when that's enough.
-import ./history { Numbered }
+// Reads a stretch of one grinder's entries, such as those since its last clean-down.
+import ./entry { Entry, Signature }
 import ./meaning { carries_to, cleans, is_batch }
 import ./soundness { is_sound }
 import ./state { State }
+
+pub data Numbered { number: Int, entry: Entry }
+
+// A grinder's last clean-down, if it has had one, and its batches since, in order.
+pub data SinceCleanDown { cleaned: Signature?, batches: List<Numbered> }
+
+// Reads back from just before `place`. To read the batches all at once is much quicker than to walk
+// from each to the one before.
+pub fn since_clean_down(db: State, grinder_id: Text, place: Int) -> SinceCleanDown {
+  claim every batch: Numbered {
+    if is_sound(db) {
+      result.batches.has(batch)
+        == (db.entries.row(batch.number) == batch.entry
+          and carries_to(db, batch.entry, grinder_id, place))
+    }
+  }
+
+  first = last_cleaned(db, grinder_id, place)
+  stretch = between(db, grinder_id, first, place - 1)
+  proof if is_sound(db) { clean_downs_are_in_the_stretch(db, grinder_id, first, place, stretch) }
+
+  // A proof doesn't know that `first` is the nearest clean-down, so this allows for later ones.
+  spec found = stretch
+  var cleaned: Signature? = none, batches = List<Numbered>()
+  for at, it in take stretch {
+    invariant every batch: Numbered {
+      batches.has(batch) == any i in 0..at { found[i] == batch and is_uncleaned(found, i, at) }
+    }
+
+    if ends_carryover(it.entry) {
+      cleaned = it.entry.signed
+      batches.clear()
+    } else if it.entry.void is none {
+      batches.push(it)
+    }
+  }
+
+  SinceCleanDown { cleaned, batches }
+}
+
+fn ends_carryover(entry: Entry) -> Bool { entry.work is :clean_down and entry.void is none }
+
+// Returns the place of the grinder's last clean-down before `place`, or 0 if it has had none.
+pub fn last_cleaned(db: State, grinder_id: Text, place: Int) -> Int {
+  claim result == 0 or (result < place and is_cleaned_at(db, grinder_id, result))
+
+  for row in db.entries
+      .all_by(it => it.grinder)
+      .under(grinder_id)
+      .before((grinder_id, place))
+      .reversed() {
+    if row.read(ends_carryover) { return row.value().place }
+  }
+
+  0
+}
+
+// Returns the grinder's entries from one place to another, including both.
+fn between(db: State, grinder_id: Text, first: Int, last: Int) -> List<Numbered> {
+  claim is_stretch(db, grinder_id, first, last, result)
+
+  numbers = numbers_between(db, grinder_id, first, last)
+  found = numbers.map(number => Numbered {
+    number,
+    entry: db.entries.get(number) else panic("it was just found"),
+  })
+
+  prove every at in 0..found.size {
+    found[at].number == numbers[at] and db.entries.row(numbers[at]) == found[at].entry
+  }
+
+  found
+}
+
+pub fn numbers_between(db: State, grinder_id: Text, first: Int, last: Int) -> List<Int> {
+  claim every number in result { is_within(db, number, grinder_id, first, last) }
+  claim every number: Int {
+    if is_within(db, number, grinder_id, first, last) { result.has(number) }
+  }
+
+  claim every at in 0..result.size {
+    every earlier in 0..at { place_of(db, result[earlier]) <= place_of(db, result[at]) }
+  }
+
+  db.entries.all_by(it => it.grinder).from((grinder_id, first)).through((grinder_id, last)).keys()
+}
+
+// ## For the proofs
 
 pub spec fn place_of(db: State, number: Int) -> Int { db.entries.row(number)?.place else 0 }
 
@@ -19,7 +107,7 @@ pub spec fn is_cleaned_at(db: State, grinder_id: Text, place: Int) -> Bool {
 }
 
 // `found` is just the grinder's entries from one place to another, in order.
-pub spec fn is_stretch(
+spec fn is_stretch(
   db: State,
   grinder_id: Text,
   first: Int,
@@ -41,32 +129,23 @@ pub spec fn is_stretch(
     }
 }
 
-// The entries that stand before position `at` are those before `place`.
-pub spec fn splits_at(found: [Numbered], at: Int, place: Int) -> Bool {
-  0 <= at <= found.size and every i in 0..found.size {
-    if found[i].entry.void is none { (i < at) == (found[i].entry.place < place) }
-  }
-}
-
 // Whether the entry at `source` is a batch, with no clean-down between it and position `at`.
-pub spec fn is_uncleaned(found: [Numbered], source: Int, at: Int) -> Bool {
+spec fn is_uncleaned(found: [Numbered], source: Int, at: Int) -> Bool {
   0 <= source < at <= found.size and is_batch(found[source].entry) and every later in source..at {
     not cleans(found[later].entry, found[later].entry.grinder_id)
   }
 }
 
-pub proof fn clean_downs_are_in_the_stretch(
+proof fn clean_downs_are_in_the_stretch(
   db: State,
   grinder_id: Text,
   first: Int,
-  last: Int,
-  found: [Numbered],
-  at: Int,
   place: Int,
+  found: [Numbered],
 ) {
-  require is_sound(db), is_stretch(db, grinder_id, first, last, found)
-  require place <= last + 1, splits_at(found, at, place)
-  claim every source in 0..at {
-    carries_to(db, found[source].entry, grinder_id, place) == is_uncleaned(found, source, at)
+  require is_sound(db), is_stretch(db, grinder_id, first, place - 1, found)
+  claim every source in 0..found.size {
+    carries_to(db, found[source].entry, grinder_id, place)
+      == is_uncleaned(found, source, found.size)
   }
 }

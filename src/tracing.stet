@@ -5,7 +5,6 @@ import ../share/spelling
 import ./access
 import ./carryover { Exposure, Route }
 import ./entry { Entry, Ingredient, Kg }
-import ./history { Numbered }
 import ./lineage
 import ./links { batch_has }
 import ./logbook { Line }
@@ -16,6 +15,7 @@ import ./seasonings { Seasoning }
 import ./soundness { is_sound }
 import ./state { State }
 import ./stock
+import ./stretches { Numbered }
 import ./tubs
 
 // `brought_by` has the numbers of the batch's tubs that had any of the ingredient in them.

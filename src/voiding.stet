@@ -10,12 +10,13 @@ import ./contents { Contents }
 import ./entry { Change, Correction, Entry, Reason, Retrace, Run, Signature, Void }
 import ./fingerprint
 import ./grinders
-import ./history { Numbered }
+import ./history
 import ./logbook
 import ./meaning { are_tubs_covered, holds, is_retraced, new_retrace }
 import ./retrace { ChangedBatch }
 import ./soundness { is_sound }
 import ./state { State }
+import ./stretches { Numbered }
 import ./tub_picks
 import ./tubs
 import ./weights
@@ -165,7 +166,7 @@ fn panel_change(before: State, after: State, grinder_id: Text) -> PanelChange {
   PanelChange {
     gained: contents.describe(before, now.difference(was)),
     lost: contents.describe(before, was.difference(now)),
-    is_clean: now.size == 0 and history.last_cleaned(after, grinder_id, end) > 0,
+    is_clean: now.size == 0 and stretches.last_cleaned(after, grinder_id, end) > 0,
   }
 }
 
