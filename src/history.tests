@@ -20,6 +20,7 @@ import ./state { Grinder, GrinderDetails, Name }
 import ./stock { Lot, Seasoning }
 import ./tracing { Tally }
 import ./tub_picks
+import ./void_preview { Preview }
 import ./voiding
 import ./shop { lot_of, regrind }
 
@@ -97,7 +98,7 @@ test "a form is stopped just if what it showed has changed" (
     if [old_board, trial.board].any(it => not it.takers(line.tub).is_empty()) { continue }
     shown = voiding.preview_of(earlier, line.number)
     (seen, now) = (Seen.of(shown.fingerprint), voiding.preview_of(trial.db, line.number))
-    expect (shown != voiding.Preview { ..now, fingerprint: shown.fingerprint }) == is_stopped(
+    expect (shown != Preview { ..now, fingerprint: shown.fingerprint }) == is_stopped(
       trial.db,
       (db, tx) => voiding.void(edit db, edit tx, line.number, seen, "A slip"),
     )
@@ -365,12 +366,7 @@ fn relabel_for(batch: ChangedBatch) -> Relabel {
   }
 }
 
-fn compare_panel_changes(
-  preview: voiding.Preview,
-  own: Machine,
-  before: Clipboard,
-  after: Clipboard,
-) {
+fn compare_panel_changes(preview: Preview, own: Machine, before: Clipboard, after: Clipboard) {
   for machine in Machine.all {
     (was, now) =
       (before.uncleaned(machine, before.labels()), after.uncleaned(machine, after.labels()))

@@ -1,86 +1,22 @@
 // How the head butcher strikes out an entry, or replaces a run that was logged wrongly.
 import calls { Seen }
-import json { Json }
 import server/backend { Tx, User }
 import ./access
 import ./amendments
 import ./block { Pick }
 import ./carryover { Residue }
-import ./contents { Contents }
 import ./entry { Change, Correction, Entry, Reason, Retrace, Run, Signature, Void }
-import ./fingerprint
 import ./grinders
-import ./history
 import ./logbook
 import ./meaning { are_tubs_covered, holds, is_retraced, new_retrace }
-import ./retrace { ChangedBatch }
+import ./retrace
 import ./soundness { is_sound }
 import ./state { State }
 import ./stretches { Numbered }
 import ./tub_picks
 import ./tubs
+import ./void_preview { Preview }
 import ./weights
-
-// What voiding an entry would do. The page sends back its fingerprint, so nobody voids on an
-// outdated one.
-pub data Preview {
-  number: Int,
-  batches: List<ChangedBatch>,
-  panel: PanelChange,
-  other_panels: List<OtherPanel>,  // only those that change
-  fingerprint: Text = "",          // of all the rest
-}
-
-Preview is Json
-
-// `is_clean` says whether the grinder will then show as Clean.
-pub data PanelChange { gained: Contents, lost: Contents, is_clean: Bool }
-
-pub data OtherPanel { key grinder_id: Text, name: Text, change: PanelChange }
-
-spec fn PanelChange.is_right(self, before: State, after: State, grinder_id: Text) -> Bool {
-  every residue: Residue {
-    was = holds(before, grinder_id, before.next_number(), residue)
-    now = holds(after, grinder_id, after.next_number(), residue)
-    @gained.lists(residue) == (now and not was)
-      and @lost.lists(residue) == (was and not now)
-      and not (@is_clean and now)
-  }
-}
-
-spec fn shifts(before: State, after: State, grinder_id: Text, residue: Residue) -> Bool {
-  holds(before, grinder_id, before.next_number(), residue)
-    != holds(after, grinder_id, after.next_number(), residue)
-}
-
-// Each grinder that gains or loses anything is there, unless it's `own_id`, with just what it does.
-spec fn are_the_other_panels(
-  before: State,
-  after: State,
-  own_id: Text,
-  panels: [OtherPanel],
-) -> Bool {
-  (every it in panels { it.change.is_right(before, after, it.grinder_id) }) and every id: Text {
-    every residue: Residue {
-      if id != own_id and shifts(before, after, id, residue) {
-        any it in panels { it.grinder_id == id }
-      }
-    }
-  }
-}
-
-// It has every batch that's affected, and just what each grinder gains and loses.
-spec fn Preview.is_right(self, before: State, after: State) -> Bool {
-  entry = before.entries.row(@number) else return false
-  @fingerprint == fingerprint.of(Preview { ..self, fingerprint: "" })
-    and @panel.is_right(before, after, entry.grinder_id)
-    and are_the_other_panels(before, after, entry.grinder_id, @other_panels)
-    and every batch: Int {
-      if meaning.is_affected(before, after, batch) {
-        any shown in @batches { shown.number == batch }
-      }
-    }
-}
 
 export query preview(user: User, db: State, number: Int) -> Preview {
   access.permit(user.role, :void)
@@ -90,12 +26,18 @@ export query preview(user: User, db: State, number: Int) -> Preview {
 pub fn preview_of(db: State, number: Int) -> Preview {
   entry = logbook.find(db, number)
   check_none_is_taken(db, number, entry)
-  var without_it = copy db
+  var after = copy db
 
-  // allow(lost-edit): This is a dry run.
-  without_it.entries.remove(number)
-  changes = retrace.changes_at(db, without_it, entry.place, entry.grinder_id, entry.grinder_id)
-  describe(db, without_it, number, changes)
+  // Who voids it, when and why make no difference to what it does.
+  unsigned = Void { signed: Signature { user_id: "", at: Moment.epoch() }, reason: "A dry run" }
+  strike_out(edit after, number, entry, unsigned)
+  changes = retrace.changes_at(db, after, entry.place, entry.grinder_id, entry.grinder_id)
+  void_preview.describe(db, after, number, changes)
+}
+
+// An entry that's already voided keeps its first void.
+fn strike_out(edit db: State, number: Int, entry: Entry, void: Void) {
+  if entry.void is none { db.entries.put(number, Entry { ..entry, void }) }
 }
 
 fn check_none_is_taken(db: State, number: Int, entry: Entry) {
@@ -107,66 +49,6 @@ fn check_none_is_taken(db: State, number: Int, entry: Entry) {
     fail calls.invalid(
       "No. {number} can't be voided while some of it is in {tubs.name_takers(db, entry.place)}."
     )
-  }
-}
-
-fn describe(before: State, after: State, number: Int, changes: [Change]) -> Preview {
-  grinder_id = logbook.find(before, number).grinder_id
-  var shown = Preview {
-    number,
-    batches: changes.map(it => retrace.describe(before, it)),
-    panel: panel_change(before, after, grinder_id),
-    other_panels: other_panels(before, after, grinder_id),
-  }
-
-  shown.fingerprint = fingerprint.of(shown)
-  shown
-}
-
-fn other_panels(before: State, after: State, own_id: Text) -> List<OtherPanel> {
-  spec is_ready = is_sound(before)
-    and is_sound(after)
-    and after.next_number() == before.next_number()
-    and identical(before.grinders, after.grinders)
-  claim if is_ready { are_the_other_panels(before, after, own_id, result) }
-
-  var changed = List<OtherPanel>()
-  all = before.grinders.all().to_list()
-  for at, (id, grinder) in all {
-    invariant if is_ready {
-      every it in changed { it.change.is_right(before, after, it.grinder_id) }
-    }
-
-    invariant every i in 0..at {
-      every residue: Residue {
-        if is_ready and all[i].0 != own_id and shifts(before, after, all[i].0, residue) {
-          any it in changed { it.grinder_id == all[i].0 }
-        }
-      }
-    }
-
-    if id == own_id { continue }
-    change = panel_change(before, after, id)
-    if not change.gained.is_empty() or not change.lost.is_empty() {
-      changed.push(OtherPanel { grinder_id: id, name: grinder.details.name, change })
-    }
-  }
-
-  changed
-}
-
-fn panel_change(before: State, after: State, grinder_id: Text) -> PanelChange {
-  claim if is_sound(before) and is_sound(after) and after.next_number() == before.next_number() {
-    result.is_right(before, after, grinder_id)
-  }
-
-  end = before.next_number()  // A dry run's log is one entry short.
-  was = history.carried_to(before, grinder_id, end)
-  now = history.carried_to(after, grinder_id, end)
-  PanelChange {
-    gained: contents.describe(before, now.difference(was)),
-    lost: contents.describe(before, was.difference(now)),
-    is_clean: now.size == 0 and stretches.last_cleaned(after, grinder_id, end) > 0,
   }
 }
 
@@ -192,7 +74,7 @@ export mutation void(edit db: State, edit tx: Tx, number: Int, seen: Seen<Text>,
 
   before = copy db
   signed = Signature { user_id: tx.user_id, at: tx.now }
-  db.entries.put(number, Entry { ..entry, void: Void { signed, reason } })
+  strike_out(edit db, number, entry, Void { signed, reason })
   proof if is_sound(before) and are_tubs_covered(before) {
     weights.a_checked_save_keeps_tubs_covered(before, db, number)
   }
@@ -200,7 +82,7 @@ export mutation void(edit db: State, edit tx: Tx, number: Int, seen: Seen<Text>,
   changes = retrace.changes_at(before, db, entry.place, entry.grinder_id, entry.grinder_id)
 
   // A refusal undoes the void, so what's recorded is always what the head butcher saw.
-  due = describe(before, db, number, changes)
+  due = void_preview.describe(before, db, number, changes)
   seen.check_unchanged(
     due.fingerprint,
     "What this void does has changed. Look it over, and void it again.",
@@ -321,10 +203,7 @@ export mutation correct(
     corrects: Correction { number, reason },
   }
 
-  if wrong.void is none {
-    db.entries.put(number, Entry { ..wrong, void: Void { signed, reason } })
-  }
-
+  strike_out(edit db, number, wrong, Void { signed, reason })
   db.entries.insert(new_number, right)
   prove if is_sound(before) { is_sound(db) }
   proof if is_sound(before) and are_tubs_covered(before) {

@@ -4,7 +4,8 @@ import widgets/dialog
 import ../../src/grinders { Grinder }
 import ../../src/logbook { Line }
 import ../../src/retrace { ChangedBatch }
-import ../../src/voiding { PanelChange, Preview }
+import ../../src/void_preview { PanelChange, Preview }
+import ../../src/voiding
 import ./layout { Field, FormButtons }
 import ./tags { ContentsTags, product_and_tub }
 
