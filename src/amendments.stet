@@ -1,8 +1,11 @@
-// Lemmas about how far a void or a correction can reach, for retrace.stet.
+// Lemmas about how far a void or a correction can reach, and the words for them, for retrace.stet.
 import ./carryover { Residue, Route }
-import ./entry { Entry }
+import ./entry { Change, Entry }
 import ./links { batch_has, is_last_through, is_next_through, is_source, is_step, tub_has }
-import ./meaning { adds, feeds, has, holds_some, is_batch, Substance }
+import ./meaning {
+  adds, feeds, has, holds, holds_some, is_affected, is_batch, is_true_change, new_retrace,
+  Substance,
+}
 import ./soundness { is_sound }
 import ./state { State }
 import ./stretches { place_of }
@@ -226,4 +229,159 @@ pub proof fn retraces_carry_nothing(before: State, after: State) {
   } by {
     nothing_earlier_changes(before, after, entry.place, entry, substance, route)
   }
+}
+
+// ## What retrace.stet finds and records
+
+pub spec fn is_the_change(before: State, after: State, number: Int, found: Change?) -> Bool {
+  match found {
+    some(change) => change.batch == number and is_true_change(before, after, change)
+    none => not is_affected(before, after, number)
+  }
+}
+
+pub spec fn are_the_changes(before: State, after: State, changes: [Change]) -> Bool {
+  (every change in changes { is_true_change(before, after, change) }) and every number: Int {
+    if is_affected(before, after, number) {
+      any change in changes { change.batch == number }
+    }
+  }
+}
+
+pub spec fn is_passed_on_alike(
+  before: State,
+  after: State,
+  place: Int,
+  was_on: Text,
+  is_on: Text,
+  residue: Residue,
+) -> Bool {
+  holds(before, was_on, place + 1, residue) == holds(after, was_on, place + 1, residue)
+    and holds(before, is_on, place + 1, residue) == holds(after, is_on, place + 1, residue)
+    and every number: Int {
+      every route: Route {
+        if after.entries.row(number) is some(it) and meaning.is_batch(it) and it.names_tub(place) {
+          links.tub_has(before, place, :residue(residue), route)
+            == links.tub_has(after, place, :residue(residue), route)
+        }
+      }
+    }
+}
+
+// It's the same batch in both logs, and has the same in it, but for the `suspects`.
+pub spec fn can_only_differ_in(
+  before: State,
+  after: State,
+  number: Int,
+  suspects: Set<Residue>,
+) -> Bool {
+  links.is_batch_number(after, number)
+    and before.entries.row(number) == after.entries.row(number)
+    and every residue: Residue {
+      every route: Route {
+        suspects.has(residue)
+          or batch_has(before, number, :residue(residue), route)
+            == batch_has(after, number, :residue(residue), route)
+      }
+    }
+}
+
+pub proof fn only_these_change(
+  before: State,
+  after: State,
+  place: Int,
+  was_on: Text,
+  is_on: Text,
+  starts: [Int],
+  reached: Set<Int>,
+  suspects: Set<Residue>,
+) {
+  require differ_only_at(before, after, place)
+  require every number: Int {
+    every id: Text {
+      if differs_on(before, after, number, id) { id == was_on or id == is_on }
+    }
+  }
+
+  require every number: Int {
+    starts.has(number)
+      == (links.is_follower(after, number, was_on, place, :any_way)
+        or links.is_follower(after, number, is_on, place, :any_way))
+  }
+
+  require links.is_walk(after, starts, :onward, :any_way, reached)
+  require every residue: Residue {
+    suspects.has(residue) or is_passed_on_alike(before, after, place, was_on, is_on, residue)
+  }
+
+  claim every number: Int {
+    if reached.has(number) { can_only_differ_in(before, after, number, suspects) }
+  }
+
+  claim every number: Int {
+    if before.entries.row(number) is not none and is_affected(before, after, number) {
+      reached.has(number)
+    }
+  }
+
+  prove every id: Text {
+    every residue: Residue {
+      if id != was_on and id != is_on {
+        holds(before, id, place + 1, residue) == holds(after, id, place + 1, residue)
+      }
+    }
+  } by {
+    other_grinders_hold_the_same(before, after, place, id, :residue(residue))
+  }
+
+  prove every number: Int {
+    if reached.has(number) { before.entries.row(number) == after.entries.row(number) }
+  } by {
+    a_walk_onward_stays_later(after, starts, reached, place, number)
+  }
+
+  prove every number: Int {
+    every residue: Residue {
+      every route: Route {
+        if before.entries.row(number) == after.entries.row(number)
+            and not (reached.has(number) and suspects.has(residue)) {
+          batch_has(before, number, :residue(residue), route)
+            == batch_has(after, number, :residue(residue), route)
+        }
+      }
+    }
+  } by {
+    if suspects.has(residue) {
+      nothing_else_changes(before, after, place, reached, :residue(residue), route, number)
+    } else {
+      nothing_else_changes(before, after, place, Set(), :residue(residue), route, number)
+    }
+  }
+}
+
+// All that's different is that each of these changes has been added as a retrace.
+pub spec fn only_records(before: State, after: State, changes: [Change]) -> Bool {
+  identical(after, State { ..before, retraces: after.retraces })
+    and (every id: Text {
+      if new_retrace(before, after, id) is some(it) { changes.has(it.change) }
+    })
+    and every change in changes {
+      any id: Text {
+        new_retrace(before, after, id) is some(it) and it.change == change
+      }
+    }
+}
+
+// Recording the changes alters nothing that any batch picks up, so they're still the right ones.
+pub proof fn recording_retraces(before: State, amended: State, after: State, changes: [Change]) {
+  require are_the_changes(before, amended, changes), only_records(amended, after, changes)
+  require identical(before.retraces, amended.retraces), is_sound(amended)
+  claim are_the_changes(before, after, changes), meaning.is_retraced(before, after)
+
+  retraces_carry_nothing(amended, after)
+  prove every number: Int {
+    is_affected(before, amended, number) == is_affected(before, after, number)
+  }
+
+  prove are_the_changes(before, after, changes)
 }

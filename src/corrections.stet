@@ -86,8 +86,11 @@ export mutation correct(
   }
 
   spec corrected = db
-  record(edit db, edit tx, new_number, changes)
-  proof if is_sound(before) { retrace.recording_retraces(before, corrected, db, changes) }
+  retrace.record(edit db, edit tx, new_number, changes)
+  proof if is_sound(before) {
+    amendments.recording_retraces(before, corrected, db, changes)
+  }
+
   new_number
 }
 

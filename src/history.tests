@@ -5,6 +5,7 @@ import error
 import server/saved_state { Tx }
 import ./bare_state { broken_rule, tx_of }
 import ./block { CleaningStep }
+import ./changed_batches { ChangedBatch }
 import ./clipboard {
   Chalked, Clipboard, Delivery, Grind, LateAllergen, Machine, Recall, Recalled, Relabel, Spice,
   Sticker, Uncleaned,
@@ -13,7 +14,6 @@ import ./contents { Contents }
 import ./entry { Ingredient, Kg, Meat, Scoop }
 import ./logbook
 import ./panels { Carryover }
-import ./retrace { ChangedBatch }
 import ./sales
 import ./seasonings
 import ./state { Grinder, GrinderDetails, Name }

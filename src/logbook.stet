@@ -4,6 +4,7 @@ import fields
 import extra/data_table { Query, ServerPage }
 import ../share/spelling
 import ./carryover { Residue }
+import ./changed_batches { Retraced }
 import ./contents { Contents }
 import ./entry { Entry, Kg, Run, Weight }
 import ./grinders { Grinder }
@@ -11,7 +12,6 @@ import ./history { Mix }
 import ./lots { Lot }
 import ./meaning
 import ./panels { Signed }
-import ./retrace { Retraced }
 import ./seasonings { Seasoning }
 import ./soundness { is_sound }
 import ./state { State }
@@ -164,7 +164,7 @@ export query sheet(db: State, number: Int) -> Sheet {
   Sheet {
     record: record_of(db, number),
     before: panels.carryover_at(db, entry.grinder_id, entry.place),
-    retraces: retrace.involving(db, number),
+    retraces: changed_batches.retraces_of(db, number),
     left: if has_tub { left } else { none },
 
     // A voided run's tub may have been voided since, and then no batch stands in it.

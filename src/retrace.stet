@@ -1,13 +1,13 @@
-// Finds the batches whose made-with or pick-up a void or a correction changes.
-import ./amendments { differ_only_at, differs_on }
+// Finds the batches whose made-with or pick-up a void or a correction changes, and records that.
+import server/backend { Tx }
+import ./amendments {
+  can_only_differ_in, differ_only_at, differs_on, is_passed_on_alike, is_the_change,
+}
 import ./carryover { Residue, Route }
-import ./contents { Contents }
-import ./entry { Change, Entry }
+import ./entry { Change, Entry, Retrace }
 import ./history { Mix }
 import ./lineage
-import ./links { batch_has }
-import ./logbook
-import ./meaning { holds, is_affected, is_true_change, new_retrace }
+import ./meaning { is_affected, is_true_change, new_retrace }
 import ./sifting { Sifted }
 import ./soundness { is_sound }
 import ./state { State }
@@ -42,7 +42,7 @@ pub fn changes_at(
   reached = lineage.walk(after, starts, :onward, :any_way)
   suspects = differences_at(before, after, place, was_on, is_on)
   proof if differ_only_at(before, after, place) and is_just_those {
-    only_these_change(before, after, place, was_on, is_on, starts, reached, suspects)
+    amendments.only_these_change(before, after, place, was_on, is_on, starts, reached, suspects)
   }
 
   compare(
@@ -159,13 +159,6 @@ fn sifted_change(
   change_of(number, was.mix_of(number), now.mix_of(number))
 }
 
-pub spec fn is_the_change(before: State, after: State, number: Int, found: Change?) -> Bool {
-  match found {
-    some(change) => change.batch == number and is_true_change(before, after, change)
-    none => not is_affected(before, after, number)
-  }
-}
-
 // Returns the change to a corrected batch itself, which had been logged on the grinder `was_on`.
 pub fn change_by_moving(
   before: State,
@@ -192,14 +185,6 @@ pub fn change_by_moving(
   }
 
   found
-}
-
-pub spec fn are_the_changes(before: State, after: State, changes: [Change]) -> Bool {
-  (every change in changes { is_true_change(before, after, change) }) and every number: Int {
-    if is_affected(before, after, number) {
-      any change in changes { change.batch == number }
-    }
-  }
 }
 
 fn change_of(batch: Int, was: Mix, now: Mix) -> Change? {
@@ -244,184 +229,30 @@ fn less(these: Set<Residue>, those: Set<Residue>) -> List<Residue> {
   these.difference(those).into_list()
 }
 
-pub data ChangedBatch {
-  number: Int,
-  tub_number: Int,
-  product: Text,
-  gained: Contents,
-  lost: Contents,
-  now_made_with: Contents,
-  no_longer_made_with: Contents,
-}
-
-pub fn describe(db: State, change: Change) -> ChangedBatch {
-  claim if succeeds { result.number == change.batch }
-
-  entry = logbook.find(db, change.batch)
-  :run(run) = entry.work else panic("only a run picks anything up")
-  ChangedBatch {
-    number: change.batch,
-    tub_number: entry.place,
-    product: run.product,
-    gained: contents.describe(db, Set.of(change.gained)),
-    lost: contents.describe(db, Set.of(change.lost)),
-    now_made_with: contents.describe(db, Set.of(change.now_made_with)),
-    no_longer_made_with: contents.describe(db, Set.of(change.no_longer_made_with)),
+// Saves each change as a retrace. `cause` is the number of the voided entry, or of the correction.
+pub fn record(edit db: State, edit tx: Tx, cause: Int, changes: [Change]) {
+  claim amendments.only_records(old db, db, changes)
+  claim every id: Text {
+    if new_retrace(old db, db, id) is some(it) { it.cause == cause and it.at == old tx.now }
   }
-}
 
-pub data Retraced { cause: Int, at: Moment, batch: ChangedBatch }
+  for at, change in changes {
+    invariant every id: Text {
+      if (old db).retraces.row(id) is not none { db.retraces.row(id) == (old db).retraces.row(id) }
+    }
 
-// Returns the retraces that an entry has caused or been through, oldest first.
-pub fn involving(db: State, number: Int) -> List<Retraced> {
-  saved = db.retraces.all_with_key(it => it.entry, number).values()
-  saved.map(it => Retraced { cause: it.cause, at: it.at, batch: describe(db, it.change) })
-}
-
-// ## For the proofs
-
-spec fn is_passed_on_alike(
-  before: State,
-  after: State,
-  place: Int,
-  was_on: Text,
-  is_on: Text,
-  residue: Residue,
-) -> Bool {
-  holds(before, was_on, place + 1, residue) == holds(after, was_on, place + 1, residue)
-    and holds(before, is_on, place + 1, residue) == holds(after, is_on, place + 1, residue)
-    and every number: Int {
-      every route: Route {
-        if after.entries.row(number) is some(it) and meaning.is_batch(it) and it.names_tub(place) {
-          links.tub_has(before, place, :residue(residue), route)
-            == links.tub_has(after, place, :residue(residue), route)
-        }
+    invariant every id: Text {
+      if new_retrace(old db, db, id) is some(it) {
+        changes.has(it.change) and it.cause == cause and it.at == old tx.now
       }
     }
-}
 
-// It's the same batch in both logs, and has the same in it, but for the `suspects`.
-spec fn can_only_differ_in(
-  before: State,
-  after: State,
-  number: Int,
-  suspects: Set<Residue>,
-) -> Bool {
-  links.is_batch_number(after, number)
-    and before.entries.row(number) == after.entries.row(number)
-    and every residue: Residue {
-      every route: Route {
-        suspects.has(residue)
-          or batch_has(before, number, :residue(residue), route)
-            == batch_has(after, number, :residue(residue), route)
-      }
-    }
-}
-
-proof fn only_these_change(
-  before: State,
-  after: State,
-  place: Int,
-  was_on: Text,
-  is_on: Text,
-  starts: [Int],
-  reached: Set<Int>,
-  suspects: Set<Residue>,
-) {
-  require differ_only_at(before, after, place)
-  require every number: Int {
-    every id: Text {
-      if differs_on(before, after, number, id) { id == was_on or id == is_on }
-    }
-  }
-
-  require every number: Int {
-    starts.has(number)
-      == (links.is_follower(after, number, was_on, place, :any_way)
-        or links.is_follower(after, number, is_on, place, :any_way))
-  }
-
-  require links.is_walk(after, starts, :onward, :any_way, reached)
-  require every residue: Residue {
-    suspects.has(residue) or is_passed_on_alike(before, after, place, was_on, is_on, residue)
-  }
-
-  claim every number: Int {
-    if reached.has(number) { can_only_differ_in(before, after, number, suspects) }
-  }
-
-  claim every number: Int {
-    if before.entries.row(number) is not none and is_affected(before, after, number) {
-      reached.has(number)
-    }
-  }
-
-  prove every id: Text {
-    every residue: Residue {
-      if id != was_on and id != is_on {
-        holds(before, id, place + 1, residue) == holds(after, id, place + 1, residue)
-      }
-    }
-  } by {
-    amendments.other_grinders_hold_the_same(before, after, place, id, :residue(residue))
-  }
-
-  prove every number: Int {
-    if reached.has(number) { before.entries.row(number) == after.entries.row(number) }
-  } by {
-    amendments.a_walk_onward_stays_later(after, starts, reached, place, number)
-  }
-
-  prove every number: Int {
-    every residue: Residue {
-      every route: Route {
-        if before.entries.row(number) == after.entries.row(number)
-            and not (reached.has(number) and suspects.has(residue)) {
-          batch_has(before, number, :residue(residue), route)
-            == batch_has(after, number, :residue(residue), route)
-        }
-      }
-    }
-  } by {
-    if suspects.has(residue) {
-      amendments.nothing_else_changes(
-        before,
-        after,
-        place,
-        reached,
-        :residue(residue),
-        route,
-        number,
-      )
-    } else {
-      amendments.nothing_else_changes(before, after, place, Set(), :residue(residue), route, number)
-    }
-  }
-}
-
-// All that's different is that each of these changes has been added as a retrace.
-pub spec fn only_records(before: State, after: State, changes: [Change]) -> Bool {
-  identical(after, State { ..before, retraces: after.retraces })
-    and (every id: Text {
-      if new_retrace(before, after, id) is some(it) { changes.has(it.change) }
-    })
-    and every change in changes {
+    invariant every i in 0..at {
       any id: Text {
-        new_retrace(before, after, id) is some(it) and it.change == change
+        new_retrace(old db, db, id) is some(it) and it.change == changes[i]
       }
     }
-}
 
-// Recording the changes alters nothing that any batch picks up, so they're still the right ones.
-pub proof fn recording_retraces(before: State, amended: State, after: State, changes: [Change]) {
-  require are_the_changes(before, amended, changes), only_records(amended, after, changes)
-  require identical(before.retraces, amended.retraces), is_sound(amended)
-  claim are_the_changes(before, after, changes), meaning.is_retraced(before, after)
-
-  amendments.retraces_carry_nothing(amended, after)
-  prove every number: Int {
-    is_affected(before, amended, number) == is_affected(before, after, number)
+    db.retraces.insert(tx.new_id(), Retrace { cause, at: tx.now, change })
   }
-
-  prove are_the_changes(before, after, changes)
 }

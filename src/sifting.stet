@@ -14,8 +14,7 @@ import ./tubs
 pub data Sifted { by_tub: Map<Int, Set<Residue>>, any_way: Map<Int, Set<Residue>> }
 
 pub spec fn Sifted.is_right(self, db: State, wanted: Set<Residue>) -> Bool {
-  is_sifted(db, :by_tub, wanted, @by_tub)
-    and is_sifted(db, :any_way, wanted, @any_way)
+  is_sifted(db, :by_tub, wanted, @by_tub) and is_sifted(db, :any_way, wanted, @any_way)
 }
 
 pub fn Sifted.new(db: State, batches: [Int], wanted: Set<Residue>) -> Sifted {
@@ -33,12 +32,7 @@ pub fn Sifted.mix_of(self, number: Int) -> Mix {
 
 // Returns which of the `wanted` residues each of these batches has. It goes through their sources
 // once, where calling `history.residues_in` for each batch would go through them again and again.
-fn sift(
-  db: State,
-  batches: [Int],
-  route: Route,
-  wanted: Set<Residue>,
-) -> Map<Int, Set<Residue>> {
+fn sift(db: State, batches: [Int], route: Route, wanted: Set<Residue>) -> Map<Int, Set<Residue>> {
   claim if is_sound(db) { is_sifted(db, route, wanted, result) }
 
   asked = Set.of(batches)

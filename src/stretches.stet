@@ -22,7 +22,9 @@ pub fn since_clean_down(db: State, grinder_id: Text, place: Int) -> SinceCleanDo
 
   first = last_cleaned(db, grinder_id, place)
   stretch = between(db, grinder_id, first, place - 1)
-  proof if is_sound(db) { clean_downs_are_in_the_stretch(db, grinder_id, first, place, stretch) }
+  proof if is_sound(db) {
+    clean_downs_are_in_the_stretch(db, grinder_id, first, place, stretch)
+  }
 
   // A proof doesn't know that `first` is the nearest clean-down, so this allows for later ones.
   spec found = stretch
@@ -107,13 +109,7 @@ pub spec fn is_cleaned_at(db: State, grinder_id: Text, place: Int) -> Bool {
 }
 
 // `found` is just the grinder's entries from one place to another, in order.
-spec fn is_stretch(
-  db: State,
-  grinder_id: Text,
-  first: Int,
-  last: Int,
-  found: [Numbered],
-) -> Bool {
+spec fn is_stretch(db: State, grinder_id: Text, first: Int, last: Int, found: [Numbered]) -> Bool {
   (every it in found {
     db.entries.row(it.number) == it.entry
       and it.entry.grinder_id == grinder_id

@@ -1,13 +1,13 @@
 // What a void does to the batches and the panels, as its dialog shows it.
 import json { Json }
 import ./carryover { Residue }
+import ./changed_batches { ChangedBatch }
 import ./contents { Contents }
 import ./entry { Change }
 import ./fingerprint
 import ./history
 import ./logbook
 import ./meaning { holds }
-import ./retrace { ChangedBatch }
 import ./soundness { is_sound }
 import ./state { State }
 import ./stretches
@@ -77,7 +77,7 @@ pub fn describe(before: State, after: State, number: Int, changes: [Change]) -> 
   grinder_id = logbook.find(before, number).grinder_id
   var shown = Preview {
     number,
-    batches: changes.map(it => retrace.describe(before, it)),
+    batches: changes.map(it => changed_batches.describe(before, it)),
     panel: panel_change(before, after, grinder_id),
     other_panels: other_panels(before, after, grinder_id),
   }
@@ -87,9 +87,8 @@ pub fn describe(before: State, after: State, number: Int, changes: [Change]) -> 
 }
 
 fn other_panels(before: State, after: State, own_id: Text) -> List<OtherPanel> {
-  spec is_ready = is_sound(before)
-    and is_sound(after)
-    and identical(before.grinders, after.grinders)
+  spec is_ready =
+    is_sound(before) and is_sound(after) and identical(before.grinders, after.grinders)
   claim if is_ready { are_the_other_panels(before, after, own_id, result) }
 
   var changed = List<OtherPanel>()

@@ -5,10 +5,10 @@ import ./access
 import ./amendments
 import ./block { Pick }
 import ./carryover { Residue }
-import ./entry { Change, Correction, Entry, Reason, Retrace, Run, Signature, Void }
+import ./entry { Change, Correction, Entry, Reason, Run, Signature, Void }
 import ./grinders
 import ./logbook
-import ./meaning { are_tubs_covered, holds, is_retraced, new_retrace }
+import ./meaning { are_tubs_covered, holds, is_retraced }
 import ./retrace
 import ./soundness { is_sound }
 import ./state { State }
@@ -91,8 +91,8 @@ export mutation void(edit db: State, edit tx: Tx, number: Int, seen: Seen<Text>,
   )
 
   spec voided = db
-  record(edit db, edit tx, number, changes)
-  proof if is_sound(before) { retrace.recording_retraces(before, voided, db, changes) }
+  retrace.record(edit db, edit tx, number, changes)
+  proof if is_sound(before) { amendments.recording_retraces(before, voided, db, changes) }
   prove every id: Text {
     every residue: Residue {
       if is_sound(before) {
@@ -104,31 +104,4 @@ export mutation void(edit db: State, edit tx: Tx, number: Int, seen: Seen<Text>,
   }
 
   prove if is_sound(before) { due.is_right(before, db) }
-}
-
-fn record(edit db: State, edit tx: Tx, cause: Int, changes: [Change]) {
-  claim retrace.only_records(old db, db, changes)
-  claim every id: Text {
-    if new_retrace(old db, db, id) is some(it) { it.cause == cause and it.at == old tx.now }
-  }
-
-  for at, change in changes {
-    invariant every id: Text {
-      if (old db).retraces.row(id) is not none { db.retraces.row(id) == (old db).retraces.row(id) }
-    }
-
-    invariant every id: Text {
-      if new_retrace(old db, db, id) is some(it) {
-        changes.has(it.change) and it.cause == cause and it.at == old tx.now
-      }
-    }
-
-    invariant every i in 0..at {
-      any id: Text {
-        new_retrace(old db, db, id) is some(it) and it.change == changes[i]
-      }
-    }
-
-    db.retraces.insert(tx.new_id(), Retrace { cause, at: tx.now, change })
-  }
 }

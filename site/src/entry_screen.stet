@@ -1,7 +1,7 @@
 // One entry in full. For a run, that's the batch's record.
 import locale
+import ../../src/changed_batches { Retraced }
 import ../../src/logbook { RunSheet, Sheet, Transfer, Voided }
-import ../../src/retrace { Retraced }
 import ./layout { HeadButcherOnly, Heading, Shell }
 import ./log_screen { title_of }
 import ./panel { SinceCleanDown }

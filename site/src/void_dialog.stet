@@ -1,9 +1,9 @@
 // Where the head butcher sees what a void would change, and gives their reason.
 import calls
 import widgets/dialog
+import ../../src/changed_batches { ChangedBatch }
 import ../../src/grinders { Grinder }
 import ../../src/logbook { Line }
-import ../../src/retrace { ChangedBatch }
 import ../../src/void_preview { PanelChange, Preview }
 import ../../src/voiding
 import ./layout { Field, FormButtons }
