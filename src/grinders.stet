@@ -1,8 +1,8 @@
 // The shop's machines.
 import calls { Edit }
 import server/backend { Tx }
-import ../share/spelling
 import ./access
+import ./naming
 import ./state { GrinderDetails, State }
 
 pub data Grinder { key id: Text, details: GrinderDetails, is_retired: Bool }
@@ -43,9 +43,7 @@ export mutation set_retired(edit db: State, edit tx: Tx, id: Text, is_retired: B
 
 // With two of one name, a clean-down could be logged on the wrong machine.
 fn check_name_is_free(db: State, id: Str, name: Str) {
-  for row in db.grinders.all() {
-    if row.key() != id and spelling.key(row.value().details.name) == spelling.key(name) {
-      fail calls.invalid("Another grinder has that name.", field: "name")
-    }
+  if naming.is_taken(db.grinders, name, it => it.details.name, own_id: id) {
+    fail calls.invalid("Another grinder has that name.", field: "name")
   }
 }

@@ -6,6 +6,7 @@ import server/backend { ShownOnce, Staff, Tx }
 import server/members
 import server/password_reset
 import ../share/spelling
+import ./naming
 import ./roles { Role }
 import ./state { database, Name, State }
 
@@ -47,7 +48,7 @@ export mutation invite(staff: Staff, edit db: State, edit tx: Tx, name: Name) ->
   claim if succeeds { not is_taken(old db, name) }
 
   // `invite_by_hand` would hand over the account of a namesake who has no password yet.
-  if db.names.all().values().any(other => spelling.key(other) == spelling.key(name)) {
+  if naming.is_taken(db.names, name, it => it) {
     fail error.conflict("That name or email address already has an account.", code: "taken")
   }
 

@@ -4,6 +4,7 @@ import fields
 import server/backend { Tx }
 import ../share/spelling
 import ./access
+import ./naming
 import ./seasonings
 import ./state { State }
 import ./stock { RecipeDetails }
@@ -46,10 +47,8 @@ export mutation remove(edit db: State, edit tx: Tx, seen: Seen<Recipe>) {
 
 fn save(edit db: State, id: Str, details: RecipeDetails) {
   seasonings.check_ids(db, details.seasoning_ids)
-  for row in db.recipes.all() {
-    if row.key() != id and spelling.key(row.value().details.name) == spelling.key(details.name) {
-      fail calls.invalid("Another recipe has that name.", field: "name")
-    }
+  if naming.is_taken(db.recipes, details.name, it => it.details.name, own_id: id) {
+    fail calls.invalid("Another recipe has that name.", field: "name")
   }
 
   db.recipes.put(id, stock.Recipe { details })

@@ -4,6 +4,7 @@ import fields
 import server/backend { Tx }
 import ../share/spelling
 import ./access
+import ./naming
 import ./state { Name, State }
 import ./stock { Allergen }
 
@@ -32,7 +33,7 @@ export query list(db: State) -> List<Seasoning> {
 
 export mutation add(edit db: State, edit tx: Tx, name: Name, allergens: List<Allergen>) -> Text {
   access.permit(tx.role, :keep_recipes)
-  if db.seasonings.all().values().any(it => spelling.key(it.name) == spelling.key(name)) {
+  if naming.is_taken(db.seasonings, name, it => it.name) {
     fail calls.invalid("Another seasoning has that name.", field: "name")
   }
 
