@@ -1,4 +1,5 @@
-// Residues, sorted out for showing.
+// Residues, sorted out for showing. The server works with sets of them, and what the page does with
+// Contents is in site/src/mixing.stet.
 import ./carryover { Residue }
 import ./state { State }
 import ./stock { Allergen, Species }
@@ -12,10 +13,6 @@ pub spec fn Contents.lists(self, residue: Residue) -> Bool {
     :lot(id) => any lot in @lots { lot.id == id }
     :allergen(allergen) => @allergens.has(allergen)
   }
-}
-
-pub fn Contents.is_empty(self) -> Bool {
-  @species.is_empty() and @lots.is_empty() and @allergens.is_empty()
 }
 
 pub fn describe(db: State, residues: Set<Residue>) -> Contents {

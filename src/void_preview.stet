@@ -108,7 +108,9 @@ fn other_panels(before: State, after: State, own_id: Text) -> List<OtherPanel> {
 
     if id == own_id { continue }
     change = panel_change(before, after, id)
-    if not change.gained.is_empty() or not change.lost.is_empty() {
+
+    // Nothing is both gained and lost, so these are only equal if there's no change.
+    if change.gained != change.lost {
       changed.push(OtherPanel { grinder_id: id, name: grinder.details.name, change })
     }
   }

@@ -1,6 +1,6 @@
 // The stop if a grinder's carryover has changed under a run's form, or a clean-down's.
-import ../../src/contents { Contents }
 import ../../src/panels { Carryover }
+import ./mixing
 import ./tags { ContentsTags, kilos }
 
 // `seen` is the carryover that the form began with, or that the person has since acknowledged.
@@ -17,13 +17,8 @@ pub view CarryoverStop(seen: Carryover, current: Carryover, on.acknowledge: Carr
 }
 
 view Changes(seen: Carryover, current: Carryover) {
-  live added = beyond(current.contents, seen.contents)
-
-  // A lot whose flag has changed is new to the cutter, but it isn't gone.
-  live gone = Contents {
-    ..beyond(seen.contents, current.contents),
-    lots: seen.contents.lots.filter(lot => not current.contents.lots.any(it => it.id == lot.id)),
-  }
+  live added = mixing.new_since(current.contents, seen.contents)
+  live gone = mixing.beyond(seen.contents, current.contents)
 
   <div class="details">
     if current.cleaned != seen.cleaned {
@@ -37,23 +32,14 @@ view Changes(seen: Carryover, current: Carryover) {
       <p>"{batch.by} logged No. {batch.number}, {batch.product}, {kilos(batch.weight)}."</p>
     }
   </div>
-  if not tags.is_empty(@added) {
+  if not mixing.is_empty(@added) {
     <div class="added details">
       <p><strong>"New to you: "</strong><ContentsTags contents={@added}/></p>
     </div>
   }
-  if not tags.is_empty(@gone) {
+  if not mixing.is_empty(@gone) {
     <div class="gone details">
       <p><strong>"Now gone: "</strong><ContentsTags contents={@gone}/></p>
     </div>
-  }
-}
-
-// Returns the contents that aren't among those that are `known`.
-fn beyond(contents: Contents, known: Contents) -> Contents {
-  Contents {
-    species: contents.species.filter(it => not known.species.has(it)),
-    lots: contents.lots.filter(it => not known.lots.has(it)),
-    allergens: contents.allergens.filter(it => not known.allergens.has(it)),
   }
 }

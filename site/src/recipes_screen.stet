@@ -5,6 +5,7 @@ import widgets/dialog
 import ../../src/recipes { Recipe }
 import ../../src/seasonings
 import ./layout { Heading, HeadButcherOnly, Shell }
+import ./mixing
 import ./recipe_forms { NewRecipeDialog, RecipeEditor }
 import ./seasoning_table { SeasoningTable }
 import ./tags { AllergenTags }
@@ -39,7 +40,7 @@ view RecipesScreen() at "/recipes" in Shell {
       match field {
         "details.name" => <strong>{recipe.details.name}</strong>
         "takes" => if used.is_empty() { "Nothing" } else { {used.map(it => it.name).join(", ")} }
-        "contains" => <AllergenTags allergens={tags.allergens_in(used)}/>
+        "contains" => <AllergenTags allergens={mixing.allergens_in(used)}/>
         else => <RecipeButtons recipe={recipe} on.edit={@edited_id = recipe.id}/>
       }
     }

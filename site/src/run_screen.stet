@@ -5,16 +5,17 @@ import editing { Draft }
 import router
 import widgets/toasts
 import ../../src/block
-import ../../src/contents { Contents, LotTag }
+import ../../src/contents { Contents }
 import ../../src/lots { Lot }
 import ../../src/panels
 import ../../src/recipes
 import ../../src/seasonings { Seasoning }
-import ../../src/stock { Allergen, Species }
+import ../../src/stock
 import ../../src/tub_picks
 import ./carryover_stop { CarryoverStop }
 import ./layout { Field, Heading, Shell }
 import ./lot_forms { NewLotDialog }
+import ./mixing
 import ./panel { PanelFigure, SinceCleanDown }
 import ./run_draft { Choices, row_checks, RowStops, RunDraft }
 import ./run_fields { RunFields }
@@ -126,28 +127,12 @@ view RunScreen(id: Text) at "/grinders/{id}/run" in Shell {
 
 // Warns of what the batch will pick up that isn't in it already, and of a queried lot.
 view Cautions(carried: Contents, meats: [Lot], tubs: [ChosenTub], seasoned: [Seasoning]) {
-  live own = Contents {
-    species: meats.map(it => it.details.species),
-    lots: meats.map(it => LotTag {
-      id: it.id,
-      code: it.details.code,
-      supplier: it.details.supplier,
-      is_queried: it.is_queried,
-    }),
-    allergens: tags.allergens_in(seasoned),
-  }
+  live own = mixing.brought_by(meats, seasoned)
+  live made_with = mixing.together([@own] + tubs.map(it => it.now.filling.made_with))
+  live met = mixing.together([carried] + tubs.map(it => it.now.filling.picked_up))
+  live foreign = mixing.beyond(mixing.worth_a_caution(@met), @made_with)
 
-  live made_with = together([@own] + tubs.map(it => it.now.filling.made_with))
-  live met = together([carried] + tubs.map(it => it.now.filling.picked_up))
-  live foreign = Contents {
-    species: @met.species.filter(it => not @made_with.species.has(it)),
-    lots: @met.lots.filter(
-      lot => lot.is_queried and not @made_with.lots.any(it => it.id == lot.id)
-    ),
-    allergens: @met.allergens.filter(it => not @made_with.allergens.has(it)),
-  }
-
-  if not @made_with.lots.is_empty() and not tags.is_empty(@foreign) {
+  if not @made_with.lots.is_empty() and not mixing.is_empty(@foreign) {
     <div class="caution picks-up" role="status">
       <h3>"Caution: this batch picks up"</h3>
       <div class="details"><ContentsTags contents={@foreign}/></div>
@@ -155,13 +140,5 @@ view Cautions(carried: Contents, meats: [Lot], tubs: [ChosenTub], seasoned: [Sea
   }
   for lot in @made_with.lots if lot.is_queried {
     <p class="alert danger">"{lot.supplier} has queried {lot.code}. Tell the head butcher."</p>
-  }
-}
-
-fn together(parts: [Contents]) -> Contents {
-  Contents {
-    species: Species.all.filter(species => parts.any(it => it.species.has(species))),
-    lots: Map.of(parts.flat_map(it => it.lots), lot => (lot.id, lot)).values(),
-    allergens: Allergen.all.filter(allergen => parts.any(it => it.allergens.has(allergen))),
   }
 }

@@ -2,18 +2,14 @@
 import locale
 import ../../src/contents { Contents, LotTag }
 import ../../src/entry { Kg }
-import ../../src/seasonings { Seasoning }
 import ../../src/stock { Allergen, LotDetails }
+import ./mixing
 
 pub view AllergenTags(allergens: [Allergen]) {
   <span class="tags">
     if allergens.is_empty() { <span class="muted">"None"</span> }
     for allergen in allergens key allergen { <span class="tag allergen">{allergen.label}</span> }
   </span>
-}
-
-pub fn allergens_in(seasonings: [Seasoning]) -> List<Allergen> {
-  Allergen.all.filter(allergen => seasonings.any(it => it.allergens.has(allergen)))
 }
 
 pub fn lot_label(details: LotDetails) -> Text {
@@ -62,15 +58,11 @@ pub fn day_and_time(at: Moment) -> Text {
 // Species, lots and allergens in one line, with the allergens first.
 pub view ContentsTags(contents: Contents) {
   <span class="tags">
-    if is_empty(contents) { <span class="muted">"Nothing"</span> }
+    if mixing.is_empty(contents) { <span class="muted">"Nothing"</span> }
     for allergen in contents.allergens key allergen {
       <span class="tag allergen">{allergen.label}</span>
     }
     for species in contents.species key species { <span class="tag">{species.label}</span> }
     for lot in contents.lots { <LotCode lot={lot}/> }
   </span>
-}
-
-pub fn is_empty(contents: Contents) -> Bool {
-  contents.species.is_empty() and contents.lots.is_empty() and contents.allergens.is_empty()
 }

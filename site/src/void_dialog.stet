@@ -7,6 +7,7 @@ import ../../src/logbook { Line }
 import ../../src/void_preview { PanelChange, Preview }
 import ../../src/voiding
 import ./layout { Field, FormButtons }
+import ./mixing
 import ./tags { ContentsTags, product_and_tub }
 
 pub view VoidDialog(line: Line, on.close) {
@@ -68,7 +69,7 @@ view PanelEffect(grinder: Grinder, change: PanelChange) {
   live name = grinder.details.name
 
   <GainsAndLosses name={@name} change={change}/>
-  if tags.is_empty(change.lost) and tags.is_empty(change.gained) {
+  if mixing.is_empty(change.lost) and mixing.is_empty(change.gained) {
     <p class="muted">"{@name}'s panel will lose or gain no species, lot or allergen."</p>
   }
   if change.is_clean {
@@ -80,10 +81,10 @@ view PanelEffect(grinder: Grinder, change: PanelChange) {
 }
 
 view GainsAndLosses(name: Str, change: PanelChange) {
-  if not tags.is_empty(change.lost) {
+  if not mixing.is_empty(change.lost) {
     <p class="panel-loses">"{name}'s panel will lose " <ContentsTags contents={change.lost}/></p>
   }
-  if not tags.is_empty(change.gained) {
+  if not mixing.is_empty(change.gained) {
     <p class="panel-gains">"{name}'s panel will gain " <ContentsTags contents={change.gained}/></p>
   }
 }
@@ -92,18 +93,18 @@ pub view BatchChange(batch: ChangedBatch) {
   <a href="/log/{batch.number}">
     "No. {batch.number} {product_and_tub(batch.product, batch.number, batch.tub_number)}"
   </a>
-  if not tags.is_empty(batch.now_made_with) {
+  if not mixing.is_empty(batch.now_made_with) {
     <p class="now-made-with">"Now made with " <ContentsTags contents={batch.now_made_with}/></p>
   }
-  if not tags.is_empty(batch.no_longer_made_with) {
+  if not mixing.is_empty(batch.no_longer_made_with) {
     <p class="no-longer-made-with">
       "No longer made with " <ContentsTags contents={batch.no_longer_made_with}/>
     </p>
   }
-  if not tags.is_empty(batch.gained) {
+  if not mixing.is_empty(batch.gained) {
     <p class="gained">"Now picks up " <ContentsTags contents={batch.gained}/></p>
   }
-  if not tags.is_empty(batch.lost) {
+  if not mixing.is_empty(batch.lost) {
     <p class="lost">"No longer picks up " <ContentsTags contents={batch.lost}/></p>
   }
 }
