@@ -2,7 +2,8 @@
 // form showed, and returns the new entry's number.
 import calls { Seen }
 import server/backend { Tx }
-import ./entry { Entry, max_rows, Note, Run, Signature, Work }
+import ../share/run_limits { max_rows }
+import ./entry { Entry, Note, Run, Signature, Work }
 import ./grinders
 import ./lots
 import ./panels

@@ -1,11 +1,12 @@
 // The saved form of an entry in the log. Entries are numbered from 1, across the whole shop, and a
 // run's number is its batch number.
 import server/store
+import ../share/run_limits { max_kilos }
 import ./carryover { Residue }
 import ./state { Name }
 
 pub type Kg = Decimal(2)
-pub type Weight = Kg where 0.01 <= it <= 500, "Enter a weight from 0.01 to 500 kg."
+pub type Weight = Kg where 0.01 <= it <= max_kilos, "Enter a weight from 0.01 to 500 kg."
 pub type Note = Text where it.char_count() <= 300, "Keep the note to 300 characters."
 
 pub type Reason = Text
@@ -17,8 +18,6 @@ pub data Meat { lot_id: Text, weight: Weight }
 pub data Scoop { tub_number: Int, weight: Weight }
 
 pub data Run { product: Name, meats: List<Meat>, seasoning_ids: List<Text>, tubs: List<Scoop> = [] }
-
-pub const max_rows = 12
 
 pub fn Run.weight(self) -> Kg {
   @meats.sum(meat => Kg(meat.weight)) + @tubs.sum(scoop => Kg(scoop.weight))

@@ -2,9 +2,10 @@
 // the number of the run that it's `correcting`.
 import calls { Seen }
 import json { Json }
+import ../share/run_limits { max_rows }
 import ./carryover { Residue }
 import ./contents { Contents }
-import ./entry { Kg, max_rows, Scoop }
+import ./entry { Kg, Scoop }
 import ./fingerprint
 import ./history { Mix }
 import ./logbook

@@ -1,6 +1,7 @@
 // The fields that describe a run, and its rows of meat.
 import editing { Draft }
 import icons
+import ../../share/run_limits { max_rows }
 import ../../src/entry { Kg, Meat, Run, Weight }
 import ../../src/lots { Lot }
 import ../../src/tub_picks { Lookup, Tub }
@@ -69,7 +70,7 @@ pub view RunFields(edit draft: Draft<RunDraft>, choices: Choices, lookups: [Look
       <button type="button" on.click={_ = @draft.run.meats.add()}>
         if @draft.run.meats.is_empty() { "Add a lot" } else { "Add another lot" }
       </button>
-      <button type="button" disabled={@rows >= 12} on.click={add_tub()}>"Add a tub"</button>
+      <button type="button" disabled={@rows >= max_rows} on.click={add_tub()}>"Add a tub"</button>
       <button type="button" class="link" on.click={on.book_in()}>"Book in a new delivery"</button>
       <output class="end number">"Total {kilos(total_of(@draft.run))}"</output>
     </div>

@@ -10,7 +10,6 @@ import ../../src/lots { Lot }
 import ../../src/panels
 import ../../src/recipes
 import ../../src/seasonings { Seasoning }
-import ../../src/stock
 import ../../src/tub_picks
 import ./carryover_stop { CarryoverStop }
 import ./layout { Field, Heading, Shell }

@@ -1,5 +1,6 @@
 // A row of a run's form that takes from an earlier batch's tub.
 import editing { Draft }
+import ../../share/run_limits { max_kilos }
 import ../../src/entry { Scoop, Weight }
 import ../../src/tub_picks { Lookup, Offer, Tub }
 import ./tags { kilos }
@@ -36,7 +37,7 @@ pub view TubFields(
     if @scoop.weight.text() != weight { return }
 
     // A tub may hold more than one row can take.
-    if Weight.of(min(tub.offer.left, 500)) is some(all) {
+    if Weight.of(min(tub.offer.left, max_kilos)) is some(all) {
       @scoop.weight.set(all)
     } else {
       editing.enter(edit @scoop.weight, "")
