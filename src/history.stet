@@ -8,7 +8,7 @@ import ./meaning { has, holds, is_in_meats, is_in_seasonings, picks_up }
 import ./soundness { is_sound }
 import ./state { State }
 import ./tubs
-import ./stretches
+import ./stretches { Numbered }
 
 pub fn residues_of(db: State, run: Run) -> List<Residue> {
   claim every residue: Residue { result.has(residue) == meaning.is_in_run(db, run, residue) }
@@ -66,7 +66,15 @@ fn uncleaned(db: State, grinder_id: Text, place: Int) -> List<Entry> {
     }
   }
 
-  stretches.since_clean_down(db, grinder_id, place).batches.map(it => it.entry)
+  batches = stretches.since_clean_down(db, grinder_id, place).batches
+  entries = batches.map(it => it.entry)
+  prove every number: Int {
+    if db.entries.row(number) is some(entry) and batches.has(Numbered { number, entry }) {
+      entries.has(entry)
+    }
+  }
+
+  entries
 }
 
 // Returns what's in the tub with this number, which is nothing if no batch stands in its place.

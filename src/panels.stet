@@ -66,10 +66,18 @@ pub fn carryover_at(db: State, grinder_id: Text, place: Int) -> Carryover {
   claim if is_sound(db) { result.is_right(db, grinder_id, place) }
 
   since = stretches.since_clean_down(db, grinder_id, place)
+  batches = since.batches.map(it => batch_of(db, it))
+  prove every number: Int {
+    if is_sound(db) {
+      has_batch(batches, number)
+        == (db.entries.row(number) is some(entry) and since.batches.has(Numbered { number, entry }))
+    }
+  }
+
   var shown = Carryover {
     grinder_id,
     cleaned: since.cleaned.map(it => Signed(db, it)),
-    batches: since.batches.map(it => batch_of(db, it)),
+    batches,
     contents: contents.describe(db, history.carried_to(db, grinder_id, place)),
   }
 
