@@ -7,8 +7,8 @@ import ./links { batch_adds, batch_has, is_batch_number }
 import ./meaning { has, holds, is_in_meats, is_in_seasonings, picks_up }
 import ./soundness { is_sound }
 import ./state { State }
+import ./stretches { SinceCleanDown }
 import ./tubs
-import ./stretches { Numbered }
 
 pub fn residues_of(db: State, run: Run) -> List<Residue> {
   claim every residue: Residue { result.has(residue) == meaning.is_in_run(db, run, residue) }
@@ -44,37 +44,26 @@ pub fn carried_to(db: State, grinder_id: Text, place: Int) -> Set<Residue> {
     every residue: Residue { result.has(residue) == holds(db, grinder_id, place, residue) }
   }
 
-  prove every residue: Residue {
-    if is_sound(db) {
-      holds(db, grinder_id, place, residue)
-        == links.was_put_in(db, grinder_id, place, :residue(residue))
-    }
-  } by {
-    links.a_grinder_holds_what_was_put_in(db, grinder_id, place, :residue(residue))
-  }
-
-  put_into(db, uncleaned(db, grinder_id, place), :any_way)
+  left_by(db, stretches.since_clean_down(db, grinder_id, place))
 }
 
-// Returns the grinder's batches before `place`, back to a clean-down.
-fn uncleaned(db: State, grinder_id: Text, place: Int) -> List<Entry> {
-  claim every entry: Entry {
+// The same, for a caller that has already read the batches.
+pub fn left_by(db: State, since: SinceCleanDown) -> Set<Residue> {
+  spec id = since.grinder_id
+  spec place = since.place
+  claim if is_sound(db) and since.is_right(db) {
+    every residue: Residue { result.has(residue) == holds(db, id, place, residue) }
+  }
+
+  prove every residue: Residue {
     if is_sound(db) {
-      result.has(entry) == any number: Int {
-        db.entries.row(number) == entry and meaning.carries_to(db, entry, grinder_id, place)
-      }
+      holds(db, id, place, residue) == links.was_put_in(db, id, place, :residue(residue))
     }
+  } by {
+    links.a_grinder_holds_what_was_put_in(db, id, place, :residue(residue))
   }
 
-  batches = stretches.since_clean_down(db, grinder_id, place).batches
-  entries = batches.map(it => it.entry)
-  prove every number: Int {
-    if db.entries.row(number) is some(entry) and batches.has(Numbered { number, entry }) {
-      entries.has(entry)
-    }
-  }
-
-  entries
+  put_into(db, since.batches, :any_way)
 }
 
 // Returns what's in the tub with this number, which is nothing if no batch stands in its place.
@@ -111,7 +100,7 @@ pub fn residues_in(db: State, entry: Entry, route: Route) -> Set<Residue> {
   }
 
   var runs: List<Entry> = if route is :any_way {
-    uncleaned(db, entry.grinder_id, entry.place)
+    stretches.since_clean_down(db, entry.grinder_id, entry.place).batches
   } else {
     []
   }

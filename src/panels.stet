@@ -9,7 +9,7 @@ import ./history
 import ./meaning { carries_to, holds }
 import ./soundness { is_sound }
 import ./state { State }
-import ./stretches { Numbered }
+import ./stretches
 
 // A signature, with the person's name in place of their id.
 pub data Signed { by: Text, at: Moment }
@@ -66,33 +66,29 @@ pub fn carryover_at(db: State, grinder_id: Text, place: Int) -> Carryover {
   claim if is_sound(db) { result.is_right(db, grinder_id, place) }
 
   since = stretches.since_clean_down(db, grinder_id, place)
-  batches = since.batches.map(it => batch_of(db, it))
-  prove every number: Int {
-    if is_sound(db) {
-      has_batch(batches, number)
-        == (db.entries.row(number) is some(entry) and since.batches.has(Numbered { number, entry }))
-    }
-  }
+  batches =
+    List.filled_by(since.numbers.size, at => batch_of(db, since.numbers[at], since.batches[at]))
+  prove every number: Int { has_batch(batches, number) == since.numbers.has(number) }
 
   var shown = Carryover {
     grinder_id,
     cleaned: since.cleaned.map(it => Signed(db, it)),
     batches,
-    contents: contents.describe(db, history.carried_to(db, grinder_id, place)),
+    contents: contents.describe(db, history.left_by(db, since)),
   }
 
   shown.fingerprint = fingerprint.of(shown)
   shown
 }
 
-fn batch_of(db: State, found: Numbered) -> Batch {
-  :run(run) = found.entry.work else panic("a batch is a run")
+fn batch_of(db: State, number: Int, entry: Entry) -> Batch {
+  :run(run) = entry.work else panic("a batch is a run")
   Batch {
-    number: found.number,
-    tub_number: found.entry.place,
+    number,
+    tub_number: entry.place,
     product: run.product,
     weight: run.weight(),
-    by: db.name_of(found.entry.signed.user_id),
+    by: db.name_of(entry.signed.user_id),
   }
 }
 

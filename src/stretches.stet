@@ -6,19 +6,32 @@ import ./state { State }
 
 pub data Numbered { number: Int, entry: Entry }
 
-// A grinder's last clean-down, if it has had one, and its batches since, in order.
-pub data SinceCleanDown { cleaned: Signature?, batches: List<Numbered> }
+// A grinder's last clean-down before `place`, if it has had one, and its batches in between.
+// They're in order, and so are their `numbers`.
+pub data SinceCleanDown {
+  grinder_id: Text,
+  place: Int,
+  cleaned: Signature?,
+  batches: List<Entry>,
+  numbers: List<Int>,
+}
 
-// Reads back from just before `place`. To read the batches all at once is much quicker than to walk
-// from each to the one before.
-pub fn since_clean_down(db: State, grinder_id: Text, place: Int) -> SinceCleanDown {
-  claim every batch: Numbered {
-    if is_sound(db) {
-      result.batches.has(batch)
-        == (db.entries.row(batch.number) == batch.entry
-          and carries_to(db, batch.entry, grinder_id, place))
+pub spec fn SinceCleanDown.is_right(self, db: State) -> Bool {
+  (every entry: Entry {
+    @batches.has(entry) == any number: Int {
+      db.entries.row(number) == entry and carries_to(db, entry, @grinder_id, @place)
     }
-  }
+  })
+    and every number: Int {
+      @numbers.has(number)
+        == (db.entries.row(number) is some(entry) and carries_to(db, entry, @grinder_id, @place))
+    }
+}
+
+// To read the batches all at once is much quicker than to walk from each to the one before.
+pub fn since_clean_down(db: State, grinder_id: Text, place: Int) -> SinceCleanDown {
+  claim result.grinder_id == grinder_id and result.place == place
+  claim if is_sound(db) { result.is_right(db) }
 
   first = last_cleaned(db, grinder_id, place)
   stretch = between(db, grinder_id, first, place - 1)
@@ -27,22 +40,29 @@ pub fn since_clean_down(db: State, grinder_id: Text, place: Int) -> SinceCleanDo
   }
 
   // A proof doesn't know that `first` is the nearest clean-down, so this allows for later ones.
-  spec found = stretch
-  var cleaned: Signature? = none, batches = List<Numbered>()
-  for at, it in take stretch {
-    invariant every batch: Numbered {
-      batches.has(batch) == any i in 0..at { found[i] == batch and is_uncleaned(found, i, at) }
+  var cleaned: Signature? = none, batches = List<Entry>(), numbers = List<Int>()
+  for at, it in stretch {
+    invariant every entry: Entry {
+      batches.has(entry)
+        == any i in 0..at { stretch[i].entry == entry and is_uncleaned(stretch, i, at) }
+    }
+
+    invariant every number: Int {
+      numbers.has(number)
+        == any i in 0..at { stretch[i].number == number and is_uncleaned(stretch, i, at) }
     }
 
     if ends_carryover(it.entry) {
       cleaned = it.entry.signed
       batches.clear()
+      numbers.clear()
     } else if it.entry.void is none {
-      batches.push(it)
+      numbers.push(it.number)
+      batches.push(it.entry)
     }
   }
 
-  SinceCleanDown { cleaned, batches }
+  SinceCleanDown { grinder_id, place, cleaned, batches, numbers }
 }
 
 fn ends_carryover(entry: Entry) -> Bool { entry.work is :clean_down and entry.void is none }
