@@ -1,106 +1,86 @@
 # Grinder Log
 
-A shared log of everything that goes through a butcher's grinders, drawn as a workshop manual. Cutters log runs and clean-downs at the block, and everyone sees a live panel of the species, lots and allergens in each machine. A run may grind an earlier batch's tub again, and whatever is in the tub goes with it. A tub that has gone to the counter is marked as sold, which keeps it out of new runs, but not out of a recall. The head butcher traces a supplier's lot, or a seasoning, through every batch that used it or followed it, and voids or corrects mistakes. NOTES.md has the rules.
+Whatever goes through a butcher's grinder can carry into the next batch. Grinder Log is a web app in which a shop's cutters log each run and each clean-down, so that everyone sees which species, lots and allergens are in each machine. When a supplier queries a lot, the head butcher traces it, and gets every batch that used it or followed it, with the total weight.
 
-A cutter sees the panels, the log, the lots and the recipes. They log runs and clean-downs, book lots in, mark them used up, and mark or unmark any tub as sold. A head butcher does all that too. Only they void and correct entries, trace and flag lots, trace seasonings, keep the grinders, seasonings, recipes and staff, and load the sample shop. A visitor can only sign in, or choose a password with a code.
+A run may grind an earlier batch's tub again. A batch is *made with* its own lots and seasonings, and whatever its tubs were made with. It *picks up* anything else that its grinder or its tubs held. An entry *stands* until it's voided, and a *retrace* records how a void or a correction changed a batch.
 
-    ADMIN_NAME="Ruth Hale" ADMIN_PASSWORD=… stet run --watch    # then open http://127.0.0.1:8081
-    stet prove && stet test --scripts
+Cutters read the panels, the log, the lots and the recipes. They also book lots in, mark them used up, and mark tubs as sold. Only a head butcher traces lots and seasonings, flags lots, voids and corrects entries, and keeps the grinders, seasonings, recipes and staff. A visitor can only sign in, or choose a password with a code. NOTES.md has the rest of the rules.
 
-Sign in with that name and password, as the head butcher. The first screen offers a sample shop, with three cutters to sign in as. Entries are never removed, so try the sample in a data folder that you'll throw away. The commands need Node 22.15 or later, three scripts need Python 3, and a few tests need Chromium.
+## Trace a lot
 
-There's no email. The head butcher hands each cutter a code for choosing a password, and a new one if they forget it, so a head butcher could sign in as someone else, and log entries or mark tubs in their name. Head butchers can also demote or disable each other. Everyone who is signed in may read the whole log, so no table is private.
+You need Stet, and Node 22.15 or later. Entries are never removed, so this command starts the app on a throwaway folder:
 
-Log each run as it happens. A forgotten one is logged as happening now, so the traces of its lots and seasonings miss the batches that were logged in between. And if a clean-down was logged in between, it's missing from the traces of whatever it really followed.
+    DATA="$(mktemp -d)" ADMIN_NAME="Ruth Hale" ADMIN_PASSWORD=try-the-sample stet run
 
-Check a correction's ticks after picking another recipe, since the log doesn't record which of them a recipe made. At first the last recipe is the one that the run's product names, as that recipe reads today, and the run's other seasonings count as the cutter's own. So a seasoning that has since left the recipe stays ticked, as they all do if it has been renamed or removed. One that's in the recipe today is unticked, even if the cutter had ticked it by hand.
+1. Open http://127.0.0.1:8080, and sign in as `Ruth Hale` with the password `try-the-sample`.
+2. Enter `try-the-sample` again as the password for the sample cutters, and press **Load the sample shop**.
+3. Open **Lots & trace**, and press **Trace** in the row of OP-2291.
 
-Type a lot's code as its label has it. Two codes or suppliers read the same whatever their capitals, extra spaces or invisible characters, and the hyphens and dashes U+2010 to U+2015 and the minus sign U+2212 read as `-`. Other look-alikes aren't caught, so they can be booked in as a second lot, which the first one's trace doesn't name if the code differs:
-- A space, or nothing, for a hyphen, as in `HB 0412` or `HB0412`. A soft hyphen is invisible, so it counts as nothing.
-- Any other dash, such as the full-width U+FF0D, the small U+FE63 or the bullet U+2043.
-- `O` for `0`, `l` or `I` for `1`, full-width letters and digits, and a Greek or Cyrillic letter for a Latin one.
-- A curly apostrophe for a straight one, or a letter without its accent.
+Four batches used that pork, and they come to 81.20 kg. Two more followed it, and they come to 25.10 kg. So the total is 106.30 kg in six batches. The trace also says that the lot is still in Big Bertha and Counter 22. Press Ctrl-C to stop the server.
 
-In the names of people, grinders, seasonings and recipes, no dash counts as a hyphen.
+## What's proved, and what's only tested
 
-## What's proved, and what's tested
+To check all of this, run `stet prove --thorough` and then `stet test --thorough --scripts`. Three scripts need Python 3, and a few tests need Chromium.
 
-A batch is *made with* its own lots and seasonings, and whatever its tubs were made with. It *picks up* anything else that its grinder or its tubs held. A *retrace* records how a void or a correction changed either. An entry *stands* until it's voided. src/meaning.stet defines the words for the proofs, through tubs to any depth.
-
-Proved of every change that the server can save (src/state.stet):
-- No entry or retrace is removed or rewritten, and no void is undone or reworded.
-- Only a head butcher voids an entry, flags a lot, edits a flagged one's details, or changes a grinder, a seasoning or a recipe.
+These are proved of every change that the server can save, apart from who signed the sample shop's entries and what its retraces say:
+- No entry or retrace is removed or rewritten, and no void is undone. A new entry goes last, unless it's a head butcher's correction, which takes a voided run's place. Entries are numbered without gaps.
 - Each entry, void and mark of sold is saved with the account that made it, and the time.
-- A new entry goes after all the earlier ones. The exception is a head butcher's correction, which takes a voided run's place in the order.
-- A void or a correction retraces every batch that it changes, on any grinder, and no other. Each retrace says just what its batch gained and lost, and nothing else adds one. The corrected batch itself is retraced for a move to another grinder, and not for a change to its own ingredients.
-- A lot's details don't change once it's in the log, and a seasoning never loses an allergen.
-- The log stays sound: entries are numbered without gaps, each is on a grinder that exists, only one stands in each place in the order, and a run only takes from earlier tubs.
-- Standing runs never take more from a tub than its batch weighs, or any from one that's voided or isn't a batch.
-- No new run takes from a tub while it's marked as sold. A correction may.
-- A mark of sold is never rewritten. But anyone may take it off and mark the tub afresh, and the log keeps no record of the first.
+- Only a head butcher voids an entry, flags a lot, edits a flagged one's details, or changes a grinder, a seasoning or a recipe.
+- A void or a correction retraces just the batches that it changes, with just what each gained and lost. The corrected batch itself is only retraced for a move to another grinder.
+- A logged lot's details never change, and a seasoning never loses an allergen.
+- Standing runs only take from earlier batches that stand, and never more than those weigh. No new run takes from a sold tub, though a correction may.
 
-The sample shop gets in as a head butcher's first save into an empty shop. Who signed that save's entries, and what its retraces say, are left out of those proofs.
+These are proved of today's calls, given a log that keeps those rules:
+- A panel lists just the batches since its grinder's last standing clean-down, and just the species, lots and allergens in them. Every grinder with such a batch has a panel.
+- An entry's page gets the panel from just before it, the batch's weight, what's left, and just what it's made with and picked up. A sold tub has nothing left, and has its mark's name and time. A page of the log has at most 100 rows.
+- Only a head butcher gets a trace. It has just the batches that used or followed the lot or seasoning, once each, and says which they did, what's left of each, and which tubs brought it in. Its totals add up their meat that wasn't ground again, sold or not. It names just the grinders that still hold it, and just the other lots whose code reads the same.
+- A run or a clean-down is only saved if its form had the panel as it now is. One that's valid and up to date passes the checks, is saved as it was sent, and changes nothing else.
+- A run or a correction is only saved if its form had each lot's details and each tub's contents as they now are. A correction changes no entry but the one that it replaces, and has no preview and no check on the panels.
+- A void strikes out just the entry that was named. It's only saved if its dialog had every batch that it changes and just what each panel gains and loses, and didn't call a dirty grinder Clean.
+- A tub can be marked as sold just when its batch stands. Marking it again keeps the first mark, and marking or unmarking changes nothing else. No void or correction changes a mark, and the run form is offered no sold tub.
+- A cutter is only added under a name that doesn't read the same as anyone's.
 
-Proved of what the server answers, for any sound log:
-- A panel lists just the batches since that same grinder's last standing clean-down, and just the species, lots and allergens that they were made with or picked up. Every grinder with such a batch has a panel, even a retired one (src/panels.stet).
-- An entry's page gets its grinder's panel as it was just before. It also gets the batch's weight, what's left, and just what it's made with and picked up. A sold tub has nothing left, and has the name and the time on its mark (src/logbook.stet).
-- A page of the log has at most 100 rows.
-- Only a head butcher gets a trace, of a lot or of a seasoning (src/tracing.stet).
-  - It has every batch that used it or followed it, once each, says which of the two, and has no others.
-  - Each row has the right tub, grinder, product, weight and what's left, and names just the tubs that brought it in.
-  - The total and the two subtotals count those batches, and add up all of their meat that wasn't ground again, sold or not.
-  - It names just the grinders that still hold it. A seasoning's trace gives its allergens, and a lot's names just the other lots whose code reads the same.
+The proofs end at the server's reply. They trust Stet's store and sign-in, and say nothing of a call that panics. The server knows what a form had only by what it sends back. For a panel, a tub or a void that's a SHA-256 fingerprint, and the proofs trust that any change gives a different one.
 
-Proved of what the server accepts, for any sound log:
-- A run or a clean-down is only saved if its form had the grinder's panel as it is at that moment. It's saved as it was sent, on that grinder, and changes nothing else in the shop. One that's valid and up to date passes these checks (src/block.stet).
-- A run or a correction is only saved if its form had each lot's supplier, code, species and cut as they now are, and a true list of what each tub is made with and picked up (src/tub_picks.stet).
-- A void strikes out just the entry that was named. It's only saved if its dialog had every batch that it changes, and just what each panel gains and loses, and didn't call a grinder Clean that still holds something (src/voiding.stet).
-- A correction saves the run and the grinder that were sent, in the old run's place, and changes no other entry. It has no such check on the panels, and no preview.
-- A tub can be marked as sold just when its batch stands, under any of its numbers. Marking it again keeps the first mark, and taking the mark off leaves it unsold. Neither changes anything else in the shop (src/sales.stet).
-- No void or correction changes a mark, and the run form is offered no sold tub.
-- A cutter is only added under a name that doesn't read the same as anyone's (src/people.stet).
+Some rules are checked as the server runs, and aren't proved. Every save checks that a run's lots and seasonings exist, that no lot is booked in twice, that nobody's name changes, and that no batch is retraced twice. Adding a cutter checks that the account is new, and a new release checks the rows that it starts with.
 
-Where the proofs stop:
-- They end at the server's reply, so nothing about the page is proved. They take the word of Stet's store and sign-in, and say nothing of a call that panics.
-- The server knows what a form "had" only by what it sends back. For a panel, a tub or a void's preview, that's a fingerprint: a SHA-256 of the whole, or of just a tub's number, species, lots and allergens. That any change gives a different fingerprint is taken on trust, and tested on random logs.
-- The checks on what a form had are proved of today's calls. A new call that adds entries would need claims of its own.
+Everything else is only tested, including these:
+- The whole page is only tested, with its stops, half-filled forms, recipe ticks and downloads. So is keeping the run form's stops, caution and Save run in sight at 1280 by 800.
+- Tests cover the names, times, flags, links and order of what's shown, a panel's weights and last clean-down, a trace's voided runs, the log's search, the tubs on offer, the preview that a void's dialog is sent, and which names read the same.
+- Tests show that a good void, correction, trace or name is accepted, that no form is stopped for nothing, apart from the bug below, and that visitors see nothing.
+- Tests show that no save's request grows with the log, and that a call's work grows no faster than the runs behind it.
 
-Checked as the server runs, and not proved:
-- On every save: that a run's lots and seasonings exist, that no lot is booked in twice, that nobody's name changes, and that no batch is retraced twice in that save.
-- Whenever a cutter is added: that the account is a new one, so that the shop has one more name.
-- When a new release starts: that the rows which were saved before it are sound, and that no tub is overdrawn.
-
-Only tested:
-- Who an entry is shown as logged or voided by, and when, and the lots, seasonings and reasons that are listed on it. The proofs cover how those are saved, and not how they're read back.
-- The names and codes of lots and grinders as they're shown, where a queried lot is flagged, and the tub numbers on panels and retraces.
-- The log's list, search and paging, and which names and codes read the same. The proofs take that as given.
-- That a new name is accepted, and that adding a cutter leaves everyone else's account and code as they were.
-- That twins in an older log, which differ by a look-alike hyphen, go on working.
-- The order of a panel's or a trace's batches, the weights and the last clean-down on a panel, a trace's voided runs, an entry's links to its tubs and to the runs made from it, the preview that a void's dialog is sent, including just when it says Clean, and showing saved retraces. src/history.tests compares those, and what's proved above about panels, traces and retraces, with a plain model on random logs. They have mixed batches, regrinds, three species, allergens that are declared late, voids, corrections, sold tubs and a clock that jumps.
-- Which unsold tubs a form offers, how much it says is left, and the wording of refusals.
-- That a form is stopped only when it should be. The proofs would allow a stop for nothing.
-- That a good void, correction or trace is accepted, even with a sold tub, that visitors see nothing and mark nothing, and that only a head butcher can tell who has been invited.
-- That no save's request grows with the log, and that a call's work grows no faster than the runs since a clean-down, or the regrinds in a chain, going by what it allocates.
-- The page. It sends what was entered, with each lot and tub as it read when it was picked. It stops a cutter to show a changed carryover, lot or tub, even after a reload, and lists what's new and what's gone. It has a box for each of a recipe's seasonings, knows which ticks a recipe made, and keeps a picked lot that's used up. A trace's download says what's sold. The stops and cautions stay in sight at 1280 by 800, which needs Chromium. Scenes cover people acting at once, lost replies and crashes.
+Panels, traces and retraces are also compared with a plain model on random logs. Other tests have people acting at once, lost replies and crashes.
 
 ## Limits
-These only matter on a grinder that goes a very long time with no logged clean-down, or where hundreds of batches are each made from the one before, since no clean-down cleans a tub.
-- A request may use 256 MiB of the server's memory. That lets one reply list lots about 750,000 times over with short names, or 170,000 with the longest. Past that it gives an error about memory, and nothing is saved.
-  - A void's dialog lists each lot that each batch gains or loses, and so does the entry's page afterward. With 12 new lots a run, the limit is about 250 runs on each side of a clean-down, or 120 with the longest names. In those trials, every void whose dialog could be fetched was accepted.
-  - A page of the log lists each lot that each row picked up, so ask for fewer rows. After 400 such runs, 100 rows fit with short names, though a browser takes about half a minute to draw them. With the longest names 25 rows fit, and 100 don't.
-  - A panel lists each lot once, and runs and clean-downs need no more than their panel and their tubs do.
-- A browser keeps about 5 MB of half-filled forms, which is a panel of a few thousand lots. Past that a form still saves, but the browser asks before a reload, and the form then starts empty.
 
-## Finding your way
-Start at src/entry.stet and src/meaning.stet. src/lineage.stet follows tubs and grinders from batch to batch, and src/links.stet, src/amendments.stet and src/weights.stet are only proofs. src/state.stet has the tables, src/access.stet the head butcher's duties, and src/routes.stet lists the files that the page calls. The page starts in site/src/app.stet.
+- Log each run as it happens. A forgotten one is logged as happening now, so its lots' traces miss the batches that were logged in between. If a clean-down came in between, the run is also missing from the traces of whatever it really followed.
+- There's no email. A head butcher hands each cutter a code for choosing a password, and can replace it, so they could sign in as someone else. Head butchers can also demote or disable each other.
+- Anyone may take a mark of sold off, and the log keeps no record of it.
+- Check a correction's ticks after picking another recipe. The log doesn't say which ticks a recipe made, so the form goes by the recipe that the product names, as it reads today.
+- Names and codes read the same whatever their capitals, extra spaces or invisible characters. In a lot's code or supplier, and in a search, U+2010 to U+2015 and U+2212 read as a hyphen too, though in other names they don't. Twins that an older log holds go on working.
+- Other look-alikes can be booked in as a second lot, which the first one's trace won't name if the code differs. They include `HB 0412` or `HB0412` for `HB-0412`, any other dash, `O` for `0`, a Greek letter for a Latin one, and a missing accent.
+- If a picked lot has just left the form's list, Save run needs another press while the lot is looked up.
+- A request may use 256 MiB, and past that nothing is saved. That only matters where hundreds of runs have no clean-down between them, or are each made from the last. With 12 new lots a run, a clean-down can be voided with about 250 runs on each side, or 120 with the longest names. After 400 such runs, ask for 25 rows of the log at a time.
+- A browser keeps about 5 MB of half-filled forms, which is a panel of a few thousand lots. Past that a form still saves, but starts empty after a reload.
 
-The page uses Stet's look, data_table, dialog, toasts, combobox and icons. It leaves combobox's MultiSelect and SelectField: seasonings are large tick boxes, so that each one's allergens are in sight, and a lot or a recent tub is a plain select, so that none needs a keyboard at the block. It leaves relative_time too, since a hygiene record should give the time itself.
+These bugs are known, and aren't fixed:
+- A void on another grinder can raise a stop that lists nothing, if it only changes the order of a panel's lots.
+- A trace doesn't flag a queried lot among the other lots with its code, or in its own printout.
+- A lot whose code has a zero-width space isn't found by searching for the code without it.
+- Two lots with one code can't be told apart in a stop or a retrace, since the supplier is only in a tooltip.
+- A colleague's delivery closes the dialog that edits a lot, unsaved, if it pushes that lot onto the next page.
+- Signing in refuses a name with a double or non-breaking space, even if it was added that way, or with a curly apostrophe for a straight one.
+- A half-filled run isn't put back after a reload if one of its tubs has a lot that's also on the grinder's panel. The page lists what was typed, to enter again.
 
 ## Putting it online
-Stet's pages are experimental, and `stet doc KNOWN.pages` lists their known bugs.
 
-For a hosting service, run `stet release --verify --target x86_64-linux-gnu` and then `stet deploy docker`, which adds a Dockerfile and out/backup. Ship everything in out/, and give it these settings. `stet doc DEPLOY BACKUPS` has the rest. If you change a saved type, run `stet accept` first.
+Stet's pages are experimental. Run `stet release --verify --target x86_64-linux-gnu` and then `stet deploy docker`, which adds a Dockerfile and out/backup. If you've changed a saved type, run `stet accept` first. Ship everything in out/, and give it these settings:
 - HOST=0.0.0.0 serves other machines, and PORT is 8080 by default. HOSTS lists the names that people call it by, separated by commas. The server refuses any other, apart from an address or a local name such as localhost.
 - STET_BEHIND_PROXY=https says that a proxy in front of it handles TLS. With no proxy, as on a shop's own network, set it to `none`. Passwords and cookies then travel unencrypted.
 - DATA is the folder that it saves in, which has to be on a disk that lasts. After the first start, set DATA_THERE=1, so that it won't start empty if that disk is missing. Back it up with `out/backup --from FOLDER --to NEW_FOLDER`, and never with cp.
-- ADMIN_NAME and ADMIN_PASSWORD add a head butcher. The server starts without them, but nobody can sign in until one has been added. If none can sign in, a new name adds another.
+- ADMIN_NAME and ADMIN_PASSWORD add a head butcher, and nobody can sign in until there is one. If none can sign in, a new name adds another.
+
+## Working on it
+
+AGENTS.md says where things are. The page uses Stet's look, data_table, dialog, toasts, combobox and icons. It leaves MultiSelect and SelectField, since tick boxes keep each seasoning's allergens in sight, and a plain select needs no keyboard at the block. It leaves relative_time, since a hygiene record should give the time itself.
