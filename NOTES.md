@@ -3,7 +3,7 @@
 ## Rules that always hold
 1. Whatever goes through a grinder carries into every later batch on it, until a clean-down of that same grinder is logged. Time doesn't end it, and nor does cleaning another grinder.
 2. Whatever is in a tub is in every batch made from it, and in that grinder until its clean-down. No clean-down cleans a tub. Panels, traces and retraces miss none of it, and add nothing.
-3. Nobody saves a run, a correction, a clean-down or a void if a carryover, a lot, a tub's contents or an effect that they were shown for it has changed since, however long the log is.
+3. Nobody saves a run, a correction, a clean-down or a void while a carryover, a lot, a tub's contents or an effect that it showed differs from what they last saw, however long the log is.
 4. Only the head butcher voids an entry, and they have to say why.
 5. No entry is ever removed or rewritten. A voided one stays legible, and a void is never undone.
 6. A voided entry counts for nothing, and every batch, on any grinder, whose made-with or pick-up it changes is retraced in the same save. So is every batch that a correction changes. Nothing else adds a retrace, and none is ever changed.
@@ -23,13 +23,14 @@
 - A run has 1 to 12 rows, each a different lot or tub, from 0.01 to 500 kg. Its weight leaves out its seasonings.
 - What's left of a tub is its batch's weight, less what standing runs took. A run that takes more is told what's left.
 - A clean-down needs all four steps ticked. It can be voided, but not corrected.
-- A tub is marked as sold with one press, on its entry's page or its row in the log, and the mark can be taken off under any of its numbers, even once it's voided. Its row and a trace say Sold, and a trace's download says Yes in its last column. Only a correction's form still offers it, with what it would have left.
+- A tub is marked as sold with one press, on its entry's page or its row in the log. The mark shows, and can be taken off, under any of its numbers, even once it's voided. Its row and a trace say Sold, and a trace's download says Yes in its last column. Only a correction's form still offers it, with what it would have left.
+- An entry's page links to the tubs in it and the standing runs made from it, with weights.
 - The log's search finds a batch by either of its numbers, and by any lot that it's made with, even through a tub.
 
 ### Forms
 - A half-filled run, clean-down or correction is kept on the device until it's saved or cancelled, along with what its person had been shown.
 - A stop shows what was seen and how it has changed, and the form can't be saved until that's accepted, or the lot or tub is replaced. There are three:
-  - The carryover stops a run or a clean-down at any change to its grinder's panel, even a run that adds nothing new. It lists what's new and what's gone, and a lot whose flag has changed isn't gone.
+  - The carryover stops a run or a clean-down at any change to its grinder's panel, even a run that adds nothing new. Other work doesn't stop it. The stop lists what's new and what's gone, and a lot whose flag has changed isn't gone.
   - A chosen lot stops a run or a correction if its supplier, code, species or cut has changed.
   - A chosen tub stops one if its species, lots or allergens have changed, or have moved between made with and picked up. Its weight, what's left and a lot's flag don't count.
 - A form offers the 20 newest tubs with meat left, and takes any other by its number. Picking one shows what's in it, and fills in what's left, up to a row's 500 kg.
